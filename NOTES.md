@@ -1,0 +1,33 @@
+# Notes
+
+## Open questions
+- **How much does "spacing" cover?** Here all of it is ignored, so "x + 1" matches "X+1", except that a gap between two digits counts, so "1 1/2" doesn't match "11/2". Punctuation and accents count.
+- **What if capitals are the answer,** as with CO and Co? The brief piles them together, and so does the app. The teacher sees each spelling in a pile, but can't split it.
+- **May an appeal lower a mark?** Here it can't, since the rest of the pile never asked for one. A teacher who finds a mistake after the release can correct a pile either way, with a reason.
+- **May a pile be appealed again after a ruling?** Here it may, but each student appeals each of their answers only once.
+- **When does the teacher see names?** Here, beside each student's total once the results are released, and never beside an answer or an appeal. A teacher who watches the totals as a ruling lands can work out who is in that pile, and in a tiny class they can guess sooner.
+
+## Rules that must always hold
+### Marks
+- Answers to a question that match apart from capitals and spacing always carry the same mark.
+- A mark is a whole number, from 0 to what the question is worth.
+- A quiz can't be released while a pile is unmarked, and a release is never undone.
+- After the release, a mark changes only by a ruling with a reason, and everyone in the pile sees both.
+
+### Appeals
+- A pile has at most one open appeal.
+- Only a student whose answer is in a pile can appeal it, and only after the release.
+- The ruling on an appeal sets the mark of the whole pile, and never lowers it.
+
+### Answers
+- Only a student in the class can hand in a paper. They change only their own, and only while the quiz is open and its deadline hasn't passed.
+- A paper that has been handed in is never removed.
+- The questions don't change once a quiz has been opened.
+
+### Who may see and do what
+- **A visitor** can only sign in, or make an account, which is a student's.
+- **A student** joins a class with its code, answers its quizzes, and appeals. They never learn who else is in their pile, how many are, what anyone else wrote, or who appealed and what they argued. They see no draft, and no mark or model answer before the release.
+- **A teacher** makes classes, and only a class's own teacher can see or change its list of students, its quizzes, its marks and its appeals. They mark piles and rule on appeals without names.
+- **An admin** is a teacher who also says who the teachers are. They see no more of another teacher's class than a stranger does.
+
+## Other rules
