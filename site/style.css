@@ -20,3 +20,5 @@ h2 { font-size: 1.4rem }
 .sign-in-again > .row { order: -1 }
 .sign-in-again::backdrop { background: var(--background) }
 fieldset[name=code] { display: contents }
+
+.back { display: inline-flex; align-items: center; gap: 0.25rem; text-decoration: none }

@@ -1,8 +1,33 @@
 // Who may see and do what. Queries and mutations get their rows from here, and don't test the user
 // themselves. A stranger is told that there's no such thing, so they can't tell what exists.
-import server/backend { Staff }
+import calls
+import server/backend { User }
+import ./roles { Role }
 import ./state { Class, State }
 
-pub fn classes_taught(db: State, teacher: Staff) -> List<(Text, Class)> {
-  db.classes.all_with_key(it => it.teacher, teacher.id).to_list()
+pub fn is_teacher(user: User) -> Bool { user.role >= Role.teacher.rank() }
+
+pub fn check_is_teacher(user: User) {
+  if not is_teacher(user) { fail calls.forbidden("That's only for teachers.") }
+}
+
+// ## Classes
+
+// Someone who is no longer a teacher loses their classes until they're made one again.
+pub fn classes_taught(db: State, user: User) -> List<(Text, Class)> {
+  if not is_teacher(user) { return [] }
+  db.classes.all_with_key(it => it.teacher, user.id).to_list()
+}
+
+pub fn classes_attended(db: State, user: User) -> List<(Text, Class)> {
+  keys = db.enrollments.all_with_key(it => it.student, user.id).keys()
+  keys.filter_map(((id, _)) => some((copy id, try db.classes.get(id))))
+}
+
+pub fn taught_class(db: State, user: User, id: Str) -> Class {
+  claim succeeds == (is_teacher(user) and db.teaches(user.id, id))
+
+  check_is_teacher(user)
+  if db.classes.get(id) is some(class) and class.teacher_id == user.id { return class }
+  fail calls.not_found("That isn't one of your classes.")
 }

@@ -1,22 +1,111 @@
 import test_tabs { css }
-import server/scenarios
-import ./account { joined }
+import server/scenarios { becomes_true, wait }
+import ./account { joined, signed_in }
+import ./home
 import ./main { play }
 import ./people { invited }
+import ./school { classroom, is_refusal }
 
-test "a teacher makes a class, which is listed for nobody else" with scenarios, test_tabs {
+with scenarios
+
+test "a teacher makes a class, and a student joins with its code" with test_tabs {
   play(() => {
-    tab = invited("tess", :teacher).0.open_tab("/")
-    tab.click("New class")
-    tab.type("Class name", "Year 9 Science")
-    tab.click("Create class")
-    expect tab.texts(css("main h2")) == ["Year 9 Science"]
-    expect invited("omar", :admin).0.send(Server.classes.list()).is_empty()
+    desk = invited("tess", :teacher).0.open_tab("/")
+    desk.click("New class")
+    desk.type("Class name", "Year 9 Science")
+    desk.click("Create class")
+    code = copy desk.texts(css("code"))[0]
+
+    tab = joined("ann").open_tab("/")
+    expect not tab.is_visible("New class")
+    tab.click("Join a class")
+    tab.type("Class code", "AAAA-AAAA")
+    tab.click("Join")
+    expect tab.is_visible("No class has that code. Check it with your teacher.")
+    tab.type("Class code", code.lower_ascii().replace("-", " "))
+    tab.click("Join")
+    expect tab.texts(css("main h2")) == ["Year 9 Science"] and tab.is_visible("Taught by tess")
+    expect becomes_true(5s, () => desk.is_visible("1 student · Code {code}"))
   })
 }
 
-test "a student can't make a class" with scenarios {
+test "a copied link fills in the code, until the code is replaced" with test_tabs {
   play(() => {
-    expect joined("ann").send(Server.classes.add("Mine")) fails e and e.kind is :forbidden
+    room = classroom()
+    desk = room.teacher.open_tab("/classes/{room.id}")
+    desk.click("Copy link")
+    expect desk.copied() is some(link) and link.ends_with("/?code={room.code}")
+    tab = joined("ann").open_tab("/?code={room.code}")
+    tab.click("Join")
+    expect tab.texts(css("main h2")) == ["Science"]
+
+    desk.click("New code")
+    desk.click("Replace")
+    bo = joined("bo")
+    expect bo.send(Server.home.join(room.code)) fails e and e.message.starts_with("No class")
+    bo.send(Server.home.join(desk.texts(css(".code"))[0]))
+  })
+}
+
+test "a removed student stays out until the teacher readmits them" with test_tabs {
+  play(() => {
+    room = classroom()
+    ann = room.enroll("ann")
+    desk = room.teacher.open_tab("/classes/{room.id}")
+    expect desk.is_visible("ann@example.com")
+    desk.click("Remove ann")
+    expect ann.send(Server.home.attended()).is_empty()
+    expect room.teacher.send(Server.home.taught())[0].student_count == 0
+    expect ann.send(Server.home.join(room.code)) fails e and e.message.contains("were removed")
+    wait(1s)
+    desk.click("Readmit ann")
+    expect ann.send(Server.home.attended()).size == 1
+  })
+}
+
+test "a teacher renames a class" with test_tabs {
+  play(() => {
+    desk = classroom().teacher.open_tab("/")
+    desk.click("Students in Science")
+    desk.click("Rename")
+    desk.type("Class name", "Physics")
+    desk.click("Save")
+    expect desk.texts(css("h1")) == ["Physics"]
+  })
+}
+
+test "nobody joins a class twice, or joins their own" {
+  play(() => {
+    room = classroom()
+    joining = Server.home.join(room.code)
+    expect room.enroll("ann").send(joining) fails e and e.message == "You're already in that class."
+    expect room.teacher.send(joining) fails e and e.message == "You teach that class."
+  })
+}
+
+test "a class is closed to its students, other teachers and the admin" {
+  play(() => {
+    room = classroom()
+    ann = room.enroll("ann")
+    expect ann.send(Server.classes.add("Mine")) fails e and e.kind is :forbidden
+    for other in [ann, invited("omar", :teacher).0, signed_in("admin")] {
+      expect other.send(Server.home.taught()).is_empty()
+      expect other.send(Server.classes.roster(room.id)) fails e and is_refusal(e)
+      expect other.send(Server.classes.replace_code(room.id)) fails e and is_refusal(e)
+      expect other.send(Server.classes.rename(room.id, Edit.of("Science", "Art"))) fails e
+        and is_refusal(e)
+      expect other.send(Server.classes.set_removed(room.id, room.student_id("ann"), true)) fails e
+        and is_refusal(e)
+    }
+  })
+}
+
+test "someone who is no longer a teacher loses their classes" {
+  play(() => {
+    (tess, tess_id) = invited("tess", :teacher)
+    id = tess.send(Server.classes.add("Science"))
+    signed_in("admin").send(Server.people.set_role(tess_id, :student))
+    expect tess.send(Server.home.taught()).is_empty()
+    expect tess.send(Server.classes.roster(id)) fails e and e.kind is :forbidden
   })
 }

@@ -6,3 +6,10 @@ pub fn only_teacher_changes_class(before: State, after: State, user_id: Str) -> 
     new_class?.teacher_id == user_id and (old_class is none or old_class?.teacher_id == user_id)
   })
 }
+
+pub fn enrollment_is_allowed(before: State, after: State, user_id: Str) -> Bool {
+  after.enrollments.all_changes(before.enrollments, (key, old_enrollment, _) => {
+    (class_id, student_id) = key
+    if old_enrollment is none { student_id == user_id } else { before.teaches(user_id, class_id) }
+  })
+}

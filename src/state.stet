@@ -19,12 +19,40 @@ pub ClassIndexes is store.Indexes<Text, Class> {
   }
 }
 
+// A student who is removed keeps their row, so that the code doesn't let them back in.
+pub data Enrollment { email: Text, is_removed: Bool = false }
+
+// The ids of a class and of a student.
+pub type EnrollmentKey = (Text, Text)
+
+pub data EnrollmentIndexes { student: store.Index<Text> }
+
+pub EnrollmentIndexes is store.Indexes<EnrollmentKey, Enrollment> {
+  fn add_keys(edit self, key: EnrollmentKey, enrollment: Enrollment) {
+    if not enrollment.is_removed { @student.add(key.1) }
+  }
+}
+
 pub type State {
   pub names: store.Table<Text, UserName> = store.Table(),  // by user id
   pub classes: store.Table<Text, Class, store.InMemory, ClassIndexes> = store.Table(),
+  pub enrollments: store.Table<EnrollmentKey, Enrollment, store.InMemory, EnrollmentIndexes> =
+    store.Table(),
 }
 
 pub State is store.Tables
+
+pub fn State.teaches(self, user_id: Str, class_id: Str) -> Bool {
+  claim result == (@classes.row(class_id) is some(class) and class.teacher_id == user_id)
+
+  @classes.get(class_id)?.teacher_id == user_id
+}
+
+pub fn State.attends(self, user_id: Str, class_id: Str) -> Bool {
+  claim result == (@enrollments.row((class_id, user_id)) is some(place) and not place.is_removed)
+
+  @enrollments.get((class_id, user_id))?.is_removed == false
+}
 
 pub const database = saved_state.Database<State>.new()
 
@@ -48,7 +76,7 @@ pub State is saved_state.Stored {
   // has `stet prove` show that no mutation or job can break that rule.
   fn rules(before: State, after: State, edit tx: saved_state.Tx) {
     // A new table won't compile until it's listed here, as a reminder to give it a rule.
-    State { names, classes: _ } = after
+    State { names, classes: _, enrollments: _ } = after
 
     only_own_name = names.all_changes(before.names, (member_id, _, _) => member_id == tx.user_id)
     tx.guard_rule(
@@ -61,5 +89,11 @@ pub State is saved_state.Stored {
       rules.only_teacher_changes_class(before, after, tx.user_id),
     )
     proved require kept_classes
+
+    kept_enrollments = tx.keeps_rule(
+      "students enroll themselves, and only their teacher removes them",
+      rules.enrollment_is_allowed(before, after, tx.user_id),
+    )
+    proved require kept_enrollments
   }
 }

@@ -3,10 +3,14 @@
 
 const science = Class { teacher_id: "tess", name: "Science", code: "AAAA-AAAA" }
 
-// Tess teaches Science.
+// Tess teaches Science to Ann and Bo, and has removed Cy.
 fn school() -> State {
   var db = State {}
   db.classes.insert("science", science)
+  for id in ["ann", "bo", "cy"] {
+    db.enrollments.insert(("science", id), Enrollment { email: "", is_removed: id == "cy" })
+  }
+
   db
 }
 
@@ -36,4 +40,17 @@ test "only its teacher changes a class" {
   expect broken_rule(school(), "tess", db => db.classes.put("science", renamed)) == ""
   expect broken_rule(school(), "omar", db => db.classes.put("science", renamed)) == rule
   expect broken_rule(school(), each("omar", "tess"), db => db.classes.put("science", taken)) == rule
+}
+
+fn enroll(edit db: State, id: Str) {
+  db.enrollments.put(("science", id), Enrollment { email: "" })
+}
+
+test "students enroll themselves, and only their teacher removes them" {
+  rule = "students enroll themselves, and only their teacher removes them"
+  expect broken_rule(school(), "di", db => enroll(edit db, "di")) == ""
+  expect broken_rule(school(), "tess", db => enroll(edit db, "cy")) == ""
+  expect broken_rule(school(), "ann", db => enroll(edit db, "di")) == rule
+  expect broken_rule(school(), "cy", db => enroll(edit db, "cy")) == rule
+  expect broken_rule(school(), "ann", db => db.enrollments.remove(("science", "bo"))) == rule
 }

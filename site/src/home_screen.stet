@@ -1,28 +1,74 @@
-// The first screen lists the classes that someone teaches.
+// The first screen lists the classes that someone teaches, and those that they attend.
 import icons { Icon }
 import ../../src/account
 import ../../src/classes
+import ../../src/home { AttendedClass, TaughtClass }
 import ./layout { Field, FormButtons, FormDialog, Shell }
 
-view HomeScreen() at "/" in Shell {
+// A link that has a class's `code` opens the form for joining it.
+view HomeScreen(edit code: Text = "") at "/" in Shell {
   live is_teacher = await Server.account.is_teacher()
+  live taught = await Server.home.taught()
+  live attended = await Server.home.attended()
+  var is_adding = false
+  var is_joining = false
 
   <title>"Your classes"</title>
-  if @is_teacher { <TaughtClasses/> }
-}
-
-view TaughtClasses() {
-  live taught = Server.classes.list()
-  var is_adding = false
-
   <header>
     <h1>"Your classes"</h1>
-    <button class="primary" on.click={@is_adding = true}>
-      <Icon name={icons.plus}/>"New class"
+    <button class.primary={not @is_teacher and @attended.is_empty()} on.click={@is_joining = true}>
+      "Join a class"
     </button>
+    if @is_teacher {
+      <button class.primary={@taught.is_empty()} on.click={@is_adding = true}>
+        <Icon name={icons.plus}/>"New class"
+      </button>
+    }
   </header>
+  for class in @taught { <TaughtCard taught={class}/> }
+  for class in @attended { <AttendedCard attended={class}/> }
+  if @taught.is_empty() and @attended.is_empty() {
+    <div class="empty">
+      <Icon name={icons.school}/>
+      if @is_teacher {
+        <p>"Start a class, and you'll get a code for your students to join with."</p>
+      } else {
+        <p>"Ask your teacher for the class's code, and join with it."</p>
+        <small>"Here to teach? Ask this site's admin to make you a teacher."</small>
+      }
+    </div>
+  }
   if @is_adding { <NewClassDialog on.close={@is_adding = false}/> }
-  for class in @taught else [] { <h2>{class.name}</h2> }
+  if @is_joining or not @code.is_empty() {
+    <JoinDialog code={@code} on.close={(@is_joining, @code) = (false, "")}/>
+  }
+}
+
+view TaughtCard(taught: TaughtClass) {
+  <article class="card stack">
+    <header class="row">
+      <hgroup>
+        <h2>{taught.name}</h2>
+        <p>
+          "{taught.student_count.with_noun("student", "students")} · Code "
+          <code>{taught.code}</code>
+        </p>
+      </hgroup>
+      <a
+        class="button ghost end"
+        href="/classes/{taught.id}"
+        aria-label="Students in {taught.name}"
+      >
+        <Icon name={icons.users}/>"Students"
+      </a>
+    </header>
+  </article>
+}
+
+view AttendedCard(attended: AttendedClass) {
+  <article class="card stack">
+    <hgroup><h2>{attended.name}</h2><p>"Taught by {attended.teacher}"</p></hgroup>
+  </article>
 }
 
 view NewClassDialog(on.close) {
@@ -35,6 +81,21 @@ view NewClassDialog(on.close) {
     >
       <Field label="Class name" name="name" placeholder="Year 9 Science" required autofocus/>
       <FormButtons submit="Create class" on.cancel={on.close()}/>
+    </form>
+  </FormDialog>
+}
+
+view JoinDialog(code: Text, on.close) {
+  <FormDialog title="Join your class" on.close={on.close()}>
+    // allow(unchecked-edit): The code comes from a link, and replaces nothing that's saved.
+    <form
+      on.submit={
+        await Server.home.join(form)
+        on.close()
+      }
+    >
+      <Field label="Class code" name="code" value={code} required autocomplete="off" autofocus/>
+      <FormButtons submit="Join" on.cancel={on.close()}/>
     </form>
   </FormDialog>
 }

@@ -80,3 +80,7 @@ pub view FormButtons(submit: Str, on.cancel) {
     <button type="button" on.click={on.cancel()}>"Cancel"</button>
   </footer>
 }
+
+pub view BackLink() {
+  <a class="back" href="/"><Icon name={icons.chevron_left}/>"Your classes"</a>
+}

@@ -1,0 +1,45 @@
+// The first screen: the classes that someone teaches or attends, and joining another.
+import calls
+import server/backend { Tx, User }
+import ./access
+import ./account
+import ./class_codes
+import ./classes
+import ./state { Enrollment, State }
+
+pub data TaughtClass { key id: Text, name: Text, code: Text, student_count: Int }
+pub data AttendedClass { key id: Text, name: Text, teacher: Text }
+
+export query taught(user: User, db: State) -> List<TaughtClass> {
+  access.classes_taught(db, user).map(((id, class)) => TaughtClass {
+    id,
+    name: class.name,
+    code: class.code,
+    student_count: classes.size_of(db, id),
+  })
+}
+
+export query attended(user: User, db: State) -> List<AttendedClass> {
+  access.classes_attended(db, user).map(((id, class)) => AttendedClass {
+    id,
+    name: class.name,
+    teacher: account.name_of(db, class.teacher_id),
+  })
+}
+
+export mutation join(user: User, edit db: State, edit tx: Tx, code: Text) {
+  (class_id, class) = db.classes.find(it => it.code, class_codes.tidy(code))
+    else fail calls.invalid("No class has that code. Check it with your teacher.", field: "code")
+  if class.teacher_id == user.id { fail calls.invalid("You teach that class.", field: "code") }
+
+  if db.enrollments.get((class_id, user.id))?.is_removed == true {
+    fail calls.forbidden("You were removed from that class. Ask its teacher to let you back in.")
+  }
+
+  if db.attends(user.id, class_id) {
+    fail calls.invalid("You're already in that class.", field: "code")
+  }
+
+  email = tx.members.get(user.id)?.name else panic("a user has an account")
+  db.enrollments.insert((class_id, user.id), Enrollment { email })
+}

@@ -1,0 +1,30 @@
+// The people and the steps that the scenes share.
+import calls { CallError }
+import server/scenarios { TestClient }
+import ./account { joined }
+import ./classes
+import ./home
+import ./people { invited }
+
+pub data Classroom { teacher: TestClient, id: Text, code: Text }
+
+// Tess teaches Science.
+pub fn classroom(teacher_name: Str = "tess") -> Classroom {
+  (teacher, _) = invited(teacher_name, :teacher)
+  id = teacher.send(Server.classes.add("Science"))
+  Classroom { teacher, id, code: teacher.send(Server.classes.roster(id)).code }
+}
+
+pub fn Classroom.enroll(self, name: Str) -> TestClient {
+  student = joined(name)
+  student.send(Server.home.join(@code))
+  student
+}
+
+pub fn Classroom.student_id(self, name: Str) -> Text {
+  students = @teacher.send(Server.classes.roster(@id)).students
+  students.first_where(it => it.name == name)?.id else panic("{name} isn't in the class")
+}
+
+// Whether a call was turned away because of who made it.
+pub fn is_refusal(error: CallError) -> Bool { error.kind is :forbidden | :not_found }
