@@ -22,3 +22,5 @@ h2 { font-size: 1.4rem }
 fieldset[name=code] { display: contents }
 
 .back { display: inline-flex; align-items: center; gap: 0.25rem; text-decoration: none }
+.prompt { font-size: 1.1rem; font-weight: 600; white-space: pre-line; overflow-wrap: anywhere }
+.eyebrow { font-size: 0.85rem; font-weight: 400; color: var(--muted-foreground) }

@@ -2,6 +2,7 @@
 // themselves. A stranger is told that there's no such thing, so they can't tell what exists.
 import calls
 import server/backend { User }
+import ./quiz { Quiz }
 import ./roles { Role }
 import ./state { Class, State }
 
@@ -31,3 +32,30 @@ pub fn taught_class(db: State, user: User, id: Str) -> Class {
   if db.classes.get(id) is some(class) and class.teacher_id == user.id { return class }
   fail calls.not_found("That isn't one of your classes.")
 }
+
+// ## Quizzes
+
+// A quiz that the caller teaches. Only this module can make one, so the check can't be skipped.
+pub check TaughtQuiz { pub readonly id: Text, pub readonly quiz: Quiz }
+
+pub fn taught_quiz(db: State, user: User, id: Str) -> TaughtQuiz {
+  claim succeeds
+    == (is_teacher(user)
+      and db.quizzes.row(id) is some(saved)
+      and db.teaches(user.id, saved.class_id))
+
+  check_is_teacher(user)
+  if db.quizzes.get(id) is some(quiz) and db.teaches(user.id, quiz.class_id) {
+    return TaughtQuiz { id, quiz }
+  }
+
+  fail calls.not_found(no_such_quiz)
+}
+
+// The newest comes first.
+pub fn taught_quizzes(db: State, user: User, class_id: Str) -> List<TaughtQuiz> {
+  ids = db.quizzes.all_with_key(it => it.class, class_id).reversed().keys()
+  ids.map(id => taught_quiz(db, user, id))
+}
+
+const no_such_quiz = "That quiz isn't in any of your classes."

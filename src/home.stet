@@ -5,9 +5,17 @@ import ./access
 import ./account
 import ./class_codes
 import ./classes
+import ./quizzes
 import ./state { Enrollment, State }
 
-pub data TaughtClass { key id: Text, name: Text, code: Text, student_count: Int }
+pub data TaughtClass {
+  key id: Text,
+  name: Text,
+  code: Text,
+  student_count: Int,
+  quizzes: List<quizzes.Summary>,
+}
+
 pub data AttendedClass { key id: Text, name: Text, teacher: Text }
 
 export query taught(user: User, db: State) -> List<TaughtClass> {
@@ -16,6 +24,7 @@ export query taught(user: User, db: State) -> List<TaughtClass> {
     name: class.name,
     code: class.code,
     student_count: classes.size_of(db, id),
+    quizzes: access.taught_quizzes(db, user, id).map(quiz => quizzes.summarize(quiz)),
   })
 }
 

@@ -13,3 +13,10 @@ pub fn enrollment_is_allowed(before: State, after: State, user_id: Str) -> Bool 
     if old_enrollment is none { student_id == user_id } else { before.teaches(user_id, class_id) }
   })
 }
+
+pub fn only_teacher_changes_quiz(before: State, after: State, user_id: Str) -> Bool {
+  after.quizzes.all_changes(before.quizzes, (_, old_quiz, new_quiz) => {
+    if old_quiz is some(quiz) and not before.teaches(user_id, quiz.class_id) { return false }
+    if new_quiz is some(quiz) { before.teaches(user_id, quiz.class_id) } else { true }
+  })
+}

@@ -3,8 +3,10 @@ import calls { CallError }
 import server/scenarios { TestClient }
 import ./account { joined }
 import ./classes
+import ./drafting
 import ./home
 import ./people { invited }
+import ./quiz { Content, Question }
 
 pub data Classroom { teacher: TestClient, id: Text, code: Text }
 
@@ -28,3 +30,13 @@ pub fn Classroom.student_id(self, name: Str) -> Text {
 
 // Whether a call was turned away because of who made it.
 pub fn is_refusal(error: CallError) -> Bool { error.kind is :forbidden | :not_found }
+
+pub const plants = Content {
+  title: "Plants",
+  questions: [
+    Question { id: 1, prompt: "Which gas goes in?", model_answer: "Carbon dioxide", worth: 2 },
+    Question { id: 2, prompt: "Which sugar is made?", model_answer: "Glucose", worth: 3 },
+  ],
+}
+
+pub fn Classroom.draft_quiz(self) -> Text { @teacher.send(Server.drafting.add(@id, plants)) }

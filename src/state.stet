@@ -3,6 +3,7 @@
 import server/members
 import server/saved_state
 import server/store
+import ./quiz { Quiz }
 import ./roles { Role }
 import ./rules
 import ./texts { Title, UserName }
@@ -33,11 +34,18 @@ pub EnrollmentIndexes is store.Indexes<EnrollmentKey, Enrollment> {
   }
 }
 
+pub data QuizIndexes { class: store.Index<Text> }
+
+pub QuizIndexes is store.Indexes<Text, Quiz> {
+  fn add_keys(edit self, _id: Text, quiz: Quiz) { @class.add(quiz.class_id) }
+}
+
 pub type State {
   pub names: store.Table<Text, UserName> = store.Table(),  // by user id
   pub classes: store.Table<Text, Class, store.InMemory, ClassIndexes> = store.Table(),
   pub enrollments: store.Table<EnrollmentKey, Enrollment, store.InMemory, EnrollmentIndexes> =
     store.Table(),
+  pub quizzes: store.Table<Text, Quiz, store.InMemory, QuizIndexes> = store.Table(),
 }
 
 pub State is store.Tables
@@ -76,7 +84,7 @@ pub State is saved_state.Stored {
   // has `stet prove` show that no mutation or job can break that rule.
   fn rules(before: State, after: State, edit tx: saved_state.Tx) {
     // A new table won't compile until it's listed here, as a reminder to give it a rule.
-    State { names, classes: _, enrollments: _ } = after
+    State { names, classes: _, enrollments: _, quizzes: _ } = after
 
     only_own_name = names.all_changes(before.names, (member_id, _, _) => member_id == tx.user_id)
     tx.guard_rule(
@@ -95,5 +103,11 @@ pub State is saved_state.Stored {
       rules.enrollment_is_allowed(before, after, tx.user_id),
     )
     proved require kept_enrollments
+
+    kept_quizzes = tx.keeps_rule(
+      "only its teacher changes a quiz",
+      rules.only_teacher_changes_quiz(before, after, tx.user_id),
+    )
+    proved require kept_quizzes
   }
 }

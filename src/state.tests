@@ -1,11 +1,18 @@
 // These tests break each rule in `State.rules` on purpose. The mutations never do, so nothing else
 // would notice if a rule were weakened or removed.
+import ./quiz { Content, Question, Stage }
 
 const science = Class { teacher_id: "tess", name: "Science", code: "AAAA-AAAA" }
 
-// Tess teaches Science to Ann and Bo, and has removed Cy.
-fn school() -> State {
+const content = Content {
+  title: "Plants",
+  questions: [Question { id: 1, prompt: "Gas?", worth: 2 }],
+}
+
+// Tess teaches Science to Ann and Bo, and has removed Cy. The class has one quiz, at this stage.
+fn school(stage: Stage = :draft) -> State {
   var db = State {}
+  db.quizzes.insert("plants", Quiz { class_id: "science", content, stage })
   db.classes.insert("science", science)
   for id in ["ann", "bo", "cy"] {
     db.enrollments.insert(("science", id), Enrollment { email: "", is_removed: id == "cy" })
@@ -53,4 +60,17 @@ test "students enroll themselves, and only their teacher removes them" {
   expect broken_rule(school(), "ann", db => enroll(edit db, "di")) == rule
   expect broken_rule(school(), "cy", db => enroll(edit db, "cy")) == rule
   expect broken_rule(school(), "ann", db => db.enrollments.remove(("science", "bo"))) == rule
+}
+
+fn retitle(edit db: State) {
+  _ = db.quizzes.update("plants", quiz => { quiz.content.title = "Trees" })
+}
+
+test "only its teacher changes a quiz" {
+  rule = "only its teacher changes a quiz"
+  another = Quiz { class_id: "science", content }
+  expect broken_rule(school(), "tess", db => retitle(edit db)) == ""
+  expect broken_rule(school(), "ann", db => retitle(edit db)) == rule
+  expect broken_rule(school(), "ann", db => db.quizzes.remove("plants")) == rule
+  expect broken_rule(school(), "ann", db => db.quizzes.put("another", another)) == rule
 }

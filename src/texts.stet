@@ -5,3 +5,9 @@ pub type UserName = Text
 
 pub type Title = Text
   where not it.is_blank() and it.char_count() <= 80, "Enter a name of up to 80 characters."
+
+pub type Prompt = Text
+  where not it.is_blank() and it.char_count() <= 1_000,
+    "Enter a question of up to 1,000 characters."
+
+pub type AnswerText = Text where it.char_count() <= 200, "Keep the answer to 200 characters."

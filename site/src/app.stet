@@ -5,8 +5,10 @@ import site
 import ./layout { Layout }
 import ./account_screen
 import ./class_screen
+import ./editor_screens
 import ./home_screen
 import ./people_screen
+import ./questions_screen
 import ./reset_screens
 import ./welcome { Welcome }
 

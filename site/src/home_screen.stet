@@ -2,7 +2,8 @@
 import icons { Icon }
 import ../../src/account
 import ../../src/classes
-import ../../src/home { AttendedClass, TaughtClass }
+import ../../src/home
+import ./class_cards { AttendedCard, TaughtCard }
 import ./layout { Field, FormButtons, FormDialog, Shell }
 
 // A link that has a class's `code` opens the form for joining it.
@@ -42,33 +43,6 @@ view HomeScreen(edit code: Text = "") at "/" in Shell {
   if @is_joining or not @code.is_empty() {
     <JoinDialog code={@code} on.close={(@is_joining, @code) = (false, "")}/>
   }
-}
-
-view TaughtCard(taught: TaughtClass) {
-  <article class="card stack">
-    <header class="row">
-      <hgroup>
-        <h2>{taught.name}</h2>
-        <p>
-          "{taught.student_count.with_noun("student", "students")} · Code "
-          <code>{taught.code}</code>
-        </p>
-      </hgroup>
-      <a
-        class="button ghost end"
-        href="/classes/{taught.id}"
-        aria-label="Students in {taught.name}"
-      >
-        <Icon name={icons.users}/>"Students"
-      </a>
-    </header>
-  </article>
-}
-
-view AttendedCard(attended: AttendedClass) {
-  <article class="card stack">
-    <hgroup><h2>{attended.name}</h2><p>"Taught by {attended.teacher}"</p></hgroup>
-  </article>
 }
 
 view NewClassDialog(on.close) {

@@ -1,0 +1,5 @@
+/* A quiz's link covers its whole row. */
+li { position: relative }
+li a { font-size: 1.05rem; font-weight: 600; text-decoration: none }
+li a::after { content: ""; position: absolute; inset: 0 }
+li:hover a { text-decoration: underline }

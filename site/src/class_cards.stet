@@ -1,0 +1,55 @@
+// A class and its quizzes, on the first screen.
+import icons { Icon }
+import ../../src/home { AttendedClass, TaughtClass }
+import ../../src/quizzes { Summary }
+import ./wording
+
+pub view TaughtCard(taught: TaughtClass) {
+  <article class="card stack">
+    <header class="row">
+      <hgroup>
+        <h2>{taught.name}</h2>
+        <p>
+          "{taught.student_count.with_noun("student", "students")} · Code "
+          <code>{taught.code}</code>
+        </p>
+      </hgroup>
+      <a
+        class="button ghost end"
+        href="/classes/{taught.id}"
+        aria-label="Students in {taught.name}"
+      >
+        <Icon name={icons.users}/>"Students"
+      </a>
+      <a
+        class="button"
+        href="/classes/{taught.id}/new-quiz"
+        aria-label="New quiz for {taught.name}"
+      >
+        <Icon name={icons.plus}/>"New quiz"
+      </a>
+    </header>
+    if taught.quizzes.is_empty() {
+      <p class="muted">"No quizzes yet. Write one while your students join."</p>
+    } else {
+      <ul class="list">
+        for quiz in taught.quizzes { <TaughtQuizRow quiz={quiz}/> }
+      </ul>
+    }
+  </article>
+}
+
+view TaughtQuizRow(quiz: Summary) {
+  <li>
+    <div>
+      <a href="/quizzes/{quiz.id}">{quiz.title}</a>
+      <small>{wording.quiz_size(quiz.question_count, quiz.full_marks)}</small>
+    </div>
+  </li>
+}
+
+pub view AttendedCard(attended: AttendedClass) {
+  <article class="card stack">
+    <hgroup><h2>{attended.name}</h2><p>"Taught by {attended.teacher}"</p></hgroup>
+  </article>
+}

@@ -1,0 +1,13 @@
+// A question with its model answer.
+import ../../src/quiz { Question }
+import ./wording
+
+pub view QuestionText(position: Size, question: Question) {
+  <div>
+    <p class="eyebrow">{wording.question_heading(position, question.worth)}</p>
+    <p class="prompt">{question.prompt}</p>
+    if not question.model_answer.is_blank() {
+      <p class="muted">"Model answer: " <strong>{question.model_answer}</strong></p>
+    }
+  </div>
+}

@@ -1,0 +1,66 @@
+// Goes around each of a teacher's screens for one quiz.
+import calls
+import icons { Icon }
+import router
+import widgets/dialog
+import widgets/menus
+import ../../src/drafting
+import ../../src/home
+import ../../src/quizzes { Overview }
+import ./layout { BackLink, Shell }
+import ./wording
+
+pub view QuizFrame(id: Text, children: view()) at "/quizzes/{id}" in Shell {
+  live overview = await Server.quizzes.overview(id)
+  live quiz = @overview.summary
+
+  <title>{@quiz.title}</title>
+  <header>
+    <hgroup>
+      <BackLink/>
+      <h1>{@quiz.title}</h1>
+      <p>"{@overview.class_name} · {wording.quiz_size(@quiz.question_count, @quiz.full_marks)}"</p>
+    </hgroup>
+    <QuizMenu id={id} overview={@overview}/>
+  </header>
+  children()
+}
+
+view QuizMenu(id: Text, overview: Overview) {
+  live decision = calls.deciding_on(overview.content)
+
+  action copy_to(class_id: Text) {
+    skip if running
+
+    copy_id = await Server.drafting.add(class_id, overview.content)
+    router.push("/drafts/{copy_id}")
+  }
+
+  action delete() {
+    skip if running
+
+    if await dialog.confirm(
+      "Delete “{overview.content.title}”?",
+      accept: "Delete",
+      is_destructive: true,
+    ) {
+      await Server.drafting.delete(id, @decision.seen)
+      router.replace("/")
+    }
+  }
+
+  <menus.Menu aria-label="More" class="ghost icon">
+    view label() { <Icon name={icons.ellipsis}/> }
+    <CopyItems on.copy_to={copy_to(value)}/>
+    <menus.MenuItem on.click={delete()}>"Delete quiz"</menus.MenuItem>
+  </menus.Menu>
+}
+
+// This is a view of its own so that the classes are only fetched once the menu is open.
+view CopyItems(on.copy_to: Text) {
+  live taught = Server.home.taught()
+
+  for class in @taught else [] {
+    <menus.MenuItem on.click={on.copy_to(class.id)}>"Copy to {class.name}"</menus.MenuItem>
+  }
+}

@@ -1,0 +1,19 @@
+// A quiz, as it's saved.
+import ./texts { AnswerText, Prompt, Title }
+
+pub type Worth = Int where 1 <= it <= 9, "Choose from 1 to 9 marks."
+
+// `id` only tells the editor's rows apart. Elsewhere a question goes by its position, which can't
+// change once the quiz has been opened.
+pub data Question { key id: Int, prompt: Prompt, model_answer: AnswerText = "", worth: Worth = 1 }
+
+pub type Questions = List<Question> where 1 <= it.size <= 50, "A quiz has from 1 to 50 questions."
+
+// The part of a quiz that its teacher writes.
+pub data Content { title: Title, questions: Questions }
+
+pub type Stage = draft | open | marking | released
+
+pub data Quiz { class_id: Text, content: Content, stage: Stage = :draft }
+
+pub fn Quiz.full_marks(self) -> Int { @content.questions.sum(question => question.worth) }

@@ -1,0 +1,29 @@
+// A quiz as its teacher sees it.
+import server/backend { User }
+import ./access { TaughtQuiz }
+import ./quiz { Content, Stage }
+import ./state { State }
+
+pub data Summary { key id: Text, title: Text, stage: Stage, question_count: Int, full_marks: Int }
+pub data Overview { summary: Summary, class_id: Text, class_name: Text, content: Content }
+
+pub fn summarize(taught: TaughtQuiz) -> Summary {
+  quiz = taught.quiz
+  Summary {
+    id: taught.id,
+    title: quiz.content.title,
+    stage: quiz.stage,
+    question_count: quiz.content.questions.size,
+    full_marks: quiz.full_marks(),
+  }
+}
+
+export query overview(user: User, db: State, id: Text) -> Overview {
+  taught = access.taught_quiz(db, user, id)
+  Overview {
+    summary: summarize(taught),
+    class_id: taught.quiz.class_id,
+    class_name: access.taught_class(db, user, taught.quiz.class_id).name,
+    content: taught.quiz.content,
+  }
+}
