@@ -14,6 +14,13 @@ pub data Content { title: Title, questions: Questions }
 
 pub type Stage = draft | open | marking | released
 
-pub data Quiz { class_id: Text, content: Content, stage: Stage = :draft }
+pub data Quiz { class_id: Text, content: Content, stage: Stage = :draft, deadline: Moment? = none }
 
 pub fn Quiz.full_marks(self) -> Int { @content.questions.sum(question => question.worth) }
+
+// Whether it's still open although its time is up.
+pub fn Quiz.is_overdue(self, now: Moment) -> Bool {
+  @stage == :open and @deadline is some(deadline) and deadline <= now
+}
+
+pub fn Quiz.closed(self) -> Quiz { Quiz { ..self, stage: :marking, deadline: none } }

@@ -4,7 +4,15 @@ import ./access { TaughtQuiz }
 import ./quiz { Content, Stage }
 import ./state { State }
 
-pub data Summary { key id: Text, title: Text, stage: Stage, question_count: Int, full_marks: Int }
+pub data Summary {
+  key id: Text,
+  title: Text,
+  stage: Stage,
+  deadline: Moment?,
+  question_count: Int,
+  full_marks: Int,
+}
+
 pub data Overview { summary: Summary, class_id: Text, class_name: Text, content: Content }
 
 pub fn summarize(taught: TaughtQuiz) -> Summary {
@@ -13,6 +21,7 @@ pub fn summarize(taught: TaughtQuiz) -> Summary {
     id: taught.id,
     title: quiz.content.title,
     stage: quiz.stage,
+    deadline: quiz.deadline,
     question_count: quiz.content.questions.size,
     full_marks: quiz.full_marks(),
   }

@@ -14,9 +14,18 @@ pub fn enrollment_is_allowed(before: State, after: State, user_id: Str) -> Bool 
   })
 }
 
-pub fn only_teacher_changes_quiz(before: State, after: State, user_id: Str) -> Bool {
+pub fn only_teacher_changes_quiz(before: State, after: State, user_id: Str, now: Moment) -> Bool {
   after.quizzes.all_changes(before.quizzes, (_, old_quiz, new_quiz) => {
+    if old_quiz is some(quiz) and quiz.is_overdue(now) and new_quiz == quiz.closed() { return true }
     if old_quiz is some(quiz) and not before.teaches(user_id, quiz.class_id) { return false }
     if new_quiz is some(quiz) { before.teaches(user_id, quiz.class_id) } else { true }
+  })
+}
+
+pub fn opened_quiz_is_fixed(before: State, after: State) -> Bool {
+  after.quizzes.all_changes(before.quizzes, (_, old_quiz, new_quiz) => {
+    (some(was), some(now)) = (old_quiz, new_quiz) else return true
+    was.stage == :draft
+      or (now.stage != :draft and now.content == was.content and now.class_id == was.class_id)
   })
 }

@@ -1,5 +1,6 @@
 // The people and the steps that the scenes share.
-import calls { CallError }
+import calls { CallError, Seen }
+import time
 import server/scenarios { TestClient }
 import ./account { joined }
 import ./classes
@@ -7,6 +8,7 @@ import ./drafting
 import ./home
 import ./people { invited }
 import ./quiz { Content, Question }
+import ./stages
 
 pub data Classroom { teacher: TestClient, id: Text, code: Text }
 
@@ -40,3 +42,14 @@ pub const plants = Content {
 }
 
 pub fn Classroom.draft_quiz(self) -> Text { @teacher.send(Server.drafting.add(@id, plants)) }
+
+pub fn Classroom.open_quiz(self, deadline: Moment? = none) -> Text {
+  id = @draft_quiz()
+  @teacher.send(Server.stages.open(id, Seen.of(plants), deadline))
+  id
+}
+
+// A scene starts just after 09:00 on this day.
+pub fn today_at(clock: Str) -> Moment {
+  time.parse("2027-03-01T{clock}:00Z") else panic("not a time")
+}

@@ -34,10 +34,13 @@ pub EnrollmentIndexes is store.Indexes<EnrollmentKey, Enrollment> {
   }
 }
 
-pub data QuizIndexes { class: store.Index<Text> }
+pub data QuizIndexes { class: store.Index<Text>, deadline: store.Due }
 
 pub QuizIndexes is store.Indexes<Text, Quiz> {
-  fn add_keys(edit self, _id: Text, quiz: Quiz) { @class.add(quiz.class_id) }
+  fn add_keys(edit self, _id: Text, quiz: Quiz) {
+    @class.add(quiz.class_id)
+    if quiz.stage == :open { @deadline.add(quiz.deadline) }
+  }
 }
 
 pub type State {
@@ -105,9 +108,15 @@ pub State is saved_state.Stored {
     proved require kept_enrollments
 
     kept_quizzes = tx.keeps_rule(
-      "only its teacher changes a quiz",
-      rules.only_teacher_changes_quiz(before, after, tx.user_id),
+      "only its teacher changes a quiz, unless its deadline closes it",
+      rules.only_teacher_changes_quiz(before, after, tx.user_id, tx.now),
     )
     proved require kept_quizzes
+
+    kept_questions = tx.keeps_rule(
+      "the questions don't change once a quiz has been opened",
+      rules.opened_quiz_is_fixed(before, after),
+    )
+    proved require kept_questions
   }
 }

@@ -66,11 +66,29 @@ fn retitle(edit db: State) {
   _ = db.quizzes.update("plants", quiz => { quiz.content.title = "Trees" })
 }
 
-test "only its teacher changes a quiz" {
-  rule = "only its teacher changes a quiz"
+test "only its teacher changes a quiz, unless its deadline closes it" {
+  rule = "only its teacher changes a quiz, unless its deadline closes it"
   another = Quiz { class_id: "science", content }
   expect broken_rule(school(), "tess", db => retitle(edit db)) == ""
   expect broken_rule(school(), "ann", db => retitle(edit db)) == rule
   expect broken_rule(school(), "ann", db => db.quizzes.remove("plants")) == rule
   expect broken_rule(school(), "ann", db => db.quizzes.put("another", another)) == rule
+
+  for (time_left, expected) in [(0s, ""), (1s, rule)] {
+    var timed = school(:open)
+    quiz = Quiz { ..another, stage: :open, deadline: Moment.epoch() + time_left }
+    timed.quizzes.put("plants", quiz)
+    expect broken_rule(timed, "", db => db.quizzes.put("plants", quiz.closed())) == expected
+  }
+}
+
+fn set_stage(edit db: State, stage: Stage) {
+  _ = db.quizzes.update("plants", quiz => { quiz.stage = stage })
+}
+
+test "the questions don't change once a quiz has been opened" {
+  rule = "the questions don't change once a quiz has been opened"
+  opened = school(each(:open, :marking, :released))
+  expect broken_rule(opened, "tess", db => retitle(edit db)) == rule
+  expect broken_rule(opened, "tess", db => set_stage(edit db, :draft)) == rule
 }

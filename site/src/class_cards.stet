@@ -45,6 +45,12 @@ view TaughtQuizRow(quiz: Summary) {
       <a href="/quizzes/{quiz.id}">{quiz.title}</a>
       <small>{wording.quiz_size(quiz.question_count, quiz.full_marks)}</small>
     </div>
+    match quiz.stage {
+      :draft => <span class="badge">"Draft"</span>
+      :open => <span class="badge primary">"Open"</span>
+      :marking => <span class="badge warning">"Marking"</span>
+      :released => <span class="badge success">"Released"</span>
+    }
   </li>
 }
 

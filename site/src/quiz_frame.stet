@@ -8,6 +8,7 @@ import ../../src/drafting
 import ../../src/home
 import ../../src/quizzes { Overview }
 import ./layout { BackLink, Shell }
+import ./stage_card { StageCard }
 import ./wording
 
 pub view QuizFrame(id: Text, children: view()) at "/quizzes/{id}" in Shell {
@@ -23,6 +24,7 @@ pub view QuizFrame(id: Text, children: view()) at "/quizzes/{id}" in Shell {
     </hgroup>
     <QuizMenu id={id} overview={@overview}/>
   </header>
+  <StageCard overview={@overview}/>
   children()
 }
 

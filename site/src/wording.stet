@@ -1,4 +1,5 @@
 // Phrases that several screens use.
+import locale
 
 pub fn marks(count: Int) -> Text { count.with_noun("mark", "marks") }
 
@@ -8,4 +9,12 @@ pub fn quiz_size(question_count: Int, full_marks: Int) -> Text {
 
 pub fn question_heading(position: Size, worth: Int) -> Text {
   "Question {position + 1} · {marks(worth)}"
+}
+
+pub fn open_until(deadline: Moment?) -> Text {
+  if deadline is some(moment) {
+    "Open until {locale.date_time(moment)}"
+  } else {
+    "Open, with no deadline"
+  }
 }

@@ -1,0 +1,93 @@
+// Where a quiz has got to, and the buttons that move it on.
+import calls
+import editing { Draft }
+import ../../src/quiz { Content, Stage }
+import ../../src/quizzes { Overview, Summary }
+import ../../src/stages { Timing }
+import ./layout { Field, FormButtons, FormDialog }
+import ./wording
+
+table step_name(stage: Stage) -> Str {
+  :draft    => "Write"
+  :open     => "Collect"
+  :marking  => "Mark"
+  :released => "Release"
+}
+
+pub view StageCard(overview: Overview) {
+  live quiz = overview.summary
+
+  <div class="card stack stage">
+    <ol aria-label="Stages">
+      for stage in Stage.all {
+        <li
+          class.reached={Int(stage) <= Int(@quiz.stage)}
+          aria-current={if stage == @quiz.stage { "step" }}
+        >
+          {step_name(stage)}
+        </li>
+      }
+    </ol>
+    <div class="row">
+      match @quiz.stage {
+        :draft => <DraftStage id={@quiz.id} content={overview.content}/>
+        :open => <OpenStage quiz={@quiz}/>
+        :marking => <MarkingStage quiz={@quiz}/>
+        :released => <p>"Your students can see their marks, and appeal."</p>
+      }
+    </div>
+  </div>
+}
+
+view DraftStage(id: Text, content: Content) {
+  live decision = calls.deciding_on(content)
+  var is_opening = false
+
+  <p>"Only you can see this draft."</p>
+  <a class="button" href="/drafts/{id}">"Edit"</a>
+  <button class="primary" on.click={@is_opening = true}>"Open for answers"</button>
+  if @is_opening {
+    <FormDialog title="Open this quiz?" on.close={@is_opening = false}>
+      <form on.submit={await Server.stages.open(id, @decision.seen, form)}>
+        <div>
+          "Your students will see it at once, and you won't be able to change the questions."
+        </div>
+        <Field label="Deadline (optional)" name="deadline" type="datetime-local"/>
+        <FormButtons submit="Open quiz" on.cancel={@is_opening = false}/>
+      </form>
+    </FormDialog>
+  }
+}
+
+view OpenStage(quiz: Summary) {
+  var is_moving_deadline = false
+
+  <p>{wording.open_until(quiz.deadline)}</p>
+  <button on.click={@is_moving_deadline = true}>"Set deadline"</button>
+  <button class="primary" on.click={await Server.stages.close(quiz.id)}>"Close and mark"</button>
+  if @is_moving_deadline {
+    <DeadlineDialog quiz={quiz} on.close={@is_moving_deadline = false}/>
+  }
+}
+
+view DeadlineDialog(quiz: Summary, on.close) {
+  var draft = Draft.of(Timing { deadline: quiz.deadline })
+
+  <FormDialog title="When should it close?" on.close={on.close()}>
+    <form
+      edits={edit @draft}
+      key={quiz.id}
+      on.submit={
+        await Server.stages.move_deadline(quiz.id, form)
+        on.close()
+      }
+    >
+      <Field label="Deadline (optional)" type="datetime-local" value={edit @draft.deadline}/>
+      <FormButtons submit="Save" on.cancel={on.close()}/>
+    </form>
+  </FormDialog>
+}
+
+view MarkingStage(quiz: Summary) {
+  <button on.click={await Server.stages.reopen(quiz.id)}>"Reopen"</button>
+}
