@@ -2,9 +2,10 @@
 // themselves. A stranger is told that there's no such thing, so they can't tell what exists.
 import calls
 import server/backend { User }
+import server/private_rows
 import ./quiz { Quiz }
 import ./roles { Role }
-import ./state { Class, State }
+import ./state { Class, Paper, State }
 
 pub fn is_teacher(user: User) -> Bool { user.role >= Role.teacher.rank() }
 
@@ -58,4 +59,45 @@ pub fn taught_quizzes(db: State, user: User, class_id: Str) -> List<TaughtQuiz> 
   ids.map(id => taught_quiz(db, user, id))
 }
 
+// A quiz that has been opened in one of the caller's classes.
+pub check AttendedQuiz {
+  pub readonly id: Text,
+  pub readonly quiz: Quiz,
+  pub readonly student_id: Text,
+}
+
+pub fn attended_quiz(db: State, user: User, id: Str) -> AttendedQuiz {
+  claim succeeds
+    == (db.quizzes.row(id) is some(saved)
+      and saved.stage != :draft
+      and db.attends(user.id, saved.class_id))
+  claim if succeeds { result.student_id == user.id }
+
+  find_attended(db, user, id) else fail calls.not_found(no_such_quiz)
+}
+
+// The newest comes first.
+pub fn attended_quizzes(db: State, user: User, class_id: Str) -> List<AttendedQuiz> {
+  ids = db.quizzes.all_with_key(it => it.class, class_id).reversed().keys()
+  ids.filter_map(id => find_attended(db, user, id))
+}
+
+fn find_attended(db: State, user: User, id: Str) -> AttendedQuiz? {
+  quiz = try db.quizzes.get(id)
+  if quiz.stage == :draft or not db.attends(user.id, quiz.class_id) { return none }
+  AttendedQuiz { id, quiz, student_id: user.id }
+}
+
 const no_such_quiz = "That quiz isn't in any of your classes."
+
+// ## Papers
+// main.stet lists the functions that can look inside one.
+
+pub fn own_paper(db: State, attended: AttendedQuiz) -> Paper? {
+  claim if result is not none {
+    db.papers.row((attended.id, attended.student_id))?.owner == attended.student_id
+  }
+
+  stored = try db.papers.get((attended.id, attended.student_id))
+  stored.read(private_rows.read_as(attended.student_id))
+}

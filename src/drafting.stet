@@ -31,5 +31,9 @@ export mutation update(user: User, edit db: State, id: Text, change: Edit<Conten
 
 export mutation delete(user: User, edit db: State, id: Text, seen: Seen<Content>) {
   seen.check_unchanged(access.taught_quiz(db, user, id).quiz.content)
+  if db.papers.count_under(id) > 0 {
+    fail calls.invalid("Someone has handed this quiz in, so it can't be deleted.")
+  }
+
   db.quizzes.remove(id)
 }

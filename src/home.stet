@@ -5,6 +5,7 @@ import ./access
 import ./account
 import ./class_codes
 import ./classes
+import ./papers
 import ./quizzes
 import ./state { Enrollment, State }
 
@@ -16,7 +17,7 @@ pub data TaughtClass {
   quizzes: List<quizzes.Summary>,
 }
 
-pub data AttendedClass { key id: Text, name: Text, teacher: Text }
+pub data AttendedClass { key id: Text, name: Text, teacher: Text, quizzes: List<papers.Summary> }
 
 export query taught(user: User, db: State) -> List<TaughtClass> {
   access.classes_taught(db, user).map(((id, class)) => TaughtClass {
@@ -24,7 +25,7 @@ export query taught(user: User, db: State) -> List<TaughtClass> {
     name: class.name,
     code: class.code,
     student_count: classes.size_of(db, id),
-    quizzes: access.taught_quizzes(db, user, id).map(quiz => quizzes.summarize(quiz)),
+    quizzes: access.taught_quizzes(db, user, id).map(quiz => quizzes.summarize(db, quiz)),
   })
 }
 
@@ -33,6 +34,7 @@ export query attended(user: User, db: State) -> List<AttendedClass> {
     id,
     name: class.name,
     teacher: account.name_of(db, class.teacher_id),
+    quizzes: access.attended_quizzes(db, user, id).map(quiz => papers.summarize(db, quiz)),
   })
 }
 

@@ -23,4 +23,11 @@ pub fn Quiz.is_overdue(self, now: Moment) -> Bool {
   @stage == :open and @deadline is some(deadline) and deadline <= now
 }
 
+pub fn Quiz.takes_answers(self, now: Moment) -> Bool {
+  claim if result { @stage == :open }
+  claim if result and @deadline is some(deadline) { now < deadline }
+
+  @stage == :open and not @is_overdue(now)
+}
+
 pub fn Quiz.closed(self) -> Quiz { Quiz { ..self, stage: :marking, deadline: none } }

@@ -1,6 +1,7 @@
 // A quiz as its teacher sees it.
 import server/backend { User }
 import ./access { TaughtQuiz }
+import ./classes
 import ./quiz { Content, Stage }
 import ./state { State }
 
@@ -11,11 +12,13 @@ pub data Summary {
   deadline: Moment?,
   question_count: Int,
   full_marks: Int,
+  handed_in: Int,
+  not_handed_in: Int,
 }
 
 pub data Overview { summary: Summary, class_id: Text, class_name: Text, content: Content }
 
-pub fn summarize(taught: TaughtQuiz) -> Summary {
+pub fn summarize(db: State, taught: TaughtQuiz) -> Summary {
   quiz = taught.quiz
   Summary {
     id: taught.id,
@@ -24,13 +27,17 @@ pub fn summarize(taught: TaughtQuiz) -> Summary {
     deadline: quiz.deadline,
     question_count: quiz.content.questions.size,
     full_marks: quiz.full_marks(),
+    handed_in: db.papers.count_under(taught.id),
+    not_handed_in: classes.students_of(db, quiz.class_id).count(student => {
+      not student.is_removed and not db.papers.has((taught.id, student.id))
+    }),
   }
 }
 
 export query overview(user: User, db: State, id: Text) -> Overview {
   taught = access.taught_quiz(db, user, id)
   Overview {
-    summary: summarize(taught),
+    summary: summarize(db, taught),
     class_id: taught.quiz.class_id,
     class_name: access.taught_class(db, user, taught.quiz.class_id).name,
     content: taught.quiz.content,

@@ -29,3 +29,18 @@ pub fn opened_quiz_is_fixed(before: State, after: State) -> Bool {
       or (now.stage != :draft and now.content == was.content and now.class_id == was.class_id)
   })
 }
+
+pub fn paper_is_own_and_on_time(before: State, after: State, user_id: Str, now: Moment) -> Bool {
+  after.papers.all_changes(before.papers, (key, _, new_paper) => {
+    (quiz_id, student_id) = key
+    quiz = after.quizzes.get(quiz_id) else return false
+    is_own = student_id == user_id and new_paper?.owner == user_id
+    is_own and before.attends(user_id, quiz.class_id) and quiz.takes_answers(now)
+  })
+}
+
+pub fn answered_quiz_stays(before: State, after: State) -> Bool {
+  after.quizzes.all_changes(before.quizzes, (id, _, new_quiz) => {
+    new_quiz is not none or after.papers.count_under(id) == 0
+  })
+}

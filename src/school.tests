@@ -1,11 +1,12 @@
 // The people and the steps that the scenes share.
-import calls { CallError, Seen }
+import calls { CallError, Edit, Seen }
 import time
 import server/scenarios { TestClient }
 import ./account { joined }
 import ./classes
 import ./drafting
 import ./home
+import ./papers { Answer, Sheet }
 import ./people { invited }
 import ./quiz { Content, Question }
 import ./stages
@@ -52,4 +53,13 @@ pub fn Classroom.open_quiz(self, deadline: Moment? = none) -> Text {
 // A scene starts just after 09:00 on this day.
 pub fn today_at(clock: Str) -> Moment {
   time.parse("2027-03-01T{clock}:00Z") else panic("not a time")
+}
+
+pub fn sheet(gas: Str, sugar: Str) -> Sheet {
+  Sheet { answers: [Answer { question: 0, text: gas }, Answer { question: 1, text: sugar }] }
+}
+
+pub fn hand_in(student: TestClient, quiz_id: Str, gas: Str, sugar: Str = "") {
+  saved = student.send(Server.papers.mine(quiz_id)).sheet
+  _ = student.send(Server.papers.hand_in(quiz_id, Edit.of(saved, sheet(gas, sugar))))
 }

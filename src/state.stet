@@ -1,12 +1,13 @@
 // What the server saves, and the rules that it follows. Rows are held in memory, and each change is
 // synced to a log on disk before the reply is sent.
 import server/members
+import server/private_rows { Private }
 import server/saved_state
 import server/store
 import ./quiz { Quiz }
 import ./roles { Role }
 import ./rules
-import ./texts { Title, UserName }
+import ./texts { AnswerText, Title, UserName }
 
 // Students join a class by typing its code.
 pub data Class { teacher_id: Text, name: Title, code: Text }
@@ -43,12 +44,22 @@ pub QuizIndexes is store.Indexes<Text, Quiz> {
   }
 }
 
+// A student's answers, in the order of the questions. A paper holds no marks, since those belong to
+// piles.
+pub data Paper { answers: List<AnswerText>, handed_in: Moment }
+
+pub fn Paper.answer(self, question: Int) -> AnswerText { @answers.get(question) else "" }
+
+// The ids of a quiz and of a student.
+pub type PaperKey = (Text, Text)
+
 pub type State {
   pub names: store.Table<Text, UserName> = store.Table(),  // by user id
   pub classes: store.Table<Text, Class, store.InMemory, ClassIndexes> = store.Table(),
   pub enrollments: store.Table<EnrollmentKey, Enrollment, store.InMemory, EnrollmentIndexes> =
     store.Table(),
   pub quizzes: store.Table<Text, Quiz, store.InMemory, QuizIndexes> = store.Table(),
+  pub papers: store.Table<PaperKey, Private<Paper>> = store.Table(),
 }
 
 pub State is store.Tables
@@ -87,7 +98,7 @@ pub State is saved_state.Stored {
   // has `stet prove` show that no mutation or job can break that rule.
   fn rules(before: State, after: State, edit tx: saved_state.Tx) {
     // A new table won't compile until it's listed here, as a reminder to give it a rule.
-    State { names, classes: _, enrollments: _, quizzes: _ } = after
+    State { names, classes: _, enrollments: _, quizzes: _, papers: _ } = after
 
     only_own_name = names.all_changes(before.names, (member_id, _, _) => member_id == tx.user_id)
     tx.guard_rule(
@@ -118,5 +129,17 @@ pub State is saved_state.Stored {
       rules.opened_quiz_is_fixed(before, after),
     )
     proved require kept_questions
+
+    kept_papers = tx.keeps_rule(
+      "a student hands in only their own paper, and only while the quiz is open",
+      rules.paper_is_own_and_on_time(before, after, tx.user_id, tx.now),
+    )
+    proved require kept_papers
+
+    kept_answered = tx.keeps_rule(
+      "a quiz that has papers isn't deleted",
+      rules.answered_quiz_stays(before, after),
+    )
+    proved require kept_answered
   }
 }

@@ -92,3 +92,25 @@ test "the questions don't change once a quiz has been opened" {
   expect broken_rule(opened, "tess", db => retitle(edit db)) == rule
   expect broken_rule(opened, "tess", db => set_stage(edit db, :draft)) == rule
 }
+
+fn answer(edit db: State, student_id: Str, text: AnswerText) {
+  paper = Paper { answers: [text], handed_in: Moment.epoch() }
+  db.papers.put(("plants", student_id), Private(student_id, paper))
+}
+
+test "a student hands in only their own paper, and only while the quiz is open" {
+  rule = "a student hands in only their own paper, and only while the quiz is open"
+  expect broken_rule(school(:open), "ann", db => answer(edit db, "ann", "Air")) == ""
+  expect broken_rule(school(:open), each("bo", "tess"), db => answer(edit db, "ann", "Air")) == rule
+  expect broken_rule(school(:open), "cy", db => answer(edit db, "cy", "Air")) == rule
+  shut = school(each(:draft, :marking, :released))
+  expect broken_rule(shut, "ann", db => answer(edit db, "ann", "Air")) == rule
+}
+
+test "a paper that has been handed in is never removed" {
+  var answered = school(:open)
+  answer(edit answered, "ann", "Air")
+  expect broken_rule(answered, "ann", db => db.papers.remove(("plants", "ann"))) != ""
+  expect broken_rule(answered, "tess", db => db.quizzes.remove("plants"))
+    == "a quiz that has papers isn't deleted"
+}

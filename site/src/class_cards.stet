@@ -1,7 +1,8 @@
 // A class and its quizzes, on the first screen.
 import icons { Icon }
 import ../../src/home { AttendedClass, TaughtClass }
-import ../../src/quizzes { Summary }
+import ../../src/papers
+import ../../src/quizzes
 import ./wording
 
 pub view TaughtCard(taught: TaughtClass) {
@@ -39,7 +40,7 @@ pub view TaughtCard(taught: TaughtClass) {
   </article>
 }
 
-view TaughtQuizRow(quiz: Summary) {
+view TaughtQuizRow(quiz: quizzes.Summary) {
   <li>
     <div>
       <a href="/quizzes/{quiz.id}">{quiz.title}</a>
@@ -47,7 +48,7 @@ view TaughtQuizRow(quiz: Summary) {
     </div>
     match quiz.stage {
       :draft => <span class="badge">"Draft"</span>
-      :open => <span class="badge primary">"Open"</span>
+      :open => <span class="badge primary">"Open · {quiz.handed_in} handed in"</span>
       :marking => <span class="badge warning">"Marking"</span>
       :released => <span class="badge success">"Released"</span>
     }
@@ -57,5 +58,30 @@ view TaughtQuizRow(quiz: Summary) {
 pub view AttendedCard(attended: AttendedClass) {
   <article class="card stack">
     <hgroup><h2>{attended.name}</h2><p>"Taught by {attended.teacher}"</p></hgroup>
+    if attended.quizzes.is_empty() {
+      <p class="muted">"Quizzes will appear here as your teacher opens them."</p>
+    } else {
+      <ul class="list">
+        for quiz in attended.quizzes { <AttendedQuizRow quiz={quiz}/> }
+      </ul>
+    }
   </article>
+}
+
+view AttendedQuizRow(quiz: papers.Summary) {
+  <li>
+    <div>
+      <a href="/papers/{quiz.id}">{quiz.title}</a>
+      <small>
+        {wording.quiz_size(quiz.question_count, quiz.full_marks)}
+        if quiz.deadline is not none { " · {wording.open_until(quiz.deadline)}" }
+      </small>
+    </div>
+    match (quiz.stage, quiz.handed_in) {
+      (:open, none) => <span class="badge primary">"To answer"</span>
+      (:open, _) => <span class="badge success">"Handed in"</span>
+      (_, none) => <span class="badge">"Not handed in"</span>
+      else => <span class="badge">"Being marked"</span>
+    }
+  </li>
 }

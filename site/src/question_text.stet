@@ -1,4 +1,4 @@
-// A question with its model answer.
+// How questions and answers are shown.
 import ../../src/quiz { Question }
 import ./wording
 
@@ -10,4 +10,9 @@ pub view QuestionText(position: Size, question: Question) {
       <p class="muted">"Model answer: " <strong>{question.model_answer}</strong></p>
     }
   </div>
+}
+
+// What a student wrote.
+pub view Written(text: Str) {
+  if text.is_blank() { <p class="muted">"Left blank"</p> } else { <p class="written">{text}</p> }
 }

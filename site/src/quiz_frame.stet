@@ -54,7 +54,9 @@ view QuizMenu(id: Text, overview: Overview) {
   <menus.Menu aria-label="More" class="ghost icon">
     view label() { <Icon name={icons.ellipsis}/> }
     <CopyItems on.copy_to={copy_to(value)}/>
-    <menus.MenuItem on.click={delete()}>"Delete quiz"</menus.MenuItem>
+    if overview.summary.handed_in == 0 {
+      <menus.MenuItem on.click={delete()}>"Delete quiz"</menus.MenuItem>
+    }
   </menus.Menu>
 }
 

@@ -1,6 +1,7 @@
 // Where a quiz has got to, and the buttons that move it on.
 import calls
 import editing { Draft }
+import widgets/dialog
 import ../../src/quiz { Content, Stage }
 import ../../src/quizzes { Overview, Summary }
 import ../../src/stages { Timing }
@@ -62,9 +63,23 @@ view DraftStage(id: Text, content: Content) {
 view OpenStage(quiz: Summary) {
   var is_moving_deadline = false
 
-  <p>{wording.open_until(quiz.deadline)}</p>
+  action close() {
+    skip if running
+
+    missing = quiz.not_handed_in.with_noun("student hasn't", "students haven't")
+    detail = "{missing} handed in. You can reopen it until you release the results."
+    if quiz.not_handed_in == 0
+        or await dialog.confirm("Close this quiz?", detail: detail, accept: "Close quiz") {
+      await Server.stages.close(quiz.id)
+    }
+  }
+
+  <p>
+    <strong>"{quiz.handed_in} of {quiz.handed_in + quiz.not_handed_in} handed in"</strong>
+    <small>{wording.open_until(quiz.deadline)}</small>
+  </p>
   <button on.click={@is_moving_deadline = true}>"Set deadline"</button>
-  <button class="primary" on.click={await Server.stages.close(quiz.id)}>"Close and mark"</button>
+  <button class="primary" on.click={close()}>"Close and mark"</button>
   if @is_moving_deadline {
     <DeadlineDialog quiz={quiz} on.close={@is_moving_deadline = false}/>
   }

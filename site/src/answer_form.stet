@@ -1,0 +1,46 @@
+// The form in which a student answers a quiz.
+import editing { Draft }
+import locale
+import ../../src/papers { OwnPaper }
+import ./wording
+
+pub view AnswerForm(id: Text, paper: OwnPaper) {
+  var draft = Draft.of(paper.sheet)
+  live answered = @draft.answers.count(answer => not answer.text.text().is_blank())
+  live is_changed = @draft.value() != paper.sheet
+
+  <form edits={edit @draft} key={id} on.submit={await Server.papers.hand_in(id, form)}>
+    for i, question in paper.questions key i {
+      <div class="card">
+        <p class="eyebrow">{wording.question_heading(i, question.worth)}</p>
+        <label>
+          <span class="prompt">{question.prompt}</span>
+          <input
+            class="written"
+            value={edit @draft.answers[i].text}
+            autocomplete="off"
+            spellcheck="false"
+          />
+        </label>
+      </div>
+    }
+    <div class="row hand-in">
+      <div role="status">
+        <p>"{@answered} of {paper.questions.size} answered"</p>
+        match paper.summary.handed_in {
+          none => <span class="status">"Not handed in yet"</span>
+          some(_) if @is_changed => <span class="status warning">
+            "Your changes aren't handed in"
+          </span>
+          some(moment) => <span class="status success">"Handed in {locale.date_time(moment)}"</span>
+        }
+      </div>
+      <button class="primary end">
+        if paper.summary.handed_in is none { "Hand in" } else { "Hand in again" }
+      </button>
+    </div>
+    <p class="muted">
+      "Capitals and spacing don't matter. You can change your answers until the quiz closes."
+    </p>
+  </form>
+}

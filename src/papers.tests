@@ -1,0 +1,101 @@
+import test_tabs { css }
+import server/scenarios { becomes_true, wait }
+import ./classes
+import ./drafting
+import ./home
+import ./main { play }
+import ./school { classroom, hand_in, is_refusal, plants, sheet, today_at }
+import ./stages
+
+with scenarios
+
+test "a student hands in, changes an answer, and then waits for the results" with test_tabs {
+  play(() => {
+    room = classroom()
+    (id, _) = (room.open_quiz(), room.enroll("bo"))
+    tab = room.enroll("ann").open_tab("/")
+    expect tab.texts(css(".badge")) == ["To answer"]
+    tab.click("Plants")
+    tab.type("Which gas goes in?", "Oxygen")
+    expect tab.is_visible("1 of 2 answered") and tab.is_visible("Not handed in yet")
+    tab.click("Hand in")
+    expect tab.has_text(css(".status"), "Handed in Mar 1, 2027")
+    tab.type("Which gas goes in?", "CO2")
+    expect tab.is_visible("Your changes aren't handed in")
+    tab.click("Hand in again")
+
+    desk = room.teacher.open_tab("/quizzes/{id}")
+    expect desk.is_visible("1 of 2 handed in")
+    desk.click("Close and mark")
+    expect desk.has_text(css("dialog"), "1 student hasn't handed in.")
+    desk.click("Close quiz")
+    expect becomes_true(5s, () => tab.is_visible("Left blank"))
+    expect tab.texts(css(".written")) == ["CO2"]
+    expect not tab.received_text().contains("Glucose")
+  })
+}
+
+test "a paper that arrives after the quiz has closed is refused, and says so" with test_tabs {
+  play(() => {
+    room = classroom()
+    id = room.open_quiz()
+    tab = room.enroll("ann").open_tab("/papers/{id}")
+    tab.type("Which gas goes in?", "CO2")
+    tab.set_network(:late_request(3s))
+    tab.click("Hand in")
+    room.teacher.send(Server.stages.close(id))
+    wait(5s)
+    expect tab.has_text(css("body"), "This quiz has closed, so these answers weren't handed in.")
+    expect tab.is_visible("This quiz closed before you handed it in.")
+  })
+}
+
+test "a paper can't be changed once the deadline has passed" {
+  play(() => {
+    room = classroom()
+    (ann, id) = (room.enroll("ann"), room.open_quiz(deadline: today_at("10:00")))
+    hand_in(ann, id, "Oxygen")
+    wait(1h)
+    expect hand_in(ann, id, "CO2") fails e and e.message.contains("has closed")
+    expect ann.send(Server.papers.mine(id)).sheet == sheet("Oxygen", "")
+  })
+}
+
+test "a second device can't overwrite answers that it hasn't seen, or send the wrong questions" {
+  play(() => {
+    room = classroom()
+    (ann, id) = (room.enroll("ann"), room.open_quiz())
+    hand_in(ann, id, "CO2")
+    stale = Edit.of(sheet("", ""), sheet("", "Starch"))
+    expect ann.send(Server.papers.hand_in(id, stale)) fails e and e.code == "changed_elsewhere"
+    backward = Edit.of(sheet("CO2", ""), Sheet { answers: sheet("a", "b").answers.reversed() })
+    expect ann.send(Server.papers.hand_in(id, backward)) fails e
+      and e.message.contains("don't match")
+  })
+}
+
+test "students can't see a draft, and only those in the class can answer" {
+  play(() => {
+    room = classroom()
+    (ann, draft_id, id) = (room.enroll("ann"), room.draft_quiz(), room.open_quiz())
+    expect ann.send(Server.papers.mine(draft_id)) fails e and is_refusal(e)
+    expect ann.send(Server.home.attended())[0].quizzes.map(quiz => quiz.id) == [id]
+
+    room.teacher.send(Server.classes.set_removed(room.id, room.student_id("ann"), true))
+    answers = Edit.of(sheet("", ""), sheet("CO2", ""))
+    for other in [ann, classroom("omar").enroll("bo"), copy room.teacher] {
+      expect other.send(Server.papers.mine(id)) fails e and is_refusal(e)
+      expect other.send(Server.papers.hand_in(id, answers)) fails e and is_refusal(e)
+    }
+  })
+}
+
+test "a quiz can't be deleted once someone has handed it in" {
+  play(() => {
+    room = classroom()
+    id = room.open_quiz()
+    hand_in(room.enroll("ann"), id, "CO2")
+    expect room.teacher.send(Server.drafting.delete(id, calls.Seen.of(plants))) fails e
+      and e.message.contains("can't be deleted")
+  })
+}
