@@ -27,3 +27,9 @@ fieldset[name=code] { display: contents }
 
 /* Whatever a student has written is in blue ink. */
 .written { font: 1.25rem / 1.35 var(--font-heading); color: var(--primary-text); overflow-wrap: anywhere }
+
+/* These color whatever shows a mark. See credit.stet. */
+.credit-unmarked { --credit: var(--muted-foreground); --credit-soft: var(--card) }
+.credit-full { --credit: var(--success); --credit-soft: var(--success-soft) }
+.credit-partial { --credit: var(--warning); --credit-soft: var(--warning-soft) }
+.credit-zero { --credit: var(--destructive); --credit-soft: var(--destructive-soft) }

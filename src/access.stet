@@ -3,6 +3,7 @@
 import calls
 import server/backend { User }
 import server/private_rows
+import ./piles { Pile }
 import ./quiz { Quiz }
 import ./roles { Role }
 import ./state { Class, Paper, State }
@@ -100,4 +101,15 @@ pub fn own_paper(db: State, attended: AttendedQuiz) -> Paper? {
 
   stored = try db.papers.get((attended.id, attended.student_id))
   stored.read(private_rows.read_as(attended.student_id))
+}
+
+// This is all that a teacher sees of the answers. There are no piles while the quiz is open, when
+// watching one grow would show what a student had just handed in.
+pub fn piles_of(db: State, taught: TaughtQuiz, question: Int) -> List<Pile> {
+  claim if taught.quiz.stage is :draft | :open { result.is_empty() }
+
+  if not taught.quiz.is_closed() { return [] }
+  piles.gather(db.papers.all().under(taught.id).map(row => row.read(stored => {
+    Text(stored.read(private_rows.read_as(stored.owner))?.answer(question) else "")
+  })))
 }

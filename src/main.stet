@@ -18,7 +18,7 @@ import ./routes
 import ./state { database }
 
 // Only these functions can look inside a student's paper.
-claim never uses private_rows.read_as except [access.own_paper]
+claim never uses private_rows.read_as except [access.own_paper, access.piles_of]
 
 fn main() {
   system.private_file_modes()  // so that this machine's other users can't read what it saves

@@ -18,6 +18,11 @@ pub data Quiz { class_id: Text, content: Content, stage: Stage = :draft, deadlin
 
 pub fn Quiz.full_marks(self) -> Int { @content.questions.sum(question => question.worth) }
 
+// A question that doesn't exist is worth nothing.
+pub fn Quiz.worth(self, question: Int) -> Int { @content.questions.get(question)?.worth else 0 }
+
+pub fn Quiz.is_closed(self) -> Bool { @stage is :marking | :released }
+
 // Whether it's still open although its time is up.
 pub fn Quiz.is_overdue(self, now: Moment) -> Bool {
   @stage == :open and @deadline is some(deadline) and deadline <= now

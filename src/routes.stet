@@ -6,6 +6,7 @@ import ./account_mail
 import ./classes
 import ./drafting
 import ./home
+import ./marking
 import ./papers
 import ./people
 import ./quizzes
@@ -26,6 +27,7 @@ pub fn add(edit router: backend.Router) {
   classes.add_routes(edit router)
   drafting.add_routes(edit router)
   home.add_routes(edit router)
+  marking.add_routes(edit router)
   papers.add_routes(edit router)
   people.add_routes(edit router)
   quizzes.add_routes(edit router)

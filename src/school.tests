@@ -6,6 +6,7 @@ import ./account { joined }
 import ./classes
 import ./drafting
 import ./home
+import ./marking { PileId }
 import ./papers { Answer, Sheet }
 import ./people { invited }
 import ./quiz { Content, Question }
@@ -62,4 +63,34 @@ pub fn sheet(gas: Str, sugar: Str) -> Sheet {
 pub fn hand_in(student: TestClient, quiz_id: Str, gas: Str, sugar: Str = "") {
   saved = student.send(Server.papers.mine(quiz_id)).sheet
   _ = student.send(Server.papers.hand_in(quiz_id, Edit.of(saved, sheet(gas, sugar))))
+}
+
+pub data Sitting {
+  room: Classroom,
+  id: Text,
+  ann: TestClient,
+  bo: TestClient,
+  cy: TestClient,
+  di: TestClient,
+}
+
+// Four students have handed in, and the quiz has closed. It has five piles and one blank.
+pub fn closed_quiz() -> Sitting {
+  room = classroom()
+  id = room.open_quiz()
+  (ann, bo, cy, di) = (room.enroll("ann"), room.enroll("bo"), room.enroll("cy"), room.enroll("di"))
+  hand_in(ann, id, "carbon  dioxide", "Sucrose")
+  hand_in(bo, id, "CO2", "glucose")
+  hand_in(cy, id, " co 2", "Starch")
+  hand_in(di, id, "CO2", " ")
+  room.teacher.send(Server.stages.close(id))
+  Sitting { room, id, ann, bo, cy, di }
+}
+
+pub fn Sitting.pile(self, question: Int, wording: Str) -> PileId {
+  PileId { quiz_id: @id, question, wording }
+}
+
+pub fn Sitting.give(self, question: Int, wording: Str, points: Int) {
+  @room.teacher.send(Server.marking.give(@pile(question, wording), points))
 }

@@ -4,6 +4,7 @@ import server/members
 import server/private_rows { Private }
 import server/saved_state
 import server/store
+import ./mark { Mark, PileKey }
 import ./quiz { Quiz }
 import ./roles { Role }
 import ./rules
@@ -60,6 +61,7 @@ pub type State {
     store.Table(),
   pub quizzes: store.Table<Text, Quiz, store.InMemory, QuizIndexes> = store.Table(),
   pub papers: store.Table<PaperKey, Private<Paper>> = store.Table(),
+  pub marks: store.Table<PileKey, Mark> = store.Table(),
 }
 
 pub State is store.Tables
@@ -98,7 +100,7 @@ pub State is saved_state.Stored {
   // has `stet prove` show that no mutation or job can break that rule.
   fn rules(before: State, after: State, edit tx: saved_state.Tx) {
     // A new table won't compile until it's listed here, as a reminder to give it a rule.
-    State { names, classes: _, enrollments: _, quizzes: _, papers: _ } = after
+    State { names, classes: _, enrollments: _, quizzes: _, papers: _, marks: _ } = after
 
     only_own_name = names.all_changes(before.names, (member_id, _, _) => member_id == tx.user_id)
     tx.guard_rule(
@@ -141,5 +143,11 @@ pub State is saved_state.Stored {
       rules.answered_quiz_stays(before, after),
     )
     proved require kept_answered
+
+    kept_marks = tx.keeps_rule(
+      "only its teacher marks a quiz, and never above a question's worth",
+      rules.mark_is_allowed(before, after, tx.user_id),
+    )
+    proved require kept_marks
   }
 }

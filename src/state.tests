@@ -114,3 +114,15 @@ test "a paper that has been handed in is never removed" {
   expect broken_rule(answered, "tess", db => db.quizzes.remove("plants"))
     == "a quiz that has papers isn't deleted"
 }
+
+const air: PileKey = ("plants", 0, "air")
+
+test "only its teacher marks a quiz, and never above a question's worth" {
+  rule = "only its teacher marks a quiz, and never above a question's worth"
+  var closed = school(:marking)
+  closed.marks.put(air, Mark { given: 0 })
+  expect broken_rule(closed, "tess", db => db.marks.put(air, Mark { given: 2 })) == ""
+  expect broken_rule(closed, "tess", db => db.marks.put(air, Mark { given: 3 })) == rule
+  expect broken_rule(closed, "ann", db => db.marks.put(air, Mark { given: 2 })) == rule
+  expect broken_rule(closed, "tess", db => db.marks.remove(air)) == rule
+}

@@ -11,3 +11,4 @@ pub type Prompt = Text
     "Enter a question of up to 1,000 characters."
 
 pub type AnswerText = Text where it.char_count() <= 200, "Keep the answer to 200 characters."
+pub type Comment = Text where it.char_count() <= 300, "Keep the comment to 300 characters."

@@ -7,6 +7,7 @@ import ./account_screen
 import ./class_screen
 import ./editor_screens
 import ./home_screen
+import ./marking_screen
 import ./paper_screen
 import ./people_screen
 import ./questions_screen

@@ -3,6 +3,7 @@ import icons { Icon }
 import ../../src/home { AttendedClass, TaughtClass }
 import ../../src/papers
 import ../../src/quizzes
+import ./quiz_frame
 import ./wording
 
 pub view TaughtCard(taught: TaughtClass) {
@@ -43,7 +44,7 @@ pub view TaughtCard(taught: TaughtClass) {
 view TaughtQuizRow(quiz: quizzes.Summary) {
   <li>
     <div>
-      <a href="/quizzes/{quiz.id}">{quiz.title}</a>
+      <a href={quiz_frame.link_to(quiz)}>{quiz.title}</a>
       <small>{wording.quiz_size(quiz.question_count, quiz.full_marks)}</small>
     </div>
     match quiz.stage {

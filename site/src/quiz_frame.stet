@@ -4,12 +4,28 @@ import icons { Icon }
 import router
 import widgets/dialog
 import widgets/menus
+import widgets/tabs
 import ../../src/drafting
 import ../../src/home
-import ../../src/quizzes { Overview }
+import ../../src/quizzes { Overview, Summary }
 import ./layout { BackLink, Shell }
 import ./stage_card { StageCard }
 import ./wording
+
+table Section | label: Str {
+  questions   | "Questions"
+  piles       | "Piles"
+}
+
+// The screen that has the teacher's next job for this quiz.
+pub fn link_to(quiz: Summary) -> Href {
+  section: Section = if quiz.stage == :marking { :piles } else { :questions }
+  section_link(quiz.id, section)
+}
+
+fn section_link(id: Str, section: Section) -> Href {
+  if section == :questions { "/quizzes/{id}" } else { "/quizzes/{id}/{section.name}" }
+}
 
 pub view QuizFrame(id: Text, children: view()) at "/quizzes/{id}" in Shell {
   live overview = await Server.quizzes.overview(id)
@@ -25,7 +41,16 @@ pub view QuizFrame(id: Text, children: view()) at "/quizzes/{id}" in Shell {
     <QuizMenu id={id} overview={@overview}/>
   </header>
   <StageCard overview={@overview}/>
-  children()
+  <tabs.Tabs
+    id="sections"
+    aria-label="Sections"
+    items={Section.all}
+    selected={Section.from_name(router.segments().last() else "") else :questions}
+    on.select={router.push(section_link(id, value))}
+  >
+    view label(section) { "{section.label}" }
+  </tabs.Tabs>
+  <tabs.Panel id="sections" class="stack">children()</tabs.Panel>
 }
 
 view QuizMenu(id: Text, overview: Overview) {

@@ -1,6 +1,7 @@
 // Where a quiz has got to, and the buttons that move it on.
 import calls
 import editing { Draft }
+import router
 import widgets/dialog
 import ../../src/quiz { Content, Stage }
 import ../../src/quizzes { Overview, Summary }
@@ -71,6 +72,7 @@ view OpenStage(quiz: Summary) {
     if quiz.not_handed_in == 0
         or await dialog.confirm("Close this quiz?", detail: detail, accept: "Close quiz") {
       await Server.stages.close(quiz.id)
+      router.push("/quizzes/{quiz.id}/piles")
     }
   }
 

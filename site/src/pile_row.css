@@ -1,0 +1,41 @@
+.pile {
+  display: flex;
+  flex-wrap: wrap;
+  align-items: center;
+  justify-content: end;
+  gap: 0.5rem;
+  margin: 0;
+  padding: 0.75rem 1rem;
+  border: 1px solid var(--border);
+  border-radius: var(--radius);
+  background: var(--card);
+}
+
+.face { display: flex; flex: 1 1 16rem; align-items: center; gap: 1.25rem }
+
+.sheets {
+  --second-sheet: 3px 3px 0 -1px var(--credit-soft), 3px 3px 0 var(--credit);
+  --third-sheet: 6px 6px 0 -1px var(--credit-soft), 6px 6px 0 var(--credit);
+  display: grid;
+  flex: none;
+  place-items: center;
+  width: 2.4rem;
+  height: 2.8rem;
+  border: 1px solid var(--credit);
+  border-radius: 3px;
+  background: var(--credit-soft);
+  color: var(--credit);
+  font-weight: 700;
+}
+
+.sheets.several { box-shadow: var(--second-sheet) }
+.sheets.many { box-shadow: var(--second-sheet), var(--third-sheet) }
+
+.points { display: flex; flex-wrap: wrap; gap: 0.3rem }
+.points button { width: 2.5rem; height: 2.5rem; padding: 0; border-radius: 50%; font-weight: 700 }
+
+.points button[aria-pressed=true] {
+  border-color: var(--credit);
+  background: var(--credit);
+  color: var(--background);
+}

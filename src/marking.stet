@@ -1,0 +1,76 @@
+// A teacher marking the piles of a quiz that has closed. Nothing here knows who wrote what.
+import calls
+import server/backend { User }
+import ./access { TaughtQuiz }
+import ./mark { Mark, PileKey, Points }
+import ./piles
+import ./quiz { Question, Quiz, Stage }
+import ./stages
+import ./state { State }
+
+pub data PileId { quiz_id: Text, question: Int, wording: Text }
+
+pub fn PileId.key(self) -> PileKey { (@quiz_id, @question, @wording) }
+
+pub data ShownPile {
+  id: PileId,
+  size: Int,
+  spellings: List<Text>,
+  is_model_answer: Bool,
+  points: Points?,
+}
+
+pub data QuestionPiles { question: Question, piles: List<ShownPile>, blanks: Int }
+
+// There are no questions here until the quiz has closed.
+pub data Desk { stage: Stage, questions: List<QuestionPiles> }
+
+export query desk(user: User, db: State, id: Text) -> Desk {
+  taught = access.taught_quiz(db, user, id)
+  Desk { stage: taught.quiz.stage, questions: all_piles(db, taught) }
+}
+
+pub fn all_piles(db: State, taught: TaughtQuiz) -> List<QuestionPiles> {
+  if not taught.quiz.is_closed() { return [] }
+  List.filled_by(
+    taught.quiz.content.questions.size,
+    position => question_piles(db, taught, position),
+  )
+}
+
+fn question_piles(db: State, taught: TaughtQuiz, position: Int) -> QuestionPiles {
+  question = taught.quiz.content.questions[position]
+  model_wording = piles.wording_of(question.model_answer)
+  shown = access.piles_of(db, taught, position).map(pile => {
+    id = PileId { quiz_id: taught.id, question: position, wording: pile.wording }
+    ShownPile {
+      id,
+      size: pile.answers.size,
+      spellings: pile.spellings(),
+      is_model_answer: pile.wording == model_wording,
+      points: db.marks.get(id.key())?.points(),
+    }
+  })
+
+  blanks = db.papers.count_under(taught.id) - shown.sum(pile => pile.size)
+  QuestionPiles { question, piles: shown, blanks }
+}
+
+export mutation give(user: User, edit db: State, pile: PileId, points: Points) {
+  taught = access.taught_quiz(db, user, pile.quiz_id)
+  stages.check_is_marking(taught.quiz)
+  if not access.piles_of(db, taught, pile.question).any(it => it.wording == pile.wording) {
+    fail calls.invalid("Nobody's answer is in that pile any more.")
+  }
+
+  check_points(taught.quiz, pile.question, points)
+  comment = db.marks.get(pile.key())?.comment else ""
+  db.marks.put(pile.key(), Mark { given: points, comment })
+}
+
+pub fn check_points(quiz: Quiz, question: Int, points: Points) {
+  worth = quiz.worth(question)
+  if points > worth {
+    fail calls.invalid("That question is marked out of {worth}.")
+  }
+}

@@ -1,0 +1,81 @@
+import test_tabs { css }
+import server/scenarios { wait }
+import ./main { play }
+import ./school { classroom, closed_quiz, hand_in, is_refusal }
+
+with scenarios
+
+test "a teacher marks piles, largest first, and is sent no names" with test_tabs {
+  play(() => {
+    desk = closed_quiz().room.teacher.open_tab("/")
+    desk.click("Plants")
+    expect desk.texts(css(".pile .written")) == ["CO2", "carbon dioxide"]
+    expect desk.texts(css(".sheets")) == ["3", "1"] and desk.is_visible("Also typed as “co 2”")
+    expect desk.has_text(css(".pile", showing: "carbon dioxide"), "Matches your answer")
+
+    desk.click("Give 1 to CO2")
+    desk.click("Give 2 to carbon dioxide")
+    expect desk.texts(css(".credit-partial .written")) == ["CO2"]
+    expect desk.texts(css(".credit-full .written")) == ["carbon dioxide"]
+    expect desk.texts(css(".question-tabs .badge")) == ["Done", "3 left"]
+
+    desk.click("Question 2 3 left")
+    expect desk.texts(css(".pile .written")) == ["glucose", "Starch", "Sucrose"]
+    expect desk.is_visible("1 blank answer gets 0.")
+    expect not desk.received_text().contains(`"ann"`)
+  })
+}
+
+test "a mark that can't be saved goes back" with test_tabs {
+  play(() => {
+    quiz = closed_quiz()
+    desk = quiz.room.teacher.open_tab("/quizzes/{quiz.id}/piles")
+    desk.set_network(:offline)
+    desk.click("Give 0 to CO2")
+    expect desk.count(css(".credit-zero")) == 1
+    wait(1m)
+    expect desk.count(css(".credit-unmarked")) == 2
+  })
+}
+
+test "reopening hides the piles, and a changed answer takes the mark of its new pile" {
+  play(() => {
+    quiz = closed_quiz()
+    teacher = quiz.room.teacher
+    quiz.give(0, "co2", 1)
+    quiz.give(0, "carbondioxide", 2)
+    teacher.send(Server.stages.reopen(quiz.id))
+    expect teacher.send(Server.marking.desk(quiz.id)).questions.is_empty()
+    expect quiz.give(0, "co2", 2) fails e and e.message == "This quiz is open for answers."
+
+    hand_in(quiz.ann, quiz.id, "Co2")
+    hand_in(quiz.bo, quiz.id, "Air")
+    teacher.send(Server.stages.close(quiz.id))
+    shown = copy teacher.send(Server.marking.desk(quiz.id)).questions[0].piles
+    expect shown.map(pile => pile.size) == [3, 1]
+    expect shown[0].points == 1 and shown[1].points is none
+    expect quiz.give(0, "carbondioxide", 1) fails e and e.message.starts_with("Nobody's answer")
+  })
+}
+
+test "a mark can't be more than the question is worth, or be for a question that isn't there" {
+  play(() => {
+    quiz = closed_quiz()
+    expect quiz.give(0, "co2", 3) fails e and e.message == "That question is marked out of 2."
+    for question in [-1, 1, 2] {
+      expect quiz.give(question, "co2", 0) fails e and e.kind is :invalid
+    }
+
+    expect quiz.give(1, "", 1) fails e and e.kind is :invalid
+  })
+}
+
+test "only its teacher sees or marks a quiz's piles" {
+  play(() => {
+    quiz = closed_quiz()
+    for other in [copy quiz.bo, classroom("omar").teacher] {
+      expect other.send(Server.marking.desk(quiz.id)) fails e and is_refusal(e)
+      expect other.send(Server.marking.give(quiz.pile(0, "co2"), 2)) fails e and is_refusal(e)
+    }
+  })
+}
