@@ -23,6 +23,7 @@ fieldset[name=code] { display: contents }
 
 .back { display: inline-flex; align-items: center; gap: 0.25rem; text-decoration: none }
 .prompt { font-size: 1.1rem; font-weight: 600; white-space: pre-line; overflow-wrap: anywhere }
+.comment { font-style: italic; overflow-wrap: anywhere }
 .eyebrow { font-size: 0.85rem; font-weight: 400; color: var(--muted-foreground) }
 
 /* Whatever a student has written is in blue ink. */

@@ -1,5 +1,5 @@
 // A teacher marking the piles of a quiz that has closed. Nothing here knows who wrote what.
-import calls
+import calls { Edit }
 import server/backend { User }
 import ./access { TaughtQuiz }
 import ./mark { Mark, PileKey, Points }
@@ -7,6 +7,7 @@ import ./piles
 import ./quiz { Question, Quiz, Stage }
 import ./stages
 import ./state { State }
+import ./texts { Comment }
 
 pub data PileId { quiz_id: Text, question: Int, wording: Text }
 
@@ -18,6 +19,7 @@ pub data ShownPile {
   spellings: List<Text>,
   is_model_answer: Bool,
   points: Points?,
+  comment: Comment,
 }
 
 pub data QuestionPiles { question: Question, piles: List<ShownPile>, blanks: Int }
@@ -43,12 +45,14 @@ fn question_piles(db: State, taught: TaughtQuiz, position: Int) -> QuestionPiles
   model_wording = piles.wording_of(question.model_answer)
   shown = access.piles_of(db, taught, position).map(pile => {
     id = PileId { quiz_id: taught.id, question: position, wording: pile.wording }
+    mark = db.marks.get(id.key())
     ShownPile {
       id,
       size: pile.answers.size,
       spellings: pile.spellings(),
       is_model_answer: pile.wording == model_wording,
-      points: db.marks.get(id.key())?.points(),
+      points: mark?.points(),
+      comment: mark?.comment else "",
     }
   })
 
@@ -66,6 +70,36 @@ export mutation give(user: User, edit db: State, pile: PileId, points: Points) {
   check_points(taught.quiz, pile.question, points)
   comment = db.marks.get(pile.key())?.comment else ""
   db.marks.put(pile.key(), Mark { given: points, comment })
+}
+
+// This is for the long tail of wrong answers. It takes the wordings that the teacher was shown, and
+// leaves alone any pile that has appeared or been marked since.
+export mutation give_rest_zero(
+  user: User,
+  edit db: State,
+  id: Text,
+  question: Int,
+  wordings: List<Text>,
+) {
+  taught = access.taught_quiz(db, user, id)
+  stages.check_is_marking(taught.quiz)
+  for pile in access.piles_of(db, taught, question) {
+    key: PileKey = (id, question, pile.wording)
+    if wordings.has(pile.wording) and not db.marks.has(key) { db.marks.put(key, Mark { given: 0 }) }
+  }
+}
+
+export mutation set_comment(
+  user: User,
+  edit db: State,
+  pile: PileId,
+  change: Edit<Comment>,
+) -> Comment {
+  stages.check_is_marking(access.taught_quiz(db, user, pile.quiz_id).quiz)
+  mark = db.marks.get(pile.key()) else fail calls.invalid("Give that pile a mark first.")
+  comment = change.over(mark.comment)
+  db.marks.put(pile.key(), Mark { ..mark, comment })
+  comment
 }
 
 pub fn check_points(quiz: Quiz, question: Int, points: Points) {

@@ -1,7 +1,7 @@
 import test_tabs { css }
 import server/scenarios { wait }
 import ./main { play }
-import ./school { classroom, closed_quiz, hand_in, is_refusal }
+import ./school { classroom, closed_quiz, hand_in, is_refusal, Sitting }
 
 with scenarios
 
@@ -23,6 +23,65 @@ test "a teacher marks piles, largest first, and is sent no names" with test_tabs
     expect desk.texts(css(".pile .written")) == ["glucose", "Starch", "Sucrose"]
     expect desk.is_visible("1 blank answer gets 0.")
     expect not desk.received_text().contains(`"ann"`)
+  })
+}
+
+test "the number keys mark the largest pile that's left, even on a slow line" with test_tabs {
+  play(() => {
+    quiz = closed_quiz()
+    desk = quiz.room.teacher.open_tab("/quizzes/{quiz.id}/piles")
+    desk.set_network(each(:ok, :late_request(2s)))
+
+    // The first question isn't worth 3, and K goes back to the pile above.
+    for key in ["3", "1", "2", "n", "3", "2", "k", "0", "1"] { desk.press(key) }
+    wait(20s)
+    expect saved_points(quiz) == "1 2, 3 0 1"
+  })
+}
+
+test "the keys work straight after a click on a tab, but not while a comment is typed"
+    with test_tabs {
+  play(() => {
+    quiz = closed_quiz()
+    desk = quiz.room.teacher.open_tab("/quizzes/{quiz.id}")
+    desk.click("Piles")
+    desk.press("1")
+    desk.click("Question 2 3 left")
+    desk.press("3")
+    desk.click("Comment on glucose")
+    desk.press("2")
+    expect saved_points(quiz) == "1 -, 3 - -"
+  })
+}
+
+fn saved_points(quiz: Sitting) -> Text {
+  questions = quiz.room.teacher.send(Server.marking.desk(quiz.id)).questions
+  questions
+    .map(it => it.piles.map(pile => pile.points.map(n => "{n}") else "-").join(" "))
+    .join(", ")
+}
+
+test "a teacher comments on one pile, and gives the rest 0" with test_tabs {
+  play(() => {
+    quiz = closed_quiz()
+    desk = quiz.room.teacher.open_tab("/quizzes/{quiz.id}/piles?question=2")
+    desk.click("Give 2 to glucose")
+    desk.click("Comment on glucose")
+    desk.type("Comment for everyone who wrote this", "Good.")
+    desk.click("Save")
+    desk.click("Give 3 to glucose")
+    desk.click("Give 0 to the 2 piles left")
+    expect desk.texts(css(".comment")) == ["Good."]
+    expect saved_points(quiz) == "- -, 3 0 0"
+  })
+}
+
+test "giving the rest 0 spares a pile that wasn't shown, or has been marked since" {
+  play(() => {
+    quiz = closed_quiz()
+    quiz.give(1, "glucose", 3)
+    quiz.room.teacher.send(Server.marking.give_rest_zero(quiz.id, 1, ["glucose", "starch"]))
+    expect saved_points(quiz) == "- -, 3 0 -"
   })
 }
 
@@ -76,6 +135,10 @@ test "only its teacher sees or marks a quiz's piles" {
     for other in [copy quiz.bo, classroom("omar").teacher] {
       expect other.send(Server.marking.desk(quiz.id)) fails e and is_refusal(e)
       expect other.send(Server.marking.give(quiz.pile(0, "co2"), 2)) fails e and is_refusal(e)
+      expect other.send(Server.marking.give_rest_zero(quiz.id, 0, ["co2"])) fails e
+        and is_refusal(e)
+      commenting = Server.marking.set_comment(quiz.pile(0, "co2"), Edit.of("", "Hi"))
+      expect other.send(commenting) fails e and is_refusal(e)
     }
   })
 }

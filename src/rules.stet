@@ -47,10 +47,11 @@ pub fn answered_quiz_stays(before: State, after: State) -> Bool {
 
 // A mark is never taken away either, so a pile that has been marked stays marked.
 pub fn mark_is_allowed(before: State, after: State, user_id: Str) -> Bool {
-  after.marks.all_changes(before.marks, (key, _, new_mark) => {
+  after.marks.all_changes(before.marks, (key, old_mark, new_mark) => {
     (quiz_id, question, _) = key
     quiz = before.quizzes.get(quiz_id) else return false
     mark = new_mark else return false
-    before.teaches(user_id, quiz.class_id) and mark.points() <= quiz.worth(question)
+    is_in_range = mark.points() <= quiz.worth(question) or mark.points() == old_mark?.points()
+    before.teaches(user_id, quiz.class_id) and is_in_range
   })
 }

@@ -1,32 +1,83 @@
 // A teacher marks one question at a time, from its largest pile to its smallest.
 import icons { Icon }
+import widgets/shortcuts { Command }
 import widgets/tabs
 import ../../src/marking { QuestionPiles }
-import ./pile_row { PileRow }
-import ./question_text { QuestionText }
+import ./pile_row { shown_points }
+import ./question_desk { QuestionDesk }
 import ./quiz_frame { QuizFrame }
+
+type Shortcut = give(Int) | down | up | next_question
+
+fn commands(worth: Int) -> List<Command<Shortcut>> {
+  var all: List<Command<Shortcut>> = [
+    Command { id: :down, label: "Pile below", keys: "j" },
+    Command { id: :up, label: "Pile above", keys: "k" },
+    Command { id: :next_question, label: "Next question", keys: "n" },
+  ]
+  for points in 0..=worth {
+    all.push(Command { id: :give(points), label: "Give {points}", keys: "{points}" })
+  }
+
+  all
+}
 
 view MarkingScreen(id: Text, edit question: Int = 1) at "/quizzes/{id}/piles" in QuizFrame {
   live desk = await Server.marking.desk(id)
   live position = min(max(@question, 1), @desk.questions.size) - 1
+  live piles = @desk.questions.get(@position)?.piles else []
+  var listener = shortcuts.Listener()
 
-  if @desk.questions.get(@position) is some(current) {
-    <div class="desk">
-      <QuestionTabs
-        questions={@desk.questions}
-        position={@position}
-        on.select={@question = value + 1}
-      />
-      <tabs.Panel id="questions">
-        <QuestionDesk key={@position} position={@position} current={current}/>
-      </tabs.Panel>
-    </div>
-  } else {
-    <div class="empty">
-      <Icon name={icons.layers}/>
-      <p>"The answers are sorted into piles when the quiz closes."</p>
-    </div>
+  // The keys mark the largest pile that's left, unless the teacher has moved to another.
+  var moved_to: Int? = none
+  live cursor: Int =
+    @moved_to else @piles.find_where(pile => shown_points(pile) is none) else @piles.size
+
+  fn show(wanted: Int) {
+    if wanted < @desk.questions.size { (@question, @moved_to) = (wanted + 1, none) }
   }
+
+  fn press(key: KeyEvent) {
+    if @desk.stage != :marking { return }
+    shortcut = @listener.press(key, commands(@desk.questions[@position].question.worth)) else return
+    match shortcut {
+      :give(points) => {
+        if @piles.get(@cursor) is some(pile) { Server.marking.give(pile.id, points) }
+        @moved_to = none
+      }
+      :down => @moved_to = min(@cursor + 1, @piles.size - 1)
+      :up => @moved_to = max(@cursor - 1, 0)
+      :next_question => show(@position + 1)
+    }
+
+    if 0 <= @cursor < @piles.size { Window.scroll_into_view("pile-{@cursor}") }
+  }
+
+  // This takes the focus from the tab that led here, so that it hears the keys.
+  <div class="keys" tabindex="-1" autofocus={@desk.stage == :marking} on.keydown={press(event)}>
+    if @desk.questions.get(@position) is some(current) {
+      <div class="desk">
+        <QuestionTabs questions={@desk.questions} position={@position} on.select={show(value)}/>
+        <tabs.Panel id="questions">
+          <QuestionDesk
+            key={@position}
+            quiz_id={id}
+            position={@position}
+            current={current}
+            cursor={@cursor}
+            is_marking={@desk.stage == :marking}
+            has_next={@position + 1 < @desk.questions.size}
+            on.next={show(@position + 1)}
+          />
+        </tabs.Panel>
+      </div>
+    } else {
+      <div class="empty">
+        <Icon name={icons.layers}/>
+        <p>"The answers are sorted into piles when the quiz closes."</p>
+      </div>
+    }
+  </div>
 }
 
 view QuestionTabs(questions: List<QuestionPiles>, position: Int, on.select: Int) {
@@ -49,19 +100,4 @@ view QuestionTabs(questions: List<QuestionPiles>, position: Int, on.select: Int)
       }
     }
   </tabs.Tabs>
-}
-
-view QuestionDesk(position: Int, current: QuestionPiles) {
-  <div class="stack">
-    <QuestionText position={position} question={current.question}/>
-    <ol class="piles" aria-label="Piles, largest first">
-      for pile in current.piles key pile.id.wording {
-        <PileRow pile={pile} worth={current.question.worth}/>
-      }
-    </ol>
-    if current.piles.is_empty() { <p class="empty">"Nobody answered this question."</p> }
-    if current.blanks > 0 {
-      <p class="muted">"{current.blanks.with_noun("blank answer gets", "blank answers get")} 0."</p>
-    }
-  </div>
 }

@@ -5,11 +5,14 @@
   justify-content: end;
   gap: 0.5rem;
   margin: 0;
+  scroll-margin: 6rem;
   padding: 0.75rem 1rem;
   border: 1px solid var(--border);
   border-radius: var(--radius);
   background: var(--card);
 }
+
+.pile[aria-current] { border-color: var(--ring); box-shadow: 0 0 0 1px var(--ring) }
 
 .face { display: flex; flex: 1 1 16rem; align-items: center; gap: 1.25rem }
 

@@ -1,25 +1,69 @@
 // One pile on the teacher's desk.
+import editing { Draft }
+import icons { Icon }
 import ../../src/marking { ShownPile }
 import ./credit { Credit }
+import ./layout { FormButtons, FormDialog }
 
 // A mark shows as soon as it's given, and goes back by itself if it's refused.
-pub view PileRow(pile: ShownPile, worth: Int, ...li) {
-  live points = Server.marking.give.pending_for(pile.id)?.points else pile.points
+pub fn shown_points(pile: ShownPile) -> Int? {
+  Server.marking.give.pending_for(pile.id)?.points else pile.points
+}
 
-  <li class="pile credit-{Credit(@points, worth).name}" ...>
+pub view PileRow(pile: ShownPile, worth: Int, is_marking: Bool, ...li) {
+  <li class="pile credit-{Credit(shown_points(pile), worth).name}" ...>
     <PileFace pile={pile}/>
-    <div class="points" role="group" aria-label="Mark for {pile.spellings[0]}">
-      for choice in 0..=worth {
-        <button
-          aria-label="Give {choice} to {pile.spellings[0]}"
-          aria-pressed={@points == choice}
-          on.click={Server.marking.give(pile.id, choice)}
-        >
-          "{choice}"
-        </button>
-      }
-    </div>
+    if is_marking { <MarkButtons pile={pile} worth={worth}/> }
   </li>
+}
+
+view MarkButtons(pile: ShownPile, worth: Int) {
+  live answer = pile.spellings[0]
+  var is_commenting = false
+
+  <div class="points" role="group" aria-label="Mark for {@answer}">
+    for choice in 0..=worth {
+      <button
+        aria-label="Give {choice} to {@answer}"
+        aria-pressed={shown_points(pile) == choice}
+        on.click={Server.marking.give(pile.id, choice)}
+      >
+        "{choice}"
+      </button>
+    }
+  </div>
+  <button
+    class="ghost icon"
+    aria-label="Comment on {@answer}"
+    data-tip="Comment"
+    disabled={shown_points(pile) is none}
+    on.click={@is_commenting = true}
+  >
+    <Icon name={icons.message_square}/>
+  </button>
+  if @is_commenting {
+    <CommentDialog pile={pile} on.close={@is_commenting = false}/>
+  }
+}
+
+view CommentDialog(pile: ShownPile, on.close) {
+  var draft = Draft.of(pile.comment)
+
+  <FormDialog title="“{pile.spellings[0]}”" on.close={on.close()}>
+    <form
+      edits={edit @draft}
+      key={pile.id.wording}
+      on.submit={
+        await Server.marking.set_comment(pile.id, form)
+        on.close()
+      }
+    >
+      <label>
+        "Comment for everyone who wrote this" <textarea value={edit @draft} autofocus></textarea>
+      </label>
+      <FormButtons submit="Save" on.cancel={on.close()}/>
+    </form>
+  </FormDialog>
 }
 
 // A stack of sheets, which is deeper for a larger pile, and what's written on them.
@@ -39,6 +83,7 @@ pub view PileFace(pile: ShownPile) {
       if pile.spellings.size > 1 {
         <p class="eyebrow">"Also typed as {pile.spellings[1..].map(it => "“{it}”").join(", ")}"</p>
       }
+      if not pile.comment.is_blank() { <p class="comment">{pile.comment}</p> }
       if pile.is_model_answer { <span class="badge success">"Matches your answer"</span> }
     </div>
   </div>

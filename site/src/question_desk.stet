@@ -1,0 +1,66 @@
+// One question's piles.
+import icons { Icon }
+import widgets/shortcuts { KeyCaps }
+import ../../src/marking { QuestionPiles }
+import ./pile_row { PileRow, shown_points }
+import ./question_text { QuestionText }
+
+pub view QuestionDesk(
+  quiz_id: Text,
+  position: Int,
+  current: QuestionPiles,
+  cursor: Int,
+  is_marking: Bool,
+  has_next: Bool,
+  on.next,
+) {
+  live unmarked = current.piles.filter(pile => shown_points(pile) is none)
+
+  <div class="stack">
+    <QuestionText position={position} question={current.question}/>
+    if is_marking and not current.piles.is_empty() { <KeyHints worth={current.question.worth}/> }
+    <ol aria-label="Piles, largest first">
+      for i, pile in current.piles key pile.id.wording {
+        <PileRow
+          id="pile-{i}"
+          pile={pile}
+          worth={current.question.worth}
+          is_marking={is_marking}
+          aria-current={if is_marking and i == cursor { "true" }}
+        />
+      }
+    </ol>
+    if current.piles.is_empty() { <p class="empty">"Nobody answered this question."</p> }
+    <div class="row">
+      <p class="muted blanks">
+        if current.blanks > 0 {
+          "{current.blanks.with_noun("blank answer gets", "blank answers get")} 0."
+        }
+      </p>
+      if @unmarked.size > 1 {
+        <button
+          on.click={
+            await Server.marking.give_rest_zero(
+              quiz_id,
+              position,
+              @unmarked.map(pile => pile.id.wording),
+            )
+          }
+        >
+          "Give 0 to the {@unmarked.size} piles left"
+        </button>
+      }
+      if has_next {
+        <button on.click={on.next()}>"Next question" <Icon name={icons.arrow_right}/></button>
+      }
+    </div>
+  </div>
+}
+
+view KeyHints(worth: Int) {
+  <p class="eyebrow wide-only hints">
+    <span><KeyCaps keys="0"/>" to "<KeyCaps keys="{worth}"/>" marks the outlined pile"</span>
+    <span><KeyCaps keys="j"/>" "<KeyCaps keys="k"/>" down and up"</span>
+    <span><KeyCaps keys="n"/>" next question"</span>
+  </p>
+}
