@@ -10,7 +10,12 @@
 
 .shell > main { max-width: 62rem; overflow-wrap: break-word }
 h1 { font-size: 2rem }
-h2 { font-size: 1.4rem }
+h2 { font: 700 1.45rem / 1.25 var(--font-heading) }
+:is(div, li, article) > p { margin-block: 0 }
+:is(div, li, article):not(.row, .stack) > p + p { margin-top: 0.15rem }
+
+.shell > main:has(.long-form) { max-width: 46rem }
+.long-form { max-width: none }
 .short-form { max-width: 28rem }
 
 .sign-in { width: 100%; max-width: 24rem; margin-inline: auto }

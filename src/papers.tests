@@ -17,6 +17,8 @@ test "a student hands in, changes an answer, and then waits for the results" wit
     expect tab.texts(css(".badge")) == ["To answer"]
     tab.click("Plants")
     tab.type("Which gas goes in?", "Oxygen")
+    tab.press("enter")
+    expect tab.is_focused("Which sugar is made?")
     expect tab.is_visible("1 of 2 answered") and tab.is_visible("Not handed in yet")
     tab.click("Hand in")
     expect tab.has_text(css(".status"), "Handed in Mar 1, 2027")

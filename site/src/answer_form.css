@@ -1,4 +1,4 @@
-input { height: 2.75rem }
+input { height: 2.75rem; scroll-margin: 8rem }
 
 .hand-in {
   position: sticky;

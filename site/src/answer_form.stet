@@ -9,13 +9,22 @@ pub view AnswerForm(id: Text, paper: OwnPaper) {
   live answered = @draft.answers.count(answer => not answer.text.text().is_blank())
   live is_changed = @draft.value() != paper.sheet
 
-  <form edits={edit @draft} key={id} on.submit={await Server.papers.hand_in(id, form)}>
+  <form
+    class="long-form"
+    edits={edit @draft}
+    key={id}
+    on.submit={await Server.papers.hand_in(id, form)}
+  >
     for i, question in paper.questions key i {
       <div class="card">
         <p class="eyebrow">{wording.question_heading(i, question.worth)}</p>
         <label>
           <span class="prompt">{question.prompt}</span>
           <input
+            id="answer-{i}"
+            on.keydown.enter.prevent={Window.focus(
+              if i + 1 < paper.questions.size { "answer-{i + 1}" } else { "hand-in" }
+            )}
             class="written"
             value={edit @draft.answers[i].text}
             autocomplete="off"
@@ -35,7 +44,7 @@ pub view AnswerForm(id: Text, paper: OwnPaper) {
           some(moment) => <span class="status success">"Handed in {locale.date_time(moment)}"</span>
         }
       </div>
-      <button class="primary end">
+      <button id="hand-in" class="primary end">
         if paper.summary.handed_in is none { "Hand in" } else { "Hand in again" }
       </button>
     </div>

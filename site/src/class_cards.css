@@ -1,5 +1,7 @@
+header { margin: 0 }
+
 /* A quiz's link covers its whole row. */
-li { position: relative }
+li { position: relative; align-items: center }
 li a { font-size: 1.05rem; font-weight: 600; text-decoration: none }
 li a::after { content: ""; position: absolute; inset: 0 }
 li:hover a { text-decoration: underline }

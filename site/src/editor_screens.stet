@@ -17,6 +17,7 @@ view NewQuizScreen(class_id: Text) at "/classes/{class_id}/new-quiz" in Shell {
   <title>"New quiz"</title>
   <hgroup><h1>"New quiz"</h1><p>"For {@roster.name}. Nobody sees it until you open it."</p></hgroup>
   <form
+    class="long-form"
     edits={edit @draft}
     key={class_id}
     on.submit={
@@ -37,6 +38,7 @@ view EditQuizScreen(id: Text) at "/drafts/{id}" in Shell {
   <title>"Edit quiz"</title>
   <hgroup><h1>"Edit quiz"</h1><p>"For {@overview.class_name}"</p></hgroup>
   <form
+    class="long-form"
     edits={edit @draft}
     key={id}
     on.submit={
