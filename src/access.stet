@@ -2,11 +2,13 @@
 // themselves. A stranger is told that there's no such thing, so they can't tell what exists.
 import calls
 import server/backend { User }
-import server/private_rows
+import server/private_rows { Private }
+import server/store
+import ./mark { Mark, PileKey, pile_key }
 import ./piles { Pile }
 import ./quiz { Quiz }
 import ./roles { Role }
-import ./state { Class, Paper, State }
+import ./state { Class, Paper, PaperKey, State }
 
 pub fn is_teacher(user: User) -> Bool { user.role >= Role.teacher.rank() }
 
@@ -112,4 +114,28 @@ pub fn piles_of(db: State, taught: TaughtQuiz, question: Int) -> List<Pile> {
   piles.gather(db.papers.all().under(taught.id).map(row => row.read(stored => {
     Text(stored.read(private_rows.read_as(stored.owner))?.answer(question) else "")
   })))
+}
+
+// This reads every paper of the quiz, but tells nothing about any one of them.
+pub fn is_fully_marked(
+  papers: store.Table<PaperKey, Private<Paper>>,
+  marks: store.Table<PileKey, Mark>,
+  quiz_id: Str,
+) -> Bool {
+  papers.all().under(quiz_id).values().all(stored => {
+    stored.read(private_rows.read_as(stored.owner)) is some(paper)
+      and is_marked(paper, marks, quiz_id)
+  })
+}
+
+fn is_marked(paper: Paper, marks: store.Table<PileKey, Mark>, quiz_id: Str) -> Bool {
+  claim result == every i, text in paper.answers {
+    if pile_key(quiz_id, i, text) is some(pile) { marks.row(pile) is not none }
+  }
+
+  for question, answer in paper.answers {
+    if pile_key(quiz_id, question, answer) is some(key) and not marks.has(key) { return false }
+  }
+
+  true
 }

@@ -18,7 +18,11 @@ import ./routes
 import ./state { database }
 
 // Only these functions can look inside a student's paper.
-claim never uses private_rows.read_as except [access.own_paper, access.piles_of]
+claim never uses private_rows.read_as except [
+  access.own_paper,
+  access.piles_of,
+  access.is_fully_marked,
+]
 
 fn main() {
   system.private_file_modes()  // so that this machine's other users can't read what it saves

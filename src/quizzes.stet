@@ -2,8 +2,12 @@
 import server/backend { User }
 import ./access { TaughtQuiz }
 import ./classes
+import ./marking
 import ./quiz { Content, Stage }
 import ./state { State }
+
+// These are only counted while a quiz is being marked.
+pub data Progress { answers: Int = 0, piles: Int = 0, unmarked: Int = 0 }
 
 pub data Summary {
   key id: Text,
@@ -14,6 +18,7 @@ pub data Summary {
   full_marks: Int,
   handed_in: Int,
   not_handed_in: Int,
+  progress: Progress,
 }
 
 pub data Overview { summary: Summary, class_id: Text, class_name: Text, content: Content }
@@ -31,6 +36,16 @@ pub fn summarize(db: State, taught: TaughtQuiz) -> Summary {
     not_handed_in: classes.students_of(db, quiz.class_id).count(student => {
       not student.is_removed and not db.papers.has((taught.id, student.id))
     }),
+    progress: if quiz.stage == :marking { progress(db, taught) } else { Progress {} },
+  }
+}
+
+fn progress(db: State, taught: TaughtQuiz) -> Progress {
+  all = marking.all_piles(db, taught).flat_map(question => question.piles)
+  Progress {
+    answers: all.sum(pile => pile.size),
+    piles: all.size,
+    unmarked: all.count(pile => pile.points is none),
   }
 }
 

@@ -1,4 +1,5 @@
 // What each rule in `State.rules` tests. They compare the State before a change with the one after.
+import ./access
 import ./state { State }
 
 pub fn only_teacher_changes_class(before: State, after: State, user_id: Str) -> Bool {
@@ -53,5 +54,17 @@ pub fn mark_is_allowed(before: State, after: State, user_id: Str) -> Bool {
     mark = new_mark else return false
     is_in_range = mark.points() <= quiz.worth(question) or mark.points() == old_mark?.points()
     before.teaches(user_id, quiz.class_id) and is_in_range
+  })
+}
+
+pub fn released_quiz_is_marked(before: State, after: State) -> Bool {
+  after.quizzes.all_changes(before.quizzes, (id, _, new_quiz) => {
+    new_quiz?.stage != :released or access.is_fully_marked(after.papers, after.marks, id)
+  })
+}
+
+pub fn release_is_final(before: State, after: State) -> Bool {
+  after.quizzes.all_changes(before.quizzes, (_, old_quiz, new_quiz) => {
+    old_quiz?.stage != :released or new_quiz is none or new_quiz?.stage == :released
   })
 }

@@ -94,3 +94,19 @@ pub fn Sitting.pile(self, question: Int, wording: Str) -> PileId {
 pub fn Sitting.give(self, question: Int, wording: Str, points: Int) {
   @room.teacher.send(Server.marking.give(@pile(question, wording), points))
 }
+
+// Out of 5, Ann gets 2 + 1, Bo 1 + 3, Cy 1 + 0, and Di 1 and a blank.
+pub fn Sitting.mark_all(self) {
+  @give(0, "carbondioxide", 2)
+  @give(0, "co2", 1)
+  @give(1, "glucose", 3)
+  @give(1, "sucrose", 1)
+  @give(1, "starch", 0)
+}
+
+pub fn released_quiz() -> Sitting {
+  quiz = closed_quiz()
+  quiz.mark_all()
+  quiz.room.teacher.send(Server.stages.release(quiz.id))
+  quiz
+}

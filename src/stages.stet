@@ -58,6 +58,16 @@ export mutation reopen(user: User, edit db: State, id: Text) {
   db.quizzes.put(id, Quiz { ..quiz, stage: :open })
 }
 
+export mutation release(user: User, edit db: State, id: Text) {
+  quiz = access.taught_quiz(db, user, id).quiz
+  check_is_marking(quiz)
+  if not access.is_fully_marked(db.papers, db.marks, id) {
+    fail calls.invalid("Every pile needs a mark before the results can be released.")
+  }
+
+  db.quizzes.put(id, Quiz { ..quiz, stage: :released })
+}
+
 pub fn check_is_marking(quiz: Quiz) {
   match quiz.stage {
     :draft => fail calls.invalid("This quiz hasn't been opened yet.")

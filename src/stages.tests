@@ -2,8 +2,9 @@ import test_tabs { css }
 import server/scenarios { kill, start, wait }
 import ./drafting
 import ./main { play }
+import ./marking
 import ./quizzes
-import ./school { classroom, is_refusal, plants, today_at }
+import ./school { classroom, closed_quiz, hand_in, released_quiz, is_refusal, plants, today_at }
 
 with scenarios
 
@@ -29,6 +30,7 @@ test "a quiz closes at its deadline, which has to be ahead and can be moved" wit
     expect desk.texts(current_step) == ["Mark"]
 
     desk.click("Reopen")
+    desk.click("Reopen quiz")
     wait(1m)
     expect desk.is_visible("Open, with no deadline")
   })
@@ -60,7 +62,7 @@ test "a screen that's behind can't open unread questions, or edit ones that are 
   })
 }
 
-test "only its teacher opens, closes or reopens a quiz" {
+test "only its teacher opens, closes, reopens or releases a quiz" {
   play(() => {
     room = classroom()
     id = room.open_quiz()
@@ -70,6 +72,55 @@ test "only its teacher opens, closes or reopens a quiz" {
       expect other.send(Server.stages.move_deadline(id, sooner)) fails e and is_refusal(e)
       expect other.send(Server.stages.close(id)) fails e and is_refusal(e)
       expect other.send(Server.stages.reopen(id)) fails e and is_refusal(e)
+      expect other.send(Server.stages.release(id)) fails e and is_refusal(e)
     }
+  })
+}
+
+test "the results can't be released until the last pile is marked" with test_tabs {
+  play(() => {
+    quiz = closed_quiz()
+    teacher = quiz.room.teacher
+    quiz.give(0, "co2", 1)
+    teacher.send(Server.marking.give_rest_zero(quiz.id, 1, ["glucose", "starch"]))
+    desk = teacher.open_tab("/")
+    expect desk.texts(css(".badge")) == ["2 piles to mark"]
+    desk.click("Plants")
+    desk.click("Give 2 to carbon dioxide")
+    expect desk.is_visible("4 of 5 piles marked") and desk.is_disabled("Release results")
+    expect desk.has_text(css(".stage"), "7 answers from 4 students")
+    expect teacher.send(Server.stages.release(quiz.id)) fails e
+      and e.message.starts_with("Every pile needs")
+
+    for button in ["Next question", "Give 1 to Sucrose", "Release results", "Release now"] {
+      desk.click(button)
+    }
+
+    expect desk.texts(css("[aria-current=step]")) == ["Release"]
+  })
+}
+
+test "a late paper with a new answer holds up the release" {
+  play(() => {
+    quiz = closed_quiz()
+    teacher = quiz.room.teacher
+    quiz.mark_all()
+    teacher.send(Server.stages.reopen(quiz.id))
+    expect teacher.send(Server.stages.release(quiz.id)) fails e and e.message.contains("is open")
+
+    // This wording has a mark, but for the other question.
+    hand_in(quiz.room.enroll("ed"), quiz.id, "", "CO2")
+    teacher.send(Server.stages.close(quiz.id))
+    expect teacher.send(Server.stages.release(quiz.id)) fails e
+      and e.message.starts_with("Every pile needs")
+  })
+}
+
+test "a released quiz can't be reopened, or quietly marked again" {
+  play(() => {
+    quiz = released_quiz()
+    expect quiz.room.teacher.send(Server.stages.reopen(quiz.id)) fails e
+      and e.message.contains("already been released")
+    expect quiz.give(0, "co2", 0) fails e and e.message.contains("already been released")
   })
 }

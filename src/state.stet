@@ -149,5 +149,15 @@ pub State is saved_state.Stored {
       rules.mark_is_allowed(before, after, tx.user_id),
     )
     proved require kept_marks
+
+    kept_release = tx.keeps_rule(
+      "a quiz can't be released while a pile is unmarked",
+      rules.released_quiz_is_marked(before, after),
+    )
+    proved require kept_release
+
+    kept_released =
+      tx.keeps_rule("a release is never undone", rules.release_is_final(before, after))
+    proved require kept_released
   }
 }

@@ -126,3 +126,18 @@ test "only its teacher marks a quiz, and never above a question's worth" {
   expect broken_rule(closed, "ann", db => db.marks.put(air, Mark { given: 2 })) == rule
   expect broken_rule(closed, "tess", db => db.marks.remove(air)) == rule
 }
+
+test "a quiz can't be released while a pile is unmarked" {
+  var closed = school(:marking)
+  answer(edit closed, "ann", "")
+  answer(edit closed, "bo", " AIR")
+  expect broken_rule(closed, "tess", db => set_stage(edit db, :released))
+    == "a quiz can't be released while a pile is unmarked"
+  closed.marks.put(air, Mark { given: 0 })
+  expect broken_rule(closed, "tess", db => set_stage(edit db, :released)) == ""
+}
+
+test "a release is never undone" {
+  expect broken_rule(school(:released), "tess", db => set_stage(edit db, each(:open, :marking)))
+    == "a release is never undone"
+}

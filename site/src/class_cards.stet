@@ -50,7 +50,12 @@ view TaughtQuizRow(quiz: quizzes.Summary) {
     match quiz.stage {
       :draft => <span class="badge">"Draft"</span>
       :open => <span class="badge primary">"Open · {quiz.handed_in} handed in"</span>
-      :marking => <span class="badge warning">"Marking"</span>
+      :marking if quiz.progress.unmarked == 0 => <span class="badge warning">
+        "Ready to release"
+      </span>
+      :marking => <span class="badge warning">
+        "{quiz.progress.unmarked.with_noun("pile", "piles")} to mark"
+      </span>
       :released => <span class="badge success">"Released"</span>
     }
   </li>

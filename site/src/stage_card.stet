@@ -106,5 +106,38 @@ view DeadlineDialog(quiz: Summary, on.close) {
 }
 
 view MarkingStage(quiz: Summary) {
-  <button on.click={await Server.stages.reopen(quiz.id)}>"Reopen"</button>
+  live progress = quiz.progress
+
+  action reopen() {
+    skip if running
+
+    detail = "Students will be able to hand in, or change their answers. The marks that you've given are kept."
+    if await dialog.confirm("Reopen this quiz?", detail: detail, accept: "Reopen quiz") {
+      await Server.stages.reopen(quiz.id)
+    }
+  }
+
+  action release() {
+    skip if running
+
+    detail =
+      "Students will see their marks and your model answers, and can appeal. This can't be undone."
+    if await dialog.confirm("Release the results?", detail: detail, accept: "Release now") {
+      await Server.stages.release(quiz.id)
+    }
+  }
+
+  <p>
+    <strong>
+      "{@progress.piles - @progress.unmarked} of {@progress.piles.with_noun("pile", "piles")} marked"
+    </strong>
+    <small>
+      "{@progress.answers.with_noun("answer", "answers")} from {quiz.handed_in.with_noun("student", "students")}"
+      if @progress.unmarked > 0 { ". Mark every pile to release the results." }
+    </small>
+  </p>
+  <button on.click={reopen()}>"Reopen"</button>
+  <button class="primary" disabled={@progress.unmarked > 0} on.click={release()}>
+    "Release results"
+  </button>
 }
