@@ -4,6 +4,7 @@ import server/backend { Tx, User }
 import server/private_rows { Private }
 import ./access { AttendedQuiz }
 import ./quiz { Stage }
+import ./results { Results }
 import ./state { Paper, State }
 import ./texts { AnswerText }
 
@@ -15,6 +16,7 @@ pub data Summary {
   question_count: Int,
   full_marks: Int,
   handed_in: Moment?,
+  total: Int?,
 }
 
 // A question without its model answer.
@@ -22,7 +24,7 @@ pub data Asked { prompt: Text, worth: Int }
 
 pub data Answer { key question: Int, text: AnswerText }
 pub data Sheet { answers: List<Answer> }
-pub data OwnPaper { summary: Summary, questions: List<Asked>, sheet: Sheet }
+pub data OwnPaper { summary: Summary, questions: List<Asked>, sheet: Sheet, results: Results? }
 
 pub fn summarize(db: State, attended: AttendedQuiz) -> Summary {
   quiz = attended.quiz
@@ -34,6 +36,7 @@ pub fn summarize(db: State, attended: AttendedQuiz) -> Summary {
     question_count: quiz.content.questions.size,
     full_marks: quiz.full_marks(),
     handed_in: access.own_paper(db, attended)?.handed_in,
+    total: results.own(db, attended)?.total,
   }
 }
 
@@ -46,6 +49,7 @@ export query mine(user: User, db: State, id: Text) -> OwnPaper {
       worth: it.worth,
     }),
     sheet: saved_sheet(db, attended),
+    results: results.own(db, attended),
   }
 }
 

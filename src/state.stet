@@ -4,7 +4,7 @@ import server/members
 import server/private_rows { Private }
 import server/saved_state
 import server/store
-import ./mark { Mark, PileKey }
+import ./mark { Mark, PileKey, pile_key }
 import ./quiz { Quiz }
 import ./roles { Role }
 import ./rules
@@ -76,6 +76,18 @@ pub fn State.attends(self, user_id: Str, class_id: Str) -> Bool {
   claim result == (@enrollments.row((class_id, user_id)) is some(place) and not place.is_removed)
 
   @enrollments.get((class_id, user_id))?.is_removed == false
+}
+
+// This is only for a quiz that has been released. A blank answer gets 0.
+pub fn State.mark_for(self, quiz_id: Str, question: Int, answer: Str) -> Mark {
+  key = pile_key(quiz_id, question, answer) else return Mark { given: 0 }
+  @marks.get(key) else panic("a released quiz has no unmarked pile")
+}
+
+pub fn State.total_for(self, quiz_id: Str, paper: Paper) -> Int {
+  var total = 0
+  for question, answer in paper.answers { total += @mark_for(quiz_id, question, answer).points() }
+  total
 }
 
 pub const database = saved_state.Database<State>.new()

@@ -87,6 +87,7 @@ view AttendedQuizRow(quiz: papers.Summary) {
       (:open, none) => <span class="badge primary">"To answer"</span>
       (:open, _) => <span class="badge success">"Handed in"</span>
       (_, none) => <span class="badge">"Not handed in"</span>
+      _ if quiz.total is some(total) => <span class="total">"{total} / {quiz.full_marks}"</span>
       else => <span class="badge">"Being marked"</span>
     }
   </li>

@@ -9,3 +9,13 @@ pub fn Credit.new(points: Int?, worth: Int) -> Credit {
     some(given) => if given == worth { :full } else { :partial }
   }
 }
+
+pub view Score(points: Int, worth: Int) {
+  <span
+    class="score credit-{Credit(points, worth).name}"
+    role="img"
+    aria-label="{points} out of {worth}"
+  >
+    "{points}/{worth}"
+  </span>
+}

@@ -4,6 +4,7 @@ import ../../src/papers { OwnPaper }
 import ./answer_form { AnswerForm }
 import ./layout { BackLink, Shell }
 import ./question_text { Written }
+import ./results_view { ResultsView }
 import ./wording
 
 view PaperScreen(id: Text) at "/papers/{id}" in Shell {
@@ -23,6 +24,8 @@ view PaperScreen(id: Text) at "/papers/{id}" in Shell {
   </header>
   if @quiz.stage == :open {
     <AnswerForm id={id} paper={@paper}/>
+  } else if @paper.results is some(results) {
+    <ResultsView results={results}/>
   } else if @quiz.handed_in is none {
     <div class="empty">
       <Icon name={icons.lock}/><p>"This quiz closed before you handed it in."</p>

@@ -2,7 +2,7 @@
 import editing { Draft }
 import icons { Icon }
 import ../../src/marking { ShownPile }
-import ./credit { Credit }
+import ./credit { Credit, Score }
 import ./layout { FormButtons, FormDialog }
 
 // A mark shows as soon as it's given, and goes back by itself if it's refused.
@@ -13,7 +13,11 @@ pub fn shown_points(pile: ShownPile) -> Int? {
 pub view PileRow(pile: ShownPile, worth: Int, is_marking: Bool, ...li) {
   <li class="pile credit-{Credit(shown_points(pile), worth).name}" ...>
     <PileFace pile={pile}/>
-    if is_marking { <MarkButtons pile={pile} worth={worth}/> }
+    if is_marking {
+      <MarkButtons pile={pile} worth={worth}/>
+    } else if pile.points is some(points) {
+      <Score points={points} worth={worth}/>
+    }
   </li>
 }
 

@@ -1,0 +1,25 @@
+// A student's marked paper.
+import ../../src/results { MarkedAnswer, Results }
+import ./credit { Score }
+import ./question_text { QuestionText, Written }
+
+pub view ResultsView(results: Results) {
+  <p class="total" role="status">
+    "You scored " <strong>"{results.total}"</strong> " out of {results.full_marks}"
+  </p>
+  for i, answer in results.answers key i { <AnswerCard position={i} answer={answer}/> }
+}
+
+view AnswerCard(position: Size, answer: MarkedAnswer) {
+  <article class="card stack">
+    <QuestionText position={position} question={answer.question}/>
+    <div class="answer">
+      <div>
+        <p class="eyebrow">"You wrote"</p>
+        <Written text={answer.text}/>
+        if not answer.comment.is_blank() { <p class="comment">"Your teacher: {answer.comment}"</p> }
+      </div>
+      <Score points={answer.points} worth={answer.question.worth}/>
+    </div>
+  </article>
+}

@@ -1,0 +1,42 @@
+// A student's own results. Nothing here depends on anyone else's paper.
+import ./access { AttendedQuiz }
+import ./piles
+import ./quiz { Question }
+import ./state { State }
+
+pub data MarkedAnswer { question: Question, text: Text, points: Int, comment: Text }
+pub data Results { total: Int, full_marks: Int, answers: List<MarkedAnswer> }
+
+// Returns none before the release, and for someone who handed nothing in.
+pub fn own(db: State, attended: AttendedQuiz) -> Results? {
+  claim if attended.quiz.stage != :released { result is none }
+
+  // An answer is shown the mark that's saved under its wording, whoever wrote it.
+  claim if result is some(results) {
+    every i, answer in results.answers {
+      piles.wording_of(answer.text).is_empty()
+        or db.marks.row((attended.id, i, piles.wording_of(answer.text)))?.points() == answer.points
+    }
+  }
+
+  if attended.quiz.stage != :released { return none }
+  paper = try access.own_paper(db, attended)
+  Results {
+    total: db.total_for(attended.id, paper),
+    full_marks: attended.quiz.full_marks(),
+    answers: List.filled_by(
+      attended.quiz.content.questions.size,
+      i => marked_answer(db, attended, i, paper.answer(i)),
+    ),
+  }
+}
+
+fn marked_answer(db: State, attended: AttendedQuiz, position: Int, text: Str) -> MarkedAnswer {
+  mark = db.mark_for(attended.id, position, text)
+  MarkedAnswer {
+    question: attended.quiz.content.questions[position],
+    text,
+    points: mark.points(),
+    comment: mark.comment,
+  }
+}
