@@ -116,6 +116,15 @@ pub fn piles_of(db: State, taught: TaughtQuiz, question: Int) -> List<Pile> {
   })))
 }
 
+// This is the only thing that a teacher learns about one student's paper.
+pub fn total_of(db: State, taught: TaughtQuiz, student_id: Str) -> Int? {
+  claim if taught.quiz.stage != :released { result is none }
+
+  if taught.quiz.stage != :released { return none }
+  stored = try db.papers.get((taught.id, student_id))
+  db.total_for(taught.id, try stored.read(private_rows.read_as(student_id)))
+}
+
 // This reads every paper of the quiz, but tells nothing about any one of them.
 pub fn is_fully_marked(
   papers: store.Table<PaperKey, Private<Paper>>,

@@ -21,6 +21,7 @@ import ./state { database }
 claim never uses private_rows.read_as except [
   access.own_paper,
   access.piles_of,
+  access.total_of,
   access.is_fully_marked,
 ]
 

@@ -5,6 +5,7 @@ import ./account
 import ./account_mail
 import ./classes
 import ./drafting
+import ./gradebook
 import ./home
 import ./marking
 import ./papers
@@ -26,6 +27,7 @@ pub fn add(edit router: backend.Router) {
   account.add_routes(edit router)
   classes.add_routes(edit router)
   drafting.add_routes(edit router)
+  gradebook.add_routes(edit router)
   home.add_routes(edit router)
   marking.add_routes(edit router)
   papers.add_routes(edit router)

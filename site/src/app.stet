@@ -6,6 +6,7 @@ import ./layout { Layout }
 import ./account_screen
 import ./class_screen
 import ./editor_screens
+import ./gradebook_screen
 import ./home_screen
 import ./marking_screen
 import ./paper_screen

@@ -15,11 +15,17 @@ import ./wording
 table Section | label: Str {
   questions   | "Questions"
   piles       | "Piles"
+  results     | "Results"
 }
 
 // The screen that has the teacher's next job for this quiz.
 pub fn link_to(quiz: Summary) -> Href {
-  section: Section = if quiz.stage == :marking { :piles } else { :questions }
+  section: Section = match quiz.stage {
+    :draft | :open => :questions
+    :marking => :piles
+    :released => :results
+  }
+
   section_link(quiz.id, section)
 }
 

@@ -1,0 +1,6 @@
+h2 { margin-top: 1rem; font-size: 1.25rem }
+.tally { display: grid; grid-template-columns: minmax(0, 1fr) 25% 3rem; align-items: center }
+.tally p { overflow-wrap: anywhere }
+.tally strong { text-align: end }
+.bar { display: flex; height: 0.6rem; overflow: hidden; border-radius: 1rem; background: var(--accent) }
+.bar span { background: var(--primary-text) }
