@@ -1,6 +1,6 @@
 // A pile's mark, as it's saved.
 import ./piles
-import ./texts { Comment }
+import ./texts { Comment, Reason }
 
 // A quiz's id, a question's position and a wording. A mark is saved under this, and not with any
 // student, so matching answers have no way to carry different marks.
@@ -14,6 +14,21 @@ pub fn pile_key(quiz_id: Str, question: Int, answer: Str) -> PileKey? {
 
 pub type Points = Int where 0 <= it <= 9, "Choose a mark from 0 to 9."
 
-pub data Mark { given: Points, comment: Comment = "" }
+pub type Cause = appeal | correction
 
-pub fn Mark.points(self) -> Points { @given }
+// An appeal can't lower a mark, since the rest of the pile never asked for it.
+pub data Ruling { cause: Cause, from: Points, to: Points, reason: Reason, at: Moment }
+  where cause == :correction or to >= from
+
+// `given` is the mark at the release, and the rulings since then are in order.
+pub data Mark { given: Points, comment: Comment = "", rulings: List<Ruling> = [] }
+
+pub fn Mark.points(self) -> Points { @rulings.last()?.to else @given }
+
+pub fn Mark.after(self, ruling: Ruling) -> Mark {
+  claim result.points() == ruling.to and result.rulings == @rulings + [ruling]
+
+  var ruled = copy self
+  ruled.rulings.push(ruling)
+  ruled
+}

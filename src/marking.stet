@@ -5,6 +5,7 @@ import ./access { TaughtQuiz }
 import ./mark { Mark, PileKey, Points }
 import ./piles
 import ./quiz { Question, Quiz, Stage }
+import ./rulings { ShownRuling }
 import ./stages
 import ./state { State }
 import ./texts { Comment }
@@ -20,6 +21,7 @@ pub data ShownPile {
   is_model_answer: Bool,
   points: Points?,
   comment: Comment,
+  rulings: List<ShownRuling>,
 }
 
 pub data QuestionPiles { question: Question, piles: List<ShownPile>, blanks: Int }
@@ -53,6 +55,7 @@ fn question_piles(db: State, taught: TaughtQuiz, position: Int) -> QuestionPiles
       is_model_answer: pile.wording == model_wording,
       points: mark?.points(),
       comment: mark?.comment else "",
+      rulings: (mark?.rulings else []).map(rulings.shown),
     }
   })
 
@@ -84,6 +87,10 @@ export mutation give_rest_zero(
   taught = access.taught_quiz(db, user, id)
   stages.check_is_marking(taught.quiz)
   for pile in access.piles_of(db, taught, question) {
+    invariant every other: PileKey {
+      other.0 == id or identical(db.marks.row(other), (old db).marks.row(other))
+    }
+
     key: PileKey = (id, question, pile.wording)
     if wordings.has(pile.wording) and not db.marks.has(key) { db.marks.put(key, Mark { given: 0 }) }
   }

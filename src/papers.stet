@@ -17,6 +17,7 @@ pub data Summary {
   full_marks: Int,
   handed_in: Moment?,
   total: Int?,
+  has_mark_changed: Bool,
 }
 
 // A question without its model answer.
@@ -28,6 +29,7 @@ pub data OwnPaper { summary: Summary, questions: List<Asked>, sheet: Sheet, resu
 
 pub fn summarize(db: State, attended: AttendedQuiz) -> Summary {
   quiz = attended.quiz
+  marked = results.own(db, attended)
   Summary {
     id: attended.id,
     title: quiz.content.title,
@@ -36,7 +38,8 @@ pub fn summarize(db: State, attended: AttendedQuiz) -> Summary {
     question_count: quiz.content.questions.size,
     full_marks: quiz.full_marks(),
     handed_in: access.own_paper(db, attended)?.handed_in,
-    total: results.own(db, attended)?.total,
+    total: marked?.total,
+    has_mark_changed: marked?.has_changed() else false,
   }
 }
 

@@ -2,10 +2,22 @@
 import ./access { AttendedQuiz }
 import ./piles
 import ./quiz { Question }
+import ./rulings { ShownRuling }
 import ./state { State }
 
-pub data MarkedAnswer { question: Question, text: Text, points: Int, comment: Text }
+pub data MarkedAnswer {
+  question: Question,
+  text: Text,
+  points: Int,
+  comment: Text,
+  rulings: List<ShownRuling>,
+}
+
 pub data Results { total: Int, full_marks: Int, answers: List<MarkedAnswer> }
+
+pub fn Results.has_changed(self) -> Bool {
+  @answers.any(answer => answer.rulings.any(ruling => ruling.to != ruling.from))
+}
 
 // Returns none before the release, and for someone who handed nothing in.
 pub fn own(db: State, attended: AttendedQuiz) -> Results? {
@@ -38,5 +50,6 @@ fn marked_answer(db: State, attended: AttendedQuiz, position: Int, text: Str) ->
     text,
     points: mark.points(),
     comment: mark.comment,
+    rulings: mark.rulings.map(rulings.shown),
   }
 }

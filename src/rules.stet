@@ -68,3 +68,11 @@ pub fn release_is_final(before: State, after: State) -> Bool {
     old_quiz?.stage != :released or new_quiz is none or new_quiz?.stage == :released
   })
 }
+
+pub fn released_mark_needs_ruling(before: State, after: State) -> Bool {
+  after.marks.all_changes(before.marks, (key, old_mark, new_mark) => {
+    if before.quizzes.get(key.0)?.stage != :released { return true }
+    (some(was), some(now)) = (old_mark, new_mark) else return false
+    now.rulings.last() is some(ruling) and ruling.from == was.points() and now == was.after(ruling)
+  })
+}

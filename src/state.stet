@@ -171,5 +171,11 @@ pub State is saved_state.Stored {
     kept_released =
       tx.keeps_rule("a release is never undone", rules.release_is_final(before, after))
     proved require kept_released
+
+    kept_reasons = tx.keeps_rule(
+      "after the release, a mark changes only by a ruling",
+      rules.released_mark_needs_ruling(before, after),
+    )
+    proved require kept_reasons
   }
 }

@@ -1,5 +1,6 @@
 // These tests break each rule in `State.rules` on purpose. The mutations never do, so nothing else
 // would notice if a rule were weakened or removed.
+import ./mark { Ruling }
 import ./quiz { Content, Question, Stage }
 
 const science = Class { teacher_id: "tess", name: "Science", code: "AAAA-AAAA" }
@@ -140,4 +141,22 @@ test "a quiz can't be released while a pile is unmarked" {
 test "a release is never undone" {
   expect broken_rule(school(:released), "tess", db => set_stage(edit db, each(:open, :marking)))
     == "a release is never undone"
+}
+
+// Ann, Bo and Cy all wrote "air", which got 0.
+fn results_day(stage: Stage = :released) -> State {
+  var db = school(stage)
+  for id in ["ann", "bo", "cy"] { answer(edit db, id, "Air") }
+  db.marks.put(air, Mark { given: 0 })
+  db
+}
+
+const raise = Ruling { cause: :appeal, from: 0, to: 1, reason: "Close.", at: Moment.epoch() }
+
+test "after the release, a mark changes only by a ruling" {
+  ruled = Mark { given: 0, rulings: [raise] }
+  expect broken_rule(results_day(), "tess", db => db.marks.put(air, ruled)) == ""
+  quiet = each(Mark { given: 1 }, Mark { given: 0, rulings: [Ruling { ..raise, from: 1 }] })
+  expect broken_rule(results_day(), "tess", db => db.marks.put(air, quiet))
+    == "after the release, a mark changes only by a ruling"
 }

@@ -12,3 +12,6 @@ pub type Prompt = Text
 
 pub type AnswerText = Text where it.char_count() <= 200, "Keep the answer to 200 characters."
 pub type Comment = Text where it.char_count() <= 300, "Keep the comment to 300 characters."
+
+pub type Reason = Text
+  where not it.is_blank() and it.char_count() <= 300, "Give a reason, in up to 300 characters."

@@ -83,6 +83,7 @@ view AttendedQuizRow(quiz: papers.Summary) {
         if quiz.deadline is not none { " · {wording.open_until(quiz.deadline)}" }
       </small>
     </div>
+    if quiz.has_mark_changed { <span class="badge primary">"Mark changed"</span> }
     match (quiz.stage, quiz.handed_in) {
       (:open, none) => <span class="badge primary">"To answer"</span>
       (:open, _) => <span class="badge success">"Handed in"</span>

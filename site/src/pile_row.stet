@@ -1,9 +1,9 @@
 // One pile on the teacher's desk.
-import editing { Draft }
 import icons { Icon }
 import ../../src/marking { ShownPile }
 import ./credit { Credit, Score }
-import ./layout { FormButtons, FormDialog }
+import ./pile_dialogs { CommentDialog, CorrectButton }
+import ./ruling_views { RulingNote }
 
 // A mark shows as soon as it's given, and goes back by itself if it's refused.
 pub fn shown_points(pile: ShownPile) -> Int? {
@@ -16,8 +16,10 @@ pub view PileRow(pile: ShownPile, worth: Int, is_marking: Bool, ...li) {
     if is_marking {
       <MarkButtons pile={pile} worth={worth}/>
     } else if pile.points is some(points) {
+      <CorrectButton pile={pile} points={points} worth={worth}/>
       <Score points={points} worth={worth}/>
     }
+    for i, ruling in pile.rulings key i { <RulingNote ruling={ruling}/> }
   </li>
 }
 
@@ -48,26 +50,6 @@ view MarkButtons(pile: ShownPile, worth: Int) {
   if @is_commenting {
     <CommentDialog pile={pile} on.close={@is_commenting = false}/>
   }
-}
-
-view CommentDialog(pile: ShownPile, on.close) {
-  var draft = Draft.of(pile.comment)
-
-  <FormDialog title="“{pile.spellings[0]}”" on.close={on.close()}>
-    <form
-      edits={edit @draft}
-      key={pile.id.wording}
-      on.submit={
-        await Server.marking.set_comment(pile.id, form)
-        on.close()
-      }
-    >
-      <label>
-        "Comment for everyone who wrote this" <textarea value={edit @draft} autofocus></textarea>
-      </label>
-      <FormButtons submit="Save" on.cancel={on.close()}/>
-    </form>
-  </FormDialog>
 }
 
 // A stack of sheets, which is deeper for a larger pile, and what's written on them.

@@ -2,6 +2,7 @@
 import ../../src/results { MarkedAnswer, Results }
 import ./credit { Score }
 import ./question_text { QuestionText, Written }
+import ./ruling_views { RulingNote }
 
 pub view ResultsView(results: Results) {
   <p class="total" role="status">
@@ -21,5 +22,6 @@ view AnswerCard(position: Size, answer: MarkedAnswer) {
       </div>
       <Score points={answer.points} worth={answer.question.worth}/>
     </div>
+    for i, ruling in answer.rulings key i { <RulingNote ruling={ruling}/> }
   </article>
 }

@@ -1,0 +1,36 @@
+// Changing a pile's mark after the release. Everyone in the pile is shown the reason.
+import calls { Seen }
+import server/backend { Tx, User }
+import ./access
+import ./mark { Cause, Points, Ruling }
+import ./marking { PileId }
+import ./state { State }
+import ./texts { Reason }
+
+pub data ShownRuling { cause: Cause, from: Int, to: Int, reason: Text, at: Moment }
+
+pub fn shown(ruling: Ruling) -> ShownRuling {
+  Ruling { cause, from, to, reason, at } = ruling
+  ShownRuling { cause, from, to, reason, at }
+}
+
+// This is for a teacher's own mistake. `seen` is the mark that they mean to change.
+export mutation correct(
+  user: User,
+  edit db: State,
+  edit tx: Tx,
+  pile: PileId,
+  seen: Seen<Int>,
+  points: Points,
+  reason: Reason,
+) {
+  quiz = access.taught_quiz(db, user, pile.quiz_id).quiz
+  if quiz.stage != :released { fail calls.invalid("The results haven't been released yet.") }
+  mark = db.marks.get(pile.key()) else fail calls.not_found("There's no such pile.")
+  seen.check_unchanged(mark.points())
+  marking.check_points(quiz, pile.question, points)
+  if points == mark.points() { fail calls.invalid("The pile already has that mark.") }
+
+  ruling = Ruling { cause: :correction, from: mark.points(), to: points, reason, at: tx.now }
+  db.marks.put(pile.key(), mark.after(ruling))
+}
