@@ -3,7 +3,9 @@
 import calls
 import server/backend { User }
 import server/private_rows { Private }
+import server/saved_state { Tx }
 import server/store
+import ./appeal { Appeal }
 import ./mark { Mark, PileKey, pile_key }
 import ./piles { Pile }
 import ./quiz { Quiz }
@@ -105,6 +107,13 @@ pub fn own_paper(db: State, attended: AttendedQuiz) -> Paper? {
   stored.read(private_rows.read_as(attended.student_id))
 }
 
+pub fn is_caller_in_pile(db: State, tx: Tx, pile: PileKey) -> Bool {
+  (quiz_id, question, _) = pile
+  stored = db.papers.get((quiz_id, tx.user_id)) else return false
+  paper = stored.read(private_rows.read_as(tx.user_id)) else return false
+  pile_key(quiz_id, question, paper.answer(question)) == pile
+}
+
 // This is all that a teacher sees of the answers. There are no piles while the quiz is open, when
 // watching one grow would show what a student had just handed in.
 pub fn piles_of(db: State, taught: TaughtQuiz, question: Int) -> List<Pile> {
@@ -147,4 +156,13 @@ fn is_marked(paper: Paper, marks: store.Table<PileKey, Mark>, quiz_id: Str) -> B
   }
 
   true
+}
+
+// ## Appeals
+
+pub fn own_appeal(db: State, attended: AttendedQuiz, pile: PileKey) -> Appeal? {
+  claim if result is some(appeal) { appeal.is_by(attended.student_id) }
+
+  appeals = db.appeals.all_with_key(it => it.pile, pile).values()
+  appeals.first_where(appeal => appeal.is_by(attended.student_id))
 }

@@ -20,6 +20,7 @@ import ./state { database }
 // Only these functions can look inside a student's paper.
 claim never uses private_rows.read_as except [
   access.own_paper,
+  access.is_caller_in_pile,
   access.piles_of,
   access.total_of,
   access.is_fully_marked,

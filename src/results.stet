@@ -1,5 +1,7 @@
 // A student's own results. Nothing here depends on anyone else's paper.
 import ./access { AttendedQuiz }
+import ./appeals { Standing }
+import ./mark { pile_key }
 import ./piles
 import ./quiz { Question }
 import ./rulings { ShownRuling }
@@ -11,6 +13,7 @@ pub data MarkedAnswer {
   points: Int,
   comment: Text,
   rulings: List<ShownRuling>,
+  standing: Standing?,  // A blank answer has none.
 }
 
 pub data Results { total: Int, full_marks: Int, answers: List<MarkedAnswer> }
@@ -51,5 +54,7 @@ fn marked_answer(db: State, attended: AttendedQuiz, position: Int, text: Str) ->
     points: mark.points(),
     comment: mark.comment,
     rulings: mark.rulings.map(rulings.shown),
+    standing: pile_key(attended.id, position, text)
+      .map(pile => appeals.standing(db, attended, pile, mark.points())),
   }
 }

@@ -1,4 +1,5 @@
 // What each rule in `State.rules` tests. They compare the State before a change with the one after.
+import server/saved_state { Tx }
 import ./access
 import ./state { State }
 
@@ -74,5 +75,21 @@ pub fn released_mark_needs_ruling(before: State, after: State) -> Bool {
     if before.quizzes.get(key.0)?.stage != :released { return true }
     (some(was), some(now)) = (old_mark, new_mark) else return false
     now.rulings.last() is some(ruling) and ruling.from == was.points() and now == was.after(ruling)
+  })
+}
+
+pub fn one_open_appeal(before: State, after: State) -> Bool {
+  after.appeals.all_changes(before.appeals, (_, _, new_appeal) => {
+    appeal = new_appeal else return true
+    not appeal.is_open() or after.appeals.count_by(it => it.open, appeal.pile) <= 1
+  })
+}
+
+pub fn appeal_is_from_pile(before: State, after: State, tx: Tx) -> Bool {
+  after.appeals.all_changes(before.appeals, (_, old_appeal, new_appeal) => {
+    (none, some(appeal)) = (old_appeal, new_appeal) else return true
+    appeal.is_by(tx.user_id)
+      and before.quizzes.get(appeal.quiz_id())?.stage == :released
+      and access.is_caller_in_pile(before, tx, appeal.pile)
   })
 }

@@ -27,6 +27,10 @@ export mutation correct(
   quiz = access.taught_quiz(db, user, pile.quiz_id).quiz
   if quiz.stage != :released { fail calls.invalid("The results haven't been released yet.") }
   mark = db.marks.get(pile.key()) else fail calls.not_found("There's no such pile.")
+  if db.has_open_appeal(pile.key()) {
+    fail calls.invalid("This pile has an open appeal. Rule on that first.")
+  }
+
   seen.check_unchanged(mark.points())
   marking.check_points(quiz, pile.question, points)
   if points == mark.points() { fail calls.invalid("The pile already has that mark.") }

@@ -3,6 +3,7 @@ import calls { CallError, Edit, Seen }
 import time
 import server/scenarios { TestClient }
 import ./account { joined }
+import ./appeals
 import ./classes
 import ./drafting
 import ./home
@@ -109,4 +110,12 @@ pub fn released_quiz() -> Sitting {
   quiz.mark_all()
   quiz.room.teacher.send(Server.stages.release(quiz.id))
   quiz
+}
+
+// Appeals the mark that the student's answer has now.
+pub fn Sitting.appeal(self, student: TestClient, question: Int, argument: Str) {
+  shown = student.send(Server.papers.mine(@id)).results else panic("there are no results")
+  student.send(
+    Server.appeals.file(@id, question, Seen.of(shown.answers[question].points), argument)
+  )
 }

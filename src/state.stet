@@ -4,6 +4,7 @@ import server/members
 import server/private_rows { Private }
 import server/saved_state
 import server/store
+import ./appeal { Appeal, AppealIndexes }
 import ./mark { Mark, PileKey, pile_key }
 import ./quiz { Quiz }
 import ./roles { Role }
@@ -62,6 +63,7 @@ pub type State {
   pub quizzes: store.Table<Text, Quiz, store.InMemory, QuizIndexes> = store.Table(),
   pub papers: store.Table<PaperKey, Private<Paper>> = store.Table(),
   pub marks: store.Table<PileKey, Mark> = store.Table(),
+  pub appeals: store.Table<Text, Appeal, store.InMemory, AppealIndexes> = store.Table(),
 }
 
 pub State is store.Tables
@@ -90,6 +92,10 @@ pub fn State.total_for(self, quiz_id: Str, paper: Paper) -> Int {
   total
 }
 
+pub fn State.has_open_appeal(self, pile: PileKey) -> Bool {
+  @appeals.count_by(it => it.open, pile) > 0
+}
+
 pub const database = saved_state.Database<State>.new()
 
 // Users sign in with an email address that they've shown is theirs. Their session is in a cookie.
@@ -112,7 +118,7 @@ pub State is saved_state.Stored {
   // has `stet prove` show that no mutation or job can break that rule.
   fn rules(before: State, after: State, edit tx: saved_state.Tx) {
     // A new table won't compile until it's listed here, as a reminder to give it a rule.
-    State { names, classes: _, enrollments: _, quizzes: _, papers: _, marks: _ } = after
+    State { names, classes: _, enrollments: _, quizzes: _, papers: _, marks: _, appeals: _ } = after
 
     only_own_name = names.all_changes(before.names, (member_id, _, _) => member_id == tx.user_id)
     tx.guard_rule(
@@ -177,5 +183,15 @@ pub State is saved_state.Stored {
       rules.released_mark_needs_ruling(before, after),
     )
     proved require kept_reasons
+
+    kept_one_appeal =
+      tx.keeps_rule("a pile has at most one open appeal", rules.one_open_appeal(before, after))
+    proved require kept_one_appeal
+
+    kept_standing = tx.keeps_rule(
+      "only a student in a pile appeals it, and only after the release",
+      rules.appeal_is_from_pile(before, after, tx),
+    )
+    proved require kept_standing
   }
 }

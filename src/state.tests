@@ -160,3 +160,28 @@ test "after the release, a mark changes only by a ruling" {
   expect broken_rule(results_day(), "tess", db => db.marks.put(air, quiet))
     == "after the release, a mark changes only by a ruling"
 }
+
+fn appeal_air(edit db: State, student_id: Str) {
+  db.appeals.put(student_id, Appeal(student_id, air, "It's in the air."))
+}
+
+fn appealed() -> State {
+  var db = results_day()
+  appeal_air(edit db, "ann")
+  db
+}
+
+test "a pile has at most one open appeal" {
+  expect broken_rule(results_day(), "bo", db => appeal_air(edit db, "bo")) == ""
+  expect broken_rule(appealed(), "bo", db => appeal_air(edit db, "bo"))
+    == "a pile has at most one open appeal"
+}
+
+test "only a student in a pile appeals it, and only after the release" {
+  rule = "only a student in a pile appeals it, and only after the release"
+  expect broken_rule(results_day(), "bo", db => appeal_air(edit db, "ann")) == rule
+  expect broken_rule(results_day(:marking), "ann", db => appeal_air(edit db, "ann")) == rule
+  var elsewhere = results_day()
+  answer(edit elsewhere, "bo", "Water")
+  expect broken_rule(elsewhere, "bo", db => appeal_air(edit db, "bo")) == rule
+}

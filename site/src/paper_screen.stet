@@ -25,7 +25,7 @@ view PaperScreen(id: Text) at "/papers/{id}" in Shell {
   if @quiz.stage == :open {
     <AnswerForm id={id} paper={@paper}/>
   } else if @paper.results is some(results) {
-    <ResultsView results={results}/>
+    <ResultsView quiz_id={id} results={results}/>
   } else if @quiz.handed_in is none {
     <div class="empty">
       <Icon name={icons.lock}/><p>"This quiz closed before you handed it in."</p>
