@@ -166,3 +166,13 @@ pub fn own_appeal(db: State, attended: AttendedQuiz, pile: PileKey) -> Appeal? {
   appeals = db.appeals.all_with_key(it => it.pile, pile).values()
   appeals.first_where(appeal => appeal.is_by(attended.student_id))
 }
+
+pub fn appeals_of(db: State, taught: TaughtQuiz) -> List<(Text, Appeal)> {
+  db.appeals.all_with_key(it => it.quiz, taught.id).to_list()
+}
+
+pub fn taught_appeal(db: State, user: User, id: Str) -> (TaughtQuiz, Appeal) {
+  check_is_teacher(user)
+  appeal = db.appeals.get(id) else fail calls.not_found(no_such_quiz)
+  (taught_quiz(db, user, appeal.quiz_id()), appeal)
+}

@@ -8,7 +8,7 @@ pub type Appeal {
   student_id: Text,
   pub readonly pile: PileKey,
   pub readonly argument: Reason,
-  pub ruling: Ruling? = none,
+  pub readonly ruling: Ruling? = none,
 }
 
 pub Appeal is store.Row
@@ -16,6 +16,8 @@ pub Appeal is store.Row
 pub fn Appeal.new(student_id: Str, pile: PileKey, argument: Reason) -> Appeal {
   Appeal { student_id, pile, argument }
 }
+
+pub fn Appeal.closed_by(self, ruling: Ruling) -> Appeal { Appeal { ..self, ruling } }
 
 pub fn Appeal.is_by(self, user_id: Str) -> Bool { @student_id == user_id }
 pub fn Appeal.is_open(self) -> Bool { @ruling is none }

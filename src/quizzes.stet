@@ -19,6 +19,7 @@ pub data Summary {
   handed_in: Int,
   not_handed_in: Int,
   progress: Progress,
+  open_appeals: Int,
 }
 
 pub data Overview { summary: Summary, class_id: Text, class_name: Text, content: Content }
@@ -37,6 +38,7 @@ pub fn summarize(db: State, taught: TaughtQuiz) -> Summary {
       not student.is_removed and not db.papers.has((taught.id, student.id))
     }),
     progress: if quiz.stage == :marking { progress(db, taught) } else { Progress {} },
+    open_appeals: access.appeals_of(db, taught).count(((_, appeal)) => appeal.is_open()),
   }
 }
 

@@ -7,6 +7,7 @@ import ./appeals
 import ./classes
 import ./drafting
 import ./gradebook
+import ./hearings
 import ./home
 import ./marking
 import ./papers
@@ -31,6 +32,7 @@ pub fn add(edit router: backend.Router) {
   classes.add_routes(edit router)
   drafting.add_routes(edit router)
   gradebook.add_routes(edit router)
+  hearings.add_routes(edit router)
   home.add_routes(edit router)
   marking.add_routes(edit router)
   papers.add_routes(edit router)

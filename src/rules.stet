@@ -93,3 +93,15 @@ pub fn appeal_is_from_pile(before: State, after: State, tx: Tx) -> Bool {
       and access.is_caller_in_pile(before, tx, appeal.pile)
   })
 }
+
+pub fn appeal_ends_in_ruling(before: State, after: State) -> Bool {
+  after.appeals.all_changes(before.appeals, (_, old_appeal, new_appeal) => {
+    appeal = old_appeal else return true
+    ruling = new_appeal?.ruling else return false
+    mark = before.marks.get(appeal.pile) else return false
+    appeal.is_open()
+      and new_appeal == appeal.closed_by(ruling)
+      and after.marks.get(appeal.pile) == mark.after(ruling)
+      and ruling.to >= mark.points()
+  })
+}

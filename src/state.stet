@@ -193,5 +193,11 @@ pub State is saved_state.Stored {
       rules.appeal_is_from_pile(before, after, tx),
     )
     proved require kept_standing
+
+    kept_whole_pile = tx.keeps_rule(
+      "an appeal ends only in a ruling on its whole pile",
+      rules.appeal_ends_in_ruling(before, after),
+    )
+    proved require kept_whole_pile
   }
 }

@@ -185,3 +185,24 @@ test "only a student in a pile appeals it, and only after the release" {
   answer(edit elsewhere, "bo", "Water")
   expect broken_rule(elsewhere, "bo", db => appeal_air(edit db, "bo")) == rule
 }
+
+fn close_appeal(edit db: State, ruling: Ruling) {
+  _ = db.appeals.update("ann", it => { it = it.closed_by(ruling) })
+}
+
+fn rule_on_air(edit db: State, ruling: Ruling) {
+  close_appeal(edit db, ruling)
+  _ = db.marks.update(air, it => it.rulings.push(ruling))
+}
+
+test "an appeal ends only in a ruling on its whole pile" {
+  rule = "an appeal ends only in a ruling on its whole pile"
+  expect broken_rule(appealed(), "tess", db => rule_on_air(edit db, raise)) == ""
+  expect broken_rule(appealed(), "tess", db => close_appeal(edit db, raise)) == rule
+  expect broken_rule(appealed(), "tess", db => db.appeals.remove("ann")) == rule
+
+  var generous = appealed()
+  generous.marks.put(air, Mark { given: 1 })
+  lower = Ruling { ..raise, cause: :correction, from: 1, to: 0 }
+  expect broken_rule(generous, "tess", db => rule_on_air(edit db, lower)) == rule
+}

@@ -56,6 +56,9 @@ view TaughtQuizRow(quiz: quizzes.Summary) {
       :marking => <span class="badge warning">
         "{quiz.progress.unmarked.with_noun("pile", "piles")} to mark"
       </span>
+      :released if quiz.open_appeals > 0 => <span class="badge warning">
+        "{quiz.open_appeals.with_noun("appeal", "appeals")} waiting"
+      </span>
       :released => <span class="badge success">"Released"</span>
     }
   </li>

@@ -2,7 +2,7 @@
 import ../../src/quiz { Question }
 import ./wording
 
-pub view QuestionText(position: Size, question: Question) {
+pub view QuestionText(position: Int, question: Question) {
   <div>
     <p class="eyebrow">{wording.question_heading(position, question.worth)}</p>
     <p class="prompt">{question.prompt}</p>

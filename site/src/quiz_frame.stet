@@ -16,6 +16,7 @@ table Section | label: Str {
   questions   | "Questions"
   piles       | "Piles"
   results     | "Results"
+  appeals     | "Appeals"
 }
 
 // The screen that has the teacher's next job for this quiz.
@@ -23,7 +24,7 @@ pub fn link_to(quiz: Summary) -> Href {
   section: Section = match quiz.stage {
     :draft | :open => :questions
     :marking => :piles
-    :released => :results
+    :released => if quiz.open_appeals > 0 { :appeals } else { :results }
   }
 
   section_link(quiz.id, section)
@@ -54,7 +55,12 @@ pub view QuizFrame(id: Text, children: view()) at "/quizzes/{id}" in Shell {
     selected={Section.from_name(router.segments().last() else "") else :questions}
     on.select={router.push(section_link(id, value))}
   >
-    view label(section) { "{section.label}" }
+    view label(section) {
+      "{section.label}"
+      if section == :appeals and @quiz.open_appeals > 0 {
+        " " <span class="badge warning">"{@quiz.open_appeals}"</span>
+      }
+    }
   </tabs.Tabs>
   <tabs.Panel id="sections" class="stack">children()</tabs.Panel>
 }

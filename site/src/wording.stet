@@ -7,7 +7,7 @@ pub fn quiz_size(question_count: Int, full_marks: Int) -> Text {
   "{question_count.with_noun("question", "questions")} · {marks(full_marks)}"
 }
 
-pub fn question_heading(position: Size, worth: Int) -> Text {
+pub fn question_heading(position: Int, worth: Int) -> Text {
   "Question {position + 1} · {marks(worth)}"
 }
 

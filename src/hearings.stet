@@ -1,0 +1,55 @@
+// A teacher hearing appeals, without knowing who made them.
+import calls
+import server/backend { Tx, User }
+import ./access
+import ./mark { Points, Ruling }
+import ./marking { ShownPile }
+import ./quiz { Question }
+import ./rulings { ShownRuling }
+import ./state { State }
+import ./texts { Reason }
+
+pub data Hearing {
+  key id: Text,
+  question: Question,
+  pile: ShownPile,
+  argument: Text,
+  ruling: ShownRuling?,
+}
+
+// The oldest appeal comes first.
+export query list(user: User, db: State, id: Text) -> List<Hearing> {
+  taught = access.taught_quiz(db, user, id)
+  questions = marking.all_piles(db, taught)
+  access.appeals_of(db, taught).map(((appeal_id, appeal)) => {
+    (_, position, wording) = appeal.pile
+    Hearing {
+      id: appeal_id,
+      question: questions[position].question,
+      pile: questions[position].piles.first_where(pile => pile.id.wording == wording)
+        else panic("an appeal comes from a pile"),
+      argument: appeal.argument,
+      ruling: appeal.ruling.map(rulings.shown),
+    }
+  })
+}
+
+// To turn an appeal down, `points` is the mark that the pile already has.
+export mutation decide(
+  user: User,
+  edit db: State,
+  edit tx: Tx,
+  id: Text,
+  points: Points,
+  reason: Reason,
+) {
+  (taught, appeal) = access.taught_appeal(db, user, id)
+  if not appeal.is_open() { fail calls.invalid("You've already ruled on this appeal.") }
+  mark = db.marks.get(appeal.pile) else panic("a released quiz has no unmarked pile")
+  marking.check_points(taught.quiz, appeal.pile.1, points)
+  if points < mark.points() { fail calls.invalid("An appeal can't lower a mark.") }
+
+  ruling = Ruling { cause: :appeal, from: mark.points(), to: points, reason, at: tx.now }
+  db.marks.put(appeal.pile, mark.after(ruling))
+  db.appeals.put(id, appeal.closed_by(ruling))
+}
