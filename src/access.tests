@@ -1,25 +1,53 @@
+import calls { Edit, Seen }
 import server/access_test { Customer }
-import server/scenarios { anonymous }
+import server/scenarios { TestClient, anonymous }
 import server/two_worlds
 import ./account { joined, signed_in }
 import ./main { play }
 import ./people { invited }
+import ./marking { PileId }
+import ./school { Classroom, classroom, hand_in, plants, today_at }
+import ./classes
+import ./drafting
+import ./stages
+import ./appeals
+import ./rulings
+import ./hearings
+import ./home
 
-// This fails if a user can see or change what's another's, or use what's only for staff. It finds
-// each export by itself, so keep it when you replace the example. If the app is meant to share
-// something, list that here.
+// The first two tests find each export by themselves. This one is about accounts, and fails if a
+// user can see or change another's, or use what's only for teachers or admins.
 test "each route keeps users apart" with scenarios {
   set_time_limit(5m)
   access_test.run(play, set_up_users, [
     :shared("/_calls/account/join"),
     :shared("/_calls/reset/*"),
-    :shared_input("/_calls/home/join", "code"),
+    // The next test has these.
+    :untested("/_calls/appeals/*"),
+    :untested("/_calls/classes/*"),
+    :untested("/_calls/drafting/*"),
+    :untested("/_calls/gradebook/*"),
+    :untested("/_calls/hearings/*"),
+    :untested("/_calls/home/*"),
+    :untested("/_calls/marking/*"),
+    :untested("/_calls/papers/*"),
+    :untested("/_calls/quizzes/*"),
+    :untested("/_calls/rulings/*"),
+    :untested("/_calls/stages/*"),
   ])
 }
 
-// The test above lets a `:shared` route send anything. This one plays a scene twice, changing only
-// a secret, and fails if any route then sends an outsider something different. Copy it for each
-// thing that your app hides, such as a private title or a bid.
+test "each route keeps classes apart" with scenarios {
+  set_time_limit(10m)
+  access_test.run(play, set_up_class, [
+    :shared_input("/_calls/home/join", "code"),
+    // The test above has these.
+    :untested("/_calls/account/*"),
+    :untested("/_calls/people/*"),
+    :untested("/_calls/reset/*"),
+  ])
+}
+
 test "only teachers can tell what a student's email address is" with scenarios {
   set_time_limit(5m)
   two_worlds.run(play, worlds => {
@@ -49,8 +77,38 @@ fn set_up_users(name: Str) -> Customer {
   Customer {
     people: [user],
     staff: [copy admin, copy clerk],  // They may see every user's data.
-    staff_only: ["/_calls/people/*", "/_calls/classes/*"],
+    staff_only: ["/_calls/people/*"],
     refused: [(signed_out, "/_calls/account/my_name"), (clerk, only_for_admins)],
     leavers: [(leaver, admin.new_call(Server.people.set_disabled(leaver_id, true)))],
   }
+}
+
+// A teacher and a student, with a quiz at each stage, so that every route has something to work on.
+fn set_up_class(name: Str) -> Customer {
+  room = classroom("teacher-{name}")
+  (teacher, student) = (room.teacher, room.enroll(name))
+  _ = teacher.send(Server.classes.rename(room.id, Edit.of("Science", "Science {name}")))
+
+  released_id = marked_quiz(room, student, name)
+  teacher.send(Server.stages.release(released_id))
+  student.send(Server.appeals.file(released_id, 0, Seen.of(0), "Appeal {name}"))
+  pile = PileId { quiz_id: released_id, question: 1, wording: name }
+  teacher.send(Server.rulings.correct(pile, Seen.of(0), 1, "Reason {name}"))
+  teacher.send(Server.rulings.correct(pile, Seen.of(1), 0, "Reason {name}"))
+
+  _ = marked_quiz(room, student, name)
+  hand_in(student, room.open_quiz(deadline: today_at("23:00")), "")
+  _ = teacher.send(Server.drafting.update(room.draft_quiz(), Edit.of(plants, plants)))
+  teacher.send(Server.drafting.delete(room.draft_quiz(), Seen.of(plants)))
+  _ = (teacher.send(Server.hearings.list(released_id)), student.send(Server.home.attended()))
+  Customer { people: [teacher, student] }
+}
+
+fn marked_quiz(room: Classroom, student: TestClient, answer: Str) -> Text {
+  id = room.open_quiz()
+  hand_in(student, id, answer, answer)
+  room.teacher.send(Server.stages.close(id))
+  room.teacher.send(Server.marking.give(PileId { quiz_id: id, question: 0, wording: answer }, 0))
+  room.teacher.send(Server.marking.give_rest_zero(id, 1, [answer]))
+  id
 }
