@@ -92,7 +92,9 @@ test "the results can't be released until the last pile is marked" with test_tab
     expect teacher.send(Server.stages.release(quiz.id)) fails e
       and e.message.starts_with("Every pile needs")
 
-    for button in ["Next question", "Give 1 to Sucrose", "Release results", "Release now"] {
+    for button in [
+      "Next question", "Give 1 to Sucrose", "Go to the release", "Release results", "Release now",
+    ] {
       desk.click(button)
     }
 

@@ -49,7 +49,7 @@ pub view AnswerForm(id: Text, paper: OwnPaper) {
       </button>
     </div>
     <p class="muted">
-      "Capitals and spacing don't matter. You can change your answers until the quiz closes."
+      "Capitals and spacing don't matter. Only what you hand in counts, and you can change it until the quiz closes."
     </p>
   </form>
 }

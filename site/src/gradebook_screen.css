@@ -1,4 +1,5 @@
 h2 { margin-top: 1rem; font-size: 1.25rem }
+.stats > div { padding-top: 0; border: 0 }
 .tally { display: grid; grid-template-columns: minmax(0, 1fr) 25% 3rem; align-items: center }
 .tally p { overflow-wrap: anywhere }
 .tally strong { text-align: end }

@@ -17,14 +17,19 @@ view HomeScreen(edit code: Text = "") at "/" in Shell {
   <title>"Your classes"</title>
   <header>
     <h1>"Your classes"</h1>
-    <button class.primary={not @is_teacher and @attended.is_empty()} on.click={@is_joining = true}>
-      "Join a class"
-    </button>
-    if @is_teacher {
-      <button class.primary={@taught.is_empty()} on.click={@is_adding = true}>
-        <Icon name={icons.plus}/>"New class"
+    <div class="row">
+      <button
+        class.primary={not @is_teacher and @attended.is_empty()}
+        on.click={@is_joining = true}
+      >
+        "Join a class"
       </button>
-    }
+      if @is_teacher {
+        <button class.primary={@taught.is_empty()} on.click={@is_adding = true}>
+          <Icon name={icons.plus}/>"New class"
+        </button>
+      }
+    </div>
   </header>
   for class in @taught { <TaughtCard taught={class}/> }
   for class in @attended { <AttendedCard attended={class}/> }

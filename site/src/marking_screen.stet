@@ -26,6 +26,7 @@ view MarkingScreen(id: Text, edit question: Int = 1) at "/quizzes/{id}/piles" in
   live desk = await Server.marking.desk(id)
   live position = min(max(@question, 1), @desk.questions.size) - 1
   live piles = @desk.questions.get(@position)?.piles else []
+  live is_finished = @desk.stage == :marking and @desk.questions.all(it => piles_left(it) == 0)
   var listener = shortcuts.Listener()
 
   // The keys mark the largest pile that's left, unless the teacher has moved to another.
@@ -34,7 +35,9 @@ view MarkingScreen(id: Text, edit question: Int = 1) at "/quizzes/{id}/piles" in
     @moved_to else @piles.find_where(pile => shown_points(pile) is none) else @piles.size
 
   fn show(wanted: Int) {
-    if wanted < @desk.questions.size { (@question, @moved_to) = (wanted + 1, none) }
+    if wanted >= @desk.questions.size { return }
+    (@question, @moved_to) = (wanted + 1, none)
+    Window.scroll_into_view("desk")
   }
 
   fn press(key: KeyEvent) {
@@ -53,12 +56,15 @@ view MarkingScreen(id: Text, edit question: Int = 1) at "/quizzes/{id}/piles" in
     if 0 <= @cursor < @piles.size { Window.scroll_into_view("pile-{@cursor}") }
   }
 
-  // This takes the focus from the tab that led here, so that it hears the keys.
-  <div class="keys" tabindex="-1" autofocus={@desk.stage == :marking} on.keydown={press(event)}>
+  <div on.keydown={press(event)}>
+    // This takes the focus from the tab that led here, so that the keys are heard.
+    <h2 id="desk" class="sr-only" tabindex="-1" autofocus={@desk.stage == :marking}>
+      "Piles of answers"
+    </h2>
     if @desk.questions.get(@position) is some(current) {
       <div class="desk">
         <QuestionTabs questions={@desk.questions} position={@position} on.select={show(value)}/>
-        <tabs.Panel id="questions">
+        <tabs.Panel id="questions" class="stack">
           <QuestionDesk
             key={@position}
             quiz_id={id}
@@ -69,6 +75,15 @@ view MarkingScreen(id: Text, edit question: Int = 1) at "/quizzes/{id}/piles" in
             has_next={@position + 1 < @desk.questions.size}
             on.next={show(@position + 1)}
           />
+          if @is_finished {
+            <p class="alert success">
+              <Icon name={icons.check}/>
+              <span>
+                "Every pile has a mark. "
+                <button class="link" on.click={Window.focus("release")}>"Go to the release"</button>
+              </span>
+            </p>
+          }
         </tabs.Panel>
       </div>
     } else {
@@ -79,6 +94,8 @@ view MarkingScreen(id: Text, edit question: Int = 1) at "/quizzes/{id}/piles" in
     }
   </div>
 }
+
+fn piles_left(question: QuestionPiles) -> Int { question.piles.count(pile => pile.points is none) }
 
 view QuestionTabs(questions: List<QuestionPiles>, position: Int, on.select: Int) {
   <tabs.Tabs
@@ -91,7 +108,7 @@ view QuestionTabs(questions: List<QuestionPiles>, position: Int, on.select: Int)
     on.select={on.select(value)}
   >
     view label(i) {
-      left = questions[i].piles.count(pile => pile.points is none)
+      left = piles_left(questions[i])
       <span>"Question {i + 1} "</span>
       if left == 0 {
         <span class="badge success">"Done"</span>

@@ -12,9 +12,13 @@
   background: var(--card);
 }
 
-.pile[aria-current] { border-color: var(--ring); box-shadow: 0 0 0 1px var(--ring) }
+/* This is the pile that the keys will mark, so a phone has no need to show it. */
+@media (width >= 48rem) {
+  .pile[aria-current] { border-color: var(--ring); box-shadow: 0 0 0 1px var(--ring) }
+}
 
-.face { display: flex; flex: 1 1 16rem; align-items: center; gap: 1.25rem }
+.face { display: flex; flex: 1 1 14rem; align-items: center; gap: 1.25rem }
+.face .badge { margin-top: 0.25rem }
 
 .sheets {
   --second-sheet: 3px 3px 0 -1px var(--credit-soft), 3px 3px 0 var(--credit);

@@ -137,7 +137,7 @@ view MarkingStage(quiz: Summary) {
     </small>
   </p>
   <button on.click={reopen()}>"Reopen"</button>
-  <button class="primary" disabled={@progress.unmarked > 0} on.click={release()}>
+  <button id="release" class="primary" disabled={@progress.unmarked > 0} on.click={release()}>
     "Release results"
   </button>
 }

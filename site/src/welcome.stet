@@ -1,5 +1,8 @@
 // What a visitor sees in place of any screen.
 import icons { Icon }
+import ../../src/marking { PileId, ShownPile }
+import ./credit { Credit, Score }
+import ./pile_row { PileFace }
 import ./sign_in { SignInForm }
 
 pub view Welcome() {
@@ -10,7 +13,26 @@ pub view Welcome() {
       <p>
         "Short-answer quizzes where the same answer always gets the same mark. Win an appeal, and you win it for everyone who wrote what you did."
       </p>
+      <ExamplePile size={14} spellings={["Carbon dioxide", "carbon Dioxide"]} points={2}/>
+      <ExamplePile size={3} spellings={["Carbon"]} points={1}/>
     </div>
     <SignInForm/>
   </main>
+}
+
+view ExamplePile(size: Int, spellings: List<Text>, points: Int) {
+  live pile = ShownPile {
+    id: PileId { quiz_id: "", question: 0, wording: "" },
+    size,
+    spellings,
+    is_model_answer: false,
+    points: none,
+    comment: "",
+    rulings: [],
+  }
+
+  <div class="card example credit-{Credit(points, 2).name}" aria-hidden="true">
+    <PileFace pile={@pile}/>
+    <Score points={points} worth={2}/>
+  </div>
 }
