@@ -126,3 +126,13 @@ test "a released quiz can't be reopened, or quietly marked again" {
     expect quiz.give(0, "co2", 0) fails e and e.message.contains("already been released")
   })
 }
+
+test "the teacher's screen hides the model answers while the quiz is open" with test_tabs {
+  play(() => {
+    room = classroom()
+    desk = room.teacher.open_tab("/quizzes/{room.open_quiz()}")
+    expect not desk.is_visible("Model answer: Glucose")
+    desk.click("Show model answers")
+    expect desk.is_visible("Model answer: Glucose")
+  })
+}

@@ -2,11 +2,11 @@
 import ../../src/quiz { Question }
 import ./wording
 
-pub view QuestionText(position: Int, question: Question) {
+pub view QuestionText(position: Int, question: Question, shows_answer: Bool = true) {
   <div>
     <p class="eyebrow">{wording.question_heading(position, question.worth)}</p>
     <p class="prompt">{question.prompt}</p>
-    if not question.model_answer.is_blank() {
+    if shows_answer and not question.model_answer.is_blank() {
       <p class="muted">"Model answer: " <strong>{question.model_answer}</strong></p>
     }
   </div>

@@ -6,10 +6,20 @@ import ./quiz_frame { QuizFrame }
 view QuestionsScreen(id: Text) at "/quizzes/{id}" in QuizFrame {
   live overview = await Server.quizzes.overview(id)
 
+  // While the class is answering, this screen may well be on the projector.
+  live is_open = @overview.summary.stage == :open
+  var is_revealed = false
+
+  if @is_open {
+    <label>
+      <input type="checkbox" role="switch" checked={edit @is_revealed} data-never-store=""/>
+      "Show model answers"
+    </label>
+  }
   <ol class="list">
     for i, question in @overview.content.questions key i {
       <li>
-        <QuestionText position={i} question={question}/>
+        <QuestionText position={i} question={question} shows_answer={@is_revealed or not @is_open}/>
       </li>
     }
   </ol>
