@@ -25,6 +25,9 @@ test "a teacher writes a quiz, and is told what's wrong with it" with test_tabs 
     expect desk.is_visible("Science · 2 questions · 5 marks")
     expect desk.texts(css(".eyebrow")) == ["Question 1 · 1 mark", "Question 2 · 4 marks"]
     expect desk.is_visible("Model answer: Nucleus")
+
+    for link in ["Your classes", "New quiz for Science"] { desk.click(link) }
+    expect desk.value("Title") == ""
   })
 }
 

@@ -4,7 +4,9 @@ import server/scenarios { becomes_true, kill, start, TestClient, wait }
 import ./main { play }
 import ./papers
 import ./results { MarkedAnswer }
-import ./school { classroom, is_refusal, released_quiz, Sitting }
+import ./school { classroom, hand_in, is_refusal, released_quiz, Sitting }
+import ./stages
+import ./appeals
 
 with scenarios
 
@@ -128,5 +130,27 @@ test "a ruling is saved whole and once, through crashes and a restart" {
     expect shown.points == 2
       and shown.rulings.size == 1
       and shown.standing == :heard("That's its formula.")
+  })
+}
+
+test "the oddest answers can still be marked, released, appealed and ruled on" {
+  play(() => {
+    room = classroom()
+    (teacher, ann) = (room.teacher, room.enroll("ann"))
+
+    // The last of these grows threefold when it's normalized.
+    odd: List<Text> = ["a\u{0}b", "\u{200b}", "<b>=1+1", "😀".repeat(200), "\u{1d160}".repeat(200)]
+    for answer in odd {
+      id = room.open_quiz()
+      hand_in(ann, id, answer, "\u{3000}")
+      teacher.send(Server.stages.close(id))
+      teacher.send(
+        Server.marking.give(teacher.send(Server.marking.desk(id)).questions[0].piles[0].id, 0)
+      )
+      teacher.send(Server.stages.release(id))
+      ann.send(Server.appeals.file(id, 0, calls.Seen.of(0), "Why not?"))
+      teacher.send(Server.hearings.decide(teacher.send(Server.hearings.list(id))[0].id, 2, "Fine."))
+      expect first_answer(ann, id).points == 2
+    }
   })
 }

@@ -142,3 +142,14 @@ test "only its teacher sees or marks a quiz's piles" {
     }
   })
 }
+
+test "holding a key down marks only one pile" with test_tabs {
+  play(() => {
+    quiz = closed_quiz()
+    desk = quiz.room.teacher.open_tab("/quizzes/{quiz.id}/piles")
+    desk.key_down("0")
+    desk.key_repeat("0")
+    desk.key_up("0")
+    expect saved_points(quiz) == "0 -, - - -"
+  })
+}

@@ -101,3 +101,19 @@ test "a quiz can't be deleted once someone has handed it in" {
       and e.message.contains("can't be deleted")
   })
 }
+
+test "typing outlasts a reload, and a paper outlasts a lost reply" with test_tabs {
+  play(() => {
+    room = classroom()
+    (ann, id) = (room.enroll("ann"), room.open_quiz())
+    tab = ann.open_tab("/papers/{id}")
+    tab.type("Which sugar is made?", "Glucose")
+    tab.reload()
+    expect tab.value("Which sugar is made?") == "Glucose"
+    tab.set_network(:lost_reply(1), only: "/_calls/papers/hand_in")
+    tab.click("Hand in")
+    wait(45s)
+    expect tab.has_text(css(".status"), "Handed in Mar")
+    expect ann.send(Server.papers.mine(id)).sheet == sheet("", "Glucose")
+  })
+}

@@ -7,7 +7,9 @@ pub type Worth = Int where 1 <= it <= 9, "Choose from 1 to 9 marks."
 // change once the quiz has been opened.
 pub data Question { key id: Int, prompt: Prompt, model_answer: AnswerText = "", worth: Worth = 1 }
 
-pub type Questions = List<Question> where 1 <= it.size <= 50, "A quiz has from 1 to 50 questions."
+pub type Questions = List<Question>
+  where 1 <= it.size <= 50 and Set.of(it.map(question => question.id)).size == it.size,
+    "A quiz has from 1 to 50 different questions."
 
 // The part of a quiz that its teacher writes.
 pub data Content { title: Title, questions: Questions }
@@ -36,3 +38,7 @@ pub fn Quiz.takes_answers(self, now: Moment) -> Bool {
 }
 
 pub fn Quiz.closed(self) -> Quiz { Quiz { ..self, stage: :marking, deadline: none } }
+
+test "two questions can't have one id" {
+  expect Questions.of([Question { id: 1, prompt: "A?" }, Question { id: 1, prompt: "B?" }]) is none
+}

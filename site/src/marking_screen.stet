@@ -44,6 +44,7 @@ view MarkingScreen(id: Text, edit question: Int = 1) at "/quizzes/{id}/piles" in
     if @desk.stage != :marking { return }
     shortcut = @listener.press(key, commands(@desk.questions[@position].question.worth)) else return
     match shortcut {
+      :give(_) if key.repeat => {}  // A key that's held down would mark piles unread.
       :give(points) => {
         if @piles.get(@cursor) is some(pile) { Server.marking.give(pile.id, points) }
         @moved_to = none
