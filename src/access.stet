@@ -140,6 +140,15 @@ pub fn is_fully_marked(
   marks: store.Table<PileKey, Mark>,
   quiz_id: Str,
 ) -> Bool {
+  claim if result {
+    every student_id: Text {
+      if papers.row((quiz_id, student_id)) is some(row) {
+        row.read(private_rows.read_as(row.owner)) is some(handed_in)
+          and is_marked(handed_in, marks, quiz_id)
+      }
+    }
+  }
+
   papers.all().under(quiz_id).values().all(stored => {
     stored.read(private_rows.read_as(stored.owner)) is some(paper)
       and is_marked(paper, marks, quiz_id)
