@@ -56,8 +56,14 @@ test "after an appeal is turned down, someone else in the pile may try" with tes
     expect quiz.appeal(quiz.bo, 0, "Again") fails e and e.message.contains("already appealed")
 
     quiz.appeal(quiz.cy, 0, "The book uses it.")
+    quiz.appeal(quiz.ann, 1, "It's a sugar.")
     desk = quiz.room.teacher.open_tab("/quizzes/{quiz.id}/appeals")
-    expect desk.texts(css(".argument .written")) == ["The book uses it.", "That's its formula."]
+    expect desk.texts(css(".argument .written"))
+      == ["The book uses it.", "It's a sugar.", "That's its formula."]
+    expect desk.texts(css(".prompt"))[1] == "Which sugar is made?"
+    expect desk.texts(css(".face .written")) == ["CO2", "Sucrose", "CO2"]
+    expect desk.texts(css(".score")) == ["1/2", "1/3", "1/2"]
+    expect desk.texts(css("[role=tab] .badge")) == ["2"]
   })
 }
 

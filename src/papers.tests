@@ -117,3 +117,18 @@ test "typing outlasts a reload, and a paper outlasts a lost reply" with test_tab
     expect ann.send(Server.papers.mine(id)).sheet == sheet("", "Glucose")
   })
 }
+
+test "a missing paper is counted, unless its student has been removed" with test_tabs {
+  play(() => {
+    room = classroom()
+    (id, bo, _, _) = (room.open_quiz(), room.enroll("bo"), room.enroll("cy"), room.enroll("di"))
+    hand_in(room.enroll("ann"), id, "CO2")
+    room.teacher.send(Server.classes.set_removed(room.id, room.student_id("di"), true))
+    desk = room.teacher.open_tab("/")
+    expect desk.texts(css(".badge")) == ["Open · 1 handed in"]
+    desk.click("Plants")
+    expect desk.is_visible("1 of 3 handed in")
+    room.teacher.send(Server.stages.close(id))
+    expect bo.open_tab("/").texts(css(".badge")) == ["Not handed in"]
+  })
+}
