@@ -31,3 +31,16 @@
 - **An admin** is a teacher who also says who the teachers are. They see no more of another teacher's class than a stranger does.
 
 ## Other rules
+- A quiz has 1 to 50 questions, each worth 1 to 9 marks. An answer has up to 200 characters, and a comment, an argument or a reason up to 300.
+- Only what's handed in counts. Typing that hasn't been handed in when the quiz closes isn't marked.
+- A blank answer is in no pile. It gets 0, and can't be appealed. A student who handed nothing in gets no results, and isn't in the average.
+- While a quiz is open, its teacher sees how many have handed in, but not who, and no piles.
+- Piles of the same size are in alphabetical order. The largest is offered first, but they can be marked in any order.
+- A model answer only points out the pile that matches it, and marks nothing by itself.
+- A quiz can be reopened until it's released, which clears its deadline. Marks stay with their wordings, so a changed answer takes the mark of its new pile.
+- A pile that has full marks can't be appealed, and one with an open appeal can't be corrected. Appeals have no deadline, and can't be withdrawn.
+- Everyone in a pile can see that it has an open appeal, and so that someone else wrote the same.
+- A quiz can be deleted only while nobody has handed it in. A class can't be deleted.
+- A student who is removed from a class loses sight of it, and its code won't let them back until the teacher readmits them. Their papers and appeals still count.
+- Someone who stops being a teacher loses their classes until they're made one again.
+- Any teacher can see everyone's name and address under People, and invite or disable a student.
