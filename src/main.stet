@@ -15,7 +15,7 @@ import server/saved_state
 import ./access
 import ./people
 import ./routes
-import ./secrets  // This has its proof checked.
+import ./secrets  // Its proof is only checked if it's imported.
 import ./state { database }
 
 // Only these functions can look inside a student's paper.

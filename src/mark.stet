@@ -23,7 +23,11 @@ pub data Ruling { cause: Cause, from: Points, to: Points, reason: Reason, at: Mo
 // `given` is the mark at the release, and the rulings since then are in order.
 pub data Mark { given: Points, comment: Comment = "", rulings: List<Ruling> = [] }
 
-pub fn Mark.points(self) -> Points { @rulings.last()?.to else @given }
+pub fn Mark.points(self) -> Points {
+  claim if @rulings.is_empty() { result == @given }
+
+  @rulings.last()?.to else @given
+}
 
 pub fn Mark.after(self, ruling: Ruling) -> Mark {
   claim result.points() == ruling.to and result.rulings == @rulings + [ruling]

@@ -78,10 +78,11 @@ pub fn released_mark_needs_ruling(before: State, after: State) -> Bool {
   })
 }
 
+// This asks for exactly one, since an index that missed the open appeals would count none.
 pub fn one_open_appeal(before: State, after: State) -> Bool {
   after.appeals.all_changes(before.appeals, (_, _, new_appeal) => {
     appeal = new_appeal else return true
-    not appeal.is_open() or after.appeals.count_by(it => it.open, appeal.pile) <= 1
+    appeal.ruling is not none or after.appeals.count_by(it => it.open, appeal.pile) == 1
   })
 }
 
