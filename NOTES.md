@@ -34,7 +34,7 @@
 - A quiz has 1 to 50 questions, each worth 1 to 9 marks. An answer has up to 200 characters, and a comment, an argument or a reason up to 300.
 - Only what's handed in counts. Typing that hasn't been handed in when the quiz closes isn't marked.
 - A blank answer is in no pile. It gets 0, and can't be appealed. A student who handed nothing in gets no results, and isn't in the average.
-- While a quiz is open, its teacher sees how many have handed in, but not who, and no piles.
+- While a quiz is open, its teacher sees how many have handed in, but not who, and no piles. So a removed student's paper can make up for a missing one in that count, and closing asks first unless everyone who ever joined has handed in.
 - Piles of the same size are in alphabetical order. The largest is offered first, but they can be marked in any order.
 - A model answer only points out the pile that matches it, and marks nothing by itself.
 - A quiz can be reopened until it's released, which clears its deadline. Marks stay with their wordings, so a changed answer takes the mark of its new pile.

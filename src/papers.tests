@@ -132,3 +132,22 @@ test "a missing paper is counted, unless its student has been removed" with test
     expect bo.open_tab("/").texts(css(".badge")) == ["Not handed in"]
   })
 }
+
+test "a removed student's paper doesn't let the quiz close on someone with no warning"
+    with test_tabs {
+  play(() => {
+    room = classroom()
+    (id, bo) = (room.open_quiz(), room.enroll("bo"))
+    hand_in(room.enroll("ann"), id, "CO2")
+    room.teacher.send(Server.classes.set_removed(room.id, room.student_id("ann"), true))
+    desk = room.teacher.open_tab("/quizzes/{id}")
+    desk.click("Close and mark")
+    expect desk.has_text(css("dialog"), "Someone in the class, or someone whom you've removed,")
+    desk.click("Cancel")
+
+    hand_in(bo, id, "Air")
+    expect becomes_true(5s, () => desk.is_visible("2 of 2 handed in"))
+    desk.click("Close and mark")
+    expect desk.address() == "/quizzes/{id}/piles"
+  })
+}

@@ -17,15 +17,19 @@ pub data Summary {
   question_count: Int,
   full_marks: Int,
   handed_in: Int,
-  not_handed_in: Int,
+  not_handed_in: Int,  // at the least
+  may_be_missing: Bool,
   progress: Progress,
   open_appeals: Int,
 }
 
 pub data Overview { summary: Summary, class_id: Text, class_name: Text, content: Content }
 
+// The papers are counted without asking whose they are, or removing a student would show whether
+// they had handed in. So a removed student's paper can make up for one that's missing.
 pub fn summarize(db: State, taught: TaughtQuiz) -> Summary {
   quiz = taught.quiz
+  handed_in = db.papers.count_under(taught.id)
   Summary {
     id: taught.id,
     title: quiz.content.title,
@@ -33,10 +37,9 @@ pub fn summarize(db: State, taught: TaughtQuiz) -> Summary {
     deadline: quiz.deadline,
     question_count: quiz.content.questions.size,
     full_marks: quiz.full_marks(),
-    handed_in: db.papers.count_under(taught.id),
-    not_handed_in: classes.students_of(db, quiz.class_id).count(student => {
-      not student.is_removed and not db.papers.has((taught.id, student.id))
-    }),
+    handed_in,
+    not_handed_in: max(classes.size_of(db, quiz.class_id) - handed_in, 0),
+    may_be_missing: handed_in < db.enrollments.count_under(quiz.class_id),
     progress: if quiz.stage == :marking { progress(db, taught) } else { Progress {} },
     open_appeals: access.appeals_of(db, taught).count(((_, appeal)) => appeal.is_open()),
   }

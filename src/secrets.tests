@@ -4,6 +4,7 @@ import calls { Edit, Seen }
 import server/scenarios { Reply, TestClient }
 import server/two_worlds
 import ./appeals
+import ./classes
 import ./drafting
 import ./hearings
 import ./main { play }
@@ -69,6 +70,23 @@ test "a student can't tell what someone in their pile argued" {
       () => quiz.bo.post_call(Server.appeals.file(quiz.id, 0, Seen.of(1), "This is Bo.")),
       () => quiz.bo.post_call(Server.appeals.file(quiz.id, 0, Seen.of(1), "It's right.")),
     )
+  })
+}
+
+test "a teacher can't tell who has handed in, even by removing a student" {
+  set_time_limit(5m)
+  is_closed = each(false, true)  // They could close it, look, and reopen it.
+  two_worlds.run(play, worlds => {
+    room = classroom()
+    (id, ann, bo) = (room.open_quiz(), room.enroll("ann"), room.enroll("bo"))
+    _ = worlds.secretly_either(
+      owner: ann,
+      outsiders: [room.teacher],
+      () => post_paper(ann, id, "CO2"),
+      () => post_paper(bo, id, "CO2"),
+    )
+    if is_closed { room.teacher.send(Server.stages.close(id)) }
+    room.teacher.send(Server.classes.set_removed(room.id, room.student_id("bo"), true))
   })
 }
 

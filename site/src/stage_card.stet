@@ -67,9 +67,13 @@ view OpenStage(quiz: Summary) {
   action close() {
     skip if running
 
-    missing = quiz.not_handed_in.with_noun("student hasn't", "students haven't")
+    missing: Text = match quiz.not_handed_in {
+      0 => "Someone in the class, or someone whom you've removed, hasn't"
+      else => quiz.not_handed_in.with_noun("student hasn't", "students haven't")
+    }
+
     detail = "{missing} handed in. You can reopen it until you release the results."
-    if quiz.not_handed_in == 0
+    if not quiz.may_be_missing
         or await dialog.confirm("Close this quiz?", detail: detail, accept: "Close quiz") {
       await Server.stages.close(quiz.id)
       router.push("/quizzes/{quiz.id}/piles")
