@@ -29,7 +29,7 @@ These are proved of the code that works out what a student is sent:
 The proofs take Stet's store on trust. They say what can't happen, and that the allowed things do work is only tested.
 
 ## What's only tested
-- That no other route tells a student who is in their pile, and that none tells them who appealed, what was argued, or a mark or model answer early. Likewise, that a teacher can't tell who wrote what while marking, or which of a pile appealed. src/secrets.tests plays each scene with two different secrets, and compares the replies. It can't make up arguments for a few of the mutations, which `stet test` names.
+- That no other route tells a student who is in their pile, and that none tells them who appealed, what was argued, or a mark or model answer early. Likewise, that a teacher can't tell who wrote what while marking, or which of a pile appealed. src/secrets.tests plays each scene with two different secrets, and compares the replies. The mutations for which it can't make up arguments are sent by hand.
 - How the teacher's piles are gathered and counted, and everything on the page.
 - Screens that are out of date, two people at once, lost replies, crashes and restarts.
 - The built server, with 120 students and 50 questions.

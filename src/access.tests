@@ -58,6 +58,10 @@ test "only teachers can tell what a student's email address is" with scenarios {
       () => admin.post_call(Server.people.invite("Ann", "ann@example.com", :student)),
       () => admin.post_call(Server.people.invite("Ann", "amy@example.com", :student)),
     )
+
+    // two_worlds can't make up arguments for this.
+    pile = PileId { quiz_id: "ann@example.com", question: 0, wording: "ann@example.com" }
+    _ = bo.post_call(Server.rulings.correct(pile, Seen.of(0), 1, "Hm."))
   })
 }
 

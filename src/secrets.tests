@@ -8,16 +8,58 @@ import ./classes
 import ./drafting
 import ./hearings
 import ./main { play }
-import ./marking
+import ./marking { PileId }
 import ./papers
-import ./school { classroom, closed_quiz, hand_in, plants, released_quiz, sheet }
-import ./stages
+import ./people
 import ./quizzes
+import ./rulings
+import ./school { Classroom, classroom, closed_quiz, hand_in, plants, released_quiz, sheet }
+import ./stages
 
 with scenarios
 
-fn post_paper(student: TestClient, quiz_id: Str, gas: Str) -> Reply {
-  student.post_call(Server.papers.hand_in(quiz_id, Edit.of(sheet("", ""), sheet(gas, ""))))
+fn post_paper(student: TestClient, quiz_id: Str, gas: Str, sugar: Str = "") -> Reply {
+  student.post_call(Server.papers.hand_in(quiz_id, Edit.of(sheet("", ""), sheet(gas, sugar))))
+}
+
+// two_worlds can't make up arguments for these mutations, so each outsider sends them here. They're
+// aimed at both piles that a secret can be in, with every mark that those can have.
+fn pry(outsider: TestClient, room: Classroom, id: Str) {
+  _ = outsider.post_call(Server.classes.rename(room.id, Edit.of("Science", "Art")))
+  _ = outsider.post_call(Server.drafting.update(id, Edit.of(plants, plants)))
+  _ = outsider.post_call(Server.drafting.delete(id, Seen.of(plants)))
+  _ = outsider.post_call(Server.people.withdraw(room.student_id("ann")))
+  for guess in 0..=2 {
+    _ = outsider.post_call(Server.appeals.file(id, 0, Seen.of(guess), "Why?"))
+  }
+
+  for wording in ["co2", "air"] {
+    pile = PileId { quiz_id: id, question: 0, wording }
+    _ = outsider.post_call(Server.marking.give_rest_zero(id, 0, [wording]))
+    _ = outsider.post_call(Server.marking.give(pile, if wording == "co2" { 2 } else { 0 }))
+    _ = outsider.post_call(Server.marking.set_comment(pile, Edit.of("", "Hm.")))
+    for guess in 0..=2 {
+      _ = outsider.post_call(Server.rulings.correct(pile, Seen.of(guess), 0, "Hm."))
+    }
+  }
+}
+
+// At the secret's stage some of those can only be refused, and a reply that succeeds could tell
+// too. So the class sits another quiz, with the same wording, in which each of them works.
+fn sit_another_quiz(room: Classroom, student: TestClient) {
+  (teacher, id) = (room.teacher, room.draft_quiz())
+  pile = PileId { quiz_id: id, question: 0, wording: "co2" }
+  teacher.send(Server.drafting.delete(room.draft_quiz(), Seen.of(plants)))
+  _ = teacher.send(Server.drafting.update(id, Edit.of(plants, plants)))
+  teacher.send(Server.stages.open(id, Seen.of(plants), none))
+  hand_in(student, id, "CO2")
+  teacher.send(Server.stages.close(id))
+  teacher.send(Server.marking.give_rest_zero(id, 0, ["co2"]))
+  teacher.send(Server.marking.give(pile, 0))
+  _ = teacher.send(Server.marking.set_comment(pile, Edit.of("", "Hm.")))
+  teacher.send(Server.stages.release(id))
+  teacher.send(Server.rulings.correct(pile, Seen.of(0), 1, "Hm."))
+  student.send(Server.appeals.file(id, 0, Seen.of(1), "Why?"))
 }
 
 test "a student can't tell whether a classmate is in their pile" {
@@ -36,6 +78,8 @@ test "a student can't tell whether a classmate is in their pile" {
     room.teacher.send(Server.marking.give_rest_zero(id, 0, ["co2", "air"]))
     room.teacher.send(Server.stages.release(id))
     bo.send(Server.appeals.file(id, 0, Seen.of(0), "It's right."))
+    pry(bo, room, id)
+    sit_another_quiz(room, bo)
   })
 }
 
@@ -57,6 +101,10 @@ test "neither the pile nor the teacher can tell who appealed" {
         Server.hearings.decide(teacher.send(Server.hearings.list(quiz.id))[0].id, 2, "So it is.")
       )
     }
+
+    pry(teacher, quiz.room, quiz.id)
+    pry(quiz.di, quiz.room, quiz.id)
+    sit_another_quiz(quiz.room, quiz.di)
   })
 }
 
@@ -70,8 +118,13 @@ test "a student can't tell what someone in their pile argued" {
       () => quiz.bo.post_call(Server.appeals.file(quiz.id, 0, Seen.of(1), "This is Bo.")),
       () => quiz.bo.post_call(Server.appeals.file(quiz.id, 0, Seen.of(1), "It's right.")),
     )
+    pry(quiz.cy, quiz.room, quiz.id)
+    sit_another_quiz(quiz.room, quiz.cy)
   })
 }
+
+// This answer holds up the release, after which the teacher is meant to see each student's total.
+const never_marked = "Starch"
 
 test "a teacher can't tell who has handed in, even by removing a student" {
   set_time_limit(5m)
@@ -82,11 +135,13 @@ test "a teacher can't tell who has handed in, even by removing a student" {
     _ = worlds.secretly_either(
       owner: ann,
       outsiders: [room.teacher],
-      () => post_paper(ann, id, "CO2"),
-      () => post_paper(bo, id, "CO2"),
+      () => post_paper(ann, id, "CO2", never_marked),
+      () => post_paper(bo, id, "CO2", never_marked),
     )
     if is_closed { room.teacher.send(Server.stages.close(id)) }
     room.teacher.send(Server.classes.set_removed(room.id, room.student_id("bo"), true))
+    pry(room.teacher, room, id)
+    sit_another_quiz(room, ann)
   })
 }
 
@@ -99,18 +154,18 @@ test "a teacher who is marking can't tell who wrote what" {
       owner: ann,
       outsiders: [room.teacher],
       () => {
-        hand_in(bo, id, "Air")
+        hand_in(bo, id, "Air", never_marked)
         post_paper(ann, id, "CO2")
       },
       () => {
-        hand_in(bo, id, "CO2")
+        hand_in(bo, id, "CO2", never_marked)
         post_paper(ann, id, "Air")
       },
     )
     room.teacher.send(Server.stages.close(id))
-    room.teacher.send(
-      Server.marking.give(marking.PileId { quiz_id: id, question: 0, wording: "co2" }, 2)
-    )
+    room.teacher.send(Server.marking.give(PileId { quiz_id: id, question: 0, wording: "co2" }, 2))
+    pry(room.teacher, room, id)
+    sit_another_quiz(room, ann)
   })
 }
 
@@ -125,6 +180,8 @@ test "a student can't tell their mark before the release" {
       () => teacher.post_call(Server.marking.give(pile, 2)),
       () => teacher.post_call(Server.marking.give(pile, 0)),
     )
+    pry(quiz.bo, quiz.room, quiz.id)
+    sit_another_quiz(quiz.room, quiz.bo)
   })
 }
 
@@ -144,5 +201,7 @@ test "a student can't tell the model answers before the release" {
       Server.stages.open(id, Seen.of(teacher.send(Server.quizzes.overview(id)).content), none)
     )
     hand_in(ann, id, "Argon")
+    pry(ann, room, id)
+    sit_another_quiz(room, ann)
   })
 }
