@@ -6,6 +6,8 @@
 - **May an appeal lower a mark?** Here it can't, since the rest of the pile never asked for one. A teacher who finds a mistake after the release can correct a pile either way, with a reason.
 - **May a pile be appealed again after a ruling?** Here it may, but each student appeals each of their answers only once.
 - **When does the teacher see names?** Here, beside each student's total once the results are released, and never beside an answer or an appeal. A teacher who watches the totals as a ruling lands can work out who is in that pile, and in a tiny class they can guess sooner.
+- **Should a quiz be reopened for one late student?** Here it may be, and the piles that have grown when it closes again are then that student's answers. A late answer has to be shown to be marked, so only refusing late papers would hide it. The page warns the teacher first.
+- **Should names be hidden from a teacher who sets out to learn them?** Here they aren't. A teacher who removes all but one student for a while knows that any new paper or appeal is that student's.
 
 ## Rules that must always hold
 ### Marks

@@ -34,6 +34,12 @@ The proofs take Stet's store on trust. They say what can't happen, and that the 
 - Screens that are out of date, two people at once, lost replies, crashes and restarts.
 - The built server, with 120 students and 50 questions.
 
+## What isn't hidden
+NOTES.md asks the owner about these.
+- If a quiz is closed, reopened for one late student and closed again, the piles that grew are that student's answers. The same goes for one student who changes their paper. The page warns of it before reopening.
+- A teacher who removes all but one student for a while knows whose any new paper or appeal is.
+- After the release, a teacher who watches the totals as a ruling lands can work out who is in that pile.
+
 ## Ready-made parts
 The page uses Stet's look, data_table, sortable, dialog, tabs, menus, toasts, tooltips, shortcuts, relative_time, avatar and icons. It leaves out panes, since the list of questions beside the piles needs no resizing, and has to become a row on a phone.
 

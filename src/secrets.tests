@@ -1,6 +1,7 @@
 // Each of these plays a scene twice, changing only a secret. It fails if any query or mutation,
 // including one that's added later, then tells an outsider anything different.
 import calls { Edit, Seen }
+import test_tabs { css }
 import server/scenarios { Reply, TestClient }
 import server/two_worlds
 import ./appeals
@@ -166,6 +167,53 @@ test "a teacher who is marking can't tell who wrote what" {
     room.teacher.send(Server.marking.give(PileId { quiz_id: id, question: 0, wording: "co2" }, 2))
     pry(room.teacher, room, id)
     sit_another_quiz(room, ann)
+  })
+}
+
+test "a teacher who reopens a quiz can't tell which of two late students wrote what" {
+  set_time_limit(5m)
+  two_worlds.run(play, worlds => {
+    room = classroom()
+    (id, ann, bo) = (room.open_quiz(), room.enroll("ann"), room.enroll("bo"))
+    hand_in(room.enroll("cy"), id, "CO2", never_marked)
+    room.teacher.send(Server.stages.close(id))
+    room.teacher.send(Server.stages.reopen(id))
+    _ = worlds.secretly_either(
+      owner: ann,
+      outsiders: [room.teacher],
+      () => {
+        hand_in(bo, id, "Air")
+        post_paper(ann, id, "co2")
+      },
+      () => {
+        hand_in(bo, id, "co2")
+        post_paper(ann, id, "Air")
+      },
+    )
+    room.teacher.send(Server.stages.close(id))
+    pry(room.teacher, room, id)
+    sit_another_quiz(room, ann)
+  })
+}
+
+// This limit is an open question in NOTES.md. If it's ever lifted, take it out of README.md too.
+test "but if only one student is late, the piles that grow are theirs, as the page warns"
+    with test_tabs {
+  play(() => {
+    quiz = closed_quiz()
+    desk = quiz.room.teacher.open_tab("/quizzes/{quiz.id}/piles")
+    expect desk.texts(css(".sheets")) == ["3", "1"]
+    desk.click("Reopen")
+    expect desk.has_text(
+      css("dialog"),
+      "If only one does, the piles will show you what they wrote.",
+    )
+    desk.click("Reopen quiz")
+
+    hand_in(quiz.room.enroll("ed"), quiz.id, "Carbon dioxide")
+    quiz.room.teacher.send(Server.stages.close(quiz.id))
+    desk.reload()
+    expect desk.texts(css(".sheets")) == ["3", "2"]
   })
 }
 

@@ -115,7 +115,7 @@ view MarkingStage(quiz: Summary) {
   action reopen() {
     skip if running
 
-    detail = "Students will be able to hand in, or change their answers. The marks that you've given are kept."
+    detail = "Students will be able to hand in, or change their answers. If only one does, the piles will show you what they wrote. The marks that you've given are kept."
     if await dialog.confirm("Reopen this quiz?", detail: detail, accept: "Reopen quiz") {
       await Server.stages.reopen(quiz.id)
     }
