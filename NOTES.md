@@ -19,7 +19,9 @@
 ### Appeals
 - A pile has at most one open appeal.
 - Only a student whose answer is in a pile can appeal it, and only after the release.
-- The ruling on an appeal sets the mark of the whole pile, and never lowers it.
+- A student appeals each answer only once, and an appeal starts with no ruling.
+- The ruling on an appeal closes it, sets the mark of the whole pile, and never lowers it. No other ruling is shown as "on appeal".
+- A pile isn't corrected while its appeal is open.
 
 ### Answers
 - Only a student in the class can hand in a paper. They change only their own, and only while the quiz is open and its deadline hasn't passed.
@@ -40,7 +42,7 @@
 - Piles of the same size are in alphabetical order. The largest is offered first, but they can be marked in any order.
 - A model answer only points out the pile that matches it, and marks nothing by itself.
 - A quiz can be reopened until it's released, which clears its deadline. Marks stay with their wordings, so a changed answer takes the mark of its new pile.
-- A pile that has full marks can't be appealed, and one with an open appeal can't be corrected. Appeals have no deadline, and can't be withdrawn.
+- A pile that has full marks can't be appealed. Appeals have no deadline, and can't be withdrawn.
 - Everyone in a pile can see that it has an open appeal, and so that someone else wrote the same.
 - A quiz can be deleted only while nobody has handed it in. A class can't be deleted.
 - A student who is removed from a class loses sight of it, and its code won't let them back until the teacher readmits them. Their papers and appeals still count.

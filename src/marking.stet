@@ -88,7 +88,8 @@ export mutation give_rest_zero(
   stages.check_is_marking(taught.quiz)
   for pile in access.piles_of(db, taught, question) {
     invariant every other: PileKey {
-      other.0 == id or identical(db.marks.row(other), (old db).marks.row(other))
+      identical(db.marks.row(other), (old db).marks.row(other))
+        or (other.0 == id and db.marks.row(other) is some(given) and given.rulings.is_empty())
     }
 
     key: PileKey = (id, question, pile.wording)

@@ -1,6 +1,7 @@
 // What each rule in `State.rules` tests. They compare the State before a change with the one after.
 import server/saved_state { Tx }
 import ./access
+import ./mark { Cause, Mark }
 import ./state { State }
 
 pub fn only_teacher_changes_class(before: State, after: State, user_id: Str) -> Bool {
@@ -95,6 +96,22 @@ pub fn appeal_is_from_pile(before: State, after: State, tx: Tx) -> Bool {
   })
 }
 
+pub fn appeal_starts_open(before: State, after: State) -> Bool {
+  after.appeals.all_changes(before.appeals, (_, old_appeal, new_appeal) => {
+    (none, some(appeal)) = (old_appeal, new_appeal) else return true
+    appeal.ruling is none
+  })
+}
+
+// A new appeal is the caller's, and is open, so one change can't add two to a pile.
+pub fn answer_is_appealed_once(before: State, after: State, user_id: Str) -> Bool {
+  after.appeals.all_changes(before.appeals, (_, old_appeal, new_appeal) => {
+    (none, some(appeal)) = (old_appeal, new_appeal) else return true
+    earlier = before.appeals.all_with_key(it => it.pile, appeal.pile).values()
+    not earlier.any(it => it.is_by(user_id))
+  })
+}
+
 pub fn appeal_ends_in_ruling(before: State, after: State) -> Bool {
   after.appeals.all_changes(before.appeals, (_, old_appeal, new_appeal) => {
     appeal = old_appeal else return true
@@ -105,4 +122,26 @@ pub fn appeal_ends_in_ruling(before: State, after: State) -> Bool {
       and after.marks.get(appeal.pile) == mark.after(ruling)
       and ruling.to >= mark.points()
   })
+}
+
+pub fn correction_waits_for_appeal(before: State, after: State) -> Bool {
+  after.marks.all_changes(before.marks, (pile, old_mark, new_mark) => {
+    added_cause(old_mark, new_mark) != :correction
+      or before.appeals.count_by(it => it.open, pile) == 0
+  })
+}
+
+pub fn ruling_on_appeal_closes_one(before: State, after: State) -> Bool {
+  after.marks.all_changes(before.marks, (pile, old_mark, new_mark) => {
+    if added_cause(old_mark, new_mark) != :appeal { return true }
+    were_open = before.appeals.all_with_key(it => it.open, pile).keys()
+    were_open.any(id => after.appeals.get(id)?.ruling is not none)
+  })
+}
+
+// The cause of the ruling that a change adds to a mark, if it adds one.
+fn added_cause(old_mark: Mark?, new_mark: Mark?) -> Cause? {
+  now = try new_mark
+  if old_mark is some(was) and was.rulings == now.rulings { return none }
+  now.rulings.last()?.cause
 }

@@ -194,10 +194,31 @@ pub State is saved_state.Stored {
     )
     proved require kept_standing
 
+    kept_open = tx.keeps_rule("a new appeal has no ruling", rules.appeal_starts_open(before, after))
+    proved require kept_open
+
+    kept_once = tx.keeps_rule(
+      "a student appeals each answer only once",
+      rules.answer_is_appealed_once(before, after, tx.user_id),
+    )
+    proved require kept_once
+
     kept_whole_pile = tx.keeps_rule(
       "an appeal ends only in a ruling on its whole pile",
       rules.appeal_ends_in_ruling(before, after),
     )
     proved require kept_whole_pile
+
+    kept_corrections = tx.keeps_rule(
+      "a pile isn't corrected while its appeal is open",
+      rules.correction_waits_for_appeal(before, after),
+    )
+    proved require kept_corrections
+
+    kept_hearings = tx.keeps_rule(
+      "a ruling on appeal closes an appeal of that pile",
+      rules.ruling_on_appeal_closes_one(before, after),
+    )
+    proved require kept_hearings
   }
 }

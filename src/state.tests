@@ -152,9 +152,10 @@ fn results_day(stage: Stage = :released) -> State {
 }
 
 const raise = Ruling { cause: :appeal, from: 0, to: 1, reason: "Close.", at: Moment.epoch() }
+const correction = Ruling { ..raise, cause: :correction }
 
 test "after the release, a mark changes only by a ruling" {
-  ruled = Mark { given: 0, rulings: [raise] }
+  ruled = Mark { given: 0, rulings: [correction] }
   expect broken_rule(results_day(), "tess", db => db.marks.put(air, ruled)) == ""
   quiet = each(Mark { given: 1 }, Mark { given: 0, rulings: [Ruling { ..raise, from: 1 }] })
   expect broken_rule(results_day(), "tess", db => db.marks.put(air, quiet))
@@ -190,9 +191,13 @@ fn close_appeal(edit db: State, ruling: Ruling) {
   _ = db.appeals.update("ann", it => { it = it.closed_by(ruling) })
 }
 
+fn add_ruling(edit db: State, pile: PileKey, ruling: Ruling) {
+  _ = db.marks.update(pile, it => it.rulings.push(ruling))
+}
+
 fn rule_on_air(edit db: State, ruling: Ruling) {
   close_appeal(edit db, ruling)
-  _ = db.marks.update(air, it => it.rulings.push(ruling))
+  add_ruling(edit db, air, ruling)
 }
 
 test "an appeal ends only in a ruling on its whole pile" {
@@ -205,4 +210,55 @@ test "an appeal ends only in a ruling on its whole pile" {
   generous.marks.put(air, Mark { given: 1 })
   lower = Ruling { ..raise, cause: :correction, from: 1, to: 0 }
   expect broken_rule(generous, "tess", db => rule_on_air(edit db, lower)) == rule
+}
+
+test "a new appeal has no ruling" {
+  decided = Appeal("ann", air, "It's in the air.").closed_by(raise)
+  expect broken_rule(results_day(), "ann", db => db.appeals.put("ann", decided))
+    == "a new appeal has no ruling"
+}
+
+// Ann's appeal has raised the pile to 1.
+fn heard() -> State {
+  var db = appealed()
+  rule_on_air(edit db, raise)
+  db
+}
+
+test "a student appeals each answer only once" {
+  expect broken_rule(heard(), "bo", db => appeal_air(edit db, "bo")) == ""
+  expect broken_rule(heard(), "ann", db => db.appeals.put("again", Appeal("ann", air, "More.")))
+    == "a student appeals each answer only once"
+}
+
+const water: PileKey = ("plants", 0, "water")
+
+fn with_water(take db: State) -> State {
+  db.marks.put(water, Mark { given: 0 })
+  db
+}
+
+test "a pile isn't corrected while its appeal is open" {
+  rule = "a pile isn't corrected while its appeal is open"
+  waiting = with_water(appealed())
+  expect broken_rule(waiting, "tess", db => add_ruling(edit db, air, correction)) == rule
+  expect broken_rule(waiting, "tess", db => rule_on_air(edit db, correction)) == rule
+  expect broken_rule(waiting, "tess", db => add_ruling(edit db, water, correction)) == ""
+  later = Ruling { ..correction, from: 1, to: 0 }
+  expect broken_rule(heard(), "tess", db => add_ruling(edit db, air, later)) == ""
+}
+
+test "a ruling on appeal closes an appeal of that pile" {
+  rule = "a ruling on appeal closes an appeal of that pile"
+  expect broken_rule(results_day(), "tess", db => add_ruling(edit db, air, raise)) == rule
+  expect broken_rule(appealed(), "tess", db => add_ruling(edit db, air, raise)) == rule
+  again = Ruling { ..raise, from: 1, to: 2 }
+  expect broken_rule(heard(), "tess", db => add_ruling(edit db, air, again)) == rule
+
+  on_two_piles = broken_rule(with_water(appealed()), "tess", db => {
+    rule_on_air(edit db, raise)
+    add_ruling(edit db, water, raise)
+  })
+
+  expect on_two_piles == rule
 }
