@@ -17,10 +17,10 @@ It's written in Stet, and needs Node 22.15 or later.
 ## What's proved
 These hold for every mutation and job, and are also checked as each change is saved:
 - A quiz isn't released until every answer that isn't blank has a mark. A mark is never taken away, and a released quiz never goes back.
-- A pile has at most one open appeal. It comes from a student in that pile, after the release, and ends only in a ruling that sets the whole pile's mark and doesn't lower it.
+- A pile has at most one open appeal. It comes from a student who is in that pile and still in the class, after the release, and ends only in a ruling that sets the whole pile's mark and doesn't lower it.
 - A student appeals each answer at most once, and every appeal starts open.
 - After the release, a mark changes only by a ruling, which has a reason. A ruling "on appeal" closes an appeal of that pile, and a pile isn't corrected while its appeal is open.
-- Only a class's teacher changes it, its quizzes or its marks, though a deadline can close a quiz. No mark is set above the question's worth.
+- Only a class's teacher changes it, its quizzes or its marks, though a deadline can close a quiz. No mark is set above the question's worth, or before the quiz has closed.
 - A student hands in only their own paper, in their own class, while the quiz is open and before its deadline. Papers aren't removed, and an opened quiz's questions don't change.
 
 These are proved of the code that works out what a student is sent:

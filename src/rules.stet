@@ -59,6 +59,17 @@ pub fn mark_is_allowed(before: State, after: State, user_id: Str) -> Bool {
   })
 }
 
+// A draft's questions can still change, so a mark on one could end up above its question's worth.
+pub fn mark_suits_stage(before: State, after: State) -> Bool {
+  after.marks.all_changes(before.marks, (key, old_mark, new_mark) => {
+    match before.quizzes.get(key.0)?.stage {
+      some(:marking) => added_cause(old_mark, new_mark) is none
+      some(:released) => true
+      else => false
+    }
+  })
+}
+
 pub fn released_quiz_is_marked(before: State, after: State) -> Bool {
   after.quizzes.all_changes(before.quizzes, (id, _, new_quiz) => {
     new_quiz?.stage != :released or access.is_fully_marked(after.papers, after.marks, id)
@@ -90,8 +101,10 @@ pub fn one_open_appeal(before: State, after: State) -> Bool {
 pub fn appeal_is_from_pile(before: State, after: State, tx: Tx) -> Bool {
   after.appeals.all_changes(before.appeals, (_, old_appeal, new_appeal) => {
     (none, some(appeal)) = (old_appeal, new_appeal) else return true
+    quiz = before.quizzes.get(appeal.quiz_id()) else return false
     appeal.is_by(tx.user_id)
-      and before.quizzes.get(appeal.quiz_id())?.stage == :released
+      and quiz.stage == :released
+      and before.attends(tx.user_id, quiz.class_id)
       and access.is_caller_in_pile(before, tx, appeal.pile)
   })
 }

@@ -168,6 +168,12 @@ pub State is saved_state.Stored {
     )
     proved require kept_marks
 
+    kept_stages = tx.keeps_rule(
+      "marks wait for the quiz to close, and rulings for its release",
+      rules.mark_suits_stage(before, after),
+    )
+    proved require kept_stages
+
     kept_release = tx.keeps_rule(
       "a quiz can't be released while a pile is unmarked",
       rules.released_quiz_is_marked(before, after),

@@ -162,6 +162,14 @@ test "after the release, a mark changes only by a ruling" {
     == "after the release, a mark changes only by a ruling"
 }
 
+test "marks wait for the quiz to close, and rulings for its release" {
+  rule = "marks wait for the quiz to close, and rulings for its release"
+  early = school(each(:draft, :open))
+  expect broken_rule(early, "tess", db => db.marks.put(air, Mark { given: 0 })) == rule
+  ruled = Mark { given: 0, rulings: [correction] }
+  expect broken_rule(results_day(:marking), "tess", db => db.marks.put(air, ruled)) == rule
+}
+
 fn appeal_air(edit db: State, student_id: Str) {
   db.appeals.put(student_id, Appeal(student_id, air, "It's in the air."))
 }
@@ -182,6 +190,9 @@ test "only a student in a pile appeals it, and only after the release" {
   rule = "only a student in a pile appeals it, and only after the release"
   expect broken_rule(results_day(), "bo", db => appeal_air(edit db, "ann")) == rule
   expect broken_rule(results_day(:marking), "ann", db => appeal_air(edit db, "ann")) == rule
+
+  // Cy is removed.
+  expect broken_rule(results_day(), "cy", db => appeal_air(edit db, "cy")) == rule
   var elsewhere = results_day()
   answer(edit elsewhere, "bo", "Water")
   expect broken_rule(elsewhere, "bo", db => appeal_air(edit db, "bo")) == rule
