@@ -3,6 +3,7 @@
 ## Open questions
 - **How much does "spacing" cover?** Here all of it is ignored, so "x + 1" matches "X+1", except that a gap between two digits counts, so "1 1/2" doesn't match "11/2". Punctuation and accents count.
 - **What if capitals are the answer,** as with CO and Co? The brief piles them together, and so does the app. The teacher sees each spelling in a pile, but can't split it.
+- **Whose capitals?** Here Unicode's, in which I is the capital of i. So the Turkish "IŞIK" and "ışık" are two piles, and the teacher has to mark both.
 - **May an appeal lower a mark?** Here it can't, since the rest of the pile never asked for one. A teacher who finds a mistake after the release can correct a pile either way, with a reason.
 - **May a pile be appealed again after a ruling?** Here it may, but each student appeals each of their answers only once.
 - **When does the teacher see names?** Here, beside each student's total once the results are released, and never beside an answer or an appeal. A teacher who watches the totals as a ruling lands can work out who is in that pile, and in a tiny class they can guess sooner.

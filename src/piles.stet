@@ -23,15 +23,68 @@ pub data Pile { wording: Text, answers: List<Text> }
 pub fn gather(answers: [Text]) -> List<Pile> {
   claim every i in 1..result.size { result[i - 1].answers.size >= result[i].answers.size }
 
+  // Each answer that isn't blank has a pile, and only one.
+  claim every answer in answers {
+    wording_of(answer).is_empty() or any pile in result { pile.wording == wording_of(answer) }
+  }
+
+  claim every i, a in result {
+    every j, b in result { i == j or a.wording != b.wording }
+  }
+
+  // A pile has all the answers with its wording, and no others.
+  claim every pile in result {
+    not pile.wording.is_empty()
+      and not pile.answers.is_empty()
+      and is_permutation(pile.answers, answers.filter(it => wording_of(it) == pile.wording))
+  }
+
+  in_order = answers.sorted()
   var by_wording = Map<Text, List<Text>>()
-  for answer in answers.sorted() {
+  for at, answer in in_order {
+    invariant every done in in_order[..at] {
+      wording_of(done).is_empty() or by_wording.has(wording_of(done))
+    }
+
+    invariant every key, matching in by_wording {
+      not key.is_empty()
+        and not matching.is_empty()
+        and matching == in_order[..at].filter(it => wording_of(it) == key)
+    }
+
     wording = wording_of(answer)
+    prove if not wording.is_empty() and not by_wording.has(wording) {
+      in_order[..at].filter(it => wording_of(it) == wording).is_empty()
+    }
+
     if not wording.is_empty() { by_wording.get_or_insert(wording, []).push(answer) }
   }
 
+  prove every answer in answers {
+    wording_of(answer).is_empty() or by_wording.has(wording_of(answer))
+  }
+
   var piles = by_wording.map((wording, matching) => Pile { wording, answers: matching })
+  prove every key, _ in by_wording {
+    any pile in piles { pile.wording == key }
+  }
+
+  prove every pile in piles {
+    is_permutation(pile.answers, answers.filter(it => wording_of(it) == pile.wording))
+  } by {
+    permutation_filter(in_order, answers, it => wording_of(it) == pile.wording)
+  }
+
   piles.sort_by(pile => pile.wording[..])
+  prove every key, _ in by_wording {
+    any pile in piles { pile.wording == key }
+  }
+
   piles.sort_by(pile => -pile.answers.size)
+  prove every key, _ in by_wording {
+    any pile in piles { pile.wording == key }
+  }
+
   piles
 }
 

@@ -45,3 +45,89 @@ test "each pile has just the answers that meant the same, in any order" (typed: 
       == typed.filter(it => it.meant.name == pile.wording).map(it => it.text()).sorted()
   }
 }
+
+// ## Answers in any script, with any spacing
+
+// A symbol can be typed in either of its forms, and no two symbols match.
+table Symbol   | small: Str | capital: Str | is_digit: Bool {
+  one          | "1"        | "1"          | true
+  arabic_three | "٣"        | "٣"          | true
+  e            | "e"        | "E"          | false
+  e_acute      | "é"        | "E\u{301}"   | false
+  final_sigma  | "ς"        | "Σ"          | false
+  sharp_s      | "ß"        | "SS"         | false
+  point        | "."        | "."          | false
+  squared      | "²"        | "²"          | false
+}
+
+table Gap  | text: Str {
+  touching | ""
+  space    | " "
+  several  | " \t\r\n"
+  no_break | "\u{a0}"
+  wide     | "\u{3000}"
+}
+
+data Stroke { gap: Gap, symbol: Symbol, is_capital: Bool }
+type Strokes = List<Stroke> where it.size <= 3
+data Written { strokes: Strokes, ending: Gap }
+
+fn Written.text(self) -> Text {
+  typed = @strokes.map(
+    it => "{it.gap.text}{if it.is_capital { it.symbol.capital } else { it.symbol.small }}"
+  )
+  "{typed.join("")}{@ending.text}"
+}
+
+// This comes from NOTES.md, and never looks at the text: the symbols, and any gap between digits.
+fn Written.meaning(self) -> List<(Symbol, Bool)> {
+  List.filled_by(@strokes.size, i => {
+    is_between_digits = i > 0 and @strokes[i - 1].symbol.is_digit and @strokes[i].symbol.is_digit
+    (@strokes[i].symbol, is_between_digits and @strokes[i].gap != :touching)
+  })
+}
+
+test "two answers share a pile just when they mean the same" (class: List<Written>) {
+  piles = gather(class.map(it => it.text()))
+  for a in class {
+    home = piles.first_where(pile => pile.answers.has(a.text()))
+    expect (home is none) == a.strokes.is_empty()
+    if home is some(pile) {
+      expect pile.answers
+        == class.filter(b => b.meaning() == a.meaning()).map(b => b.text()).sorted()
+    }
+  }
+
+  expect piles == piles.sorted_by(pile => (-pile.answers.size, pile.wording[..]))
+  expect piles == gather(class.reversed().map(it => it.text()))
+}
+
+test "every pair of symbols matches itself across any gap, unless both are digits" {
+  for a in Symbol.all {
+    for b in Symbol.all {
+      for gap in Gap.all {
+        is_two_numbers = a.is_digit and b.is_digit and gap != :touching
+        spaced = "{gap.text}{a.capital}{gap.text}{b.capital}{gap.text}"
+        expect are_matching(spaced, "{a.small}{b.small}") == not is_two_numbers
+      }
+    }
+  }
+}
+
+// Turkish pairs ı with I, which other languages pair with i. NOTES.md asks about that.
+test "every letter in Unicode matches its capital and its small form, apart from ı" {
+  var exceptions = ""
+  for code in 0..0x20000 {
+    letter = "{Char.of(code) else continue}"
+    if not are_matching(letter, unicode.upper(letter))
+        or not are_matching(letter, unicode.lower(letter)) {
+      exceptions.add(letter)
+    }
+  }
+
+  expect exceptions == "ı"
+}
+
+test "only an answer that's all spacing is blank" (answer: Text) {
+  expect wording_of(answer).is_empty() == unicode.trim(answer).is_empty()
+}
