@@ -26,7 +26,7 @@
 
 ### Answers
 - Only a student in the class can hand in a paper. They change only their own, and only while the quiz is open and its deadline hasn't passed.
-- A paper that has been handed in is never removed.
+- A paper has one answer for each question, and once handed in is never removed.
 - The questions don't change once a quiz has been opened.
 
 ### Who may see and do what

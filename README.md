@@ -21,7 +21,7 @@ These hold for every mutation and job, and are also checked as each change is sa
 - A student appeals each answer at most once, and every appeal starts open.
 - After the release, a mark changes only by a ruling, which has a reason. A ruling "on appeal" closes an appeal of that pile, and a pile isn't corrected while its appeal is open.
 - Only a class's teacher changes it, its quizzes or its marks, though a deadline can close a quiz. No mark is set above the question's worth, or before the quiz has closed.
-- A student hands in only their own paper, in their own class, while the quiz is open and before its deadline. Papers aren't removed, and an opened quiz's questions don't change.
+- A student hands in only their own paper, in their own class, while the quiz is open and before its deadline. A paper has one answer for each question. Papers aren't removed, and an opened quiz's questions don't change.
 
 These are proved of the code that works out what a student is sent:
 - There are no results before the release. After it, each answer gets the one mark that's saved for its wording, so matching answers agree. Reducing an answer to its wording is only tested, and so is adding up a total.

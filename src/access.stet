@@ -114,6 +114,11 @@ pub fn is_caller_in_pile(db: State, tx: Tx, pile: PileKey) -> Bool {
   pile_key(quiz_id, question, paper.answer(question)) == pile
 }
 
+// This tells nothing about the answers.
+pub fn fits_quiz(stored: Private<Paper>, quiz: Quiz) -> Bool {
+  stored.read(private_rows.read_as(stored.owner))?.answers.size == quiz.content.questions.size
+}
+
 // This is all that a teacher sees of the answers. There are no piles while the quiz is open, when
 // watching one grow would show what a student had just handed in.
 pub fn piles_of(db: State, taught: TaughtQuiz, question: Int) -> List<Pile> {

@@ -42,6 +42,14 @@ pub fn paper_is_own_and_on_time(before: State, after: State, user_id: Str, now: 
   })
 }
 
+// An extra answer would be in no pile that the teacher is shown, and would hold up the release.
+pub fn paper_fits_quiz(before: State, after: State) -> Bool {
+  after.papers.all_changes(before.papers, (key, _, new_paper) => {
+    stored = new_paper else return true
+    after.quizzes.get(key.0) is some(quiz) and access.fits_quiz(stored, quiz)
+  })
+}
+
 pub fn answered_quiz_stays(before: State, after: State) -> Bool {
   after.quizzes.all_changes(before.quizzes, (id, _, new_quiz) => {
     new_quiz is not none or after.papers.count_under(id) == 0

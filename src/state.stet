@@ -156,6 +156,12 @@ pub State is saved_state.Stored {
     )
     proved require kept_papers
 
+    kept_fit = tx.keeps_rule(
+      "a paper has one answer for each question",
+      rules.paper_fits_quiz(before, after),
+    )
+    proved require kept_fit
+
     kept_answered = tx.keeps_rule(
       "a quiz that has papers isn't deleted",
       rules.answered_quiz_stays(before, after),

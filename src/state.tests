@@ -108,6 +108,15 @@ test "a student hands in only their own paper, and only while the quiz is open" 
   expect broken_rule(shut, "ann", db => answer(edit db, "ann", "Air")) == rule
 }
 
+test "a paper has one answer for each question" {
+  paper = Paper { answers: List.filled(each(0, 2), "Air"), handed_in: Moment.epoch() }
+  expect broken_rule(
+    school(:open),
+    "ann",
+    db => db.papers.put(("plants", "ann"), Private("ann", paper)),
+  ) == "a paper has one answer for each question"
+}
+
 test "a paper that has been handed in is never removed" {
   var answered = school(:open)
   answer(edit answered, "ann", "Air")
