@@ -124,10 +124,50 @@ pub fn fits_quiz(stored: Private<Paper>, quiz: Quiz) -> Bool {
 pub fn piles_of(db: State, taught: TaughtQuiz, question: Int) -> List<Pile> {
   claim if taught.quiz.stage is :draft | :open { result.is_empty() }
 
+  // Once it has closed, these are just the piles that someone is in.
+  claim every pile in result {
+    any student_id: Text {
+      db.is_in_pile(student_id, (taught.id, question, pile.wording))
+    }
+  }
+
+  claim every student_id: Text, wording: Text {
+    if taught.quiz.is_closed() and db.is_in_pile(student_id, (taught.id, question, wording)) {
+      any pile in result { pile.wording == wording }
+    }
+  }
+
   if not taught.quiz.is_closed() { return [] }
-  piles.gather(db.papers.all().under(taught.id).map(row => row.read(stored => {
+  keys = db.papers.all().under(taught.id).keys()
+  answers = keys.map(key => answer_at(db, key, question))
+  prove every key in keys { key.0 == taught.id }
+  prove every student_id: Text {
+    if db.paper(taught.id, student_id) is not none { keys.has((taught.id, student_id)) }
+  }
+
+  prove every student_id: Text {
+    if db.paper(taught.id, student_id) is some(paper) { answers.has(paper.answer(question)) }
+  }
+
+  prove every i, answer in answers {
+    piles.wording_of(answer).is_empty()
+      or db.is_in_pile(keys[i].1, (taught.id, question, piles.wording_of(answer)))
+  }
+
+  gathered = piles.gather(answers)
+  prove every pile in gathered {
+    any answer in answers { piles.wording_of(answer) == pile.wording }
+  }
+
+  gathered
+}
+
+fn answer_at(db: State, key: PaperKey, question: Int) -> Text {
+  claim result == (db.paper(key.0, key.1)?.answer(question) else "")
+
+  db.papers.read(key, stored => {
     Text(stored.read(private_rows.read_as(stored.owner))?.answer(question) else "")
-  })))
+  }) else ""
 }
 
 // This is the only thing that a teacher learns about one student's paper.
@@ -145,25 +185,28 @@ pub fn is_fully_marked(
   marks: store.Table<PileKey, Mark>,
   quiz_id: Str,
 ) -> Bool {
-  claim if result {
-    every student_id: Text {
-      if papers.row((quiz_id, student_id)) is some(row) {
-        row.read(private_rows.read_as(row.owner)) is some(handed_in)
-          and is_marked(handed_in, marks, quiz_id)
-      }
+  claim result == every student_id: Text {
+    if papers.row((quiz_id, student_id)) is some(row) {
+      row.read(private_rows.read_as(row.owner)) is some(handed_in)
+        and has_every_mark(handed_in, marks, quiz_id)
     }
   }
 
-  papers.all().under(quiz_id).values().all(stored => {
-    stored.read(private_rows.read_as(stored.owner)) is some(paper)
+  papers.all().under(quiz_id).keys().all(key => {
+    papers.get(key) is some(stored)
+      and stored.read(private_rows.read_as(stored.owner)) is some(paper)
       and is_marked(paper, marks, quiz_id)
   })
 }
 
-fn is_marked(paper: Paper, marks: store.Table<PileKey, Mark>, quiz_id: Str) -> Bool {
-  claim result == every i, text in paper.answers {
-    if pile_key(quiz_id, i, text) is some(pile) { marks.row(pile) is not none }
+spec fn has_every_mark(paper: Paper, marks: store.Table<PileKey, Mark>, quiz_id: Str) -> Bool {
+  every i, text in paper.answers {
+    piles.wording_of(text).is_empty() or marks.row((quiz_id, i, piles.wording_of(text))) is not none
   }
+}
+
+fn is_marked(paper: Paper, marks: store.Table<PileKey, Mark>, quiz_id: Str) -> Bool {
+  claim result == has_every_mark(paper, marks, quiz_id)
 
   for question, answer in paper.answers {
     if pile_key(quiz_id, question, answer) is some(key) and not marks.has(key) { return false }

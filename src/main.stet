@@ -13,9 +13,10 @@ import server/http
 import server/private_rows
 import server/saved_state
 import ./access
+import ./agreement  // Its proofs are only checked if it's imported, and so are those of secrets.
 import ./people
 import ./routes
-import ./secrets  // Its proof is only checked if it's imported.
+import ./secrets
 import ./state { database }
 
 // Only these functions can look inside a student's paper.

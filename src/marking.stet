@@ -35,6 +35,12 @@ export query desk(user: User, db: State, id: Text) -> Desk {
 }
 
 pub fn all_piles(db: State, taught: TaughtQuiz) -> List<QuestionPiles> {
+  claim result.size == if taught.quiz.is_closed() { taught.quiz.content.questions.size } else { 0 }
+  claim every i, shown in result {
+    has_every_pile(db, taught.id, i, shown.piles)
+      and every pile in shown.piles { is_true_to(db, taught.id, i, pile) }
+  }
+
   if not taught.quiz.is_closed() { return [] }
   List.filled_by(
     taught.quiz.content.questions.size,
@@ -43,6 +49,9 @@ pub fn all_piles(db: State, taught: TaughtQuiz) -> List<QuestionPiles> {
 }
 
 fn question_piles(db: State, taught: TaughtQuiz, position: Int) -> QuestionPiles {
+  claim every pile in result.piles { is_true_to(db, taught.id, position, pile) }
+  claim if taught.quiz.is_closed() { has_every_pile(db, taught.id, position, result.piles) }
+
   question = taught.quiz.content.questions[position]
   model_wording = piles.wording_of(question.model_answer)
   shown = access.piles_of(db, taught, position).map(pile => {
@@ -61,6 +70,24 @@ fn question_piles(db: State, taught: TaughtQuiz, position: Int) -> QuestionPiles
 
   blanks = db.papers.count_under(taught.id) - shown.sum(pile => pile.size)
   QuestionPiles { question, piles: shown, blanks }
+}
+
+// Someone is in this pile, and it's shown with the mark that's saved for it.
+pub spec fn is_true_to(db: State, quiz_id: Str, question: Int, pile: ShownPile) -> Bool {
+  pile.id.quiz_id == quiz_id
+    and pile.id.question == question
+    and pile.points == db.marks.row((quiz_id, question, pile.id.wording))?.points()
+    and any student_id: Text {
+      db.is_in_pile(student_id, (quiz_id, question, pile.id.wording))
+    }
+}
+
+pub spec fn has_every_pile(db: State, quiz_id: Str, question: Int, shown: [ShownPile]) -> Bool {
+  every student_id: Text, wording: Text {
+    if db.is_in_pile(student_id, (quiz_id, question, wording)) {
+      any pile in shown { pile.id.wording == wording }
+    }
+  }
 }
 
 export mutation give(user: User, edit db: State, pile: PileId, points: Points) {

@@ -4,6 +4,9 @@ import unicode
 // Two answers match if they have the same wording, which is what's left without their capitals and
 // spacing. A gap between two digits stays, since "1 1/2" and "11/2" are different numbers.
 pub fn wording_of(answer: Str) -> Text {
+  claim if answer.is_empty() { result.is_empty() }
+
+  if answer.is_empty() { return "" }
   var joined = "", follows_digit = false
   for word in unicode.words(answer) {
     (first_digits, _) = unicode.split_prefix_where(word, unicode.is_digit)

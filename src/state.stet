@@ -6,6 +6,7 @@ import server/saved_state
 import server/store
 import ./appeal { Appeal, AppealIndexes }
 import ./mark { Mark, PileKey, pile_key }
+import ./piles
 import ./quiz { Quiz }
 import ./roles { Role }
 import ./rules
@@ -78,6 +79,19 @@ pub fn State.attends(self, user_id: Str, class_id: Str) -> Bool {
   claim result == (@enrollments.row((class_id, user_id)) is some(place) and not place.is_removed)
 
   @enrollments.get((class_id, user_id))?.is_removed == false
+}
+
+// These are for claims, which may look inside any paper.
+pub spec fn State.paper(self, quiz_id: Str, student_id: Str) -> Paper? {
+  stored = try @papers.row((quiz_id, student_id))
+  stored.read(private_rows.read_as(stored.owner))
+}
+
+pub spec fn State.is_in_pile(self, student_id: Str, pile: PileKey) -> Bool {
+  (quiz_id, question, wording) = pile
+  @paper(quiz_id, student_id) is some(paper)
+    and not wording.is_empty()
+    and piles.wording_of(paper.answer(question)) == wording
 }
 
 // This is only for a quiz that has been released. A blank answer gets 0.
