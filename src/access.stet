@@ -103,6 +103,10 @@ pub fn own_paper(db: State, attended: AttendedQuiz) -> Paper? {
     db.papers.row((attended.id, attended.student_id))?.owner == attended.student_id
   }
 
+  claim if db.papers.row((attended.id, attended.student_id))?.owner == attended.student_id {
+    result is not none and result == db.paper(attended.id, attended.student_id)
+  }
+
   stored = try db.papers.get((attended.id, attended.student_id))
   stored.read(private_rows.read_as(attended.student_id))
 }

@@ -1,7 +1,7 @@
 // A student's own results. Nothing here depends on anyone else's paper.
 import ./access { AttendedQuiz }
 import ./appeals { Standing }
-import ./mark { pile_key }
+import ./mark { Mark, pile_key }
 import ./piles
 import ./quiz { Question }
 import ./rulings { ShownRuling }
@@ -14,6 +14,12 @@ pub data MarkedAnswer {
   comment: Text,
   rulings: List<ShownRuling>,
   standing: Standing?,  // A blank answer has none.
+}
+
+pub spec fn MarkedAnswer.shows(self, mark: Mark) -> Bool {
+  @points == mark.points()
+    and @comment == mark.comment
+    and rulings.are_shown(mark.rulings, @rulings)
 }
 
 pub data Results { total: Int, full_marks: Int, answers: List<MarkedAnswer> }
@@ -32,6 +38,24 @@ pub fn own(db: State, attended: AttendedQuiz) -> Results? {
       piles.wording_of(answer.text).is_empty()
         or db.marks.row((attended.id, i, piles.wording_of(answer.text)))?.points() == answer.points
     }
+  }
+
+  // Each question is there, with the student's own answer and all of its pile's rulings.
+  spec own_paper = access.own_paper(db, attended)
+  claim (result is none) == (attended.quiz.stage != :released or own_paper is none)
+  claim if result is some(results) and own_paper is some(handed_in) {
+    results.answers.size == attended.quiz.content.questions.size
+      and every i, answer in results.answers {
+        answer.question == attended.quiz.content.questions[i]
+          and answer.text == handed_in.answer(i)
+          and answer.shows(db.saved_mark(attended.id, i, answer.text))
+      }
+  }
+
+  // The total is the sum of the marks that are shown. `State.rules` sees to it that the sizes
+  // agree.
+  claim if result is some(results) and own_paper?.answers.size == results.answers.size {
+    results.total == results.answers.sum(answer => answer.points)
   }
 
   if attended.quiz.stage != :released { return none }

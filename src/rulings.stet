@@ -14,6 +14,17 @@ pub fn shown(ruling: Ruling) -> ShownRuling {
   ShownRuling { cause, from, to, reason, at }
 }
 
+// Every ruling is there, in order and unchanged.
+pub spec fn are_shown(saved: [Ruling], sent: [ShownRuling]) -> Bool {
+  sent.size == saved.size and every i, it in sent {
+    it.cause == saved[i].cause
+      and it.from == saved[i].from
+      and it.to == saved[i].to
+      and it.reason == saved[i].reason
+      and it.at == saved[i].at
+  }
+}
+
 // This is for a teacher's own mistake. `seen` is the mark that they mean to change.
 export mutation correct(
   user: User,

@@ -94,13 +94,24 @@ pub spec fn State.is_in_pile(self, student_id: Str, pile: PileKey) -> Bool {
     and piles.wording_of(paper.answer(question)) == wording
 }
 
+pub spec fn State.saved_mark(self, quiz_id: Str, question: Int, answer: Str) -> Mark {
+  wording = piles.wording_of(answer)
+  if wording.is_empty() { return Mark { given: 0 } }
+  @marks.row((quiz_id, question, wording)) else Mark { given: 0 }
+}
+
 // This is only for a quiz that has been released. A blank answer gets 0.
 pub fn State.mark_for(self, quiz_id: Str, question: Int, answer: Str) -> Mark {
+  claim result == @saved_mark(quiz_id, question, answer)
+
   key = pile_key(quiz_id, question, answer) else return Mark { given: 0 }
   @marks.get(key) else panic("a released quiz has no unmarked pile")
 }
 
 pub fn State.total_for(self, quiz_id: Str, paper: Paper) -> Int {
+  claim result
+    == range_list(0, paper.answers.size).sum(i => @saved_mark(quiz_id, i, paper.answer(i)).points())
+
   var total = 0
   for question, answer in paper.answers { total += @mark_for(quiz_id, question, answer).points() }
   total
