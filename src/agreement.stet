@@ -1,10 +1,21 @@
 // Proofs that the screens agree with each other, and with what the mutations do. Nothing calls
 // these. Each calls the exports themselves, so read its body to see what's proved.
-import server/backend { User }
+import calls { Seen }
+import server/backend { Tx, User }
 import ./access
-import ./marking
+import ./gradebook
+import ./hearings
+import ./mark { PileKey, Points }
+import ./marking { PileId }
+import ./papers
+import ./piles
+import ./results { Results }
+import ./rulings
 import ./stages
 import ./state { State }
+import ./texts { Reason }
+
+// ## The release
 
 // `State.rules` keeps this true: each paper has one answer for each question.
 spec fn do_papers_fit(db: State, id: Str) -> Bool {
@@ -50,4 +61,129 @@ proof fn release_checks_everyone(db: State, id: Text) {
   claim if access.is_fully_marked(db.papers, db.marks, id) returns false {
     not is_everyone_marked(db, id)
   }
+}
+
+// ## Marks and totals
+
+fn results_of(student: User, db: State, id: Text) -> Results? {
+  (papers.mine(student, db, id) catch _ { return none }).results
+}
+
+// Two students whose answers match are shown the same mark, comment and rulings.
+pub fn matching_answers_agree(ann: User, bo: User, db: State, id: Text, question: Int) -> Bool {
+  claim result
+
+  hers = results_of(ann, db, id)?.answers.get(question) else return true
+  his = results_of(bo, db, id)?.answers.get(question) else return true
+  if piles.wording_of(hers.text) != piles.wording_of(his.text) { return true }
+  hers.points == his.points and hers.comment == his.comment and hers.rulings == his.rulings
+}
+
+// A student's answer has a pile on the teacher's desk, with the mark that the student is shown.
+pub fn desk_agrees_with_student(
+  teacher: User,
+  student: User,
+  db: State,
+  id: Text,
+  question: Int,
+) -> Bool fails nothing {
+  claim result
+
+  desk = marking.desk(teacher, db, id) catch _ { return true }
+  answer = results_of(student, db, id)?.answers.get(question) else return true
+  wording = piles.wording_of(answer.text)
+  if wording.is_empty() { return answer.points == 0 }
+  shown = desk.questions.get(question) else return false
+  prove db.is_in_pile(student.id, (id, question, wording))
+  prove any pile in shown.piles { pile.id.wording == wording }
+  prove db.marks.row((id, question, wording))?.points() == answer.points
+  shown.piles.first_where(pile => pile.id.wording == wording)?.points == answer.points
+}
+
+// The gradebook lists a student who has results, with the total that they're shown.
+pub fn gradebook_agrees_with_student(teacher: User, student: User, db: State, id: Text) -> Bool
+    fails nothing {
+  claim result
+
+  book = gradebook.of_quiz(teacher, db, id) catch _ { return true }
+  paper = papers.mine(student, db, id) catch _ { return true }
+  total = paper.results?.total else return true
+  grades = book?.grades else return false
+  paper.summary.total == total
+    and grades.any(grade => grade.id == student.id)
+    and grades.all(grade => grade.id != student.id or grade.total == total)
+}
+
+// ## Rulings
+
+// A student in the pile is shown the new mark and the reason. Any other answer's mark is unchanged.
+spec fn is_told(
+  before: Results?,
+  after: Results?,
+  id: Str,
+  pile: PileKey,
+  points: Int,
+  reason: Str,
+) -> Bool {
+  was = before else return true
+  now = after else return false
+  now.answers.size == was.answers.size and every i, answer in now.answers {
+    if id == pile.0
+        and i == pile.1
+        and piles.wording_of(answer.text) == pile.2
+        and not pile.2.is_empty() {
+      answer.points == points
+        and answer.rulings.size == was.answers[i].rulings.size + 1
+        and answer.rulings.last() is some(ruling)
+        and ruling.from == was.answers[i].points
+        and ruling.to == points
+        and ruling.reason == reason
+    } else {
+      answer.points == was.answers[i].points and answer.rulings.size == was.answers[i].rulings.size
+    }
+  }
+}
+
+pub fn appeal_reaches_just_its_pile(
+  teacher: User,
+  student: User,
+  edit db: State,
+  edit tx: Tx,
+  id: Text,
+  appeal_id: Text,
+  points: Points,
+  reason: Reason,
+) -> ProofOnly<Bool> fails nothing {
+  claim result
+
+  pile = db.appeals.get(appeal_id)?.pile else return proof_only(true)
+  before = results_of(student, db, id)
+  hearings.decide(teacher, edit db, edit tx, appeal_id, points, reason) catch _ {
+    return proof_only(true)
+  }
+
+  after = results_of(student, db, id)
+  proof_only(is_told(before, after, id, pile, points, reason))
+}
+
+pub fn correction_reaches_just_its_pile(
+  teacher: User,
+  student: User,
+  edit db: State,
+  edit tx: Tx,
+  id: Text,
+  pile: PileId,
+  seen: Seen<Int>,
+  points: Points,
+  reason: Reason,
+) -> ProofOnly<Bool> fails nothing {
+  claim result
+
+  before = results_of(student, db, id)
+  rulings.correct(teacher, edit db, edit tx, pile, seen, points, reason) catch _ {
+    return proof_only(true)
+  }
+
+  after = results_of(student, db, id)
+  proof_only(is_told(before, after, id, pile.key(), points, reason))
 }

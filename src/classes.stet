@@ -20,8 +20,14 @@ export query roster(user: User, db: State, id: Text) -> Roster {
 
 // This includes those who have been removed.
 pub fn students_of(db: State, class_id: Str) -> List<Student> {
-  db.enrollments.all().under(class_id).map(row => {
-    ((_, id), Enrollment { email, is_removed }) = (row.key(), row.value())
+  claim every student_id: Text {
+    if db.attends(student_id, class_id) {
+      any student in result { student.id == student_id and not student.is_removed }
+    }
+  }
+
+  db.enrollments.all().under(class_id).to_list().map(row => {
+    ((_, id), Enrollment { email, is_removed }) = row
     Student { id, name: account.name_of(db, id), email, is_removed }
   })
 }

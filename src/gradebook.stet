@@ -41,6 +41,13 @@ export query of_quiz(user: User, db: State, id: Text) -> Gradebook? {
 
 // Someone who has been removed from the class is only listed if they handed in.
 fn grades(db: State, taught: access.TaughtQuiz) -> List<Grade> {
+  claim every grade in result { grade.total == access.total_of(db, taught, grade.id) }
+  claim every student_id: Text {
+    if db.attends(student_id, taught.quiz.class_id) {
+      any grade in result { grade.id == student_id }
+    }
+  }
+
   classes.students_of(db, taught.quiz.class_id).filter_map(student => {
     total = access.total_of(db, taught, student.id)
     if student.is_removed and total is none { return none }
