@@ -83,6 +83,10 @@ pub fn attended_quiz(db: State, user: User, id: Str) -> AttendedQuiz {
 
 // The newest comes first.
 pub fn attended_quizzes(db: State, user: User, class_id: Str) -> List<AttendedQuiz> {
+  claim every found in result {
+    found.student_id == user.id and db.quizzes.row(found.id) == found.quiz
+  }
+
   ids = db.quizzes.all_with_key(it => it.class, class_id).reversed().keys()
   ids.filter_map(id => find_attended(db, user, id))
 }
@@ -224,8 +228,21 @@ fn is_marked(paper: Paper, marks: store.Table<PileKey, Mark>, quiz_id: Str) -> B
 pub fn own_appeal(db: State, attended: AttendedQuiz, pile: PileKey) -> Appeal? {
   claim if result is some(appeal) { appeal.is_by(attended.student_id) }
 
-  appeals = db.appeals.all_with_key(it => it.pile, pile).values()
-  appeals.first_where(appeal => appeal.is_by(attended.student_id))
+  claim if result is some(appeal) {
+    appeal.pile == pile and any id: Text { db.appeals.row(id) == appeal }
+  }
+
+  claim every id: Text {
+    if db.appeals.row(id) is some(appeal)
+        and appeal.pile == pile
+        and appeal.is_by(attended.student_id) {
+      result is not none
+    }
+  }
+
+  ids = db.appeals.all_with_key(it => it.pile, pile).keys()
+  own_id = try ids.first_where(id => db.appeals.get(id)?.is_by(attended.student_id) == true)
+  db.appeals.get(own_id)
 }
 
 pub fn appeals_of(db: State, taught: TaughtQuiz) -> List<(Text, Appeal)> {

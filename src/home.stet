@@ -34,8 +34,12 @@ export query attended(user: User, db: State) -> List<AttendedClass> {
     id,
     name: class.name,
     teacher: account.name_of(db, class.teacher_id),
-    quizzes: access.attended_quizzes(db, user, id).map(quiz => papers.summarize(db, quiz)),
+    quizzes: quizzes_in(db, user, id),
   })
+}
+
+pub fn quizzes_in(db: State, user: User, class_id: Str) -> List<papers.Summary> {
+  access.attended_quizzes(db, user, class_id).map(quiz => papers.summarize(db, quiz))
 }
 
 export mutation join(user: User, edit db: State, edit tx: Tx, code: Text) {

@@ -1,8 +1,20 @@
-// A proof that a student learns nothing of other papers. secrets.tests tests the other secrets.
-import server/backend { User }
+// Proofs that a reply doesn't depend on what its caller may not know. Nothing calls these. Each
+// makes one call in two states, and compares the replies or the refusals. A new export needs its
+// own. secrets.tests tries every export, and has the other secrets too.
+part proofs/secrets
+
+import calls { Edit, Seen }
+import server/backend { Tx, User }
 import server/private_rows { Private }
+import ./access { AttendedQuiz }
+import ./appeal { Appeal }
+import ./appeals
+import ./home
+import ./mark { PileKey }
 import ./papers
+import ./results
 import ./state { Paper, PaperKey, State }
+import ./texts { Reason }
 
 type Outcome<T, E> = replied(T) | refused(E)
 
@@ -10,8 +22,8 @@ fn outcome<T, E>(call: fn() -> T fails E) -> Outcome<T, E> {
   :replied(call() catch refusal { return :refused(refusal) })
 }
 
-// Nothing calls this. It proves that a student's screen for a quiz is the same whatever anyone else
-// has handed in, and whether or not they have.
+// A student's screen for a quiz is the same whatever anyone else has handed in, and whether or not
+// they have.
 pub fn hides_other_papers(
   user: User,
   edit db: State,
@@ -26,4 +38,124 @@ pub fn hides_other_papers(
   if replacement is some(paper) { db.papers.put(other, paper) } else { db.papers.remove(other) }
   after = outcome(() => papers.mine(user, db, id))
   proof_only(identical(before, after))
+}
+
+// This lists all that a student's replies may depend on. So the two states can differ in anyone
+// else's paper, in who else appealed and what they argued, in the marks of other piles, and in any
+// mark that hasn't been released.
+spec fn look_alike(a: State, b: State, user_id: Str) -> Bool {
+  has_same_papers = every id: Text {
+    identical(a.papers.row((id, user_id)), b.papers.row((id, user_id)))
+  }
+
+  has_same_appeals = every id: Text {
+    identical(appeal_by(a, user_id, id), appeal_by(b, user_id, id))
+  }
+
+  has_same_piles = every pile: PileKey {
+    if may_see_mark(a, user_id, pile) {
+      identical(a.marks.row(pile), b.marks.row(pile))
+        and is_appealed(a, pile) == is_appealed(b, pile)
+    }
+  }
+
+  is_same_school(a, b) and has_same_papers and has_same_appeals and has_same_piles
+}
+
+spec fn is_same_school(a: State, b: State) -> Bool {
+  identical(a.names, b.names)
+    and identical(a.classes, b.classes)
+    and identical(a.enrollments, b.enrollments)
+    and identical(a.quizzes, b.quizzes)
+}
+
+spec fn is_appealed(db: State, pile: PileKey) -> Bool {
+  db.appeals.count_by(it => it.open, pile) > 0
+}
+
+spec fn may_see_mark(db: State, user_id: Str, pile: PileKey) -> Bool {
+  db.quizzes.row(pile.0)?.stage == :released and db.is_in_pile(user_id, pile)
+}
+
+spec fn appeal_by(db: State, user_id: Str, id: Str) -> Appeal? {
+  appeal = try db.appeals.row(id)
+  if appeal.is_by(user_id) { appeal } else { none }
+}
+
+// `State.rules` keeps this true: a student appeals each answer only once.
+spec fn appeals_once(db: State, user_id: Str) -> Bool {
+  every id: Text, other_id: Text {
+    if appeal_by(db, user_id, id) is some(one)
+        and appeal_by(db, user_id, other_id)?.pile == one.pile {
+      id == other_id
+    }
+  }
+}
+
+pub fn quiz_screen_tells_nothing(user: User, a: State, b: State, id: Text) -> ProofOnly<Bool>
+    fails nothing {
+  proved require look_alike(a, b, user.id) and appeals_once(a, user.id)
+  claim result
+
+  if outcome(() => access.attended_quiz(a, user, id)) is :replied(attended) {
+    proof same_results(a, b, attended)
+  }
+
+  one = outcome(() => papers.mine(user, a, id))
+  other = outcome(() => papers.mine(user, b, id))
+  proof_only(identical(one, other))
+}
+
+pub fn first_screen_tells_nothing(user: User, a: State, b: State) -> ProofOnly<Bool> fails nothing {
+  proved require look_alike(a, b, user.id) and appeals_once(a, user.id)
+  claim result
+
+  proof same_classes(a, b, user)
+  prove every id: Text {
+    if home.quizzes_in(a, user, id) returns x and home.quizzes_in(b, user, id) returns y {
+      identical(x, y)
+    }
+  } by {
+    same_summaries(a, b, user, id)
+  }
+
+  one = home.attended(user, a) catch _ { return proof_only(false) }
+  other = home.attended(user, b) catch _ { return proof_only(false) }
+  prove one.size == other.size
+  prove every i, class in one { identical(class, other[i]) }
+  proof_only(identical(one, other))
+}
+
+pub fn appealing_tells_nothing(
+  user: User,
+  edit a: State,
+  edit b: State,
+  edit tx: Tx,
+  id: Text,
+  question: Int,
+  seen: Seen<Int>,
+  argument: Reason,
+) -> ProofOnly<Bool> fails nothing {
+  proved require look_alike(a, b, user.id) and appeals_once(a, user.id)
+  claim result
+
+  one = outcome(() => appeals.file(user, edit a, edit tx, id, question, seen, argument))
+  other = outcome(() => appeals.file(user, edit b, edit tx, id, question, seen, argument))
+  proof_only(identical(one, other))
+}
+
+pub fn handing_in_tells_nothing(
+  user: User,
+  edit a: State,
+  edit b: State,
+  edit tx: Tx,
+  id: Text,
+  change: Edit<papers.Sheet>,
+) -> ProofOnly<Bool> fails nothing {
+  proved require look_alike(a, b, user.id)
+  claim result
+
+  one = outcome(() => papers.hand_in(user, edit a, edit tx, id, change))
+  other = outcome(() => papers.hand_in(user, edit b, edit tx, id, change))
+  proof_only(identical(one, other))
 }
