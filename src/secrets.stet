@@ -9,9 +9,12 @@ import server/private_rows { Private }
 import ./access { AttendedQuiz }
 import ./appeal { Appeal }
 import ./appeals
+import ./gradebook
 import ./home
 import ./mark { PileKey }
+import ./marking
 import ./papers
+import ./quizzes
 import ./results
 import ./state { Paper, PaperKey, State }
 import ./texts { Reason }
@@ -21,6 +24,8 @@ type Outcome<T, E> = replied(T) | refused(E)
 fn outcome<T, E>(call: fn() -> T fails E) -> Outcome<T, E> {
   :replied(call() catch refusal { return :refused(refusal) })
 }
+
+// ## What a student is sent
 
 // A student's screen for a quiz is the same whatever anyone else has handed in, and whether or not
 // they have.
@@ -158,4 +163,27 @@ pub fn handing_in_tells_nothing(
   one = outcome(() => papers.hand_in(user, edit a, edit tx, id, change))
   other = outcome(() => papers.hand_in(user, edit b, edit tx, id, change))
   proof_only(identical(one, other))
+}
+
+// ## What a teacher is sent
+
+// While a quiz is open, its screens depend on how many papers it has, and not on whose they are or
+// what's in them. That holds whoever has been removed from the class.
+pub fn open_quiz_tells_only_a_count(user: User, a: State, b: State, id: Text) -> ProofOnly<Bool>
+    fails nothing {
+  proved require is_same_school(a, b) and identical(a.appeals, b.appeals)
+  proved require a.quizzes.row(id)?.stage == :open
+  claim result
+
+  if a.papers.count_under(id) != b.papers.count_under(id) { return proof_only(true) }
+  overviews =
+    (outcome(() => quizzes.overview(user, a, id)), outcome(() => quizzes.overview(user, b, id)))
+  desks = (outcome(() => marking.desk(user, a, id)), outcome(() => marking.desk(user, b, id)))
+  books =
+    (outcome(() => gradebook.of_quiz(user, a, id)), outcome(() => gradebook.of_quiz(user, b, id)))
+  proof_only(
+    identical(overviews.0, overviews.1)
+      and identical(desks.0, desks.1)
+      and identical(books.0, books.1)
+  )
 }
