@@ -153,21 +153,7 @@ pub fn piles_of(db: State, taught: TaughtQuiz, question: Int) -> List<Pile> {
     if db.paper(taught.id, student_id) is not none { keys.has((taught.id, student_id)) }
   }
 
-  prove every student_id: Text {
-    if db.paper(taught.id, student_id) is some(paper) { answers.has(paper.answer(question)) }
-  }
-
-  prove every i, answer in answers {
-    piles.wording_of(answer).is_empty()
-      or db.is_in_pile(keys[i].1, (taught.id, question, piles.wording_of(answer)))
-  }
-
-  gathered = piles.gather(answers)
-  prove every pile in gathered {
-    any answer in answers { piles.wording_of(answer) == pile.wording }
-  }
-
-  gathered
+  piles.gather(answers)
 }
 
 fn answer_at(db: State, key: PaperKey, question: Int) -> Text {

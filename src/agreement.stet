@@ -96,7 +96,6 @@ pub fn desk_agrees_with_student(
   shown = desk.questions.get(question) else return false
   prove db.is_in_pile(student.id, (id, question, wording))
   prove any pile in shown.piles { pile.id.wording == wording }
-  prove db.marks.row((id, question, wording))?.points() == answer.points
   shown.piles.first_where(pile => pile.id.wording == wording)?.points == answer.points
 }
 

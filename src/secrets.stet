@@ -115,7 +115,6 @@ pub fn first_screen_tells_nothing(user: User, a: State, b: State) -> ProofOnly<B
   proved require look_alike(a, b, user.id) and appeals_once(a, user.id)
   claim result
 
-  proof same_classes(a, b, user)
   prove every id: Text {
     if home.quizzes_in(a, user, id) returns x and home.quizzes_in(b, user, id) returns y {
       identical(x, y)
@@ -126,8 +125,6 @@ pub fn first_screen_tells_nothing(user: User, a: State, b: State) -> ProofOnly<B
 
   one = home.attended(user, a) catch _ { return proof_only(false) }
   other = home.attended(user, b) catch _ { return proof_only(false) }
-  prove one.size == other.size
-  prove every i, class in one { identical(class, other[i]) }
   proof_only(identical(one, other))
 }
 

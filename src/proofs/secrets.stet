@@ -1,15 +1,6 @@
 // Each part of a student's screens is the same in two states that look alike to them.
 part of secrets
 
-proof fn same_standing(a: State, b: State, attended: AttendedQuiz, pile: PileKey, points: Int) {
-  require look_alike(a, b, attended.student_id) and appeals_once(a, attended.student_id)
-  require may_see_mark(a, attended.student_id, pile)
-  claim if appeals.standing(a, attended, pile, points) returns x
-      and appeals.standing(b, attended, pile, points) returns y {
-    identical(x, y)
-  }
-}
-
 proof fn same_results(a: State, b: State, attended: AttendedQuiz) {
   require look_alike(a, b, attended.student_id) and appeals_once(a, attended.student_id)
   require a.quizzes.row(attended.id)?.stage == attended.quiz.stage
@@ -23,15 +14,12 @@ proof fn same_results(a: State, b: State, attended: AttendedQuiz) {
         and appeals.standing(b, attended, pile, points) returns y {
       identical(x, y)
     }
-  } by {
-    same_standing(a, b, attended, pile, points)
   }
 
   if results.own(a, attended) returns some(x) and results.own(b, attended) returns some(y) {
     prove x.total == y.total
     prove x.answers.size == y.answers.size
     prove every i, answer in x.answers { identical(answer, y.answers[i]) }
-    prove identical(x.answers, y.answers)
   }
 }
 
@@ -45,22 +33,6 @@ proof fn same_summary(a: State, b: State, attended: AttendedQuiz) {
   same_results(a, b, attended)
 }
 
-proof fn same_quizzes(a: State, b: State, user: User, class_id: Text) {
-  require look_alike(a, b, user.id)
-  claim if access.attended_quizzes(a, user, class_id) returns x
-      and access.attended_quizzes(b, user, class_id) returns y {
-    identical(x, y)
-  }
-}
-
-proof fn same_classes(a: State, b: State, user: User) {
-  require look_alike(a, b, user.id)
-  claim if access.classes_attended(a, user) returns x
-      and access.classes_attended(b, user) returns y {
-    identical(x, y)
-  }
-}
-
 proof fn same_summaries(a: State, b: State, user: User, class_id: Text) {
   require look_alike(a, b, user.id) and appeals_once(a, user.id)
   claim if home.quizzes_in(a, user, class_id) returns x
@@ -68,7 +40,6 @@ proof fn same_summaries(a: State, b: State, user: User, class_id: Text) {
     identical(x, y)
   }
 
-  same_quizzes(a, b, user, class_id)
   if access.attended_quizzes(a, user, class_id) returns all {
     prove every quiz in all {
       if papers.summarize(a, quiz) returns x and papers.summarize(b, quiz) returns y {
@@ -77,10 +48,5 @@ proof fn same_summaries(a: State, b: State, user: User, class_id: Text) {
     } by {
       same_summary(a, b, quiz)
     }
-  }
-
-  if home.quizzes_in(a, user, class_id) returns x and home.quizzes_in(b, user, class_id) returns y {
-    prove x.size == y.size
-    prove every i, summary in x { identical(summary, y[i]) }
   }
 }
