@@ -14,6 +14,9 @@ pub type Appeal {
 pub Appeal is store.Row
 
 pub fn Appeal.new(student_id: Str, pile: PileKey, argument: Reason) -> Appeal {
+  // The rules and the proofs of secrets both ask `is_by` whose an appeal is.
+  claim every user_id: Text { result.is_by(user_id) == (user_id == student_id) }
+
   Appeal { student_id, pile, argument }
 }
 

@@ -51,7 +51,11 @@ pub QuizIndexes is store.Indexes<Text, Quiz> {
 // piles.
 pub data Paper { answers: List<AnswerText>, handed_in: Moment }
 
-pub fn Paper.answer(self, question: Int) -> AnswerText { @answers.get(question) else "" }
+pub fn Paper.answer(self, question: Int) -> AnswerText {
+  claim if 0 <= question < @answers.size { result == @answers[question] } else { result.is_empty() }
+
+  @answers.get(question) else ""
+}
 
 // The ids of a quiz and of a student.
 pub type PaperKey = (Text, Text)
@@ -94,6 +98,7 @@ pub spec fn State.is_in_pile(self, student_id: Str, pile: PileKey) -> Bool {
     and piles.wording_of(paper.answer(question)) == wording
 }
 
+// This gives an unmarked pile 0, where `mark_for` panics.
 pub spec fn State.saved_mark(self, quiz_id: Str, question: Int, answer: Str) -> Mark {
   wording = piles.wording_of(answer)
   if wording.is_empty() { return Mark { given: 0 } }
