@@ -7,6 +7,7 @@
 - **May an appeal lower a mark?** Here it can't, since the rest of the pile never asked for one. A teacher who finds a mistake after the release can correct a pile either way, with a reason.
 - **May a pile be appealed again after a ruling?** Here it may, but each student appeals each of their answers only once.
 - **When does the teacher see names?** Here, beside each student's total once the results are released, and never beside an answer or an appeal. A teacher who watches the totals as a ruling lands can work out who is in that pile, and in a tiny class they can guess sooner.
+- **May a student see that their pile has been appealed?** Here they do, since they have to be told why they can't appeal it too. That shows that someone else wrote the same, and in a class of two, who.
 - **Should a quiz be reopened for one late student?** Here it may be, and the piles that have grown when it closes again are then that student's answers. A late answer has to be shown to be marked, so only refusing late papers would hide it. The page warns the teacher first.
 - **Should names be hidden from a teacher who sets out to learn them?** Here they aren't. A teacher who removes all but one student for a while knows that any new paper or appeal is that student's.
 
@@ -44,7 +45,6 @@
 - A model answer only points out the pile that matches it, and marks nothing by itself.
 - A quiz can be reopened until it's released, which clears its deadline. Marks stay with their wordings, so a changed answer takes the mark of its new pile.
 - A pile that has full marks can't be appealed. Appeals have no deadline, and can't be withdrawn.
-- Everyone in a pile can see that it has an open appeal, and so that someone else wrote the same.
 - A quiz can be deleted only while nobody has handed it in. A class can't be deleted.
 - A student who is removed from a class loses sight of it, and its code won't let them back until the teacher readmits them. Their papers and appeals still count.
 - Someone who stops being a teacher loses their classes until they're made one again.

@@ -23,15 +23,30 @@ These hold for every mutation and job, and are also checked as each change is sa
 - Only a class's teacher changes it, its quizzes or its marks, though a deadline can close a quiz. No mark is set above the question's worth, or before the quiz has closed.
 - A student hands in only their own paper, in their own class, while the quiz is open and before its deadline. A paper has one answer for each question. Papers aren't removed, and an opened quiz's questions don't change.
 
-These are proved of the code that works out what a student is sent:
-- There are no results before the release. After it, each answer gets the one mark that's saved for its wording, so matching answers agree. Reducing an answer to its wording is only tested, and so is adding up a total.
-- A student's screen for a quiz is sent the same, whatever is in anyone else's paper.
+Those rules are about changes, so they don't vouch for data that was saved by another version. That only a teacher sets someone else's name is checked as each change is saved, and isn't proved.
 
-The proofs take Stet's store on trust. They say what can't happen, and that the allowed things do work is only tested.
+These are proved of what the server sends, in src/agreement.stet, results.stet and piles.stet:
+- Each answer that isn't blank is gathered into one pile, with all the answers that have its wording and no others. The largest pile is first.
+- Once a quiz has closed, its teacher is sent just the piles that someone is in. While it's being marked, the release succeeds just when all of those have a mark.
+- A student has no results before the release. After it, one who handed in is sent every question, their own answer, and its pile's mark, comment and rulings. Their total is the sum of those marks.
+- Students whose answers have one wording are sent the same mark, comment and rulings. That's the mark on the teacher's pile, and the gradebook has the total that the student is sent.
+- After a ruling on an appeal or a correction, each student in the pile who is still in the class is sent the new mark and the reason. No other answer's mark moves.
+
+These secrets are proved, refusals included, in src/secrets.stet:
+- A student's first screen, their screen for a quiz, and the replies when they hand in or appeal don't depend on anyone else's paper, who else appealed, what they argued, another pile's mark, or any mark before its release. They do show whether the student's own pile has an open appeal, and its rulings.
+- The teacher's screens for an open quiz depend on how many papers it has, and not on whose they are or what's in them.
+
+Where the proofs stop:
+- They take on trust Stet's store, that sign-in finds the right user, and how an answer is reduced to its wording.
+- They cover calls that return, so they say nothing of a panic or of how long a reply takes. Apart from the release, they don't say that an allowed change succeeds.
+- The proofs of secrets cover only the calls that are named above.
+- The proofs about the release and the total suppose that each paper has one answer for each question, and those about a student's secrets that they've appealed each answer at most once. The rules above keep both true.
 
 ## What's only tested
-- That no other route tells a student who is in their pile, and that none tells them who appealed, what was argued, or a mark or model answer early. Likewise, that a teacher can't tell who wrote what while marking, or which of a pile appealed. src/secrets.tests plays each scene with two different secrets, and compares the replies. The mutations for which it can't make up arguments are sent by hand.
-- How the teacher's piles are gathered and counted, and everything on the page.
+- Which answers have the same wording. That's tried on drawn answers in several scripts and kinds of spacing, and on each letter's capital and small form.
+- That allowed steps succeed, and the figures on the teacher's screens: sizes, blanks, progress, the order of ties, each question's tally and the list of appeals. src/agreement.tests compares those with a plain model, through drawn quizzes. Scenes cover a pile's spellings and a removed student's total.
+- That no other call gives away the secrets above, and that none tells a student a model answer early. Likewise, that a teacher can't tell who wrote what while marking, even after reopening for two late students, or which of a pile appealed. src/secrets.tests plays each scene with two different secrets, and compares the replies. The mutations for which it can't make up arguments are sent by hand.
+- Everything on the page.
 - Screens that are out of date, two people at once, lost replies, crashes and restarts.
 - The built server, with 120 students and 50 questions.
 
@@ -40,6 +55,7 @@ NOTES.md asks the owner about these.
 - If a quiz is closed, reopened for one late student and closed again, the piles that grew are that student's answers. The same goes for one student who changes their paper. The page warns of it before reopening.
 - A teacher who removes all but one student for a while knows whose any new paper or appeal is.
 - After the release, a teacher who watches the totals as a ruling lands can work out who is in that pile.
+- A student can see that someone else has appealed their pile. In a class of two, that tells them who is in it.
 
 ## Ready-made parts
 The page uses Stet's look, data_table, sortable, dialog, tabs, menus, toasts, tooltips, shortcuts, relative_time, avatar and icons. It leaves out panes, since the list of questions beside the piles needs no resizing, and has to become a row on a phone.
