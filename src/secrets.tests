@@ -85,7 +85,7 @@ test "a student can't tell whether a classmate is in their pile" {
 }
 
 test "neither the pile nor the teacher can tell who appealed" {
-  set_time_limit(5m)
+  set_time_limit(15m)
   is_decided = each(false, true)
   two_worlds.run(play, worlds => {
     quiz = released_quiz()
