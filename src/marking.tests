@@ -153,3 +153,16 @@ test "holding a key down marks only one pile" with test_tabs {
     expect saved_points(quiz) == "0 -, - - -"
   })
 }
+
+test "a zero-width space doesn't make a pile of its own" {
+  play(() => {
+    room = classroom()
+    id = room.open_quiz()
+    hand_in(room.enroll("ann"), id, "CO2")
+    hand_in(room.enroll("bo"), id, "CO2\u{200b}", "\u{200b}")
+    room.teacher.send(Server.stages.close(id))
+    desk = room.teacher.send(Server.marking.desk(id))
+    expect desk.questions[0].piles.map(pile => pile.size) == [2]
+    expect desk.questions[1].piles.is_empty()
+  })
+}
