@@ -1,6 +1,9 @@
 import test_tabs { css }
 import server/scenarios { wait }
+import ./drafting
 import ./main { play }
+import ./papers { Answer, Sheet }
+import ./quiz { Content }
 import ./school { classroom, closed_quiz, hand_in, is_refusal, Sitting }
 
 with scenarios
@@ -164,5 +167,39 @@ test "a zero-width space doesn't make a pile of its own" {
     desk = room.teacher.send(Server.marking.desk(id))
     expect desk.questions[0].piles.map(pile => pile.size) == [2]
     expect desk.questions[1].piles.is_empty()
+  })
+}
+
+// Each question tries one character that the page takes for blank, wherever these have a _.
+test "every kind of spacing is ignored, in an answer and in a model answer" {
+  all = List.filled_by(0x10000, code => Char.of(code).map(it => Text("{it}")))
+  spaces = all.filter_map(it => it).filter(it => it.is_blank())
+  questions = List.filled_by(spaces.size, id => Question {
+    id,
+    prompt: "Gas?",
+    model_answer: "C_O2".replace("_", spaces[id]),
+  })
+
+  play(() => {
+    room = classroom()
+    content = Content { title: "Spaces", questions }
+    id = room.teacher.send(Server.drafting.add(room.id, content))
+    room.teacher.send(Server.stages.open(id, calls.Seen.of(content), none))
+    for (name, typed) in [("ann", "CO2"), ("bo", "_CO_2_"), ("cy", "_ _")] {
+      student = room.enroll(name)
+      blank = student.send(Server.papers.mine(id)).sheet
+      answers =
+        blank.answers.map(it => Answer { ..it, text: typed.replace("_", spaces[it.question]) })
+      _ = student.send(Server.papers.hand_in(id, Edit.of(blank, Sheet { answers })))
+    }
+
+    room.teacher.send(Server.stages.close(id))
+    for i, shown in room.teacher.send(Server.marking.desk(id)).questions {
+      expect shown.blanks == 1
+
+      // Beside letters, the joiner is part of the spelling, as in Sinhala or in an emoji.
+      if spaces[i] == "\u{200d}" { continue }
+      expect shown.piles.map(pile => (pile.size, pile.is_model_answer)) == [(2, true)]
+    }
   })
 }
