@@ -145,7 +145,7 @@ test "the oddest answers can still be marked, released, appealed and ruled on" {
     (teacher, ann) = (room.teacher, room.enroll("ann"))
 
     // The last of these grows threefold when it's normalized.
-    odd: List<Text> = ["a\u{0}b", "\u{200b}", "<b>=1+1", "😀".repeat(200), "\u{1d160}".repeat(200)]
+    odd: List<Text> = ["a\u{0}b", "\u{200e}", "<b>=1+1", "😀".repeat(200), "\u{1d160}".repeat(200)]
     for answer in odd {
       id = room.open_quiz()
       hand_in(ann, id, answer, "\u{3000}")

@@ -53,7 +53,7 @@ fn question_piles(db: State, taught: TaughtQuiz, position: Int) -> QuestionPiles
   claim if taught.quiz.is_closed() { has_every_pile(db, taught.id, position, result.piles) }
 
   question = taught.quiz.content.questions[position]
-  model_wording = piles.wording_of(question.model_answer)
+  model_wording = piles.wording_of(piles.without_zero_width_spaces(question.model_answer))
   shown = access.piles_of(db, taught, position).map(pile => {
     id = PileId { quiz_id: taught.id, question: position, wording: pile.wording }
     mark = db.marks.get(id.key())

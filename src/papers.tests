@@ -37,6 +37,17 @@ test "a student hands in, changes an answer, and then waits for the results" wit
   })
 }
 
+test "an answer that loses a zero-width space still shows as handed in" with test_tabs {
+  play(() => {
+    room = classroom()
+    tab = room.enroll("ann").open_tab("/papers/{room.open_quiz()}")
+    tab.type("Which gas goes in?", "CO2\u{200b}")
+    tab.click("Hand in")
+    expect tab.has_text(css(".status"), "Handed in Mar")
+      and tab.value("Which gas goes in?") == "CO2"
+  })
+}
+
 test "a paper that arrives after the quiz has closed is refused, and says so" with test_tabs {
   play(() => {
     room = classroom()

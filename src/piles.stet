@@ -19,6 +19,23 @@ pub fn wording_of(answer: Str) -> Text {
   unicode.name_key(joined)
 }
 
+// Answers are saved in this form, since `wording_of` only knows spaces that have a width. Persian's
+// half-space keeps two letters from joining, so it becomes the thinnest of those. The joiner is
+// part of a spelling, unless there's nothing for it to join.
+pub fn without_zero_width_spaces(answer: Str) -> Text {
+  var kept = ""
+  for character in answer.chars {
+    match character {
+      '\u{200b}' | '\u{2060}' | '\u{feff}' => {}
+      '\u{200c}' => kept.push_char('\u{200a}')
+      '\u{200d}' if answer.is_blank() => {}
+      else => kept.push_char(character)
+    }
+  }
+
+  kept
+}
+
 pub data Pile { wording: Text, answers: List<Text> }
 
 // Blank answers are in no pile. The result doesn't depend on the order of the answers, which could

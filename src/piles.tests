@@ -19,6 +19,14 @@ test "everything else does, and so does a gap between two digits" {
   expect not are_matching("10²", "102")
 }
 
+test "an answer looks the same without its zero-width spaces" {
+  expect without_zero_width_spaces(each("1\u{200b}5", "1\u{feff}5")) == "15"
+  expect without_zero_width_spaces("می\u{200c}رود") == "می\u{200a}رود"
+  for kept in [" 1  1/2 ", "ශ්\u{200d}රී", "👩\u{200d}🔬"] {
+    expect without_zero_width_spaces(kept) == kept
+  }
+}
+
 test "the largest pile is first, ties are alphabetical, and blanks are left out" {
   piles = gather(["Water", "oxygen", "", "air", " Oxygen ", "\u{a0}", "oxygen", "Oxygen", "oxygen"])
   expect piles.map(pile => "{pile.answers.size} {pile.spellings().join("|")}")
