@@ -162,3 +162,17 @@ test "a removed student's paper doesn't let the quiz close on someone with no wa
     expect desk.address() == "/quizzes/{id}/piles"
   })
 }
+
+test "typing is still there when a quiz that closed on it is reopened" with test_tabs {
+  play(() => {
+    room = classroom()
+    id = room.open_quiz(deadline: today_at("09:10"))
+    tab = room.enroll("ann").open_tab("/papers/{id}")
+    tab.type("Which gas goes in?", "CO2")
+    wait(10m)
+    expect tab.is_visible("This quiz closed before you handed it in.")
+    room.teacher.send(Server.stages.reopen(id))
+    wait(5s)
+    expect tab.value("Which gas goes in?") == "CO2"
+  })
+}
