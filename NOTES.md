@@ -38,7 +38,8 @@
 
 ## Other rules
 - A quiz has 1 to 50 questions, each worth 1 to 9 marks. An answer has up to 200 characters, and a comment, an argument or a reason up to 300.
-- Only what's handed in counts. Typing that hasn't been handed in when the quiz closes isn't marked.
+- Only what's handed in counts. Typing that hasn't been handed in when the quiz closes isn't marked, but it's back in the form if the quiz is reopened.
+- Unsent answers and unsaved questions are kept on the device. Since computers are shared, signing out erases them, and so may a session that expires.
 - Zero-width spaces are taken out of an answer as it's handed in, and a Persian half-space becomes a hair space. A paper that's already saved with them keeps its piles and marks.
 - A blank answer is in no pile. It gets 0, and can't be appealed. A student who handed nothing in gets no results, and isn't in the average.
 - While a quiz is open, its teacher sees how many have handed in, but not who, and no piles. So a removed student's paper can make up for a missing one in that count, and closing asks first unless everyone who ever joined has handed in.

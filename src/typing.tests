@@ -86,3 +86,33 @@ test "a teacher's questions outlast any interruptions" (is_new: Bool, steps: Int
     expect saved.questions.map(it => it.prompt) == ["What holds the DNA?", "What makes proteins?"]
   })
 }
+
+test "Cancel drops the changes to a draft" with test_tabs {
+  play(() => {
+    room = classroom()
+    desk = room.teacher.open_tab("/drafts/{room.draft_quiz()}")
+    desk.type("Title", "Cells")
+    wait(5s)
+    for button in ["Cancel", "Edit"] { desk.click(button) }
+    expect desk.value("Title") == "Plants"
+  })
+}
+
+test "signing out leaves no answers on a shared computer" with test_tabs {
+  play(() => {
+    room = classroom()
+    tab = room.enroll("ann").open_tab("/papers/{room.open_quiz()}")
+    tab.type("Which gas goes in?", "Argon")
+    wait(5s)
+    expect is_on_device(tab, "Argon")
+    tab.click("Sign out")
+    wait(5s)
+    expect not is_on_device(tab, "Argon")
+  })
+}
+
+fn is_on_device(tab: BrowserTab, text: Str) -> Bool {
+  test_tabs.TabStorageArea.all.any(area => {
+    tab.stored_keys(area).any(key => tab.stored(area, key)?.contains(text) == true)
+  })
+}

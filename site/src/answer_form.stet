@@ -1,4 +1,5 @@
 // The form in which a student answers a quiz.
+import drafts
 import editing { Draft }
 import locale
 import ../../src/papers { OwnPaper }
@@ -33,6 +34,7 @@ pub view AnswerForm(id: Text, paper: OwnPaper) {
         </label>
       </div>
     }
+    <drafts.Autosave name="answers"/>
     <div class="row hand-in">
       <div role="status">
         <p>"{@answered} of {paper.questions.size} answered"</p>

@@ -16,8 +16,8 @@ import ./questions_screen
 import ./reset_screens
 import ./welcome { Welcome }
 
-// The page's settings, which an ordinary app leaves as they are.
-const config = site.Config {}
+// Students share computers, so one's unsent answers mustn't be left on the device for the next.
+const config = site.Config { erase_unsent_at_sign_out: true }
 
 // This takes a screen's place if there's no such address, or if a query that the screen awaits is
 // refused.

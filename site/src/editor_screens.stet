@@ -47,7 +47,19 @@ view EditQuizScreen(id: Text) at "/drafts/{id}" in Shell {
     }
   >
     <QuizFields content={edit @draft}/>
-    <FormButtons submit="Save draft" on.cancel={router.push("/quizzes/{id}")}/>
+    <drafts.Autosave name="edited quiz"/>
+    <footer>
+      <button class="primary">"Save draft"</button>
+      <button
+        type="button"
+        on.click={
+          form.reset()
+          router.push("/quizzes/{id}")
+        }
+      >
+        "Cancel"
+      </button>
+    </footer>
   </form>
 }
 
