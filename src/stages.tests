@@ -136,3 +136,26 @@ test "the teacher's screen hides the model answers while the quiz is open" with 
     expect desk.is_visible("Model answer: Glucose")
   })
 }
+
+test "a release doesn't go ahead of a changed mark that was never saved" with test_tabs {
+  play(() => {
+    quiz = closed_quiz()
+    quiz.mark_all()
+    desk = quiz.room.teacher.open_tab("/quizzes/{quiz.id}/piles")
+    desk.set_network(:offline)
+    desk.click("Give 2 to CO2")
+    wait(20s)
+    _ = try_to_release(desk)
+    wait(15s)
+    desk.set_network(:ok)
+    wait(1m)
+    expect quiz.room.teacher.send(Server.marking.desk(quiz.id)).stage == :marking
+  })
+}
+
+// Returns false if the page doesn't offer it.
+fn try_to_release(desk: test_tabs.BrowserTab) -> Bool {
+  if desk.is_disabled("Release results") { return false }
+  for button in ["Release results", "Release now"] { desk.click(button) }
+  true
+}
