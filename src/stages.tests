@@ -159,3 +159,37 @@ fn try_to_release(desk: test_tabs.BrowserTab) -> Bool {
   for button in ["Release results", "Release now"] { desk.click(button) }
   true
 }
+
+// The page gives up on a call after 30 seconds, so the line is down for a little less or more.
+test "whenever the line drops, the marks that are released are those that were on the screen"
+    with test_tabs {
+  set_time_limit(2m)
+  (by_key, before_release, outage) = (each(false, true), each(0, 20, 35), each(25, 40))
+  play(() => {
+    quiz = closed_quiz()
+    quiz.mark_all()
+    desk = quiz.room.teacher.open_tab("/quizzes/{quiz.id}/piles")
+    pressed = css(".points [aria-pressed=true]")
+    desk.set_network(:offline)
+    if by_key {
+      for key in ["k", "0"] { desk.press(key) }
+    } else {
+      desk.click("Give 2 to CO2")
+    }
+
+    wait(1s * before_release)
+    var shown = desk.texts(pressed)
+    _ = try_to_release(desk)
+    wait(1s * max(outage - before_release, 0))
+    desk.set_network(:ok)
+    wait(1m)
+    if desk.is_visible("Release results") {
+      shown = desk.texts(pressed)
+      expect try_to_release(desk)
+    }
+
+    released = quiz.room.teacher.send(Server.marking.desk(quiz.id))
+    expect released.stage == :released
+    expect released.questions[0].piles.filter_map(it => it.points.map(n => Text("{n}"))) == shown
+  })
+}
