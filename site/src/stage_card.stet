@@ -3,6 +3,7 @@ import calls
 import editing { Draft }
 import router
 import widgets/dialog
+import ../../src/marking
 import ../../src/quiz { Content, Stage }
 import ../../src/quizzes { Overview, Summary }
 import ../../src/stages { Timing }
@@ -112,6 +113,9 @@ view DeadlineDialog(quiz: Summary, on.close) {
 view MarkingStage(quiz: Summary) {
   live progress = quiz.progress
 
+  // A mark shows before it's saved, and a release would go ahead even if that save then failed.
+  live is_ready = @progress.unmarked == 0 and Server.marking.give.pending.is_empty()
+
   action reopen() {
     skip if running
 
@@ -141,7 +145,7 @@ view MarkingStage(quiz: Summary) {
     </small>
   </p>
   <button on.click={reopen()}>"Reopen"</button>
-  <button id="release" class="primary" disabled={@progress.unmarked > 0} on.click={release()}>
+  <button id="release" class="primary" disabled={not @is_ready} on.click={release()}>
     "Release results"
   </button>
 }
