@@ -193,3 +193,12 @@ test "whenever the line drops, the marks that are released are those that were o
     expect released.questions[0].piles.filter_map(it => it.points.map(n => Text("{n}"))) == shown
   })
 }
+
+test "a deadline doesn't put the model answers on the projector" with test_tabs {
+  play(() => {
+    room = classroom()
+    desk = room.teacher.open_tab("/quizzes/{room.open_quiz(deadline: today_at("09:10"))}")
+    wait(10m)
+    expect desk.is_visible("Reopen") and not desk.is_visible("Model answer: Glucose")
+  })
+}
