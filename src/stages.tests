@@ -202,3 +202,31 @@ test "a deadline doesn't put the model answers on the projector" with test_tabs 
     expect desk.is_visible("Reopen") and not desk.is_visible("Model answer: Glucose")
   })
 }
+
+type Move = let_time_pass | close | reopen | reload
+type Moves = List<Move> where it.size <= 4
+
+test "from the opening to the release, the questions' screen shows no model answer unasked" (
+  moves: Moves,
+) with test_tabs {
+  play(() => {
+    room = classroom()
+    (teacher, id) = (room.teacher, room.open_quiz(deadline: today_at("09:02")))
+    desk = teacher.open_tab("/quizzes/{id}")
+    for move in moves + [Move.close] {
+      match move {
+        :let_time_pass => wait(2m)
+        :close => _ = teacher.post_call(Server.stages.close(id))
+        :reopen => _ = teacher.post_call(Server.stages.reopen(id))
+        :reload => desk.reload()
+      }
+
+      wait(3s)
+      expect not desk.screen().contains("Glucose")
+    }
+
+    teacher.send(Server.stages.release(id))
+    wait(3s)
+    expect desk.is_visible("Model answer: Glucose")
+  })
+}
