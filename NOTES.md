@@ -44,7 +44,7 @@
 - A blank answer is in no pile. It gets 0, and can't be appealed. A student who handed nothing in gets no results, and isn't in the average.
 - While a quiz is open, its teacher sees how many have handed in, but not who, and no piles. So a removed student's paper can make up for a missing one in that count, and closing asks first unless everyone who ever joined has handed in.
 - Piles of the same size are in alphabetical order. The largest is offered first, but they can be marked in any order.
-- A model answer only points out the pile that matches it, and marks nothing by itself.
+- A model answer only points out the pile that matches it, and marks nothing by itself. From the opening to the release, the teacher's screen of questions shows it only if asked, since that may be on the projector.
 - A quiz can be reopened until it's released, which clears its deadline. Marks stay with their wordings, so a changed answer takes the mark of its new pile.
 - A pile that has full marks can't be appealed. Appeals have no deadline, and can't be withdrawn.
 - A quiz can be deleted only while nobody has handed it in. A class can't be deleted.
