@@ -131,6 +131,7 @@ pub fn fits_quiz(stored: Private<Paper>, quiz: Quiz) -> Bool {
 // watching one grow would show what a student had just handed in.
 pub fn piles_of(db: State, taught: TaughtQuiz, question: Int) -> List<Pile> {
   claim if taught.quiz.stage is :draft | :open { result.is_empty() }
+  claim every i in 1..result.size { result[i - 1].answers.size >= result[i].answers.size }
 
   // Once it has closed, these are just the piles that someone is in.
   claim every pile in result {

@@ -30,6 +30,10 @@ pub data QuestionPiles { question: Question, piles: List<ShownPile>, blanks: Int
 pub data Desk { stage: Stage, questions: List<QuestionPiles> }
 
 export query desk(user: User, db: State, id: Text) -> Desk {
+  claim if succeeds {
+    every shown in result.questions { is_largest_first(shown.piles) }
+  }
+
   taught = access.taught_quiz(db, user, id)
   Desk { stage: taught.quiz.stage, questions: all_piles(db, taught) }
 }
@@ -41,6 +45,8 @@ pub fn all_piles(db: State, taught: TaughtQuiz) -> List<QuestionPiles> {
       and every pile in shown.piles { is_true_to(db, taught.id, i, pile) }
   }
 
+  claim every shown in result { is_largest_first(shown.piles) }
+
   if not taught.quiz.is_closed() { return [] }
   List.filled_by(
     taught.quiz.content.questions.size,
@@ -51,6 +57,7 @@ pub fn all_piles(db: State, taught: TaughtQuiz) -> List<QuestionPiles> {
 fn question_piles(db: State, taught: TaughtQuiz, position: Int) -> QuestionPiles {
   claim every pile in result.piles { is_true_to(db, taught.id, position, pile) }
   claim if taught.quiz.is_closed() { has_every_pile(db, taught.id, position, result.piles) }
+  claim is_largest_first(result.piles)
 
   question = taught.quiz.content.questions[position]
   model_wording = piles.wording_of(piles.without_zero_width_spaces(question.model_answer))
@@ -88,6 +95,10 @@ pub spec fn has_every_pile(db: State, quiz_id: Str, question: Int, shown: [Shown
       any pile in shown { pile.id.wording == wording }
     }
   }
+}
+
+spec fn is_largest_first(shown: [ShownPile]) -> Bool {
+  every i in 1..shown.size { shown[i - 1].size >= shown[i].size }
 }
 
 export mutation give(user: User, edit db: State, pile: PileId, points: Points) {

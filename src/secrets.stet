@@ -10,6 +10,7 @@ import ./access { AttendedQuiz }
 import ./appeal { Appeal }
 import ./appeals
 import ./gradebook
+import ./hearings
 import ./home
 import ./mark { PileKey }
 import ./marking
@@ -178,9 +179,11 @@ pub fn open_quiz_tells_only_a_count(user: User, a: State, b: State, id: Text) ->
   desks = (outcome(() => marking.desk(user, a, id)), outcome(() => marking.desk(user, b, id)))
   books =
     (outcome(() => gradebook.of_quiz(user, a, id)), outcome(() => gradebook.of_quiz(user, b, id)))
+  dockets = (outcome(() => hearings.list(user, a, id)), outcome(() => hearings.list(user, b, id)))
   proof_only(
     identical(overviews.0, overviews.1)
       and identical(desks.0, desks.1)
       and identical(books.0, books.1)
+      and identical(dockets.0, dockets.1)
   )
 }

@@ -19,7 +19,11 @@ view QuestionsScreen(id: Text) at "/quizzes/{id}" in QuizFrame {
   <ol class="list">
     for i, question in @overview.content.questions key i {
       <li>
-        <QuestionText position={i} question={question} shows_answer={@is_revealed or not @is_secret}/>
+        <QuestionText
+          position={i}
+          question={question}
+          shows_answer={@is_revealed or not @is_secret}
+        />
       </li>
     }
   </ol>
