@@ -1,6 +1,6 @@
 // Proofs that the screens agree with each other, and with what the mutations do. Nothing calls
 // these. Each calls the exports themselves, so read its body to see what's proved.
-import calls { Seen }
+import calls { Edit, Seen }
 import server/backend { Tx, User }
 import ./access
 import ./gradebook
@@ -14,6 +14,31 @@ import ./rulings
 import ./stages
 import ./state { State }
 import ./texts { Reason }
+
+// ## Handing in
+
+// What's saved is the sheet that was sent, with each answer under its own question.
+pub fn paper_is_saved_as_sent(
+  student: User,
+  edit db: State,
+  edit tx: Tx,
+  id: Text,
+  shown: papers.Sheet,
+  sent: papers.Sheet,
+) -> ProofOnly<Bool> fails nothing {
+  claim result
+
+  _ = papers.hand_in(student, edit db, edit tx, id, Edit.of(shown, sent)) catch _ {
+    return proof_only(true)
+  }
+
+  proof_only(
+    db.paper(id, student.id) is some(paper) and every i,
+    answer in sent.answers {
+      paper.answer(i) == piles.without_zero_width_spaces(answer.text)
+    },
+  )
+}
 
 // ## The release
 

@@ -102,6 +102,11 @@ spec fn is_largest_first(shown: [ShownPile]) -> Bool {
 }
 
 export mutation give(user: User, edit db: State, pile: PileId, points: Points) {
+  claim if succeeds { db.marks.row(pile.key())?.points() == points }
+  claim every other: PileKey {
+    other == pile.key() or identical(db.marks.row(other), (old db).marks.row(other))
+  }
+
   taught = access.taught_quiz(db, user, pile.quiz_id)
   stages.check_is_marking(taught.quiz)
   if not access.piles_of(db, taught, pile.question).any(it => it.wording == pile.wording) {
@@ -122,16 +127,27 @@ export mutation give_rest_zero(
   question: Int,
   wordings: List<Text>,
 ) {
+  claim only_zeroes(old db, db, id, question, wordings)
+
   taught = access.taught_quiz(db, user, id)
   stages.check_is_marking(taught.quiz)
   for pile in access.piles_of(db, taught, question) {
-    invariant every other: PileKey {
-      identical(db.marks.row(other), (old db).marks.row(other))
-        or (other.0 == id and db.marks.row(other) is some(given) and given.rulings.is_empty())
-    }
+    invariant only_zeroes(old db, db, id, question, wordings)
 
     key: PileKey = (id, question, pile.wording)
     if wordings.has(pile.wording) and not db.marks.has(key) { db.marks.put(key, Mark { given: 0 }) }
+  }
+}
+
+// Each mark that has changed is for one of these piles, which had none, and now has 0.
+spec fn only_zeroes(before: State, after: State, id: Str, question: Int, wordings: [Text]) -> Bool {
+  every pile: PileKey {
+    identical(after.marks.row(pile), before.marks.row(pile))
+      or (pile.0 == id
+        and pile.1 == question
+        and wordings.has(pile.2)
+        and before.marks.row(pile) is none
+        and after.marks.row(pile) == Mark { given: 0 })
   }
 }
 
@@ -141,6 +157,10 @@ export mutation set_comment(
   pile: PileId,
   change: Edit<Comment>,
 ) -> Comment {
+  claim every key: PileKey {
+    db.marks.row(key)?.points() == (old db).marks.row(key)?.points()
+  }
+
   stages.check_is_marking(access.taught_quiz(db, user, pile.quiz_id).quiz)
   mark = db.marks.get(pile.key()) else fail calls.invalid("Give that pile a mark first.")
   comment = change.over(mark.comment)
