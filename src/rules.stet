@@ -10,8 +10,10 @@ pub fn only_teacher_changes_class(before: State, after: State, user_id: Str) -> 
   })
 }
 
+// A row is never deleted, which would drop the student's paper from the gradebook.
 pub fn enrollment_is_allowed(before: State, after: State, user_id: Str) -> Bool {
-  after.enrollments.all_changes(before.enrollments, (key, old_enrollment, _) => {
+  after.enrollments.all_changes(before.enrollments, (key, old_enrollment, new_enrollment) => {
+    if new_enrollment is none { return false }
     (class_id, student_id) = key
     if old_enrollment is none { student_id == user_id } else { before.teaches(user_id, class_id) }
   })

@@ -60,7 +60,8 @@ test "students enroll themselves, and only their teacher removes them" {
   expect broken_rule(school(), "tess", db => enroll(edit db, "cy")) == ""
   expect broken_rule(school(), "ann", db => enroll(edit db, "di")) == rule
   expect broken_rule(school(), "cy", db => enroll(edit db, "cy")) == rule
-  expect broken_rule(school(), "ann", db => db.enrollments.remove(("science", "bo"))) == rule
+  expect broken_rule(school(), each("ann", "tess"), db => db.enrollments.remove(("science", "bo")))
+    == rule
 }
 
 fn retitle(edit db: State) {
