@@ -210,12 +210,6 @@ pub State is saved_state.Stored {
     )
     proved require kept_stages
 
-    kept_release = tx.keeps_rule(
-      "a quiz can't be released while a pile is unmarked",
-      rules.released_quiz_is_marked(before, after),
-    )
-    proved require kept_release
-
     kept_released =
       tx.keeps_rule("a release is never undone", rules.release_is_final(before, after))
     proved require kept_released
@@ -262,5 +256,15 @@ pub State is saved_state.Stored {
       rules.ruling_on_appeal_closes_one(before, after),
     )
     proved require kept_hearings
+  }
+
+  // This also runs on all the rows when a new build starts. So one that words answers differently
+  // doesn't start, where it would otherwise fail to find marks that have been released.
+  fn invariants(before: State, after: State, edit checks: saved_state.Checks) {
+    kept_release = checks.keeps_rule(
+      "a quiz can't be released while a pile is unmarked",
+      rules.released_quiz_is_marked(before, after),
+    )
+    proved require kept_release
   }
 }
