@@ -22,8 +22,9 @@ These hold for every mutation and job, and are also checked as each change is sa
 - After the release, a mark changes only by a ruling, which has a reason. A ruling "on appeal" closes an appeal of that pile, and a pile isn't corrected while its appeal is open.
 - Only a class's teacher changes it, its quizzes or its marks, though a deadline can close a quiz. No mark is set above the question's worth, or before the quiz has closed.
 - A student hands in only their own paper, in their own class, while the quiz is open and before its deadline. A paper has one answer for each question. Papers aren't removed, and an opened quiz's questions don't change.
+- Only a teacher sets someone else's name.
 
-Those rules are about changes, so they don't vouch for data that was saved by another version. One is also checked on that data: a new build doesn't start if it can't find the mark for an answer in a released quiz. That only a teacher sets someone else's name is checked as each change is saved, and isn't proved.
+Those rules are about changes, so they don't vouch for data that was saved by another version. One is also checked on that data: a new build doesn't start if it can't find the mark for an answer in a released quiz.
 
 These are proved of what the server sends, in src/agreement.stet, results.stet and piles.stet:
 - Each answer that isn't blank is gathered into one pile, with all the answers that have its wording and no others. The largest pile is first.

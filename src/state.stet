@@ -151,10 +151,11 @@ pub State is saved_state.Stored {
     State { names, classes: _, enrollments: _, quizzes: _, papers: _, marks: _, appeals: _ } = after
 
     only_own_name = names.all_changes(before.names, (member_id, _, _) => member_id == tx.user_id)
-    tx.guard_rule(
+    kept_names = tx.keeps_rule(
       "only a teacher can set someone else's name",
       only_own_name or tx.role >= Role.teacher.rank(),
     )
+    proved require kept_names
 
     kept_classes = tx.keeps_rule(
       "only its teacher changes a class",
