@@ -1,15 +1,17 @@
 # Notes
 
 ## Open questions
-- **How much does "spacing" cover?** Here all of it is ignored, so "x + 1" matches "X+1", except that a gap between two digits counts, so "1 1/2" doesn't match "11/2". Punctuation and accents count.
+- **How much does "spacing" cover?** Here all of it is ignored, so "x + 1" matches "X+1", except that a gap between two digits counts, so "1 1/2" doesn't match "11/2". That also keeps "1 000" from matching "1000", which the brief would pile together. And "a trophy" matches "atrophy".
+- **Should answers that look the same always match?** Here punctuation, accents and invisible marks that aren't spacing all count. So a phone's curly apostrophe, a soft hyphen or a mark of text direction makes a second pile, which can get another mark.
 - **What if capitals are the answer,** as with CO and Co? The brief piles them together, and so does the app. The teacher sees each spelling in a pile, but can't split it.
-- **Whose capitals?** Here Unicode's, in which I is the capital of i. So the Turkish "IŞIK" and "ışık" are two piles, and the teacher has to mark both.
+- **Whose capitals?** Here Unicode's, in which I is the capital of i. So the Turkish "IŞIK" and "ışık" are two piles, as are "İzmir" and "izmir", while the different words "KIR" and "kir" share one. Turkish would need a setting for the quiz's language.
 - **May an appeal lower a mark?** Here it can't, since the rest of the pile never asked for one. A teacher who finds a mistake after the release can correct a pile either way, with a reason.
 - **May a pile be appealed again after a ruling?** Here it may, but each student appeals each of their answers only once.
-- **When does the teacher see names?** Here, beside each student's total once the results are released, and never beside an answer or an appeal. A teacher who watches the totals as a ruling lands can work out who is in that pile, and in a tiny class they can guess sooner.
-- **May a student see that their pile has been appealed?** Here they do, since they have to be told why they can't appeal it too. That shows that someone else wrote the same, and in a class of two, who.
+- **When does the teacher see names?** Here, beside each student's total once the results are released, and never beside an answer or an appeal. But a total can give away its answers: if one pile of one got 0 on a single question, the student with 0 wrote it, and made its appeal. Watching the totals as a ruling lands shows who is in that pile too. Hiding that from a teacher who is hearing appeals would take a closing date for appeals, with no totals until then.
+- **May a student see that their pile has been appealed?** Here they do, since they have to be told why they can't appeal it too. That shows that someone else wrote the same, and in a class of two, who, which the brief says they never learn. The app could instead add their argument to the open appeal without a word, and not say which rulings were on appeal.
 - **Should a quiz be reopened for one late student?** Here it may be, and the piles that have grown when it closes again are then that student's answers. A late answer has to be shown to be marked, so only refusing late papers would hide it. The page warns the teacher first.
-- **Should names be hidden from a teacher who sets out to learn them?** Here they aren't. A teacher who removes all but one student for a while knows that any new paper or appeal is that student's.
+- **Should names be hidden from a teacher who sets out to learn them?** Here they aren't. A teacher who removes all but one student for a while knows that any new paper or appeal is that student's. One who runs the server can read who appealed in its log.
+- **May a teacher disable a student whom they don't teach?** Here they may, which locks that student out of other teachers' quizzes too. It could be left to admins.
 
 ## Rules that must always hold
 ### Marks

@@ -26,28 +26,30 @@ These hold for every mutation and job, and are also checked as each change is sa
 
 Those rules are about changes, so they don't vouch for data that was saved by another version. One is also checked on that data: a new build doesn't start if it can't find the mark for an answer in a released quiz.
 
-These are proved of what the server sends, in src/agreement.stet, results.stet and piles.stet:
-- Each answer that isn't blank is gathered into one pile, with all the answers that have its wording and no others. The largest pile is first.
-- Once a quiz has closed, its teacher is sent just the piles that someone is in. While it's being marked, the release succeeds just when all of those have a mark.
+These are proved of what the server saves and sends, in src/agreement.stet, marking.stet, results.stet and piles.stet:
+- A paper is saved with the answers that were sent, once their zero-width spaces have been dealt with.
+- Giving a mark sets that pile's and no other's. Giving the rest 0 touches only unmarked piles that the teacher named, and a comment moves no mark.
+- Each answer that isn't blank is gathered into one pile, with all the answers that have its wording and no others.
+- Once a quiz has closed, its teacher is sent just the piles that someone is in, in order of the size that's shown, largest first. While it's being marked, the release succeeds just when all of those have a mark.
 - A student has no results before the release. After it, one who handed in is sent every question, their own answer, and its pile's mark, comment and rulings. Their total is the sum of those marks.
 - Students whose answers have one wording are sent the same mark, comment and rulings. That's the mark on the teacher's pile, and the gradebook has the total that the student is sent.
 - After a ruling on an appeal or a correction, each student in the pile who is still in the class is sent the new mark and the reason. No other answer's mark moves.
 
 These secrets are proved, refusals included, in src/secrets.stet:
 - A student's first screen, their screen for a quiz, and the replies when they hand in or appeal don't depend on anyone else's paper, who else appealed, what they argued, another pile's mark, or any mark before its release. They do show whether the student's own pile has an open appeal, and its rulings.
-- The teacher's screens for an open quiz depend on how many papers it has, and not on whose they are or what's in them.
+- An open quiz's four screens for its teacher (questions, piles, results and appeals) depend on how many papers it has, and not on whose they are or what's in them.
 
 Where the proofs stop:
-- They take on trust Stet's store, that sign-in finds the right user, and how an answer is reduced to its wording.
+- They take on trust Stet's store, that sign-in finds the right user, and how an answer loses its zero-width spaces and is reduced to its wording.
 - They cover calls that return, so they say nothing of a panic or of how long a reply takes. Apart from the release, they don't say that an allowed change succeeds.
 - The proofs of secrets cover only the calls that are named above.
 - The proofs about the release and the total suppose that each paper has one answer for each question, and those about a student's secrets that they've appealed each answer at most once. The rules above keep both true.
 
 ## What's only tested
-- Which answers have the same wording. That's tried on drawn answers in several scripts and kinds of spacing, and on each letter's capital and small form.
+- Which answers have the same wording. That's tried on drawn answers in several scripts and kinds of spacing, on each letter's capital and small form, and on each character that the page takes for blank.
 - That allowed steps succeed, and the figures on the teacher's screens: sizes, blanks, progress, the order of ties, each question's tally and the list of appeals. src/agreement.tests compares those with a plain model, through drawn quizzes. Scenes cover a pile's spellings and a removed student's total.
 - That no other call gives away the secrets above, and that none tells a student a model answer early. Likewise, that a teacher can't tell who wrote what while marking, even after reopening for two late students, or which of a pile appealed. src/secrets.tests plays each scene with two different secrets, and compares the replies. The mutations for which it can't make up arguments are sent by hand.
-- Everything on the page.
+- Everything on the page, including that typing outlasts interruptions, and that a release waits for the marks on the screen to be saved.
 - Screens that are out of date, two people at once, lost replies, crashes and restarts.
 - The built server, with 120 students and 50 questions.
 
@@ -55,8 +57,9 @@ Where the proofs stop:
 NOTES.md asks the owner about these.
 - If a quiz is closed, reopened for one late student and closed again, the piles that grew are that student's answers. The same goes for one student who changes their paper. The page warns of it before reopening.
 - A teacher who removes all but one student for a while knows whose any new paper or appeal is.
-- After the release, a teacher who watches the totals as a ruling lands can work out who is in that pile.
+- After the release, the totals can show a teacher who wrote what, and so who appealed, in a class of any size. The shorter the quiz, the easier that is. Watching them as a ruling lands shows who is in that pile.
 - A student can see that someone else has appealed their pile. In a class of two, that tells them who is in it.
+- The server's log has the account and the time of each hand-in and appeal, though not their words. That matters if a teacher runs the server.
 
 ## Ready-made parts
 The page uses Stet's look, data_table, sortable, dialog, tabs, menus, toasts, tooltips, shortcuts, relative_time, avatar and icons. It leaves out panes, since the list of questions beside the piles needs no resizing, and has to become a row on a phone.

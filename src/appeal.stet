@@ -3,7 +3,7 @@ import server/store
 import ./mark { PileKey, Ruling }
 import ./texts { Reason }
 
-// No other module can read who made it. It's open until it has a ruling.
+// Other modules can't read who made it, but can ask `is_by`. It's open until it has a ruling.
 pub type Appeal {
   student_id: Text,
   pub readonly pile: PileKey,

@@ -253,3 +253,24 @@ test "a student can't tell the model answers before the release" {
     sit_another_quiz(room, ann)
   })
 }
+
+// ## What isn't hidden
+// These are open questions in NOTES.md. If one is ever hidden, take it out of README.md too.
+
+test "a total can show the teacher what a student wrote, and so who appealed" {
+  play(() => {
+    room = classroom()
+    (teacher, id, ann) = (room.teacher, room.open_quiz(), room.enroll("ann"))
+    hand_in(ann, id, "Air")
+    for name in ["bo", "cy", "di"] { hand_in(room.enroll(name), id, "CO2") }
+    teacher.send(Server.stages.close(id))
+    teacher.send(Server.marking.give(PileId { quiz_id: id, question: 0, wording: "co2" }, 2))
+    teacher.send(Server.marking.give_rest_zero(id, 0, ["air"]))
+    teacher.send(Server.stages.release(id))
+    ann.send(Server.appeals.file(id, 0, Seen.of(0), "It's in the air."))
+
+    appealed = teacher.send(Server.hearings.list(id))[0].pile.points else panic("it's marked")
+    book = teacher.send(Server.gradebook.of_quiz(id)) else panic("it's released")
+    expect book.grades.filter(it => it.total == appealed).map(it => it.name) == ["ann"]
+  })
+}
