@@ -111,7 +111,7 @@ test "signing out leaves no answers on a shared computer" with test_tabs {
   })
 }
 
-fn is_on_device(tab: BrowserTab, text: Str) -> Bool {
+pub fn is_on_device(tab: BrowserTab, text: Str) -> Bool {
   test_tabs.TabStorageArea.all.any(area => {
     tab.stored_keys(area).any(key => tab.stored(area, key)?.contains(text) == true)
   })
