@@ -1,9 +1,11 @@
 // Signing out erases the unsent work on a device, so it has to ask first.
 import test_tabs { BrowserTab, css }
-import server/scenarios { wait }
-import ./account { sign_in_by_form }
+import server/scenarios { TestClient, wait }
+import ./account { sign_in_by_form, signed_in }
+import ./home { TaughtClass }
 import ./main { play }
-import ./quizzes
+import ./papers { OwnPaper }
+import ./quizzes { Overview }
 import ./school { classroom, hand_in }
 import ./stages
 import ./typing { is_on_device }
@@ -92,5 +94,106 @@ test "typing that's left from a closed quiz is asked about until it's discarded"
 
     for button in ["Discard", "Sign out"] { tab.click(button) }
     expect is_quietly_signed_out(tab)
+  })
+}
+
+// ## Any work, signed out of from anywhere
+
+table Form    | field: Str           | save: Str       | way_back: Str {
+  paper       | "Which gas goes in?" | "Hand in again" | "Back to your answers"
+  new_quiz    | "Question 1"         | "Save draft"    | "Back to your new quiz"
+  saved_draft | "Question 2"         | "Save draft"    | "Back to your changes"
+}
+
+// What becomes of something that has been typed in a form.
+type Ending = left | saved | taken_back
+type Visits = List<(Form, Ending)> where it.size <= 4
+
+type Place = same_screen | other_screen | reloaded | second_tab | reopened_tab
+
+// Tess also attends a class, so that one account has every form.
+data Desk { class_id: Text, quiz_id: Text, draft_id: Text }
+
+fn Desk.address(self, form: Form) -> Text {
+  match form {
+    :paper => "/papers/{@quiz_id}"
+    :new_quiz => "/classes/{@class_id}/new-quiz"
+    :saved_draft => "/drafts/{@draft_id}"
+  }
+}
+
+fn Desk.on_server(self, tess: TestClient) -> (OwnPaper, List<TaughtClass>, Overview) {
+  (
+    tess.send(Server.papers.mine(@quiz_id)),
+    tess.send(Server.home.taught()),
+    tess.send(Server.quizzes.overview(@draft_id)),
+  )
+}
+
+fn fill_in(tab: BrowserTab, form: Form, text: Str, ending: Ending, handed_in: Str) {
+  if form == :new_quiz { tab.type("Title", "Cells") }
+  tab.type(form.field, text)
+  match ending {
+    :left => {}
+    :saved => tab.click(form.save)
+    :taken_back if form == :paper => tab.type(form.field, handed_in)
+    :taken_back => tab.click("Cancel")
+  }
+}
+
+// Returns the tab that's there.
+fn go_to(place: Place, tab: BrowserTab, user: TestClient) -> BrowserTab {
+  match place {
+    :same_screen => {}
+    :other_screen => tab.click("Account")
+    :reloaded => tab.reload()
+    :second_tab => return user.open_tab("/")
+    :reopened_tab => {
+      tab.close()
+      return user.open_tab("/")
+    }
+  }
+
+  tab
+}
+
+test "Sign out asks just when there's unsent work, and erases it only if told to" (
+  visits: Visits,
+  place: Place,
+) with test_tabs {
+  set_time_limit(5m)
+  play(() => {
+    (room, other) = (classroom(), classroom("uma"))
+    room.teacher.send(Server.home.join(other.code))
+    desk = Desk { class_id: room.id, quiz_id: other.open_quiz(), draft_id: room.draft_quiz() }
+    var handed_in: Text = "Air", unsent = Map<Form, Text>()
+    hand_in(room.teacher, desk.quiz_id, handed_in)
+
+    first = room.teacher.open_tab("/")
+    for i, (form, ending) in visits {
+      text: Text = "Typing {i}"
+      first.visit(desk.address(form))
+      fill_in(first, form, text, ending, handed_in)
+      if ending == :left { unsent[form] = text } else { _ = unsent.swap_remove(form) }
+      if (form, ending) == (:paper, :saved) { handed_in = text }
+    }
+
+    (tab, on_phone) = (go_to(place, first, room.teacher), signed_in("tess"))
+    saved = desk.on_server(on_phone)
+    for form, text in unsent {
+      for button in ["Sign out", "Stay signed in", "Sign out", form.way_back] { tab.click(button) }
+      expect tab.address() == desk.address(form) and is_on_device(tab, text)
+
+      // Work that another tab still has open is quoted, and not put in the form.
+      expect tab.value(form.field) == text or (place == :second_tab and tab.is_visible(text))
+    }
+
+    tab.click("Sign out")
+    expect is_asking(tab) == (unsent.size > 0)
+    expect tab.count(css("dialog a")) == unsent.size
+    if unsent.size > 0 { tab.click("Sign out and erase") }
+    expect is_quietly_signed_out(tab)
+    expect not is_on_device(tab, "Typing")
+    expect desk.on_server(on_phone) == saved
   })
 }
