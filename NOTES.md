@@ -32,6 +32,9 @@
 - A paper has one answer for each question, and once handed in is never removed.
 - The questions don't change once a quiz has been opened.
 
+### Signing out
+- Sign out never erases someone's unsent answers or unsaved questions unless they've agreed to it, and once they're signed out none of those is left on the device.
+
 ### Who may see and do what
 - **A visitor** can only sign in, or make an account, which is a student's.
 - **A student** joins a class with its code, answers its quizzes, and appeals. They never learn who else is in their pile, how many are, what anyone else wrote, or who appealed and what they argued. They see no draft, and no mark or model answer before the release.
@@ -41,7 +44,10 @@
 ## Other rules
 - A quiz has 1 to 50 questions, each worth 1 to 9 marks. An answer has up to 200 characters, and a comment, an argument or a reason up to 300.
 - Only what's handed in counts. Typing that hasn't been handed in when the quiz closes isn't marked, but it's back in the form if the quiz is reopened.
-- Unsent answers and unsaved questions are kept on the device. Since computers are shared, signing out erases them, and so may a session that expires.
+- Unsent answers and unsaved questions are kept on the device. Since computers are shared, signing out erases them. So may a session that expires, which asks nothing.
+- Sign out asks first if the device has any such work of that account's, from any screen or tab, and links to each piece. That includes changes to a handed-in paper or a saved draft, and typing from a closed quiz until it's discarded. Cancel discards a new quiz, or the changes to a draft. Other typing, such as an appeal or a comment, isn't asked about.
+- "Stay signed in" is the default, and Escape does the same. Neither choice hands in or saves anything, and the next page says that a change may have been saved only after a Hand in or a save that got no reply.
+- A Hand in or a Save draft that's still on its way isn't taken back by signing out. If it arrives while the question is showing, and nothing else is unsent, the sign-out goes ahead by itself.
 - Zero-width spaces are taken out of an answer as it's handed in, and a Persian half-space becomes a hair space. A paper that's already saved with them keeps its piles and marks.
 - A blank answer is in no pile. It gets 0, and can't be appealed. A student who handed nothing in gets no results, and isn't in the average.
 - While a quiz is open, its teacher sees how many have handed in, but not who, and no piles. So a removed student's paper can make up for a missing one in that count, and closing asks first unless everyone who ever joined has handed in.

@@ -2,6 +2,7 @@
 import test_tabs { BrowserTab, css }
 import server/scenarios { TestClient, wait }
 import ./account { sign_in_by_form, signed_in }
+import ./classes
 import ./home { TaughtClass }
 import ./main { play }
 import ./papers { OwnPaper }
@@ -94,6 +95,85 @@ test "typing that's left from a closed quiz is asked about until it's discarded"
 
     for button in ["Discard", "Sign out"] { tab.click(button) }
     expect is_quietly_signed_out(tab)
+  })
+}
+
+test "the question names each piece of work, and leads to one whose quiz is out of reach"
+    with test_tabs {
+  play(() => {
+    (room, other) = (classroom(), classroom("uma"))
+    room.teacher.send(Server.home.join(other.code))
+    tab = room.teacher.open_tab("/papers/{other.open_quiz()}")
+    tab.type("Which gas goes in?", "CO2")
+    for address in ["/classes/{room.id}/new-quiz", "/drafts/{room.draft_quiz()}"] {
+      tab.visit(address)
+      tab.type("Title", "Cells")
+    }
+
+    tab.click("Sign out")
+    expect tab.texts(css("dialog li .muted")) == ["Science", "Plants", "Plants"]
+
+    other.teacher.send(Server.classes.set_removed(other.id, other.student_id("tess"), true))
+    wait(5s)
+    tab.click("Back to your answers")
+    expect tab.is_visible("CO2") and tab.is_visible("Discard")
+  })
+}
+
+test "a sign-out follows a slow hand-in by itself" with test_tabs {
+  play(() => {
+    room = classroom()
+    id = room.open_quiz()
+    tab = room.enroll("ann").open_tab("/papers/{id}")
+    tab.type("Which gas goes in?", "CO2")
+    tab.set_network(:late_request(5s))
+    for button in ["Hand in", "Sign out"] { tab.click(button) }
+    expect is_quietly_signed_out(tab)
+    expect room.teacher.send(Server.quizzes.overview(id)).summary.handed_in == 1
+  })
+}
+
+test "a sign-out doesn't follow a hand-in that fails" with test_tabs {
+  play(() => {
+    room = classroom()
+    tab = room.enroll("ann").open_tab("/papers/{room.open_quiz()}")
+    tab.type("Which gas goes in?", "CO2")
+    tab.set_network(:offline)
+    for button in ["Hand in", "Sign out"] { tab.click(button) }
+    wait(1m)
+    expect is_asking(tab) and is_on_device(tab, "CO2")
+
+    tab.click("Sign out and erase")
+    expect not is_on_device(tab, "CO2")
+  })
+}
+
+test "a question that's left open signs nobody out of their other tab" with test_tabs {
+  play(() => {
+    room = classroom()
+    ann = room.enroll("ann")
+    (paper, other) = (ann.open_tab("/papers/{room.open_quiz()}"), ann.open_tab("/"))
+    paper.type("Which gas goes in?", "CO2")
+    other.click("Sign out")
+    expect is_asking(other)
+    paper.click("Hand in")
+    wait(5s)
+    expect paper.is_visible("Hand in again") and not is_asking(other)
+  })
+}
+
+test "the next page still warns of a paper that was sent, and may have arrived" with test_tabs {
+  play(() => {
+    room = classroom()
+    tab = room.enroll("ann").open_tab("/papers/{room.open_quiz()}")
+    tab.type("Which gas goes in?", "CO2")
+    tab.set_network(:lost_reply(1_000))
+    tab.click("Hand in")
+    tab.reload()
+    for button in ["Sign out", "Sign out and erase"] { tab.click(button) }
+    wait(1m)
+    expect tab.screen().contains("may or may not have been saved")
+    expect not is_on_device(tab, "CO2")
   })
 }
 

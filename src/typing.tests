@@ -105,7 +105,7 @@ test "signing out leaves no answers on a shared computer" with test_tabs {
     tab.type("Which gas goes in?", "Argon")
     wait(5s)
     expect is_on_device(tab, "Argon")
-    tab.click("Sign out")
+    for button in ["Sign out", "Sign out and erase"] { tab.click(button) }
     wait(5s)
     expect not is_on_device(tab, "Argon")
   })

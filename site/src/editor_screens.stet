@@ -8,7 +8,7 @@ import ../../src/classes
 import ../../src/drafting
 import ../../src/quiz { Content, Question }
 import ../../src/quizzes
-import ./layout { Field, FormButtons, Shell }
+import ./layout { Field, Shell }
 
 view NewQuizScreen(class_id: Text) at "/classes/{class_id}/new-quiz" in Shell {
   live roster = await Server.classes.roster(class_id)
@@ -27,7 +27,18 @@ view NewQuizScreen(class_id: Text) at "/classes/{class_id}/new-quiz" in Shell {
   >
     <QuizFields content={edit @draft}/>
     <drafts.Autosave name="new quiz"/>
-    <FormButtons submit="Save draft" on.cancel={router.push("/")}/>
+    <footer>
+      <button class="primary">"Save draft"</button>
+      <button
+        type="button"
+        on.click={
+          form.reset()
+          router.push("/")
+        }
+      >
+        "Cancel"
+      </button>
+    </footer>
   </form>
 }
 

@@ -8,6 +8,7 @@ import widgets/toasts
 import widgets/tooltips
 import ../../src/account
 import ./sign_in { SignInAgain }
+import ./sign_out { SignOutButton }
 
 // Goes around every screen.
 pub view Layout(children: view()) {
@@ -52,8 +53,7 @@ pub view Shell(children: view()) in Layout {
       </nav>
       <div class="row">
         <Avatar name={@name} title={@name}/>
-        // This waits for unfinished saves itself, and holds even if the tab is closed meanwhile.
-        <button class="ghost" on.click={Server.sign_out("/")}>"Sign out"</button>
+        <SignOutButton/>
       </div>
     </header>
     <main class="flow">
