@@ -1,10 +1,13 @@
-import test_tabs { open_tab }
+import test_tabs { css, open_tab }
 import server/scenarios { TestClient, anonymous, checkpoint }
 import ./account { mailed_code, signed_in }
+import ./classes
 import ./main { play }
+import ./papers
 import ./people
 import ./reset
 import ./roles { Role }
+import ./school { classroom, hand_in, sheet }
 
 // Returns someone whom the admin has invited, and their account's id.
 pub fn invited(name: Str, role: Role = :student) -> (TestClient, Text) {
@@ -56,5 +59,77 @@ test "an admin can disable another, even the first, but not themselves" with sce
     ann.send(Server.people.set_disabled(id_of(ann, "admin"), true))
     expect first.send(Server.people.list()) fails e and e.kind is :signed_out
     expect ann.send(Server.people.set_disabled(ann_id, true)) fails e and e.kind is :forbidden
+  })
+}
+
+// ## Only an admin disables or enables
+
+fn disabled_names(admin: TestClient) -> List<Text> {
+  admin.send(Server.people.list()).filter(it => it.is_disabled).map(it => it.name).sorted()
+}
+
+test "no teacher can lock a student out, though hers can remove her from the class"
+    with scenarios, test_tabs {
+  play(() => {
+    (room, (uma, _)) = (classroom(), invited("uma", :teacher))
+    (ann, quiz_id) = (room.enroll("ann"), room.open_quiz())
+    ann_id = room.student_id("ann")
+    for teacher in [copy room.teacher, uma] {
+      expect teacher.send(Server.people.set_disabled(ann_id, true)) fails e and e.kind is :forbidden
+      tab = teacher.open_tab("/people")
+      expect tab.screen().contains("ann@example.com") and tab.count(css("li button")) == 0
+    }
+
+    hand_in(ann, quiz_id, "CO2")
+    room.teacher.send(Server.classes.set_removed(room.id, ann_id, true))
+    expect ann.send(Server.papers.mine(quiz_id)) fails e and e.kind is :not_found
+    room.teacher.send(Server.classes.set_removed(room.id, ann_id, false))
+    expect ann.send(Server.papers.mine(quiz_id)).sheet == sheet("CO2", "")
+  })
+}
+
+test "a disabled student stays out until an admin lets him back to his papers"
+    with scenarios, test_tabs {
+  play(() => {
+    room = classroom()
+    (bo, quiz_id) = (room.enroll("bo"), room.open_quiz())
+    hand_in(bo, quiz_id, "CO2")
+    office = signed_in("admin").open_tab("/people")
+    office.click("Disable bo@example.com")
+    expect bo.send(Server.papers.mine(quiz_id)) fails e and e.kind is :signed_out
+
+    enabling = Server.people.set_disabled(room.student_id("bo"), false)
+    expect room.teacher.send(enabling) fails e and e.kind is :forbidden
+    expect room.teacher.open_tab("/people").count(css("li button")) == 0
+    signing_in = Server.account.sign_in("bo@example.com", "a-password")
+    expect anonymous().send(signing_in) fails e and e.code == "shut_out"
+
+    office.click("Enable bo@example.com")
+    expect signed_in("bo").send(Server.papers.mine(quiz_id)).sheet == sheet("CO2", "")
+  })
+}
+
+test "a teacher can't renew or withdraw an invitation that's disabled" with scenarios, test_tabs {
+  play(() => {
+    ((tess, _), admin) = (invited("tess", :teacher), signed_in("admin"))
+    for name in ["cy", "di"] {
+      tess.send(Server.people.invite(name, "{name}@example.com", :student))
+    }
+
+    cy_id = id_of(admin, "cy")
+    admin.send(Server.people.set_disabled(cy_id, true))
+
+    inviting = Server.people.invite("cy", "cy@example.com", :student)
+    expect tess.send(inviting) fails e and e.code == "taken"
+    expect tess.send(Server.people.withdraw(cy_id)) fails e and e.kind is :forbidden
+    expect disabled_names(admin) == ["cy"]
+
+    tab = tess.open_tab("/people")
+    expect tab.texts(css("li small"))
+      == ["admin", "teacher", "student, invited, disabled", "student, invited"]
+    expect tab.count(css("li button")) == 1
+    tab.click("Delete di@example.com")
+    admin.open_tab("/people").click("Delete cy@example.com")
+    expect admin.send(Server.people.list()).map(it => it.name) == ["Admin", "tess"]
   })
 }
