@@ -10,6 +10,7 @@ import server/compression
 import server/config
 import server/earlier_pages
 import server/http
+import server/members
 import server/private_rows
 import server/saved_state
 import ./access
@@ -28,6 +29,13 @@ claim never uses private_rows.read_as except [
   access.total_of,
   access.is_fully_marked,
 ]
+
+// Only these functions can disable, enable or remove an account, and each claims who may do so.
+claim never uses members.disable except [people.set_disabled]
+claim never uses members.enable except [people.set_disabled]
+claim never uses members.withdraw_invitation except [people.withdraw]
+claim never uses members.remove_account
+claim never uses members.delete_account
 
 fn main() {
   system.private_file_modes()  // so that this machine's other users can't read what it saves

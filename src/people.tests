@@ -1,3 +1,4 @@
+import tasks
 import test_tabs { css, open_tab }
 import server/scenarios { TestClient, anonymous, checkpoint }
 import ./account { mailed_code, signed_in }
@@ -131,5 +132,73 @@ test "a teacher can't renew or withdraw an invitation that's disabled" with scen
     tab.click("Delete di@example.com")
     admin.open_tab("/people").click("Delete cy@example.com")
     expect admin.send(Server.people.list()).map(it => it.name) == ["Admin", "tess"]
+  })
+}
+
+type Standing = absent | invited | disabled
+type Request = invite | invite_in_capitals | withdraw | disable | enable
+type Requests = List<(Bool, Request)> where it.size <= 8
+
+table standing_after(was: Standing, is_admin: Bool, request: Request) -> Standing {
+  :absent   | _    | :invite or :invite_in_capitals => :invited
+  :invited  | _    | :withdraw                      => :absent
+  :invited  | true | :disable                       => :disabled
+  :disabled | true | :enable                        => :invited
+  :disabled | true | :withdraw                      => :absent
+  _         | _    | _                              => was
+}
+
+fn standing_of(admin: TestClient, name: Str) -> Standing {
+  everyone = admin.send(Server.people.list())
+  person = everyone.first_where(it => it.name == name) else return :absent
+  if person.is_disabled { :disabled } else { :invited }
+}
+
+test "whatever is asked, only an admin changes whether an invited account is disabled" (
+  starts_disabled: Bool,
+  requests: Requests,
+) with scenarios {
+  set_time_limit(2m)
+  play(() => {
+    ((tess, _), admin) = (invited("tess", :teacher), signed_in("admin"))
+    tess.send(Server.people.invite("cy", "cy@example.com", :student))
+    admin.send(Server.people.set_disabled(id_of(admin, "cy"), starts_disabled))
+    for (is_admin, request) in requests {
+      was = standing_of(admin, "cy")
+      id = admin.send(Server.people.list()).first_where(it => it.name == "cy")?.id else "nobody"
+      caller = if is_admin { admin } else { tess }
+      _ = caller.post_call(match request {
+        :invite => Server.people.invite("cy", "cy@example.com", :student)
+        :invite_in_capitals => Server.people.invite("cy", "CY@Example.com", :student)
+        :withdraw => Server.people.withdraw(id)
+        :disable => Server.people.set_disabled(id, true)
+        :enable => Server.people.set_disabled(id, false)
+      })
+
+      expect standing_of(admin, "cy") == standing_after(was, is_admin, request)
+      expect admin.send(Server.people.list()).count(it => it.name == "cy") <= 1
+    }
+  })
+}
+
+test "of a teacher's withdrawal and an admin's disabling at once, exactly one succeeds"
+    with scenarios {
+  play(() => {
+    simulate(only: [], () => {
+      ((tess, _), admin) = (invited("tess", :teacher), signed_in("admin"))
+      tess.send(Server.people.invite("cy", "cy@example.com", :student))
+      id = id_of(admin, "cy")
+      both = [
+        tess.new_call(Server.people.withdraw(id)),
+        admin.new_call(Server.people.set_disabled(id, true)),
+      ]
+
+      statuses = tasks.map_index(2, i => both[i].send().status())
+      match standing_of(admin, "cy") {
+        :absent => expect statuses == [200, 404]
+        :disabled => expect statuses == [403, 200]
+        :invited => expect false
+      }
+    })
   })
 }
