@@ -11,7 +11,6 @@
 - **May a student see that their pile has been appealed?** Here they do, since they have to be told why they can't appeal it too. That shows that someone else wrote the same, and in a class of two, who, which the brief says they never learn. The app could instead add their argument to the open appeal without a word, and not say which rulings were on appeal.
 - **Should a quiz be reopened for one late student?** Here it may be, and the piles that have grown when it closes again are then that student's answers. A late answer has to be shown to be marked, so only refusing late papers would hide it. The page warns the teacher first.
 - **Should names be hidden from a teacher who sets out to learn them?** Here they aren't. A teacher who removes all but one student for a while knows that any new paper or appeal is that student's. One who runs the server can read who appealed in its log.
-- **May a teacher disable a student whom they don't teach?** Here they may, which locks that student out of other teachers' quizzes too. It could be left to admins.
 
 ## Rules that must always hold
 ### Marks
@@ -40,6 +39,7 @@
 - **A student** joins a class with its code, answers its quizzes, and appeals. They never learn who else is in their pile, how many are, what anyone else wrote, or who appealed and what they argued. They see no draft, and no mark or model answer before the release.
 - **A teacher** makes classes, and only a class's own teacher can see or change its list of students, its quizzes, its marks and its appeals. They mark piles and rule on appeals without names.
 - **An admin** is a teacher who also says who the teachers are. They see no more of another teacher's class than a stranger does.
+- Only an admin changes whether an account is disabled.
 
 ## Other rules
 - A quiz has 1 to 50 questions, each worth 1 to 9 marks. An answer has up to 200 characters, and a comment, an argument or a reason up to 300.
@@ -58,4 +58,4 @@
 - A quiz can be deleted only while nobody has handed it in. A class can't be deleted.
 - A student who is removed from a class loses sight of it, and its code won't let them back until the teacher readmits them. Their papers and appeals still count.
 - Someone who stops being a teacher loses their classes until they're made one again.
-- Any teacher can see everyone's name and address under People, and invite or disable a student.
+- Any teacher can see everyone's name and address under People, and who is disabled. They can invite a student and withdraw a student's invitation, but only an admin can withdraw one that's disabled. Nobody can invite a disabled account again.

@@ -7,7 +7,7 @@ It's written in Stet, and needs Node 22.15 or later.
 
     ADMIN_EMAIL=you@example.com ADMIN_PASSWORD='a long password' stet run --watch
 
-1. Open http://127.0.0.1:8081 and sign in with those. The admin is a teacher, and makes others teachers under People. Admins can demote or disable each other.
+1. Open http://127.0.0.1:8081 and sign in with those. The admin is a teacher, and makes others teachers under People. Only admins can disable an account, and they can demote or disable each other.
 2. Start a class, write a quiz and open it.
 3. In a private window, create a student's account, and join with the class's code. The mail that confirms an address is printed in the terminal.
 4. Hand in, close the quiz, mark the piles with the number keys, release, and appeal.
@@ -39,8 +39,11 @@ These secrets are proved, refusals included, in src/secrets.stet:
 - A student's first screen, their screen for a quiz, and the replies when they hand in or appeal don't depend on anyone else's paper, who else appealed, what they argued, another pile's mark, or any mark before its release. They do show whether the student's own pile has an open appeal, and its rulings.
 - An open quiz's four screens for its teacher (questions, piles, results and appeals) depend on how many papers it has, and not on whose they are or what's in them.
 
+This is proved of accounts, in src/people.stet and main.stet:
+- A request to disable or enable an account, or to withdraw an invitation that's disabled, succeeds only for an admin. No other code calls Stet's functions for disabling, enabling or removing an account.
+
 Where the proofs stop:
-- They take on trust Stet's store, that sign-in finds the right user, and how an answer loses its zero-width spaces and is reduced to its wording.
+- They take on trust Stet's store and its accounts, that sign-in finds the right user, and how an answer loses its zero-width spaces and is reduced to its wording.
 - They cover calls that return, so they say nothing of a panic or of how long a reply takes. Apart from the release, they don't say that an allowed change succeeds.
 - The proofs of secrets cover only the calls that are named above.
 - The proofs about the release and the total suppose that each paper has one answer for each question, and those about a student's secrets that they've appealed each answer at most once. The rules above keep both true.
@@ -49,6 +52,7 @@ Where the proofs stop:
 - Which answers have the same wording. That's tried on drawn answers in several scripts and kinds of spacing, on each letter's capital and small form, and on each character that the page takes for blank.
 - That allowed steps succeed, and the figures on the teacher's screens: sizes, blanks, progress, the order of ties, each question's tally and the list of appeals. src/agreement.tests compares those with a plain model, through drawn quizzes. Scenes cover a pile's spellings and a removed student's total.
 - That no other call gives away the secrets above, and that none tells a student a model answer early. Likewise, that a teacher can't tell who wrote what while marking, even after reopening for two late students, or which of a pile appealed. src/secrets.tests plays each scene with two different secrets, and compares the replies. The mutations for which it can't make up arguments are sent by hand.
+- That inviting a disabled account again is refused, and that someone who is disabled is signed out and can't sign in.
 - Everything on the page, including that typing outlasts interruptions, that Sign out asks before it erases unsent work and then leaves none on the device, and that a release waits for the marks on the screen to be saved.
 - Screens that are out of date, two people at once, lost replies, crashes and restarts.
 - The built server, with 120 students and 50 questions.

@@ -1,6 +1,6 @@
 // What staff and admins do to other people's accounts. Each can change those of a lower rank, and
 // admins can also demote or disable each other. Nobody can change their own, so an admin is always
-// left.
+// left. Only an admin changes whether an account is disabled.
 //
 // Nothing here sets a password or an address, since whoever can do that can sign in as anyone, and
 // read what's private to them. People choose their own passwords, by a link that's mailed to them.
@@ -49,9 +49,9 @@ export query list(staff: Staff) -> List<Person> {
   })
 }
 
-// Adds a member, and mails them a link. Until they've used it, inviting them again sends a new one.
-// Checking the mail settings needs a port, which a transaction can't use. So this returns `After`,
-// and Invitation's `save` is the transaction.
+// Adds a member, and mails them a link. Until they've used it, inviting them again sends a new one,
+// unless they're disabled. Checking the mail settings needs a port, which a transaction can't use.
+// So this returns `After`, and Invitation's `save` is the transaction.
 export mutation invite(_: Staff, name: UserName, email: Text, role: Role) -> After<Invitation, ()> {
   account_mail.check_can_send()
   After(Invitation { name, email, role })
@@ -75,6 +75,7 @@ export mutation withdraw(staff: Staff, edit db: State, edit tx: Tx, id: Text) {
     staff.role >= Role.admin.rank()
   }
 
+  if tx.members.get(id)?.disabled == true { roles.check_at_least(staff.role, :admin) }
   members.withdraw_invitation(edit tx, id, members.as_staff(staff), database)
   db.names.remove(id)
 }
@@ -94,6 +95,7 @@ export mutation set_disabled(
 ) {
   claim if succeeds { staff.role >= Role.admin.rank() }
 
+  roles.check_at_least(staff.role, :admin)
   if is_disabled {
     members.disable(edit tx, id, members.as_staff(staff), database)
   } else {

@@ -103,7 +103,7 @@ test "a disabled student stays out until an admin lets him back to his papers"
     expect room.teacher.send(enabling) fails e and e.kind is :forbidden
     expect room.teacher.open_tab("/people").count(css("li button")) == 0
     signing_in = Server.account.sign_in("bo@example.com", "a-password")
-    expect anonymous().send(signing_in) fails e and e.code == "shut_out"
+    expect anonymous().send(signing_in) fails e and e.message == "That account has been disabled."
 
     office.click("Enable bo@example.com")
     expect signed_in("bo").send(Server.papers.mine(quiz_id)).sheet == sheet("CO2", "")
