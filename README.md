@@ -1,6 +1,6 @@
 # Mark Each Answer Once
 
-Short-answer quizzes for a class. Answers that match apart from capitals and spacing go in one pile, and the teacher marks each pile once, largest first and without names. After the release a student can appeal, and the ruling reaches everyone who wrote the same thing. NOTES.md has the rules, and the questions that the brief left open.
+Short-answer quizzes for a class. Answers that match apart from capitals and spacing go in one pile, and the teacher marks each pile once, largest first and without names. After the release a student can appeal, and the ruling reaches everyone who wrote the same thing. NOTES.md has the rules.
 
 ## Trying it
 It's written in Stet, and needs Node 22.15 or later.
@@ -57,13 +57,15 @@ Where the proofs stop:
 - Screens that are out of date, two people at once, lost replies, crashes and restarts.
 - The built server, with 120 students and 50 questions.
 
-## What isn't hidden
-NOTES.md asks the owner about these.
+## Limits
+These are settled. No name is shown beside an answer or an appeal, but some can be worked out:
 - If a quiz is closed, reopened for one late student and closed again, the piles that grew are that student's answers. The same goes for one student who changes their paper. The page warns of it before reopening.
 - A teacher who removes all but one student for a while knows whose any new paper or appeal is.
 - After the release, the totals can show a teacher who wrote what, and so who appealed, in a class of any size. The shorter the quiz, the easier that is. Watching them as a ruling lands shows who is in that pile.
-- A student can see that someone else has appealed their pile. In a class of two, that tells them who is in it.
+- A student can see that someone else has appealed their pile, and that a ruling was on appeal. In a class of two, that tells them who is in it.
 - The server's log has the account and the time of each hand-in and appeal, though not their words. That matters if a teacher runs the server.
+
+Matching is settled too, and a teacher can't split or join piles. "CO" and "Co" share one, as do "a trophy" and "atrophy". "1 000" and "1000" are two, and so are straight and curly apostrophes, and the Turkish "İzmir" and "izmir".
 
 ## Ready-made parts
 The page uses Stet's look, data_table, sortable, dialog, tabs, menus, toasts, tooltips, shortcuts, relative_time, avatar and icons. It leaves out panes, since the list of questions beside the piles needs no resizing, and has to become a row on a phone.
