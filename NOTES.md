@@ -5,15 +5,17 @@ There are none.
 
 ## Rules that must always hold
 ### Marks
-- Answers to a question that match apart from capitals and spacing always carry the same mark.
+- Answers to a question that match apart from capitals and spacing always carry the same mark, and can never be separated.
+- All the answers in a pile, matched or joined, always carry the same mark.
+- Joining or separating never lowers a released mark, and never moves a mark outside the piles that were picked.
 - A mark is a whole number, from 0 to what the question is worth.
 - A quiz can't be released while a pile is unmarked, and a release is never undone.
-- After the release, a mark changes only by a ruling with a reason, and everyone in the pile sees both.
+- After the release, a mark changes only by a ruling with a reason, and everyone whose mark it changes sees both.
 
 ### Appeals
-- A pile has at most one open appeal.
+- A pile, matched or joined, has at most one open appeal.
 - Only a student whose answer is in a pile can appeal it, and only after the release.
-- A student appeals each answer only once, and an appeal starts with no ruling.
+- A student appeals each answer only once, however it's joined or separated, and an appeal starts with no ruling.
 - The ruling on an appeal closes it, sets the mark of the whole pile, and never lowers it. No other ruling is shown as "on appeal".
 - A pile isn't corrected while its appeal is open.
 
@@ -27,8 +29,8 @@ There are none.
 
 ### Who may see and do what
 - **A visitor** can only sign in, or make an account, which is a student's.
-- **A student** joins a class with its code, answers its quizzes, and appeals. They never learn who else is in their pile, how many are, what anyone else wrote, or who appealed and what they argued. They see no draft, and no mark or model answer before the release.
-- **A teacher** makes classes, and only a class's own teacher can see or change its list of students, its quizzes, its marks and its appeals. They mark piles and rule on appeals without names.
+- **A student** joins a class with its code, answers its quizzes, and appeals. They never learn who else is in their pile, how many are, what their answer was joined with, what anyone else wrote, or who appealed and what they argued. They see no draft, and no mark or model answer before the release.
+- **A teacher** makes classes, and only a class's own teacher can see or change its list of students, its quizzes, its marks, its joins and its appeals. They mark piles and rule on appeals without names.
 - **An admin** is a teacher who also says who the teachers are. They see no more of another teacher's class than a stranger does.
 - Only an admin changes whether an account is disabled.
 
@@ -45,9 +47,9 @@ There are none.
 - Zero-width spaces are taken out of an answer as it's handed in, and a Persian half-space becomes a hair space. A paper that's already saved with them keeps its piles and marks.
 - A blank answer is in no pile. It gets 0, and can't be appealed. A student who handed nothing in gets no results, and isn't in the average.
 - While a quiz is open, its teacher sees how many have handed in, but not who, and no piles. So a removed student's paper can make up for a missing one in that count, and closing asks first unless everyone who ever joined has handed in.
-- Piles of the same size are in alphabetical order. The largest is offered first, but they can be marked in any order.
+- Piles of the same size are in alphabetical order, and a joined pile goes by its first wording. The largest is offered first, but they can be marked in any order.
 - A model answer only points out the pile that matches it, and marks nothing by itself. From the opening to the release, the teacher's screen of questions shows it only if asked, since that may be on the projector.
-- A quiz can be reopened until it's released, which clears its deadline. Marks stay with their wordings, so a changed answer takes the mark of its new pile. It may be reopened for just one student, and the page first warns that the piles would show what they wrote.
+- A quiz can be reopened until it's released, which clears its deadline. Marks and joins stay with their wordings, so a changed answer takes the mark of its new pile. It may be reopened for just one student, and the page first warns that the piles would show what they wrote.
 - A teacher sees each student's name and total from the release on, even while hearing appeals. No name is ever shown beside an answer or an appeal. Names needn't be hidden from a teacher who sets out to work them out.
 - A student sees that their pile has been appealed, and that a ruling was on appeal, whatever they can infer from that in a class of two.
 - A pile that has full marks can't be appealed. Appeals have no deadline, and can't be withdrawn.
@@ -55,3 +57,14 @@ There are none.
 - A student who is removed from a class loses sight of it, and its code won't let them back until the teacher readmits them. Their papers and appeals still count.
 - Someone who stops being a teacher loses their classes until they're made one again.
 - Any teacher can see everyone's name and address under People, and who is disabled. They can invite a student and withdraw a student's invitation, but only an admin can withdraw one that's disabled. Nobody can invite a disabled account again.
+
+### Joining piles
+- While a quiz is closed, before or after its release, its teacher can join two or more piles of one question, joined ones included. The result is one pile for marking, progress, the release, appeals and corrections. It shows every spelling, and matches the model answer if any of its wordings does.
+- The page suggests piles that differ only in full stops (".") at the very end, or in straight and curly quotes and apostrophes. A single quote never stands for a double one. Nothing is joined until the teacher accepts, and a suggestion can't be dismissed.
+- Before the release, the joined pile takes the mark that its marked piles agree on, or has none if none was marked. If they differ, the teacher chooses among them. Comments go the same way, and a blank one counts as none.
+- After the release, it takes the highest mark. If that raises any answers, the teacher is told how many and has to give a reason, and just those students see a correction, from their own old mark. Each wording keeps the comment and rulings that it had, which only its own students see. The teacher sees which wording each belongs to. Later rulings reach the whole pile.
+- A pile with an open appeal can only be joined to piles that have its mark and no open appeal. The appeal is then the whole pile's.
+- Whenever the teacher could join, they can take a wording back out, unless the pile has an open appeal. It keeps its mark, comment and rulings. A decided appeal is listed with the pile that its writer's answer is in now.
+- A separation, or a join with nothing to choose or explain, happens at one press.
+- A wording stays in its joined pile even while nobody's answer has it. It's listed there, follows the pile's mark, can be separated, and counts for the pile's place, the model answer and suggestions.
+- A join or a separation is refused, and changes nothing, if those piles' marks, comments or joins aren't the ones that the teacher saw. So is a join from a screen that missed the release. A mark, a comment or a ruling from a screen that missed a join goes to the whole pile as it is now.
