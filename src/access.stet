@@ -136,12 +136,12 @@ pub fn piles_of(db: State, taught: TaughtQuiz, question: Int) -> List<Pile> {
   // Once it has closed, these are just the piles that someone is in.
   claim every pile in result {
     any student_id: Text {
-      db.is_in_pile(student_id, (taught.id, question, pile.wording))
+      db.wrote(student_id, (taught.id, question, pile.wording))
     }
   }
 
   claim every student_id: Text, wording: Text {
-    if taught.quiz.is_closed() and db.is_in_pile(student_id, (taught.id, question, wording)) {
+    if taught.quiz.is_closed() and db.wrote(student_id, (taught.id, question, wording)) {
       any pile in result { pile.wording == wording }
     }
   }

@@ -72,7 +72,7 @@ pub fn release_needs_just_the_desk(teacher: User, edit db: State, id: Text) -> P
 
 spec fn is_everyone_marked(db: State, id: Str) -> Bool {
   every student_id: Text, question: Int, wording: Text {
-    if db.is_in_pile(student_id, (id, question, wording)) {
+    if db.wrote(student_id, (id, question, wording)) {
       db.marks.row((id, question, wording)) is not none
     }
   }
@@ -119,7 +119,7 @@ pub fn desk_agrees_with_student(
   wording = piles.wording_of(answer.text)
   if wording.is_empty() { return answer.points == 0 }
   shown = desk.questions.get(question) else return false
-  prove db.is_in_pile(student.id, (id, question, wording))
+  prove db.wrote(student.id, (id, question, wording))
   prove any pile in shown.piles { pile.id.wording == wording }
   shown.piles.first_where(pile => pile.id.wording == wording)?.points == answer.points
 }

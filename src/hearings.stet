@@ -51,6 +51,6 @@ export mutation decide(
   if points < mark.points() { fail calls.invalid("An appeal can't lower a mark.") }
 
   ruling = Ruling { cause: :appeal, from: mark.points(), to: points, reason, at: tx.now }
-  db.marks.put(appeal.pile, mark.after(ruling))
+  db.rule_on(appeal.pile, ruling)
   db.appeals.put(id, appeal.closed_by(ruling))
 }

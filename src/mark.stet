@@ -3,7 +3,8 @@ import ./piles
 import ./texts { Comment, Reason }
 
 // A quiz's id, a question's position and a wording. A mark is saved under this, and not with any
-// student, so matching answers have no way to carry different marks.
+// student, so matching answers have no way to carry different marks. A joined pile has one of these
+// for each of its parts, and any of them finds the rest (`State.parts_of`).
 pub type PileKey = (Text, Int, Text)
 
 // Returns none for a blank answer.

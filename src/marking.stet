@@ -3,7 +3,7 @@ import calls { Edit }
 import server/backend { User }
 import ./access { TaughtQuiz }
 import ./mark { Mark, PileKey, Points }
-import ./piles
+import ./piles { Pile }
 import ./quiz { Question, Quiz, Stage }
 import ./rulings { ShownRuling }
 import ./stages
@@ -84,14 +84,12 @@ pub spec fn is_true_to(db: State, quiz_id: Str, question: Int, pile: ShownPile) 
   pile.id.quiz_id == quiz_id
     and pile.id.question == question
     and pile.points == db.marks.row((quiz_id, question, pile.id.wording))?.points()
-    and any student_id: Text {
-      db.is_in_pile(student_id, (quiz_id, question, pile.id.wording))
-    }
+    and any student_id: Text { db.wrote(student_id, (quiz_id, question, pile.id.wording)) }
 }
 
 pub spec fn has_every_pile(db: State, quiz_id: Str, question: Int, shown: [ShownPile]) -> Bool {
   every student_id: Text, wording: Text {
-    if db.is_in_pile(student_id, (quiz_id, question, wording)) {
+    if db.wrote(student_id, (quiz_id, question, wording)) {
       any pile in shown { pile.id.wording == wording }
     }
   }
@@ -102,20 +100,27 @@ spec fn is_largest_first(shown: [ShownPile]) -> Bool {
 }
 
 export mutation give(user: User, edit db: State, pile: PileId, points: Points) {
-  claim if succeeds { db.marks.row(pile.key())?.points() == points }
+  claim every part: PileKey {
+    if succeeds and db.is_one_pile(pile.key(), part) { db.marks.row(part)?.points() == points }
+  }
+
   claim every other: PileKey {
-    other == pile.key() or identical(db.marks.row(other), (old db).marks.row(other))
+    db.is_one_pile(pile.key(), other) or identical(db.marks.row(other), (old db).marks.row(other))
   }
 
   taught = access.taught_quiz(db, user, pile.quiz_id)
   stages.check_is_marking(taught.quiz)
-  if not access.piles_of(db, taught, pile.question).any(it => it.wording == pile.wording) {
-    fail calls.invalid("Nobody's answer is in that pile any more.")
-  }
-
+  parts = db.parts_of(pile.key())
+  check_has_answers(parts, access.piles_of(db, taught, pile.question))
   check_points(taught.quiz, pile.question, points)
   comment = db.marks.get(pile.key())?.comment else ""
-  db.marks.put(pile.key(), Mark { given: points, comment })
+  for part in parts { db.marks.put(part, Mark { given: points, comment }) }
+}
+
+pub fn check_has_answers(parts: [PileKey], matched: [Pile]) {
+  if not matched.any(it => parts.any(part => part.2 == it.wording)) {
+    fail calls.invalid("Nobody's answer is in that pile any more.")
+  }
 }
 
 // This is for the long tail of wrong answers. It takes the wordings that the teacher was shown, and
@@ -135,7 +140,9 @@ export mutation give_rest_zero(
     invariant only_zeroes(old db, db, id, question, wordings)
 
     key: PileKey = (id, question, pile.wording)
-    if wordings.has(pile.wording) and not db.marks.has(key) { db.marks.put(key, Mark { given: 0 }) }
+    parts = db.parts_of(key)
+    if db.marks.has(key) or not parts.any(part => wordings.has(part.2)) { continue }
+    for part in parts { db.marks.insert(part, Mark { given: 0 }) }
   }
 }
 
@@ -143,9 +150,7 @@ export mutation give_rest_zero(
 spec fn only_zeroes(before: State, after: State, id: Str, question: Int, wordings: [Text]) -> Bool {
   every pile: PileKey {
     identical(after.marks.row(pile), before.marks.row(pile))
-      or (pile.0 == id
-        and pile.1 == question
-        and wordings.has(pile.2)
+      or (wordings.any(wording => before.is_one_pile((id, question, wording), pile))
         and before.marks.row(pile) is none
         and after.marks.row(pile) == Mark { given: 0 })
   }
@@ -164,7 +169,10 @@ export mutation set_comment(
   stages.check_is_marking(access.taught_quiz(db, user, pile.quiz_id).quiz)
   mark = db.marks.get(pile.key()) else fail calls.invalid("Give that pile a mark first.")
   comment = change.over(mark.comment)
-  db.marks.put(pile.key(), Mark { ..mark, comment })
+  for part in db.parts_of(pile.key()) {
+    _ = db.marks.update(part, it => { it.comment = comment })
+  }
+
   comment
 }
 

@@ -1,7 +1,7 @@
 // What each rule in `State.rules` tests. They compare the State before a change with the one after.
 import server/saved_state { Tx }
 import ./access
-import ./mark { Cause, Mark }
+import ./mark { Cause, Mark, PileKey }
 import ./state { State }
 
 pub fn only_teacher_changes_class(before: State, after: State, user_id: Str) -> Bool {
@@ -80,6 +80,25 @@ pub fn mark_suits_stage(before: State, after: State) -> Bool {
   })
 }
 
+pub fn join_is_allowed(before: State, after: State, user_id: Str) -> Bool {
+  after.joins.all_changes(before.joins, (key, _, _) => {
+    quiz = before.quizzes.get(key.0) else return false
+    before.teaches(user_id, quiz.class_id) and quiz.is_closed()
+  })
+}
+
+// This can be broken by a mark or by a join.
+pub fn pile_has_one_mark(before: State, after: State) -> Bool {
+  after.marks.all_changes(before.marks, (pile, old_mark, new_mark) => {
+    old_mark?.points() == new_mark?.points() or has_one_mark(after, pile)
+  }) and after.joins.all_changes(before.joins, (pile, _, _) => has_one_mark(after, pile))
+}
+
+fn has_one_mark(db: State, pile: PileKey) -> Bool {
+  points = db.marks.get(pile)?.points()
+  db.parts_of(pile).all(part => db.marks.get(part)?.points() == points)
+}
+
 pub fn released_quiz_is_marked(before: State, after: State) -> Bool {
   after.quizzes.all_changes(before.quizzes, (id, _, new_quiz) => {
     new_quiz?.stage != :released or access.is_fully_marked(after.papers, after.marks, id)
@@ -104,8 +123,15 @@ pub fn released_mark_needs_ruling(before: State, after: State) -> Bool {
 pub fn one_open_appeal(before: State, after: State) -> Bool {
   after.appeals.all_changes(before.appeals, (_, _, new_appeal) => {
     appeal = new_appeal else return true
-    appeal.ruling is not none or after.appeals.count_by(it => it.open, appeal.pile) == 1
-  })
+    if appeal.ruling is not none { return true }
+    after.appeals.count_by(it => it.open, appeal.pile) == 1 and not has_two_appealed_parts(after, appeal.pile)
+  }) and after.joins.all_changes(before.joins, (pile, _, _) => not has_two_appealed_parts(after, pile))
+}
+
+fn has_two_appealed_parts(db: State, pile: PileKey) -> Bool {
+  parts = db.parts_of(pile)
+  first = parts.first_where(part => db.is_part_appealed(part)) else return false
+  parts.any(part => part != first and db.is_part_appealed(part))
 }
 
 pub fn appeal_is_from_pile(before: State, after: State, tx: Tx) -> Bool {
@@ -139,26 +165,29 @@ pub fn appeal_ends_in_ruling(before: State, after: State) -> Bool {
   after.appeals.all_changes(before.appeals, (_, old_appeal, new_appeal) => {
     appeal = old_appeal else return true
     ruling = new_appeal?.ruling else return false
-    mark = before.marks.get(appeal.pile) else return false
-    appeal.is_open()
-      and new_appeal == appeal.closed_by(ruling)
-      and after.marks.get(appeal.pile) == mark.after(ruling)
-      and ruling.to >= mark.points()
+    reaches_pile = before.parts_of(appeal.pile).all(part => {
+      mark = before.marks.get(part) else return false
+      after.marks.get(part) == mark.after(ruling) and ruling.to >= mark.points()
+    })
+
+    appeal.is_open() and new_appeal == appeal.closed_by(ruling) and reaches_pile
   })
 }
 
 pub fn correction_waits_for_appeal(before: State, after: State) -> Bool {
   after.marks.all_changes(before.marks, (pile, old_mark, new_mark) => {
     added_cause(old_mark, new_mark) != :correction
-      or before.appeals.count_by(it => it.open, pile) == 0
+      or not (before.has_open_appeal(pile) or after.has_open_appeal(pile))
   })
 }
 
 pub fn ruling_on_appeal_closes_one(before: State, after: State) -> Bool {
   after.marks.all_changes(before.marks, (pile, old_mark, new_mark) => {
     if added_cause(old_mark, new_mark) != :appeal { return true }
-    were_open = before.appeals.all_with_key(it => it.open, pile).keys()
-    were_open.any(id => after.appeals.get(id)?.ruling is not none)
+    before.parts_of(pile).any(part => {
+      were_open = before.appeals.all_with_key(it => it.open, part).keys()
+      were_open.any(id => after.appeals.get(id)?.ruling is not none)
+    })
   })
 }
 

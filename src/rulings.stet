@@ -47,5 +47,5 @@ export mutation correct(
   if points == mark.points() { fail calls.invalid("The pile already has that mark.") }
 
   ruling = Ruling { cause: :correction, from: mark.points(), to: points, reason, at: tx.now }
-  db.marks.put(pile.key(), mark.after(ruling))
+  db.rule_on(pile.key(), ruling)
 }

@@ -80,7 +80,7 @@ spec fn is_appealed(db: State, pile: PileKey) -> Bool {
 }
 
 spec fn may_see_mark(db: State, user_id: Str, pile: PileKey) -> Bool {
-  db.quizzes.row(pile.0)?.stage == :released and db.is_in_pile(user_id, pile)
+  db.quizzes.row(pile.0)?.stage == :released and db.wrote(user_id, pile)
 }
 
 spec fn appeal_by(db: State, user_id: Str, id: Str) -> Appeal? {

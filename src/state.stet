@@ -5,7 +5,7 @@ import server/private_rows { Private }
 import server/saved_state
 import server/store
 import ./appeal { Appeal, AppealIndexes }
-import ./mark { Mark, PileKey, pile_key }
+import ./mark { Mark, PileKey, pile_key, Ruling }
 import ./piles
 import ./quiz { Quiz }
 import ./roles { Role }
@@ -60,6 +60,16 @@ pub fn Paper.answer(self, question: Int) -> AnswerText {
 // The ids of a quiz and of a student.
 pub type PaperKey = (Text, Text)
 
+// The wordings of a question that have the same Join are one pile. Each still has a Mark of its
+// own, since its students keep their comment and rulings, and aren't shown the others'.
+pub data Join { id: Text }
+
+pub data JoinIndexes { pile: store.Index<(Text, Int, Text)> }
+
+pub JoinIndexes is store.Indexes<PileKey, Join> {
+  fn add_keys(edit self, key: PileKey, join: Join) { @pile.add((key.0, key.1, join.id)) }
+}
+
 pub type State {
   pub names: store.Table<Text, UserName> = store.Table(),  // by user id
   pub classes: store.Table<Text, Class, store.InMemory, ClassIndexes> = store.Table(),
@@ -68,6 +78,7 @@ pub type State {
   pub quizzes: store.Table<Text, Quiz, store.InMemory, QuizIndexes> = store.Table(),
   pub papers: store.Table<PaperKey, Private<Paper>> = store.Table(),
   pub marks: store.Table<PileKey, Mark> = store.Table(),
+  pub joins: store.Table<PileKey, Join, store.InMemory, JoinIndexes> = store.Table(),
   pub appeals: store.Table<Text, Appeal, store.InMemory, AppealIndexes> = store.Table(),
 }
 
@@ -91,8 +102,8 @@ pub spec fn State.paper(self, quiz_id: Str, student_id: Str) -> Paper? {
   stored.read(private_rows.read_as(stored.owner))
 }
 
-pub spec fn State.is_in_pile(self, student_id: Str, pile: PileKey) -> Bool {
-  (quiz_id, question, wording) = pile
+pub spec fn State.wrote(self, student_id: Str, part: PileKey) -> Bool {
+  (quiz_id, question, wording) = part
   @paper(quiz_id, student_id) is some(paper)
     and not wording.is_empty()
     and piles.wording_of(paper.answer(question)) == wording
@@ -122,8 +133,38 @@ pub fn State.total_for(self, quiz_id: Str, paper: Paper) -> Int {
   total
 }
 
+pub spec fn State.is_one_pile(self, a: PileKey, b: PileKey) -> Bool {
+  a == b or (a.0 == b.0 and a.1 == b.1 and @joins.row(a) is some(join) and @joins.row(b) == join)
+}
+
+// This wording and all that it's joined with, in alphabetical order.
+pub fn State.parts_of(self, pile: PileKey) -> List<PileKey> {
+  claim every part: PileKey { result.has(part) == @is_one_pile(pile, part) }
+  claim every i, a in result {
+    every j, b in result { i == j or a != b }
+  }
+
+  join = @joins.get(pile) else return [pile]
+  @joins.all_with_key(it => it.pile, (pile.0, pile.1, join.id)).keys()
+}
+
+// An appeal is saved under its writer's own wording, and counts for the whole pile.
 pub fn State.has_open_appeal(self, pile: PileKey) -> Bool {
-  @appeals.count_by(it => it.open, pile) > 0
+  claim result == any part: PileKey { @is_one_pile(pile, part) and @is_part_appealed(part) }
+
+  @parts_of(pile).any(part => @is_part_appealed(part))
+}
+
+pub fn State.is_part_appealed(self, part: PileKey) -> Bool {
+  @appeals.count_by(it => it.open, part) > 0
+}
+
+pub fn State.rule_on(edit self, pile: PileKey, ruling: Ruling) {
+  for part in @parts_of(pile) {
+    mark = @marks.get(part) else panic("a released quiz has no unmarked pile")
+    if mark.points() != ruling.from { panic("a pile has one mark") }
+    @marks.put(part, mark.after(ruling))
+  }
 }
 
 pub const database = saved_state.Database<State>.new()
@@ -148,7 +189,16 @@ pub State is saved_state.Stored {
   // has `stet prove` show that no mutation or job can break that rule.
   fn rules(before: State, after: State, edit tx: saved_state.Tx) {
     // A new table won't compile until it's listed here, as a reminder to give it a rule.
-    State { names, classes: _, enrollments: _, quizzes: _, papers: _, marks: _, appeals: _ } = after
+    State {
+      names,
+      classes: _,
+      enrollments: _,
+      quizzes: _,
+      papers: _,
+      marks: _,
+      joins: _,
+      appeals: _,
+    } = after
 
     only_own_name = names.all_changes(before.names, (member_id, _, _) => member_id == tx.user_id)
     kept_names = tx.keeps_rule(
@@ -211,6 +261,12 @@ pub State is saved_state.Stored {
     )
     proved require kept_stages
 
+    kept_joins = tx.keeps_rule(
+      "only its teacher joins or separates a quiz's piles, and only while it's closed",
+      rules.join_is_allowed(before, after, tx.user_id),
+    )
+    proved require kept_joins
+
     kept_released =
       tx.keeps_rule("a release is never undone", rules.release_is_final(before, after))
     proved require kept_released
@@ -267,5 +323,11 @@ pub State is saved_state.Stored {
       rules.released_quiz_is_marked(before, after),
     )
     proved require kept_release
+
+    kept_one_mark = checks.keeps_rule(
+      "all the answers in a pile carry the same mark",
+      rules.pile_has_one_mark(before, after),
+    )
+    proved require kept_one_mark
   }
 }

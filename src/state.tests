@@ -283,3 +283,72 @@ test "a ruling on appeal closes an appeal of that pile" {
 
   expect on_two_piles == rule
 }
+
+// ## Joined piles
+
+fn join_water(edit db: State) {
+  for part in [air, water] { db.joins.put(part, Join { id: "both" }) }
+}
+
+// Bo wrote "water" instead, which also got 0, and is joined with "air".
+fn joined(take db: State) -> State {
+  answer(edit db, "bo", "Water")
+  join_water(edit db)
+  with_water(db)
+}
+
+test "only its teacher joins or separates a quiz's piles, and only while it's closed" {
+  rule = "only its teacher joins or separates a quiz's piles, and only while it's closed"
+  expect broken_rule(school(each(:marking, :released)), "tess", db => join_water(edit db)) == ""
+  expect broken_rule(school(each(:draft, :open)), "tess", db => join_water(edit db)) == rule
+  expect broken_rule(school(:marking), "ann", db => join_water(edit db)) == rule
+  expect broken_rule(joined(results_day()), "tess", db => db.joins.remove(air)) == ""
+  expect broken_rule(joined(results_day()), "ann", db => db.joins.remove(air)) == rule
+}
+
+test "all the answers in a pile carry the same mark" {
+  rule = "all the answers in a pile carry the same mark"
+  closed = results_day(:marking)
+  expect broken_rule(closed, "tess", db => join_water(edit db)) == rule
+  expect broken_rule(with_water(heard()), "tess", db => join_water(edit db)) == rule
+  expect broken_rule(joined(closed), "tess", db => db.marks.put(air, Mark { given: 1 })) == rule
+
+  released = joined(results_day())
+  expect broken_rule(released, "tess", db => add_ruling(edit db, water, correction)) == rule
+  expect broken_rule(released, "tess", db => db.rule_on(water, correction)) == ""
+}
+
+test "a joined pile has at most one open appeal" {
+  rule = "a pile has at most one open appeal"
+  second = Appeal("bo", water, "It's in water.")
+  expect broken_rule(joined(results_day()), "bo", db => db.appeals.put("bo", second)) == ""
+  expect broken_rule(joined(appealed()), "bo", db => db.appeals.put("bo", second)) == rule
+
+  var apart = with_water(appealed())
+  expect broken_rule(apart, "tess", db => join_water(edit db)) == ""
+  apart.appeals.put("bo", second)
+  expect broken_rule(apart, "tess", db => join_water(edit db)) == rule
+}
+
+test "a ruling has to reach each wording of a joined pile, even if it turns the appeal down" {
+  (waiting, keep) = (joined(appealed()), Ruling { ..raise, to: 0 })
+  expect broken_rule(waiting, "tess", db => rule_on_air(edit db, keep))
+    == "an appeal ends only in a ruling on its whole pile"
+  on_both = broken_rule(waiting, "tess", db => {
+    close_appeal(edit db, keep)
+    db.rule_on(air, keep)
+  })
+
+  expect on_both == ""
+}
+
+test "a join doesn't raise answers into a pile whose appeal is open" {
+  var waiting = with_water(appealed())
+  waiting.marks.put(air, Mark { given: 1 })
+  raised = broken_rule(waiting, "tess", db => {
+    join_water(edit db)
+    add_ruling(edit db, water, correction)
+  })
+
+  expect raised == "a pile isn't corrected while its appeal is open"
+}
