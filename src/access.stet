@@ -135,9 +135,7 @@ pub fn piles_of(db: State, taught: TaughtQuiz, question: Int) -> List<Pile> {
 
   // Once it has closed, these are just the piles that someone is in.
   claim every pile in result {
-    any student_id: Text {
-      db.wrote(student_id, (taught.id, question, pile.wording))
-    }
+    any student_id: Text { db.wrote(student_id, (taught.id, question, pile.wording)) }
   }
 
   claim every student_id: Text, wording: Text {

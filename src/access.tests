@@ -29,6 +29,7 @@ test "each route keeps users apart" with scenarios {
     :untested("/_calls/gradebook/*"),
     :untested("/_calls/hearings/*"),
     :untested("/_calls/home/*"),
+    :untested("/_calls/joins/*"),
     :untested("/_calls/marking/*"),
     :untested("/_calls/papers/*"),
     :untested("/_calls/quizzes/*"),

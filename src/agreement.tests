@@ -195,7 +195,7 @@ fn Trial.compare_piles(self, model: Model) {
     expect shown.blanks == model.size((Topic.all[i], :blank))
     for at, pile in shown.piles {
       expect pile.size == model.size(heaps[at]) and pile.points == model.marks.get(heaps[at])
-      expect history(pile.rulings) == model.history(heaps[at])
+      expect history(pile.parts[0].rulings) == model.history(heaps[at])
     }
   }
 

@@ -26,7 +26,7 @@ export query list(user: User, db: State, id: Text) -> List<Hearing> {
     Hearing {
       id: appeal_id,
       question: questions[position].question,
-      pile: questions[position].piles.first_where(pile => pile.id.wording == wording)
+      pile: questions[position].piles.first_where(pile => pile.has_wording(wording))
         else panic("an appeal comes from a pile"),
       argument: appeal.argument,
       ruling: appeal.ruling.map(rulings.shown),

@@ -14,14 +14,28 @@ pub data PileId { quiz_id: Text, question: Int, wording: Text }
 
 pub fn PileId.key(self) -> PileKey { (@quiz_id, @question, @wording) }
 
+// The answers in a pile that have one wording. After a reopening, a joined pile may have a part
+// with none, which is spelled as its wording.
+pub data Part {
+  wording: Text,
+  size: Int,
+  spellings: List<Text>,
+  comment: Comment,
+  rulings: List<ShownRuling>,
+}
+
+// Only a joined pile has several parts. They're in alphabetical order, and `id` is the first's.
 pub data ShownPile {
   id: PileId,
   size: Int,
-  spellings: List<Text>,
   is_model_answer: Bool,
   points: Points?,
-  comment: Comment,
-  rulings: List<ShownRuling>,
+  has_open_appeal: Bool,
+  parts: List<Part>,
+}
+
+pub fn ShownPile.has_wording(self, wording: Str) -> Bool {
+  @parts.any(part => part.wording == wording)
 }
 
 pub data QuestionPiles { question: Question, piles: List<ShownPile>, blanks: Int }
@@ -61,22 +75,40 @@ fn question_piles(db: State, taught: TaughtQuiz, position: Int) -> QuestionPiles
 
   question = taught.quiz.content.questions[position]
   model_wording = piles.wording_of(piles.without_zero_width_spaces(question.model_answer))
-  shown = access.piles_of(db, taught, position).map(pile => {
-    id = PileId { quiz_id: taught.id, question: position, wording: pile.wording }
-    mark = db.marks.get(id.key())
-    ShownPile {
-      id,
-      size: pile.answers.size,
-      spellings: pile.spellings(),
-      is_model_answer: pile.wording == model_wording,
-      points: mark?.points(),
+  matched = Map.of(access.piles_of(db, taught, position), it => (copy it.wording, copy it))
+  firsts = Set.of(matched.keys().map(wording => db.parts_of((taught.id, position, wording))[0]))
+  var shown = firsts.map(first => shown_pile(db, first, matched, model_wording))
+  shown.sort_by(pile => pile.id.wording[..])
+  shown.sort_by(pile => -pile.size)
+  blanks = db.papers.count_under(taught.id) - shown.sum(pile => pile.size)
+  QuestionPiles { question, piles: shown, blanks }
+}
+
+fn shown_pile(
+  db: State,
+  first: PileKey,
+  matched: Map<Text, Pile>,
+  model_wording: Str,
+) -> ShownPile {
+  parts = db.parts_of(first).map(key => {
+    mark = db.marks.get(key)
+    Part {
+      wording: key.2,
+      size: matched.get(key.2)?.answers.size else 0,
+      spellings: matched.get(key.2)?.spellings() else [key.2],
       comment: mark?.comment else "",
       rulings: (mark?.rulings else []).map(rulings.shown),
     }
   })
 
-  blanks = db.papers.count_under(taught.id) - shown.sum(pile => pile.size)
-  QuestionPiles { question, piles: shown, blanks }
+  ShownPile {
+    id: PileId { quiz_id: first.0, question: first.1, wording: first.2 },
+    size: parts.sum(part => part.size),
+    is_model_answer: parts.any(part => part.wording == model_wording),
+    points: db.marks.get(first)?.points(),
+    has_open_appeal: db.has_open_appeal(first),
+    parts,
+  }
 }
 
 // Someone is in this pile, and it's shown with the mark that's saved for it.
@@ -84,13 +116,17 @@ pub spec fn is_true_to(db: State, quiz_id: Str, question: Int, pile: ShownPile) 
   pile.id.quiz_id == quiz_id
     and pile.id.question == question
     and pile.points == db.marks.row((quiz_id, question, pile.id.wording))?.points()
-    and any student_id: Text { db.wrote(student_id, (quiz_id, question, pile.id.wording)) }
+    and any student_id: Text, part: PileKey {
+      db.wrote(student_id, part) and db.is_one_pile(part, (quiz_id, question, pile.id.wording))
+    }
 }
 
 pub spec fn has_every_pile(db: State, quiz_id: Str, question: Int, shown: [ShownPile]) -> Bool {
   every student_id: Text, wording: Text {
     if db.wrote(student_id, (quiz_id, question, wording)) {
-      any pile in shown { pile.id.wording == wording }
+      any pile in shown {
+        db.is_one_pile((quiz_id, question, wording), (quiz_id, question, pile.id.wording))
+      }
     }
   }
 }

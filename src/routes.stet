@@ -9,6 +9,7 @@ import ./drafting
 import ./gradebook
 import ./hearings
 import ./home
+import ./joins
 import ./marking
 import ./papers
 import ./people
@@ -34,6 +35,7 @@ pub fn add(edit router: backend.Router) {
   gradebook.add_routes(edit router)
   hearings.add_routes(edit router)
   home.add_routes(edit router)
+  joins.add_routes(edit router)
   marking.add_routes(edit router)
   papers.add_routes(edit router)
   people.add_routes(edit router)

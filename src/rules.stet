@@ -124,8 +124,13 @@ pub fn one_open_appeal(before: State, after: State) -> Bool {
   after.appeals.all_changes(before.appeals, (_, _, new_appeal) => {
     appeal = new_appeal else return true
     if appeal.ruling is not none { return true }
-    after.appeals.count_by(it => it.open, appeal.pile) == 1 and not has_two_appealed_parts(after, appeal.pile)
-  }) and after.joins.all_changes(before.joins, (pile, _, _) => not has_two_appealed_parts(after, pile))
+    after.appeals.count_by(it => it.open, appeal.pile) == 1
+      and not has_two_appealed_parts(after, appeal.pile)
+  })
+    and after.joins.all_changes(
+      before.joins,
+      (pile, _, _) => not has_two_appealed_parts(after, pile),
+    )
 }
 
 fn has_two_appealed_parts(db: State, pile: PileKey) -> Bool {

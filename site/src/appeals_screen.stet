@@ -3,10 +3,11 @@ import icons { Icon }
 import widgets/toasts
 import ../../src/hearings { Hearing }
 import ./credit { Credit, Score }
+import ./pile_parts
 import ./pile_row { PileFace }
 import ./question_text { QuestionText }
 import ./quiz_frame { QuizFrame }
-import ./ruling_views { ReasonField, RulingNote }
+import ./ruling_views { PileRuling, ReasonField }
 
 view AppealsScreen(id: Text) at "/quizzes/{id}/appeals" in QuizFrame {
   live all = await Server.hearings.list(id)
@@ -36,9 +37,11 @@ view HearingCard(hearing: Hearing) {
       <p class="written">{hearing.argument}</p>
     </div>
     if hearing.ruling is some(ruling) {
-      <RulingNote ruling={ruling}/>
+      <PileRuling pile={@pile} ruling={ruling}/>
     } else {
-      for i, earlier in @pile.rulings key i { <RulingNote ruling={earlier}/> }
+      for i, earlier in pile_parts.history(@pile) key i {
+        <PileRuling pile={@pile} ruling={earlier}/>
+      }
       <RulingForm hearing={hearing} points={@points}/>
     }
   </article>

@@ -4,12 +4,13 @@ import editing { Draft }
 import ../../src/marking { ShownPile }
 import ../../src/rulings
 import ./layout { FormButtons, FormDialog }
+import ./pile_parts
 import ./ruling_views { ReasonField }
 
 pub view CommentDialog(pile: ShownPile, on.close) {
-  var draft = Draft.of(pile.comment)
+  var draft = Draft.of(pile.parts[0].comment)  // Until the release, each part has the same one.
 
-  <FormDialog title="“{pile.spellings[0]}”" on.close={on.close()}>
+  <FormDialog title="“{pile_parts.name(pile)}”" on.close={on.close()}>
     <form
       edits={edit @draft}
       key={pile.id.wording}
@@ -32,13 +33,13 @@ pub view CorrectButton(pile: ShownPile, points: Int, worth: Int) {
 
   <button
     class="ghost small"
-    aria-label="Change the mark for {pile.spellings[0]}"
+    aria-label="Change the mark for {pile_parts.name(pile)}"
     on.click={@is_open = true}
   >
     "Change"
   </button>
   if @is_open {
-    <FormDialog title="“{pile.spellings[0]}”" on.close={@is_open = false}>
+    <FormDialog title="“{pile_parts.name(pile)}”" on.close={@is_open = false}>
       <form
         on.submit={
           await Server.rulings.correct(pile.id, @decision.seen, form)

@@ -19,6 +19,7 @@
 
 .face { display: flex; flex: 1 1 14rem; align-items: center; gap: 1.25rem }
 .face .badge { margin-top: 0.25rem }
+.part { display: flex; flex-wrap: wrap; align-items: baseline; gap: 0 0.6rem }
 
 .sheets {
   --second-sheet: 3px 3px 0 -1px var(--credit-soft), 3px 3px 0 var(--credit);

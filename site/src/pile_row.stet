@@ -3,7 +3,9 @@ import icons { Icon }
 import ../../src/marking { ShownPile }
 import ./credit { Credit, Score }
 import ./pile_dialogs { CommentDialog, CorrectButton }
-import ./ruling_views { RulingNote }
+import ./pile_parts
+import ./ruling_views { PileRuling }
+import ./wording
 
 // A mark shows as soon as it's given, and goes back by itself if it's refused.
 pub fn shown_points(pile: ShownPile) -> Int? {
@@ -19,12 +21,12 @@ pub view PileRow(pile: ShownPile, worth: Int, is_marking: Bool, ...li) {
       <CorrectButton pile={pile} points={points} worth={worth}/>
       <Score points={points} worth={worth}/>
     }
-    for i, ruling in pile.rulings key i { <RulingNote ruling={ruling}/> }
+    for i, ruling in pile_parts.history(pile) key i { <PileRuling pile={pile} ruling={ruling}/> }
   </li>
 }
 
 view MarkButtons(pile: ShownPile, worth: Int) {
-  live answer = pile.spellings[0]
+  live answer = pile_parts.name(pile)
   var is_commenting = false
 
   <div class="points" role="group" aria-label="Mark for {@answer}">
@@ -65,11 +67,25 @@ pub view PileFace(pile: ShownPile) {
       "{pile.size}"
     </span>
     <div>
-      <p class="written">{pile.spellings[0]}</p>
-      if pile.spellings.size > 1 {
-        <p class="eyebrow">"Also typed as {pile.spellings[1..].map(it => "“{it}”").join(", ")}"</p>
+      for part in pile_parts.largest_first(pile) key part.wording {
+        <div class="part">
+          <p class="written">{part.spellings[0]}</p>
+          if pile.parts.size > 1 {
+            <span class="eyebrow">{part.size.with_noun("answer", "answers")}</span>
+          }
+        </div>
+        if part.spellings.size > 1 {
+          <p class="eyebrow">"Also typed as {wording.quoted(part.spellings[1..])}"</p>
+        }
       }
-      if not pile.comment.is_blank() { <p class="comment">{pile.comment}</p> }
+      for comment in pile_parts.comments([pile]) {
+        <p>
+          if pile_parts.audience(pile, part => part.comment == comment) is some(audience) {
+            <span class="eyebrow audience">"{audience}: "</span>
+          }
+          <span class="comment">{comment}</span>
+        </p>
+      }
       if pile.is_model_answer { <span class="badge success">"Matches your answer"</span> }
     </div>
   </div>

@@ -1,9 +1,11 @@
 // Making a ruling, and showing one.
 import icons { Icon }
 import widgets/relative_time { RelativeTime }
+import ../../src/marking { ShownPile }
 import ../../src/rulings { ShownRuling }
+import ./pile_parts
 
-pub view RulingNote(ruling: ShownRuling) {
+pub view RulingNote(ruling: ShownRuling, audience: Text? = none) {
   <div class="ruling" class.raised={ruling.to > ruling.from}>
     <Icon name={icons.gavel}/>
     <div>
@@ -12,8 +14,17 @@ pub view RulingNote(ruling: ShownRuling) {
         <RelativeTime class="eyebrow" at={ruling.at} is_past={true}/>
       </p>
       <p class="comment">{ruling.reason}</p>
+      if audience is some(text) { <p class="eyebrow audience">{text}</p> }
     </div>
   </div>
+}
+
+// A teacher is also told which of a joined pile's wordings it reached.
+pub view PileRuling(pile: ShownPile, ruling: ShownRuling) {
+  <RulingNote
+    ruling={ruling}
+    audience={pile_parts.audience(pile, part => part.rulings.has(ruling))}
+  />
 }
 
 fn headline(ruling: ShownRuling) -> Text {

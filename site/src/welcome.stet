@@ -1,6 +1,6 @@
 // What a visitor sees in place of any screen.
 import icons { Icon }
-import ../../src/marking { PileId, ShownPile }
+import ../../src/marking { Part, PileId, ShownPile }
 import ./credit { Credit, Score }
 import ./pile_row { PileFace }
 import ./sign_in { SignInForm }
@@ -24,11 +24,10 @@ view ExamplePile(size: Int, spellings: List<Text>, points: Int) {
   live pile = ShownPile {
     id: PileId { quiz_id: "", question: 0, wording: "" },
     size,
-    spellings,
     is_model_answer: false,
     points: none,
-    comment: "",
-    rulings: [],
+    has_open_appeal: false,
+    parts: [Part { wording: "", size, spellings, comment: "", rulings: [] }],
   }
 
   <div class="card example credit-{Credit(points, 2).name}" aria-hidden="true">

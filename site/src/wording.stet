@@ -3,6 +3,8 @@ import locale
 
 pub fn marks(count: Int) -> Text { count.with_noun("mark", "marks") }
 
+pub fn quoted(answers: [Text]) -> Text { answers.map(it => "“{it}”").join(", ") }
+
 pub fn quiz_size(question_count: Int, full_marks: Int) -> Text {
   "{question_count.with_noun("question", "questions")} · {marks(full_marks)}"
 }

@@ -1,0 +1,28 @@
+// What the page works out from a pile's parts, of which a joined pile has several.
+import ../../src/marking { Part, ShownPile }
+import ../../src/rulings { ShownRuling }
+import ./wording
+
+pub fn largest_first(pile: ShownPile) -> List<Part> { pile.parts.sorted_by(part => -part.size) }
+
+pub fn name(pile: ShownPile) -> Text { largest_first(pile)[0].spellings[0] }
+
+// The different comments that these piles have.
+pub fn comments(piles: [ShownPile]) -> List<Text> {
+  all = piles.flat_map(pile => pile.parts.map(part => Text(part.comment)))
+  Set.of(all.filter(comment => not comment.is_blank())).into_list()
+}
+
+// Each ruling is here once, however many parts it reached, and the oldest is first.
+pub fn history(pile: ShownPile) -> List<ShownRuling> {
+  var all = List<ShownRuling>()
+  for part in pile.parts { all += part.rulings.filter(ruling => not all.has(ruling)) }
+  all.sorted_by(ruling => ruling.at)
+}
+
+// Says which parts have a comment or a ruling. It's none unless the pile is joined.
+pub fn audience(pile: ShownPile, has_it: fn(Part) -> Bool) -> Text? {
+  if pile.parts.size == 1 { return none }
+  names = largest_first(pile).filter(has_it).map(part => part.spellings[0])
+  if names.size == pile.parts.size { "For the whole pile" } else { "For {wording.quoted(names)}" }
+}

@@ -1,0 +1,90 @@
+// The quiz that the scenes about joining share.
+import calls { Edit, Seen }
+import server/scenarios { TestClient }
+import ./drafting
+import ./joins { Picked, PickedPart }
+import ./marking { PileId, ShownPile }
+import ./piles
+import ./quiz { Content, Question }
+import ./school { Classroom, classroom, hand_in }
+import ./stages
+
+pub data Capitals { room: Classroom, tess: TestClient, id: Text, students: Map<Text, TestClient> }
+
+pub const answers: List<(Text, Text)> = [
+  ("ann", "Paris"), ("bo", "Paris"), ("cy", "Paris."), ("di", "Pariss"),
+  ("ed", "Lyon"), ("flo", "Lyon"), ("gus", "Lyon"),
+]
+
+// Everyone but Hal has handed in, with the second question blank, and the quiz has closed.
+pub fn closed_capitals(model_answer: Str = "") -> Capitals {
+  room = classroom()
+  content = Content {
+    title: "Capitals",
+    questions: [
+      Question { id: 1, prompt: "What's the capital of France?", model_answer, worth: 2 },
+      Question { id: 2, prompt: "Where's the Louvre?", worth: 2 },
+    ],
+  }
+
+  id = room.teacher.send(Server.drafting.add(room.id, content))
+  room.teacher.send(Server.stages.open(id, Seen.of(content), none))
+  var students = Map<Text, TestClient>()
+  students["hal"] = room.enroll("hal")
+  for (name, answer) in answers {
+    students[name] = room.enroll(name)
+    hand_in(students[name], id, answer)
+  }
+
+  room.teacher.send(Server.stages.close(id))
+  Capitals { tess: room.teacher, room, id, students }
+}
+
+// Reopens the quiz for these students' answers, and closes it again.
+pub fn Capitals.take_late(self, late: [(Str, Str)]) {
+  @tess.send(Server.stages.reopen(@id))
+  for (name, answer) in late { hand_in(@students[name], @id, answer) }
+  @tess.send(Server.stages.close(@id))
+}
+
+pub fn Capitals.piles(self) -> List<ShownPile> {
+  @tess.send(Server.marking.desk(@id)).questions[0].piles
+}
+
+// Each pile's wordings, size and mark, as in "paris+pariss 3 -".
+pub fn Capitals.desk(self) -> List<Text> {
+  @piles().map(pile => {
+    wordings = pile.parts.map(part => part.wording).join("+")
+    "{wordings} {pile.size} {pile.points.map(n => "{n}") else "-"}"
+  })
+}
+
+pub fn Capitals.pile(self, answer: Str) -> ShownPile {
+  @piles().first_where(it => it.has_wording(piles.wording_of(answer)))
+    else panic("no pile has {answer}")
+}
+
+pub fn Capitals.comments(self, answer: Str) -> List<Text> {
+  @pile(answer).parts.map(part => Text(part.comment))
+}
+
+pub fn Capitals.give(self, answer: Str, points: Int, comment: Str? = none) {
+  pile = @pile(answer)
+  @tess.send(Server.marking.give(pile.id, points))
+  if comment is some(text) {
+    _ = @tess.send(Server.marking.set_comment(pile.id, Edit.of(pile.parts[0].comment, text)))
+  }
+}
+
+pub fn as_seen(pile: ShownPile) -> Picked {
+  parts = pile.parts.map(part => PickedPart { wording: part.wording, comment: part.comment })
+  Picked { id: pile.id, points: pile.points, parts }
+}
+
+pub fn Capitals.pick(self, picked: [Str]) -> Seen<List<Picked>> {
+  Seen.of(picked.map(answer => as_seen(@pile(answer))))
+}
+
+pub fn Capitals.join(self, picked: [Str], points: Int? = none, comment: Text? = none) {
+  @tess.send(Server.joins.before_release(@id, @pick(picked), points, comment))
+}
