@@ -1,11 +1,15 @@
 // The quiz that the scenes about joining share.
 import calls { Edit, Seen }
 import server/scenarios { TestClient }
+import ./appeals
 import ./drafting
+import ./hearings
 import ./joins { Picked, PickedPart }
 import ./marking { PileId, ShownPile }
+import ./papers { OwnPaper }
 import ./piles
 import ./quiz { Content, Question }
+import ./results { MarkedAnswer }
 import ./school { Classroom, classroom, hand_in }
 import ./stages
 
@@ -87,4 +91,44 @@ pub fn Capitals.pick(self, picked: [Str]) -> Seen<List<Picked>> {
 
 pub fn Capitals.join(self, picked: [Str], points: Int? = none, comment: Text? = none) {
   @tess.send(Server.joins.before_release(@id, @pick(picked), points, comment))
+}
+
+// ## After the release
+
+// "Paris" has 2 and the rest have 0, and "Pariss" has a comment.
+pub fn released_capitals() -> Capitals {
+  quiz = closed_capitals()
+  quiz.give("Paris", 2)
+  quiz.give("Paris.", 0)
+  quiz.give("Pariss", 0, "Check it")
+  quiz.give("Lyon", 0)
+  quiz.tess.send(Server.stages.release(quiz.id))
+  quiz
+}
+
+pub fn Capitals.join_released(self, picked: [Str], reason: Text? = none) {
+  @tess.send(Server.joins.after_release(@id, @pick(picked), reason))
+}
+
+pub fn Capitals.paper(self, name: Str) -> OwnPaper { @students[name].send(Server.papers.mine(@id)) }
+
+pub fn Capitals.answer(self, name: Str) -> MarkedAnswer {
+  (@paper(name).results else panic("there are no results")).answers[0]
+}
+
+pub fn Capitals.history(self, name: Str) -> List<Text> {
+  @answer(name).rulings.map(it => "{it.cause.name} {it.from} to {it.to}: {it.reason}")
+}
+
+pub fn Capitals.appeal(self, name: Str) {
+  @students[name].send(
+    Server.appeals.file(@id, 0, Seen.of(@answer(name).points), "So says {name}.")
+  )
+}
+
+pub fn Capitals.decide(self, name: Str, points: Int, reason: Str) {
+  hearing = @tess.send(Server.hearings.list(@id))
+      .first_where(it => it.argument == "So says {name}.")
+    else panic("{name} hasn't appealed")
+  @tess.send(Server.hearings.decide(hearing.id, points, reason))
 }

@@ -46,7 +46,7 @@ export mutation decide(
   (taught, appeal) = access.taught_appeal(db, user, id)
   if not appeal.is_open() { fail calls.invalid("You've already ruled on this appeal.") }
   if taught.quiz.stage != :released { panic("an appeal comes after the release") }
-  mark = db.marks.get(appeal.pile) else panic("a released quiz has no unmarked pile")
+  mark = db.released_mark(appeal.pile)
   marking.check_points(taught.quiz, appeal.pile.1, points)
   if points < mark.points() { fail calls.invalid("An appeal can't lower a mark.") }
 

@@ -2,11 +2,11 @@
 import calls { Seen }
 import server/backend { Tx, User }
 import ./access { TaughtQuiz }
-import ./mark { Mark, PileKey, Points }
+import ./mark { Mark, PileKey, Points, Ruling }
 import ./marking { PileId }
 import ./stages
 import ./state { Join, State }
-import ./texts { Comment }
+import ./texts { Comment, Reason }
 
 // What the teacher saw of a pile, and decided on. Its parts are in alphabetical order.
 pub data Picked { id: PileId, points: Points?, parts: List<PickedPart> }
@@ -39,6 +39,49 @@ fn settle<T: Equal + Copy + Owned>(noun: Str, values: [T], chosen: T?) -> T? {
   if chosen is some(value) and values.has(value) { return value }
   if chosen is none and values.all(it => it == values[0]) { return values.first() }
   fail calls.invalid("Choose one of those piles' {noun}.")
+}
+
+// The pile takes the highest mark. `reason` is only needed if that raises an answer.
+export mutation after_release(
+  user: User,
+  edit db: State,
+  edit tx: Tx,
+  id: Text,
+  seen: Seen<List<Picked>>,
+  reason: Reason?,
+) {
+  taught = access.taught_quiz(db, user, id)
+  if taught.quiz.stage != :released { fail calls.invalid("The results haven't been released yet.") }
+  check_can_join(db, taught, seen)
+  parts = unite(edit db, seen.value, Join { id: tx.new_id() })
+  highest = parts.map(part => db.released_mark(part).points()).max() else panic("a pile has a part")
+  rising = parts.filter(part => db.released_mark(part).points() < highest)
+  if parts.first_where(part => db.is_part_appealed(part)) is some(appealed) {
+    if parts.any(part => part != appealed and db.is_part_appealed(part)) {
+      fail calls.invalid("More than one of those piles has an open appeal. Rule on them first.")
+    }
+
+    if not rising.is_empty() {
+      fail calls.invalid(
+        "Those piles have different marks, and one has an open appeal. Rule on that first."
+      )
+    }
+  }
+
+  marking.check_points(taught.quiz, seen.value[0].id.question, highest)
+  for part in rising {
+    mark = db.released_mark(part)
+    ruling = Ruling {
+      cause: :correction,
+      from: mark.points(),
+      to: highest,
+      reason: reason
+        else fail calls.invalid("Give a reason, since this raises a mark.", field: "reason"),
+      at: tx.now,
+    }
+
+    db.marks.put(part, mark.after(ruling))
+  }
 }
 
 fn check_can_join(db: State, taught: TaughtQuiz, seen: Seen<List<Picked>>) {

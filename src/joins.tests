@@ -1,8 +1,10 @@
 import test_tabs { css }
 import server/scenarios
 import ./account { signed_in }
-import ./capitals { as_seen, closed_capitals }
+import ./capitals { as_seen, closed_capitals, released_capitals }
+import ./gradebook
 import ./main { play }
+import ./rulings
 import ./school { hand_in, is_refusal }
 
 with scenarios
@@ -94,6 +96,82 @@ test "giving the rest 0 marks all of a joined pile, though nobody has its first 
   })
 }
 
+// ## After the release
+
+test "a join after the release corrects just the answers that rise, each from its own mark" {
+  play(() => {
+    quiz = released_capitals()
+    (ann, cy) = (quiz.paper("ann"), quiz.paper("cy"))
+    expect quiz.join_released(["Paris", "Pariss"]) fails e and e.field == "reason"
+    expect quiz.piles().size == 4
+    quiz.join_released(["Paris", "Pariss"], "Spelling isn't tested")
+    expect quiz.history("di") == ["correction 0 to 2: Spelling isn't tested"]
+    expect quiz.answer("di").comment == "Check it"
+    expect quiz.paper("ann") == ann and quiz.paper("cy") == cy
+    book = quiz.tess.send(Server.gradebook.of_quiz(quiz.id)) else panic("it's released")
+    expect book.grades.filter(it => it.total == 2).map(it => it.name).sorted()
+      == ["ann", "bo", "di"]
+
+    quiz.tess.send(Server.rulings.correct(quiz.pile("Paris.").id, Seen.of(0), 1, "Close"))
+    quiz.join_released(["Lyon", "Pariss", "Paris."], "Any city")
+    expect quiz.desk() == ["lyon+paris+paris.+pariss 7 2"]
+    expect quiz.history("cy") == ["correction 0 to 1: Close", "correction 1 to 2: Any city"]
+    expect quiz.history("ed") == ["correction 0 to 2: Any city"]
+    expect quiz.history("di").size == 1 and quiz.paper("ann") == ann
+  })
+}
+
+test "an open appeal needs equal marks for a join, and is then the whole pile's" {
+  play(() => {
+    quiz = released_capitals()
+    quiz.appeal("cy")
+    expect quiz.join_released(["Paris.", "Paris"], each(none, some(Text("Same")))) fails e
+      and e.message.ends_with("Rule on that first.")
+    quiz.join_released(["Paris.", "Pariss"])
+    expect quiz.answer("di").standing == :already_open
+    expect quiz.appeal("di") fails e and e.message.contains("already open")
+    correcting = Server.rulings.correct(quiz.pile("Pariss").id, Seen.of(0), 1, "Close")
+    expect quiz.tess.send(correcting) fails e and e.message.contains("open appeal")
+
+    quiz.decide("cy", 1, "Close enough")
+    for name in ["cy", "di"] { expect quiz.history(name) == ["appeal 0 to 1: Close enough"] }
+    expect quiz.answer("di").standing == :may_appeal
+    expect quiz.answer("cy").standing == :heard("So says cy.")
+  })
+}
+
+test "a pile that's under appeal doesn't raise another by being joined to it" {
+  play(() => {
+    quiz = released_capitals()
+    quiz.tess.send(Server.rulings.correct(quiz.pile("Paris.").id, Seen.of(0), 1, "Close"))
+    quiz.appeal("cy")
+    expect quiz.join_released(["Paris.", "Pariss"], "Same") fails e
+      and e.message.ends_with("Rule on that first.")
+  })
+}
+
+test "of two open appeals one is decided first, and each wording keeps its own rulings"
+    with test_tabs {
+  play(() => {
+    quiz = released_capitals()
+    for name in ["cy", "di"] { quiz.appeal(name) }
+    expect quiz.join_released(["Paris.", "Pariss"]) fails e
+      and e.message.ends_with("Rule on them first.")
+    quiz.decide("di", 0, "Misspelt")
+    quiz.join_released(["Paris.", "Pariss"])
+    quiz.decide("cy", 2, "It's Paris")
+    expect quiz.history("di") == ["appeal 0 to 0: Misspelt", "appeal 0 to 2: It's Paris"]
+    expect quiz.history("cy") == ["appeal 0 to 2: It's Paris"] and quiz.answer("cy").comment == ""
+    expect quiz.answer("cy").points == 2 and quiz.answer("di").points == 2
+
+    desk = quiz.tess.open_tab("/quizzes/{quiz.id}/piles")
+    expect desk.texts(css(".comment")) == ["Check it", "Misspelt", "It's Paris"]
+    expect desk.texts(css(".audience")) == ["For “Pariss”:", "For “Pariss”", "For the whole pile"]
+    desk.click("Appeals")
+    expect desk.texts(css(".ruling .audience")) == ["For “Pariss”", "For the whole pile"]
+  })
+}
+
 // ## Refusals
 
 test "only its teacher joins a closed quiz's piles, and only different piles of one question" {
@@ -136,5 +214,18 @@ test "a join is refused if a mark, a comment or a join of those piles has change
     before = quiz.piles()
     expect quiz.tess.send(joining) fails e and e.message == changed_since
     expect quiz.piles() == before
+  })
+}
+
+test "a join from a screen that missed the release doesn't lower a mark" {
+  play(() => {
+    quiz = closed_capitals()
+    quiz.give("Paris", 2)
+    quiz.tess.send(Server.marking.give_rest_zero(quiz.id, 0, ["paris.", "pariss", "lyon"]))
+    expect quiz.join_released(["Paris", "Lyon"], "Early") fails e
+      and e.message.contains("haven't been released")
+    quiz.tess.send(Server.stages.release(quiz.id))
+    expect quiz.join(["Paris", "Lyon"], 0) fails e and e.message.contains("already been released")
+    expect quiz.answer("ann").points == 2
   })
 }

@@ -121,7 +121,11 @@ pub fn State.mark_for(self, quiz_id: Str, question: Int, answer: Str) -> Mark {
   claim result == @saved_mark(quiz_id, question, answer)
 
   key = pile_key(quiz_id, question, answer) else return Mark { given: 0 }
-  @marks.get(key) else panic("a released quiz has no unmarked pile")
+  @released_mark(key)
+}
+
+pub fn State.released_mark(self, part: PileKey) -> Mark {
+  @marks.get(part) else panic("a released quiz has no unmarked pile")
 }
 
 pub fn State.total_for(self, quiz_id: Str, paper: Paper) -> Int {
@@ -161,7 +165,7 @@ pub fn State.is_part_appealed(self, part: PileKey) -> Bool {
 
 pub fn State.rule_on(edit self, pile: PileKey, ruling: Ruling) {
   for part in @parts_of(pile) {
-    mark = @marks.get(part) else panic("a released quiz has no unmarked pile")
+    mark = @released_mark(part)
     if mark.points() != ruling.from { panic("a pile has one mark") }
     @marks.put(part, mark.after(ruling))
   }
