@@ -93,6 +93,10 @@ pub fn Capitals.join(self, picked: [Str], points: Int? = none, comment: Text? = 
   @tess.send(Server.joins.before_release(@id, @pick(picked), points, comment))
 }
 
+pub fn Capitals.separate(self, answer: Str) {
+  @tess.send(Server.joins.separate(Seen.of(as_seen(@pile(answer))), piles.wording_of(answer)))
+}
+
 // ## After the release
 
 // "Paris" has 2 and the rest have 0, and "Pariss" has a comment.

@@ -4,6 +4,7 @@ import server/backend { Tx, User }
 import ./access { TaughtQuiz }
 import ./mark { Mark, PileKey, Points, Ruling }
 import ./marking { PileId }
+import ./rulings
 import ./stages
 import ./state { Join, State }
 import ./texts { Comment, Reason }
@@ -82,6 +83,21 @@ export mutation after_release(
 
     db.marks.put(part, mark.after(ruling))
   }
+}
+
+// The wording has a Mark of its own, so it keeps its mark, comment and rulings.
+export mutation separate(user: User, edit db: State, seen: Seen<Picked>, wording: Text) {
+  pile = seen.value.id
+  quiz = access.taught_quiz(db, user, pile.quiz_id).quiz
+  if quiz.stage != :released { stages.check_is_marking(quiz) }
+  seen.check_unchanged(as_it_is(db, pile), message: changed_since)
+  (parts, part) = (db.parts_of(pile.key()), PileId { ..pile, wording }.key())
+  if parts.size < 2 or not parts.has(part) {
+    fail calls.invalid("Only a wording that was joined can be separated.")
+  }
+
+  rulings.check_no_open_appeal(db, pile)
+  db.joins.remove(part)
 }
 
 fn check_can_join(db: State, taught: TaughtQuiz, seen: Seen<List<Picked>>) {

@@ -96,6 +96,17 @@ test "giving the rest 0 marks all of a joined pile, though nobody has its first 
   })
 }
 
+test "the rest of a pile stays joined when its first wording leaves, and joins another" {
+  play(() => {
+    quiz = closed_capitals()
+    quiz.join(["Paris", "Paris.", "Pariss"])
+    quiz.separate("Paris")
+    quiz.join(["Paris", "Lyon"])
+    quiz.give("Paris", 1)
+    expect quiz.desk() == ["lyon+paris 5 1", "paris.+pariss 2 -"]
+  })
+}
+
 // ## After the release
 
 test "a join after the release corrects just the answers that rise, each from its own mark" {
@@ -132,11 +143,19 @@ test "an open appeal needs equal marks for a join, and is then the whole pile's"
     expect quiz.appeal("di") fails e and e.message.contains("already open")
     correcting = Server.rulings.correct(quiz.pile("Pariss").id, Seen.of(0), 1, "Close")
     expect quiz.tess.send(correcting) fails e and e.message.contains("open appeal")
+    for answer in ["Paris.", "Pariss"] {
+      expect quiz.separate(answer) fails e and e.message.contains("open appeal")
+    }
 
     quiz.decide("cy", 1, "Close enough")
     for name in ["cy", "di"] { expect quiz.history(name) == ["appeal 0 to 1: Close enough"] }
     expect quiz.answer("di").standing == :may_appeal
     expect quiz.answer("cy").standing == :heard("So says cy.")
+
+    quiz.separate(each("Paris.", "Pariss"))
+    expect quiz.desk() == ["lyon 3 0", "paris 2 2", "paris. 1 1", "pariss 1 1"]
+    expect quiz.appeal("cy") fails e and e.message.contains("already appealed")
+    quiz.appeal("di")
   })
 }
 
@@ -169,6 +188,12 @@ test "of two open appeals one is decided first, and each wording keeps its own r
     expect desk.texts(css(".audience")) == ["For “Pariss”:", "For “Pariss”", "For the whole pile"]
     desk.click("Appeals")
     expect desk.texts(css(".ruling .audience")) == ["For “Pariss”", "For the whole pile"]
+
+    (cy, di) = (quiz.paper("cy"), quiz.paper("di"))
+    quiz.separate("Pariss")
+    expect quiz.paper("di") == di
+    quiz.tess.send(Server.rulings.correct(quiz.pile("Pariss").id, Seen.of(2), 1, "Too kind"))
+    expect quiz.answer("di").points == 1 and quiz.paper("cy") == cy
   })
 }
 
@@ -227,5 +252,47 @@ test "a join from a screen that missed the release doesn't lower a mark" {
     quiz.tess.send(Server.stages.release(quiz.id))
     expect quiz.join(["Paris", "Lyon"], 0) fails e and e.message.contains("already been released")
     expect quiz.answer("ann").points == 2
+  })
+}
+
+test "only its teacher separates, only a joined wording, and not while the quiz is open" {
+  play(() => {
+    quiz = closed_capitals()
+    quiz.take_late([("hal", "PARIS")])
+    expect quiz.separate("PARIS") fails e
+      and e.message.starts_with("Only a wording that was joined")
+    quiz.join(["Paris", "Paris."])
+    (seen, before) = (Seen.of(as_seen(quiz.pile("Paris"))), quiz.piles())
+    for wording in ["PARIS", "lyon", ""] {
+      expect quiz.tess.send(Server.joins.separate(seen, wording)) fails e and e.kind is :invalid
+    }
+
+    separating = Server.joins.separate(seen, "paris.")
+    for other in [copy quiz.students["cy"], signed_in("admin")] {
+      expect other.send(separating) fails e and is_refusal(e)
+    }
+
+    quiz.tess.send(Server.stages.reopen(quiz.id))
+    expect quiz.tess.send(separating) fails e and e.message == "This quiz is open for answers."
+    quiz.tess.send(Server.stages.close(quiz.id))
+    expect quiz.piles() == before
+  })
+}
+
+test "a separation is refused if the pile's mark, comment or join has changed" {
+  play(() => {
+    quiz = closed_capitals()
+    quiz.give("Paris", 2)
+    quiz.join(["Paris", "Pariss"])
+    separating = Server.joins.separate(Seen.of(as_seen(quiz.pile("Paris"))), "pariss")
+    match each(Meanwhile.all) {
+      :marked => quiz.give("Paris", 1)
+      :commented => quiz.give("Paris", 2, "Good")
+      :joined => quiz.join(["Paris", "Paris."])
+    }
+
+    before = quiz.piles()
+    expect quiz.tess.send(separating) fails e and e.message == changed_since
+    expect quiz.piles() == before
   })
 }

@@ -38,14 +38,17 @@ export mutation correct(
   quiz = access.taught_quiz(db, user, pile.quiz_id).quiz
   if quiz.stage != :released { fail calls.invalid("The results haven't been released yet.") }
   mark = db.marks.get(pile.key()) else fail calls.not_found("There's no such pile.")
-  if db.has_open_appeal(pile.key()) {
-    fail calls.invalid("This pile has an open appeal. Rule on that first.")
-  }
-
+  check_no_open_appeal(db, pile)
   seen.check_unchanged(mark.points())
   marking.check_points(quiz, pile.question, points)
   if points == mark.points() { fail calls.invalid("The pile already has that mark.") }
 
   ruling = Ruling { cause: :correction, from: mark.points(), to: points, reason, at: tx.now }
   db.rule_on(pile.key(), ruling)
+}
+
+pub fn check_no_open_appeal(db: State, pile: PileId) {
+  if db.has_open_appeal(pile.key()) {
+    fail calls.invalid("This pile has an open appeal. Rule on that first.")
+  }
 }
