@@ -29,10 +29,12 @@ view MarkingScreen(id: Text, edit question: Int = 1) at "/quizzes/{id}/piles" in
   live is_finished = @desk.stage == :marking and @desk.questions.all(it => piles_left(it) == 0)
   var listener = shortcuts.Listener()
 
-  // The keys mark the largest pile that's left, unless the teacher has moved to another.
-  var moved_to: Int? = none
-  live cursor: Int =
-    @moved_to else @piles.find_where(pile => shown_points(pile) is none) else @piles.size
+  // The keys mark the largest pile that's left, unless the teacher has moved to another. That
+  // goes by its wording, since a join can change the order.
+  var moved_to: Text? = none
+  live cursor: Int = @piles.find_where(pile => pile.parts.any(part => part.wording == @moved_to))
+    else @piles.find_where(pile => shown_points(pile) is none)
+    else @piles.size
 
   fn show(wanted: Int) {
     if wanted >= @desk.questions.size { return }
@@ -49,8 +51,8 @@ view MarkingScreen(id: Text, edit question: Int = 1) at "/quizzes/{id}/piles" in
         if @piles.get(@cursor) is some(pile) { Server.marking.give(pile.id, points) }
         @moved_to = none
       }
-      :down => @moved_to = min(@cursor + 1, @piles.size - 1)
-      :up => @moved_to = max(@cursor - 1, 0)
+      :down => @moved_to = @piles.get(min(@cursor + 1, @piles.size - 1))?.id.wording
+      :up => @moved_to = @piles.get(max(@cursor - 1, 0))?.id.wording
       :next_question => show(@position + 1)
     }
 

@@ -1,4 +1,5 @@
 // What the page works out from a pile's parts, of which a joined pile has several.
+import ../../src/joins { Picked, PickedPart }
 import ../../src/marking { Part, ShownPile }
 import ../../src/rulings { ShownRuling }
 import ./wording
@@ -25,4 +26,14 @@ pub fn audience(pile: ShownPile, has_it: fn(Part) -> Bool) -> Text? {
   if pile.parts.size == 1 { return none }
   names = largest_first(pile).filter(has_it).map(part => part.spellings[0])
   if names.size == pile.parts.size { "For the whole pile" } else { "For {wording.quoted(names)}" }
+}
+
+pub fn as_picked(pile: ShownPile) -> Picked {
+  parts = pile.parts.map(part => PickedPart { wording: part.wording, comment: part.comment })
+  Picked { id: pile.id, points: pile.points, parts }
+}
+
+// A join or a separation waits for a mark that's on its way, which would make it out of date.
+pub fn is_being_marked(pile: ShownPile) -> Bool {
+  Server.marking.give.pending_for(pile.id) is not none
 }

@@ -17,6 +17,9 @@
   .pile[aria-current] { border-color: var(--ring); box-shadow: 0 0 0 1px var(--ring) }
 }
 
+/* The padding gives a finger more to hit. */
+.pick { margin: -0.5rem -0.25rem -0.5rem -0.75rem; padding: 0.75rem }
+
 .face { display: flex; flex: 1 1 14rem; align-items: center; gap: 1.25rem }
 .face .badge { margin-top: 0.25rem }
 .part { display: flex; flex-wrap: wrap; align-items: baseline; gap: 0 0.6rem }

@@ -1,5 +1,7 @@
 // One pile on the teacher's desk.
+import calls
 import icons { Icon }
+import ../../src/joins
 import ../../src/marking { ShownPile }
 import ./credit { Credit, Score }
 import ./pile_dialogs { CommentDialog, CorrectButton }
@@ -12,9 +14,34 @@ pub fn shown_points(pile: ShownPile) -> Int? {
   Server.marking.give.pending_for(pile.id)?.points else pile.points
 }
 
-pub view PileRow(pile: ShownPile, worth: Int, is_marking: Bool, ...li) {
+// `is_picked` is none if there's no other pile to join it with.
+pub view PileRow(
+  pile: ShownPile,
+  worth: Int,
+  is_marking: Bool,
+  is_picked: Bool?,
+  on.pick: Bool,
+  ...li,
+) {
+  live decision = calls.deciding_on(pile_parts.as_picked(pile))
+
   <li class="pile credit-{Credit(shown_points(pile), worth).name}" ...>
-    <PileFace pile={pile}/>
+    if is_picked is some(is_ticked) {
+      <label class="pick">
+        <input
+          type="checkbox"
+          aria-label="Pick {pile_parts.name(pile)}"
+          checked={is_ticked}
+          on.change={on.pick(checked)}
+          on.keydown.enter.prevent={Window.focus("join")}
+        />
+      </label>
+    }
+    <PileFace
+      pile={pile}
+      can_separate={true}
+      on.separate={await Server.joins.separate(@decision.seen, value)}
+    />
     if is_marking {
       <MarkButtons pile={pile} worth={worth}/>
     } else if pile.points is some(points) {
@@ -55,7 +82,7 @@ view MarkButtons(pile: ShownPile, worth: Int) {
 }
 
 // A stack of sheets, which is deeper for a larger pile, and what's written on them.
-pub view PileFace(pile: ShownPile) {
+pub view PileFace(pile: ShownPile, can_separate: Bool = false, on.separate: Text) {
   <div class="face">
     <span
       class="sheets"
@@ -72,6 +99,16 @@ pub view PileFace(pile: ShownPile) {
           <p class="written">{part.spellings[0]}</p>
           if pile.parts.size > 1 {
             <span class="eyebrow">{part.size.with_noun("answer", "answers")}</span>
+            if can_separate {
+              <button
+                class="ghost small"
+                aria-label="Separate {part.spellings[0]}"
+                disabled={pile_parts.is_being_marked(pile)}
+                on.click={await on.separate(part.wording)}
+              >
+                <Icon name={icons.split}/>"Separate"
+              </button>
+            }
           }
         </div>
         if part.spellings.size > 1 {

@@ -1,7 +1,8 @@
 // One question's piles.
 import icons { Icon }
 import widgets/shortcuts { KeyCaps }
-import ../../src/marking { QuestionPiles }
+import ../../src/marking { QuestionPiles, ShownPile }
+import ./join_controls { JoinBar }
 import ./pile_row { PileRow, shown_points }
 import ./question_text { QuestionText }
 
@@ -16,9 +17,24 @@ pub view QuestionDesk(
 ) {
   live unmarked = current.piles.filter(pile => shown_points(pile) is none)
 
+  // Picks go by wording, so that one follows its pile into a join that's made on another device.
+  var picks = Set<Text>()
+  live picked = current.piles.filter(pile => pile.parts.any(part => @picks.has(part.wording)))
+
+  fn pick(pile: ShownPile, is_picked: Bool) {
+    @picks.retain(wording => not pile.parts.any(part => part.wording == wording))
+    if is_picked { @picks.add(pile.id.wording) }
+  }
+
   <div class="stack">
     <QuestionText position={position} question={current.question}/>
     if is_marking and not current.piles.is_empty() { <KeyHints worth={current.question.worth}/> }
+    if current.piles.size > 1 {
+      <p class="eyebrow">
+        "Tick piles that mean the same to join them."
+        <span class="wide-only">" From a tick box, "<KeyCaps keys="enter"/>" goes to Join."</span>
+      </p>
+    }
     <ol aria-label="Piles, largest first">
       for i, pile in current.piles key pile.id.wording {
         <PileRow
@@ -26,10 +42,17 @@ pub view QuestionDesk(
           pile={pile}
           worth={current.question.worth}
           is_marking={is_marking}
+          is_picked={
+            if current.piles.size > 1 { @picked.any(it => it.id == pile.id) } else { none }
+          }
           aria-current={if is_marking and i == cursor { "true" }}
+          on.pick={pick(pile, value)}
         />
       }
     </ol>
+    if not @picked.is_empty() {
+      <JoinBar picked={@picked} is_marking={is_marking} on.clear={@picks.clear()}/>
+    }
     if current.piles.is_empty() { <p class="empty">"Nobody answered this question."</p> }
     <div class="row">
       <p class="muted blanks">

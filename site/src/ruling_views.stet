@@ -35,12 +35,12 @@ fn headline(ruling: ShownRuling) -> Text {
   }
 }
 
-pub view ReasonField() {
+pub view ReasonField(readers: Str = "Everyone in the pile") {
   <div>
     <label>
       "Reason"
       <textarea name="reason" aria-label="Reason" required></textarea>
-      <small>"Everyone in the pile will read this."</small>
+      <small>"{readers} will read this."</small>
     </label>
   </div>
 }

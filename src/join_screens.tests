@@ -1,0 +1,204 @@
+// Joining and separating on the teacher's page. joins.tests has the server's side.
+import test_tabs { BrowserTab, css }
+import server/scenarios { wait }
+import ./capitals { answers, Capitals, closed_capitals, released_capitals }
+import ./main { play }
+
+with scenarios
+
+fn open_desk(quiz: Capitals) -> BrowserTab { quiz.tess.open_tab("/quizzes/{quiz.id}/piles") }
+
+fn press_join(desk: BrowserTab, names: [Str]) {
+  for name in names { desk.click("Pick {name}") }
+  desk.click("Join")
+}
+
+test "joined piles are marked once, and each student sees only their own spelling" with test_tabs {
+  play(() => {
+    quiz = closed_capitals()
+    desk = open_desk(quiz)
+    expect desk.texts(css(".sheets")) == ["3", "2", "1", "1"]
+    press_join(desk, ["Paris", "Paris."])
+    press_join(desk, ["Pariss", "Paris"])
+    expect desk.texts(css(".sheets")) == ["4", "3"] and desk.is_visible("0 of 2 piles marked")
+    expect desk.texts(css(".pile .written")) == ["Paris", "Paris.", "Pariss", "Lyon"]
+    expect not desk.is_checked("Pick Paris") and desk.count(css(".join-bar")) == 0
+
+    desk.click("Give 0 to Lyon")
+    expect desk.is_disabled("Release results")
+    for button in ["Give 2 to Paris", "Release results", "Release now"] { desk.click(button) }
+    for (name, own) in answers[..4] {
+      tab = quiz.students[name].open_tab("/papers/{quiz.id}")
+      expect tab.is_visible("You scored 2 out of 4") and tab.texts(css(".written")) == [own]
+      received = tab.received_text().lower_ascii()
+      for (_, other) in answers {
+        expect received.contains("\"{other.lower_ascii()}\"") == (other == own)
+      }
+    }
+  })
+}
+
+test "a teacher chooses between marks and comments that differ, or cancels, and can separate"
+    with test_tabs {
+  play(() => {
+    quiz = closed_capitals()
+    quiz.give("Paris", 2, "Good")
+    quiz.give("Pariss", 1, "Spelling")
+    desk = open_desk(quiz)
+    press_join(desk, ["Paris", "Paris."])
+    expect quiz.desk() == ["lyon 3 -", "paris+paris. 3 2", "pariss 1 1"]
+
+    before = quiz.piles()
+    press_join(desk, ["Paris", "Pariss"])
+    expect desk.texts(css("dialog label")) == ["1 mark", "2 marks", "Good", "Spelling"]
+    for control in ["1 mark", "Cancel"] { desk.click(control) }
+    expect quiz.piles() == before
+
+    for control in [
+      css("#join"),
+      css("dialog label", text: "2 marks"),
+      css("dialog label", text: "Good"),
+    ] {
+      desk.click(control)
+    }
+
+    desk.click("Join piles")
+    expect desk.texts(css(".comment")) == ["Good"] and desk.count(css("dialog")) == 0
+    desk.click("Separate Pariss")
+    expect quiz.pile("Pariss").points == 2 and quiz.comments("Pariss") == ["Good"]
+    desk.click("Give 1 to Pariss")
+    expect quiz.desk() == ["lyon 3 -", "paris+paris. 3 2", "pariss 1 1"]
+  })
+}
+
+test "only what differs is asked about" with test_tabs {
+  (points, comment, choices) = each((1, "", ["1 mark", "2 marks"]), (2, "Fine", ["Good", "Fine"]))
+  play(() => {
+    quiz = closed_capitals()
+    quiz.give("Paris", 2, "Good")
+    quiz.give("Pariss", points, comment)
+    desk = open_desk(quiz)
+    press_join(desk, ["Paris", "Pariss"])
+    expect desk.texts(css("dialog label")) == choices.map(it => Text(it))
+    desk.click(css("dialog label", text: choices[1]))
+    desk.click("Join piles")
+    expect quiz.desk().has("paris+pariss 3 2")
+    expect desk.texts(css(".comment")) == [if comment == "" { "Good" } else { comment }]
+  })
+}
+
+test "a join that raises answers says how many, and needs a reason" with test_tabs {
+  play(() => {
+    quiz = released_capitals()
+    desk = open_desk(quiz)
+    press_join(desk, ["Paris", "Pariss"])
+    expect desk.is_visible("1 answer will rise to 2 marks.")
+    desk.type("Reason", each("", " "))
+    desk.click("Join piles")
+    expect quiz.piles().size == 4
+    desk.type("Reason", "Spelling isn't tested")
+    desk.click("Join piles")
+    di = quiz.students["di"].open_tab("/papers/{quiz.id}")
+    expect di.is_visible("Corrected from 0 to 2")
+    expect di.texts(css(".comment")) == ["Your teacher: Check it", "Spelling isn't tested"]
+
+    press_join(desk, ["Paris", "Paris.", "Lyon"])
+    expect desk.is_visible("4 answers will rise to 2 marks.") and desk.value("Reason") == ""
+  })
+}
+
+test "a teacher is told to rule first, and the rest of the pile isn't shown the argument"
+    with test_tabs {
+  play(() => {
+    quiz = released_capitals()
+    quiz.appeal("cy")
+    desk = open_desk(quiz)
+    press_join(desk, ["Paris", "Paris."])
+    expect desk.has_text(css("body"), "one has an open appeal. Rule on that first.")
+    press_join(desk, ["Paris", "Pariss"])  // This unpicks "Paris".
+    expect quiz.desk() == ["lyon 3 0", "paris 2 2", "paris.+pariss 2 0"]
+    desk.click("Separate Pariss")
+    expect desk.has_text(css("body"), "This pile has an open appeal. Rule on that first.")
+
+    di = quiz.students["di"].open_tab("/papers/{quiz.id}")
+    expect di.has_text(css(".alert"), "An appeal for this answer is open.")
+    expect not di.is_visible("Appeal question 1") and not di.received_text().contains("So says")
+  })
+}
+
+test "piles are joined and separated by keyboard, and the number keys still mark" with test_tabs {
+  play(() => {
+    quiz = closed_capitals()
+    desk = open_desk(quiz)
+    for name in ["Paris", "Paris.", "Pariss"] { desk.press_in("Pick {name}", "space") }
+    for key in ["enter", "enter", "2"] { desk.press(key) }
+    desk.press_in("Separate Paris", "enter")
+    desk.press("0")
+    expect quiz.desk() == ["lyon 3 0", "paris 2 2", "paris.+pariss 2 2"]
+  })
+}
+
+test "the keys stay on the pile that the teacher moved to, when a join changes the order"
+    with test_tabs {
+  play(() => {
+    quiz = closed_capitals()
+    desk = open_desk(quiz)
+    desk.press("j")
+    press_join(desk, ["Paris", "Paris.", "Pariss"])
+    desk.press("2")
+    expect quiz.desk() == ["paris+paris.+pariss 4 2", "lyon 3 -"]
+  })
+}
+
+test "a join is stopped by a mark from another device, whether or not that has reached the screen"
+    with test_tabs {
+  play(() => {
+    quiz = closed_capitals()
+    desk = open_desk(quiz)
+    for name in ["Paris", "Pariss"] { desk.click("Pick {name}") }
+    has_reached = each(false, true)
+    if not has_reached { desk.set_network(:offline) }
+
+    quiz.give("Pariss", 1)
+    wait(3s)
+    expect desk.count(css(".credit-partial")) == if has_reached { 1 } else { 0 }
+    desk.click("Join")
+    desk.set_network(:ok)
+    wait(5s)
+    expect desk.has_text(css("body"), "changed")
+    expect quiz.desk() == ["lyon 3 -", "paris 2 -", "paris. 1 -", "pariss 1 1"]
+
+    wait(30s)
+    desk.click("Join")
+    expect quiz.desk().has("paris+pariss 3 1")
+  })
+}
+
+test "a join waits for the teacher's own mark, and isn't stopped by it" with test_tabs {
+  play(() => {
+    quiz = closed_capitals()
+    desk = open_desk(quiz)
+    desk.set_network(:late_request(2s), only: "/_calls/marking/give")
+    for control in ["Pick Paris", "Pick Pariss", "Give 2 to Paris"] { desk.click(control) }
+    expect desk.is_disabled("Join")
+    wait(5s)
+    desk.click("Join")
+    expect quiz.desk().has("paris+pariss 3 2")
+  })
+}
+
+test "a join raises a mark once, whatever the network does" with test_tabs {
+  play(() => {
+    quiz = released_capitals()
+    desk = open_desk(quiz)
+    press_join(desk, ["Paris", "Pariss"])
+    desk.type("Reason", "Same")
+    desk.set_network(
+      each(:lost_request(1), :lost_reply(1), :repeat(5s)),
+      only: "/_calls/joins/after_release",
+    )
+    desk.click("Join piles")
+    wait(45s)
+    expect desk.count(css("dialog")) == 0 and quiz.history("di") == ["correction 0 to 2: Same"]
+  })
+}
