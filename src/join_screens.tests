@@ -18,7 +18,9 @@ test "joined piles are marked once, and each student sees only their own spellin
     quiz = closed_capitals()
     desk = open_desk(quiz)
     expect desk.texts(css(".sheets")) == ["3", "2", "1", "1"]
-    press_join(desk, ["Paris", "Paris."])
+    expect desk.texts(css(".suggestion p")) == ["These may mean the same: “Paris”, “Paris.”"]
+    desk.click("Join “Paris”, “Paris.”")
+    expect desk.count(css(".suggestion")) == 0
     press_join(desk, ["Pariss", "Paris"])
     expect desk.texts(css(".sheets")) == ["4", "3"] and desk.is_visible("0 of 2 piles marked")
     expect desk.texts(css(".pile .written")) == ["Paris", "Paris.", "Pariss", "Lyon"]
@@ -84,6 +86,20 @@ test "only what differs is asked about" with test_tabs {
     desk.click("Join piles")
     expect quiz.desk().has("paris+pariss 3 2")
     expect desk.texts(css(".comment")) == [if comment == "" { "Good" } else { comment }]
+  })
+}
+
+test "a suggestion asks as any join does, and a chosen comment is kept to the letter"
+    with test_tabs {
+  play(() => {
+    (quiz, comment) = (closed_capitals(), " Good,\r\nbut\n  brief ")
+    quiz.give("Paris", 2, "Good")
+    quiz.give("Paris.", 2, comment)
+    desk = open_desk(quiz)
+    desk.click("Join “Paris”, “Paris.”")
+    desk.click(css("dialog label:last-child"))
+    desk.click("Join piles")
+    expect quiz.comments("Paris") == [comment, comment] and desk.count(css("dialog")) == 0
   })
 }
 

@@ -5,6 +5,7 @@ import ../../src/marking { QuestionPiles, ShownPile }
 import ./join_controls { JoinBar }
 import ./pile_row { PileRow, shown_points }
 import ./question_text { QuestionText }
+import ./suggestions { Suggestions }
 
 pub view QuestionDesk(
   quiz_id: Text,
@@ -35,6 +36,7 @@ pub view QuestionDesk(
         <span class="wide-only">" From a tick box, "<KeyCaps keys="enter"/>" goes to Join."</span>
       </p>
     }
+    <Suggestions piles={current.piles} is_marking={is_marking}/>
     <ol aria-label="Piles, largest first">
       for i, pile in current.piles key pile.id.wording {
         <PileRow
