@@ -21,6 +21,8 @@
 .pick { margin: -0.5rem -0.25rem -0.5rem -0.75rem; padding: 0.75rem }
 
 .face { display: flex; flex: 1 1 14rem; align-items: center; gap: 1.25rem }
+.pick + .face { flex-basis: 12rem }
+.face p { overflow-wrap: anywhere }
 .face .badge { margin-top: 0.25rem }
 .part { display: flex; flex-wrap: wrap; align-items: baseline; gap: 0 0.6rem }
 
