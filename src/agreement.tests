@@ -3,7 +3,9 @@
 import calls { CallError }
 import server/scenarios { TestClient }
 import ./appeals { Standing }
+import ./capitals { as_seen }
 import ./home
+import ./joins { Picked }
 import ./main { play }
 import ./quiz { Stage }
 import ./quizzes
@@ -18,6 +20,7 @@ table Topic | worth: Int {
 
 // Each pupil has their own way of typing a word.
 table Word | wording: Str | by_ann: Str | by_bo: Str | by_cy: Str {
+  air      | "air"        | "Air"       | "a ir"     | "AIR"
   co2      | "co2"        | "CO2"       | "co 2"     | " Co2"
   ether    | "éther"      | "éther"     | "ÉTHER"    | "e\u{301} ther"
   blank    | ""           | ""          | " "        | "\u{a0}"
@@ -28,8 +31,23 @@ fn Word.typed_by(self, pupil: Pupil) -> Text { [@by_ann, @by_bo, @by_cy][Int(pup
 type Score = Int where 0 <= it <= 3
 type Heap = (Topic, Word)
 
-type EarlyStep = answer(Pupil, Word, Word) | close | reopen | give(Heap, Score) | release
-type LateStep = appeal(Pupil, Topic) | decide_oldest(Score) | correct(Pupil, Topic, Score)
+// A join picks the piles of all but one pupil, or of all. Its Pupil has the mark to choose.
+type Regrouping = join(Topic, left_out: Pupil?, Pupil) | separate(Pupil, Topic)
+
+type EarlyStep =
+  | answer(Pupil, Word, Word)
+  | close
+  | reopen
+  | give(Heap, Score)
+  | release
+  | regroup(Regrouping)
+
+type LateStep =
+  | appeal(Pupil, Topic)
+  | decide_oldest(Score)
+  | correct(Pupil, Topic, Score)
+  | regroup(Regrouping)
+
 type EarlySteps = List<EarlyStep> where it.size <= 8
 type LateSteps = List<LateStep> where it.size <= 12
 
@@ -41,20 +59,35 @@ data Model {
   marks: Map<Heap, Int> = Map(),
   rulings: List<(Heap, Text)> = [],
   pleas: List<Plea> = [],
+  joined: List<List<Heap>> = [],
 }
 
 fn Model.heap(self, pupil: Pupil, topic: Topic) -> Heap {
   (topic, if @papers.get(pupil) is some(words) { words[Int(topic)] } else { Word.blank })
 }
 
-fn Model.size(self, heap: Heap) -> Int { @papers.count((_, words) => words[Int(heap.0)] == heap.1) }
-fn Model.points(self, heap: Heap) -> Int { @marks.get(heap) else 0 }
-fn Model.is_appealed(self, heap: Heap) -> Bool { @pleas.any(it => it.heap == heap and it.is_open) }
+// All the heaps that make one pile with this one, in alphabetical order.
+fn Model.pile(self, heap: Heap) -> List<Heap> {
+  (@joined.first_where(it => it.has(heap)) else return [heap]).sorted_by(it => it.1.wording)
+}
 
-// For each question, the largest comes first, and ties are in alphabetical order.
+fn Model.size(self, heap: Heap) -> Int {
+  @papers.count((pupil, _) => @pile(heap).has(@heap(pupil, heap.0)))
+}
+
+fn Model.points(self, heap: Heap) -> Int { @marks.get(heap) else 0 }
+
+fn Model.is_appealed(self, heap: Heap) -> Bool {
+  @pleas.any(it => @pile(heap).has(it.heap) and it.is_open)
+}
+
+// Each pile's first heap. For each question, the largest comes first, and ties are in alphabetical
+// order.
 fn Model.heaps(self) -> List<Heap> {
-  all: List<Heap> = [(:gas, :co2), (:gas, :ether), (:sugar, :co2), (:sugar, :ether)]
-  all.filter(heap => @size(heap) > 0).sorted_by(heap => -@size(heap))
+  all = Topic.all.flat_map(topic => Word.all.map(word => (topic, word)))
+  all
+    .filter(heap => heap.1 != :blank and @pile(heap)[0] == heap and @size(heap) > 0)
+    .sorted_by(heap => -@size(heap))
 }
 
 fn Model.total(self, pupil: Pupil) -> Int? {
@@ -73,8 +106,15 @@ fn Model.standing(self, pupil: Pupil, heap: Heap) -> Standing? {
 }
 
 fn Model.rule(edit self, heap: Heap, cause: Str, points: Int, reason: Str) {
-  @rulings.push((heap, "{cause} {@points(heap)} {points} {reason}"))
-  @marks[heap] = points
+  for part in @pile(heap) {
+    @rulings.push((part, "{cause} {@points(heap)} {points} {reason}"))
+  }
+
+  @give(heap, points)
+}
+
+fn Model.give(edit self, heap: Heap, points: Int) {
+  for part in @pile(heap) { @marks[part] = points }
 }
 
 fn Model.history(self, heap: Heap) -> List<Text> {
@@ -113,11 +153,12 @@ fn Trial.take_early(self, edit model: Model, step: EarlyStep) {
       model.stage = :open
     }
     :give(heap, points) => {
-      is_allowed = is_marking and model.heaps().has(heap) and points <= heap.0.worth
+      is_allowed = is_marking and model.heaps().has(model.pile(heap)[0]) and points <= heap.0.worth
       if attempt(is_allowed, () => @teacher.send(Server.marking.give(@pile(heap), points))) {
-        model.marks[heap] = points
+        model.give(heap, points)
       }
     }
+    :regroup(change) => @regroup(edit model, change)
     :release => {
       is_allowed = is_marking and model.heaps().all(heap => model.marks.has(heap))
       if attempt(is_allowed, () => @teacher.send(Server.stages.release(@id))) {
@@ -150,6 +191,7 @@ fn Trial.take_late(self, edit model: Model, step: LateStep) {
         model.rule(plea.heap, "appeal", points, reason)
       }
     }
+    :regroup(change) => @regroup(edit model, change)
     :correct(pupil, topic, points) => {
       heap = model.heap(pupil, topic)
       if heap.1 == :blank { return }
@@ -163,6 +205,59 @@ fn Trial.take_late(self, edit model: Model, step: LateStep) {
   }
 
   @compare(model)
+}
+
+fn Trial.regroup(self, edit model: Model, change: Regrouping) {
+  if model.stage == :open { return }  // There are no piles to pick from.
+  match change {
+    :join(topic, left_out, favorite) => {
+      heaps = Pupil.all.filter(it => it != left_out).map(it => model.pile(model.heap(it, topic))[0])
+      picked = Set.of(heaps.filter(it => it.1 != :blank)).into_list()
+      @join(edit model, picked, model.marks.get(model.heap(favorite, topic)))
+    }
+    :separate(pupil, topic) => {
+      heap = model.heap(pupil, topic)
+      if heap.1 == :blank { return }
+      separating = Server.joins.separate(Seen.of(@seen(heap)), heap.1.wording)
+      is_allowed = model.pile(heap).size > 1 and not model.is_appealed(heap)
+      if attempt(is_allowed, () => @teacher.send(separating)) {
+        for edit pile in model.joined { pile.retain(it => it != heap) }
+      }
+    }
+  }
+}
+
+fn Trial.seen(self, heap: Heap) -> Picked {
+  shown = copy @teacher.send(Server.marking.desk(@id)).questions[Int(heap.0)].piles
+  as_seen(
+    shown.first_where(it => it.has_wording(heap.1.wording)) else panic("it isn't on the desk")
+  )
+}
+
+fn Trial.join(self, edit model: Model, picked: [Heap], take favorite: Int?) {
+  seen = Seen.of(picked.map(heap => @seen(heap)))
+  marks = picked.filter_map(heap => model.marks.get(heap).map(it => Int(it)))
+  do_differ = marks.min() != marks.max()
+  if model.stage == :marking {
+    chosen: Int? = if do_differ { favorite } else { none }
+    is_allowed = picked.size > 1 and (not do_differ or marks.any(it => it == chosen))
+    joining = Server.joins.before_release(@id, seen, chosen, none)
+    if not attempt(is_allowed, () => @teacher.send(joining)) { return }
+    for heap in picked { model.give(heap, chosen else marks.first() else continue) }
+  } else {
+    appeals = picked.count(heap => model.is_appealed(heap))
+    is_allowed = picked.size > 1 and (appeals == 0 or (appeals == 1 and not do_differ))
+    joining = Server.joins.after_release(@id, seen, "Joined")
+    if not attempt(is_allowed, () => @teacher.send(joining)) { return }
+    highest = marks.max() else panic("they're marked")
+    for heap in picked {
+      if model.points(heap) < highest { model.rule(heap, "correction", highest, "Joined") }
+    }
+  }
+
+  whole = picked.flat_map(heap => model.pile(heap))
+  model.joined.retain(pile => not pile.any(heap => whole.has(heap)))
+  model.joined.push(whole)
 }
 
 fn Trial.compare(self, model: Model) {
@@ -195,13 +290,15 @@ fn Trial.compare_piles(self, model: Model) {
     expect shown.blanks == model.size((Topic.all[i], :blank))
     for at, pile in shown.piles {
       expect pile.size == model.size(heaps[at]) and pile.points == model.marks.get(heaps[at])
-      expect history(pile.parts[0].rulings) == model.history(heaps[at])
+      expect pile.has_open_appeal == model.is_appealed(heaps[at])
+      expect pile.parts.map(part => (part.wording, history(part.rulings)))
+        == model.pile(heaps[at]).map(heap => (Text(heap.1.wording), model.history(heap)))
     }
   }
 
   listed = @teacher.send(Server.hearings.list(@id))
   expect listed.map(it => (it.pile.id, it.argument, it.ruling is none))
-    == model.pleas.map(it => (@pile(it.heap), Text(it.by.name), it.is_open))
+    == model.pleas.map(it => (@pile(model.pile(it.heap)[0]), Text(it.by.name), it.is_open))
 }
 
 fn Trial.compare_gradebook(self, model: Model) {
@@ -237,6 +334,25 @@ test "a whole quiz goes as a plain model says" (
   late: LateSteps,
 ) with scenarios {
   set_time_limit(5m)
+  run_trial(first_papers, early, late)
+}
+
+// Drawn papers often leave too few piles to join, so here everyone writes something different.
+test "so does one whose piles are joined and separated between its other steps" (
+  first: Regrouping,
+  early: EarlySteps,
+  late: [(LateStep, Regrouping); 8],
+) with scenarios {
+  set_time_limit(5m)
+  marked: List<EarlyStep> = [:give((:gas, :air), 0), :give((:sugar, :co2), 2), :regroup(first)]
+  run_trial(
+    [(:air, :co2), (:co2, :ether), (:ether, :air)],
+    marked + early,
+    late.flat_map(((step, change)) => [step, LateStep.regroup(change)]),
+  )
+}
+
+fn run_trial(first_papers: [(Word, Word)?], early: [EarlyStep], late: [LateStep]) {
   play(() => {
     room = classroom()
     pupils = Pupil.all.map(pupil => room.enroll(pupil.name))

@@ -1,6 +1,8 @@
+import tasks
 import test_tabs { css }
-import server/scenarios
+import server/scenarios { kill, start }
 import ./account { signed_in }
+import ./appeals
 import ./capitals { as_seen, closed_capitals, released_capitals }
 import ./gradebook
 import ./main { play }
@@ -294,5 +296,44 @@ test "a separation is refused if the pile's mark, comment or join has changed" {
     before = quiz.piles()
     expect quiz.tess.send(separating) fails e and e.message == changed_since
     expect quiz.piles() == before
+  })
+}
+
+// ## At once, and through crashes
+
+test "of a join and two appeals that are sent at once, one is refused" {
+  set_time_limit(5m)
+  play(() => {
+    quiz = released_capitals()
+    joining = Server.joins.after_release(quiz.id, quiz.pick(["Paris.", "Pariss"]), none)
+    filing = Server.appeals.file(quiz.id, 0, Seen.of(0), "It's Paris.")
+    simulate(only: [], () => {
+      replies = tasks.map_index(3, i => {
+        if i == 2 {
+          quiz.tess.post_call(joining)
+        } else {
+          quiz.students[["cy", "di"][i]].post_call(filing)
+        }
+      })
+
+      expect replies.map(reply => reply.status()).sorted() == [200, 200, 400]
+      appealed = quiz.piles().filter(pile => pile.has_open_appeal).map(pile => pile.size)
+      expect if replies[2].status() == 200 { appealed == [2] } else { appealed == [1, 1] }
+    })
+  })
+}
+
+test "a join is saved whole and once, through crashes and a restart" {
+  set_time_limit(5m)
+  play(() => {
+    quiz = released_capitals()
+    joining = Server.joins.after_release(quiz.id, quiz.pick(["Paris", "Pariss"]), "Same")
+    same_call = quiz.tess.with_header("idempotency-key", "join")
+    _ = simulate(() => same_call.post_call(joining))
+    same_call.send(joining)
+    kill()
+    start([])
+    expect quiz.desk() == ["lyon 3 0", "paris+pariss 3 2", "paris. 1 0"]
+    expect quiz.history("di") == ["correction 0 to 2: Same"]
   })
 }
