@@ -3,10 +3,11 @@ import server/access_test { Customer }
 import server/scenarios { TestClient, anonymous }
 import server/two_worlds
 import ./account { joined, signed_in }
+import ./capitals { as_seen }
 import ./main { play }
 import ./people { invited }
 import ./marking { PileId }
-import ./school { Classroom, classroom, hand_in, plants, today_at }
+import ./school { Classroom, classroom, hand_in, picked_apart, plants, today_at }
 import ./classes
 import ./drafting
 import ./stages
@@ -14,6 +15,7 @@ import ./appeals
 import ./rulings
 import ./hearings
 import ./home
+import ./joins
 
 // The first two tests find each export by themselves. This one is about accounts, and fails if a
 // user can see or change another's, or use what's only for teachers or admins.
@@ -60,9 +62,13 @@ test "only teachers can tell what a student's email address is" with scenarios {
       () => admin.post_call(Server.people.invite("Ann", "amy@example.com", :student)),
     )
 
-    // two_worlds can't make up arguments for this.
+    // two_worlds can't make up arguments for these.
     pile = PileId { quiz_id: "ann@example.com", question: 0, wording: "ann@example.com" }
     _ = bo.post_call(Server.rulings.correct(pile, Seen.of(0), 1, "Hm."))
+    apart = picked_apart(pile.quiz_id, [pile.wording, "air"], 0)
+    _ = bo.post_call(Server.joins.before_release(pile.quiz_id, apart, none, none))
+    _ = bo.post_call(Server.joins.after_release(pile.quiz_id, apart, none))
+    _ = bo.post_call(Server.joins.separate(Seen.of(apart.value[0]), pile.wording))
   })
 }
 
@@ -86,7 +92,8 @@ fn set_up_users(name: Str) -> Customer {
   }
 }
 
-// A teacher and a student, with a quiz at each stage, so that every route has something to work on.
+// A teacher and two students, with a quiz at each stage, so that every route has something to work
+// on.
 fn set_up_class(name: Str) -> Customer {
   room = classroom("teacher-{name}")
   (teacher, student) = (room.teacher, room.enroll(name))
@@ -100,11 +107,13 @@ fn set_up_class(name: Str) -> Customer {
   teacher.send(Server.rulings.correct(pile, Seen.of(1), 0, "Reason {name}"))
 
   _ = marked_quiz(room, student, name)
+  classmate = room.enroll("classmate-{name}")
+  join_and_separate(room, student, classmate, name)
   hand_in(student, room.open_quiz(deadline: today_at("23:00")), "")
   _ = teacher.send(Server.drafting.update(room.draft_quiz(), Edit.of(plants, plants)))
   teacher.send(Server.drafting.delete(room.draft_quiz(), Seen.of(plants)))
   _ = (teacher.send(Server.hearings.list(released_id)), student.send(Server.home.attended()))
-  Customer { people: [teacher, student] }
+  Customer { people: [teacher, student, classmate] }
 }
 
 fn marked_quiz(room: Classroom, student: TestClient, answer: Str) -> Text {
@@ -114,4 +123,32 @@ fn marked_quiz(room: Classroom, student: TestClient, answer: Str) -> Text {
   room.teacher.send(Server.marking.give(PileId { quiz_id: id, question: 0, wording: answer }, 0))
   room.teacher.send(Server.marking.give_rest_zero(id, 1, [answer]))
   id
+}
+
+// This leaves piles that can be joined, before a release and after one, and one to separate.
+fn join_and_separate(room: Classroom, student: TestClient, classmate: TestClient, name: Str) {
+  teacher = room.teacher
+  for (is_released, stays_joined) in [(false, false), (true, false), (false, true)] {
+    id = room.open_quiz()
+    hand_in(student, id, name)
+    hand_in(classmate, id, "{name}.")
+    teacher.send(Server.stages.close(id))
+    teacher.send(Server.marking.give_rest_zero(id, 0, [name, "{name}."]))
+    _ = teacher.send(Server.marking.set_comment(seen_piles(teacher, id)[0].id, Edit.of("", name)))
+    apart = Seen.of(seen_piles(teacher, id))
+    if is_released {
+      teacher.send(Server.stages.release(id))
+      teacher.send(Server.joins.after_release(id, apart, "Reason {name}"))
+    } else {
+      teacher.send(Server.joins.before_release(id, apart, 0, name))
+    }
+
+    if not stays_joined {
+      teacher.send(Server.joins.separate(Seen.of(seen_piles(teacher, id)[0]), name))
+    }
+  }
+}
+
+fn seen_piles(teacher: TestClient, id: Str) -> List<joins.Picked> {
+  teacher.send(Server.marking.desk(id)).questions[0].piles.map(as_seen)
 }

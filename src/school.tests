@@ -7,6 +7,7 @@ import ./appeals
 import ./classes
 import ./drafting
 import ./home
+import ./joins { Picked, PickedPart }
 import ./marking { PileId }
 import ./papers { Answer, Sheet }
 import ./people { invited }
@@ -64,6 +65,19 @@ pub fn sheet(gas: Str, sugar: Str) -> Sheet {
 pub fn hand_in(student: TestClient, quiz_id: Str, gas: Str, sugar: Str = "") {
   saved = student.send(Server.papers.mine(quiz_id)).sheet
   _ = student.send(Server.papers.hand_in(quiz_id, Edit.of(saved, sheet(gas, sugar))))
+}
+
+// How a teacher sees a pile of the first question that has these wordings, and no comment.
+pub fn picked(quiz_id: Str, wordings: [Str], points: Int?) -> Picked {
+  Picked {
+    id: PileId { quiz_id, question: 0, wording: wordings[0] },
+    points,
+    parts: wordings.map(wording => PickedPart { wording, comment: "" }),
+  }
+}
+
+pub fn picked_apart(quiz_id: Str, wordings: [Str], points: Int?) -> Seen<List<Picked>> {
+  Seen.of(wordings.map(wording => picked(quiz_id, [wording], points)))
 }
 
 pub data Sitting {

@@ -5,16 +5,20 @@ import test_tabs { css }
 import server/scenarios { Reply, TestClient }
 import server/two_worlds
 import ./appeals
+import ./capitals { as_seen }
 import ./classes
 import ./drafting
 import ./hearings
+import ./joins
 import ./main { play }
 import ./marking { PileId }
 import ./papers
 import ./people
 import ./quizzes
 import ./rulings
-import ./school { Classroom, classroom, closed_quiz, hand_in, plants, released_quiz, sheet }
+import ./school {
+  Classroom, classroom, closed_quiz, hand_in, picked, picked_apart, plants, released_quiz, sheet,
+}
 import ./stages
 
 with scenarios
@@ -43,6 +47,13 @@ fn pry(outsider: TestClient, room: Classroom, id: Str) {
       _ = outsider.post_call(Server.rulings.correct(pile, Seen.of(guess), 0, "Hm."))
     }
   }
+
+  for guess in [none, some(0), some(1), some(2)] {
+    apart = picked_apart(id, ["air", "co2"], guess)
+    _ = outsider.post_call(Server.joins.before_release(id, apart, none, none))
+    _ = outsider.post_call(Server.joins.after_release(id, apart, "Hm."))
+    _ = outsider.post_call(Server.joins.separate(Seen.of(picked(id, ["co2"], guess)), "co2"))
+  }
 }
 
 // At the secret's stage some of those can only be refused, and a reply that succeeds could tell
@@ -54,12 +65,17 @@ fn sit_another_quiz(room: Classroom, student: TestClient) {
   _ = teacher.send(Server.drafting.update(id, Edit.of(plants, plants)))
   teacher.send(Server.stages.open(id, Seen.of(plants), none))
   hand_in(student, id, "CO2")
+  hand_in(room.enroll("zed"), id, "Air")
   teacher.send(Server.stages.close(id))
-  teacher.send(Server.marking.give_rest_zero(id, 0, ["co2"]))
+  teacher.send(Server.joins.before_release(id, picked_apart(id, ["air", "co2"], none), none, none))
+  teacher.send(Server.joins.separate(Seen.of(picked(id, ["air", "co2"], none)), "air"))
+  teacher.send(Server.marking.give_rest_zero(id, 0, ["air", "co2"]))
   teacher.send(Server.marking.give(pile, 0))
   _ = teacher.send(Server.marking.set_comment(pile, Edit.of("", "Hm.")))
   teacher.send(Server.stages.release(id))
   teacher.send(Server.rulings.correct(pile, Seen.of(0), 1, "Hm."))
+  both = teacher.send(Server.marking.desk(id)).questions[0].piles.map(as_seen)
+  teacher.send(Server.joins.after_release(id, Seen.of(both), "Hm."))
   student.send(Server.appeals.file(id, 0, Seen.of(1), "Why?"))
 }
 
@@ -124,11 +140,46 @@ test "a student can't tell what someone in their pile argued" {
   })
 }
 
+test "a student whose mark is raised by a join can't tell what their answer was joined with" {
+  set_time_limit(5m)
+  two_worlds.run(play, worlds => {
+    room = classroom()
+    (teacher, id, bo) = (room.teacher, room.open_quiz(), room.enroll("bo"))
+    hand_in(bo, id, "CO2")
+    for (name, gas) in [("ann", "Air"), ("cy", "Smoke"), ("di", "Smoke")] {
+      hand_in(room.enroll(name), id, gas)
+    }
+
+    teacher.send(Server.stages.close(id))
+    for (wording, points) in [("co2", 0), ("air", 1), ("smoke", 1)] {
+      teacher.send(Server.marking.give(PileId { quiz_id: id, question: 0, wording }, points))
+    }
+
+    teacher.send(Server.stages.release(id))
+    joinings = ["air", "smoke"].map(other => {
+      Server.joins.after_release(
+        id,
+        Seen.of([picked(id, ["co2"], 0), picked(id, [other], 1)]),
+        "Fine.",
+      )
+    })
+
+    _ = worlds.secretly_either(
+      owner: teacher,
+      outsiders: [bo],
+      () => teacher.post_call(joinings[0]),
+      () => teacher.post_call(joinings[1]),
+    )
+    pry(bo, room, id)
+    sit_another_quiz(room, bo)
+  })
+}
+
 // This answer holds up the release, after which the teacher is meant to see each student's total.
 const never_marked = "Starch"
 
 test "a teacher can't tell who has handed in, even by removing a student" {
-  set_time_limit(5m)
+  set_time_limit(10m)
   is_closed = each(false, true)  // They could close it, look, and reopen it.
   two_worlds.run(play, worlds => {
     room = classroom()
