@@ -134,13 +134,18 @@ fn join_and_separate(room: Classroom, student: TestClient, classmate: TestClient
     hand_in(classmate, id, "{name}.")
     teacher.send(Server.stages.close(id))
     teacher.send(Server.marking.give_rest_zero(id, 0, [name, "{name}."]))
-    _ = teacher.send(Server.marking.set_comment(seen_piles(teacher, id)[0].id, Edit.of("", name)))
+    for was in ["", "Hm."] {  // The test needs one that works again when it's repeated.
+      _ = teacher.send(
+        Server.marking.set_comment(seen_piles(teacher, id)[0].id, Edit.of(was, "Hm."))
+      )
+    }
+
     apart = Seen.of(seen_piles(teacher, id))
     if is_released {
       teacher.send(Server.stages.release(id))
       teacher.send(Server.joins.after_release(id, apart, "Reason {name}"))
     } else {
-      teacher.send(Server.joins.before_release(id, apart, 0, name))
+      teacher.send(Server.joins.before_release(id, apart, 0, "Hm."))
     }
 
     if not stays_joined {

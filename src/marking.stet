@@ -75,8 +75,8 @@ fn question_piles(db: State, taught: TaughtQuiz, position: Int) -> QuestionPiles
 
   question = taught.quiz.content.questions[position]
   model_wording = piles.wording_of(piles.without_zero_width_spaces(question.model_answer))
-  matched = Map.of(access.piles_of(db, taught, position), it => (copy it.wording, copy it))
-  firsts = Set.of(matched.keys().map(wording => db.parts_of((taught.id, position, wording))[0]))
+  matched = access.piles_of(db, taught, position)
+  firsts = Set.of(matched.map(pile => db.parts_of((taught.id, position, pile.wording))[0]))
   var shown = firsts.map(first => shown_pile(db, first, matched, model_wording))
   shown.sort_by(pile => pile.id.wording[..])
   shown.sort_by(pile => -pile.size)
@@ -84,18 +84,14 @@ fn question_piles(db: State, taught: TaughtQuiz, position: Int) -> QuestionPiles
   QuestionPiles { question, piles: shown, blanks }
 }
 
-fn shown_pile(
-  db: State,
-  first: PileKey,
-  matched: Map<Text, Pile>,
-  model_wording: Str,
-) -> ShownPile {
+fn shown_pile(db: State, first: PileKey, matched: [Pile], model_wording: Str) -> ShownPile {
   parts = db.parts_of(first).map(key => {
     mark = db.marks.get(key)
+    found = matched.first_where(pile => pile.wording == key.2)
     Part {
       wording: key.2,
-      size: matched.get(key.2)?.answers.size else 0,
-      spellings: matched.get(key.2)?.spellings() else [key.2],
+      size: found?.answers.size else 0,
+      spellings: found?.spellings() else [key.2],
       comment: mark?.comment else "",
       rulings: (mark?.rulings else []).map(rulings.shown),
     }

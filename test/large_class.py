@@ -3,63 +3,12 @@
 
 Everyone joins from one address, as a school does, and every answer is as long as it may be.
 """
-import json
-import os
-import re
-import subprocess
 import time
-import urllib.error
-import urllib.request
 from concurrent.futures import ThreadPoolExecutor
-from pathlib import Path
 
-STUDENTS, QUESTIONS, PASSWORD = 120, 50, "a long password"
-URL, LOG = os.environ["URL"].rstrip("/"), Path("server.log")
+from served import as_seen, hand_in, new_student, running_server, signed_in
 
-
-class Client:
-    def __init__(self):
-        self.opener = urllib.request.build_opener(
-            urllib.request.HTTPCookieProcessor(), urllib.request.ProxyHandler({})
-        )
-
-    def call(self, export, **arguments):
-        headers = {"content-type": "application/json", "origin": URL}
-        request = urllib.request.Request(f"{URL}/_calls/{export}", json.dumps(arguments).encode(), headers)
-        try:
-            return json.load(self.opener.open(request, timeout=60))
-        except urllib.error.HTTPError as refusal:
-            raise AssertionError(f"{export}: {refusal.code} {refusal.read()}") from None
-
-
-def wait_for(attempt):
-    for _ in range(3000):
-        if result := attempt():
-            return result
-        time.sleep(0.02)
-    raise TimeoutError(LOG.read_text()[-2000:])
-
-
-def is_serving():
-    try:
-        return Client().opener.open(f"{URL}/healthz", timeout=5)
-    except OSError:
-        return False
-
-
-def new_student(number):
-    student, email = Client(), f"student{number}@example.com"
-    details = dict(name=f"Student {number}", email=email, password=PASSWORD)
-    student.call("account/join", **details)
-    mail = wait_for(lambda: re.search(rf"{email}.*?\b(\w{{4}}-\w{{4}}-\w{{4}})\b", LOG.read_text(), re.S))
-    student.call("account/join", code=mail[1], **details)
-    return student
-
-
-def hand_in(student, quiz, answer):
-    blank = student.call("papers/mine", id=quiz)["sheet"]
-    filled = {"answers": [{"question": i, "text": answer} for i in range(QUESTIONS)]}
-    student.call("papers/hand_in", id=quiz, change={"was": blank, "now": filled})
+STUDENTS, QUESTIONS = 120, 50
 
 
 def timed(client, export, **arguments):
@@ -70,8 +19,7 @@ def timed(client, export, **arguments):
 
 
 def run_quiz():
-    teacher = Client()
-    teacher.call("account/sign_in", email="admin@example.com", password=PASSWORD)
+    teacher = signed_in("admin")
     class_id = teacher.call("classes/add", name="Lecture")
     code = teacher.call("classes/roster", id=class_id)["code"]
     questions = [{"id": i, "prompt": "?" * 1000, "worth": 9} for i in range(QUESTIONS)]
@@ -96,18 +44,27 @@ def run_quiz():
         wordings = [pile["id"]["wording"] for pile in piles]
         teacher.call("marking/give_rest_zero", id=quiz, question=i, wordings=wordings)
 
+    def piles_of(question):
+        return teacher.call("marking/desk", id=quiz)["questions"][question]["piles"]
+
+    # All the first question's wrong answers become one pile, with the longest comment.
+    teacher.call("marking/set_comment", pile=piles_of(0)[1]["id"], change={"was": "", "now": "😀" * 300})
+    timed(teacher, "joins/before_release", id=quiz, seen=[as_seen(pile) for pile in piles_of(0)[1:]])
+    timed(teacher, "marking/give", pile=piles_of(0)[0]["id"], points=0)
+
     timed(teacher, "stages/release", id=quiz)
     grades = timed(teacher, "gradebook/of_quiz", id=quiz)["grades"]
     scorers = {grade["name"]: grade["total"] for grade in grades if grade["total"] > 0}
     assert len(grades) == STUDENTS and scorers == {"Student 0": 450, "Student 1": 450}
 
+    # Joining that to the right answer raises everyone, and a pair who leave keep their mark.
+    timed(teacher, "joins/after_release", id=quiz, seen=[as_seen(pile) for pile in piles_of(0)], reason="😀" * 300)
+    [joined] = piles_of(0)
+    timed(teacher, "joins/separate", seen=as_seen(joined), wording=joined["parts"][-1]["wording"])
+    timed(teacher, "rulings/correct", pile=joined["id"], seen=9, points=8, reason="😀" * 300)
+    totals = sorted(grade["total"] for grade in teacher.call("gradebook/of_quiz", id=quiz)["grades"])
+    assert totals == [8] * (STUDENTS - 4) + [9, 9, 449, 449]
 
-settings = {"ADMIN_EMAIL": "admin@example.com", "ADMIN_PASSWORD": PASSWORD, "SMTP": "log"}
-with LOG.open("w") as log:
-    server = subprocess.Popen([os.environ["PROGRAM"]], env=os.environ | settings, stdout=log, stderr=log)
-try:
-    wait_for(is_serving)
+
+with running_server():
     run_quiz()
-finally:
-    server.terminate()
-    server.wait()
