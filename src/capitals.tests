@@ -4,7 +4,7 @@ import server/scenarios { TestClient }
 import ./appeals
 import ./drafting
 import ./hearings
-import ./joins { Picked, PickedPart }
+import ./joins { Picked }
 import ./marking { PileId, ShownPile }
 import ./papers { OwnPaper }
 import ./piles
@@ -81,8 +81,8 @@ pub fn Capitals.give(self, answer: Str, points: Int, comment: Str? = none) {
 }
 
 pub fn as_seen(pile: ShownPile) -> Picked {
-  parts = pile.parts.map(part => PickedPart { wording: part.wording, comment: part.comment })
-  Picked { id: pile.id, points: pile.points, parts }
+  wordings = pile.parts.map(part => part.wording)
+  Picked { id: pile.id, wordings, points: pile.points, comment: pile.parts[0].comment }
 }
 
 pub fn Capitals.pick(self, picked: [Str]) -> Seen<List<Picked>> {

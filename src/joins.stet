@@ -9,9 +9,9 @@ import ./stages
 import ./state { Join, State }
 import ./texts { Comment, Reason }
 
-// What the teacher saw of a pile, and decided on. Its parts are in alphabetical order.
-pub data Picked { id: PileId, points: Points?, parts: List<PickedPart> }
-pub data PickedPart { wording: Text, comment: Comment }
+// What the teacher saw of a pile, and decided on. The first part's comment stands for them all,
+// since they're the same until the release, and can't change after it.
+pub data Picked { id: PileId, wordings: List<Text>, points: Points?, comment: Comment }
 
 // `points` and `comment` are the teacher's choices, and are only needed where the piles differ.
 export mutation before_release(
@@ -125,11 +125,9 @@ fn as_it_is(db: State, pile: PileId) -> Picked {
   parts = db.parts_of(pile.key())
   Picked {
     id: PileId { ..pile, wording: parts[0].2 },
-    points: db.marks.get(pile.key())?.points(),
-    parts: parts.map(part => PickedPart {
-      wording: part.2,
-      comment: db.marks.get(part)?.comment else "",
-    }),
+    wordings: parts.map(part => part.2),
+    points: db.marks.get(parts[0])?.points(),
+    comment: db.marks.get(parts[0])?.comment else "",
   }
 }
 

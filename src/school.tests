@@ -7,7 +7,7 @@ import ./appeals
 import ./classes
 import ./drafting
 import ./home
-import ./joins { Picked, PickedPart }
+import ./joins { Picked }
 import ./marking { PileId }
 import ./papers { Answer, Sheet }
 import ./people { invited }
@@ -71,8 +71,9 @@ pub fn hand_in(student: TestClient, quiz_id: Str, gas: Str, sugar: Str = "") {
 pub fn picked(quiz_id: Str, wordings: [Str], points: Int?) -> Picked {
   Picked {
     id: PileId { quiz_id, question: 0, wording: wordings[0] },
+    wordings: wordings.map(wording => Text(wording)),
     points,
-    parts: wordings.map(wording => PickedPart { wording, comment: "" }),
+    comment: "",
   }
 }
 

@@ -58,8 +58,8 @@ def hand_in(student, quiz, answer):
 
 
 def as_seen(pile):
-    parts = [{"wording": part["wording"], "comment": part["comment"]} for part in pile["parts"]]
-    return {"id": pile["id"], "points": pile.get("points"), "parts": parts}
+    wordings, comment = [part["wording"] for part in pile["parts"]], pile["parts"][0]["comment"]
+    return {"id": pile["id"], "wordings": wordings, "points": pile.get("points"), "comment": comment}
 
 
 def signed_in(name):

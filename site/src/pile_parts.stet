@@ -1,5 +1,5 @@
 // What the page works out from a pile's parts, of which a joined pile has several.
-import ../../src/joins { Picked, PickedPart }
+import ../../src/joins { Picked }
 import ../../src/marking { Part, ShownPile }
 import ../../src/rulings { ShownRuling }
 import ./wording
@@ -29,8 +29,8 @@ pub fn audience(pile: ShownPile, has_it: fn(Part) -> Bool) -> Text? {
 }
 
 pub fn as_picked(pile: ShownPile) -> Picked {
-  parts = pile.parts.map(part => PickedPart { wording: part.wording, comment: part.comment })
-  Picked { id: pile.id, points: pile.points, parts }
+  wordings = pile.parts.map(part => part.wording)
+  Picked { id: pile.id, wordings, points: pile.points, comment: pile.parts[0].comment }
 }
 
 // A join or a separation waits for a mark that's on its way, which would make it out of date.
