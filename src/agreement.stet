@@ -5,7 +5,7 @@ import server/backend { Tx, User }
 import ./access
 import ./gradebook
 import ./hearings
-import ./mark { PileKey, Points }
+import ./mark { pile_key, PileKey, Points }
 import ./marking { PileId }
 import ./papers
 import ./piles
@@ -54,7 +54,7 @@ spec fn do_papers_fit(db: State, id: Str) -> Bool {
 // A quiz that's being marked can be released just when every pile on the teacher's desk has a mark.
 pub fn release_needs_just_the_desk(teacher: User, edit db: State, id: Text) -> ProofOnly<Bool>
     fails nothing {
-  proved require do_papers_fit(db, id)
+  proved require do_papers_fit(db, id) and db.does_each_pile_agree()
   claim result
 
   desk = marking.desk(teacher, db, id) catch _ { return proof_only(true) }
@@ -104,6 +104,24 @@ pub fn matching_answers_agree(ann: User, bo: User, db: State, id: Text, question
   hers.points == his.points and hers.comment == his.comment and hers.rulings == his.rulings
 }
 
+// So are two whose answers have been joined, as far as the mark goes.
+pub fn joined_answers_agree(
+  ann: User,
+  bo: User,
+  db: State,
+  id: Text,
+  question: Int,
+) -> ProofOnly<Bool> {
+  proved require db.does_each_pile_agree()
+  claim result
+
+  hers = results_of(ann, db, id)?.answers.get(question) else return proof_only(true)
+  his = results_of(bo, db, id)?.answers.get(question) else return proof_only(true)
+  one = pile_key(id, question, hers.text) else return proof_only(true)
+  other = pile_key(id, question, his.text) else return proof_only(true)
+  proof_only(not db.is_one_pile(one, other) or hers.points == his.points)
+}
+
 // A student's answer has a pile on the teacher's desk, with the mark that the student is shown.
 pub fn desk_agrees_with_student(
   teacher: User,
@@ -112,6 +130,7 @@ pub fn desk_agrees_with_student(
   id: Text,
   question: Int,
 ) -> Bool fails nothing {
+  proved require db.does_each_pile_agree()
   claim result
 
   desk = marking.desk(teacher, db, id) catch _ { return true }
@@ -120,8 +139,8 @@ pub fn desk_agrees_with_student(
   if wording.is_empty() { return answer.points == 0 }
   shown = desk.questions.get(question) else return false
   prove db.wrote(student.id, (id, question, wording))
-  prove any pile in shown.piles { pile.id.wording == wording }
-  shown.piles.first_where(pile => pile.id.wording == wording)?.points == answer.points
+  prove any pile in shown.piles { pile.has_wording(wording) }
+  shown.piles.first_where(pile => pile.has_wording(wording))?.points == answer.points
 }
 
 // The gradebook lists a student who has results, with the total that they're shown.
@@ -142,6 +161,7 @@ pub fn gradebook_agrees_with_student(teacher: User, student: User, db: State, id
 
 // A student in the pile is shown the new mark and the reason. Any other answer's mark is unchanged.
 spec fn is_told(
+  db: State,
   before: Results?,
   after: Results?,
   id: Str,
@@ -152,10 +172,8 @@ spec fn is_told(
   was = before else return true
   now = after else return false
   now.answers.size == was.answers.size and every i, answer in now.answers {
-    if id == pile.0
-        and i == pile.1
-        and piles.wording_of(answer.text) == pile.2
-        and not pile.2.is_empty() {
+    if db.is_one_pile(pile, (id, i, piles.wording_of(answer.text)))
+        and not piles.wording_of(answer.text).is_empty() {
       answer.points == points
         and answer.rulings.size == was.answers[i].rulings.size + 1
         and answer.rulings.last() is some(ruling)
@@ -187,7 +205,7 @@ pub fn appeal_reaches_just_its_pile(
   }
 
   after = results_of(student, db, id)
-  proof_only(is_told(before, after, id, pile, points, reason))
+  proof_only(is_told(db, before, after, id, pile, points, reason))
 }
 
 pub fn correction_reaches_just_its_pile(
@@ -209,5 +227,5 @@ pub fn correction_reaches_just_its_pile(
   }
 
   after = results_of(student, db, id)
-  proof_only(is_told(before, after, id, pile.key(), points, reason))
+  proof_only(is_told(db, before, after, id, pile.key(), points, reason))
 }

@@ -23,20 +23,49 @@ export mutation before_release(
   points: Points?,
   comment: Comment?,
 ) {
+  claim if succeeds { joins_just(old db, db, seen.value) }
+  claim if succeeds { takes_one_of_their_marks(old db, db, seen.value) }
+
+  // A mark that was given only changes if the teacher chose another.
+  claim every part: PileKey {
+    if succeeds and was_picked(old db, seen.value, part) and (old db).marks.row(part) is some(was) {
+      db.marks.row(part)?.points() == (points else was.points())
+    }
+  }
+
   taught = access.taught_quiz(db, user, id)
   stages.check_is_marking(taught.quiz)
   check_can_join(db, taught, seen)
-  parts = unite(edit db, seen.value, Join { id: tx.new_id() })
-  marks = parts.filter_map(part => db.marks.get(part))
-  given = settle("marks", marks.map(mark => mark.points()), points) else return
+  pile = unite(edit db, seen.value, Join { id: tx.new_id() })
+  marks = db.parts_of(pile).filter_map(part => db.marks.get(part))
+  all_points = marks.map(mark => mark.points())
+  prove every part: PileKey {
+    if db.is_one_pile(pile, part) and db.marks.row(part) is some(was) {
+      all_points.has(was.points())
+    }
+  }
+
+  given = settle("marks", all_points, points) else return
+  prove any part: PileKey {
+    was_picked(old db, seen.value, part) and db.marks.row(part)?.points() == given
+  }
+
   comments = marks.map(mark => mark.comment).filter(it => not it.is_blank())
   mark = Mark { given, comment: settle("comments", comments, comment) else "" }
-  marking.check_points(taught.quiz, seen.value[0].id.question, given)
-  for part in parts { db.marks.put(part, mark) }
+  marking.check_points(taught.quiz, pile.1, given)
+  db.set_mark(pile, mark)
 }
 
 // The value that was chosen, or else the one that all agree on. It's none if there aren't any.
 fn settle<T: Equal + Copy + Owned>(noun: Str, values: [T], chosen: T?) -> T? {
+  claim if succeeds {
+    if result is some(value) { values.has(value) } else { values.is_empty() }
+  }
+
+  claim if succeeds {
+    every value in values { result == (chosen else value) }
+  }
+
   if chosen is some(value) and values.has(value) { return value }
   if chosen is none and values.all(it => it == values[0]) { return values.first() }
   fail calls.invalid("Choose one of those piles' {noun}.")
@@ -51,42 +80,84 @@ export mutation after_release(
   seen: Seen<List<Picked>>,
   reason: Reason?,
 ) {
+  claim if succeeds { joins_just(old db, db, seen.value) }
+  claim if succeeds { takes_one_of_their_marks(old db, db, seen.value) }
+
+  // No mark is lowered, and nobody loses a comment or a ruling, or gets another wording's.
+  claim every part: PileKey {
+    if succeeds and (old db).marks.row(part) is some(was) {
+      db.marks.row(part) is some(now) and (now == was or is_raised(was, now, reason))
+    }
+  }
+
   taught = access.taught_quiz(db, user, id)
   if taught.quiz.stage != :released { fail calls.invalid("The results haven't been released yet.") }
   check_can_join(db, taught, seen)
-  parts = unite(edit db, seen.value, Join { id: tx.new_id() })
-  highest = parts.map(part => db.released_mark(part).points()).max() else panic("a pile has a part")
-  rising = parts.filter(part => db.released_mark(part).points() < highest)
-  if parts.first_where(part => db.is_part_appealed(part)) is some(appealed) {
-    if parts.any(part => part != appealed and db.is_part_appealed(part)) {
-      fail calls.invalid("More than one of those piles has an open appeal. Rule on them first.")
-    }
+  pile = unite(edit db, seen.value, Join { id: tx.new_id() })
+  parts = db.parts_of(pile)
+  best = parts.max_by(part => db.released_mark(part).points()) else panic("a pile has a part")
+  highest = db.released_mark(best).points()
+  prove was_picked(old db, seen.value, best)
+  prove every part: PileKey {
+    if db.is_one_pile(pile, part) and db.marks.row(part) is some(mark) { mark.points() <= highest }
+  }
 
-    if not rising.is_empty() {
+  if parts.any(part => db.marks.get(part)?.points() != highest) {
+    if db.has_open_appeal(pile) {
       fail calls.invalid(
         "Those piles have different marks, and one has an open appeal. Rule on that first."
       )
     }
+
+    why = reason
+      else fail calls.invalid("Give a reason, since this raises a mark.", field: "reason")
+    marking.check_points(taught.quiz, pile.1, highest)
+    raise(edit db, pile, highest, why, tx.now)
   }
 
-  marking.check_points(taught.quiz, seen.value[0].id.question, highest)
-  for part in rising {
-    mark = db.released_mark(part)
-    ruling = Ruling {
-      cause: :correction,
-      from: mark.points(),
-      to: highest,
-      reason: reason
-        else fail calls.invalid("Give a reason, since this raises a mark.", field: "reason"),
-      at: tx.now,
+  prove every part: PileKey {
+    if db.is_one_pile(pile, part) { db.marks.row(part)?.points() == highest }
+  }
+}
+
+// Corrects each part that's below `to`, from its own mark.
+fn raise(edit db: State, pile: PileKey, to: Points, reason: Reason, at: Moment) {
+  claim every part: PileKey {
+    if db.is_one_pile(pile, part) {
+      is_raised_if_below(old db, db, part, to, reason)
+    } else {
+      identical(db.marks.row(part), (old db).marks.row(part))
+    }
+  }
+
+  parts = db.parts_of(pile)
+  for done, part in parts {
+    invariant every key: PileKey {
+      if parts[..done].has(key) {
+        is_raised_if_below(old db, db, key, to, reason)
+      } else {
+        identical(db.marks.row(key), (old db).marks.row(key))
+      }
     }
 
-    db.marks.put(part, mark.after(ruling))
+    mark = db.released_mark(part)
+    ruling = Ruling { cause: :correction, from: mark.points(), to, reason, at }
+    if mark.points() < to { db.marks.put(part, mark.after(ruling)) }
   }
 }
 
 // The wording has a Mark of its own, so it keeps its mark, comment and rulings.
 export mutation separate(user: User, edit db: State, seen: Seen<Picked>, wording: Text) {
+  claim identical(db.marks, (old db).marks) and identical(db.appeals, (old db).appeals)
+
+  // That wording is left by itself, and all the others are joined just as they were.
+  spec leaver = PileId { ..seen.value.id, wording }.key()
+  claim every a: PileKey, b: PileKey {
+    if succeeds and a != b {
+      db.is_one_pile(a, b) == ((old db).is_one_pile(a, b) and a != leaver and b != leaver)
+    }
+  }
+
   pile = seen.value.id
   quiz = access.taught_quiz(db, user, pile.quiz_id).quiz
   if quiz.stage != :released { stages.check_is_marking(quiz) }
@@ -134,10 +205,106 @@ fn as_it_is(db: State, pile: PileId) -> Picked {
 const changed_since =
   "A mark, a comment or a join there has changed since you saw it. Look again first."
 
-// Makes one pile of these, and returns its parts. The caller has to give them one mark, or fail.
-fn unite(edit db: State, picked: [Picked], join: Join) -> List<PileKey> {
+// Makes one pile of these, and returns it. The caller has to give it one mark, or fail.
+fn unite(edit db: State, picked: [Picked], join: Join) -> PileKey {
+  proved require every pile in picked {
+    pile.id.quiz_id == picked[0].id.quiz_id and pile.id.question == picked[0].id.question
+  }
+
+  claim if succeeds { joins_just(old db, db, picked) }
+  claim every part: PileKey {
+    if succeeds {
+      db.is_one_pile(result, part) == was_picked(old db, picked, part)
+    }
+  }
+
+  claim every part: PileKey {
+    if succeeds {
+      db.is_one_pile(result, part) or identical(db.joins.row(part), (old db).joins.row(part))
+    }
+  }
+
   first = picked[0].id.key()
   if db.joins.count_by(it => it.pile, (first.0, first.1, join.id)) > 0 { panic("the id is new") }
-  for part in picked.flat_map(pile => db.parts_of(pile.id.key())) { db.joins.put(part, join) }
-  db.parts_of(first)
+  parts = picked.flat_map(pile => db.parts_of(pile.id.key()))
+  prove every key: PileKey { parts.has(key) == was_picked(db, picked, key) }
+  prove every key: PileKey {
+    if key.0 == first.0 and key.1 == first.1 { db.joins.row(key) != join }
+  }
+
+  for done, part in parts {
+    invariant every key: PileKey {
+      identical(
+        db.joins.row(key),
+        if parts[..done].has(key) { some(join) } else { (old db).joins.row(key) },
+      )
+    }
+
+    db.joins.put(part, join)
+  }
+
+  if db.has_two_appealed_parts(first) {
+    fail calls.invalid("More than one of those piles has an open appeal. Rule on them first.")
+  }
+
+  first
+}
+
+// ## What a join claims
+
+spec fn was_picked(before: State, picked: [Picked], part: PileKey) -> Bool {
+  any pile in picked { before.is_one_pile(pile.id.key(), part) }
+}
+
+// The picked piles are now one. No other pile's wordings or marks have changed, and no appeal.
+spec fn joins_just(before: State, after: State, picked: [Picked]) -> Bool {
+  keeps_other_marks = every part: PileKey {
+    was_picked(before, picked, part) or identical(after.marks.row(part), before.marks.row(part))
+  }
+
+  joins_no_others = every a: PileKey, b: PileKey {
+    after.is_one_pile(a, b)
+      == (before.is_one_pile(a, b)
+        or (was_picked(before, picked, a) and was_picked(before, picked, b)))
+  }
+
+  keeps_other_marks and joins_no_others and identical(after.appeals, before.appeals)
+}
+
+spec fn takes_one_of_their_marks(before: State, after: State, picked: [Picked]) -> Bool {
+  every part: PileKey {
+    if was_picked(before, picked, part) {
+      any source: PileKey {
+        was_picked(before, picked, source)
+          and before.marks.row(source)?.points() == after.marks.row(part)?.points()
+      }
+    }
+  }
+}
+
+spec fn is_raised(was: Mark, now: Mark, reason: Reason?) -> Bool {
+  ruling = now.rulings.last() else return false
+  now == was.after(ruling)
+    and now.comment == was.comment
+    and now.rulings == was.rulings + [ruling]
+    and ruling.cause == :correction
+    and ruling.reason == reason
+    and ruling.from == was.points()
+    and now.points() > was.points()
+}
+
+spec fn is_raised_if_below(
+  before: State,
+  after: State,
+  part: PileKey,
+  to: Points,
+  reason: Reason,
+) -> Bool {
+  was = before.marks.row(part) else return false
+  now = after.marks.row(part) else return false
+  if was.points() < to {
+    now.points() == to and is_raised(was, now, reason)
+  } else {
+    identical(now, was)
+  }
 }

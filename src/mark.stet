@@ -32,6 +32,7 @@ pub fn Mark.points(self) -> Points {
 
 pub fn Mark.after(self, ruling: Ruling) -> Mark {
   claim result.points() == ruling.to and result.rulings == @rulings + [ruling]
+  claim result.rulings.last() == ruling and result.comment == @comment
 
   var ruled = copy self
   ruled.rulings.push(ruling)

@@ -76,15 +76,42 @@ fn question_piles(db: State, taught: TaughtQuiz, position: Int) -> QuestionPiles
   question = taught.quiz.content.questions[position]
   model_wording = piles.wording_of(piles.without_zero_width_spaces(question.model_answer))
   matched = access.piles_of(db, taught, position)
-  firsts = Set.of(matched.map(pile => db.parts_of((taught.id, position, pile.wording))[0]))
-  var shown = firsts.map(first => shown_pile(db, first, matched, model_wording))
-  shown.sort_by(pile => pile.id.wording[..])
-  shown.sort_by(pile => -pile.size)
+  firsts = first_parts(db, taught.id, position, matched)
+  unsorted = firsts.map(first => shown_pile(db, first, matched, model_wording))
+  prove every pile in unsorted { is_true_to(db, taught.id, position, pile) }
+  prove if taught.quiz.is_closed() { has_every_pile(db, taught.id, position, unsorted) }
+  shown = largest_first(unsorted)
   blanks = db.papers.count_under(taught.id) - shown.sum(pile => pile.size)
   QuestionPiles { question, piles: shown, blanks }
 }
 
+// The first part of each pile that has any of these answers.
+fn first_parts(db: State, quiz_id: Str, question: Int, matched: [Pile]) -> List<PileKey> {
+  claim every first in result {
+    any pile in matched { db.is_one_pile((quiz_id, question, pile.wording), first) }
+  }
+
+  claim every pile in matched {
+    any first in result { db.is_one_pile((quiz_id, question, pile.wording), first) }
+  }
+
+  Set.of(matched.map(pile => db.parts_of((quiz_id, question, pile.wording))[0])).into_list()
+}
+
+fn largest_first(take shown: List<ShownPile>) -> List<ShownPile> {
+  claim is_largest_first(result) and is_permutation(result, shown)
+
+  shown.sort_by(pile => pile.id.wording[..])
+  shown.sort_by(pile => -pile.size)
+  shown
+}
+
 fn shown_pile(db: State, first: PileKey, matched: [Pile], model_wording: Str) -> ShownPile {
+  claim result.id.key() == first and result.points == db.marks.row(first)?.points()
+  claim every wording: Text {
+    result.has_wording(wording) == db.is_one_pile(first, (first.0, first.1, wording))
+  }
+
   parts = db.parts_of(first).map(key => {
     mark = db.marks.get(key)
     found = matched.first_where(pile => pile.wording == key.2)
@@ -107,11 +134,15 @@ fn shown_pile(db: State, first: PileKey, matched: [Pile], model_wording: Str) ->
   }
 }
 
-// Someone is in this pile, and it's shown with the mark that's saved for it.
+// Someone is in this pile, and it's shown with just its wordings and the mark that's saved for it.
 pub spec fn is_true_to(db: State, quiz_id: Str, question: Int, pile: ShownPile) -> Bool {
   pile.id.quiz_id == quiz_id
     and pile.id.question == question
     and pile.points == db.marks.row((quiz_id, question, pile.id.wording))?.points()
+    and (every wording: Text {
+      pile.has_wording(wording)
+        == db.is_one_pile((quiz_id, question, pile.id.wording), (quiz_id, question, wording))
+    })
     and any student_id: Text, part: PileKey {
       db.wrote(student_id, part) and db.is_one_pile(part, (quiz_id, question, pile.id.wording))
     }
@@ -142,11 +173,10 @@ export mutation give(user: User, edit db: State, pile: PileId, points: Points) {
 
   taught = access.taught_quiz(db, user, pile.quiz_id)
   stages.check_is_marking(taught.quiz)
-  parts = db.parts_of(pile.key())
-  check_has_answers(parts, access.piles_of(db, taught, pile.question))
+  check_has_answers(db.parts_of(pile.key()), access.piles_of(db, taught, pile.question))
   check_points(taught.quiz, pile.question, points)
   comment = db.marks.get(pile.key())?.comment else ""
-  for part in parts { db.marks.put(part, Mark { given: points, comment }) }
+  db.set_mark(pile.key(), Mark { given: points, comment })
 }
 
 pub fn check_has_answers(parts: [PileKey], matched: [Pile]) {
@@ -170,11 +200,17 @@ export mutation give_rest_zero(
   stages.check_is_marking(taught.quiz)
   for pile in access.piles_of(db, taught, question) {
     invariant only_zeroes(old db, db, id, question, wordings)
+    invariant every a: PileKey, b: PileKey {
+      if db.is_one_pile(a, b) and not identical(db.marks.row(a), (old db).marks.row(a)) {
+        db.marks.row(b) == Mark { given: 0 }
+      }
+    }
 
     key: PileKey = (id, question, pile.wording)
     parts = db.parts_of(key)
-    if db.marks.has(key) or not parts.any(part => wordings.has(part.2)) { continue }
-    for part in parts { db.marks.insert(part, Mark { given: 0 }) }
+    if parts.any(part => wordings.has(part.2)) and not parts.any(part => db.marks.has(part)) {
+      db.set_mark(key, Mark { given: 0 })
+    }
   }
 }
 
@@ -202,6 +238,14 @@ export mutation set_comment(
   mark = db.marks.get(pile.key()) else fail calls.invalid("Give that pile a mark first.")
   comment = change.over(mark.comment)
   for part in db.parts_of(pile.key()) {
+    invariant every key: PileKey {
+      db.marks.row(key)?.rulings == (old db).marks.row(key)?.rulings
+    }
+
+    invariant every key: PileKey {
+      key.0 == pile.quiz_id or identical(db.marks.row(key), (old db).marks.row(key))
+    }
+
     _ = db.marks.update(part, it => { it.comment = comment })
   }
 

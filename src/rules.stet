@@ -89,12 +89,27 @@ pub fn join_is_allowed(before: State, after: State, user_id: Str) -> Bool {
 
 // This can be broken by a mark or by a join.
 pub fn pile_has_one_mark(before: State, after: State) -> Bool {
-  after.marks.all_changes(before.marks, (pile, old_mark, new_mark) => {
+  marks_agree = after.marks.all_changes(before.marks, (pile, old_mark, new_mark) => {
     old_mark?.points() == new_mark?.points() or has_one_mark(after, pile)
-  }) and after.joins.all_changes(before.joins, (pile, _, _) => has_one_mark(after, pile))
+  })
+
+  joins_agree = after.joins.all_changes(before.joins, (pile, _, _) => has_one_mark(after, pile))
+  is_start = before.quizzes.size() == 0 and before.joins.size() == 0
+  marks_agree and joins_agree and (not is_start or do_all_joins_agree(after))
+}
+
+// This is for a start, when `before` is empty, so that proofs can rely on the stored rows too.
+fn do_all_joins_agree(db: State) -> Bool {
+  claim result == db.does_each_pile_agree()
+
+  db.joins.all().keys().all(pile => has_one_mark(db, pile))
 }
 
 fn has_one_mark(db: State, pile: PileKey) -> Bool {
+  claim result == every part: PileKey {
+    if db.is_one_pile(pile, part) { db.marks.row(part)?.points() == db.marks.row(pile)?.points() }
+  }
+
   points = db.marks.get(pile)?.points()
   db.parts_of(pile).all(part => db.marks.get(part)?.points() == points)
 }
@@ -125,18 +140,12 @@ pub fn one_open_appeal(before: State, after: State) -> Bool {
     appeal = new_appeal else return true
     if appeal.ruling is not none { return true }
     after.appeals.count_by(it => it.open, appeal.pile) == 1
-      and not has_two_appealed_parts(after, appeal.pile)
+      and not after.has_two_appealed_parts(appeal.pile)
   })
     and after.joins.all_changes(
       before.joins,
-      (pile, _, _) => not has_two_appealed_parts(after, pile),
+      (pile, _, _) => not after.has_two_appealed_parts(pile),
     )
-}
-
-fn has_two_appealed_parts(db: State, pile: PileKey) -> Bool {
-  parts = db.parts_of(pile)
-  first = parts.first_where(part => db.is_part_appealed(part)) else return false
-  parts.any(part => part != first and db.is_part_appealed(part))
 }
 
 pub fn appeal_is_from_pile(before: State, after: State, tx: Tx) -> Bool {

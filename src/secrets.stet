@@ -47,8 +47,8 @@ pub fn hides_other_papers(
 }
 
 // This lists all that a student's replies may depend on. So the two states can differ in anyone
-// else's paper, in who else appealed and what they argued, in the marks of other piles, and in any
-// mark that hasn't been released.
+// else's paper, in who else appealed and what they argued, in what's joined with what, in the
+// marks, comments and rulings of other wordings, and in any mark that hasn't been released.
 spec fn look_alike(a: State, b: State, user_id: Str) -> Bool {
   has_same_papers = every id: Text {
     identical(a.papers.row((id, user_id)), b.papers.row((id, user_id)))
@@ -76,7 +76,9 @@ spec fn is_same_school(a: State, b: State) -> Bool {
 }
 
 spec fn is_appealed(db: State, pile: PileKey) -> Bool {
-  db.appeals.count_by(it => it.open, pile) > 0
+  any part: PileKey {
+    db.is_one_pile(pile, part) and db.appeals.count_by(it => it.open, part) > 0
+  }
 }
 
 spec fn may_see_mark(db: State, user_id: Str, pile: PileKey) -> Bool {

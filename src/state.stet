@@ -141,6 +141,13 @@ pub spec fn State.is_one_pile(self, a: PileKey, b: PileKey) -> Bool {
   a == b or (a.0 == b.0 and a.1 == b.1 and @joins.row(a) is some(join) and @joins.row(b) == join)
 }
 
+// `State.invariants` keeps this true.
+pub spec fn State.does_each_pile_agree(self) -> Bool {
+  every a: PileKey, b: PileKey {
+    if @is_one_pile(a, b) { @marks.row(a)?.points() == @marks.row(b)?.points() }
+  }
+}
+
 // This wording and all that it's joined with, in alphabetical order.
 pub fn State.parts_of(self, pile: PileKey) -> List<PileKey> {
   claim every part: PileKey { result.has(part) == @is_one_pile(pile, part) }
@@ -163,12 +170,75 @@ pub fn State.is_part_appealed(self, part: PileKey) -> Bool {
   @appeals.count_by(it => it.open, part) > 0
 }
 
+pub fn State.has_two_appealed_parts(self, pile: PileKey) -> Bool {
+  claim result == any a: PileKey, b: PileKey {
+    a != b
+      and @is_one_pile(pile, a)
+      and @is_one_pile(pile, b)
+      and @is_part_appealed(a)
+      and @is_part_appealed(b)
+  }
+
+  parts = @parts_of(pile)
+  first = parts.first_where(part => @is_part_appealed(part)) else return false
+  parts.any(part => part != first and @is_part_appealed(part))
+}
+
+// This is only for a quiz that's being marked.
+pub fn State.set_mark(edit self, pile: PileKey, mark: Mark) {
+  claim every part: PileKey {
+    identical(
+      @marks.row(part),
+      if @is_one_pile(pile, part) { some(mark) } else { (old @marks).row(part) },
+    )
+  }
+
+  parts = @parts_of(pile)
+  for done, part in parts {
+    invariant every key: PileKey {
+      identical(
+        @marks.row(key),
+        if parts[..done].has(key) { some(mark) } else { (old @marks).row(key) },
+      )
+    }
+
+    @marks.put(part, mark)
+  }
+}
+
 pub fn State.rule_on(edit self, pile: PileKey, ruling: Ruling) {
-  for part in @parts_of(pile) {
+  claim every part: PileKey {
+    if @is_one_pile(pile, part) {
+      is_ruled(old self, self, part, ruling)
+    } else {
+      identical(@marks.row(part), (old @marks).row(part))
+    }
+  }
+
+  parts = @parts_of(pile)
+  for done, part in parts {
+    invariant every key: PileKey {
+      if parts[..done].has(key) {
+        is_ruled(old self, self, key, ruling)
+      } else {
+        identical(@marks.row(key), (old @marks).row(key))
+      }
+    }
+
     mark = @released_mark(part)
     if mark.points() != ruling.from { panic("a pile has one mark") }
     @marks.put(part, mark.after(ruling))
   }
+}
+
+pub spec fn is_ruled(before: State, after: State, part: PileKey, ruling: Ruling) -> Bool {
+  before.marks.row(part) is some(was)
+    and was.points() == ruling.from
+    and after.marks.row(part) is some(now)
+    and now == was.after(ruling)
+    and now.rulings.size == was.rulings.size + 1
+    and now.rulings.last() == ruling
+    and now.points() == ruling.to
 }
 
 pub const database = saved_state.Database<State>.new()
@@ -333,5 +403,8 @@ pub State is saved_state.Stored {
       rules.pile_has_one_mark(before, after),
     )
     proved require kept_one_mark
+    proved require if before.does_each_pile_agree() and checks.have_passed() {
+      after.does_each_pile_agree()
+    }
   }
 }
