@@ -140,6 +140,12 @@ pub fn desk_agrees_with_student(
   shown = desk.questions.get(question) else return false
   prove db.wrote(student.id, (id, question, wording))
   prove any pile in shown.piles { pile.has_wording(wording) }
+  prove every pile in shown.piles {
+    if pile.has_wording(wording) {
+      pile.points == db.marks.row((id, question, wording))?.points()
+    }
+  }
+
   shown.piles.first_where(pile => pile.has_wording(wording))?.points == answer.points
 }
 

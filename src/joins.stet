@@ -172,6 +172,10 @@ export mutation separate(user: User, edit db: State, seen: Seen<Picked>, wording
 }
 
 fn check_can_join(db: State, taught: TaughtQuiz, seen: Seen<List<Picked>>) {
+  claim if succeeds {
+    is_one_question(seen.value) and seen.value[0].id.quiz_id == taught.id
+  }
+
   picked = seen.value
   if picked.size < 2 { fail calls.invalid("Pick two or more piles to join.") }
   question = picked[0].id.question
@@ -207,20 +211,14 @@ const changed_since =
 
 // Makes one pile of these, and returns it. The caller has to give it one mark, or fail.
 fn unite(edit db: State, picked: [Picked], join: Join) -> PileKey {
-  proved require every pile in picked {
-    pile.id.quiz_id == picked[0].id.quiz_id and pile.id.question == picked[0].id.question
+  proved require is_one_question(picked)
+  claim if succeeds {
+    result == picked[0].id.key() and joins_just(old db, db, picked)
   }
 
-  claim if succeeds { joins_just(old db, db, picked) }
   claim every part: PileKey {
     if succeeds {
       db.is_one_pile(result, part) == was_picked(old db, picked, part)
-    }
-  }
-
-  claim every part: PileKey {
-    if succeeds {
-      db.is_one_pile(result, part) or identical(db.joins.row(part), (old db).joins.row(part))
     }
   }
 
@@ -252,14 +250,28 @@ fn unite(edit db: State, picked: [Picked], join: Join) -> PileKey {
 
 // ## What a join claims
 
+spec fn is_one_question(picked: [Picked]) -> Bool {
+  picked.size > 0 and every pile in picked {
+    pile.id.quiz_id == picked[0].id.quiz_id and pile.id.question == picked[0].id.question
+  }
+}
+
 spec fn was_picked(before: State, picked: [Picked], part: PileKey) -> Bool {
   any pile in picked { before.is_one_pile(pile.id.key(), part) }
 }
 
 // The picked piles are now one. No other pile's wordings or marks have changed, and no appeal.
 spec fn joins_just(before: State, after: State, picked: [Picked]) -> Bool {
-  keeps_other_marks = every part: PileKey {
-    was_picked(before, picked, part) or identical(after.marks.row(part), before.marks.row(part))
+  keeps_the_rest = every part: PileKey {
+    was_picked(before, picked, part)
+      or (identical(after.marks.row(part), before.marks.row(part))
+        and identical(after.joins.row(part), before.joins.row(part)))
+  }
+
+  has_one_appeal_at_most = every a: PileKey, b: PileKey {
+    if was_picked(before, picked, a) and was_picked(before, picked, b) and a != b {
+      not (after.is_part_appealed(a) and after.is_part_appealed(b))
+    }
   }
 
   joins_no_others = every a: PileKey, b: PileKey {
@@ -268,17 +280,21 @@ spec fn joins_just(before: State, after: State, picked: [Picked]) -> Bool {
         or (was_picked(before, picked, a) and was_picked(before, picked, b)))
   }
 
-  keeps_other_marks and joins_no_others and identical(after.appeals, before.appeals)
+  keeps_the_rest
+    and has_one_appeal_at_most
+    and joins_no_others
+    and identical(after.appeals, before.appeals)
 }
 
 spec fn takes_one_of_their_marks(before: State, after: State, picked: [Picked]) -> Bool {
-  every part: PileKey {
-    if was_picked(before, picked, part) {
-      any source: PileKey {
-        was_picked(before, picked, source)
-          and before.marks.row(source)?.points() == after.marks.row(part)?.points()
-      }
-    }
+  first = picked.first() else return false
+  points = after.marks.row(first.id.key())?.points()
+  is_shared = every part: PileKey {
+    if was_picked(before, picked, part) { after.marks.row(part)?.points() == points }
+  }
+
+  is_shared and any source: PileKey {
+    was_picked(before, picked, source) and before.marks.row(source)?.points() == points
   }
 }
 
