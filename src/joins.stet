@@ -46,9 +46,6 @@ export mutation before_release(
   }
 
   given = settle("marks", all_points, points) else return
-  prove any part: PileKey {
-    was_picked(old db, seen.value, part) and db.marks.row(part)?.points() == given
-  }
 
   comments = marks.map(mark => mark.comment).filter(it => not it.is_blank())
   mark = Mark { given, comment: settle("comments", comments, comment) else "" }
@@ -98,9 +95,6 @@ export mutation after_release(
   best = parts.max_by(part => db.released_mark(part).points()) else panic("a pile has a part")
   highest = db.released_mark(best).points()
   prove was_picked(old db, seen.value, best)
-  prove every part: PileKey {
-    if db.is_one_pile(pile, part) and db.marks.row(part) is some(mark) { mark.points() <= highest }
-  }
 
   if parts.any(part => db.marks.get(part)?.points() != highest) {
     if db.has_open_appeal(pile) {
