@@ -1,6 +1,6 @@
 # Mark Each Answer Once
 
-Short-answer quizzes for a class. Answers that match apart from capitals and spacing go in one pile, and the teacher marks each pile once, largest first and without names. After the release a student can appeal, and the ruling reaches everyone who wrote the same thing. NOTES.md has the rules.
+Short-answer quizzes for a class. Answers that match apart from capitals and spacing go in one pile, and the teacher marks each pile once, largest first and without names. The teacher can also join piles that mean the same, and separate them again. After the release a student can appeal, and the ruling reaches everyone in their pile. NOTES.md has the rules.
 
 ## Trying it
 It's written in Stet, and needs Node 22.15 or later.
@@ -10,33 +10,37 @@ It's written in Stet, and needs Node 22.15 or later.
 1. Open http://127.0.0.1:8081 and sign in with those. The admin is a teacher, and makes others teachers under People. Only admins can disable an account, and they can demote or disable each other.
 2. Start a class, write a quiz and open it.
 3. In a private window, create a student's account, and join with the class's code. The mail that confirms an address is printed in the terminal.
-4. Hand in, close the quiz, mark the piles with the number keys, release, and appeal.
+4. Hand in, close the quiz, tick any piles to join, mark them with the number keys, release, and appeal.
 
-`stet test` runs the tests, and `stet prove` the proofs. In src/, start with state.stet for the data and its rules, access.stet for who may see what, and piles.stet for which answers match. The page is in site/src/.
+`stet test` runs the tests, and `stet prove` the proofs. In src/, start with state.stet for the data and its rules, access.stet for who may see what, piles.stet for which answers match, and joins.stet for joining. The page is in site/src/.
 
 ## What's proved
 These hold for every mutation and job, and are also checked as each change is saved:
 - A quiz isn't released until every answer that isn't blank has a mark. A mark is never taken away, and a released quiz never goes back.
-- A pile has at most one open appeal. It comes from a student who is in that pile and still in the class, after the release, and ends only in a ruling that sets the whole pile's mark and doesn't lower it.
+- All the wordings in a joined pile have the same mark, or all have none.
+- A pile, matched or joined, has at most one open appeal. It comes from a student who is in that pile and still in the class, after the release, and ends only in a ruling that sets the whole pile's mark and doesn't lower it.
 - A student appeals each answer at most once, and every appeal starts open.
 - After the release, a mark changes only by a ruling, which has a reason. A ruling "on appeal" closes an appeal of that pile, and a pile isn't corrected while its appeal is open.
-- Only a class's teacher changes it, its quizzes or its marks, though a deadline can close a quiz. No mark is set above the question's worth, or before the quiz has closed.
+- Only a class's teacher changes it, its quizzes, its marks or its joins, though a deadline can close a quiz. Piles are only joined or separated while the quiz is closed. No mark is set above the question's worth, or before the quiz has closed.
 - A student hands in only their own paper, in their own class, while the quiz is open and before its deadline. A paper has one answer for each question. Papers aren't removed, and an opened quiz's questions don't change.
 - Only a teacher sets someone else's name.
 
-Those rules are about changes, so they don't vouch for data that was saved by another version. One is also checked on that data: a new build doesn't start if it can't find the mark for an answer in a released quiz.
+Those rules are about changes, so they don't vouch for data that was saved by another version. Two are also checked on that data: a new build doesn't start if it can't find the mark for an answer in a released quiz, or if a joined pile's marks differ.
 
-These are proved of what the server saves and sends, in src/agreement.stet, marking.stet, results.stet and piles.stet:
+These are proved of what the server saves and sends, in src/agreement.stet, marking.stet, joins.stet, results.stet and piles.stet:
 - A paper is saved with the answers that were sent, once their zero-width spaces have been dealt with.
 - Giving a mark sets that pile's and no other's. Giving the rest 0 touches only unmarked piles that the teacher named, and a comment moves no mark.
-- Each answer that isn't blank is gathered into one pile, with all the answers that have its wording and no others.
-- Once a quiz has closed, its teacher is sent just the piles that someone is in, in order of the size that's shown, largest first. While it's being marked, the release succeeds just when all of those have a mark.
-- A student has no results before the release. After it, one who handed in is sent every question, their own answer, and its pile's mark, comment and rulings. Their total is the sum of those marks.
-- Students whose answers have one wording are sent the same mark, comment and rulings. That's the mark on the teacher's pile, and the gradebook has the total that the student is sent.
+- Before any join, each answer that isn't blank is gathered into one pile, with all the answers that have its wording and no others.
+- A join makes one pile of just those that were picked, with a mark that one of them had, if any did. It changes no other pile's mark, and no appeal. Before the release, a mark that was given only changes to one that the teacher chose.
+- After the release, a join lowers no mark. Each wording keeps its comment and rulings, and one that rises gains just a correction from its own mark, with the teacher's reason.
+- A separation takes out just that wording, and changes no mark, comment, ruling or appeal.
+- Once a quiz has closed, its teacher is sent just the piles that someone is in, each with all its wordings, in order of the size that's shown, largest first. While it's being marked, the release succeeds just when all of those have a mark.
+- A student has no results before the release. After it, one who handed in is sent every question, their own answer, and its wording's mark, comment and rulings. Their total is the sum of those marks.
+- Students whose answers have one wording are sent the same mark, comment and rulings, and those whose answers were joined are sent the same mark. That's the mark on the teacher's pile, and the gradebook has the total that the student is sent.
 - After a ruling on an appeal or a correction, each student in the pile who is still in the class is sent the new mark and the reason. No other answer's mark moves.
 
 These secrets are proved, refusals included, in src/secrets.stet:
-- A student's first screen, their screen for a quiz, and the replies when they hand in or appeal don't depend on anyone else's paper, who else appealed, what they argued, another pile's mark, or any mark before its release. They do show whether the student's own pile has an open appeal, and its rulings.
+- A student's first screen, their screen for a quiz, and the replies when they hand in or appeal don't depend on anyone else's paper, who else appealed, what they argued, what's joined with what, another wording's mark, comment or rulings, or any mark before its release. They do show whether the student's own pile, joined or not, has an open appeal, and the comment and rulings that have reached their wording.
 - An open quiz's four screens for its teacher (questions, piles, results and appeals) depend on how many papers it has, and not on whose they are or what's in them.
 
 This is proved of accounts, in src/people.stet and main.stet:
@@ -46,29 +50,31 @@ Where the proofs stop:
 - They take on trust Stet's store and its accounts, that sign-in finds the right user, and how an answer loses its zero-width spaces and is reduced to its wording.
 - They cover calls that return, so they say nothing of a panic or of how long a reply takes. Apart from the release, they don't say that an allowed change succeeds.
 - The proofs of secrets cover only the calls that are named above.
-- The proofs about the release and the total suppose that each paper has one answer for each question, and those about a student's secrets that they've appealed each answer at most once. The rules above keep both true.
+- The proofs about the release and the total suppose that each paper has one answer for each question, and those about a student's secrets that they've appealed each answer at most once. Those that compare marks within a pile, or the desk with the release, suppose that a joined pile's marks agree. The rules above keep all three true.
 
 ## What's only tested
 - Which answers have the same wording. That's tried on drawn answers in several scripts and kinds of spacing, on each letter's capital and small form, and on each character that the page takes for blank.
 - That allowed steps succeed, and the figures on the teacher's screens: sizes, blanks, progress, the order of ties, each question's tally and the list of appeals. src/agreement.tests compares those with a plain model, through drawn quizzes. Scenes cover a pile's spellings and a removed student's total.
+- That a joined pile is listed once, which comment it takes before the release, and which piles are suggested. Likewise, that a join or a separation is refused from a screen that's out of date, and that an open appeal stops a separation, or a join of unequal marks.
 - That no other call gives away the secrets above, and that none tells a student a model answer early. Likewise, that a teacher can't tell who wrote what while marking, even after reopening for two late students, or which of a pile appealed. src/secrets.tests plays each scene with two different secrets, and compares the replies. The mutations for which it can't make up arguments are sent by hand.
 - That inviting a disabled account again is refused, and that someone who is disabled is signed out and can't sign in.
 - Everything on the page, including that typing outlasts interruptions, that Sign out asks before it erases unsent work and then leaves none on the device, and that a release waits for the marks on the screen to be saved.
 - Screens that are out of date, two people at once, lost replies, crashes and restarts.
-- The built server, with 120 students and 50 questions.
+- The built server, with 120 students and 50 questions, and on a quiz that was saved before piles could be joined.
 
 ## Limits
 These are settled. No name is shown beside an answer or an appeal, but some can be worked out:
 - If a quiz is closed, reopened for one late student and closed again, the piles that grew are that student's answers. The same goes for one student who changes their paper. The page warns of it before reopening.
 - A teacher who removes all but one student for a while knows whose any new paper or appeal is.
 - After the release, the totals can show a teacher who wrote what, and so who appealed, in a class of any size. The shorter the quiz, the easier that is. Watching them as a ruling lands shows who is in that pile.
+- Separating a joined pile shows its teacher which wording a decided appeal came from.
 - A student can see that someone else has appealed their pile, and that a ruling was on appeal. In a class of two, that tells them who is in it.
 - The server's log has the account and the time of each hand-in and appeal, though not their words. That matters if a teacher runs the server.
 
-Matching is settled too, and a teacher can't split or join piles. "CO" and "Co" share one, as do "a trophy" and "atrophy". "1 000" and "1000" are two, and so are straight and curly apostrophes, and the Turkish "İzmir" and "izmir".
+Matching is settled too, and a teacher can join piles but can't split answers that match. "CO" and "Co" share a pile, as do "a trophy" and "atrophy". "1 000" and "1000" are two, and so are straight and curly apostrophes, and the Turkish "İzmir" and "izmir".
 
 ## Ready-made parts
-The page uses Stet's look, data_table, sortable, dialog, tabs, menus, toasts, tooltips, shortcuts, relative_time, avatar and icons. It leaves out panes, since the list of questions beside the piles needs no resizing, and has to become a row on a phone.
+The page uses Stet's look, data_table, sortable, dialog, tabs, menus, toasts, tooltips, shortcuts, relative_time, avatar and icons. It leaves out panes, since the list of questions beside the piles needs no resizing, and has to become a row on a phone. Piles to join are picked with plain tick boxes, and not combobox's MultiSelect, so that each is picked beside its size, mark and spellings.
 
 ## Putting it online
 Stet's pages are experimental. For a hosting service, run `stet release --verify --target x86_64-linux-gnu` and then `stet deploy docker`, which adds a Dockerfile and out/backup. Ship everything in out/, and give it these settings. `stet doc DEPLOY BACKUPS` has the rest.
