@@ -1,7 +1,7 @@
 # Notes
 
 ## Open questions
-There are none.
+- Should full marks for a question also settle its open appeals? The ticket raises every pile by a correction, but a pile isn't corrected while its appeal is open. That rule is kept: full marks is refused until the teacher has ruled on that question's appeals. Skipping those piles would leave the students who appealed behind, and closing their appeals would be a ruling that the teacher never made.
 
 ## Rules that must always hold
 ### Marks
@@ -11,6 +11,8 @@ There are none.
 - A mark is a whole number, from 0 to what the question is worth.
 - A quiz can't be released while a pile is unmarked, and a release is never undone.
 - After the release, a mark changes only by a ruling with a reason, and everyone whose mark it changes sees both.
+- Giving full marks never lowers a mark, and never moves one on another question.
+- Everyone whose mark is raised by giving full marks sees the reason, once, and nobody else sees it.
 
 ### Appeals
 - A pile, matched or joined, has at most one open appeal.
@@ -68,3 +70,11 @@ There are none.
 - A separation, or a join with nothing to choose or explain, happens at one press.
 - A wording stays in its joined pile even while nobody's answer has it. It's listed there, follows the pile's mark, can be separated, and counts for the pile's place, the model answer and suggestions.
 - A join or a separation is refused, and changes nothing, if those piles' marks, comments or joins aren't the ones that the teacher saw. So is a join from a screen that missed the release. A mark, a comment or a ruling from a screen that missed a join goes to the whole pile as it is now.
+- A separation may show the teacher which wording a decided appeal came from. Comments and reasons reach students as typed, even if they name another wording.
+- The message that piles were joined never covers Clear or Join, on a laptop or a phone.
+
+### Full marks for a question
+- Once a quiz is released, its teacher is offered "Give every pile full marks" on each question that has a pile below its worth.
+- They're first told how many answers will rise and how many blank answers will stay at 0, and give one reason, or cancel. A removed student's paper counts in both figures.
+- Each pile below the question's worth, joined or not, rises to it by a correction from its own mark. Comments, earlier rulings and joins are kept, and any one pile can be changed afterwards.
+- It's refused, saying why and changing nothing, if nothing would rise, if a pile that would rise has an open appeal, or if a mark on that question has changed since they were told the figures, even if it was changed back. A join, a separation or a ruling that moved no mark doesn't stop it.
