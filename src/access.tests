@@ -65,6 +65,7 @@ test "only teachers can tell what a student's email address is" with scenarios {
     // two_worlds can't make up arguments for these.
     pile = PileId { quiz_id: "ann@example.com", question: 0, wording: "ann@example.com" }
     _ = bo.post_call(Server.rulings.correct(pile, Seen.of(0), 1, "Hm."))
+    _ = bo.post_call(Server.rulings.give_full_marks(pile.quiz_id, 0, Seen.of(0), "Hm."))
     apart = picked_apart(pile.quiz_id, [pile.wording, "air"], 0)
     _ = bo.post_call(Server.joins.before_release(pile.quiz_id, apart, none, none))
     _ = bo.post_call(Server.joins.after_release(pile.quiz_id, apart, none))
@@ -105,6 +106,10 @@ fn set_up_class(name: Str) -> Customer {
   pile = PileId { quiz_id: released_id, question: 1, wording: name }
   teacher.send(Server.rulings.correct(pile, Seen.of(0), 1, "Reason {name}"))
   teacher.send(Server.rulings.correct(pile, Seen.of(1), 0, "Reason {name}"))
+
+  faulty_id = marked_quiz(room, student, name)
+  teacher.send(Server.stages.release(faulty_id))
+  teacher.send(Server.rulings.give_full_marks(faulty_id, 1, Seen.of(0), "Reason {name}"))
 
   _ = marked_quiz(room, student, name)
   classmate = room.enroll("classmate-{name}")

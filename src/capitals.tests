@@ -1,15 +1,16 @@
-// The quiz that the scenes about joining share.
+// The quiz that the scenes about joining and about full marks share.
 import calls { Edit, Seen }
 import server/scenarios { TestClient }
 import ./appeals
 import ./drafting
 import ./hearings
 import ./joins { Picked }
-import ./marking { PileId, ShownPile }
+import ./marking { Desk, PileId, ShownPile }
 import ./papers { OwnPaper }
 import ./piles
 import ./quiz { Content, Question }
 import ./results { MarkedAnswer }
+import ./rulings
 import ./school { Classroom, classroom, hand_in }
 import ./stages
 
@@ -22,6 +23,10 @@ pub const answers: List<(Text, Text)> = [
 
 // Everyone but Hal has handed in, with the second question blank, and the quiz has closed.
 pub fn closed_capitals(model_answer: Str = "") -> Capitals {
+  sit_capitals(answers, model_answer, second_answer: "")
+}
+
+fn sit_capitals(first_answers: [(Text, Text)], model_answer: Str, second_answer: Str) -> Capitals {
   room = classroom()
   content = Content {
     title: "Capitals",
@@ -35,9 +40,9 @@ pub fn closed_capitals(model_answer: Str = "") -> Capitals {
   room.teacher.send(Server.stages.open(id, Seen.of(content), none))
   var students = Map<Text, TestClient>()
   students["hal"] = room.enroll("hal")
-  for (name, answer) in answers {
+  for (name, answer) in first_answers {
     students[name] = room.enroll(name)
-    hand_in(students[name], id, answer)
+    hand_in(students[name], id, answer, second_answer)
   }
 
   room.teacher.send(Server.stages.close(id))
@@ -135,4 +140,41 @@ pub fn Capitals.decide(self, name: Str, points: Int, reason: Str) {
       .first_where(it => it.argument == "So says {name}.")
     else panic("{name} hasn't appealed")
   @tess.send(Server.hearings.decide(hearing.id, points, reason))
+}
+
+pub fn Capitals.correct(self, answer: Str, points: Int, reason: Str) {
+  pile = @pile(answer)
+  seen = Seen.of(Int(pile.points else panic("it's marked")))
+  @tess.send(Server.rulings.correct(pile.id, seen, points, reason))
+}
+
+// ## With a faulty question
+
+// On the first question, "Paris" has 2, "Pariss" 1 and "Lyon" 0. On the second, everyone has 1.
+pub fn marked_faulty_quiz() -> Capitals {
+  written: List<(Text, Text)> = [
+    ("ann", "Paris"), ("bo", "Paris"), ("cy", "Pariss"), ("di", "Lyon"), ("ed", "Lyon"), ("flo", ""),
+  ]
+  quiz = sit_capitals(written, "", second_answer: "Seine")
+  quiz.give("Paris", 2)
+  quiz.give("Pariss", 1, "Spelling")
+  quiz.give("Lyon", 0)
+  quiz.tess.send(Server.marking.give(PileId { quiz_id: quiz.id, question: 1, wording: "seine" }, 1))
+  quiz
+}
+
+pub fn faulty_quiz() -> Capitals {
+  quiz = marked_faulty_quiz()
+  quiz.tess.send(Server.stages.release(quiz.id))
+  quiz
+}
+
+pub fn Capitals.whole_desk(self) -> Desk { @tess.send(Server.marking.desk(@id)) }
+
+pub fn Capitals.revision(self, question: Int = 0) -> Seen<Int> {
+  Seen.of(@whole_desk().questions[question].revision)
+}
+
+pub fn Capitals.give_full_marks(self, reason: Str, question: Int = 0) {
+  @tess.send(Server.rulings.give_full_marks(@id, question, @revision(question), reason))
 }

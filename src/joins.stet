@@ -2,7 +2,7 @@
 import calls { Seen }
 import server/backend { Tx, User }
 import ./access { TaughtQuiz }
-import ./mark { Mark, PileKey, Points, Ruling }
+import ./mark { Mark, PileKey, Points }
 import ./marking { PileId }
 import ./rulings
 import ./stages
@@ -83,7 +83,7 @@ export mutation after_release(
   // No mark is lowered, and nobody loses a comment or a ruling, or gets another wording's.
   claim every part: PileKey {
     if succeeds and (old db).marks.row(part) is some(was) {
-      db.marks.row(part) is some(now) and (now == was or is_raised(was, now, reason))
+      db.marks.row(part) is some(now) and (now == was or rulings.is_raised(was, now, reason))
     }
   }
 
@@ -106,37 +106,11 @@ export mutation after_release(
     why = reason
       else fail calls.invalid("Give a reason, since this raises a mark.", field: "reason")
     marking.check_points(taught.quiz, pile.1, highest)
-    raise(edit db, pile, highest, why, tx.now)
+    rulings.raise(edit db, pile, highest, why, tx.now)
   }
 
   prove every part: PileKey {
     if db.is_one_pile(pile, part) { db.marks.row(part)?.points() == highest }
-  }
-}
-
-// Corrects each part that's below `to`, from its own mark.
-fn raise(edit db: State, pile: PileKey, to: Points, reason: Reason, at: Moment) {
-  claim every part: PileKey {
-    if db.is_one_pile(pile, part) {
-      is_raised_if_below(old db, db, part, to, reason)
-    } else {
-      identical(db.marks.row(part), (old db).marks.row(part))
-    }
-  }
-
-  parts = db.parts_of(pile)
-  for done, part in parts {
-    invariant every key: PileKey {
-      if parts[..done].has(key) {
-        is_raised_if_below(old db, db, key, to, reason)
-      } else {
-        identical(db.marks.row(key), (old db).marks.row(key))
-      }
-    }
-
-    mark = db.released_mark(part)
-    ruling = Ruling { cause: :correction, from: mark.points(), to, reason, at }
-    if mark.points() < to { db.marks.put(part, mark.after(ruling)) }
   }
 }
 
@@ -289,32 +263,5 @@ spec fn takes_one_of_their_marks(before: State, after: State, picked: [Picked]) 
 
   is_shared and any source: PileKey {
     was_picked(before, picked, source) and before.marks.row(source)?.points() == points
-  }
-}
-
-spec fn is_raised(was: Mark, now: Mark, reason: Reason?) -> Bool {
-  ruling = now.rulings.last() else return false
-  now == was.after(ruling)
-    and now.comment == was.comment
-    and now.rulings == was.rulings + [ruling]
-    and ruling.cause == :correction
-    and ruling.reason == reason
-    and ruling.from == was.points()
-    and now.points() > was.points()
-}
-
-spec fn is_raised_if_below(
-  before: State,
-  after: State,
-  part: PileKey,
-  to: Points,
-  reason: Reason,
-) -> Bool {
-  was = before.marks.row(part) else return false
-  now = after.marks.row(part) else return false
-  if was.points() < to {
-    now.points() == to and is_raised(was, now, reason)
-  } else {
-    identical(now, was)
   }
 }

@@ -38,7 +38,10 @@ pub fn ShownPile.has_wording(self, wording: Str) -> Bool {
   @parts.any(part => part.wording == wording)
 }
 
-pub data QuestionPiles { question: Question, piles: List<ShownPile>, blanks: Int }
+// `revision` counts the times that an answer's mark has moved since the release. So it tells
+// whether a screen is out of date, even if a mark was changed back, and is small however many piles
+// there are.
+pub data QuestionPiles { question: Question, piles: List<ShownPile>, blanks: Int, revision: Int }
 
 // There are no questions here until the quiz has closed.
 pub data Desk { stage: Stage, questions: List<QuestionPiles> }
@@ -68,7 +71,7 @@ pub fn all_piles(db: State, taught: TaughtQuiz) -> List<QuestionPiles> {
   )
 }
 
-fn question_piles(db: State, taught: TaughtQuiz, position: Int) -> QuestionPiles {
+pub fn question_piles(db: State, taught: TaughtQuiz, position: Int) -> QuestionPiles {
   claim every pile in result.piles { is_true_to(db, taught.id, position, pile) }
   claim if taught.quiz.is_closed() { has_every_pile(db, taught.id, position, result.piles) }
   claim is_largest_first(result.piles)
@@ -82,7 +85,11 @@ fn question_piles(db: State, taught: TaughtQuiz, position: Int) -> QuestionPiles
   prove if taught.quiz.is_closed() { has_every_pile(db, taught.id, position, unsorted) }
   shown = largest_first(unsorted)
   blanks = db.papers.count_under(taught.id) - shown.sum(pile => pile.size)
-  QuestionPiles { question, piles: shown, blanks }
+  QuestionPiles { question, piles: shown, blanks, revision: shown.sum(moves) }
+}
+
+fn moves(pile: ShownPile) -> Int {
+  pile.parts.sum(part => part.size * part.rulings.count(ruling => ruling.to != ruling.from))
 }
 
 // The first part of each pile that has any of these answers.

@@ -2,7 +2,7 @@
 import calls { Seen }
 import server/backend { Tx, User }
 import ./access
-import ./mark { Cause, Points, Ruling }
+import ./mark { Cause, Mark, PileKey, Points, Ruling }
 import ./marking { PileId }
 import ./state { State }
 import ./texts { Reason }
@@ -47,8 +47,92 @@ export mutation correct(
   db.rule_on(pile.key(), ruling)
 }
 
+// This is for a faulty question. `seen` is the `revision` of its piles that the teacher was shown.
+export mutation give_full_marks(
+  user: User,
+  edit db: State,
+  edit tx: Tx,
+  id: Text,
+  question: Int,
+  seen: Seen<Int>,
+  reason: Reason,
+) {
+  taught = access.taught_quiz(db, user, id)
+  if taught.quiz.stage != :released { fail calls.invalid("The results haven't been released yet.") }
+  worth = taught.quiz.content.questions.get(question)?.worth
+    else fail calls.not_found("There's no such question.")
+
+  current = marking.question_piles(db, taught, question)
+  seen.check_unchanged(current.revision, message: changed_since)
+  rising = current.piles.filter(pile => db.released_mark(pile.id.key()).points() < worth)
+  if rising.is_empty() {
+    fail calls.invalid("No pile is below full marks, so nothing would rise.")
+  }
+
+  if rising.any(pile => db.has_open_appeal(pile.id.key())) {
+    fail calls.invalid("One of this question's piles has an open appeal. Rule on that first.")
+  }
+
+  for pile in rising { raise(edit db, pile.id.key(), worth, reason, tx.now) }
+}
+
+const changed_since = "This question's marks have changed since you saw them. Look again first."
+
+// Corrects each part that's below `to`, from its own mark.
+pub fn raise(edit db: State, pile: PileKey, to: Points, reason: Reason, at: Moment) {
+  claim every part: PileKey {
+    if db.is_one_pile(pile, part) {
+      is_raised_if_below(old db, db, part, to, reason)
+    } else {
+      identical(db.marks.row(part), (old db).marks.row(part))
+    }
+  }
+
+  parts = db.parts_of(pile)
+  for done, part in parts {
+    invariant every key: PileKey {
+      if parts[..done].has(key) {
+        is_raised_if_below(old db, db, key, to, reason)
+      } else {
+        identical(db.marks.row(key), (old db).marks.row(key))
+      }
+    }
+
+    mark = db.released_mark(part)
+    ruling = Ruling { cause: :correction, from: mark.points(), to, reason, at }
+    if mark.points() < to { db.marks.put(part, mark.after(ruling)) }
+  }
+}
+
 pub fn check_no_open_appeal(db: State, pile: PileId) {
   if db.has_open_appeal(pile.key()) {
     fail calls.invalid("This pile has an open appeal. Rule on that first.")
+  }
+}
+
+pub spec fn is_raised(was: Mark, now: Mark, reason: Reason?) -> Bool {
+  ruling = now.rulings.last() else return false
+  now == was.after(ruling)
+    and now.comment == was.comment
+    and now.rulings == was.rulings + [ruling]
+    and ruling.cause == :correction
+    and ruling.reason == reason
+    and ruling.from == was.points()
+    and now.points() > was.points()
+}
+
+spec fn is_raised_if_below(
+  before: State,
+  after: State,
+  part: PileKey,
+  to: Points,
+  reason: Reason,
+) -> Bool {
+  was = before.marks.row(part) else return false
+  now = after.marks.row(part) else return false
+  if was.points() < to {
+    now.points() == to and is_raised(was, now, reason)
+  } else {
+    identical(now, was)
   }
 }

@@ -1,7 +1,12 @@
 import test_tabs { css }
 import server/scenarios
+import ./account { signed_in }
+import ./capitals { faulty_quiz, marked_faulty_quiz }
+import ./classes
+import ./gradebook
 import ./main { play }
 import ./school { classroom, closed_quiz, is_refusal, released_quiz }
+import ./stages
 
 with scenarios
 
@@ -52,5 +57,142 @@ test "there are no rulings before the release" {
     correcting = Server.rulings.correct(quiz.pile(0, "co2"), Seen.of(1), 2, "Why")
     expect quiz.room.teacher.send(correcting) fails e
       and e.message.contains("haven't been released")
+  })
+}
+
+// ## Full marks for a question
+
+test "full marks corrects just the answers that rise, each from its own mark" {
+  play(() => {
+    quiz = faulty_quiz()
+    untouched = ["ann", "bo", "flo", "hal"]
+    (papers, second) = (untouched.map(name => quiz.paper(name)), quiz.whole_desk().questions[1])
+    quiz.give_full_marks("Misprint")
+    expect quiz.history("cy") == ["correction 1 to 2: Misprint"]
+    expect quiz.answer("cy").comment == "Spelling"
+    for name in ["di", "ed"] { expect quiz.history(name) == ["correction 0 to 2: Misprint"] }
+    expect untouched.map(name => quiz.paper(name)) == papers and quiz.paper("hal").results is none
+    expect quiz.whole_desk().questions[1] == second
+
+    book = quiz.tess.send(Server.gradebook.of_quiz(quiz.id)) else panic("it's released")
+    expect book.grades.sorted_by(it => it.name[..]).map(it => it.total) == [3, 3, 3, 3, 3, 1, none]
+  })
+}
+
+test "full marks corrects a joined pile once, and keeps the join and each wording's rulings" {
+  play(() => {
+    quiz = faulty_quiz()
+    quiz.join_released(["Pariss", "Lyon"], "Near enough")
+    quiz.give_full_marks("Misprint")
+    expect quiz.history("di") == ["correction 0 to 1: Near enough", "correction 1 to 2: Misprint"]
+    expect quiz.history("cy") == ["correction 1 to 2: Misprint"]
+    expect quiz.desk() == ["lyon+pariss 3 2", "paris 2 2"]
+
+    // The reason doesn't spread to those who are joined with them later.
+    quiz.join_released(["Paris", "Lyon"])
+    expect quiz.history("ann").is_empty()
+  })
+}
+
+test "a wording that nobody has follows its joined pile, but isn't a pile to raise by itself" {
+  play(() => {
+    quiz = marked_faulty_quiz()
+    quiz.join(["Lyon", "Pariss"], 1)
+    quiz.take_late([("di", "Nice"), ("ed", "Nice")])
+    quiz.give("Nice", 0)
+    quiz.take_late([("di", "Paris"), ("ed", "Paris")])
+    quiz.tess.send(Server.stages.release(quiz.id))
+    quiz.give_full_marks("Misprint")
+    expect quiz.desk() == ["paris 4 2", "lyon+pariss 1 2"]
+    expect quiz.history("cy") == ["correction 1 to 2: Misprint"]
+    expect quiz.give_full_marks("Again") fails e and e.message.ends_with("nothing would rise.")
+  })
+}
+
+test "a removed student's answer rises too, and they see why once they're readmitted" {
+  play(() => {
+    quiz = faulty_quiz()
+    cy_id = quiz.room.student_id("cy")
+    quiz.tess.send(Server.classes.set_removed(quiz.room.id, cy_id, true))
+    quiz.give_full_marks("Misprint")
+    quiz.tess.send(Server.classes.set_removed(quiz.room.id, cy_id, false))
+    expect quiz.history("cy") == ["correction 1 to 2: Misprint"]
+  })
+}
+
+test "only its teacher gives full marks, after the release, and for a question that exists" {
+  play(() => {
+    quiz = marked_faulty_quiz()
+    giving = Server.rulings.give_full_marks(quiz.id, 0, quiz.revision(), "Misprint")
+    before = quiz.whole_desk().questions
+    expect quiz.tess.send(giving) fails e and e.message.contains("haven't been released")
+    quiz.tess.send(Server.stages.release(quiz.id))
+    for other in [copy quiz.students["ann"], signed_in("admin")] {
+      expect other.send(giving) fails e and is_refusal(e)
+    }
+
+    for question in [2, -1] {
+      expect quiz.tess.send(
+        Server.rulings.give_full_marks(quiz.id, question, Seen.of(0), "Why")
+      ) fails e and e.message == "There's no such question."
+    }
+
+    expect quiz.whole_desk().questions == before
+  })
+}
+
+test "full marks waits for an open appeal on that question, and for no other" {
+  play(() => {
+    quiz = faulty_quiz()
+    quiz.appeal("cy")
+    before = quiz.whole_desk()
+    expect quiz.give_full_marks("Misprint") fails e and e.message.ends_with("Rule on that first.")
+    expect quiz.whole_desk() == before
+    quiz.give_full_marks("Unfair", question: 1)
+
+    quiz.decide("cy", 1, "Misspelt")
+    quiz.give_full_marks("Misprint")
+    expect quiz.history("cy") == ["appeal 1 to 1: Misspelt", "correction 1 to 2: Misprint"]
+  })
+}
+
+type Move = lowered | swapped | changed_back | raised_on_appeal | raised_by_join | given_already
+
+test "full marks is refused if a mark on that question has moved since it was seen" {
+  play(() => {
+    quiz = faulty_quiz()
+    giving = Server.rulings.give_full_marks(quiz.id, 0, quiz.revision(), "Misprint")
+    match each(Move.all) {
+      :lowered => quiz.correct("Paris", 1, "Why")
+      :swapped => for (answer, points) in [("Paris", 0), ("Lyon", 2)] {
+        quiz.correct(answer, points, "Why")
+      }
+      :changed_back => for points in [2, 0] { quiz.correct("Lyon", points, "Why") }
+      :raised_on_appeal => {
+        quiz.appeal("di")
+        quiz.decide("di", 1, "Why")
+      }
+      :raised_by_join => quiz.join_released(["Pariss", "Lyon"], "Why")
+      :given_already => quiz.give_full_marks("Why")
+    }
+
+    before = quiz.whole_desk()
+    expect quiz.tess.send(giving) fails e and e.message == changed_since
+    expect quiz.whole_desk() == before
+  })
+}
+
+test "but not for another question's marks, or a ruling, a join or a separation that moved none" {
+  play(() => {
+    quiz = faulty_quiz()
+    quiz.correct("Pariss", 0, "Why")
+    giving = Server.rulings.give_full_marks(quiz.id, 0, quiz.revision(), "Misprint")
+    quiz.give_full_marks("Unfair", question: 1)
+    quiz.appeal("di")
+    quiz.decide("di", 0, "No")
+    quiz.join_released(["Pariss", "Lyon"])
+    if each(false, true) { quiz.separate("Lyon") }
+    quiz.tess.send(giving)
+    expect quiz.piles().all(pile => pile.points == 2)
   })
 }

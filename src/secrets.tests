@@ -54,6 +54,10 @@ fn pry(outsider: TestClient, room: Classroom, id: Str) {
     _ = outsider.post_call(Server.joins.after_release(id, apart, "Hm."))
     _ = outsider.post_call(Server.joins.separate(Seen.of(picked(id, ["co2"], guess)), "co2"))
   }
+
+  for revision in 0..=3 {
+    _ = outsider.post_call(Server.rulings.give_full_marks(id, 0, Seen.of(revision), "Hm."))
+  }
 }
 
 // At the secret's stage some of those can only be refused, and a reply that succeeds could tell
@@ -65,11 +69,12 @@ fn sit_another_quiz(room: Classroom, student: TestClient) {
   _ = teacher.send(Server.drafting.update(id, Edit.of(plants, plants)))
   teacher.send(Server.stages.open(id, Seen.of(plants), none))
   hand_in(student, id, "CO2")
-  hand_in(room.enroll("zed"), id, "Air")
+  hand_in(room.enroll("zed"), id, "Air", "Salt")
   teacher.send(Server.stages.close(id))
   teacher.send(Server.joins.before_release(id, picked_apart(id, ["air", "co2"], none), none, none))
   teacher.send(Server.joins.separate(Seen.of(picked(id, ["air", "co2"], none)), "air"))
   teacher.send(Server.marking.give_rest_zero(id, 0, ["air", "co2"]))
+  teacher.send(Server.marking.give_rest_zero(id, 1, ["salt"]))
   teacher.send(Server.marking.give(pile, 0))
   _ = teacher.send(Server.marking.set_comment(pile, Edit.of("", "Hm.")))
   teacher.send(Server.stages.release(id))
@@ -77,6 +82,7 @@ fn sit_another_quiz(room: Classroom, student: TestClient) {
   both = teacher.send(Server.marking.desk(id)).questions[0].piles.map(as_seen)
   teacher.send(Server.joins.after_release(id, Seen.of(both), "Hm."))
   student.send(Server.appeals.file(id, 0, Seen.of(1), "Why?"))
+  teacher.send(Server.rulings.give_full_marks(id, 1, Seen.of(0), "Hm."))
 }
 
 test "a student can't tell whether a classmate is in their pile" {
@@ -172,6 +178,22 @@ test "a student whose mark is raised by a join can't tell what their answer was 
     )
     pry(bo, room, id)
     sit_another_quiz(room, bo)
+  })
+}
+
+test "a student who already had full marks can't tell why the rest were given them" {
+  set_time_limit(5m)
+  two_worlds.run(play, worlds => {
+    quiz = released_quiz()
+    teacher = quiz.room.teacher
+    _ = worlds.secretly_either(
+      owner: teacher,
+      outsiders: [quiz.ann],
+      () => teacher.post_call(Server.rulings.give_full_marks(quiz.id, 0, Seen.of(0), "Misprint")),
+      () => teacher.post_call(Server.rulings.give_full_marks(quiz.id, 0, Seen.of(0), "Unfair")),
+    )
+    pry(quiz.ann, quiz.room, quiz.id)
+    sit_another_quiz(quiz.room, quiz.ann)
   })
 }
 
