@@ -46,6 +46,7 @@ type LateStep =
   | appeal(Pupil, Topic)
   | decide_oldest(Score)
   | correct(Pupil, Topic, Score)
+  | full_marks(Topic)
   | regroup(Regrouping)
 
 type EarlySteps = List<EarlyStep> where it.size <= 8
@@ -200,6 +201,15 @@ fn Trial.take_late(self, edit model: Model, step: LateStep) {
       is_allowed = not model.is_appealed(heap) and points != was and points <= topic.worth
       if attempt(is_allowed, () => @teacher.send(correcting)) {
         model.rule(heap, "correction", points, reason)
+      }
+    }
+    :full_marks(topic) => {
+      revision = @teacher.send(Server.marking.desk(@id)).questions[Int(topic)].revision
+      giving = Server.rulings.give_full_marks(@id, Int(topic), Seen.of(revision), reason)
+      below = model.heaps().filter(heap => heap.0 == topic and model.points(heap) < topic.worth)
+      is_allowed = not below.is_empty() and not below.any(heap => model.is_appealed(heap))
+      if attempt(is_allowed, () => @teacher.send(giving)) {
+        for heap in below { model.rule(heap, "correction", topic.worth, reason) }
       }
     }
   }

@@ -1,6 +1,8 @@
+import tasks
 import test_tabs { css }
-import server/scenarios
+import server/scenarios { kill, start }
 import ./account { signed_in }
+import ./appeals
 import ./capitals { faulty_quiz, marked_faulty_quiz }
 import ./classes
 import ./gradebook
@@ -194,5 +196,44 @@ test "but not for another question's marks, or a ruling, a join or a separation 
     if each(false, true) { quiz.separate("Lyon") }
     quiz.tess.send(giving)
     expect quiz.piles().all(pile => pile.points == 2)
+  })
+}
+
+test "of full marks from two devices and an appeal, all sent at once, just one goes through" {
+  set_time_limit(5m)
+  play(() => {
+    quiz = faulty_quiz()
+    seen = quiz.revision()
+    simulate(only: [], () => {
+      replies = tasks.map_index(3, i => {
+        if i == 2 {
+          quiz.students["di"].post_call(Server.appeals.file(quiz.id, 0, Seen.of(0), "It's Lyon."))
+        } else {
+          quiz.tess.post_call(Server.rulings.give_full_marks(quiz.id, 0, seen, "Reason {i}"))
+        }
+      })
+
+      expect replies.count(reply => reply.status() == 200) == 1
+      expect replies.count(reply => reply.status() is 400 | 409) == 2
+      first = replies.find_where(reply => reply.status() == 200) else panic("one went through")
+      expect quiz.history("cy")
+        == if first == 2 { [] } else { ["correction 1 to 2: Reason {first}"] }
+      expect quiz.pile("Lyon").has_open_appeal == (first == 2)
+    })
+  })
+}
+
+test "full marks is saved whole and once, through crashes and a restart" {
+  set_time_limit(5m)
+  play(() => {
+    quiz = faulty_quiz()
+    giving = Server.rulings.give_full_marks(quiz.id, 0, quiz.revision(), "Misprint")
+    same_call = quiz.tess.with_header("idempotency-key", "full marks")
+    _ = simulate(() => same_call.post_call(giving))
+    same_call.send(giving)
+    kill()
+    start([])
+    expect quiz.history("cy") == ["correction 1 to 2: Misprint"]
+    expect quiz.history("di") == ["correction 0 to 2: Misprint"]
   })
 }
