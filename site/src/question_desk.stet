@@ -2,6 +2,7 @@
 import icons { Icon }
 import widgets/shortcuts { KeyCaps }
 import ../../src/marking { QuestionPiles, ShownPile }
+import ./full_marks { FullMarksButton }
 import ./join_controls { JoinBar }
 import ./pile_row { PileRow, shown_points }
 import ./question_text { QuestionText }
@@ -30,6 +31,7 @@ pub view QuestionDesk(
   <div class="stack">
     <QuestionText position={position} question={current.question}/>
     if is_marking and not current.piles.is_empty() { <KeyHints worth={current.question.worth}/> }
+    if not is_marking { <FullMarksButton quiz_id={quiz_id} position={position} current={current}/> }
     if current.piles.size > 1 {
       <p class="eyebrow">
         "Tick piles that mean the same to join them."
