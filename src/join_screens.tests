@@ -218,3 +218,34 @@ test "a join raises a mark once, whatever the network does" with test_tabs {
     expect desk.count(css("dialog")) == 0 and quiz.history("di") == ["correction 0 to 2: Same"]
   })
 }
+
+test "messages about joins leave Clear and Join free for the next" with test_tabs {
+  set_time_limit(5m)
+  (width, is_at_end) = (each(1280, 390), each(false, true))
+  play(() => {
+    quiz = closed_capitals()
+    quiz.take_late([("bo", "Nice"), ("flo", "Metz"), ("gus", "Lille"), ("hal", "Brest")])
+    desk = open_desk(quiz)
+    desk.resize(width, 800)
+    expect desk.bounding_box("Pick Pariss").y > 800.0
+    press_join(desk, ["Paris", "Paris."])
+
+    // Each join adds its message to those that are still showing.
+    for earlier, names in [["Brest", "Lille"], ["Lyon", "Metz"], ["Brest", "Lyon"]] {
+      for name in names { desk.click("Pick {name}") }
+
+      // The buttons float at the foot of the window, until the end of the list comes into sight.
+      if is_at_end { desk.focus("Next question") }
+      messages = desk.bounding_boxes(css(".toast", showing: "Those piles are now one."))
+      expect messages.size == earlier + 1
+      for button in [Text("Clear"), css("#join")] {
+        box = desk.bounding_box(button)
+        expect 0.0 <= box.y <= 800.0 - box.height and not messages.any(it => it.overlaps(box))
+      }
+
+      desk.click(css("#join"))
+    }
+
+    expect quiz.desk().has("brest+lille+lyon+metz 4 -")
+  })
+}
