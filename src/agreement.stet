@@ -235,3 +235,45 @@ pub fn correction_reaches_just_its_pile(
   after = results_of(student, db, id)
   proof_only(is_told(db, before, after, id, pile.key(), points, reason))
 }
+
+// A student whose answer was below the question's worth is shown one more correction, up to it and
+// with the reason. Any other answer keeps its mark, and is shown no new ruling.
+pub fn full_marks_reaches_just_those_below(
+  teacher: User,
+  student: User,
+  edit db: State,
+  edit tx: Tx,
+  id: Text,
+  question: Int,
+  seen: Seen<Int>,
+  reason: Reason,
+  position: Int,
+) -> ProofOnly<Bool> fails nothing {
+  proved require db.does_each_pile_agree()
+  claim result
+
+  was = results_of(student, db, id)?.answers.get(position) else return proof_only(true)
+  rulings.give_full_marks(teacher, edit db, edit tx, id, question, seen, reason) catch _ {
+    return proof_only(true)
+  }
+
+  now = results_of(student, db, id)?.answers.get(position) else return proof_only(false)
+  is_blank = piles.wording_of(was.text).is_empty()
+  if position != question or is_blank or was.points >= was.question.worth {
+    return proof_only(
+      now.points == was.points and now.comment == was.comment and now.rulings == was.rulings
+    )
+  }
+
+  proof_only(
+    now.points == was.question.worth
+      and now.comment == was.comment
+      and now.rulings.size == was.rulings.size + 1
+      and (every i, earlier in was.rulings { now.rulings[i] == earlier })
+      and now.rulings.last() is some(ruling)
+      and ruling.cause == :correction
+      and ruling.from == was.points
+      and ruling.to == now.points
+      and ruling.reason == reason
+  )
+}

@@ -153,7 +153,8 @@ pub fn Capitals.correct(self, answer: Str, points: Int, reason: Str) {
 // On the first question, "Paris" has 2, "Pariss" 1 and "Lyon" 0. On the second, everyone has 1.
 pub fn marked_faulty_quiz() -> Capitals {
   written: List<(Text, Text)> = [
-    ("ann", "Paris"), ("bo", "Paris"), ("cy", "Pariss"), ("di", "Lyon"), ("ed", "Lyon"), ("flo", ""),
+    ("ann", "Paris"), ("bo", "Paris"), ("cy", "Pariss"), ("di", "Lyon"), ("ed", "Lyon"),
+    ("flo", ""),
   ]
   quiz = sit_capitals(written, "", second_answer: "Seine")
   quiz.give("Paris", 2)

@@ -57,6 +57,29 @@ export mutation give_full_marks(
   seen: Seen<Int>,
   reason: Reason,
 ) {
+  claim if fails { identical(db.marks, (old db).marks) }
+  claim identical(db.joins, (old db).joins) and identical(db.appeals, (old db).appeals)
+
+  // No mark is lowered or moved on another question, and the reason only goes with a rise.
+  claim every part: PileKey {
+    identical(db.marks.row(part), (old db).marks.row(part))
+      or (part.0 == id
+        and part.1 == question
+        and (old db).marks.row(part) is some(was)
+        and db.marks.row(part) is some(now)
+        and is_raised(was, now, reason))
+  }
+
+  // No answer is left below the question's worth.
+  claim every student_id: Text, wording: Text {
+    if succeeds
+        and (old db).does_each_pile_agree()
+        and (old db).wrote(student_id, (id, question, wording)) {
+      (old db).quizzes.row(id) is some(quiz)
+        and is_raised_if_below(old db, db, (id, question, wording), quiz.worth(question), reason)
+    }
+  }
+
   taught = access.taught_quiz(db, user, id)
   if taught.quiz.stage != :released { fail calls.invalid("The results haven't been released yet.") }
   worth = taught.quiz.content.questions.get(question)?.worth
@@ -64,16 +87,28 @@ export mutation give_full_marks(
 
   current = marking.question_piles(db, taught, question)
   seen.check_unchanged(current.revision, message: changed_since)
-  rising = current.piles.filter(pile => db.released_mark(pile.id.key()).points() < worth)
+  keys = current.piles.map(pile => pile.id.key())
+  rising = keys.filter(pile => db.marks.get(pile)?.points() != worth)
+  prove every pile in rising { pile.0 == id and pile.1 == question }
   if rising.is_empty() {
     fail calls.invalid("No pile is below full marks, so nothing would rise.")
   }
 
-  if rising.any(pile => db.has_open_appeal(pile.id.key())) {
+  if rising.any(pile => db.has_open_appeal(pile)) {
     fail calls.invalid("One of this question's piles has an open appeal. Rule on that first.")
   }
 
-  for pile in rising { raise(edit db, pile.id.key(), worth, reason, tx.now) }
+  for done, pile in rising {
+    invariant every part: PileKey {
+      if rising[..done].any(it => db.is_one_pile(it, part)) {
+        is_raised_if_below(old db, db, part, worth, reason)
+      } else {
+        identical(db.marks.row(part), (old db).marks.row(part))
+      }
+    }
+
+    raise(edit db, pile, worth, reason, tx.now)
+  }
 }
 
 const changed_since = "This question's marks have changed since you saw them. Look again first."
@@ -99,6 +134,7 @@ pub fn raise(edit db: State, pile: PileKey, to: Points, reason: Reason, at: Mome
     }
 
     mark = db.released_mark(part)
+    if mark.points() > to { panic("no part is above the mark that its pile rises to") }
     ruling = Ruling { cause: :correction, from: mark.points(), to, reason, at }
     if mark.points() < to { db.marks.put(part, mark.after(ruling)) }
   }
@@ -130,9 +166,6 @@ spec fn is_raised_if_below(
 ) -> Bool {
   was = before.marks.row(part) else return false
   now = after.marks.row(part) else return false
-  if was.points() < to {
-    now.points() == to and is_raised(was, now, reason)
-  } else {
-    identical(now, was)
-  }
+  now.points() == to
+    and if was.points() < to { is_raised(was, now, reason) } else { identical(now, was) }
 }

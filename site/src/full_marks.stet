@@ -24,7 +24,8 @@ pub view FullMarksButton(quiz_id: Text, position: Int, current: QuestionPiles) {
     </div>
   }
 
-  // This stays open if another device gets there first, so that the teacher learns why it's refused.
+  // This stays open if another device gets there first, so that the teacher learns why it's
+  // refused.
   if @is_asking {
     <FullMarksDialog
       quiz_id={quiz_id}

@@ -31,7 +31,9 @@ pub view QuestionDesk(
   <div class="stack">
     <QuestionText position={position} question={current.question}/>
     if is_marking and not current.piles.is_empty() { <KeyHints worth={current.question.worth}/> }
-    if not is_marking { <FullMarksButton quiz_id={quiz_id} position={position} current={current}/> }
+    if not is_marking {
+      <FullMarksButton quiz_id={quiz_id} position={position} current={current}/>
+    }
     if current.piles.size > 1 {
       <p class="eyebrow">
         "Tick piles that mean the same to join them."
