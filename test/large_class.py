@@ -65,6 +65,13 @@ def run_quiz():
     totals = sorted(grade["total"] for grade in teacher.call("gradebook/of_quiz", id=quiz)["grades"])
     assert totals == [8] * (STUDENTS - 4) + [9, 9, 449, 449]
 
+    # Full marks reaches the first question's joined pile, and all the second's separate ones.
+    for i, question in enumerate(teacher.call("marking/desk", id=quiz)["questions"][:2]):
+        timed(teacher, "rulings/give_full_marks", id=quiz, question=i, seen=question["revision"], reason="😀" * 300)
+
+    totals = sorted(grade["total"] for grade in teacher.call("gradebook/of_quiz", id=quiz)["grades"])
+    assert totals == [18] * (STUDENTS - 2) + [450, 450]
+
 
 with running_server():
     run_quiz()
