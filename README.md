@@ -1,6 +1,6 @@
 # Mark Each Answer Once
 
-Short-answer quizzes for a class. Answers that match apart from capitals and spacing go in one pile, and the teacher marks each pile once, largest first and without names. The teacher can also join piles that mean the same, and separate them again. After the release a student can appeal, and the ruling reaches everyone in their pile. NOTES.md has the rules.
+Short-answer quizzes for a class. Answers that match apart from capitals and spacing go in one pile, and the teacher marks each pile once, largest first and without names. The teacher can also join piles that mean the same, and separate them again. After the release a student can appeal, and the ruling reaches everyone in their pile. If a question turns out to be faulty, the teacher can give all its piles full marks in one step. NOTES.md has the rules.
 
 ## Trying it
 It's written in Stet, and needs Node 22.15 or later.
@@ -12,7 +12,7 @@ It's written in Stet, and needs Node 22.15 or later.
 3. In a private window, create a student's account, and join with the class's code. The mail that confirms an address is printed in the terminal.
 4. Hand in, close the quiz, tick any piles to join, mark them with the number keys, release, and appeal.
 
-`stet test` runs the tests, and `stet prove` the proofs. In src/, start with state.stet for the data and its rules, access.stet for who may see what, piles.stet for which answers match, and joins.stet for joining. The page is in site/src/.
+`stet test` runs the tests, and `stet prove` the proofs. In src/, start with state.stet for the data and its rules, access.stet for who may see what, piles.stet for which answers match, joins.stet for joining, and rulings.stet for corrections and full marks. The page is in site/src/.
 
 ## What's proved
 These hold for every mutation and job, and are also checked as each change is saved:
@@ -27,7 +27,7 @@ These hold for every mutation and job, and are also checked as each change is sa
 
 Those rules are about changes, so they don't vouch for data that was saved by another version. Two are also checked on that data: a new build doesn't start if it can't find the mark for an answer in a released quiz, or if a joined pile's marks differ.
 
-These are proved of what the server saves and sends, in src/agreement.stet, marking.stet, joins.stet, results.stet and piles.stet:
+These are proved of what the server saves and sends, in src/agreement.stet, marking.stet, joins.stet, rulings.stet, results.stet and piles.stet:
 - A paper is saved with the answers that were sent, once their zero-width spaces have been dealt with.
 - Giving a mark sets that pile's and no other's. Giving the rest 0 touches only unmarked piles that the teacher named, and a comment moves no mark.
 - Before any join, each answer that isn't blank is gathered into one pile, with all the answers that have its wording and no others.
@@ -38,6 +38,8 @@ These are proved of what the server saves and sends, in src/agreement.stet, mark
 - A student has no results before the release. After it, one who handed in is sent every question, their own answer, and its wording's mark, comment and rulings. Their total is the sum of those marks.
 - Students whose answers have one wording are sent the same mark, comment and rulings, and those whose answers were joined are sent the same mark. That's the mark on the teacher's pile, and the gradebook has the total that the student is sent.
 - After a ruling on an appeal or a correction, each student in the pile who is still in the class is sent the new mark and the reason. No other answer's mark moves.
+- Giving a question full marks lowers no mark, moves none on another question, and changes no comment, earlier ruling, join or appeal. A refusal changes no mark.
+- After it, each student in the class whose answer was below the question's worth, and not blank, is sent one more correction, from their own mark up to that worth, with the reason. Every other answer is sent with the mark, comment and rulings that it had.
 
 These secrets are proved, refusals included, in src/secrets.stet:
 - A student's first screen, their screen for a quiz, and the replies when they hand in or appeal don't depend on anyone else's paper, who else appealed, what they argued, what's joined with what, another wording's mark, comment or rulings, or any mark before its release. They do show whether the student's own pile, joined or not, has an open appeal, and the comment and rulings that have reached their wording.
@@ -50,12 +52,13 @@ Where the proofs stop:
 - They take on trust Stet's store and its accounts, that sign-in finds the right user, and how an answer loses its zero-width spaces and is reduced to its wording.
 - They cover calls that return, so they say nothing of a panic or of how long a reply takes. Apart from the release, they don't say that an allowed change succeeds.
 - The proofs of secrets cover only the calls that are named above.
-- The proofs about the release and the total suppose that each paper has one answer for each question, and those about a student's secrets that they've appealed each answer at most once. Those that compare marks within a pile, or the desk with the release, suppose that a joined pile's marks agree. The rules above keep all three true.
+- The proofs about the release and the total suppose that each paper has one answer for each question, and those about a student's secrets that they've appealed each answer at most once. Those that compare marks within a pile, or the desk with the release, and those about whom full marks reaches, suppose that a joined pile's marks agree. The rules above keep all three true.
 
 ## What's only tested
 - Which answers have the same wording. That's tried on drawn answers in several scripts and kinds of spacing, on each letter's capital and small form, and on each character that the page takes for blank.
 - That allowed steps succeed, and the figures on the teacher's screens: sizes, blanks, progress, the order of ties, each question's tally and the list of appeals. src/agreement.tests compares those with a plain model, through drawn quizzes. Scenes cover a pile's spellings and a removed student's total.
 - That a joined pile is listed once, which comment it takes before the release, and which piles are suggested. Likewise, that a join or a separation is refused from a screen that's out of date, and that an open appeal stops a separation, or a join of unequal marks.
+- The figures that a teacher is told before giving full marks, and that it's refused if that question's marks have moved since, or if nothing would rise.
 - That no other call gives away the secrets above, and that none tells a student a model answer early. Likewise, that a teacher can't tell who wrote what while marking, even after reopening for two late students, or which of a pile appealed. src/secrets.tests plays each scene with two different secrets, and compares the replies. The mutations for which it can't make up arguments are sent by hand.
 - That inviting a disabled account again is refused, and that someone who is disabled is signed out and can't sign in.
 - Everything on the page, including that typing outlasts interruptions, that Sign out asks before it erases unsent work and then leaves none on the device, and that a release waits for the marks on the screen to be saved.
@@ -68,6 +71,7 @@ These are settled. No name is shown beside an answer or an appeal, but some can 
 - A teacher who removes all but one student for a while knows whose any new paper or appeal is.
 - After the release, the totals can show a teacher who wrote what, and so who appealed, in a class of any size. The shorter the quiz, the easier that is. Watching them as a ruling lands shows who is in that pile.
 - Separating a joined pile shows its teacher which wording a decided appeal came from.
+- A comment or a reason reaches students as it was typed, so a teacher who names another wording in it gives that away.
 - A student can see that someone else has appealed their pile, and that a ruling was on appeal. In a class of two, that tells them who is in it.
 - The server's log has the account and the time of each hand-in and appeal, though not their words. That matters if a teacher runs the server.
 
