@@ -27,7 +27,7 @@ h2 { font: 700 1.45rem / 1.25 var(--font-heading) }
 fieldset[name=code] { display: contents }
 
 /* Clear and Join float at the foot of a list of piles, so messages there go under the header. */
-body:has(.desk) .toasts { --toasts-inset: 4rem 1rem auto auto }
+.toasts.above-piles { --toasts-inset: 4rem 1rem auto auto }
 
 .back { display: inline-flex; align-items: center; gap: 0.25rem; text-decoration: none }
 .prompt { font-size: 1.1rem; font-weight: 600; white-space: pre-line; overflow-wrap: anywhere }

@@ -62,7 +62,7 @@ pub view Shell(children: view()) in Layout {
     </main>
   </div>
   <dialog.ConfirmDialog/>
-  <toasts.ToastList/>
+  <toasts.ToastList class={if router.segments().last() == "piles" { "above-piles" } else { "" }}/>
   <tooltips.Tooltips/>
 }
 
