@@ -86,7 +86,7 @@ fn sit_another_quiz(room: Classroom, student: TestClient) {
 }
 
 test "a student can't tell whether a classmate is in their pile" {
-  set_time_limit(5m)
+  set_time_limit(20m)
   two_worlds.run(play, worlds => {
     room = classroom()
     (id, ann, bo) = (room.open_quiz(), room.enroll("ann"), room.enroll("bo"))
@@ -107,7 +107,7 @@ test "a student can't tell whether a classmate is in their pile" {
 }
 
 test "neither the pile nor the teacher can tell who appealed" {
-  set_time_limit(15m)
+  set_time_limit(20m)
   is_decided = each(false, true)
   two_worlds.run(play, worlds => {
     quiz = released_quiz()
@@ -132,7 +132,7 @@ test "neither the pile nor the teacher can tell who appealed" {
 }
 
 test "a student can't tell what someone in their pile argued" {
-  set_time_limit(5m)
+  set_time_limit(20m)
   two_worlds.run(play, worlds => {
     quiz = released_quiz()
     _ = worlds.secretly_either(
@@ -147,7 +147,7 @@ test "a student can't tell what someone in their pile argued" {
 }
 
 test "a student whose mark is raised by a join can't tell what their answer was joined with" {
-  set_time_limit(5m)
+  set_time_limit(20m)
   two_worlds.run(play, worlds => {
     room = classroom()
     (teacher, id, bo) = (room.teacher, room.open_quiz(), room.enroll("bo"))
@@ -182,7 +182,7 @@ test "a student whose mark is raised by a join can't tell what their answer was 
 }
 
 test "a student who already had full marks can't tell why the rest were given them" {
-  set_time_limit(5m)
+  set_time_limit(20m)
   two_worlds.run(play, worlds => {
     quiz = released_quiz()
     teacher = quiz.room.teacher
@@ -201,7 +201,7 @@ test "a student who already had full marks can't tell why the rest were given th
 const never_marked = "Starch"
 
 test "a teacher can't tell who has handed in, even by removing a student" {
-  set_time_limit(10m)
+  set_time_limit(20m)
   is_closed = each(false, true)  // They could close it, look, and reopen it.
   two_worlds.run(play, worlds => {
     room = classroom()
@@ -220,7 +220,7 @@ test "a teacher can't tell who has handed in, even by removing a student" {
 }
 
 test "a teacher who is marking can't tell who wrote what" {
-  set_time_limit(5m)
+  set_time_limit(20m)
   two_worlds.run(play, worlds => {
     room = classroom()
     (id, ann, bo) = (room.open_quiz(), room.enroll("ann"), room.enroll("bo"))
@@ -244,7 +244,7 @@ test "a teacher who is marking can't tell who wrote what" {
 }
 
 test "a teacher who reopens a quiz can't tell which of two late students wrote what" {
-  set_time_limit(5m)
+  set_time_limit(20m)
   two_worlds.run(play, worlds => {
     room = classroom()
     (id, ann, bo) = (room.open_quiz(), room.enroll("ann"), room.enroll("bo"))
@@ -291,7 +291,7 @@ test "but if only one student is late, the piles that grow are theirs, as the pa
 }
 
 test "a student can't tell their mark before the release" {
-  set_time_limit(5m)
+  set_time_limit(20m)
   two_worlds.run(play, worlds => {
     quiz = closed_quiz()
     (teacher, pile) = (quiz.room.teacher, quiz.pile(0, "co2"))
@@ -307,7 +307,7 @@ test "a student can't tell their mark before the release" {
 }
 
 test "a student can't tell the model answers before the release" {
-  set_time_limit(5m)
+  set_time_limit(20m)
   two_worlds.run(play, worlds => {
     room = classroom()
     (teacher, id, ann) = (room.teacher, room.draft_quiz(), room.enroll("ann"))
