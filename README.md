@@ -15,10 +15,12 @@ It's written in Stet, and needs Node 22.15 or later.
 `stet test` runs the tests, and `stet prove` the proofs. In src/, start with state.stet for the data and its rules, access.stet for who may see what, piles.stet for which answers match, joins.stet for joining, and rulings.stet for corrections and full marks. The page is in site/src/.
 
 ## What's proved
-These hold for every mutation and job, and are also checked as each change is saved:
-- A quiz isn't released until every answer that isn't blank has a mark. A mark is never taken away, and a released quiz never goes back.
+An answer's *wording* is what's left without its capitals and spacing, so a joined pile has several. A *ruling* is a teacher's decision on an appeal, or a correction after the release.
+
+These hold for every change that the server can make, and are also checked as each is saved:
+- A quiz isn't released until every answer that isn't blank has a mark. A marked pile never becomes unmarked, and a release is never undone.
 - All the wordings in a joined pile have the same mark, or all have none.
-- A pile, matched or joined, has at most one open appeal. It comes from a student who is in that pile and still in the class, after the release, and ends only in a ruling that sets the whole pile's mark and doesn't lower it.
+- A pile, matched or joined, has at most one open appeal. Only a student who is in that pile and in the class can make it, and only after the release. It ends only in a ruling that sets the whole pile's mark and doesn't lower it.
 - A student appeals each answer at most once, and every appeal starts open.
 - After the release, a mark changes only by a ruling, which has a reason. A ruling "on appeal" closes an appeal of that pile, and a pile isn't corrected while its appeal is open.
 - Only a class's teacher changes it, its quizzes, its marks or its joins, though a deadline can close a quiz. Piles are only joined or separated while the quiz is closed. No mark is set above the question's worth, or before the quiz has closed.
@@ -27,22 +29,22 @@ These hold for every mutation and job, and are also checked as each change is sa
 
 Those rules are about changes, so they don't vouch for data that was saved by another version. Two are also checked on that data: a new build doesn't start if it can't find the mark for an answer in a released quiz, or if a joined pile's marks differ.
 
-These are proved of what the server saves and sends, in src/agreement.stet, marking.stet, joins.stet, rulings.stet, results.stet and piles.stet:
+These are proved of what the server saves and works out, in src/agreement.stet, marking.stet, joins.stet, rulings.stet, results.stet and piles.stet:
 - A paper is saved with the answers that were sent, once their zero-width spaces have been dealt with.
 - Giving a mark sets that pile's and no other's. Giving the rest 0 touches only unmarked piles that the teacher named, and a comment moves no mark.
 - Before any join, each answer that isn't blank is gathered into one pile, with all the answers that have its wording and no others.
 - A join makes one pile of just those that were picked, with a mark that one of them had, if any did. It changes no other pile's mark, and no appeal. Before the release, a mark that was given only changes to one that the teacher chose.
 - After the release, a join lowers no mark. Each wording keeps its comment and rulings, and one that rises gains just a correction from its own mark, with the teacher's reason.
 - A separation takes out just that wording, and changes no mark, comment, ruling or appeal.
-- Once a quiz has closed, its teacher is sent just the piles that someone is in, each with all its wordings, in order of the size that's shown, largest first. While it's being marked, the release succeeds just when all of those have a mark.
-- A student has no results before the release. After it, one who handed in is sent every question, their own answer, and its wording's mark, comment and rulings. Their total is the sum of those marks.
-- Students whose answers have one wording are sent the same mark, comment and rulings, and those whose answers were joined are sent the same mark. That's the mark on the teacher's pile, and the gradebook has the total that the student is sent.
-- After a ruling on an appeal or a correction, each student in the pile who is still in the class is sent the new mark and the reason. No other answer's mark moves.
+- Once a quiz has closed, its teacher's list has just the piles that someone is in, each with all its wordings, largest first by the sizes that are shown. While it's being marked, the release succeeds just when all of those have a mark.
+- A student has no results before the release. After it, the results of one who handed in have every question, their own answer, and its wording's mark, comment and rulings. Their total is the sum of those marks.
+- Students whose answers match have the same mark, comment and rulings in their results, and those whose answers were joined have the same mark. That's the mark on the teacher's pile, and the gradebook has the student's own total.
+- After a ruling, the results of each student in the pile have the new mark and the reason. No other answer's mark moves.
 - Giving a question full marks lowers no mark, moves none on another question, and changes no comment, earlier ruling, join or appeal. A refusal changes no mark.
-- After it, each student in the class whose answer was below the question's worth, and not blank, is sent one more correction, from their own mark up to that worth, with the reason. Every other answer is sent with the mark, comment and rulings that it had.
+- After full marks, each answer to that question that was below its worth, and not blank, has one more correction in its student's results: from their own mark up to full marks, with the reason. Every other answer keeps its mark, comment and rulings.
 
 These secrets are proved, refusals included, in src/secrets.stet:
-- A student's first screen, their screen for a quiz, and the replies when they hand in or appeal don't depend on anyone else's paper, who else appealed, what they argued, what's joined with what, another wording's mark, comment or rulings, or any mark before its release. They do show whether the student's own pile, joined or not, has an open appeal, and the comment and rulings that have reached their wording.
+- A student's list of classes, their screen for a quiz, and the replies when they hand in or appeal give away none of these: anyone else's paper; who else appealed, or what they argued; which wordings are joined; another wording's mark, comment or rulings; any mark before its release. They do show whether the student's own pile, joined or not, has an open appeal, and their own wording's comment and rulings.
 - An open quiz's four screens for its teacher (questions, piles, results and appeals) depend on how many papers it has, and not on whose they are or what's in them.
 
 This is proved of accounts, in src/people.stet and main.stet:
@@ -50,13 +52,16 @@ This is proved of accounts, in src/people.stet and main.stet:
 
 Where the proofs stop:
 - They take on trust Stet's store and its accounts, that sign-in finds the right user, and how an answer loses its zero-width spaces and is reduced to its wording.
-- They cover calls that return, so they say nothing of a panic or of how long a reply takes. Apart from the release, they don't say that an allowed change succeeds.
+- They cover how results, piles and totals are worked out. That these then reach the student or the teacher in full is only tested. A student who has been removed from the class is sent no results, and so no reasons.
+- They say nothing of a panic, or of how long a reply takes. Apart from the release, they don't say that an allowed change succeeds.
 - The proofs of secrets cover only the calls that are named above.
-- The proofs about the release and the total suppose that each paper has one answer for each question, and those about a student's secrets that they've appealed each answer at most once. Those that compare marks within a pile, or the desk with the release, and those about whom full marks reaches, suppose that a joined pile's marks agree. The rules above keep all three true.
+- Several rely on three rules from the first list: a paper has one answer for each question, a student appeals each answer at most once, and a joined pile has one mark.
 
 ## What's only tested
 - Which answers have the same wording. That's tried on drawn answers in several scripts and kinds of spacing, on each letter's capital and small form, and on each character that the page takes for blank.
 - That allowed steps succeed, and the figures on the teacher's screens: sizes, blanks, progress, the order of ties, each question's tally and the list of appeals. src/agreement.tests compares those with a plain model, through drawn quizzes. Scenes cover a pile's spellings and a removed student's total.
+- That a comment is saved as it was typed and outlasts a change of mark before the release, and that giving the rest 0 reaches all of the rest.
+- That only a class's own teacher can read its list of students, piles, totals and appeals.
 - That a joined pile is listed once, which comment it takes before the release, and which piles are suggested. Likewise, that a join or a separation is refused from a screen that's out of date, and that an open appeal stops a separation, or a join of unequal marks.
 - The figures that a teacher is told before giving full marks, and that it's refused if that question's marks have moved since, or if nothing would rise.
 - That no other call gives away the secrets above, and that none tells a student a model answer early. Likewise, that a teacher can't tell who wrote what while marking, even after reopening for two late students, or which of a pile appealed. src/secrets.tests plays each scene with two different secrets, and compares the replies. The mutations for which it can't make up arguments are sent by hand.
