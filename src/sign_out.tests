@@ -1,12 +1,15 @@
-// Signing out erases the unsent work on a device, so it has to ask first.
+// Signing out erases the unsent work on a device, so it has to ask first. So does signing in with a
+// password that has just been chosen, which signs out whoever was there.
 import test_tabs { BrowserTab, css }
-import server/scenarios { TestClient, wait }
-import ./account { sign_in_by_form, signed_in }
+import server/scenarios { TestClient, anonymous, checkpoint, wait }
+import ./account { mailed_code, sign_in_by_form, signed_in }
 import ./classes
 import ./home { TaughtClass }
 import ./main { play }
 import ./papers { OwnPaper }
+import ./people
 import ./quizzes { Overview }
+import ./reset
 import ./school { classroom, hand_in }
 import ./stages
 import ./typing { is_on_device }
@@ -174,6 +177,76 @@ test "the next page still warns of a paper that was sent, and may have arrived" 
     wait(1m)
     expect tab.screen().contains("may or may not have been saved")
     expect not is_on_device(tab, "CO2")
+  })
+}
+
+// ## Choosing a password
+
+fn reset_link(name: Str) -> Text {
+  since = checkpoint()
+  anonymous().send(Server.reset.send_link("{name}@example.com"))
+  "/reset#{mailed_code(name, since)}"
+}
+
+fn invitation_link(name: Str) -> Text {
+  (admin, since) = (signed_in("admin"), checkpoint())
+  admin.send(Server.people.invite(name, "{name}@example.com", :student))
+  "/reset#{mailed_code(name, since)}"
+}
+
+fn set_password(tab: BrowserTab) {
+  tab.type("Password", "another-password")
+  tab.click("Set password")
+}
+
+test "a student who resets her password is asked, and keeps her answer" with test_tabs {
+  play(() => {
+    room = classroom()
+    (id, ann) = (room.open_quiz(), room.enroll("ann"))
+    tab = ann.open_tab("/papers/{id}")
+    tab.type("Which gas goes in?", "Argon")
+    tab.visit(reset_link("ann"))
+    set_password(tab)
+    tab.click("Sign in with it")
+    expect is_on_device(tab, "Argon") and tab.is_focused("Keep the work")
+
+    for control in ["Keep the work", "Carry on as ann@example.com", "Plants"] { tab.click(control) }
+    expect tab.value("Which gas goes in?") == "Argon"
+    expect room.teacher.send(Server.quizzes.overview(id)).summary.handed_in == 0
+  })
+}
+
+test "someone who accepts an invitation is asked before another person's quiz is erased"
+    with test_tabs {
+  play(() => {
+    room = classroom()
+    editor = room.teacher.open_tab("/classes/{room.id}/new-quiz")
+    editor.type("Title", "Cells")
+    tab = room.teacher.open_tab(invitation_link("bo"))
+    set_password(tab)
+    tab.click("Sign in with it")
+    expect is_on_device(tab, "Cells") and tab.is_visible("Erase it and sign in")
+    tab.press("escape")
+    expect editor.value("Title") == "Cells"
+
+    for button in ["Sign in with it", "Erase it and sign in"] { tab.click(button) }
+    expect is_quietly_signed_out(tab) and is_quietly_signed_out(editor)
+    expect not is_on_device(tab, "Cells") and not is_on_device(editor, "Cells")
+    sign_in_by_form(tab, "bo", "another-password")
+    expect tab.is_visible("Sign out") and not tab.screen().contains("saved")
+  })
+}
+
+test "with no unsent work, a reset asks nothing, and leaves its owner signed out" with test_tabs {
+  play(() => {
+    room = classroom()
+    tab = room.enroll("ann").open_tab("/papers/{room.open_quiz()}")
+    tab.visit(reset_link("ann"))
+    set_password(tab)
+    if each(true, false) { tab.click("Sign in with it") } else { tab.visit("/") }
+    expect is_quietly_signed_out(tab)
+    sign_in_by_form(tab, "ann", "another-password")
+    expect tab.is_visible("Plants")
   })
 }
 
