@@ -10,7 +10,7 @@ import ./papers { OwnPaper }
 import ./people
 import ./quizzes { Overview }
 import ./reset
-import ./school { classroom, hand_in }
+import ./school { Classroom, classroom, hand_in }
 import ./stages
 import ./typing { is_on_device }
 
@@ -267,6 +267,12 @@ type Place = same_screen | other_screen | reloaded | second_tab | reopened_tab
 // Tess also attends a class, so that one account has every form.
 data Desk { class_id: Text, quiz_id: Text, draft_id: Text }
 
+fn desk_in(room: Classroom) -> Desk {
+  other = classroom("uma")
+  room.teacher.send(Server.home.join(other.code))
+  Desk { class_id: room.id, quiz_id: other.open_quiz(), draft_id: room.draft_quiz() }
+}
+
 fn Desk.address(self, form: Form) -> Text {
   match form {
     :paper => "/papers/{@quiz_id}"
@@ -316,9 +322,8 @@ test "Sign out asks just when there's unsent work, and erases it only if told to
 ) with test_tabs {
   set_time_limit(5m)
   play(() => {
-    (room, other) = (classroom(), classroom("uma"))
-    room.teacher.send(Server.home.join(other.code))
-    desk = Desk { class_id: room.id, quiz_id: other.open_quiz(), draft_id: room.draft_quiz() }
+    room = classroom()
+    desk = desk_in(room)
     var handed_in: Text = "Air", unsent = Map<Form, Text>()
     hand_in(room.teacher, desk.quiz_id, handed_in)
 
@@ -348,5 +353,97 @@ test "Sign out asks just when there's unsent work, and erases it only if told to
     expect is_quietly_signed_out(tab)
     expect not is_on_device(tab, "Typing")
     expect desk.on_server(on_phone) == saved
+  })
+}
+
+// ## Any work, whoever chooses a password
+
+type Link = own_reset | another_reset | invitation
+type Afterward = decline | escape | reload | reopen_browser | wait_an_hour
+type Afterwards = List<Afterward> where it.size <= 3
+
+test "after a password is chosen, unsent work stays until someone agrees to erase it" (
+  form: Form,
+  link: Link,
+  is_in_second_tab: Bool,
+  is_reply_lost: Bool,
+  steps: Afterwards,
+  agrees: Bool,
+) with test_tabs {
+  set_time_limit(5m)
+  play(() => {
+    room = classroom()
+    desk = desk_in(room)
+    first = room.teacher.open_tab(desk.address(form))
+    fill_in(first, form, "Typing", :left, "")
+    address = match link {
+      :own_reset => reset_link("tess")
+      :another_reset => reset_link("uma")
+      :invitation => invitation_link("bo")
+    }
+
+    var tab = if is_in_second_tab { room.teacher.open_tab("/") } else { copy first }
+    tab.visit(address)
+    if is_reply_lost {
+      tab.set_network(:lost_reply(1), only: "/_calls/reset/set_password")
+    }
+
+    set_password(tab)
+    wait(30s)
+    expect tab.is_visible("Your password has been set.")
+
+    var is_first_open = is_in_second_tab
+    for step in steps {
+      match step {
+        :decline | :escape if tab.is_visible("Sign in with it") => {
+          tab.click("Sign in with it")
+          if step == :escape { tab.press("escape") } else { tab.click("Keep the work") }
+        }
+        :decline | :escape => {}
+        :reload => tab.reload()
+        :reopen_browser => {
+          if replace(edit is_first_open, false) { first.close() }
+          tab.close()
+          tab = room.teacher.open_tab("/")
+        }
+        :wait_an_hour => wait(1h)
+      }
+
+      expect is_on_device(tab, "Typing")
+    }
+
+    if agrees and tab.is_visible("Sign in with it") {
+      for button in ["Sign in with it", "Erase it and sign in"] { tab.click(button) }
+      expect is_quietly_signed_out(tab) and not is_on_device(tab, "Typing")
+      if is_first_open {
+        expect is_quietly_signed_out(first) and not is_on_device(first, "Typing")
+      }
+    } else if is_first_open {
+      expect first.value(form.field) == "Typing" and first.count(css("dialog")) == 0
+    } else {
+      tab.visit(desk.address(form))
+      expect tab.value(form.field) == "Typing"
+    }
+  })
+}
+
+// The new tab is a visitor's, so it can't see the work that waits behind "Your session has ended."
+test "a reset in a new tab spares the work of someone whose session had ended" with test_tabs {
+  play(() => {
+    room = classroom()
+    ann = room.enroll("ann")
+    paper = ann.open_tab("/papers/{room.open_quiz()}")
+    paper.type("Which gas goes in?", "Argon")
+    _ = signed_in("ann").post_call(Server.account.change_password("a-password", "forgotten-one"))
+    wait(1m)
+    expect paper.is_visible("Your session has ended.")
+
+    tab = ann.open_tab(reset_link("ann"))
+    set_password(tab)
+    tab.click("Sign in with it")
+    expect is_on_device(tab, "Argon")
+    sign_in_by_form(tab, "ann", "another-password")
+    wait(5s)
+    expect paper.value("Which gas goes in?") == "Argon"
   })
 }

@@ -14,10 +14,14 @@ import ./paper_screen
 import ./people_screen
 import ./questions_screen
 import ./reset_screens
+import ./sign_out
 import ./welcome { Welcome }
 
 // Students share computers, so one's unsent answers mustn't be left on the device for the next.
 const config = site.Config { erase_unsent_at_sign_out: true }
+
+// So the only way to sign out is by the button that asks first.
+claim never uses Server.sign_out except [sign_out.SignOutButton]
 
 // This takes a screen's place if there's no such address, or if a query that the screen awaits is
 // refused.
