@@ -14,6 +14,11 @@ pub fn name_of(db: State, user_id: Str) -> Text { db.names.get(user_id) else "" 
 
 export query my_name(user: User, db: State) -> Text { name_of(db, user.id) }
 
+// This is none for a visitor, and once the session has ended.
+export query my_email(user: User?) -> Text? by anyone {
+  database.members().get((try user).id)?.name
+}
+
 export query is_teacher(user: User) -> Bool { access.is_teacher(user) }
 export query is_admin(user: User) -> Bool { user.role >= Role.admin.rank() }
 

@@ -353,6 +353,9 @@ test "Sign out asks just when there's unsent work, and erases it only if told to
     expect is_quietly_signed_out(tab)
     expect not is_on_device(tab, "Typing")
     expect desk.on_server(on_phone) == saved
+
+    sign_in_by_form(tab, "tess", "a-password")
+    expect tab.is_visible("Sign out") and not is_on_device(tab, "Typing")
   })
 }
 
@@ -414,10 +417,14 @@ test "after a password is chosen, unsent work stays until someone agrees to eras
 
     if agrees and tab.is_visible("Sign in with it") {
       for button in ["Sign in with it", "Erase it and sign in"] { tab.click(button) }
-      expect is_quietly_signed_out(tab) and not is_on_device(tab, "Typing")
-      if is_first_open {
-        expect is_quietly_signed_out(first) and not is_on_device(first, "Typing")
-      }
+      expect is_quietly_signed_out(tab) and (not is_first_open or is_quietly_signed_out(first))
+      sign_in_by_form(
+        tab,
+        "tess",
+        if link == :own_reset { "another-password" } else { "a-password" },
+      )
+      expect tab.is_visible("Sign out") and not is_on_device(tab, "Typing")
+      expect not tab.screen().contains("saved")
     } else if is_first_open {
       expect first.value(form.field) == "Typing" and first.count(css("dialog")) == 0
     } else {
@@ -441,7 +448,7 @@ test "a reset in a new tab spares the work of someone whose session had ended" w
     tab = ann.open_tab(reset_link("ann"))
     set_password(tab)
     tab.click("Sign in with it")
-    expect is_on_device(tab, "Argon")
+    expect is_on_device(paper, "Argon")
     sign_in_by_form(tab, "ann", "another-password")
     wait(5s)
     expect paper.value("Which gas goes in?") == "Argon"

@@ -111,6 +111,7 @@ test "signing out leaves no answers on a shared computer" with test_tabs {
   })
 }
 
+// A tab only sees its own account's storage, so to be sure that work has gone, sign its owner in.
 pub fn is_on_device(tab: BrowserTab, text: Str) -> Bool {
   test_tabs.TabStorageArea.all.any(area => {
     tab.stored_keys(area).any(key => tab.stored(area, key)?.contains(text) == true)

@@ -53,7 +53,7 @@ pub view Shell(children: view()) in Layout {
       </nav>
       <div class="row">
         <Avatar name={@name} title={@name}/>
-        <SignOutButton/>
+        <SignOutButton purpose={:leaving} class="ghost"/>
       </div>
     </header>
     <main class="flow">

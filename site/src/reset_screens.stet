@@ -1,7 +1,10 @@
 // A form that asks for a link by email, and the form that a reset link or an invitation opens.
+import drafts
 import router
+import ../../src/account
 import ../../src/reset
 import ./layout { Field, Lobby }
+import ./sign_out { SignOutButton }
 
 view ForgotPassword() at "/forgot-password" in Lobby {
   var is_sent = false
@@ -29,23 +32,41 @@ view ForgotPassword() at "/forgot-password" in Lobby {
 
 // The mailed link is /reset#CODE. Opening a second one in the same tab changes only the code.
 view ChoosePassword() at "/reset" in Lobby {
+  live email = await Server.account.my_email()
+  var is_visitor = @email is none
   var is_set = false
+
+  fn set_password(password: Text) {
+    earlier_email = copy @email
+    await Server.reset.set_password(router.fragment(), password)
+    @is_set = true
+    router.replace("/reset")
+
+    // Someone who resets their own password ends this browser's session too, and the next load of
+    // a page would then erase their unsent work. So if they have any, it's signed in again.
+    if earlier_email is some(own) and @email is none and not drafts.all.is_empty() {
+      await Server.account.sign_in(own, password)
+    }
+  }
 
   <title>"Choose a password"</title>
   <h1>"Choose a password"</h1>
   if @is_set and router.fragment().is_empty() {
     <p role="status">"Your password has been set."</p>
-    // Someone else may be signed in on this browser.
-    <button class="primary" autofocus on.click={Server.sign_out("/")}>"Sign in with it"</button>
-  } else {
-    <form
-      class="card"
-      on.submit={
-        await Server.reset.set_password(router.fragment(), form)
-        @is_set = true
-        router.replace("/reset")
+    <div class="row">
+      // A visitor has nobody to sign out, and doing so would erase work that this page can't see,
+      // in a tab whose session has ended.
+      if @is_visitor {
+        <button class="primary" autofocus on.click={router.push("/")}>"Sign in with it"</button>
+      } else {
+        <SignOutButton purpose={:signing_in} class="primary" autofocus/>
       }
-    >
+      if @email is some(own) and not drafts.all.is_empty() {
+        <a href="/">"Carry on as {own}"</a>
+      }
+    </div>
+  } else {
+    <form class="card" on.submit={await set_password(form)}>
       <Field label="Password" name="password" type="password" required autocomplete="new-password"/>
       <button class="primary">"Set password"</button>
       <a href="/forgot-password">"Get a new link"</a>

@@ -6,19 +6,32 @@ import ../../src/drafting
 import ../../src/home
 import ../../src/papers
 
-pub view SignOutButton() {
+// Someone who has chosen a password signs out whoever is there, so the work may not be their own.
+pub table Purpose | label: Str        | question: Str             | keep: Str        | erase: Str             | whose: Str {
+  leaving         | "Sign out"        | "Erase your unsent work?" | "Stay signed in" | "Sign out and erase"   | "your"
+  signing_in      | "Sign in with it" | "Erase unsent work?"      | "Keep the work"  | "Erase it and sign in" | "the"
+}
+
+table warning(purpose: Purpose) -> Str {
+  :leaving    => "Signing out will erase the work on this device that you haven't handed in or saved."
+  :signing_in => "Whoever is signed in on this device has work that they haven't handed in or saved. Signing in afresh will erase it."
+}
+
+pub view SignOutButton(purpose: Purpose, ...button) {
   var is_asking = false
 
   <button
-    class="ghost"
     on.click={if drafts.all.is_empty() { Server.sign_out("/") } else { @is_asking = true }}
+    ...
   >
-    "Sign out"
+    {purpose.label}
   </button>
-  if @is_asking and not Server.session_ended { <EraseQuestion on.close={@is_asking = false}/> }
+  if @is_asking and not Server.session_ended {
+    <EraseQuestion purpose={purpose} on.close={@is_asking = false}/>
+  }
 }
 
-view EraseQuestion(on.close) {
+view EraseQuestion(purpose: Purpose, on.close) {
   live is_saving = Server.papers.hand_in.pending.size > 0
     or Server.drafting.add.pending.size > 0
     or Server.drafting.update.pending.size > 0
@@ -32,19 +45,19 @@ view EraseQuestion(on.close) {
     if @was_saving { Server.sign_out("/") } else { on.close() }
   }
 
-  <dialog.AlertDialog aria-label="Erase your unsent work?" on.close={on.close()}>
+  <dialog.AlertDialog aria-label={purpose.question} on.close={on.close()}>
     <div class="stack">
-      <h2>"Erase your unsent work?"</h2>
-      <p>"Signing out will erase the work on this device that you haven't handed in or saved."</p>
-      <WaysBack on.follow={on.close()}/>
+      <h2>{purpose.question}</h2>
+      <p>{warning(purpose)}</p>
+      <WaysBack whose={purpose.whose} on.follow={on.close()}/>
       if @is_saving {
         <p class="alert" role="status">
           "What you sent is still on its way. If that leaves nothing unsent, you'll be signed out when it arrives."
         </p>
       }
       <footer class="row">
-        <button class="primary" autofocus on.click={on.close()}>"Stay signed in"</button>
-        <button class="danger end" on.click={erase_and_sign_out()}>"Sign out and erase"</button>
+        <button class="primary" autofocus on.click={on.close()}>{purpose.keep}</button>
+        <button class="danger end" on.click={erase_and_sign_out()}>{purpose.erase}</button>
       </footer>
     </div>
   </dialog.AlertDialog>
@@ -61,30 +74,30 @@ fn erase_and_sign_out() {
 }
 
 // A link to each screen that has unsent work. Only the names beside them need the server.
-view WaysBack(on.follow) {
+view WaysBack(whose: Str, on.follow) {
   live attended = Server.home.attended()
   live taught = Server.home.taught()
   live names = names_by_id(@attended else [], @taught else [])
 
   <ul class="list">
     for path in Set.of(drafts.all.map(it => it.path).sorted()) {
-      (address, label, id) = way_back(path)
+      (address, work, id) = way_back(path)
       <li>
-        <a href={address} on.click={on.follow()}>{label}</a>
+        <a href={address} on.click={on.follow()}>"Back to {whose} {work}"</a>
         <span class="muted">{@names.get(id) else ""}</span>
       </li>
     }
   </ul>
 }
 
-// The link's address and words, and the id of the quiz or the class that the work is for.
+// The work's address, what it's called, and the id of the quiz or the class that it's for.
 fn way_back(path: Str) -> (Href, Text, Text) {
   address = Href.on_this_site(path) else panic("a draft is begun on one of this site's screens")
   match path.split('/').list() {
-    ["", "papers", id] => (address, "Back to your answers", id)
-    ["", "classes", id, "new-quiz"] => (address, "Back to your new quiz", id)
-    ["", "drafts", id] => (address, "Back to your changes", id)
-    else => (address, "Back to your work", "")
+    ["", "papers", id] => (address, "answers", id)
+    ["", "classes", id, "new-quiz"] => (address, "new quiz", id)
+    ["", "drafts", id] => (address, "changes", id)
+    else => (address, "work", "")
   }
 }
 
