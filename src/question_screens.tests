@@ -1,10 +1,13 @@
 // How a question is laid out. A test can't see where a line of text starts, only how tall the text
 // is. So these use a phone, and runs of spaces that are long enough to push a word onto a new row.
-import calls { Seen }
+import calls { Edit, Seen }
 import test_tabs { BrowserTab, css }
-import server/scenarios
+import server/scenarios { wait }
+import ./appeals
 import ./drafting
 import ./main { play }
+import ./marking
+import ./papers { Answer, Sheet }
 import ./quiz { Content, Question }
 import ./school { Classroom, classroom }
 import ./stages
@@ -42,5 +45,64 @@ test "a student sees a question's indentation, and a long line wraps" with test_
     tab.resize(390, 800)
     shown = rows(heights(tab, ".prompt"))
     expect shown[..3] == [1, 3, 4] and shown[3] > 3
+  })
+}
+
+// ## Any spacing, on every screen
+
+table Line           | text: Text             | rows: Int {
+  plain              | "a()"                  | 1
+  indented           | "{long_indent}a()"     | 2
+  tabbed             | "{"\t".repeat(20)}a()" | 2
+  spaced_out         | "a{long_indent}b"      | 2
+  after_a_blank_line | "\na()"                | 2
+}
+
+test "every screen that shows a question keeps its lines and spaces, and fits a phone"
+    with test_tabs {
+  set_time_limit(5m)
+  var prompts: List<Text> = ["Why?"], expected: List<Int> = [1]
+  for line in Line.all {
+    prompts += [Text("{line.text}\nb()"), "if x:\n{line.text}"]
+    expected += [line.rows + 1, line.rows + 1]
+  }
+
+  prompts.push("x".repeat(200))
+  play(() => {
+    room = classroom()
+    (id, ann, bo) = (open_quiz_of(room, prompts), room.enroll("ann"), room.enroll("bo"))
+    blank = ann.send(Server.papers.mine(id)).sheet
+    filled = Sheet { answers: blank.answers.map(it => Answer { ..it, text: "No" }) }
+    _ = ann.send(Server.papers.hand_in(id, Edit.of(blank, filled)))
+    (paper, unsent) = (ann.open_tab("/papers/{id}"), bo.open_tab("/papers/{id}"))
+    desk = room.teacher.open_tab("/quizzes/{id}")
+    for tab in [copy paper, copy unsent, copy desk] { tab.resize(390, 800) }
+    for i in 0..prompts.size { unsent.type(css("#answer-{i}"), "No") }
+
+    var screens = Map<Text, List<F64>>()
+    screens["form"] = heights(paper, ".prompt")
+    screens["questions"] = heights(desk, ".prompt")
+
+    room.teacher.send(Server.stages.close(id))
+    wait(5s)
+    screens["being marked"] = heights(paper, ".prompt")
+    screens["not handed in"] = heights(unsent, "dt")
+    for i in 0..prompts.size {
+      desk.visit("/quizzes/{id}/piles?question={i + 1}")
+      screens.get_or_insert("piles", []).extend(heights(desk, ".prompt"))
+      room.teacher.send(Server.marking.give_rest_zero(id, i, ["no"]))
+    }
+
+    room.teacher.send(Server.stages.release(id))
+    for i in 0..prompts.size { ann.send(Server.appeals.file(id, i, Seen.of(0), "Why not?")) }
+    wait(5s)
+    screens["results"] = heights(paper, ".prompt")
+    desk.visit("/quizzes/{id}/appeals")
+    screens["appeals"] = heights(desk, ".prompt")
+    desk.visit("/quizzes/{id}/results")
+    screens["totals"] = heights(desk, ".tally p")
+
+    shown = screens.map((screen, all) => (Text(screen), rows(all[..expected.size])))
+    expect shown.filter(((_, found)) => found != expected) == []
   })
 }
