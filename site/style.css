@@ -30,9 +30,12 @@ fieldset[name=code] { display: contents }
 .toasts.above-piles { --toasts-inset: 4rem 1rem auto auto }
 
 .back { display: inline-flex; align-items: center; gap: 0.25rem; text-decoration: none }
-.prompt { font-size: 1.1rem; font-weight: 600; white-space: pre-line; overflow-wrap: anywhere }
+.prompt { font-size: 1.1rem; font-weight: 600 }
 .comment { font-style: italic; overflow-wrap: anywhere }
 .eyebrow { font-size: 0.85rem; font-weight: 400; color: var(--muted-foreground) }
+
+/* A question keeps its lines and spaces. In a list of unsent answers, it's each one's label. */
+.prompt, .tally p, .draft dt { white-space: pre-wrap; overflow-wrap: anywhere }
 
 /* Whatever a student has written is in blue ink. */
 .written { font: 1.25rem / 1.35 var(--font-heading); color: var(--primary-text); overflow-wrap: anywhere }

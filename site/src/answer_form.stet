@@ -20,7 +20,7 @@ pub view AnswerForm(id: Text, paper: OwnPaper) {
       <div class="card">
         <p class="eyebrow">{wording.question_heading(i, question.worth)}</p>
         <label>
-          <span class="prompt">{question.prompt}</span>
+          <span class="prompt">{as_label(question.prompt)}</span>
           <input
             id="answer-{i}"
             on.keydown.enter.prevent={Window.focus(
@@ -54,4 +54,10 @@ pub view AnswerForm(id: Text, paper: OwnPaper) {
       "Capitals and spacing don't matter. Only what you hand in counts, and you can change it until the quiz closes."
     </p>
   </form>
+}
+
+// The list of unsent answers trims each one's label. So an invisible word joiner goes ahead of a
+// question that starts with a space.
+fn as_label(prompt: Str) -> Text {
+  if prompt.bytes.first()?.is_space() == true { "\u{2060}{prompt}" } else { prompt }
 }

@@ -44,7 +44,7 @@ view TallyRow(number: Int, tally: QuestionTally) {
   live share = F64(tally.earned) / F64(tally.possible)
 
   <li class="tally">
-    <p>"{number}. {tally.prompt}"</p>
+    <div class="asked"><span>"{number}. "</span><p>{tally.prompt}</p></div>
     <span class="bar"><span style.width="{tally.earned * 100 / tally.possible}%"></span></span>
     <strong>{locale.percent(@share)}</strong>
   </li>
