@@ -26,6 +26,14 @@ pub fn closed_capitals(model_answer: Str = "") -> Capitals {
   sit_capitals(answers, model_answer, second_answer: "")
 }
 
+pub const towns: List<Text> = ["Brest", "Lyon", "Lyon.", "Nice", "Nice.", "Paris", "Paris.", "Pariss"]
+
+// The first question has a pile of one for each of those, and so three suggestions.
+pub fn closed_towns() -> Capitals {
+  written = List.filled_by(towns.size, i => (Text("student{i}"), copy towns[i]))
+  sit_capitals(written, "", second_answer: "")
+}
+
 fn sit_capitals(first_answers: [(Text, Text)], model_answer: Str, second_answer: Str) -> Capitals {
   room = classroom()
   content = Content {

@@ -1,7 +1,7 @@
 // Joining and separating on the teacher's page. joins.tests has the server's side.
 import test_tabs { BrowserTab, css }
 import server/scenarios { wait }
-import ./capitals { answers, Capitals, closed_capitals, released_capitals }
+import ./capitals { answers, Capitals, closed_capitals, closed_towns, released_capitals, towns }
 import ./main { play }
 
 with scenarios
@@ -216,6 +216,22 @@ test "a join raises a mark once, whatever the network does" with test_tabs {
     desk.click("Join piles")
     wait(45s)
     expect desk.count(css("dialog")) == 0 and quiz.history("di") == ["correction 0 to 2: Same"]
+  })
+}
+
+test "piles that are ticked while a join is on its way stay ticked, ready to join" with test_tabs {
+  play(() => {
+    desk = open_desk(closed_towns())
+    desk.set_network(:late_reply(2s), only: "/_calls/joins/before_release")
+    press_join(desk, ["Brest", "Pariss"])
+    for name in ["Lyon", "Lyon."] { desk.click("Pick {name}") }
+    was_unavailable = desk.is_disabled("Join")
+    wait(3s)
+    expect towns[..7].filter(name => desk.is_checked("Pick {name}")) == ["Lyon", "Lyon."]
+    expect desk.is_visible("2 piles picked") and was_unavailable
+
+    desk.click("Join")
+    expect desk.texts(css(".sheets")) == ["2", "2", "1", "1", "1", "1"]
   })
 }
 
