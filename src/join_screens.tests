@@ -3,6 +3,8 @@ import test_tabs { BrowserTab, css }
 import server/scenarios { wait }
 import ./capitals { answers, Capitals, closed_capitals, closed_towns, released_capitals, towns }
 import ./main { play }
+import ./marking
+import ./stages
 
 with scenarios
 
@@ -232,6 +234,74 @@ test "piles that are ticked while a join is on its way stay ticked, ready to joi
 
     desk.click("Join")
     expect desk.texts(css(".sheets")) == ["2", "2", "1", "1", "1", "1"]
+  })
+}
+
+// Each pick is of a position in `towns`.
+type Town = Int where 0 <= it < 8
+type Tick = toggle(Town) | clear
+type Ticks = List<Tick> where it.size <= 5
+type Slowness = late_request | late_reply | lost_reply
+
+test "a join leaves every other pile's tick as the teacher left it" (
+  is_suggested: Bool,
+  is_released: Bool,
+  slowness: Slowness,
+  ticks: Ticks,
+) with test_tabs {
+  set_time_limit(2m)
+  play(() => {
+    quiz = closed_towns()
+    if is_released {
+      quiz.tess.send(Server.marking.give_rest_zero(quiz.id, 0, towns.map(it => it.lower_ascii())))
+      quiz.tess.send(Server.stages.release(quiz.id))
+    }
+
+    desk = open_desk(quiz)
+    desk.set_network(
+      match slowness {
+        :late_request => :late_request(5s)
+        :late_reply => :late_reply(5s)
+        :lost_reply => :lost_reply(1)
+      },
+      only: if is_released {
+        "/_calls/joins/after_release"
+      } else {
+        "/_calls/joins/before_release"
+      },
+    )
+    joined: List<Text> = ["Paris", if is_suggested { "Paris." } else { "Pariss" }]
+    var ticked = Set.of(if is_suggested { towns[..1] } else { joined[..] })
+    for name in ticked { desk.click("Pick {name}") }
+    desk.click(if is_suggested { "Join “Paris”, “Paris.”" } else { "Join" })
+
+    for tick in ticks {
+      match tick {
+        :toggle(i) => {
+          desk.click("Pick {towns[i]}")
+          if ticked.has(towns[i]) { _ = ticked.swap_remove(towns[i]) } else { ticked.add(towns[i]) }
+        }
+        :clear if ticked.size > 0 => {
+          desk.click("Clear")
+          ticked.clear()
+        }
+        :clear => {}
+      }
+    }
+
+    was_unavailable = desk.count(css("#join:enabled, .suggestion button:enabled")) == 0
+    wait(10s)
+    others = towns.filter(name => not joined.has(name))
+    expect others.filter(name => desk.is_checked("Pick {name}"))
+      == others.filter(name => ticked.has(name))
+    expect was_unavailable and quiz.piles().size == 7
+
+    // Whatever is ticked now can be joined.
+    count = desk.count(css(".pick input:checked"))
+    if count > 1 {
+      desk.click("Join")
+      expect quiz.piles().size == 8 - count
+    }
   })
 }
 
