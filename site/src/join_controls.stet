@@ -12,11 +12,17 @@ import ./pile_parts
 import ./ruling_views { ReasonField }
 import ./wording
 
+// Joins go one at a time, since each changes the piles that the next would be made from.
+live is_joining = Server.joins.before_release.pending.size > 0
+  or Server.joins.after_release.pending.size > 0
+
 // This stays in sight while the teacher scrolls through the piles.
-pub view JoinBar(picked: List<ShownPile>, is_marking: Bool, on.clear) {
+pub view JoinBar(picked: List<ShownPile>, is_marking: Bool, on.clear, on.joined: List<ShownPile>) {
   <div class="card row join-bar">
     <p role="status">
-      if picked.size == 1 {
+      if @is_joining {
+        "Joining…"
+      } else if picked.size == 1 {
         "Pick another pile to join with this one."
       } else {
         "{picked.size} piles picked"
@@ -28,12 +34,12 @@ pub view JoinBar(picked: List<ShownPile>, is_marking: Bool, on.clear) {
       class="primary"
       piles={picked}
       is_marking={is_marking}
-      on.joined={on.clear()}
+      on.joined={on.joined(value)}
     />
   </div>
 }
 
-pub view JoinButton(piles: List<ShownPile>, is_marking: Bool, on.joined, ...button) {
+pub view JoinButton(piles: List<ShownPile>, is_marking: Bool, on.joined: List<ShownPile>, ...button) {
   live decision = calls.deciding_on(piles.map(pile_parts.as_picked))
   live quiz_id = piles[0].id.quiz_id
   live marks = Set.of(piles.filter_map(pile => pile.points)).into_list().sorted()
@@ -50,23 +56,26 @@ pub view JoinButton(piles: List<ShownPile>, is_marking: Bool, on.joined, ...butt
   var is_asking = false
 
   fn join_marked(points: Points?, comment: Comment?) {
+    sent = copy piles
     await Server.joins.before_release(@quiz_id, @decision.seen, points, comment)
-    await finish()
+    await finish(sent)
   }
 
   fn join_released(reason: Reason?) {
+    sent = copy piles
     await Server.joins.after_release(@quiz_id, @decision.seen, reason)
-    await finish()
+    await finish(sent)
   }
 
-  fn finish() {
+  // By now `piles` may have others, which were ticked while these were on their way.
+  fn finish(sent: List<ShownPile>) {
     @is_asking = false
     toasts.show("Those piles are now one.", kind: :success)
-    await on.joined()
+    await on.joined(sent)
   }
 
   <button
-    disabled={piles.size < 2 or piles.any(pile => pile_parts.is_being_marked(pile))}
+    disabled={@is_joining or piles.size < 2 or piles.any(pile => pile_parts.is_being_marked(pile))}
     on.click={
       if @has_question {
         @is_asking = true
