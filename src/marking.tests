@@ -1,5 +1,6 @@
 import test_tabs { css }
 import server/scenarios { wait }
+import ./capitals { closed_towns, towns }
 import ./drafting
 import ./main { play }
 import ./papers { Answer, Sheet }
@@ -54,6 +55,36 @@ test "the keys work straight after a click on a tab, but not while a comment is 
     desk.click("Comment on glucose")
     desk.press("2")
     expect saved_points(quiz) == "1 -, 3 - -"
+  })
+}
+
+test "the keys work after Reopen is canceled, or the Piles tab is pressed again" with test_tabs {
+  detour = each("Cancel", "escape", "Piles")
+  play(() => {
+    quiz = closed_towns()
+    desk = quiz.tess.open_tab("/quizzes/{quiz.id}/piles")
+    if detour != "Piles" {
+      desk.click("Reopen")
+      desk.press("2")
+      expect quiz.piles().all(pile => pile.points is none)
+    }
+
+    if detour == "escape" { desk.press(detour) } else { desk.click(detour) }
+    desk.press("2")
+    expect quiz.desk()[..2] == ["brest 1 2", "lyon 1 -"]
+  })
+}
+
+test "the keys change the outlined pile's mark after a release is canceled" with test_tabs {
+  play(() => {
+    quiz = closed_towns()
+    desk = quiz.tess.open_tab("/quizzes/{quiz.id}/piles")
+    for _ in towns { desk.press("0") }
+    desk.press("k")
+    for button in ["Release results", "Cancel"] { desk.click(button) }
+    expect desk.texts(css(".pile[aria-current] .written")) == ["Pariss"]
+    desk.press("1")
+    expect quiz.desk()[6..] == ["paris. 1 0", "pariss 1 1"]
   })
 }
 
