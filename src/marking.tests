@@ -88,6 +88,59 @@ test "the keys change the outlined pile's mark after a release is canceled" with
   })
 }
 
+// Tab reaches every control on the page, whichever view drew it.
+test "wherever the focus is, a number key marks the outlined pile" with test_tabs {
+  play(() => {
+    quiz = closed_quiz()
+    quiz.mark_all()
+    desk = quiz.room.teacher.open_tab("/quizzes/{quiz.id}/piles")
+    desk.focus("Mark Each Answer Once")
+    var visited = Set<Text>()
+    for i in 0..40 {
+      _ = visited.add(desk.name_of(css(":focus")))
+      for key in ["k", "k", "{i % 3}"] { desk.press(key) }
+      expect saved_points(quiz) == "{i % 3} 2, 3 0 1"
+      if desk.is_focused("Next question") { break }
+      desk.press("tab")
+    }
+
+    for control in ["Sign out", "More", "Release results", "Piles", "Pick CO2", "Next question"] {
+      expect visited.has(control)
+    }
+  })
+}
+
+test "no key marks under a dialog or a menu, and they all work again once it's closed"
+    with test_tabs {
+  opener = each("Reopen", "Release results", "More", "Comment on CO2", "Sign out")
+  play(() => {
+    quiz = closed_quiz()
+    quiz.mark_all()
+    desk = quiz.room.teacher.open_tab("/classes/{quiz.room.id}/new-quiz")
+    desk.type("Title", "Unsaved, so that Sign out asks")
+    desk.visit("/quizzes/{quiz.id}/piles")
+    desk.press("k")
+    desk.click(opener)
+    for key in ["0", "n", "escape"] { desk.press(key) }
+    expect saved_points(quiz) == "1 2, 3 0 1"
+
+    for key in ["k", "2", "n", "k", "3"] { desk.press(key) }
+    expect saved_points(quiz) == "2 2, 3 0 3"
+  })
+}
+
+test "a key that's pressed on another screen marks nothing, then or later" with test_tabs {
+  play(() => {
+    quiz = closed_quiz()
+    desk = quiz.room.teacher.open_tab("/quizzes/{quiz.id}/piles")
+    desk.click("Questions")
+    desk.press("2")
+    desk.click("Piles")
+    wait(5s)
+    expect saved_points(quiz) == "- -, - - -"
+  })
+}
+
 fn saved_points(quiz: Sitting) -> Text {
   questions = quiz.room.teacher.send(Server.marking.desk(quiz.id)).questions
   questions
