@@ -26,7 +26,9 @@ pub fn closed_capitals(model_answer: Str = "") -> Capitals {
   sit_capitals(answers, model_answer, second_answer: "")
 }
 
-pub const towns: List<Text> = ["Brest", "Lyon", "Lyon.", "Nice", "Nice.", "Paris", "Paris.", "Pariss"]
+pub const towns: List<Text> = [
+  "Brest", "Lyon", "Lyon.", "Nice", "Nice.", "Paris", "Paris.", "Pariss",
+]
 
 // The first question has a pile of one for each of those, and so three suggestions.
 pub fn closed_towns() -> Capitals {

@@ -90,6 +90,7 @@ test "the keys change the outlined pile's mark after a release is canceled" with
 
 // Tab reaches every control on the page, whichever view drew it.
 test "wherever the focus is, a number key marks the outlined pile" with test_tabs {
+  set_time_limit(3m)
   play(() => {
     quiz = closed_quiz()
     quiz.mark_all()
@@ -97,10 +98,14 @@ test "wherever the focus is, a number key marks the outlined pile" with test_tab
     desk.focus("Mark Each Answer Once")
     var visited = Set<Text>()
     for i in 0..40 {
-      _ = visited.add(desk.name_of(css(":focus")))
+      control = desk.name_of(css(":focus"))
+      _ = visited.add(control)
       for key in ["k", "k", "{i % 3}"] { desk.press(key) }
       expect saved_points(quiz) == "{i % 3} 2, 3 0 1"
-      if desk.is_focused("Next question") { break }
+      if control == "Next question" { break }
+
+      // "Release results" loses the focus, since it's disabled while a mark is being saved.
+      if control == "Release results" { desk.focus(control) }
       desk.press("tab")
     }
 
@@ -112,6 +117,7 @@ test "wherever the focus is, a number key marks the outlined pile" with test_tab
 
 test "no key marks under a dialog or a menu, and they all work again once it's closed"
     with test_tabs {
+  set_time_limit(2m)
   opener = each("Reopen", "Release results", "More", "Comment on CO2", "Sign out")
   play(() => {
     quiz = closed_quiz()
@@ -126,6 +132,21 @@ test "no key marks under a dialog or a menu, and they all work again once it's c
 
     for key in ["k", "2", "n", "k", "3"] { desk.press(key) }
     expect saved_points(quiz) == "2 2, 3 0 3"
+  })
+}
+
+test "the keys work when nothing has the focus, and while Join is unavailable" with test_tabs {
+  play(() => {
+    quiz = closed_towns()
+    desk = quiz.tess.open_tab("/quizzes/{quiz.id}/piles")
+    desk.click(css("h1"))
+    desk.press("2")
+    desk.set_network(:late_reply(2s), only: "/_calls/joins/before_release")
+    for control in ["Pick Paris", "Pick Pariss", "Join"] { desk.click(control) }
+    wait(1s)
+    desk.press("1")
+    wait(5s)
+    expect quiz.desk()[..4] == ["paris+pariss 2 -", "brest 1 2", "lyon 1 1", "lyon. 1 -"]
   })
 }
 

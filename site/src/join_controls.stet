@@ -13,8 +13,8 @@ import ./ruling_views { ReasonField }
 import ./wording
 
 // Joins go one at a time, since each changes the piles that the next would be made from.
-live is_joining = Server.joins.before_release.pending.size > 0
-  or Server.joins.after_release.pending.size > 0
+live is_joining =
+  Server.joins.before_release.pending.size > 0 or Server.joins.after_release.pending.size > 0
 
 // This stays in sight while the teacher scrolls through the piles.
 pub view JoinBar(picked: List<ShownPile>, is_marking: Bool, on.clear, on.joined: List<ShownPile>) {
@@ -39,7 +39,12 @@ pub view JoinBar(picked: List<ShownPile>, is_marking: Bool, on.clear, on.joined:
   </div>
 }
 
-pub view JoinButton(piles: List<ShownPile>, is_marking: Bool, on.joined: List<ShownPile>, ...button) {
+pub view JoinButton(
+  piles: List<ShownPile>,
+  is_marking: Bool,
+  on.joined: List<ShownPile>,
+  ...button,
+) {
   live decision = calls.deciding_on(piles.map(pile_parts.as_picked))
   live quiz_id = piles[0].id.quiz_id
   live marks = Set.of(piles.filter_map(pile => pile.points)).into_list().sorted()

@@ -3,6 +3,7 @@ import icons { Icon }
 import widgets/shortcuts { Command }
 import widgets/tabs
 import ../../src/marking { QuestionPiles }
+import ./page_keys { PageKeys }
 import ./pile_row { shown_points }
 import ./question_desk { QuestionDesk }
 import ./quiz_frame { QuizFrame }
@@ -59,8 +60,9 @@ view MarkingScreen(id: Text, edit question: Int = 1) at "/quizzes/{id}/piles" in
     if 0 <= @cursor < @piles.size { Window.scroll_into_view("pile-{@cursor}") }
   }
 
-  <div on.keydown={press(event)}>
-    // This takes the focus from the tab that led here, so that the keys are heard.
+  <PageKeys on.press={press(value)}/>
+  <div>
+    // This takes the focus from the tab that led here, so that Tab goes on to the piles.
     <h2 id="desk" class="sr-only" tabindex="-1" autofocus={@desk.stage == :marking}>
       "Piles of answers"
     </h2>

@@ -57,7 +57,12 @@ pub view QuestionDesk(
       }
     </ol>
     if not @picked.is_empty() {
-      <JoinBar picked={@picked} is_marking={is_marking} on.clear={@picks.clear()} on.joined={for pile in value { pick(pile, false) }}/>
+      <JoinBar
+        picked={@picked}
+        is_marking={is_marking}
+        on.clear={@picks.clear()}
+        on.joined={for pile in value { pick(pile, false) }}
+      />
     }
     if current.piles.is_empty() { <p class="empty">"Nobody answered this question."</p> }
     <div class="row">
