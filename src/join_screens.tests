@@ -335,3 +335,22 @@ test "messages about joins leave Clear and Join free for the next" with test_tab
     expect quiz.desk().has("brest+lille+lyon+metz 4 -")
   })
 }
+
+fn is_covered(desk: BrowserTab, selector: Str) -> Bool {
+  messages = desk.bounding_boxes(css(".toast"))
+  desk.bounding_boxes(css(selector)).any(box => messages.any(it => it.overlaps(box)))
+}
+
+test "at the foot of the list, the message leaves each suggestion's Join free" with test_tabs {
+  set_time_limit(5m)
+  width = each(1280, 390)
+  play(() => {
+    desk = open_desk(closed_towns())
+    desk.resize(width, 800)
+    for name in ["Brest", "Pariss"] { desk.click("Pick {name}") }
+    desk.scroll_by(css("#join"), 0.0, 5_000.0)
+    desk.click("Join")
+    expect desk.is_visible("Those piles are now one.")
+    expect desk.is_visible("Join “Paris”, “Paris.”") and not is_covered(desk, ".suggestion button")
+  })
+}
