@@ -354,3 +354,29 @@ test "at the foot of the list, the message leaves each suggestion's Join free" w
     expect desk.is_visible("Join “Paris”, “Paris.”") and not is_covered(desk, ".suggestion button")
   })
 }
+
+// A button in the list can be scrolled to any height, so no message may share a column with one.
+test "however far the list is scrolled, no message covers a Clear or a Join" with test_tabs {
+  set_time_limit(5m)
+  (width, height) = each((1920, 1080), (1280, 800), (768, 1024), (844, 390), (390, 800), (320, 640))
+  play(() => {
+    desk = open_desk(closed_towns())
+    desk.resize(width, height)
+    for names in [["Brest", "Pariss"], ["Brest", "Lyon"], ["Brest", "Lyon."]] {
+      press_join(desk, names)
+    }
+
+    for name in ["Nice", "Paris"] { desk.click("Pick {name}") }
+    messages = desk.bounding_boxes(css(".toast"))
+    expect messages.size == 3 and not desk.overflows_horizontally(css(".toast"))
+    for box in desk.bounding_boxes(css(".suggestion button")) {
+      expect messages.all(it => it.x + it.width <= box.x or box.x + box.width <= it.x)
+    }
+
+    // The bar floats at the foot of the window, and rises when the end of the list comes in sight.
+    for distance in [-5_000.0, 5_000.0] {
+      desk.scroll_by(css("header .brand"), 0.0, distance)
+      expect not is_covered(desk, ".join-bar button")
+    }
+  })
+}
