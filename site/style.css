@@ -26,8 +26,9 @@ h2 { font: 700 1.45rem / 1.25 var(--font-heading) }
 .sign-in-again::backdrop { background: var(--background) }
 fieldset[name=code] { display: contents }
 
-/* Clear and Join float at the foot of a list of piles, so messages there go under the header. */
-.toasts.above-piles { --toasts-inset: 4rem 1rem auto auto }
+/* Clear and Join float at the foot of a list of piles, and a suggestion's Join scrolls along its
+   right edge. So messages there go at the top left, and stop short of that edge. */
+.toasts.above-piles { --toasts-inset: 4rem auto auto 1rem; max-width: calc(100vw - 9.5rem) }
 
 .back { display: inline-flex; align-items: center; gap: 0.25rem; text-decoration: none }
 .prompt { font-size: 1.1rem; font-weight: 600 }
