@@ -1,4 +1,4 @@
-import test_tabs { css }
+import test_tabs { BrowserTab, css }
 import server/scenarios { becomes_true, wait }
 import ./classes
 import ./drafting
@@ -160,6 +160,26 @@ test "a removed student's paper doesn't let the quiz close on someone with no wa
     expect becomes_true(5s, () => desk.is_visible("2 of 2 handed in"))
     desk.click("Close and mark")
     expect desk.address() == "/quizzes/{id}/piles"
+  })
+}
+
+fn closing_question(desk: BrowserTab) -> Text {
+  wait(5s)
+  desk.click("Close and mark")
+  question = desk.texts(css("dialog p")).join(" ")
+  desk.click("Cancel")
+  question.cut_text(" You can reopen").0
+}
+
+test "after a removal, closing says how many haven't handed in at the least" with test_tabs {
+  play(() => {
+    room = classroom()
+    (id, ann, bo, _) = (room.open_quiz(), room.enroll("ann"), room.enroll("bo"), room.enroll("cy"))
+    hand_in(if each(true, false) { ann } else { bo }, id, "CO2")
+    desk = room.teacher.open_tab("/quizzes/{id}")
+    expect closing_question(desk) == "2 students haven't handed in."
+    room.teacher.send(Server.classes.set_removed(room.id, room.student_id("ann"), true))
+    expect closing_question(desk) == "At least 1 student hasn't handed in."
   })
 }
 
