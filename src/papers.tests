@@ -183,6 +183,42 @@ test "after a removal, closing says how many haven't handed in at the least" wit
   })
 }
 
+// Each is a choice of who has handed in, out of four students.
+const choices: List<List<Bool>> =
+  List.filled_by(16, bits => List.filled_by(4, student => (bits >> student) & 1 == 1))
+
+// What's expected depends only on how many handed in, so it can't give away who did.
+test "closing gives an exact count just when it would be right whoever had handed in"
+    with test_tabs {
+  set_time_limit(2m)
+  has_handed_in = choices[each(0..15)]  // In the last, everyone has, and nothing is asked.
+  alike = choices.filter(other => other.count(it => it) == has_handed_in.count(it => it))
+  play(() => {
+    room = classroom()
+    (id, names) = (room.open_quiz(), ["ann", "bo", "cy", "di"])
+    for i, name in names {
+      student = room.enroll(name)
+      if has_handed_in[i] { hand_in(student, id, "CO2") }
+    }
+
+    desk = room.teacher.open_tab("/quizzes/{id}")
+    for removed, name in names {
+      possible = alike.map(other => other[removed..].count(it => not it)).sorted()
+      count = possible[0].with_noun("student hasn't", "students haven't")
+      expect closing_question(desk)
+        == if possible[0] == 0 {
+          "Someone in the class, or someone whom you've removed, hasn't handed in."
+        } else if possible.last() == possible[0] {
+          "{count} handed in."
+        } else {
+          "At least {count} handed in."
+        }
+
+      room.teacher.send(Server.classes.set_removed(room.id, room.student_id(name), true))
+    }
+  })
+}
+
 test "typing is still there when a quiz that closed on it is reopened" with test_tabs {
   play(() => {
     room = classroom()
