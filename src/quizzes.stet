@@ -17,7 +17,8 @@ pub data Summary {
   question_count: Int,
   full_marks: Int,
   handed_in: Int,
-  not_handed_in: Int,  // at the least
+  not_handed_in: Int,       // at the least
+  may_count_removed: Bool,  // whether a removed student's paper may be among those handed in
   may_be_missing: Bool,
   progress: Progress,
   open_appeals: Int,
@@ -30,6 +31,8 @@ pub data Overview { summary: Summary, class_id: Text, class_name: Text, content:
 pub fn summarize(db: State, taught: TaughtQuiz) -> Summary {
   quiz = taught.quiz
   handed_in = db.papers.count_under(taught.id)
+  attending = classes.size_of(db, quiz.class_id)
+  ever_joined = db.enrollments.count_under(quiz.class_id)
   Summary {
     id: taught.id,
     title: quiz.content.title,
@@ -38,8 +41,9 @@ pub fn summarize(db: State, taught: TaughtQuiz) -> Summary {
     question_count: quiz.content.questions.size,
     full_marks: quiz.full_marks(),
     handed_in,
-    not_handed_in: max(classes.size_of(db, quiz.class_id) - handed_in, 0),
-    may_be_missing: handed_in < db.enrollments.count_under(quiz.class_id),
+    not_handed_in: max(attending - handed_in, 0),
+    may_count_removed: handed_in > 0 and attending < ever_joined,
+    may_be_missing: handed_in < ever_joined,
     progress: if quiz.stage == :marking { progress(db, taught) } else { Progress {} },
     open_appeals: access.appeals_of(db, taught).count(((_, appeal)) => appeal.is_open()),
   }

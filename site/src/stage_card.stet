@@ -68,9 +68,11 @@ view OpenStage(quiz: Summary) {
   action close() {
     skip if running
 
+    count = quiz.not_handed_in.with_noun("student hasn't", "students haven't")
     missing: Text = match quiz.not_handed_in {
       0 => "Someone in the class, or someone whom you've removed, hasn't"
-      else => quiz.not_handed_in.with_noun("student hasn't", "students haven't")
+      _ if quiz.may_count_removed => "At least {count}"
+      else => count
     }
 
     detail = "{missing} handed in. You can reopen it until you release the results."
