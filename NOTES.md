@@ -1,18 +1,19 @@
 # Notes
 
 ## Open questions
-- Should full marks for a question also settle its open appeals? The ticket raises every pile by a correction, but a pile isn't corrected while its appeal is open. That rule is kept: full marks is refused until the teacher has ruled on that question's appeals. Skipping those piles would leave the students who appealed behind, and closing their appeals would be a ruling that the teacher never made.
+None.
 
 ## Rules that must always hold
 ### Marks
 - Answers to a question that match apart from capitals and spacing always carry the same mark, and can never be separated.
 - All the answers in a pile, matched or joined, always carry the same mark.
 - Joining or separating never lowers a released mark, and never moves a mark outside the piles that were picked.
+- Finishing a join never unticks a pile that wasn't in it.
 - A mark is a whole number, from 0 to what the question is worth.
 - A quiz can't be released while a pile is unmarked, and a release is never undone.
-- After the release, a mark changes only by a ruling with a reason, and everyone whose mark it changes sees both.
+- After the release, a mark changes only by a ruling with a reason, and everyone in the class whose mark it changes sees both.
 - Giving full marks never lowers a mark, and never moves one on another question.
-- Everyone whose mark is raised by giving full marks sees the reason, once, and nobody else sees it.
+- Everyone in the class whose mark is raised by giving full marks sees the reason, once, and nobody else sees it.
 
 ### Appeals
 - A pile, matched or joined, has at most one open appeal.
@@ -25,9 +26,10 @@
 - Only a student in the class can hand in a paper. They change only their own, and only while the quiz is open and its deadline hasn't passed.
 - A paper has one answer for each question, and once handed in is never removed.
 - The questions don't change once a quiz has been opened.
+- Students see each question with the lines and spaces that the teacher typed.
 
 ### Signing out
-- Sign out never erases someone's unsent answers or unsaved questions unless they've agreed to it, and once they're signed out none of those is left on the device.
+- Neither signing out nor choosing a password erases anyone's unsent answers or unsaved questions on that device without asking, and once someone agrees, none is left there.
 
 ### Who may see and do what
 - **A visitor** can only sign in, or make an account, which is a student's.
@@ -39,16 +41,20 @@
 ## Other rules
 - A quiz has 1 to 50 questions, each worth 1 to 9 marks. An answer has up to 200 characters, and a comment, an argument or a reason up to 300.
 - Only what's handed in counts. Typing that hasn't been handed in when the quiz closes isn't marked, but it's back in the form if the quiz is reopened.
-- Unsent answers and unsaved questions are kept on the device. Since computers are shared, signing out erases them. So may a session that expires, which asks nothing.
+- Unsent answers and unsaved questions are kept on the device. Since computers are shared, signing out erases them. So may a session that expires, or is ended by a change of password elsewhere, and that asks nothing.
 - Sign out asks first if the device has any such work of that account's, from any screen or tab, and links to each piece. That includes changes to a handed-in paper or a saved draft, and typing from a closed quiz until it's discarded. Cancel discards a new quiz, or the changes to a draft. Other typing, such as an appeal or a comment, isn't asked about. Nor is work in another tab that the browser has refused to store, which that tab warns of.
 - "Stay signed in" is the default, and Escape does the same. Neither choice hands in or saves anything, and the next page says that a change may have been saved only after a Hand in or a save that got no reply.
+- After a reset or an invitation, "Sign in with it" signs out whoever is there, and asks first just as Sign out does, whoever's work it is. "Keep the work" is the default, and leaves its owner signed in. With nobody signed in, it only leads to the sign-in form.
+- A reset signs its owner out everywhere. But if they were signed in on that device and have unsent work there, it's at once signed in again with the new password, since a reload would otherwise erase the work.
 - A Hand in or a Save draft that's still on its way isn't taken back by signing out. If it arrives while the question is showing, and nothing else is unsent, the sign-out goes ahead by itself.
 - Matching ignores all spacing but a gap between two digits. So "x + 1" matches "X+1" and "a trophy" matches "atrophy", while "1 000" doesn't match "1000".
 - Punctuation, accents and marks that aren't spacing all count, so a curly apostrophe or a soft hyphen makes another pile.
-- Capitals are Unicode's, and never split a pile. So "CO" matches "Co" and "KIR" matches "kir", while "İzmir" doesn't match "izmir". The teacher sees each spelling in a pile.
+- Capitals are Unicode's, and not any one language's. So "CO" matches "Co" and "KIR" matches "kir", while the Turkish "İzmir" doesn't match "izmir", nor "ılık" "ILIK". The teacher sees each spelling in a pile.
 - Zero-width spaces are taken out of an answer as it's handed in, and a Persian half-space becomes a hair space. A paper that's already saved with them keeps its piles and marks.
 - A blank answer is in no pile. It gets 0, and can't be appealed. A student who handed nothing in gets no results, and isn't in the average.
 - While a quiz is open, its teacher sees how many have handed in, but not who, and no piles. So a removed student's paper can make up for a missing one in that count, and closing asks first unless everyone who ever joined has handed in.
+- Closing says how many of the class haven't handed in. It says "At least" once the quiz has a paper and anyone has been removed, whenever that was and whoever handed in. If the number might be 0, it gives none.
+- The marking keys work wherever the focus is on the piles screen, but not in a text field, a dialog or an open menu.
 - Piles of the same size are in alphabetical order, and a joined pile goes by its first wording. The largest is offered first, but they can be marked in any order.
 - A model answer only points out the pile that matches it, and marks nothing by itself. From the opening to the release, the teacher's screen of questions shows it only if asked, since that may be on the projector.
 - A quiz can be reopened until it's released, which clears its deadline. Marks and joins stay with their wordings, so a changed answer takes the mark of its new pile. It may be reopened for just one student, and the page first warns that the piles would show what they wrote.
@@ -68,10 +74,11 @@
 - A pile with an open appeal can only be joined to piles that have its mark and no open appeal. The appeal is then the whole pile's.
 - Whenever the teacher could join, they can take a wording back out, unless the pile has an open appeal. It keeps its mark, comment and rulings. A decided appeal is listed with the pile that its writer's answer is in now.
 - A separation, or a join with nothing to choose or explain, happens at one press.
+- While a join is on its way, every Join is disabled and the bar says "Joining…", but piles can still be ticked. A join from the bar then unticks its own piles, and one from a suggestion unticks none.
 - A wording stays in its joined pile even while nobody's answer has it. It's listed there, follows the pile's mark, can be separated, and counts for the pile's place, the model answer and suggestions.
-- A join or a separation is refused, and changes nothing, if those piles' marks, comments or joins aren't the ones that the teacher saw. So is a join from a screen that missed the release. A mark, a comment or a ruling from a screen that missed a join goes to the whole pile as it is now.
+- A join or a separation is refused, and changes nothing, if those piles' marks, comments or joins aren't the ones that the teacher saw. So is a join from a screen that missed the release. A mark, a comment or a ruling from a screen that missed a join or a separation goes to the pile as it is now.
 - A separation may show the teacher which wording a decided appeal came from. Comments and reasons reach students as typed, even if they name another wording.
-- The message that piles were joined never covers Clear or Join, on a laptop or a phone.
+- The message that piles were joined never covers a Clear or a Join, a suggestion's included, on a laptop or a phone.
 
 ### Full marks for a question
 - Once a quiz is released, its teacher is offered "Give every pile full marks" on each question that has a pile below its worth.

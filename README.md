@@ -66,7 +66,10 @@ Where the proofs stop:
 - The figures that a teacher is told before giving full marks, and that it's refused if that question's marks have moved since, or if nothing would rise.
 - That no other call gives away the secrets above, and that none tells a student a model answer early. Likewise, that a teacher can't tell who wrote what while marking, even after reopening for two late students, or which of a pile appealed. src/secrets.tests plays each scene with two different secrets, and compares the replies. The mutations for which it can't make up arguments are sent by hand.
 - That inviting a disabled account again is refused, and that someone who is disabled is signed out and can't sign in.
-- Everything on the page, including that typing outlasts interruptions, that Sign out asks before it erases unsent work and then leaves none on the device, and that a release waits for the marks on the screen to be saved.
+- Everything on the page, including that typing outlasts interruptions, that a release waits for the marks on the screen to be saved, and that a slow join leaves other piles ticked.
+- That signing out and choosing a password each ask before they erase unsent work, and then leave none on the device. The compiler does check that the button that asks is the page's only way to sign out.
+- That each screen keeps a question's lines and spaces, and that messages leave Clear and Join free. Those are measured in Chromium.
+- The number of students who haven't handed in, which closing gives.
 - Screens that are out of date, two people at once, lost replies, crashes and restarts.
 - The built server, with 120 students and 50 questions, and on a quiz that was saved before piles could be joined.
 
@@ -80,7 +83,16 @@ These are settled. No name is shown beside an answer or an appeal, but some can 
 - A student can see that someone else has appealed their pile, and that a ruling was on appeal. In a class of two, that tells them who is in it.
 - The server's log has the account and the time of each hand-in and appeal, though not their words. That matters if a teacher runs the server.
 
-Matching is settled too, and a teacher can join piles but can't split answers that match. "CO" and "Co" share a pile, as do "a trophy" and "atrophy". "1 000" and "1000" are two, and so are straight and curly apostrophes, and the Turkish "İzmir" and "izmir".
+Matching is settled too, and a teacher can join piles but can't split answers that match. "CO" and "Co" share a pile, as do "a trophy" and "atrophy". "1 000" and "1000" are two, and so are straight and curly apostrophes, and the Turkish "İzmir" and "izmir". Turkish "ılık" and "ILIK" make two piles too, which the teacher can join.
+
+These are also settled:
+- Full marks for a question waits until the teacher has ruled on that question's appeals.
+- A session that expires, or is ended by a change of password elsewhere, may lose unsent work unasked.
+- A mark, comment or correction from a screen that missed a separation goes to the pile as it now is.
+- A student gets no second appeal when a mark is lowered, and one who has been removed reads no reasons.
+- An appeal or a correction may need a second press if the mark changed while that screen was open.
+- The piles show the model answer, so they don't belong on the projector.
+- Nobody can take over a disabled teacher's class.
 
 ## Ready-made parts
 The page uses Stet's look, data_table, sortable, dialog, tabs, menus, toasts, tooltips, shortcuts, relative_time, avatar and icons. It leaves out panes, since the list of questions beside the piles needs no resizing, and has to become a row on a phone. Piles to join are picked with plain tick boxes, and not combobox's MultiSelect, so that each is picked beside its size, mark and spellings.

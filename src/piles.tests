@@ -122,7 +122,7 @@ test "every pair of symbols matches itself across any gap, unless both are digit
   }
 }
 
-// Turkish pairs ı with I, which other languages pair with i. NOTES.md asks about that.
+// Turkish pairs ı with I, which other languages pair with i. README.md gives that as a limit.
 test "every letter in Unicode matches its capital and its small form, apart from ı" {
   var exceptions = ""
   for code in 0..0x20000 {

@@ -269,7 +269,7 @@ test "a teacher who reopens a quiz can't tell which of two late students wrote w
   })
 }
 
-// This limit is an open question in NOTES.md. If it's ever lifted, take it out of README.md too.
+// README.md gives this as a limit. If it's ever lifted, take it out there too.
 test "but if only one student is late, the piles that grow are theirs, as the page warns"
     with test_tabs {
   play(() => {
@@ -328,7 +328,7 @@ test "a student can't tell the model answers before the release" {
 }
 
 // ## What isn't hidden
-// These are open questions in NOTES.md. If one is ever hidden, take it out of README.md too.
+// README.md gives these as limits. If one is ever hidden, take it out there too.
 
 test "a total can show the teacher what a student wrote, and so who appealed" {
   play(() => {
