@@ -237,6 +237,30 @@ test "piles that are ticked while a join is on its way stay ticked, ready to joi
   })
 }
 
+test "the teacher's own join doesn't stop the next, which takes in the same pile" with test_tabs {
+  suggestion = "Join “Paris”, “Paris.”"
+  buttons = each([suggestion, "Join"], ["Join", suggestion])
+  play(() => {
+    quiz = closed_capitals()
+    desk = open_desk(quiz)
+    for name in ["Paris", "Pariss"] { desk.click("Pick {name}") }
+    for button in buttons { desk.click(button) }
+    expect quiz.desk() == ["paris+paris.+pariss 4 -", "lyon 3 -"]
+  })
+}
+
+test "a mark from another device still stops a join, after one of other piles" with test_tabs {
+  play(() => {
+    quiz = closed_capitals()
+    desk = open_desk(quiz)
+    for name in ["Lyon", "Pariss"] { desk.click("Pick {name}") }
+    quiz.give("Pariss", 1)
+    wait(3s)
+    for button in ["Join “Paris”, “Paris.”", "Join"] { desk.click(button) }
+    expect quiz.desk() == ["lyon 3 -", "paris+paris. 3 -", "pariss 1 1"]
+  })
+}
+
 // Each pick is of a position in `towns`.
 type Town = Int where 0 <= it < 8
 type Tick = toggle(Town) | clear
