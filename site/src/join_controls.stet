@@ -5,7 +5,7 @@ import icons { Icon }
 import widgets/toasts
 import ../../src/joins
 import ../../src/mark { Points }
-import ../../src/marking { ShownPile }
+import ../../src/marking { PileId, ShownPile }
 import ../../src/texts { Comment, Reason }
 import ./layout { FormButtons, FormDialog }
 import ./pile_parts
@@ -39,12 +39,35 @@ pub view JoinBar(picked: List<ShownPile>, is_marking: Bool, on.clear, on.joined:
   </div>
 }
 
+// The piles of the last join that was made on this page.
+var last_joined: List<PileId> = []
+
+// A change to its piles stops a Join once, in case the teacher missed it. They know of a join that
+// they've just made with another button, so this one starts over if that took in one of its piles.
 pub view JoinButton(
   piles: List<ShownPile>,
   is_marking: Bool,
   on.joined: List<ShownPile>,
   ...button,
 ) {
+  var round = 0
+
+  task start_over {
+    restart on @last_joined
+
+    if piles.any(pile => @last_joined.has(pile.id)) { @round += 1 }
+  }
+
+  <JoinDecision
+    key={@round}
+    piles={piles}
+    is_marking={is_marking}
+    on.joined={on.joined(value)}
+    ...
+  />
+}
+
+view JoinDecision(piles: List<ShownPile>, is_marking: Bool, on.joined: List<ShownPile>, ...button) {
   live decision = calls.deciding_on(piles.map(pile_parts.as_picked))
   live quiz_id = piles[0].id.quiz_id
   live marks = Set.of(piles.filter_map(pile => pile.points)).into_list().sorted()
@@ -77,6 +100,7 @@ pub view JoinButton(
     @is_asking = false
     toasts.show("Those piles are now one.", kind: :success)
     await on.joined(sent)
+    @last_joined = sent.map(pile => pile.id)
   }
 
   <button
