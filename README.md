@@ -73,25 +73,34 @@ Where the proofs stop:
 - Screens that are out of date, two people at once, lost replies, crashes and restarts.
 - The built server, with 120 students and 50 questions, and on a quiz that was saved before piles could be joined.
 
+## Which answers match
+Two answers match if they differ only in capitals and spacing, so "x + 1" matches "X+1". A teacher sees each spelling in a pile. They can join piles, but can't split answers that match, even "CO" and "Co", or "a trophy" and "atrophy".
+
+A gap between two digits does count, so "1 000" and "1000" make two piles. So do punctuation, accents and other marks, such as a curly apostrophe or a soft hyphen. Capitals are Unicode's, and not any one language's. So "KIR" matches "kir", but the Turkish "İzmir" doesn't match "izmir", nor "ılık" "ILIK".
+
+Zero-width spaces are taken out of an answer as it's handed in, and a Persian half-space becomes a hair space.
+
 ## Limits
-These are settled. No name is shown beside an answer or an appeal, but some can be worked out:
-- If a quiz is closed, reopened for one late student and closed again, the piles that grew are that student's answers. The same goes for one student who changes their paper. The page warns of it before reopening.
+No name is shown beside an answer or an appeal, but someone who sets out to can work some out:
+- If a quiz is reopened and only one student hands in or changes their paper, the piles that grow are that student's answers. The page warns of this before reopening.
 - A teacher who removes all but one student for a while knows whose any new paper or appeal is.
-- After the release, the totals can show a teacher who wrote what, and so who appealed, in a class of any size. The shorter the quiz, the easier that is. Watching them as a ruling lands shows who is in that pile.
+- After the release, the totals can show a teacher who wrote what, and so who appealed, in a class of any size. A short quiz makes that easier, and so does watching the totals as a ruling lands.
 - Separating a joined pile shows its teacher which wording a decided appeal came from.
-- A comment or a reason reaches students as it was typed, so a teacher who names another wording in it gives that away.
-- A student can see that someone else has appealed their pile, and that a ruling was on appeal. In a class of two, that tells them who is in it.
+- Comments and reasons reach students as they were typed, even if they name another wording.
+- A student can see that their pile has been appealed, and that a ruling was on appeal. In a class of two, that tells them who is in it.
 - The server's log has the account and the time of each hand-in and appeal, though not their words. That matters if a teacher runs the server.
 
-Matching is settled too, and a teacher can join piles but can't split answers that match. "CO" and "Co" share a pile, as do "a trophy" and "atrophy". "1 000" and "1000" are two, and so are straight and curly apostrophes, and the Turkish "İzmir" and "izmir". Turkish "ılık" and "ILIK" make two piles too, which the teacher can join.
+Unsent work can be lost without a question in two ways:
+- A session may expire, or be ended by a change of password elsewhere.
+- If the sign-in that follows someone's own reset can't get through, a reload or "Continue as a visitor" may lose their unsent work.
 
-These are also settled:
-- Full marks for a question waits until the teacher has ruled on that question's appeals.
-- A session that expires, or is ended by a change of password elsewhere, may lose unsent work unasked.
-- A mark, comment or correction from a screen that missed a separation goes to the pile as it now is.
-- A student gets no second appeal when a mark is lowered, and one who has been removed reads no reasons.
-- An appeal or a correction may need a second press if the mark changed while that screen was open.
+The other limits are these:
+- In the card's "1 of 2 handed in", a removed student's paper can stand in for a missing one.
 - The piles show the model answer, so they don't belong on the projector.
+- A mark, a comment or a ruling from a screen that missed a join or a separation goes to the pile as it now is.
+- An appeal or a correction may need a second press if the mark changed while that screen was open.
+- Full marks for a question waits until the teacher has ruled on that question's appeals.
+- A student gets no second appeal when a mark is lowered, and one who has been removed from the class is sent no results or reasons.
 - Nobody can take over a disabled teacher's class.
 
 ## Ready-made parts

@@ -87,7 +87,7 @@ fn Written.text(self) -> Text {
   "{typed.join("")}{@ending.text}"
 }
 
-// This comes from NOTES.md, and never looks at the text: the symbols, and any gap between digits.
+// This comes from README.md, and never looks at the text: the symbols, and any gap between digits.
 fn Written.meaning(self) -> List<(Symbol, Bool)> {
   List.filled_by(@strokes.size, i => {
     is_between_digits = i > 0 and @strokes[i - 1].symbol.is_digit and @strokes[i].symbol.is_digit
