@@ -2,7 +2,6 @@
 import calls { Edit, Seen }
 import server/scenarios { TestClient }
 import ./appeals
-import ./drafting
 import ./hearings
 import ./joins { Picked }
 import ./marking { Desk, PileId, ShownPile }
@@ -46,8 +45,7 @@ fn sit_capitals(first_answers: [(Text, Text)], model_answer: Str, second_answer:
     ],
   }
 
-  id = room.teacher.send(Server.drafting.add(room.id, content))
-  room.teacher.send(Server.stages.open(id, Seen.of(content), none))
+  id = room.open_quiz(content)
   var students = Map<Text, TestClient>()
   students["hal"] = room.enroll("hal")
   for (name, answer) in first_answers {

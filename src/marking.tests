@@ -1,11 +1,9 @@
 import test_tabs { css }
 import server/scenarios { wait }
 import ./capitals { closed_towns, towns }
-import ./drafting
 import ./main { play }
-import ./papers { Answer, Sheet }
 import ./quiz { Content }
-import ./school { classroom, closed_quiz, hand_in, is_refusal, Sitting }
+import ./school { classroom, closed_quiz, hand_in, hand_in_all, is_refusal, Sitting }
 
 with scenarios
 
@@ -287,15 +285,9 @@ test "every kind of spacing is ignored, in an answer and in a model answer" {
 
   play(() => {
     room = classroom()
-    content = Content { title: "Spaces", questions }
-    id = room.teacher.send(Server.drafting.add(room.id, content))
-    room.teacher.send(Server.stages.open(id, calls.Seen.of(content), none))
+    id = room.open_quiz(Content { title: "Spaces", questions })
     for (name, typed) in [("ann", "CO2"), ("bo", "_CO_2_"), ("cy", "_ _")] {
-      student = room.enroll(name)
-      blank = student.send(Server.papers.mine(id)).sheet
-      answers =
-        blank.answers.map(it => Answer { ..it, text: typed.replace("_", spaces[it.question]) })
-      _ = student.send(Server.papers.hand_in(id, Edit.of(blank, Sheet { answers })))
+      hand_in_all(room.enroll(name), id, spaces.map(space => typed.replace("_", space)))
     }
 
     room.teacher.send(Server.stages.close(id))

@@ -1,27 +1,22 @@
 // How a question is laid out. A test can't see where a line of text starts, only how tall the text
 // is. So these use a phone, and runs of spaces that are long enough to push a word onto a new row.
-import calls { Edit, Seen }
+import calls { Seen }
 import test_tabs { BrowserTab, css }
 import server/scenarios { wait }
 import ./appeals
-import ./drafting
 import ./main { play }
 import ./marking
-import ./papers { Answer, Sheet }
 import ./quiz { Content, Question }
-import ./school { Classroom, classroom }
+import ./school { classroom, hand_in_all }
 import ./stages
 
 with scenarios
 
 const long_indent: Text = " ".repeat(100)
 
-fn open_quiz_of(room: Classroom, prompts: [Text]) -> Text {
+fn asking(prompts: [Text]) -> Content {
   questions = List.filled_by(prompts.size, i => Question { id: i, prompt: prompts[i] })
-  content = Content { title: "Code", questions }
-  id = room.teacher.send(Server.drafting.add(room.id, content))
-  room.teacher.send(Server.stages.open(id, Seen.of(content), none))
-  id
+  Content { title: "Code", questions }
 }
 
 fn heights(tab: BrowserTab, selector: Str) -> List<F64> {
@@ -35,12 +30,12 @@ fn rows(all: [F64]) -> List<Int> { all.map(it => (it / all[0]).round().to_int_cl
 test "a student sees a question's indentation, and a long line wraps" with test_tabs {
   play(() => {
     room = classroom()
-    id = open_quiz_of(room, [
+    id = room.open_quiz(asking([
       "Why?",
       "if x:\n    a()\nb()",
       "if x:\n{long_indent}a()\nb()",
       "x".repeat(200),
-    ])
+    ]))
     tab = room.enroll("ann").open_tab("/papers/{id}")
     tab.resize(390, 800)
     shown = rows(heights(tab, ".prompt"))
@@ -70,10 +65,8 @@ test "every screen that shows a question keeps its lines and spaces, and fits a 
   prompts.push("x".repeat(200))
   play(() => {
     room = classroom()
-    (id, ann, bo) = (open_quiz_of(room, prompts), room.enroll("ann"), room.enroll("bo"))
-    blank = ann.send(Server.papers.mine(id)).sheet
-    filled = Sheet { answers: blank.answers.map(it => Answer { ..it, text: "No" }) }
-    _ = ann.send(Server.papers.hand_in(id, Edit.of(blank, filled)))
+    (id, ann, bo) = (room.open_quiz(asking(prompts)), room.enroll("ann"), room.enroll("bo"))
+    hand_in_all(ann, id, List.filled(prompts.size, "No"))
     (paper, unsent) = (ann.open_tab("/papers/{id}"), bo.open_tab("/papers/{id}"))
     desk = room.teacher.open_tab("/quizzes/{id}")
     for tab in [copy paper, copy unsent, copy desk] { tab.resize(390, 800) }

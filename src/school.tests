@@ -45,11 +45,13 @@ pub const plants = Content {
   ],
 }
 
-pub fn Classroom.draft_quiz(self) -> Text { @teacher.send(Server.drafting.add(@id, plants)) }
+pub fn Classroom.draft_quiz(self, content: Content = plants) -> Text {
+  @teacher.send(Server.drafting.add(@id, content))
+}
 
-pub fn Classroom.open_quiz(self, deadline: Moment? = none) -> Text {
-  id = @draft_quiz()
-  @teacher.send(Server.stages.open(id, Seen.of(plants), deadline))
+pub fn Classroom.open_quiz(self, content: Content = plants, deadline: Moment? = none) -> Text {
+  id = @draft_quiz(content)
+  @teacher.send(Server.stages.open(id, Seen.of(content), deadline))
   id
 }
 
@@ -58,13 +60,20 @@ pub fn today_at(clock: Str) -> Moment {
   time.parse("2027-03-01T{clock}:00Z") else panic("not a time")
 }
 
-pub fn sheet(gas: Str, sugar: Str) -> Sheet {
-  Sheet { answers: [Answer { question: 0, text: gas }, Answer { question: 1, text: sugar }] }
+pub fn sheet(first: Str, second: Str) -> Sheet { sheet_of([first, second]) }
+
+fn sheet_of(answers: [Text]) -> Sheet {
+  Sheet { answers: List.filled_by(answers.size, i => Answer { question: i, text: answers[i] }) }
 }
 
-pub fn hand_in(student: TestClient, quiz_id: Str, gas: Str, sugar: Str = "") {
+// Most scenes have a quiz of two questions.
+pub fn hand_in(student: TestClient, quiz_id: Str, first: Str, second: Str = "") {
+  hand_in_all(student, quiz_id, [first, second])
+}
+
+pub fn hand_in_all(student: TestClient, quiz_id: Str, answers: [Text]) {
   saved = student.send(Server.papers.mine(quiz_id)).sheet
-  _ = student.send(Server.papers.hand_in(quiz_id, Edit.of(saved, sheet(gas, sugar))))
+  _ = student.send(Server.papers.hand_in(quiz_id, Edit.of(saved, sheet_of(answers))))
 }
 
 // How a teacher sees a pile of the first question that has these wordings, and no comment.
