@@ -3,13 +3,13 @@ import server/access_test { Customer }
 import server/scenarios { TestClient, anonymous }
 import server/two_worlds
 import ./account { joined, signed_in }
-import ./capitals { as_seen }
 import ./main { play }
 import ./people { invited }
 import ./marking { PileId }
-import ./school { Classroom, classroom, hand_in, picked_apart, plants, today_at }
 import ./classes
 import ./drafting
+import ./school { Classroom, classroom, hand_in, picked_apart, plants, today_at }
+import ./sitting { as_seen }
 import ./stages
 import ./appeals
 import ./rulings

@@ -3,13 +3,13 @@
 import calls { CallError }
 import server/scenarios { TestClient }
 import ./appeals { Standing }
-import ./capitals { as_seen }
 import ./home
 import ./joins { Picked }
 import ./main { play }
 import ./quiz { Stage }
 import ./quizzes
-import ./school { classroom, hand_in }
+import ./school { classroom, hand_in, picked }
+import ./sitting { as_seen }
 
 type Pupil = ann | bo | cy
 

@@ -2,16 +2,16 @@ import tasks
 import test_tabs { css }
 import server/scenarios { wait }
 import ./main { play }
-import ./school { closed_quiz, is_refusal, released_quiz }
-import ./stages
+import ./samples { marked_plants, released_plants }
+import ./school { is_refusal }
 
 with scenarios
 
 test "a student appeals, and another in the pile learns only that an appeal is open"
     with test_tabs {
   play(() => {
-    quiz = released_quiz()
-    (bo, cy) = (quiz.bo.open_tab("/papers/{quiz.id}"), quiz.cy.open_tab("/papers/{quiz.id}"))
+    quiz = released_plants()
+    (bo, cy) = (quiz.open_paper("bo"), quiz.open_paper("cy"))
     why = "In a sentence, why does it deserve more?"
     expect not bo.is_visible("Appeal question 2")
     cy.click("Appeal question 1")
@@ -39,11 +39,13 @@ test "a student appeals, and another in the pile learns only that an appeal is o
 test "of three students in a pile who appeal at once, exactly one succeeds" {
   play(() => {
     simulate(only: [], () => {
-      quiz = released_quiz()
-      pile = [copy quiz.bo, copy quiz.cy, copy quiz.di]
+      quiz = released_plants()
+      pile = ["bo", "cy", "di"]
       replies = tasks.map_index(
         3,
-        i => pile[i].post_call(Server.appeals.file(quiz.id, 0, Seen.of(1), "Please")),
+        i => quiz.students[pile[i]].post_call(
+          Server.appeals.file(quiz.id, 0, Seen.of(1), "Please")
+        ),
       )
       expect replies.map(reply => reply.status()).sorted() == [200, 400, 400]
     })
@@ -52,29 +54,30 @@ test "of three students in a pile who appeal at once, exactly one succeeds" {
 
 test "nobody appeals full marks, a blank, a mark that they haven't seen, or twice" {
   play(() => {
-    quiz = released_quiz()
-    expect quiz.appeal(quiz.ann, 0, "More") fails e and e.message.contains("full marks")
+    quiz = released_plants()
+    expect quiz.appeal("ann", "More") fails e and e.message.contains("full marks")
     for question in [1, 2, -1] {
-      expect quiz.di.send(Server.appeals.file(quiz.id, question, Seen.of(0), "More")) fails e
-        and e.message.contains("blank")
+      expect quiz.students["di"].send(
+        Server.appeals.file(quiz.id, question, Seen.of(0), "More")
+      ) fails e and e.message.contains("blank")
     }
 
-    expect quiz.bo.send(Server.appeals.file(quiz.id, 0, Seen.of(0), "More")) fails e
+    expect quiz.students["bo"].send(Server.appeals.file(quiz.id, 0, Seen.of(0), "More")) fails e
       and e.code == "changed_elsewhere"
-    quiz.appeal(quiz.bo, 0, "More")
-    expect quiz.appeal(quiz.bo, 0, "More") fails e and e.message.contains("already appealed")
+    quiz.appeal("bo", "More")
+    expect quiz.appeal("bo", "More") fails e and e.message.contains("already appealed")
   })
 }
 
 test "an appeal needs released results, and a paper" {
   play(() => {
-    quiz = closed_quiz()
-    quiz.mark_all()
+    quiz = marked_plants()
     filing = Server.appeals.file(quiz.id, 0, Seen.of(1), "More")
-    expect quiz.bo.send(filing) fails e and e.message == "You can appeal once the results are out."
-    quiz.room.teacher.send(Server.stages.release(quiz.id))
+    expect quiz.students["bo"].send(filing) fails e
+      and e.message == "You can appeal once the results are out."
+    quiz.release()
     expect quiz.room.enroll("ed").send(filing) fails e
       and e.message == "You didn't hand this quiz in."
-    expect quiz.room.teacher.send(filing) fails e and is_refusal(e)
+    expect quiz.tess.send(filing) fails e and is_refusal(e)
   })
 }

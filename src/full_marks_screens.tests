@@ -1,14 +1,13 @@
 // Giving a question full marks on the teacher's page. rulings.tests has the server's side.
 import test_tabs { BrowserTab, css }
 import server/scenarios { wait }
-import ./capitals { Capitals, faulty_quiz, marked_faulty_quiz, released_capitals }
 import ./main { play }
+import ./samples { marked_faulty_quiz, released_capitals, released_faulty_quiz }
+import ./sitting { Sitting }
 
 with scenarios
 
 const offer = "Give every pile full marks"
-
-fn open_desk(quiz: Capitals) -> BrowserTab { quiz.tess.open_tab("/quizzes/{quiz.id}/piles") }
 
 fn figures(desk: BrowserTab) -> List<Text> { desk.texts(css("dialog [role=status] p")) }
 
@@ -18,14 +17,14 @@ fn confirm(desk: BrowserTab, reason: Str) {
 }
 
 // The corrections, comments and reasons on a student's page.
-fn notes(quiz: Capitals, name: Str) -> List<Text> {
-  quiz.students[name].open_tab("/papers/{quiz.id}").texts(css(".ruling strong, .comment"))
+fn notes(quiz: Sitting, name: Str) -> List<Text> {
+  quiz.open_paper(name).texts(css(".ruling strong, .comment"))
 }
 
 test "a teacher is told what will rise, and gives one reason for it all" with test_tabs {
   play(() => {
-    quiz = faulty_quiz()
-    desk = open_desk(quiz)
+    quiz = released_faulty_quiz()
+    desk = quiz.open_piles()
     desk.click(offer)
     expect figures(desk) == ["3 answers will rise to 2 marks.", "1 blank answer will stay at 0."]
     confirm(desk, "The map was misprinted")
@@ -47,18 +46,18 @@ test "a teacher is told what will rise, and gives one reason for it all" with te
 
 test "they can cancel, and the reason has the usual limits" with test_tabs {
   play(() => {
-    quiz = faulty_quiz()
-    (desk, before) = (open_desk(quiz), quiz.whole_desk())
+    quiz = released_faulty_quiz()
+    (desk, before) = (quiz.open_piles(), quiz.desk())
     desk.click(offer)
     desk.type("Reason", "Misprint")
     desk.click("Cancel")
-    expect desk.count(css("dialog")) == 0 and quiz.whole_desk() == before
+    expect desk.count(css("dialog")) == 0 and quiz.desk() == before
 
     desk.click(offer)
     for reason in ["   ", "é".repeat(301)] {
       confirm(desk, reason)
       expect desk.is_visible("Give a reason, in up to 300 characters.")
-      expect quiz.whole_desk() == before
+      expect quiz.desk() == before
     }
 
     confirm(desk, "é".repeat(300))
@@ -69,8 +68,8 @@ test "they can cancel, and the reason has the usual limits" with test_tabs {
 test "every answer in a joined pile is counted, and their own join doesn't stop them"
     with test_tabs {
   play(() => {
-    quiz = faulty_quiz()
-    desk = open_desk(quiz)
+    quiz = released_faulty_quiz()
+    desk = quiz.open_piles()
     for control in ["Pick Pariss", "Pick Lyon", "Join"] { desk.click(control) }
     desk.type("Reason", "Near enough")
     desk.click("Join piles")
@@ -87,8 +86,8 @@ test "every answer in a joined pile is counted, and their own join doesn't stop 
 test "it's given once whatever the network does, and offered only while a pile is below"
     with test_tabs {
   play(() => {
-    quiz = faulty_quiz()
-    desk = open_desk(quiz)
+    quiz = released_faulty_quiz()
+    desk = quiz.open_piles()
     desk.click(offer)
     desk.set_network(
       each(:lost_reply(1), :lost_request(1), :repeat(5s)),
@@ -119,21 +118,21 @@ test "it's given once whatever the network does, and offered only while a pile i
 test "a mark from another device stops it, whether or not that has reached the screen"
     with test_tabs {
   play(() => {
-    quiz = faulty_quiz()
-    desk = open_desk(quiz)
+    quiz = released_faulty_quiz()
+    desk = quiz.open_piles()
     desk.click(offer)
     expect figures(desk)[0] == "3 answers will rise to 2 marks."
     has_reached = each(false, true)
     if not has_reached { desk.set_network(:offline) }
 
     quiz.correct("Paris", 1, "Too kind")
-    before = quiz.whole_desk()
+    before = quiz.desk()
     wait(3s)
     expect figures(desk)[0].starts_with(if has_reached { "5" } else { "3" })
     confirm(desk, "Misprint")
     desk.set_network(:ok)
     wait(5s)
-    expect desk.has_text(css("dialog"), "changed since you") and quiz.whole_desk() == before
+    expect desk.has_text(css("dialog"), "changed since you") and quiz.desk() == before
 
     wait(30s)
     expect figures(desk)[0] == "5 answers will rise to 2 marks."
@@ -144,8 +143,8 @@ test "a mark from another device stops it, whether or not that has reached the s
 
 test "but one from before they were told the figures doesn't" with test_tabs {
   play(() => {
-    quiz = faulty_quiz()
-    desk = open_desk(quiz)
+    quiz = released_faulty_quiz()
+    desk = quiz.open_piles()
     quiz.correct("Paris", 1, "Too kind")
     wait(3s)
     desk.click(offer)
@@ -157,8 +156,8 @@ test "but one from before they were told the figures doesn't" with test_tabs {
 
 test "they're told why, if another device has given full marks first" with test_tabs {
   play(() => {
-    quiz = faulty_quiz()
-    desk = open_desk(quiz)
+    quiz = released_faulty_quiz()
+    desk = quiz.open_piles()
     desk.click(offer)
     quiz.give_full_marks("First")
     wait(3s)
@@ -173,9 +172,9 @@ test "they're told why, if another device has given full marks first" with test_
 
 test "they're told of an open appeal before they type a reason" with test_tabs {
   play(() => {
-    quiz = faulty_quiz()
+    quiz = released_faulty_quiz()
     quiz.appeal("cy")
-    desk = open_desk(quiz)
+    desk = quiz.open_piles()
     desk.click(offer)
     expect desk.has_text(css("dialog"), "This has to wait until you've ruled")
     confirm(desk, "Misprint")
@@ -189,7 +188,7 @@ test "it isn't offered before the release, or where every answer is blank" with 
   play(() => {
     is_released = each(false, true)
     quiz = if is_released { released_capitals() } else { marked_faulty_quiz() }
-    desk = open_desk(quiz)
+    desk = quiz.open_piles()
     expect desk.is_visible(offer) == is_released
     desk.click("Next question")
     expect not desk.is_visible(offer)
@@ -198,8 +197,8 @@ test "it isn't offered before the release, or where every answer is blank" with 
 
 test "it's given by keyboard, which doesn't lose its place" with test_tabs {
   play(() => {
-    quiz = faulty_quiz()
-    desk = open_desk(quiz)
+    quiz = released_faulty_quiz()
+    desk = quiz.open_piles()
     desk.press_in(offer, "enter")
     desk.press("escape")
     expect desk.is_focused(offer)
@@ -213,8 +212,8 @@ test "it's given by keyboard, which doesn't lose its place" with test_tabs {
 
 test "it fits a phone" with test_tabs {
   play(() => {
-    quiz = faulty_quiz()
-    desk = open_desk(quiz)
+    quiz = released_faulty_quiz()
+    desk = quiz.open_piles()
     desk.resize(390, 800)
     desk.tap(offer)
     expect not desk.overflows_horizontally(css("dialog"))

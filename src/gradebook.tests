@@ -1,14 +1,15 @@
 import test_tabs { css }
 import server/scenarios
 import ./main { play }
-import ./school { classroom, closed_quiz, is_refusal, released_quiz }
+import ./samples { marked_plants, released_plants }
+import ./school { classroom, is_refusal, sheet }
 import ./stages
 
 with scenarios
 
 test "a teacher reads the class's figures and each total, and downloads them" with test_tabs {
   play(() => {
-    quiz = released_quiz()
+    quiz = released_plants()
     room = quiz.room
     _ = (room.enroll("ed"), room.enroll("flo"))
     for name in ["cy", "flo"] {
@@ -47,11 +48,10 @@ test "a quiz that nobody handed in has no average" with test_tabs {
 
 test "there are no totals before the release, and only the teacher may ask" {
   play(() => {
-    quiz = closed_quiz()
-    quiz.mark_all()
-    expect quiz.room.teacher.send(Server.gradebook.of_quiz(quiz.id)) is none
-    quiz.room.teacher.send(Server.stages.release(quiz.id))
-    for other in [copy quiz.ann, classroom("omar").teacher] {
+    quiz = marked_plants()
+    expect quiz.tess.send(Server.gradebook.of_quiz(quiz.id)) is none
+    quiz.release()
+    for other in [copy quiz.students["ann"], classroom("omar").teacher] {
       expect other.send(Server.gradebook.of_quiz(quiz.id)) fails e and is_refusal(e)
     }
   })

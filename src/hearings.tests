@@ -2,30 +2,24 @@ import tasks
 import test_tabs { css }
 import server/scenarios { becomes_true, kill, start, TestClient, wait }
 import ./main { play }
-import ./papers
-import ./results { MarkedAnswer }
-import ./school { classroom, hand_in, is_refusal, released_quiz, Sitting }
-import ./stages
-import ./appeals
+import ./samples { released_plants }
+import ./school { classroom, is_refusal, plants }
+import ./sitting { sit, Sitting }
 
 with scenarios
 
 // Bo has appealed the 1 out of 2 that he shares with Cy and Di. This gives the appeal's id too.
 fn appealed_quiz() -> (Sitting, Text) {
-  quiz = released_quiz()
-  quiz.appeal(quiz.bo, 0, "That's its formula.")
-  id = copy quiz.room.teacher.send(Server.hearings.list(quiz.id))[0].id
+  quiz = released_plants()
+  quiz.appeal("bo", "That's its formula.")
+  id = copy quiz.tess.send(Server.hearings.list(quiz.id))[0].id
   (quiz, id)
-}
-
-fn first_answer(student: TestClient, quiz_id: Str) -> MarkedAnswer {
-  (student.send(Server.papers.mine(quiz_id)).results else panic("there are no results")).answers[0]
 }
 
 test "one successful appeal raises the whole pile, and each student sees why" with test_tabs {
   play(() => {
     (quiz, _) = appealed_quiz()
-    (cy, desk) = (quiz.cy.open_tab("/papers/{quiz.id}"), quiz.room.teacher.open_tab("/"))
+    (cy, desk) = (quiz.open_paper("cy"), quiz.tess.open_tab("/"))
     expect cy.is_visible("You scored 1 out of 5") and desk.is_visible("1 appeal waiting")
     desk.click("Plants")
     expect desk.texts(css(".written")) == ["CO2", "That's its formula."]
@@ -39,7 +33,7 @@ test "one successful appeal raises the whole pile, and each student sees why" wi
 
     expect becomes_true(5s, () => cy.is_visible("You scored 2 out of 5"))
     expect cy.is_visible("Raised from 1 to 2 on appeal") and cy.is_visible("A formula is fine.")
-    expect first_answer(quiz.ann, quiz.id).rulings.is_empty()
+    expect quiz.answer("ann").rulings.is_empty()
     desk.click("Results")
     expect desk.texts(css("tbody td:last-child")) == ["3 / 5", "5 / 5", "2 / 5", "2 / 5"]
   })
@@ -48,16 +42,16 @@ test "one successful appeal raises the whole pile, and each student sees why" wi
 test "after an appeal is turned down, someone else in the pile may try" with test_tabs {
   play(() => {
     (quiz, id) = appealed_quiz()
-    quiz.room.teacher.send(Server.hearings.decide(id, 1, "I asked for its name."))
-    bo = quiz.bo.open_tab("/")
+    quiz.tess.send(Server.hearings.decide(id, 1, "I asked for its name."))
+    bo = quiz.students["bo"].open_tab("/")
     expect not bo.is_visible("Mark changed")
     bo.click("Plants")
     expect bo.is_visible("Kept at 1 on appeal") and not bo.is_visible("Appeal question 1")
-    expect quiz.appeal(quiz.bo, 0, "Again") fails e and e.message.contains("already appealed")
+    expect quiz.appeal("bo", "Again") fails e and e.message.contains("already appealed")
 
-    quiz.appeal(quiz.cy, 0, "The book uses it.")
-    quiz.appeal(quiz.ann, 1, "It's a sugar.")
-    desk = quiz.room.teacher.open_tab("/quizzes/{quiz.id}/appeals")
+    quiz.appeal("cy", "The book uses it.")
+    quiz.appeal("ann", "It's a sugar.", question: 1)
+    desk = quiz.tess.open_tab("/quizzes/{quiz.id}/appeals")
     expect desk.texts(css(".argument .written"))
       == ["The book uses it.", "It's a sugar.", "That's its formula."]
     expect desk.texts(css(".prompt"))[1] == "Which sugar is made?"
@@ -70,13 +64,13 @@ test "after an appeal is turned down, someone else in the pile may try" with tes
 test "an appealed mark can't be lowered, go over the worth, or be corrected meanwhile" {
   play(() => {
     (quiz, id) = appealed_quiz()
-    teacher = quiz.room.teacher
+    teacher = quiz.tess
     expect teacher.send(Server.hearings.decide(id, 0, "No")) fails e
       and e.message == "An appeal can't lower a mark."
     expect teacher.send(Server.hearings.decide(id, 3, "Yes")) fails e
       and e.message.contains("out of 2")
     expect teacher.send(
-      Server.rulings.correct(quiz.pile(0, "co2"), calls.Seen.of(1), 0, "No")
+      Server.rulings.correct(quiz.pile("CO2").id, calls.Seen.of(1), 0, "No")
     ) fails e and e.message.contains("open appeal")
   })
 }
@@ -84,7 +78,7 @@ test "an appealed mark can't be lowered, go over the worth, or be corrected mean
 test "only the quiz's teacher reads or rules on its appeals" {
   play(() => {
     (quiz, id) = appealed_quiz()
-    for other in [copy quiz.bo, classroom("omar").teacher] {
+    for other in [copy quiz.students["bo"], classroom("omar").teacher] {
       expect other.send(Server.hearings.list(quiz.id)) fails e and is_refusal(e)
       expect other.send(Server.hearings.decide(id, 2, "Yes")) fails e and is_refusal(e)
     }
@@ -95,12 +89,10 @@ test "of two rulings that are sent at once, one counts" {
   play(() => {
     simulate(only: [], () => {
       (quiz, id) = appealed_quiz()
-      replies = tasks.map_index(
-        2,
-        i => quiz.room.teacher.post_call(Server.hearings.decide(id, i + 1, "So")),
-      )
+      replies =
+        tasks.map_index(2, i => quiz.tess.post_call(Server.hearings.decide(id, i + 1, "So")))
       expect replies.map(reply => reply.status()).sorted() == [200, 400]
-      shown = first_answer(quiz.di, quiz.id)
+      shown = quiz.answer("di")
       expect shown.rulings.size == 1 and replies[shown.points - 1].status() == 200
     })
   })
@@ -109,7 +101,7 @@ test "of two rulings that are sent at once, one counts" {
 test "a ruling is made once, whatever the network does" with test_tabs {
   play(() => {
     (quiz, _) = appealed_quiz()
-    desk = quiz.room.teacher.open_tab("/quizzes/{quiz.id}/appeals")
+    desk = quiz.tess.open_tab("/quizzes/{quiz.id}/appeals")
     desk.click("Raise to 2")
     desk.type("Reason", "Fine.")
     desk.set_network(
@@ -120,19 +112,19 @@ test "a ruling is made once, whatever the network does" with test_tabs {
     wait(45s)
     expect desk.is_visible("No appeals are waiting.")
       and not desk.has_text(css("body"), "already ruled")
-    expect first_answer(quiz.di, quiz.id).rulings.size == 1
+    expect quiz.answer("di").rulings.size == 1
   })
 }
 
 test "a ruling is saved whole and once, through crashes and a restart" {
   play(() => {
     (quiz, id) = appealed_quiz()
-    same_call = quiz.room.teacher.with_header("idempotency-key", "ruling")
+    same_call = quiz.tess.with_header("idempotency-key", "ruling")
     _ = simulate(() => same_call.post_call(Server.hearings.decide(id, 2, "Fine.")))
     same_call.send(Server.hearings.decide(id, 2, "Fine."))
     kill()
     start([])
-    shown = first_answer(quiz.bo, quiz.id)
+    shown = quiz.answer("bo")
     expect shown.points == 2
       and shown.rulings.size == 1
       and shown.standing == :heard("That's its formula.")
@@ -140,23 +132,15 @@ test "a ruling is saved whole and once, through crashes and a restart" {
 }
 
 test "the oddest answers can still be marked, released, appealed and ruled on" {
+  // The last of these grows threefold when it's normalized.
+  odd: List<Text> = ["a\u{0}b", "\u{200e}", "<b>=1+1", "😀".repeat(200), "\u{1d160}".repeat(200)]
+  answer = each(odd)
   play(() => {
-    room = classroom()
-    (teacher, ann) = (room.teacher, room.enroll("ann"))
-
-    // The last of these grows threefold when it's normalized.
-    odd: List<Text> = ["a\u{0}b", "\u{200e}", "<b>=1+1", "😀".repeat(200), "\u{1d160}".repeat(200)]
-    for answer in odd {
-      id = room.open_quiz()
-      hand_in(ann, id, answer, "\u{3000}")
-      teacher.send(Server.stages.close(id))
-      teacher.send(
-        Server.marking.give(teacher.send(Server.marking.desk(id)).questions[0].piles[0].id, 0)
-      )
-      teacher.send(Server.stages.release(id))
-      ann.send(Server.appeals.file(id, 0, calls.Seen.of(0), "Why not?"))
-      teacher.send(Server.hearings.decide(teacher.send(Server.hearings.list(id))[0].id, 2, "Fine."))
-      expect first_answer(ann, id).points == 2
-    }
+    quiz = sit(plants, [("ann", [answer, "\u{3000}"])])
+    quiz.give(answer, 0)
+    quiz.release()
+    quiz.appeal("ann")
+    quiz.decide("ann", 2, "Fine.")
+    expect quiz.answer("ann").points == 2
   })
 }

@@ -1,14 +1,11 @@
 // Joining and separating on the teacher's page. joins.tests has the server's side.
 import test_tabs { BrowserTab, css }
 import server/scenarios { wait }
-import ./capitals { answers, Capitals, closed_capitals, closed_towns, released_capitals, towns }
 import ./main { play }
 import ./marking
-import ./stages
+import ./samples { capitals, closed_capitals, closed_towns, released_capitals, towns }
 
 with scenarios
-
-fn open_desk(quiz: Capitals) -> BrowserTab { quiz.tess.open_tab("/quizzes/{quiz.id}/piles") }
 
 fn press_join(desk: BrowserTab, names: [Str]) {
   for name in names { desk.click("Pick {name}") }
@@ -18,7 +15,7 @@ fn press_join(desk: BrowserTab, names: [Str]) {
 test "joined piles are marked once, and each student sees only their own spelling" with test_tabs {
   play(() => {
     quiz = closed_capitals()
-    desk = open_desk(quiz)
+    desk = quiz.open_piles()
     expect desk.texts(css(".sheets")) == ["3", "2", "1", "1"]
     expect desk.texts(css(".suggestion p")) == ["These may mean the same: “Paris”, “Paris.”"]
     desk.click("Join “Paris”, “Paris.”")
@@ -31,11 +28,11 @@ test "joined piles are marked once, and each student sees only their own spellin
     desk.click("Give 0 to Lyon")
     expect desk.is_disabled("Release results")
     for button in ["Give 2 to Paris", "Release results", "Release now"] { desk.click(button) }
-    for (name, own) in answers[..4] {
-      tab = quiz.students[name].open_tab("/papers/{quiz.id}")
+    for (name, own) in capitals[..4] {
+      tab = quiz.open_paper(name)
       expect tab.is_visible("You scored 2 out of 4") and tab.texts(css(".written")) == [own]
       received = tab.received_text().lower_ascii()
-      for (_, other) in answers {
+      for (_, other) in capitals {
         expect received.contains("\"{other.lower_ascii()}\"") == (other == own)
       }
     }
@@ -48,9 +45,9 @@ test "a teacher chooses between marks and comments that differ, or cancels, and 
     quiz = closed_capitals()
     quiz.give("Paris", 2, "Good")
     quiz.give("Pariss", 1, "Spelling")
-    desk = open_desk(quiz)
+    desk = quiz.open_piles()
     press_join(desk, ["Paris", "Paris."])
-    expect quiz.desk() == ["lyon 3 -", "paris+paris. 3 2", "pariss 1 1"]
+    expect quiz.outline() == ["lyon 3 -", "paris+paris. 3 2", "pariss 1 1"]
 
     before = quiz.piles()
     press_join(desk, ["Paris", "Pariss"])
@@ -71,7 +68,7 @@ test "a teacher chooses between marks and comments that differ, or cancels, and 
     desk.click("Separate Pariss")
     expect quiz.pile("Pariss").points == 2 and quiz.comments("Pariss") == ["Good"]
     desk.click("Give 1 to Pariss")
-    expect quiz.desk() == ["lyon 3 -", "paris+paris. 3 2", "pariss 1 1"]
+    expect quiz.outline() == ["lyon 3 -", "paris+paris. 3 2", "pariss 1 1"]
   })
 }
 
@@ -81,12 +78,12 @@ test "only what differs is asked about" with test_tabs {
     quiz = closed_capitals()
     quiz.give("Paris", 2, "Good")
     quiz.give("Pariss", points, comment)
-    desk = open_desk(quiz)
+    desk = quiz.open_piles()
     press_join(desk, ["Paris", "Pariss"])
     expect desk.texts(css("dialog label")) == choices.map(it => Text(it))
     desk.click(css("dialog label", text: choices[1]))
     desk.click("Join piles")
-    expect quiz.desk().has("paris+pariss 3 2")
+    expect quiz.outline().has("paris+pariss 3 2")
     expect desk.texts(css(".comment")) == [if comment == "" { "Good" } else { comment }]
   })
 }
@@ -97,7 +94,7 @@ test "a suggestion asks as any join does, and a chosen comment is kept to the le
     (quiz, comment) = (closed_capitals(), " Good,\r\nbut\n  brief ")
     quiz.give("Paris", 2, "Good")
     quiz.give("Paris.", 2, comment)
-    desk = open_desk(quiz)
+    desk = quiz.open_piles()
     desk.click("Join “Paris”, “Paris.”")
     desk.click(css("dialog label:last-child"))
     desk.click("Join piles")
@@ -108,7 +105,7 @@ test "a suggestion asks as any join does, and a chosen comment is kept to the le
 test "a join that raises answers says how many, and needs a reason" with test_tabs {
   play(() => {
     quiz = released_capitals()
-    desk = open_desk(quiz)
+    desk = quiz.open_piles()
     press_join(desk, ["Paris", "Pariss"])
     expect desk.is_visible("1 answer will rise to 2 marks.")
     desk.type("Reason", each("", " "))
@@ -116,7 +113,7 @@ test "a join that raises answers says how many, and needs a reason" with test_ta
     expect quiz.piles().size == 4
     desk.type("Reason", "Spelling isn't tested")
     desk.click("Join piles")
-    di = quiz.students["di"].open_tab("/papers/{quiz.id}")
+    di = quiz.open_paper("di")
     expect di.is_visible("Corrected from 0 to 2")
     expect di.texts(css(".comment")) == ["Your teacher: Check it", "Spelling isn't tested"]
 
@@ -130,15 +127,15 @@ test "a teacher is told to rule first, and the rest of the pile isn't shown the 
   play(() => {
     quiz = released_capitals()
     quiz.appeal("cy")
-    desk = open_desk(quiz)
+    desk = quiz.open_piles()
     press_join(desk, ["Paris", "Paris."])
     expect desk.has_text(css("body"), "one has an open appeal. Rule on that first.")
     press_join(desk, ["Paris", "Pariss"])  // This unpicks "Paris".
-    expect quiz.desk() == ["lyon 3 0", "paris 2 2", "paris.+pariss 2 0"]
+    expect quiz.outline() == ["lyon 3 0", "paris 2 2", "paris.+pariss 2 0"]
     desk.click("Separate Pariss")
     expect desk.has_text(css("body"), "This pile has an open appeal. Rule on that first.")
 
-    di = quiz.students["di"].open_tab("/papers/{quiz.id}")
+    di = quiz.open_paper("di")
     expect di.has_text(css(".alert"), "An appeal for this answer is open.")
     expect not di.is_visible("Appeal question 1") and not di.received_text().contains("So says")
   })
@@ -147,12 +144,12 @@ test "a teacher is told to rule first, and the rest of the pile isn't shown the 
 test "piles are joined and separated by keyboard, and the number keys still mark" with test_tabs {
   play(() => {
     quiz = closed_capitals()
-    desk = open_desk(quiz)
+    desk = quiz.open_piles()
     for name in ["Paris", "Paris.", "Pariss"] { desk.press_in("Pick {name}", "space") }
     for key in ["enter", "enter", "2"] { desk.press(key) }
     desk.press_in("Separate Paris", "enter")
     desk.press("0")
-    expect quiz.desk() == ["lyon 3 0", "paris 2 2", "paris.+pariss 2 2"]
+    expect quiz.outline() == ["lyon 3 0", "paris 2 2", "paris.+pariss 2 2"]
   })
 }
 
@@ -160,11 +157,11 @@ test "the keys stay on the pile that the teacher moved to, when a join changes t
     with test_tabs {
   play(() => {
     quiz = closed_capitals()
-    desk = open_desk(quiz)
+    desk = quiz.open_piles()
     desk.press("j")
     press_join(desk, ["Paris", "Paris.", "Pariss"])
     desk.press("2")
-    expect quiz.desk() == ["paris+paris.+pariss 4 2", "lyon 3 -"]
+    expect quiz.outline() == ["paris+paris.+pariss 4 2", "lyon 3 -"]
   })
 }
 
@@ -172,7 +169,7 @@ test "a join is stopped by a mark from another device, whether or not that has r
     with test_tabs {
   play(() => {
     quiz = closed_capitals()
-    desk = open_desk(quiz)
+    desk = quiz.open_piles()
     for name in ["Paris", "Pariss"] { desk.click("Pick {name}") }
     has_reached = each(false, true)
     if not has_reached { desk.set_network(:offline) }
@@ -184,31 +181,31 @@ test "a join is stopped by a mark from another device, whether or not that has r
     desk.set_network(:ok)
     wait(5s)
     expect desk.has_text(css("body"), "changed")
-    expect quiz.desk() == ["lyon 3 -", "paris 2 -", "paris. 1 -", "pariss 1 1"]
+    expect quiz.outline() == ["lyon 3 -", "paris 2 -", "paris. 1 -", "pariss 1 1"]
 
     wait(30s)
     desk.click("Join")
-    expect quiz.desk().has("paris+pariss 3 1")
+    expect quiz.outline().has("paris+pariss 3 1")
   })
 }
 
 test "a join waits for the teacher's own mark, and isn't stopped by it" with test_tabs {
   play(() => {
     quiz = closed_capitals()
-    desk = open_desk(quiz)
+    desk = quiz.open_piles()
     desk.set_network(:late_request(2s), only: "/_calls/marking/give")
     for control in ["Pick Paris", "Pick Pariss", "Give 2 to Paris"] { desk.click(control) }
     expect desk.is_disabled("Join")
     wait(5s)
     desk.click("Join")
-    expect quiz.desk().has("paris+pariss 3 2")
+    expect quiz.outline().has("paris+pariss 3 2")
   })
 }
 
 test "a join raises a mark once, whatever the network does" with test_tabs {
   play(() => {
     quiz = released_capitals()
-    desk = open_desk(quiz)
+    desk = quiz.open_piles()
     press_join(desk, ["Paris", "Pariss"])
     desk.type("Reason", "Same")
     desk.set_network(
@@ -223,7 +220,7 @@ test "a join raises a mark once, whatever the network does" with test_tabs {
 
 test "piles that are ticked while a join is on its way stay ticked, ready to join" with test_tabs {
   play(() => {
-    desk = open_desk(closed_towns())
+    desk = closed_towns().open_piles()
     desk.set_network(:late_reply(2s), only: "/_calls/joins/before_release")
     press_join(desk, ["Brest", "Pariss"])
     for name in ["Lyon", "Lyon."] { desk.click("Pick {name}") }
@@ -242,22 +239,22 @@ test "the teacher's own join doesn't stop the next, which takes in the same pile
   buttons = each([suggestion, "Join"], ["Join", suggestion])
   play(() => {
     quiz = closed_capitals()
-    desk = open_desk(quiz)
+    desk = quiz.open_piles()
     for name in ["Paris", "Pariss"] { desk.click("Pick {name}") }
     for button in buttons { desk.click(button) }
-    expect quiz.desk() == ["paris+paris.+pariss 4 -", "lyon 3 -"]
+    expect quiz.outline() == ["paris+paris.+pariss 4 -", "lyon 3 -"]
   })
 }
 
 test "a mark from another device still stops a join, after one of other piles" with test_tabs {
   play(() => {
     quiz = closed_capitals()
-    desk = open_desk(quiz)
+    desk = quiz.open_piles()
     for name in ["Lyon", "Pariss"] { desk.click("Pick {name}") }
     quiz.give("Pariss", 1)
     wait(3s)
     for button in ["Join “Paris”, “Paris.”", "Join"] { desk.click(button) }
-    expect quiz.desk() == ["lyon 3 -", "paris+paris. 3 -", "pariss 1 1"]
+    expect quiz.outline() == ["lyon 3 -", "paris+paris. 3 -", "pariss 1 1"]
   })
 }
 
@@ -278,10 +275,10 @@ test "a join leaves every other pile's tick as the teacher left it" (
     quiz = closed_towns()
     if is_released {
       quiz.tess.send(Server.marking.give_rest_zero(quiz.id, 0, towns.map(it => it.lower_ascii())))
-      quiz.tess.send(Server.stages.release(quiz.id))
+      quiz.release()
     }
 
-    desk = open_desk(quiz)
+    desk = quiz.open_piles()
     desk.set_network(
       match slowness {
         :late_request => :late_request(5s)
@@ -335,7 +332,7 @@ test "messages about joins leave Clear and Join free for the next" with test_tab
   play(() => {
     quiz = closed_capitals()
     quiz.take_late([("bo", "Nice"), ("flo", "Metz"), ("gus", "Lille"), ("hal", "Brest")])
-    desk = open_desk(quiz)
+    desk = quiz.open_piles()
     desk.resize(width, 800)
     expect desk.bounding_box("Pick Pariss").y > 800.0
     press_join(desk, ["Paris", "Paris."])
@@ -356,7 +353,7 @@ test "messages about joins leave Clear and Join free for the next" with test_tab
       desk.click(css("#join"))
     }
 
-    expect quiz.desk().has("brest+lille+lyon+metz 4 -")
+    expect quiz.outline().has("brest+lille+lyon+metz 4 -")
   })
 }
 
@@ -369,7 +366,7 @@ test "at the foot of the list, the message leaves each suggestion's Join free" w
   set_time_limit(5m)
   width = each(1280, 390)
   play(() => {
-    desk = open_desk(closed_towns())
+    desk = closed_towns().open_piles()
     desk.resize(width, 800)
     for name in ["Brest", "Pariss"] { desk.click("Pick {name}") }
     desk.scroll_by(css("#join"), 0.0, 5_000.0)
@@ -384,7 +381,7 @@ test "however far the list is scrolled, no message covers a Clear or a Join" wit
   set_time_limit(5m)
   (width, height) = each((1920, 1080), (1280, 800), (768, 1024), (844, 390), (390, 800), (320, 640))
   play(() => {
-    desk = open_desk(closed_towns())
+    desk = closed_towns().open_piles()
     desk.resize(width, height)
     for names in [["Brest", "Pariss"], ["Brest", "Lyon"], ["Brest", "Lyon."]] {
       press_join(desk, names)

@@ -3,11 +3,11 @@ import test_tabs { css }
 import server/scenarios { kill, start }
 import ./account { signed_in }
 import ./appeals
-import ./capitals { as_seen, closed_capitals, released_capitals }
 import ./gradebook
 import ./main { play }
-import ./rulings
+import ./samples { closed_capitals, released_capitals }
 import ./school { hand_in, is_refusal }
+import ./sitting { as_seen }
 
 with scenarios
 
@@ -19,7 +19,7 @@ test "a joined pile has the sum of the sizes, every spelling, and any part's mod
     quiz = closed_capitals(model_answer: "pariss")
     quiz.take_late([("hal", "PARIS")])
     quiz.join(["Pariss", "Paris.", "Paris"])
-    desk = quiz.tess.open_tab("/quizzes/{quiz.id}/piles")
+    desk = quiz.open_piles()
     expect desk.texts(css(".sheets")) == ["5", "3"] and desk.is_visible("0 of 2 piles marked")
     expect desk.texts(css(".pile .written")) == ["Paris", "Paris.", "Pariss", "Lyon"]
     expect desk.is_visible("Also typed as “PARIS”")
@@ -32,7 +32,7 @@ test "among piles of its size, a joined pile is placed by its alphabetically fir
     quiz = closed_capitals()
     quiz.take_late([("di", "Aris")])
     quiz.join(["Paris", "Aris"])
-    expect quiz.desk() == ["aris+paris 3 -", "lyon 3 -", "paris. 1 -"]
+    expect quiz.outline() == ["aris+paris 3 -", "lyon 3 -", "paris. 1 -"]
   })
 }
 
@@ -59,7 +59,7 @@ test "a join takes the mark and the comment that the piles agree on, and otherwi
     expect quiz.piles() == before
     quiz.join(both, 1, "Good")
     quiz.join(["Lyon", "Paris"])
-    expect quiz.desk() == ["lyon+paris+paris.+pariss 7 1"]
+    expect quiz.outline() == ["lyon+paris+paris.+pariss 7 1"]
     expect quiz.comments("Lyon") == List.filled(4, "Good")
   })
 }
@@ -70,20 +70,20 @@ test "a join stays with its wordings through a reopening, even while nobody has 
     quiz.join(["Paris", "Paris."])
     quiz.give("Paris", 2)
     quiz.take_late([("ann", "Lyon"), ("bo", "Lyon")])
-    expect quiz.desk() == ["lyon 5 -", "paris+paris. 1 2", "pariss 1 -"]
+    expect quiz.outline() == ["lyon 5 -", "paris+paris. 1 2", "pariss 1 -"]
     quiz.give("Paris.", 1, "Nearly")
     quiz.take_late([("hal", "PARIS")])
-    expect quiz.desk() == ["lyon 5 -", "paris+paris. 2 1", "pariss 1 -"]
+    expect quiz.outline() == ["lyon 5 -", "paris+paris. 2 1", "pariss 1 -"]
     expect quiz.comments("Paris") == ["Nearly", "Nearly"]
 
     // The whole pile empties, and comes back.
     seen = quiz.pick(["Paris", "Pariss"])
     quiz.take_late([("hal", ""), ("cy", "")])
-    expect quiz.desk() == ["lyon 5 -", "pariss 1 -"]
+    expect quiz.outline() == ["lyon 5 -", "pariss 1 -"]
     expect quiz.tess.send(Server.joins.before_release(quiz.id, seen, none, none)) fails e
       and e.message.starts_with("Nobody's answer")
     quiz.take_late([("ann", "paris.")])
-    expect quiz.desk() == ["lyon 4 -", "paris+paris. 1 1", "pariss 1 -"]
+    expect quiz.outline() == ["lyon 4 -", "paris+paris. 1 1", "pariss 1 -"]
   })
 }
 
@@ -93,8 +93,8 @@ test "giving the rest 0 marks all of a joined pile, though nobody has its first 
     quiz.join(["Paris", "Paris."])
     quiz.take_late([("ann", "Lyon"), ("bo", "Lyon")])
     quiz.tess.send(Server.marking.give_rest_zero(quiz.id, 0, quiz.piles().map(it => it.id.wording)))
-    expect quiz.desk() == ["lyon 5 0", "paris+paris. 1 0", "pariss 1 0"]
-    quiz.tess.send(Server.stages.release(quiz.id))
+    expect quiz.outline() == ["lyon 5 0", "paris+paris. 1 0", "pariss 1 0"]
+    quiz.release()
   })
 }
 
@@ -105,7 +105,7 @@ test "the rest of a pile stays joined when its first wording leaves, and joins a
     quiz.separate("Paris")
     quiz.join(["Paris", "Lyon"])
     quiz.give("Paris", 1)
-    expect quiz.desk() == ["lyon+paris 5 1", "paris.+pariss 2 -"]
+    expect quiz.outline() == ["lyon+paris 5 1", "paris.+pariss 2 -"]
   })
 }
 
@@ -125,9 +125,9 @@ test "a join after the release corrects just the answers that rise, each from it
     expect book.grades.filter(it => it.total == 2).map(it => it.name).sorted()
       == ["ann", "bo", "di"]
 
-    quiz.tess.send(Server.rulings.correct(quiz.pile("Paris.").id, Seen.of(0), 1, "Close"))
+    quiz.correct("Paris.", 1, "Close")
     quiz.join_released(["Lyon", "Pariss", "Paris."], "Any city")
-    expect quiz.desk() == ["lyon+paris+paris.+pariss 7 2"]
+    expect quiz.outline() == ["lyon+paris+paris.+pariss 7 2"]
     expect quiz.history("cy") == ["correction 0 to 1: Close", "correction 1 to 2: Any city"]
     expect quiz.history("ed") == ["correction 0 to 2: Any city"]
     expect quiz.history("di").size == 1 and quiz.paper("ann") == ann
@@ -143,8 +143,7 @@ test "an open appeal needs equal marks for a join, and is then the whole pile's"
     quiz.join_released(["Paris.", "Pariss"])
     expect quiz.answer("di").standing == :already_open
     expect quiz.appeal("di") fails e and e.message.contains("already open")
-    correcting = Server.rulings.correct(quiz.pile("Pariss").id, Seen.of(0), 1, "Close")
-    expect quiz.tess.send(correcting) fails e and e.message.contains("open appeal")
+    expect quiz.correct("Pariss", 1, "Close") fails e and e.message.contains("open appeal")
     for answer in ["Paris.", "Pariss"] {
       expect quiz.separate(answer) fails e and e.message.contains("open appeal")
     }
@@ -155,7 +154,7 @@ test "an open appeal needs equal marks for a join, and is then the whole pile's"
     expect quiz.answer("cy").standing == :heard("So says cy.")
 
     quiz.separate(each("Paris.", "Pariss"))
-    expect quiz.desk() == ["lyon 3 0", "paris 2 2", "paris. 1 1", "pariss 1 1"]
+    expect quiz.outline() == ["lyon 3 0", "paris 2 2", "paris. 1 1", "pariss 1 1"]
     expect quiz.appeal("cy") fails e and e.message.contains("already appealed")
     quiz.appeal("di")
   })
@@ -164,7 +163,7 @@ test "an open appeal needs equal marks for a join, and is then the whole pile's"
 test "a pile that's under appeal doesn't raise another by being joined to it" {
   play(() => {
     quiz = released_capitals()
-    quiz.tess.send(Server.rulings.correct(quiz.pile("Paris.").id, Seen.of(0), 1, "Close"))
+    quiz.correct("Paris.", 1, "Close")
     quiz.appeal("cy")
     expect quiz.join_released(["Paris.", "Pariss"], "Same") fails e
       and e.message.ends_with("Rule on that first.")
@@ -185,7 +184,7 @@ test "of two open appeals one is decided first, and each wording keeps its own r
     expect quiz.history("cy") == ["appeal 0 to 2: It's Paris"] and quiz.answer("cy").comment == ""
     expect quiz.answer("cy").points == 2 and quiz.answer("di").points == 2
 
-    desk = quiz.tess.open_tab("/quizzes/{quiz.id}/piles")
+    desk = quiz.open_piles()
     expect desk.texts(css(".comment")) == ["Check it", "Misspelt", "It's Paris"]
     expect desk.texts(css(".audience")) == ["For “Pariss”:", "For “Pariss”", "For the whole pile"]
     desk.click("Appeals")
@@ -194,7 +193,7 @@ test "of two open appeals one is decided first, and each wording keeps its own r
     (cy, di) = (quiz.paper("cy"), quiz.paper("di"))
     quiz.separate("Pariss")
     expect quiz.paper("di") == di
-    quiz.tess.send(Server.rulings.correct(quiz.pile("Pariss").id, Seen.of(2), 1, "Too kind"))
+    quiz.correct("Pariss", 1, "Too kind")
     expect quiz.answer("di").points == 1 and quiz.paper("cy") == cy
   })
 }
@@ -218,7 +217,7 @@ test "only its teacher joins a closed quiz's piles, and only different piles of 
 
     hand_in(quiz.students["hal"], quiz.id, "", "Paris")
     quiz.tess.send(Server.stages.close(quiz.id))
-    across = quiz.tess.send(Server.marking.desk(quiz.id)).questions.map(it => as_seen(it.piles[0]))
+    across = quiz.desk().questions.map(it => as_seen(it.piles[0]))
     expect quiz.tess.send(Server.joins.before_release(quiz.id, Seen.of(across), none, none)) fails e
       and e.message == "Only piles of the same question can be joined."
     expect quiz.piles() == before
@@ -251,7 +250,7 @@ test "a join from a screen that missed the release doesn't lower a mark" {
     quiz.tess.send(Server.marking.give_rest_zero(quiz.id, 0, ["paris.", "pariss", "lyon"]))
     expect quiz.join_released(["Paris", "Lyon"], "Early") fails e
       and e.message.contains("haven't been released")
-    quiz.tess.send(Server.stages.release(quiz.id))
+    quiz.release()
     expect quiz.join(["Paris", "Lyon"], 0) fails e and e.message.contains("already been released")
     expect quiz.answer("ann").points == 2
   })
@@ -333,7 +332,7 @@ test "a join is saved whole and once, through crashes and a restart" {
     same_call.send(joining)
     kill()
     start([])
-    expect quiz.desk() == ["lyon 3 0", "paris+pariss 3 2", "paris. 1 0"]
+    expect quiz.outline() == ["lyon 3 0", "paris+pariss 3 2", "paris. 1 0"]
     expect quiz.history("di") == ["correction 0 to 2: Same"]
   })
 }

@@ -1,15 +1,16 @@
 import test_tabs { css }
 import server/scenarios { wait }
-import ./capitals { closed_towns, towns }
 import ./main { play }
 import ./quiz { Content }
-import ./school { classroom, closed_quiz, hand_in, hand_in_all, is_refusal, Sitting }
+import ./samples { closed_plants, closed_towns, marked_plants, towns }
+import ./school { classroom, hand_in, hand_in_all, is_refusal }
+import ./sitting { Sitting }
 
 with scenarios
 
 test "a teacher marks piles, largest first, and is sent no names" with test_tabs {
   play(() => {
-    desk = closed_quiz().room.teacher.open_tab("/")
+    desk = closed_plants().tess.open_tab("/")
     desk.click("Plants")
     expect desk.texts(css(".pile .written")) == ["CO2", "carbon dioxide"]
     expect desk.texts(css(".sheets")) == ["3", "1"] and desk.is_visible("Also typed as “co 2”")
@@ -30,8 +31,8 @@ test "a teacher marks piles, largest first, and is sent no names" with test_tabs
 
 test "the number keys mark the largest pile that's left, even on a slow line" with test_tabs {
   play(() => {
-    quiz = closed_quiz()
-    desk = quiz.room.teacher.open_tab("/quizzes/{quiz.id}/piles")
+    quiz = closed_plants()
+    desk = quiz.open_piles()
     desk.set_network(each(:ok, :late_request(2s)))
 
     // The first question isn't worth 3, and K goes back to the pile above.
@@ -44,8 +45,8 @@ test "the number keys mark the largest pile that's left, even on a slow line" wi
 test "the keys work straight after a click on a tab, but not while a comment is typed"
     with test_tabs {
   play(() => {
-    quiz = closed_quiz()
-    desk = quiz.room.teacher.open_tab("/quizzes/{quiz.id}")
+    quiz = closed_plants()
+    desk = quiz.tess.open_tab("/quizzes/{quiz.id}")
     desk.click("Piles")
     desk.press("1")
     desk.click("Question 2 3 left")
@@ -60,7 +61,7 @@ test "the keys work after Reopen is canceled, or the Piles tab is pressed again"
   detour = each("Cancel", "escape", "Piles")
   play(() => {
     quiz = closed_towns()
-    desk = quiz.tess.open_tab("/quizzes/{quiz.id}/piles")
+    desk = quiz.open_piles()
     if detour != "Piles" {
       desk.click("Reopen")
       desk.press("2")
@@ -69,20 +70,20 @@ test "the keys work after Reopen is canceled, or the Piles tab is pressed again"
 
     if detour == "escape" { desk.press(detour) } else { desk.click(detour) }
     desk.press("2")
-    expect quiz.desk()[..2] == ["brest 1 2", "lyon 1 -"]
+    expect quiz.outline()[..2] == ["brest 1 2", "lyon 1 -"]
   })
 }
 
 test "the keys change the outlined pile's mark after a release is canceled" with test_tabs {
   play(() => {
     quiz = closed_towns()
-    desk = quiz.tess.open_tab("/quizzes/{quiz.id}/piles")
+    desk = quiz.open_piles()
     for _ in towns { desk.press("0") }
     desk.press("k")
     for button in ["Release results", "Cancel"] { desk.click(button) }
     expect desk.texts(css(".pile[aria-current] .written")) == ["Pariss"]
     desk.press("1")
-    expect quiz.desk()[6..] == ["paris. 1 0", "pariss 1 1"]
+    expect quiz.outline()[6..] == ["paris. 1 0", "pariss 1 1"]
   })
 }
 
@@ -90,9 +91,8 @@ test "the keys change the outlined pile's mark after a release is canceled" with
 test "wherever the focus is, a number key marks the outlined pile" with test_tabs {
   set_time_limit(3m)
   play(() => {
-    quiz = closed_quiz()
-    quiz.mark_all()
-    desk = quiz.room.teacher.open_tab("/quizzes/{quiz.id}/piles")
+    quiz = marked_plants()
+    desk = quiz.open_piles()
     desk.focus("Mark Each Answer Once")
     var visited = Set<Text>()
     for i in 0..40 {
@@ -118,9 +118,8 @@ test "no key marks under a dialog or a menu, and they all work again once it's c
   set_time_limit(2m)
   opener = each("Reopen", "Release results", "More", "Comment on CO2", "Sign out")
   play(() => {
-    quiz = closed_quiz()
-    quiz.mark_all()
-    desk = quiz.room.teacher.open_tab("/classes/{quiz.room.id}/new-quiz")
+    quiz = marked_plants()
+    desk = quiz.tess.open_tab("/classes/{quiz.room.id}/new-quiz")
     desk.type("Title", "Unsaved, so that Sign out asks")
     desk.visit("/quizzes/{quiz.id}/piles")
     desk.press("k")
@@ -136,7 +135,7 @@ test "no key marks under a dialog or a menu, and they all work again once it's c
 test "the keys work when nothing has the focus, and while Join is unavailable" with test_tabs {
   play(() => {
     quiz = closed_towns()
-    desk = quiz.tess.open_tab("/quizzes/{quiz.id}/piles")
+    desk = quiz.open_piles()
     desk.click(css("h1"))
     desk.press("2")
     desk.set_network(:late_reply(2s), only: "/_calls/joins/before_release")
@@ -144,14 +143,14 @@ test "the keys work when nothing has the focus, and while Join is unavailable" w
     wait(1s)
     desk.press("1")
     wait(5s)
-    expect quiz.desk()[..4] == ["paris+pariss 2 -", "brest 1 2", "lyon 1 1", "lyon. 1 -"]
+    expect quiz.outline()[..4] == ["paris+pariss 2 -", "brest 1 2", "lyon 1 1", "lyon. 1 -"]
   })
 }
 
 test "a key that's pressed on another screen marks nothing, then or later" with test_tabs {
   play(() => {
-    quiz = closed_quiz()
-    desk = quiz.room.teacher.open_tab("/quizzes/{quiz.id}/piles")
+    quiz = closed_plants()
+    desk = quiz.open_piles()
     desk.click("Questions")
     desk.press("2")
     desk.click("Piles")
@@ -161,16 +160,15 @@ test "a key that's pressed on another screen marks nothing, then or later" with 
 }
 
 fn saved_points(quiz: Sitting) -> Text {
-  questions = quiz.room.teacher.send(Server.marking.desk(quiz.id)).questions
-  questions
+  quiz.desk().questions
     .map(it => it.piles.map(pile => pile.points.map(n => "{n}") else "-").join(" "))
     .join(", ")
 }
 
 test "a teacher comments on one pile, and gives the rest 0" with test_tabs {
   play(() => {
-    quiz = closed_quiz()
-    desk = quiz.room.teacher.open_tab("/quizzes/{quiz.id}/piles?question=2")
+    quiz = closed_plants()
+    desk = quiz.tess.open_tab("/quizzes/{quiz.id}/piles?question=2")
     desk.click("Give 2 to glucose")
     desk.click("Comment on glucose")
     desk.type("Comment for everyone who wrote this", "Good.")
@@ -184,17 +182,17 @@ test "a teacher comments on one pile, and gives the rest 0" with test_tabs {
 
 test "giving the rest 0 spares a pile that wasn't shown, or has been marked since" {
   play(() => {
-    quiz = closed_quiz()
-    quiz.give(1, "glucose", 3)
-    quiz.room.teacher.send(Server.marking.give_rest_zero(quiz.id, 1, ["glucose", "starch"]))
+    quiz = closed_plants()
+    quiz.give("Glucose", 3, question: 1)
+    quiz.tess.send(Server.marking.give_rest_zero(quiz.id, 1, ["glucose", "starch"]))
     expect saved_points(quiz) == "- -, 3 0 -"
   })
 }
 
 test "a mark that can't be saved goes back" with test_tabs {
   play(() => {
-    quiz = closed_quiz()
-    desk = quiz.room.teacher.open_tab("/quizzes/{quiz.id}/piles")
+    quiz = closed_plants()
+    desk = quiz.open_piles()
     desk.set_network(:offline)
     desk.click("Give 0 to CO2")
     expect desk.count(css(".credit-zero")) == 1
@@ -203,47 +201,53 @@ test "a mark that can't be saved goes back" with test_tabs {
   })
 }
 
+// This can name a pile that the teacher isn't shown.
+fn give_unseen(quiz: Sitting, question: Int, wording: Str, points: Int) {
+  quiz.tess.send(Server.marking.give(PileId { quiz_id: quiz.id, question, wording }, points))
+}
+
 test "reopening hides the piles, and a changed answer takes the mark of its new pile" {
   play(() => {
-    quiz = closed_quiz()
-    teacher = quiz.room.teacher
-    quiz.give(0, "co2", 1)
-    quiz.give(0, "carbondioxide", 2)
+    quiz = closed_plants()
+    teacher = quiz.tess
+    quiz.give("CO2", 1)
+    quiz.give("Carbon dioxide", 2)
     teacher.send(Server.stages.reopen(quiz.id))
-    expect teacher.send(Server.marking.desk(quiz.id)).questions.is_empty()
-    expect quiz.give(0, "co2", 2) fails e and e.message == "This quiz is open for answers."
+    expect quiz.desk().questions.is_empty()
+    expect give_unseen(quiz, 0, "co2", 2) fails e and e.message == "This quiz is open for answers."
 
-    hand_in(quiz.ann, quiz.id, "Co2")
-    hand_in(quiz.bo, quiz.id, "Air")
+    hand_in(quiz.students["ann"], quiz.id, "Co2")
+    hand_in(quiz.students["bo"], quiz.id, "Air")
     teacher.send(Server.stages.close(quiz.id))
-    shown = copy teacher.send(Server.marking.desk(quiz.id)).questions[0].piles
+    shown = quiz.piles()
     expect shown.map(pile => pile.size) == [3, 1]
     expect shown[0].points == 1 and shown[1].points is none
-    expect quiz.give(0, "carbondioxide", 1) fails e and e.message.starts_with("Nobody's answer")
+    expect give_unseen(quiz, 0, "carbondioxide", 1) fails e
+      and e.message.starts_with("Nobody's answer")
   })
 }
 
 test "a mark can't be more than the question is worth, or be for a question that isn't there" {
   play(() => {
-    quiz = closed_quiz()
-    expect quiz.give(0, "co2", 3) fails e and e.message == "That question is marked out of 2."
+    quiz = closed_plants()
+    expect quiz.give("CO2", 3) fails e and e.message == "That question is marked out of 2."
     for question in [-1, 1, 2] {
-      expect quiz.give(question, "co2", 0) fails e and e.kind is :invalid
+      expect give_unseen(quiz, question, "co2", 0) fails e and e.kind is :invalid
     }
 
-    expect quiz.give(1, "", 1) fails e and e.kind is :invalid
+    expect give_unseen(quiz, 1, "", 1) fails e and e.kind is :invalid
   })
 }
 
 test "only its teacher sees or marks a quiz's piles" {
   play(() => {
-    quiz = closed_quiz()
-    for other in [copy quiz.bo, classroom("omar").teacher] {
+    quiz = closed_plants()
+    for other in [copy quiz.students["bo"], classroom("omar").teacher] {
       expect other.send(Server.marking.desk(quiz.id)) fails e and is_refusal(e)
-      expect other.send(Server.marking.give(quiz.pile(0, "co2"), 2)) fails e and is_refusal(e)
+      expect other.send(Server.marking.give(quiz.pile("CO2").id, 2)) fails e and is_refusal(e)
       expect other.send(Server.marking.give_rest_zero(quiz.id, 0, ["co2"])) fails e
         and is_refusal(e)
-      commenting = Server.marking.set_comment(quiz.pile(0, "co2"), Edit.of("", "Hi"))
+      commenting = Server.marking.set_comment(quiz.pile("CO2").id, Edit.of("", "Hi"))
       expect other.send(commenting) fails e and is_refusal(e)
     }
   })
@@ -251,8 +255,8 @@ test "only its teacher sees or marks a quiz's piles" {
 
 test "holding a key down marks only one pile" with test_tabs {
   play(() => {
-    quiz = closed_quiz()
-    desk = quiz.room.teacher.open_tab("/quizzes/{quiz.id}/piles")
+    quiz = closed_plants()
+    desk = quiz.open_piles()
     desk.key_down("0")
     desk.key_repeat("0")
     desk.key_up("0")

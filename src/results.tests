@@ -1,27 +1,21 @@
-import calls { Edit }
 import test_tabs { css }
 import server/scenarios { becomes_true }
 import ./main { play }
-import ./marking
 import ./papers
-import ./school { closed_quiz, released_quiz }
-import ./stages
+import ./samples { marked_plants, released_plants }
 
 with scenarios
 
 test "a student's marks appear when they're released, and no sooner" with test_tabs {
   play(() => {
-    quiz = closed_quiz()
-    quiz.mark_all()
-    _ = quiz.room.teacher.send(
-      Server.marking.set_comment(quiz.pile(0, "co2"), Edit.of("", "Write it in words."))
-    )
-    tab = quiz.bo.open_tab("/")
+    quiz = marked_plants()
+    quiz.give("CO2", 1, "Write it in words.")
+    tab = quiz.students["bo"].open_tab("/")
     expect tab.texts(css(".badge")) == ["Being marked"]
     tab.click("Plants")
     expect not tab.received_text().contains("in words")
 
-    quiz.room.teacher.send(Server.stages.release(quiz.id))
+    quiz.release()
     expect becomes_true(5s, () => tab.is_visible("You scored 4 out of 5"))
     expect tab.texts(css(".written")) == ["CO2", "glucose"]
     expect tab.texts(css(".score")) == ["1/2", "3/3"]
@@ -34,9 +28,9 @@ test "a student's marks appear when they're released, and no sooner" with test_t
 
 test "matching answers get their pile's mark, and a blank gets 0" {
   play(() => {
-    quiz = released_quiz()
-    marks = [copy quiz.ann, copy quiz.bo, copy quiz.cy, copy quiz.di].map(student => {
-      shown = student.send(Server.papers.mine(quiz.id)).results else panic("no results")
+    quiz = released_plants()
+    marks = ["ann", "bo", "cy", "di"].map(name => {
+      shown = quiz.paper(name).results else panic("no results")
       "{shown.answers[0].points}+{shown.answers[1].points}={shown.total}"
     })
 

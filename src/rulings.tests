@@ -3,19 +3,18 @@ import test_tabs { css }
 import server/scenarios { kill, start }
 import ./account { signed_in }
 import ./appeals
-import ./capitals { faulty_quiz, marked_faulty_quiz }
 import ./classes
 import ./gradebook
 import ./main { play }
-import ./school { classroom, closed_quiz, is_refusal, released_quiz }
-import ./stages
+import ./samples { marked_faulty_quiz, marked_plants, released_faulty_quiz, released_plants }
+import ./school { classroom, is_refusal }
 
 with scenarios
 
 test "a teacher corrects a pile, and each student in it is told why" with test_tabs {
   play(() => {
-    quiz = released_quiz()
-    desk = quiz.room.teacher.open_tab("/quizzes/{quiz.id}/piles")
+    quiz = released_plants()
+    desk = quiz.open_piles()
     expect not desk.is_visible("Give 0 to CO2")
     desk.click("Change the mark for CO2")
     desk.type("New mark", "0 out of 2")
@@ -23,22 +22,22 @@ test "a teacher corrects a pile, and each student in it is told why" with test_t
     desk.click("Change mark")
     expect desk.texts(css(".score")) == ["0/2", "2/2"]
 
-    for student in [copy quiz.cy, copy quiz.di] {
-      tab = student.open_tab("/")
+    for name in ["cy", "di"] {
+      tab = quiz.students[name].open_tab("/")
       expect tab.is_visible("Mark changed") and tab.is_visible("0 / 5")
       tab.click("Plants")
       expect tab.is_visible("Corrected from 1 to 0") and tab.is_visible("I asked for its name.")
     }
 
-    expect not quiz.ann.open_tab("/").is_visible("Mark changed")
+    expect not quiz.students["ann"].open_tab("/").is_visible("Mark changed")
   })
 }
 
 test "a correction has to come from the teacher, be in range, and change the mark that they saw" {
   play(() => {
-    quiz = released_quiz()
-    (teacher, pile) = (quiz.room.teacher, quiz.pile(0, "co2"))
-    for other in [copy quiz.bo, classroom("omar").teacher] {
+    quiz = released_plants()
+    (teacher, pile) = (quiz.tess, quiz.pile("CO2").id)
+    for other in [copy quiz.students["bo"], classroom("omar").teacher] {
       expect other.send(Server.rulings.correct(pile, Seen.of(1), 2, "Why")) fails e
         and is_refusal(e)
     }
@@ -54,11 +53,9 @@ test "a correction has to come from the teacher, be in range, and change the mar
 
 test "there are no rulings before the release" {
   play(() => {
-    quiz = closed_quiz()
-    quiz.mark_all()
-    correcting = Server.rulings.correct(quiz.pile(0, "co2"), Seen.of(1), 2, "Why")
-    expect quiz.room.teacher.send(correcting) fails e
-      and e.message.contains("haven't been released")
+    quiz = marked_plants()
+    correcting = Server.rulings.correct(quiz.pile("CO2").id, Seen.of(1), 2, "Why")
+    expect quiz.tess.send(correcting) fails e and e.message.contains("haven't been released")
   })
 }
 
@@ -66,15 +63,15 @@ test "there are no rulings before the release" {
 
 test "full marks corrects just the answers that rise, each from its own mark" {
   play(() => {
-    quiz = faulty_quiz()
+    quiz = released_faulty_quiz()
     untouched = ["ann", "bo", "flo", "hal"]
-    (papers, second) = (untouched.map(name => quiz.paper(name)), quiz.whole_desk().questions[1])
+    (papers, second) = (untouched.map(name => quiz.paper(name)), quiz.desk().questions[1])
     quiz.give_full_marks("Misprint")
     expect quiz.history("cy") == ["correction 1 to 2: Misprint"]
     expect quiz.answer("cy").comment == "Spelling"
     for name in ["di", "ed"] { expect quiz.history(name) == ["correction 0 to 2: Misprint"] }
     expect untouched.map(name => quiz.paper(name)) == papers and quiz.paper("hal").results is none
-    expect quiz.whole_desk().questions[1] == second
+    expect quiz.desk().questions[1] == second
 
     book = quiz.tess.send(Server.gradebook.of_quiz(quiz.id)) else panic("it's released")
     expect book.grades.sorted_by(it => it.name[..]).map(it => it.total) == [3, 3, 3, 3, 3, 1, none]
@@ -83,12 +80,12 @@ test "full marks corrects just the answers that rise, each from its own mark" {
 
 test "full marks corrects a joined pile once, and keeps the join and each wording's rulings" {
   play(() => {
-    quiz = faulty_quiz()
+    quiz = released_faulty_quiz()
     quiz.join_released(["Pariss", "Lyon"], "Near enough")
     quiz.give_full_marks("Misprint")
     expect quiz.history("di") == ["correction 0 to 1: Near enough", "correction 1 to 2: Misprint"]
     expect quiz.history("cy") == ["correction 1 to 2: Misprint"]
-    expect quiz.desk() == ["lyon+pariss 3 2", "paris 2 2"]
+    expect quiz.outline() == ["lyon+pariss 3 2", "paris 2 2"]
 
     // The reason doesn't spread to those who are joined with them later.
     quiz.join_released(["Paris", "Lyon"])
@@ -103,9 +100,9 @@ test "a wording that nobody has follows its joined pile, but isn't a pile to rai
     quiz.take_late([("di", "Nice"), ("ed", "Nice")])
     quiz.give("Nice", 0)
     quiz.take_late([("di", "Paris"), ("ed", "Paris")])
-    quiz.tess.send(Server.stages.release(quiz.id))
+    quiz.release()
     quiz.give_full_marks("Misprint")
-    expect quiz.desk() == ["paris 4 2", "lyon+pariss 1 2"]
+    expect quiz.outline() == ["paris 4 2", "lyon+pariss 1 2"]
     expect quiz.history("cy") == ["correction 1 to 2: Misprint"]
     expect quiz.give_full_marks("Again") fails e and e.message.ends_with("nothing would rise.")
   })
@@ -113,7 +110,7 @@ test "a wording that nobody has follows its joined pile, but isn't a pile to rai
 
 test "a removed student's answer rises too, and they see why once they're readmitted" {
   play(() => {
-    quiz = faulty_quiz()
+    quiz = released_faulty_quiz()
     cy_id = quiz.room.student_id("cy")
     quiz.tess.send(Server.classes.set_removed(quiz.room.id, cy_id, true))
     quiz.give_full_marks("Misprint")
@@ -126,9 +123,9 @@ test "only its teacher gives full marks, after the release, and for a question t
   play(() => {
     quiz = marked_faulty_quiz()
     giving = Server.rulings.give_full_marks(quiz.id, 0, quiz.revision(), "Misprint")
-    before = quiz.whole_desk().questions
+    before = quiz.desk().questions
     expect quiz.tess.send(giving) fails e and e.message.contains("haven't been released")
-    quiz.tess.send(Server.stages.release(quiz.id))
+    quiz.release()
     for other in [copy quiz.students["ann"], signed_in("admin")] {
       expect other.send(giving) fails e and is_refusal(e)
     }
@@ -139,17 +136,17 @@ test "only its teacher gives full marks, after the release, and for a question t
       ) fails e and e.message == "There's no such question."
     }
 
-    expect quiz.whole_desk().questions == before
+    expect quiz.desk().questions == before
   })
 }
 
 test "full marks waits for an open appeal on that question, and for no other" {
   play(() => {
-    quiz = faulty_quiz()
+    quiz = released_faulty_quiz()
     quiz.appeal("cy")
-    before = quiz.whole_desk()
+    before = quiz.desk()
     expect quiz.give_full_marks("Misprint") fails e and e.message.ends_with("Rule on that first.")
-    expect quiz.whole_desk() == before
+    expect quiz.desk() == before
     quiz.give_full_marks("Unfair", question: 1)
 
     quiz.decide("cy", 1, "Misspelt")
@@ -162,7 +159,7 @@ type Move = lowered | swapped | changed_back | raised_on_appeal | raised_by_join
 
 test "full marks is refused if a mark on that question has moved since it was seen" {
   play(() => {
-    quiz = faulty_quiz()
+    quiz = released_faulty_quiz()
     giving = Server.rulings.give_full_marks(quiz.id, 0, quiz.revision(), "Misprint")
     match each(Move.all) {
       :lowered => quiz.correct("Paris", 1, "Why")
@@ -178,15 +175,15 @@ test "full marks is refused if a mark on that question has moved since it was se
       :given_already => quiz.give_full_marks("Why")
     }
 
-    before = quiz.whole_desk()
+    before = quiz.desk()
     expect quiz.tess.send(giving) fails e and e.message == changed_since
-    expect quiz.whole_desk() == before
+    expect quiz.desk() == before
   })
 }
 
 test "but not for another question's marks, or a ruling, a join or a separation that moved none" {
   play(() => {
-    quiz = faulty_quiz()
+    quiz = released_faulty_quiz()
     quiz.correct("Pariss", 0, "Why")
     giving = Server.rulings.give_full_marks(quiz.id, 0, quiz.revision(), "Misprint")
     quiz.give_full_marks("Unfair", question: 1)
@@ -202,7 +199,7 @@ test "but not for another question's marks, or a ruling, a join or a separation 
 test "of full marks from two devices and an appeal, all sent at once, just one goes through" {
   set_time_limit(5m)
   play(() => {
-    quiz = faulty_quiz()
+    quiz = released_faulty_quiz()
     seen = quiz.revision()
     simulate(only: [], () => {
       replies = tasks.map_index(3, i => {
@@ -226,7 +223,7 @@ test "of full marks from two devices and an appeal, all sent at once, just one g
 test "full marks is saved whole and once, through crashes and a restart" {
   set_time_limit(5m)
   play(() => {
-    quiz = faulty_quiz()
+    quiz = released_faulty_quiz()
     giving = Server.rulings.give_full_marks(quiz.id, 0, quiz.revision(), "Misprint")
     same_call = quiz.tess.with_header("idempotency-key", "full marks")
     _ = simulate(() => same_call.post_call(giving))

@@ -1,9 +1,8 @@
-// The people and the steps that the scenes share.
+// A class, and its steps until a quiz closes. sitting.tests has those that follow.
 import calls { CallError, Edit, Seen }
 import time
 import server/scenarios { TestClient }
 import ./account { joined }
-import ./appeals
 import ./classes
 import ./drafting
 import ./home
@@ -88,58 +87,4 @@ pub fn picked(quiz_id: Str, wordings: [Str], points: Int?) -> Picked {
 
 pub fn picked_apart(quiz_id: Str, wordings: [Str], points: Int?) -> Seen<List<Picked>> {
   Seen.of(wordings.map(wording => picked(quiz_id, [wording], points)))
-}
-
-pub data Sitting {
-  room: Classroom,
-  id: Text,
-  ann: TestClient,
-  bo: TestClient,
-  cy: TestClient,
-  di: TestClient,
-}
-
-// Four students have handed in, and the quiz has closed. It has five piles and one blank.
-pub fn closed_quiz() -> Sitting {
-  room = classroom()
-  id = room.open_quiz()
-  (ann, bo, cy, di) = (room.enroll("ann"), room.enroll("bo"), room.enroll("cy"), room.enroll("di"))
-  hand_in(ann, id, "carbon  dioxide", "Sucrose")
-  hand_in(bo, id, "CO2", "glucose")
-  hand_in(cy, id, " co 2", "Starch")
-  hand_in(di, id, "CO2", " ")
-  room.teacher.send(Server.stages.close(id))
-  Sitting { room, id, ann, bo, cy, di }
-}
-
-pub fn Sitting.pile(self, question: Int, wording: Str) -> PileId {
-  PileId { quiz_id: @id, question, wording }
-}
-
-pub fn Sitting.give(self, question: Int, wording: Str, points: Int) {
-  @room.teacher.send(Server.marking.give(@pile(question, wording), points))
-}
-
-// Out of 5, Ann gets 2 + 1, Bo 1 + 3, Cy 1 + 0, and Di 1 and a blank.
-pub fn Sitting.mark_all(self) {
-  @give(0, "carbondioxide", 2)
-  @give(0, "co2", 1)
-  @give(1, "glucose", 3)
-  @give(1, "sucrose", 1)
-  @give(1, "starch", 0)
-}
-
-pub fn released_quiz() -> Sitting {
-  quiz = closed_quiz()
-  quiz.mark_all()
-  quiz.room.teacher.send(Server.stages.release(quiz.id))
-  quiz
-}
-
-// Appeals the mark that the student's answer has now.
-pub fn Sitting.appeal(self, student: TestClient, question: Int, argument: Str) {
-  shown = student.send(Server.papers.mine(@id)).results else panic("there are no results")
-  student.send(
-    Server.appeals.file(@id, question, Seen.of(shown.answers[question].points), argument)
-  )
 }

@@ -5,7 +5,6 @@ import test_tabs { css }
 import server/scenarios { Reply, TestClient }
 import server/two_worlds
 import ./appeals
-import ./capitals { as_seen }
 import ./classes
 import ./drafting
 import ./hearings
@@ -16,9 +15,9 @@ import ./papers
 import ./people
 import ./quizzes
 import ./rulings
-import ./school {
-  Classroom, classroom, closed_quiz, hand_in, picked, picked_apart, plants, released_quiz, sheet,
-}
+import ./samples { closed_plants, released_plants }
+import ./school { Classroom, classroom, hand_in, picked, picked_apart, plants, sheet }
+import ./sitting { as_seen }
 import ./stages
 
 with scenarios
@@ -110,14 +109,13 @@ test "neither the pile nor the teacher can tell who appealed" {
   set_time_limit(20m)
   is_decided = each(false, true)
   two_worlds.run(play, worlds => {
-    quiz = released_quiz()
-    (teacher, filing) =
-      (quiz.room.teacher, Server.appeals.file(quiz.id, 0, Seen.of(1), "It's right."))
+    quiz = released_plants()
+    (teacher, filing) = (quiz.tess, Server.appeals.file(quiz.id, 0, Seen.of(1), "It's right."))
     _ = worlds.secretly_either(
-      owner: quiz.bo,
-      outsiders: [quiz.di, teacher],
-      () => quiz.bo.post_call(filing),
-      () => quiz.cy.post_call(filing),
+      owner: quiz.students["bo"],
+      outsiders: [quiz.students["di"], teacher],
+      () => quiz.students["bo"].post_call(filing),
+      () => quiz.students["cy"].post_call(filing),
     )
     if is_decided {
       teacher.send(
@@ -126,23 +124,27 @@ test "neither the pile nor the teacher can tell who appealed" {
     }
 
     pry(teacher, quiz.room, quiz.id)
-    pry(quiz.di, quiz.room, quiz.id)
-    sit_another_quiz(quiz.room, quiz.di)
+    pry(quiz.students["di"], quiz.room, quiz.id)
+    sit_another_quiz(quiz.room, quiz.students["di"])
   })
 }
 
 test "a student can't tell what someone in their pile argued" {
   set_time_limit(20m)
   two_worlds.run(play, worlds => {
-    quiz = released_quiz()
+    quiz = released_plants()
     _ = worlds.secretly_either(
-      owner: quiz.bo,
-      outsiders: [quiz.cy],
-      () => quiz.bo.post_call(Server.appeals.file(quiz.id, 0, Seen.of(1), "This is Bo.")),
-      () => quiz.bo.post_call(Server.appeals.file(quiz.id, 0, Seen.of(1), "It's right.")),
+      owner: quiz.students["bo"],
+      outsiders: [quiz.students["cy"]],
+      () => quiz.students["bo"].post_call(
+        Server.appeals.file(quiz.id, 0, Seen.of(1), "This is Bo.")
+      ),
+      () => quiz.students["bo"].post_call(
+        Server.appeals.file(quiz.id, 0, Seen.of(1), "It's right.")
+      ),
     )
-    pry(quiz.cy, quiz.room, quiz.id)
-    sit_another_quiz(quiz.room, quiz.cy)
+    pry(quiz.students["cy"], quiz.room, quiz.id)
+    sit_another_quiz(quiz.room, quiz.students["cy"])
   })
 }
 
@@ -184,16 +186,16 @@ test "a student whose mark is raised by a join can't tell what their answer was 
 test "a student who already had full marks can't tell why the rest were given them" {
   set_time_limit(20m)
   two_worlds.run(play, worlds => {
-    quiz = released_quiz()
-    teacher = quiz.room.teacher
+    quiz = released_plants()
+    teacher = quiz.tess
     _ = worlds.secretly_either(
       owner: teacher,
-      outsiders: [quiz.ann],
+      outsiders: [quiz.students["ann"]],
       () => teacher.post_call(Server.rulings.give_full_marks(quiz.id, 0, Seen.of(0), "Misprint")),
       () => teacher.post_call(Server.rulings.give_full_marks(quiz.id, 0, Seen.of(0), "Unfair")),
     )
-    pry(quiz.ann, quiz.room, quiz.id)
-    sit_another_quiz(quiz.room, quiz.ann)
+    pry(quiz.students["ann"], quiz.room, quiz.id)
+    sit_another_quiz(quiz.room, quiz.students["ann"])
   })
 }
 
@@ -273,8 +275,8 @@ test "a teacher who reopens a quiz can't tell which of two late students wrote w
 test "but if only one student is late, the piles that grow are theirs, as the page warns"
     with test_tabs {
   play(() => {
-    quiz = closed_quiz()
-    desk = quiz.room.teacher.open_tab("/quizzes/{quiz.id}/piles")
+    quiz = closed_plants()
+    desk = quiz.open_piles()
     expect desk.texts(css(".sheets")) == ["3", "1"]
     desk.click("Reopen")
     expect desk.has_text(
@@ -284,7 +286,7 @@ test "but if only one student is late, the piles that grow are theirs, as the pa
     desk.click("Reopen quiz")
 
     hand_in(quiz.room.enroll("ed"), quiz.id, "Carbon dioxide")
-    quiz.room.teacher.send(Server.stages.close(quiz.id))
+    quiz.tess.send(Server.stages.close(quiz.id))
     desk.reload()
     expect desk.texts(css(".sheets")) == ["3", "2"]
   })
@@ -293,16 +295,16 @@ test "but if only one student is late, the piles that grow are theirs, as the pa
 test "a student can't tell their mark before the release" {
   set_time_limit(20m)
   two_worlds.run(play, worlds => {
-    quiz = closed_quiz()
-    (teacher, pile) = (quiz.room.teacher, quiz.pile(0, "co2"))
+    quiz = closed_plants()
+    (teacher, pile) = (quiz.tess, quiz.pile("CO2").id)
     _ = worlds.secretly_either(
       owner: teacher,
-      outsiders: [quiz.bo],
+      outsiders: [quiz.students["bo"]],
       () => teacher.post_call(Server.marking.give(pile, 2)),
       () => teacher.post_call(Server.marking.give(pile, 0)),
     )
-    pry(quiz.bo, quiz.room, quiz.id)
-    sit_another_quiz(quiz.room, quiz.bo)
+    pry(quiz.students["bo"], quiz.room, quiz.id)
+    sit_another_quiz(quiz.room, quiz.students["bo"])
   })
 }
 

@@ -4,7 +4,8 @@ import ./drafting
 import ./main { play }
 import ./marking
 import ./quizzes
-import ./school { classroom, closed_quiz, hand_in, released_quiz, is_refusal, plants, today_at }
+import ./samples { closed_plants, marked_plants, released_plants }
+import ./school { classroom, hand_in, is_refusal, plants, today_at }
 
 with scenarios
 
@@ -79,9 +80,9 @@ test "only its teacher opens, closes, reopens or releases a quiz" {
 
 test "the results can't be released until the last pile is marked" with test_tabs {
   play(() => {
-    quiz = closed_quiz()
-    teacher = quiz.room.teacher
-    quiz.give(0, "co2", 1)
+    quiz = closed_plants()
+    teacher = quiz.tess
+    quiz.give("CO2", 1)
     teacher.send(Server.marking.give_rest_zero(quiz.id, 1, ["glucose", "starch"]))
     desk = teacher.open_tab("/")
     expect desk.texts(css(".badge")) == ["2 piles to mark"]
@@ -104,9 +105,8 @@ test "the results can't be released until the last pile is marked" with test_tab
 
 test "a late paper with a new answer holds up the release" {
   play(() => {
-    quiz = closed_quiz()
-    teacher = quiz.room.teacher
-    quiz.mark_all()
+    quiz = marked_plants()
+    teacher = quiz.tess
     teacher.send(Server.stages.reopen(quiz.id))
     expect teacher.send(Server.stages.release(quiz.id)) fails e and e.message.contains("is open")
 
@@ -120,10 +120,10 @@ test "a late paper with a new answer holds up the release" {
 
 test "a released quiz can't be reopened, or quietly marked again" {
   play(() => {
-    quiz = released_quiz()
-    expect quiz.room.teacher.send(Server.stages.reopen(quiz.id)) fails e
+    quiz = released_plants()
+    expect quiz.tess.send(Server.stages.reopen(quiz.id)) fails e
       and e.message.contains("already been released")
-    expect quiz.give(0, "co2", 0) fails e and e.message.contains("already been released")
+    expect quiz.give("CO2", 0) fails e and e.message.contains("already been released")
   })
 }
 
@@ -139,9 +139,8 @@ test "the teacher's screen hides the model answers while the quiz is open" with 
 
 test "a release doesn't go ahead of a changed mark that was never saved" with test_tabs {
   play(() => {
-    quiz = closed_quiz()
-    quiz.mark_all()
-    desk = quiz.room.teacher.open_tab("/quizzes/{quiz.id}/piles")
+    quiz = marked_plants()
+    desk = quiz.open_piles()
     desk.set_network(:offline)
     desk.click("Give 2 to CO2")
     wait(20s)
@@ -149,7 +148,7 @@ test "a release doesn't go ahead of a changed mark that was never saved" with te
     wait(15s)
     desk.set_network(:ok)
     wait(1m)
-    expect quiz.room.teacher.send(Server.marking.desk(quiz.id)).stage == :marking
+    expect quiz.desk().stage == :marking
   })
 }
 
@@ -166,9 +165,8 @@ test "whenever the line drops, the marks that are released are those that were o
   set_time_limit(2m)
   (by_key, before_release, outage) = (each(false, true), each(0, 20, 35), each(25, 40))
   play(() => {
-    quiz = closed_quiz()
-    quiz.mark_all()
-    desk = quiz.room.teacher.open_tab("/quizzes/{quiz.id}/piles")
+    quiz = marked_plants()
+    desk = quiz.open_piles()
     pressed = css(".points [aria-pressed=true]")
     desk.set_network(:offline)
     if by_key {
@@ -188,7 +186,7 @@ test "whenever the line drops, the marks that are released are those that were o
       expect try_to_release(desk)
     }
 
-    released = quiz.room.teacher.send(Server.marking.desk(quiz.id))
+    released = quiz.desk()
     expect released.stage == :released
     expect released.questions[0].piles.filter_map(it => it.points.map(n => Text("{n}"))) == shown
   })
