@@ -10,11 +10,11 @@ with scenarios
 
 test "a teacher makes a class, and a student joins with its code" with test_tabs {
   play(() => {
-    desk = invited("tess", :teacher).0.open_tab("/")
-    desk.click("New class")
-    desk.type("Class name", "Year 9 Science")
-    desk.click("Create class")
-    code = copy desk.texts(css("code"))[0]
+    teacher_tab = invited("tess", :teacher).0.open_tab("/")
+    teacher_tab.click("New class")
+    teacher_tab.type("Class name", "Year 9 Science")
+    teacher_tab.click("Create class")
+    code = copy teacher_tab.texts(css("code"))[0]
 
     tab = joined("ann").open_tab("/")
     expect not tab.is_visible("New class")
@@ -25,25 +25,25 @@ test "a teacher makes a class, and a student joins with its code" with test_tabs
     tab.type("Class code", code.lower_ascii().replace("-", " "))
     tab.click("Join")
     expect tab.texts(css("main h2")) == ["Year 9 Science"] and tab.is_visible("Taught by tess")
-    expect becomes_true(5s, () => desk.is_visible("1 student · Code {code}"))
+    expect becomes_true(5s, () => teacher_tab.is_visible("1 student · Code {code}"))
   })
 }
 
 test "a copied link fills in the code, until the code is replaced" with test_tabs {
   play(() => {
     room = classroom()
-    desk = room.teacher.open_tab("/classes/{room.id}")
-    desk.click("Copy link")
-    expect desk.copied() is some(link) and link.ends_with("/?code={room.code}")
+    teacher_tab = room.teacher.open_tab("/classes/{room.id}")
+    teacher_tab.click("Copy link")
+    expect teacher_tab.copied() is some(link) and link.ends_with("/?code={room.code}")
     tab = joined("ann").open_tab("/?code={room.code}")
     tab.click("Join")
     expect tab.texts(css("main h2")) == ["Science"]
 
-    desk.click("New code")
-    desk.click("Replace")
+    teacher_tab.click("New code")
+    teacher_tab.click("Replace")
     bo = joined("bo")
     expect bo.send(Server.home.join(room.code)) fails e and e.message.starts_with("No class")
-    bo.send(Server.home.join(desk.texts(css(".code"))[0]))
+    bo.send(Server.home.join(teacher_tab.texts(css(".code"))[0]))
   })
 }
 
@@ -51,26 +51,26 @@ test "a removed student stays out until the teacher readmits them" with test_tab
   play(() => {
     room = classroom()
     ann = room.enroll("ann")
-    desk = room.teacher.open_tab("/classes/{room.id}")
-    expect desk.is_visible("ann@example.com")
-    desk.click("Remove ann")
+    tab = room.teacher.open_tab("/classes/{room.id}")
+    expect tab.is_visible("ann@example.com")
+    tab.click("Remove ann")
     expect ann.send(Server.home.attended()).is_empty()
     expect room.teacher.send(Server.home.taught())[0].student_count == 0
     expect ann.send(Server.home.join(room.code)) fails e and e.message.contains("were removed")
     wait(1s)
-    desk.click("Readmit ann")
+    tab.click("Readmit ann")
     expect ann.send(Server.home.attended()).size == 1
   })
 }
 
 test "a teacher renames a class" with test_tabs {
   play(() => {
-    desk = classroom().teacher.open_tab("/")
-    desk.click("Students in Science")
-    desk.click("Rename")
-    desk.type("Class name", "Physics")
-    desk.click("Save")
-    expect desk.texts(css("h1")) == ["Physics"]
+    tab = classroom().teacher.open_tab("/")
+    tab.click("Students in Science")
+    tab.click("Rename")
+    tab.type("Class name", "Physics")
+    tab.click("Save")
+    expect tab.texts(css("h1")) == ["Physics"]
   })
 }
 

@@ -10,24 +10,24 @@ with scenarios
 
 test "a teacher writes a quiz, and is told what's wrong with it" with test_tabs {
   play(() => {
-    desk = classroom().teacher.open_tab("/")
-    desk.click("New quiz for Science")
-    desk.type("Title", "Cells")
-    desk.type("Question 1", "What holds the DNA?")
-    desk.type("Model answer 1", "Nucleus")
-    desk.click("Add a question")
-    desk.type("Question 2", "What makes proteins?")
-    desk.type("Marks for question 2", "0")
-    desk.click("Save draft")
-    expect desk.is_visible("Choose from 1 to 9 marks.")
-    desk.type("Marks for question 2", "4")
-    desk.click("Save draft")
-    expect desk.is_visible("Science · 2 questions · 5 marks")
-    expect desk.texts(css(".eyebrow")) == ["Question 1 · 1 mark", "Question 2 · 4 marks"]
-    expect desk.is_visible("Model answer: Nucleus")
+    tab = classroom().teacher.open_tab("/")
+    tab.click("New quiz for Science")
+    tab.type("Title", "Cells")
+    tab.type("Question 1", "What holds the DNA?")
+    tab.type("Model answer 1", "Nucleus")
+    tab.click("Add a question")
+    tab.type("Question 2", "What makes proteins?")
+    tab.type("Marks for question 2", "0")
+    tab.click("Save draft")
+    expect tab.is_visible("Choose from 1 to 9 marks.")
+    tab.type("Marks for question 2", "4")
+    tab.click("Save draft")
+    expect tab.is_visible("Science · 2 questions · 5 marks")
+    expect tab.texts(css(".eyebrow")) == ["Question 1 · 1 mark", "Question 2 · 4 marks"]
+    expect tab.is_visible("Model answer: Nucleus")
 
-    for link in ["Your classes", "New quiz for Science"] { desk.click(link) }
-    expect desk.value("Title") == ""
+    for link in ["Your classes", "New quiz for Science"] { tab.click(link) }
+    expect tab.value("Title") == ""
   })
 }
 
@@ -35,16 +35,16 @@ test "a draft's questions can be moved and removed" with test_tabs {
   play(() => {
     room = classroom()
     editor = "/drafts/{room.draft_quiz()}"
-    desk = room.teacher.open_tab(editor)
-    desk.focus("Move question 1")
-    for key in ["space", "down", "space"] { desk.press(key) }
-    desk.click("Save draft")
-    expect desk.texts(css(".prompt")) == ["Which sugar is made?", "Which gas goes in?"]
+    tab = room.teacher.open_tab(editor)
+    tab.focus("Move question 1")
+    for key in ["space", "down", "space"] { tab.press(key) }
+    tab.click("Save draft")
+    expect tab.texts(css(".prompt")) == ["Which sugar is made?", "Which gas goes in?"]
 
-    desk.visit(editor)
-    desk.click("Remove question 1")
-    desk.click("Save draft")
-    expect desk.texts(css(".prompt")) == ["Which gas goes in?"]
+    tab.visit(editor)
+    tab.click("Remove question 1")
+    tab.click("Save draft")
+    expect tab.texts(css(".prompt")) == ["Which gas goes in?"]
   })
 }
 
@@ -53,14 +53,14 @@ test "a quiz is copied to another class, and the first is deleted" with test_tab
     room = classroom()
     _ = room.teacher.send(Server.classes.add("Biology"))
     original = "/quizzes/{room.draft_quiz()}"
-    desk = room.teacher.open_tab(original)
-    desk.click("More")
-    desk.click("Copy to Biology")
-    expect desk.is_visible("For Biology") and desk.value("Title") == "Plants"
+    tab = room.teacher.open_tab(original)
+    tab.click("More")
+    tab.click("Copy to Biology")
+    expect tab.is_visible("For Biology") and tab.value("Title") == "Plants"
 
-    desk.visit(original)
-    for button in ["More", "Delete quiz", "Delete"] { desk.click(button) }
-    expect desk.address() == "/"
+    tab.visit(original)
+    for button in ["More", "Delete quiz", "Delete"] { tab.click(button) }
+    expect tab.address() == "/"
     expect room.teacher.send(Server.home.taught()).map(class => class.quizzes.size) == [0, 1]
   })
 }

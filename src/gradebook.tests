@@ -16,20 +16,20 @@ test "a teacher reads the class's figures and each total, and downloads them" wi
       room.teacher.send(Server.classes.set_removed(room.id, room.student_id(name), true))
     }
 
-    desk = room.teacher.open_tab("/")
-    desk.click("Plants")
-    expect desk.texts(css(".stats dd")) == ["2.3 / 5", "1 to 4", "4 of 5"]
+    tab = room.teacher.open_tab("/")
+    tab.click("Plants")
+    expect tab.texts(css(".stats dd")) == ["2.3 / 5", "1 to 4", "4 of 5"]
 
     // The class earned 5 marks out of 8, and 4 out of 12.
-    expect desk.texts(css(".tally strong")) == ["63%", "33%"]
-    expect desk.attribute(css(".tally:last-child .bar span"), "style") is some(style)
+    expect tab.texts(css(".tally strong")) == ["63%", "33%"]
+    expect tab.attribute(css(".tally:last-child .bar span"), "style") is some(style)
       and style.contains("33%")
-    expect desk.texts(css("tbody td:first-child")) == ["ann", "bo", "cy", "di", "ed"]
-    expect desk.texts(css("tbody td:last-child"))
+    expect tab.texts(css("tbody td:first-child")) == ["ann", "bo", "cy", "di", "ed"]
+    expect tab.texts(css("tbody td:last-child"))
       == ["3 / 5", "4 / 5", "1 / 5", "1 / 5", "Not handed in"]
 
-    desk.click("Download")
-    sheet = desk.downloads()[0].text().replace(`"`, "")
+    tab.click("Download")
+    sheet = tab.downloads()[0].text().replace(`"`, "")
     expect sheet.contains("\nbo,bo@example.com,4\r\n")
       and sheet.ends_with("\ned,ed@example.com,\r\n")
   })
@@ -41,8 +41,8 @@ test "a quiz that nobody handed in has no average" with test_tabs {
     id = room.open_quiz()
     room.teacher.send(Server.stages.close(id))
     room.teacher.send(Server.stages.release(id))
-    desk = room.teacher.open_tab("/quizzes/{id}/results")
-    expect desk.is_visible("Nobody is in this class.") and not desk.is_visible("Average")
+    tab = room.teacher.open_tab("/quizzes/{id}/results")
+    expect tab.is_visible("Nobody is in this class.") and not tab.is_visible("Average")
   })
 }
 

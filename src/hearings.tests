@@ -19,23 +19,23 @@ fn appealed_quiz() -> (Sitting, Text) {
 test "one successful appeal raises the whole pile, and each student sees why" with test_tabs {
   play(() => {
     (quiz, _) = appealed_quiz()
-    (cy, desk) = (quiz.open_paper("cy"), quiz.tess.open_tab("/"))
-    expect cy.is_visible("You scored 1 out of 5") and desk.is_visible("1 appeal waiting")
-    desk.click("Plants")
-    expect desk.texts(css(".written")) == ["CO2", "That's its formula."]
-    expect desk.texts(css(".sheets")) == ["3"] and desk.texts(css(".score")) == ["1/2"]
-    expect desk.texts(css("fieldset label")) == ["Keep at 1", "Raise to 2"]
-    desk.click("Raise to 2")
-    desk.type("Reason", "A formula is fine.")
-    desk.click("Rule on the whole pile")
-    expect desk.is_visible("Your ruling has gone to 3 students.")
-    expect desk.is_visible("No appeals are waiting.") and desk.count(css("[role=tab] .badge")) == 0
+    (cy, tab) = (quiz.open_paper("cy"), quiz.tess.open_tab("/"))
+    expect cy.is_visible("You scored 1 out of 5") and tab.is_visible("1 appeal waiting")
+    tab.click("Plants")
+    expect tab.texts(css(".written")) == ["CO2", "That's its formula."]
+    expect tab.texts(css(".sheets")) == ["3"] and tab.texts(css(".score")) == ["1/2"]
+    expect tab.texts(css("fieldset label")) == ["Keep at 1", "Raise to 2"]
+    tab.click("Raise to 2")
+    tab.type("Reason", "A formula is fine.")
+    tab.click("Rule on the whole pile")
+    expect tab.is_visible("Your ruling has gone to 3 students.")
+    expect tab.is_visible("No appeals are waiting.") and tab.count(css("[role=tab] .badge")) == 0
 
     expect becomes_true(5s, () => cy.is_visible("You scored 2 out of 5"))
     expect cy.is_visible("Raised from 1 to 2 on appeal") and cy.is_visible("A formula is fine.")
     expect quiz.answer("ann").rulings.is_empty()
-    desk.click("Results")
-    expect desk.texts(css("tbody td:last-child")) == ["3 / 5", "5 / 5", "2 / 5", "2 / 5"]
+    tab.click("Results")
+    expect tab.texts(css("tbody td:last-child")) == ["3 / 5", "5 / 5", "2 / 5", "2 / 5"]
   })
 }
 
@@ -51,13 +51,13 @@ test "after an appeal is turned down, someone else in the pile may try" with tes
 
     quiz.appeal("cy", "The book uses it.")
     quiz.appeal("ann", "It's a sugar.", question: 1)
-    desk = quiz.tess.open_tab("/quizzes/{quiz.id}/appeals")
-    expect desk.texts(css(".argument .written"))
+    tab = quiz.tess.open_tab("/quizzes/{quiz.id}/appeals")
+    expect tab.texts(css(".argument .written"))
       == ["The book uses it.", "It's a sugar.", "That's its formula."]
-    expect desk.texts(css(".prompt"))[1] == "Which sugar is made?"
-    expect desk.texts(css(".face .written")) == ["CO2", "Sucrose", "CO2"]
-    expect desk.texts(css(".score")) == ["1/2", "1/3", "1/2"]
-    expect desk.texts(css("[role=tab] .badge")) == ["2"]
+    expect tab.texts(css(".prompt"))[1] == "Which sugar is made?"
+    expect tab.texts(css(".face .written")) == ["CO2", "Sucrose", "CO2"]
+    expect tab.texts(css(".score")) == ["1/2", "1/3", "1/2"]
+    expect tab.texts(css("[role=tab] .badge")) == ["2"]
   })
 }
 
@@ -69,9 +69,7 @@ test "an appealed mark can't be lowered, go over the worth, or be corrected mean
       and e.message == "An appeal can't lower a mark."
     expect teacher.send(Server.hearings.decide(id, 3, "Yes")) fails e
       and e.message.contains("out of 2")
-    expect teacher.send(
-      Server.rulings.correct(quiz.pile("CO2").id, calls.Seen.of(1), 0, "No")
-    ) fails e and e.message.contains("open appeal")
+    expect quiz.correct("CO2", 0, "No") fails e and e.message.contains("open appeal")
   })
 }
 
@@ -101,17 +99,17 @@ test "of two rulings that are sent at once, one counts" {
 test "a ruling is made once, whatever the network does" with test_tabs {
   play(() => {
     (quiz, _) = appealed_quiz()
-    desk = quiz.tess.open_tab("/quizzes/{quiz.id}/appeals")
-    desk.click("Raise to 2")
-    desk.type("Reason", "Fine.")
-    desk.set_network(
+    tab = quiz.tess.open_tab("/quizzes/{quiz.id}/appeals")
+    tab.click("Raise to 2")
+    tab.type("Reason", "Fine.")
+    tab.set_network(
       each(:lost_request(1), :lost_reply(1), :repeat(5s)),
       only: "/_calls/hearings/decide",
     )
-    desk.click("Rule on the whole pile")
+    tab.click("Rule on the whole pile")
     wait(45s)
-    expect desk.is_visible("No appeals are waiting.")
-      and not desk.has_text(css("body"), "already ruled")
+    expect tab.is_visible("No appeals are waiting.")
+      and not tab.has_text(css("body"), "already ruled")
     expect quiz.answer("di").rulings.size == 1
   })
 }

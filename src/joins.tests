@@ -19,10 +19,10 @@ test "a joined pile has the sum of the sizes, every spelling, and any part's mod
     quiz = closed_capitals(model_answer: "pariss")
     quiz.take_late([("hal", "PARIS")])
     quiz.join(["Pariss", "Paris.", "Paris"])
-    desk = quiz.open_piles()
-    expect desk.texts(css(".sheets")) == ["5", "3"] and desk.is_visible("0 of 2 piles marked")
-    expect desk.texts(css(".pile .written")) == ["Paris", "Paris.", "Pariss", "Lyon"]
-    expect desk.is_visible("Also typed as “PARIS”")
+    tab = quiz.open_piles()
+    expect tab.texts(css(".sheets")) == ["5", "3"] and tab.is_visible("0 of 2 piles marked")
+    expect tab.texts(css(".pile .written")) == ["Paris", "Paris.", "Pariss", "Lyon"]
+    expect tab.is_visible("Also typed as “PARIS”")
     expect quiz.piles().map(pile => pile.is_model_answer) == [true, false]
   })
 }
@@ -184,11 +184,11 @@ test "of two open appeals one is decided first, and each wording keeps its own r
     expect quiz.history("cy") == ["appeal 0 to 2: It's Paris"] and quiz.answer("cy").comment == ""
     expect quiz.answer("cy").points == 2 and quiz.answer("di").points == 2
 
-    desk = quiz.open_piles()
-    expect desk.texts(css(".comment")) == ["Check it", "Misspelt", "It's Paris"]
-    expect desk.texts(css(".audience")) == ["For “Pariss”:", "For “Pariss”", "For the whole pile"]
-    desk.click("Appeals")
-    expect desk.texts(css(".ruling .audience")) == ["For “Pariss”", "For the whole pile"]
+    tab = quiz.open_piles()
+    expect tab.texts(css(".comment")) == ["Check it", "Misspelt", "It's Paris"]
+    expect tab.texts(css(".audience")) == ["For “Pariss”:", "For “Pariss”", "For the whole pile"]
+    tab.click("Appeals")
+    expect tab.texts(css(".ruling .audience")) == ["For “Pariss”", "For the whole pile"]
 
     (cy, di) = (quiz.paper("cy"), quiz.paper("di"))
     quiz.separate("Pariss")

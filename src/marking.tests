@@ -3,40 +3,40 @@ import server/scenarios { wait }
 import ./main { play }
 import ./quiz { Content }
 import ./samples { closed_plants, closed_towns, marked_plants, towns }
-import ./school { classroom, hand_in, hand_in_all, is_refusal }
-import ./sitting { Sitting }
+import ./school { classroom, hand_in, hand_in_all, is_refusal, plants }
+import ./sitting { sit, Sitting }
 
 with scenarios
 
 test "a teacher marks piles, largest first, and is sent no names" with test_tabs {
   play(() => {
-    desk = closed_plants().tess.open_tab("/")
-    desk.click("Plants")
-    expect desk.texts(css(".pile .written")) == ["CO2", "carbon dioxide"]
-    expect desk.texts(css(".sheets")) == ["3", "1"] and desk.is_visible("Also typed as “co 2”")
-    expect desk.has_text(css(".pile", showing: "carbon dioxide"), "Matches your answer")
+    tab = closed_plants().tess.open_tab("/")
+    tab.click("Plants")
+    expect tab.texts(css(".pile .written")) == ["CO2", "carbon dioxide"]
+    expect tab.texts(css(".sheets")) == ["3", "1"] and tab.is_visible("Also typed as “co 2”")
+    expect tab.has_text(css(".pile", showing: "carbon dioxide"), "Matches your answer")
 
-    desk.click("Give 1 to CO2")
-    desk.click("Give 2 to carbon dioxide")
-    expect desk.texts(css(".credit-partial .written")) == ["CO2"]
-    expect desk.texts(css(".credit-full .written")) == ["carbon dioxide"]
-    expect desk.texts(css(".question-tabs .badge")) == ["Done", "3 left"]
+    tab.click("Give 1 to CO2")
+    tab.click("Give 2 to carbon dioxide")
+    expect tab.texts(css(".credit-partial .written")) == ["CO2"]
+    expect tab.texts(css(".credit-full .written")) == ["carbon dioxide"]
+    expect tab.texts(css(".question-tabs .badge")) == ["Done", "3 left"]
 
-    desk.click("Question 2 3 left")
-    expect desk.texts(css(".pile .written")) == ["glucose", "Starch", "Sucrose"]
-    expect desk.is_visible("1 blank answer gets 0.")
-    expect not desk.received_text().contains(`"ann"`)
+    tab.click("Question 2 3 left")
+    expect tab.texts(css(".pile .written")) == ["glucose", "Starch", "Sucrose"]
+    expect tab.is_visible("1 blank answer gets 0.")
+    expect not tab.received_text().contains(`"ann"`)
   })
 }
 
 test "the number keys mark the largest pile that's left, even on a slow line" with test_tabs {
   play(() => {
     quiz = closed_plants()
-    desk = quiz.open_piles()
-    desk.set_network(each(:ok, :late_request(2s)))
+    tab = quiz.open_piles()
+    tab.set_network(each(:ok, :late_request(2s)))
 
     // The first question isn't worth 3, and K goes back to the pile above.
-    for key in ["3", "1", "2", "n", "3", "2", "k", "0", "1"] { desk.press(key) }
+    for key in ["3", "1", "2", "n", "3", "2", "k", "0", "1"] { tab.press(key) }
     wait(20s)
     expect saved_points(quiz) == "1 2, 3 0 1"
   })
@@ -46,13 +46,13 @@ test "the keys work straight after a click on a tab, but not while a comment is 
     with test_tabs {
   play(() => {
     quiz = closed_plants()
-    desk = quiz.tess.open_tab("/quizzes/{quiz.id}")
-    desk.click("Piles")
-    desk.press("1")
-    desk.click("Question 2 3 left")
-    desk.press("3")
-    desk.click("Comment on glucose")
-    desk.press("2")
+    tab = quiz.tess.open_tab("/quizzes/{quiz.id}")
+    tab.click("Piles")
+    tab.press("1")
+    tab.click("Question 2 3 left")
+    tab.press("3")
+    tab.click("Comment on glucose")
+    tab.press("2")
     expect saved_points(quiz) == "1 -, 3 - -"
   })
 }
@@ -61,15 +61,15 @@ test "the keys work after Reopen is canceled, or the Piles tab is pressed again"
   detour = each("Cancel", "escape", "Piles")
   play(() => {
     quiz = closed_towns()
-    desk = quiz.open_piles()
+    tab = quiz.open_piles()
     if detour != "Piles" {
-      desk.click("Reopen")
-      desk.press("2")
+      tab.click("Reopen")
+      tab.press("2")
       expect quiz.piles().all(pile => pile.points is none)
     }
 
-    if detour == "escape" { desk.press(detour) } else { desk.click(detour) }
-    desk.press("2")
+    if detour == "escape" { tab.press(detour) } else { tab.click(detour) }
+    tab.press("2")
     expect quiz.outline()[..2] == ["brest 1 2", "lyon 1 -"]
   })
 }
@@ -77,12 +77,12 @@ test "the keys work after Reopen is canceled, or the Piles tab is pressed again"
 test "the keys change the outlined pile's mark after a release is canceled" with test_tabs {
   play(() => {
     quiz = closed_towns()
-    desk = quiz.open_piles()
-    for _ in towns { desk.press("0") }
-    desk.press("k")
-    for button in ["Release results", "Cancel"] { desk.click(button) }
-    expect desk.texts(css(".pile[aria-current] .written")) == ["Pariss"]
-    desk.press("1")
+    tab = quiz.open_piles()
+    for _ in towns { tab.press("0") }
+    tab.press("k")
+    for button in ["Release results", "Cancel"] { tab.click(button) }
+    expect tab.texts(css(".pile[aria-current] .written")) == ["Pariss"]
+    tab.press("1")
     expect quiz.outline()[6..] == ["paris. 1 0", "pariss 1 1"]
   })
 }
@@ -92,19 +92,19 @@ test "wherever the focus is, a number key marks the outlined pile" with test_tab
   set_time_limit(3m)
   play(() => {
     quiz = marked_plants()
-    desk = quiz.open_piles()
-    desk.focus("Mark Each Answer Once")
+    tab = quiz.open_piles()
+    tab.focus("Mark Each Answer Once")
     var visited = Set<Text>()
     for i in 0..40 {
-      control = desk.name_of(css(":focus"))
+      control = tab.name_of(css(":focus"))
       _ = visited.add(control)
-      for key in ["k", "k", "{i % 3}"] { desk.press(key) }
+      for key in ["k", "k", "{i % 3}"] { tab.press(key) }
       expect saved_points(quiz) == "{i % 3} 2, 3 0 1"
       if control == "Next question" { break }
 
       // "Release results" loses the focus, since it's disabled while a mark is being saved.
-      if control == "Release results" { desk.focus(control) }
-      desk.press("tab")
+      if control == "Release results" { tab.focus(control) }
+      tab.press("tab")
     }
 
     for control in ["Sign out", "More", "Release results", "Piles", "Pick CO2", "Next question"] {
@@ -119,15 +119,15 @@ test "no key marks under a dialog or a menu, and they all work again once it's c
   opener = each("Reopen", "Release results", "More", "Comment on CO2", "Sign out")
   play(() => {
     quiz = marked_plants()
-    desk = quiz.tess.open_tab("/classes/{quiz.room.id}/new-quiz")
-    desk.type("Title", "Unsaved, so that Sign out asks")
-    desk.visit("/quizzes/{quiz.id}/piles")
-    desk.press("k")
-    desk.click(opener)
-    for key in ["0", "n", "escape"] { desk.press(key) }
+    tab = quiz.tess.open_tab("/classes/{quiz.room.id}/new-quiz")
+    tab.type("Title", "Unsaved, so that Sign out asks")
+    tab.visit("/quizzes/{quiz.id}/piles")
+    tab.press("k")
+    tab.click(opener)
+    for key in ["0", "n", "escape"] { tab.press(key) }
     expect saved_points(quiz) == "1 2, 3 0 1"
 
-    for key in ["k", "2", "n", "k", "3"] { desk.press(key) }
+    for key in ["k", "2", "n", "k", "3"] { tab.press(key) }
     expect saved_points(quiz) == "2 2, 3 0 3"
   })
 }
@@ -135,13 +135,13 @@ test "no key marks under a dialog or a menu, and they all work again once it's c
 test "the keys work when nothing has the focus, and while Join is unavailable" with test_tabs {
   play(() => {
     quiz = closed_towns()
-    desk = quiz.open_piles()
-    desk.click(css("h1"))
-    desk.press("2")
-    desk.set_network(:late_reply(2s), only: "/_calls/joins/before_release")
-    for control in ["Pick Paris", "Pick Pariss", "Join"] { desk.click(control) }
+    tab = quiz.open_piles()
+    tab.click(css("h1"))
+    tab.press("2")
+    tab.set_network(:late_reply(2s), only: "/_calls/joins/before_release")
+    for control in ["Pick Paris", "Pick Pariss", "Join"] { tab.click(control) }
     wait(1s)
-    desk.press("1")
+    tab.press("1")
     wait(5s)
     expect quiz.outline()[..4] == ["paris+pariss 2 -", "brest 1 2", "lyon 1 1", "lyon. 1 -"]
   })
@@ -150,10 +150,10 @@ test "the keys work when nothing has the focus, and while Join is unavailable" w
 test "a key that's pressed on another screen marks nothing, then or later" with test_tabs {
   play(() => {
     quiz = closed_plants()
-    desk = quiz.open_piles()
-    desk.click("Questions")
-    desk.press("2")
-    desk.click("Piles")
+    tab = quiz.open_piles()
+    tab.click("Questions")
+    tab.press("2")
+    tab.click("Piles")
     wait(5s)
     expect saved_points(quiz) == "- -, - - -"
   })
@@ -168,14 +168,14 @@ fn saved_points(quiz: Sitting) -> Text {
 test "a teacher comments on one pile, and gives the rest 0" with test_tabs {
   play(() => {
     quiz = closed_plants()
-    desk = quiz.tess.open_tab("/quizzes/{quiz.id}/piles?question=2")
-    desk.click("Give 2 to glucose")
-    desk.click("Comment on glucose")
-    desk.type("Comment for everyone who wrote this", "Good.")
-    desk.click("Save")
-    desk.click("Give 3 to glucose")
-    desk.click("Give 0 to the 2 piles left")
-    expect desk.texts(css(".comment")) == ["Good."]
+    tab = quiz.tess.open_tab("/quizzes/{quiz.id}/piles?question=2")
+    tab.click("Give 2 to glucose")
+    tab.click("Comment on glucose")
+    tab.type("Comment for everyone who wrote this", "Good.")
+    tab.click("Save")
+    tab.click("Give 3 to glucose")
+    tab.click("Give 0 to the 2 piles left")
+    expect tab.texts(css(".comment")) == ["Good."]
     expect saved_points(quiz) == "- -, 3 0 0"
   })
 }
@@ -192,12 +192,12 @@ test "giving the rest 0 spares a pile that wasn't shown, or has been marked sinc
 test "a mark that can't be saved goes back" with test_tabs {
   play(() => {
     quiz = closed_plants()
-    desk = quiz.open_piles()
-    desk.set_network(:offline)
-    desk.click("Give 0 to CO2")
-    expect desk.count(css(".credit-zero")) == 1
+    tab = quiz.open_piles()
+    tab.set_network(:offline)
+    tab.click("Give 0 to CO2")
+    expect tab.count(css(".credit-zero")) == 1
     wait(1m)
-    expect desk.count(css(".credit-unmarked")) == 2
+    expect tab.count(css(".credit-unmarked")) == 2
   })
 }
 
@@ -256,24 +256,19 @@ test "only its teacher sees or marks a quiz's piles" {
 test "holding a key down marks only one pile" with test_tabs {
   play(() => {
     quiz = closed_plants()
-    desk = quiz.open_piles()
-    desk.key_down("0")
-    desk.key_repeat("0")
-    desk.key_up("0")
+    tab = quiz.open_piles()
+    tab.key_down("0")
+    tab.key_repeat("0")
+    tab.key_up("0")
     expect saved_points(quiz) == "0 -, - - -"
   })
 }
 
 test "a zero-width space doesn't make a pile of its own" {
   play(() => {
-    room = classroom()
-    id = room.open_quiz()
-    hand_in(room.enroll("ann"), id, "CO2")
-    hand_in(room.enroll("bo"), id, "CO2\u{200b}", "\u{200b}")
-    room.teacher.send(Server.stages.close(id))
-    desk = room.teacher.send(Server.marking.desk(id))
-    expect desk.questions[0].piles.map(pile => pile.size) == [2]
-    expect desk.questions[1].piles.is_empty()
+    quiz = sit(plants, [("ann", ["CO2", ""]), ("bo", ["CO2\u{200b}", "\u{200b}"])])
+    expect quiz.piles().map(pile => pile.size) == [2]
+    expect quiz.piles(question: 1).is_empty()
   })
 }
 

@@ -26,11 +26,11 @@ test "a student hands in, changes an answer, and then waits for the results" wit
     expect tab.is_visible("Your changes aren't handed in")
     tab.click("Hand in again")
 
-    desk = room.teacher.open_tab("/quizzes/{id}")
-    expect desk.is_visible("1 of 2 handed in")
-    desk.click("Close and mark")
-    expect desk.has_text(css("dialog"), "1 student hasn't handed in.")
-    desk.click("Close quiz")
+    teacher_tab = room.teacher.open_tab("/quizzes/{id}")
+    expect teacher_tab.is_visible("1 of 2 handed in")
+    teacher_tab.click("Close and mark")
+    expect teacher_tab.has_text(css("dialog"), "1 student hasn't handed in.")
+    teacher_tab.click("Close quiz")
     expect becomes_true(5s, () => tab.is_visible("Left blank"))
     expect tab.texts(css(".written")) == ["CO2"]
     expect not tab.received_text().contains("Glucose")
@@ -135,10 +135,10 @@ test "a missing paper is counted, unless its student has been removed" with test
     (id, bo, _, _) = (room.open_quiz(), room.enroll("bo"), room.enroll("cy"), room.enroll("di"))
     hand_in(room.enroll("ann"), id, "CO2")
     room.teacher.send(Server.classes.set_removed(room.id, room.student_id("di"), true))
-    desk = room.teacher.open_tab("/")
-    expect desk.texts(css(".badge")) == ["Open · 1 handed in"]
-    desk.click("Plants")
-    expect desk.is_visible("1 of 3 handed in")
+    tab = room.teacher.open_tab("/")
+    expect tab.texts(css(".badge")) == ["Open · 1 handed in"]
+    tab.click("Plants")
+    expect tab.is_visible("1 of 3 handed in")
     room.teacher.send(Server.stages.close(id))
     expect bo.open_tab("/").texts(css(".badge")) == ["Not handed in"]
   })
@@ -151,23 +151,23 @@ test "a removed student's paper doesn't let the quiz close on someone with no wa
     (id, bo) = (room.open_quiz(), room.enroll("bo"))
     hand_in(room.enroll("ann"), id, "CO2")
     room.teacher.send(Server.classes.set_removed(room.id, room.student_id("ann"), true))
-    desk = room.teacher.open_tab("/quizzes/{id}")
-    desk.click("Close and mark")
-    expect desk.has_text(css("dialog"), "Someone in the class, or someone whom you've removed,")
-    desk.click("Cancel")
+    tab = room.teacher.open_tab("/quizzes/{id}")
+    tab.click("Close and mark")
+    expect tab.has_text(css("dialog"), "Someone in the class, or someone whom you've removed,")
+    tab.click("Cancel")
 
     hand_in(bo, id, "Air")
-    expect becomes_true(5s, () => desk.is_visible("2 of 2 handed in"))
-    desk.click("Close and mark")
-    expect desk.address() == "/quizzes/{id}/piles"
+    expect becomes_true(5s, () => tab.is_visible("2 of 2 handed in"))
+    tab.click("Close and mark")
+    expect tab.address() == "/quizzes/{id}/piles"
   })
 }
 
-fn closing_question(desk: BrowserTab) -> Text {
+fn closing_question(tab: BrowserTab) -> Text {
   wait(5s)
-  desk.click("Close and mark")
-  question = desk.texts(css("dialog p")).join(" ")
-  desk.click("Cancel")
+  tab.click("Close and mark")
+  question = tab.texts(css("dialog p")).join(" ")
+  tab.click("Cancel")
   question.cut_text(" You can reopen").0
 }
 
@@ -176,10 +176,10 @@ test "after a removal, closing says how many haven't handed in at the least" wit
     room = classroom()
     (id, ann, bo, _) = (room.open_quiz(), room.enroll("ann"), room.enroll("bo"), room.enroll("cy"))
     hand_in(if each(true, false) { ann } else { bo }, id, "CO2")
-    desk = room.teacher.open_tab("/quizzes/{id}")
-    expect closing_question(desk) == "2 students haven't handed in."
+    tab = room.teacher.open_tab("/quizzes/{id}")
+    expect closing_question(tab) == "2 students haven't handed in."
     room.teacher.send(Server.classes.set_removed(room.id, room.student_id("ann"), true))
-    expect closing_question(desk) == "At least 1 student hasn't handed in."
+    expect closing_question(tab) == "At least 1 student hasn't handed in."
   })
 }
 
@@ -201,11 +201,11 @@ test "closing gives an exact count just when it would be right whoever had hande
       if has_handed_in[i] { hand_in(student, id, "CO2") }
     }
 
-    desk = room.teacher.open_tab("/quizzes/{id}")
+    tab = room.teacher.open_tab("/quizzes/{id}")
     for removed, name in names {
       possible = alike.map(other => other[removed..].count(it => not it)).sorted()
       count = possible[0].with_noun("student hasn't", "students haven't")
-      expect closing_question(desk)
+      expect closing_question(tab)
         == if possible[0] == 0 {
           "Someone in the class, or someone whom you've removed, hasn't handed in."
         } else if possible.last() == possible[0] {

@@ -68,21 +68,21 @@ test "every screen that shows a question keeps its lines and spaces, and fits a 
     (id, ann, bo) = (room.open_quiz(asking(prompts)), room.enroll("ann"), room.enroll("bo"))
     hand_in_all(ann, id, List.filled(prompts.size, "No"))
     (paper, unsent) = (ann.open_tab("/papers/{id}"), bo.open_tab("/papers/{id}"))
-    desk = room.teacher.open_tab("/quizzes/{id}")
-    for tab in [copy paper, copy unsent, copy desk] { tab.resize(390, 800) }
+    teacher_tab = room.teacher.open_tab("/quizzes/{id}")
+    for tab in [copy paper, copy unsent, copy teacher_tab] { tab.resize(390, 800) }
     for i in 0..prompts.size { unsent.type(css("#answer-{i}"), "No") }
 
     var screens = Map<Text, List<F64>>()
     screens["form"] = heights(paper, ".prompt")
-    screens["questions"] = heights(desk, ".prompt")
+    screens["questions"] = heights(teacher_tab, ".prompt")
 
     room.teacher.send(Server.stages.close(id))
     wait(5s)
     screens["being marked"] = heights(paper, ".prompt")
     screens["not handed in"] = heights(unsent, "dt")
     for i in 0..prompts.size {
-      desk.visit("/quizzes/{id}/piles?question={i + 1}")
-      screens.get_or_insert("piles", []).extend(heights(desk, ".prompt"))
+      teacher_tab.visit("/quizzes/{id}/piles?question={i + 1}")
+      screens.get_or_insert("piles", []).extend(heights(teacher_tab, ".prompt"))
       room.teacher.send(Server.marking.give_rest_zero(id, i, ["no"]))
     }
 
@@ -90,10 +90,10 @@ test "every screen that shows a question keeps its lines and spaces, and fits a 
     for i in 0..prompts.size { ann.send(Server.appeals.file(id, i, Seen.of(0), "Why not?")) }
     wait(5s)
     screens["results"] = heights(paper, ".prompt")
-    desk.visit("/quizzes/{id}/appeals")
-    screens["appeals"] = heights(desk, ".prompt")
-    desk.visit("/quizzes/{id}/results")
-    screens["totals"] = heights(desk, ".tally p")
+    teacher_tab.visit("/quizzes/{id}/appeals")
+    screens["appeals"] = heights(teacher_tab, ".prompt")
+    teacher_tab.visit("/quizzes/{id}/results")
+    screens["totals"] = heights(teacher_tab, ".tally p")
 
     shown = screens.map((screen, all) => (Text(screen), rows(all[..expected.size])))
     expect shown.filter(((_, found)) => found != expected) == []

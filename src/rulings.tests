@@ -14,13 +14,13 @@ with scenarios
 test "a teacher corrects a pile, and each student in it is told why" with test_tabs {
   play(() => {
     quiz = released_plants()
-    desk = quiz.open_piles()
-    expect not desk.is_visible("Give 0 to CO2")
-    desk.click("Change the mark for CO2")
-    desk.type("New mark", "0 out of 2")
-    desk.type("Reason", "I asked for its name.")
-    desk.click("Change mark")
-    expect desk.texts(css(".score")) == ["0/2", "2/2"]
+    teacher_tab = quiz.open_piles()
+    expect not teacher_tab.is_visible("Give 0 to CO2")
+    teacher_tab.click("Change the mark for CO2")
+    teacher_tab.type("New mark", "0 out of 2")
+    teacher_tab.type("Reason", "I asked for its name.")
+    teacher_tab.click("Change mark")
+    expect teacher_tab.texts(css(".score")) == ["0/2", "2/2"]
 
     for name in ["cy", "di"] {
       tab = quiz.students[name].open_tab("/")

@@ -276,19 +276,16 @@ test "but if only one student is late, the piles that grow are theirs, as the pa
     with test_tabs {
   play(() => {
     quiz = closed_plants()
-    desk = quiz.open_piles()
-    expect desk.texts(css(".sheets")) == ["3", "1"]
-    desk.click("Reopen")
-    expect desk.has_text(
-      css("dialog"),
-      "If only one does, the piles will show you what they wrote.",
-    )
-    desk.click("Reopen quiz")
+    tab = quiz.open_piles()
+    expect tab.texts(css(".sheets")) == ["3", "1"]
+    tab.click("Reopen")
+    expect tab.has_text(css("dialog"), "If only one does, the piles will show you what they wrote.")
+    tab.click("Reopen quiz")
 
     hand_in(quiz.room.enroll("ed"), quiz.id, "Carbon dioxide")
     quiz.tess.send(Server.stages.close(quiz.id))
-    desk.reload()
-    expect desk.texts(css(".sheets")) == ["3", "2"]
+    tab.reload()
+    expect tab.texts(css(".sheets")) == ["3", "2"]
   })
 }
 

@@ -264,16 +264,16 @@ type Visits = List<(Form, Ending)> where it.size <= 4
 
 type Place = same_screen | other_screen | reloaded | second_tab | reopened_tab
 
-// Tess also attends a class, so that one account has every form.
-data Desk { class_id: Text, quiz_id: Text, draft_id: Text }
+// Where each form is. Tess also attends a class, so that one account has them all.
+data Screens { class_id: Text, quiz_id: Text, draft_id: Text }
 
-fn desk_in(room: Classroom) -> Desk {
+fn screens_in(room: Classroom) -> Screens {
   other = classroom("uma")
   room.teacher.send(Server.home.join(other.code))
-  Desk { class_id: room.id, quiz_id: other.open_quiz(), draft_id: room.draft_quiz() }
+  Screens { class_id: room.id, quiz_id: other.open_quiz(), draft_id: room.draft_quiz() }
 }
 
-fn Desk.address(self, form: Form) -> Text {
+fn Screens.address(self, form: Form) -> Text {
   match form {
     :paper => "/papers/{@quiz_id}"
     :new_quiz => "/classes/{@class_id}/new-quiz"
@@ -281,7 +281,7 @@ fn Desk.address(self, form: Form) -> Text {
   }
 }
 
-fn Desk.on_server(self, tess: TestClient) -> (OwnPaper, List<TaughtClass>, Overview) {
+fn Screens.on_server(self, tess: TestClient) -> (OwnPaper, List<TaughtClass>, Overview) {
   (
     tess.send(Server.papers.mine(@quiz_id)),
     tess.send(Server.home.taught()),
@@ -323,24 +323,24 @@ test "Sign out asks just when there's unsent work, and erases it only if told to
   set_time_limit(5m)
   play(() => {
     room = classroom()
-    desk = desk_in(room)
+    screens = screens_in(room)
     var handed_in: Text = "Air", unsent = Map<Form, Text>()
-    hand_in(room.teacher, desk.quiz_id, handed_in)
+    hand_in(room.teacher, screens.quiz_id, handed_in)
 
     first = room.teacher.open_tab("/")
     for i, (form, ending) in visits {
       text: Text = "Typing {i}"
-      first.visit(desk.address(form))
+      first.visit(screens.address(form))
       fill_in(first, form, text, ending, handed_in)
       if ending == :left { unsent[form] = text } else { _ = unsent.swap_remove(form) }
       if (form, ending) == (:paper, :saved) { handed_in = text }
     }
 
     (tab, on_phone) = (go_to(place, first, room.teacher), signed_in("tess"))
-    saved = desk.on_server(on_phone)
+    saved = screens.on_server(on_phone)
     for form, text in unsent {
       for button in ["Sign out", "Stay signed in", "Sign out", form.way_back] { tab.click(button) }
-      expect tab.address() == desk.address(form) and is_on_device(tab, text)
+      expect tab.address() == screens.address(form) and is_on_device(tab, text)
 
       // Work that another tab still has open is quoted, and not put in the form.
       expect tab.value(form.field) == text or (place == :second_tab and tab.is_visible(text))
@@ -352,7 +352,7 @@ test "Sign out asks just when there's unsent work, and erases it only if told to
     if unsent.size > 0 { tab.click("Sign out and erase") }
     expect is_quietly_signed_out(tab)
     expect not is_on_device(tab, "Typing")
-    expect desk.on_server(on_phone) == saved
+    expect screens.on_server(on_phone) == saved
 
     sign_in_by_form(tab, "tess", "a-password")
     expect tab.is_visible("Sign out") and not is_on_device(tab, "Typing")
@@ -376,8 +376,8 @@ test "after a password is chosen, unsent work stays until someone agrees to eras
   set_time_limit(5m)
   play(() => {
     room = classroom()
-    desk = desk_in(room)
-    first = room.teacher.open_tab(desk.address(form))
+    screens = screens_in(room)
+    first = room.teacher.open_tab(screens.address(form))
     fill_in(first, form, "Typing", :left, "")
     address = match link {
       :own_reset => reset_link("tess")
@@ -428,7 +428,7 @@ test "after a password is chosen, unsent work stays until someone agrees to eras
     } else if is_first_open {
       expect first.value(form.field) == "Typing" and first.count(css("dialog")) == 0
     } else {
-      tab.visit(desk.address(form))
+      tab.visit(screens.address(form))
       expect tab.value(form.field) == "Typing"
     }
   })

@@ -12,28 +12,28 @@ with scenarios
 test "a quiz closes at its deadline, which has to be ahead and can be moved" with test_tabs {
   play(() => {
     room = classroom()
-    desk = room.teacher.open_tab("/quizzes/{room.draft_quiz()}")
+    tab = room.teacher.open_tab("/quizzes/{room.draft_quiz()}")
     current_step = css("[aria-current=step]")
-    desk.click("Open for answers")
-    desk.type("Deadline (optional)", "2027-03-01T08:00")
-    desk.click("Open quiz")
-    expect desk.is_visible("That time has already passed.")
-    desk.type("Deadline (optional)", "2027-03-01T09:10")
-    desk.click("Open quiz")
-    expect desk.has_text(css(".stage"), "Open until Mar 1, 2027, 9:10")
+    tab.click("Open for answers")
+    tab.type("Deadline (optional)", "2027-03-01T08:00")
+    tab.click("Open quiz")
+    expect tab.is_visible("That time has already passed.")
+    tab.type("Deadline (optional)", "2027-03-01T09:10")
+    tab.click("Open quiz")
+    expect tab.has_text(css(".stage"), "Open until Mar 1, 2027, 9:10")
 
-    desk.click("Set deadline")
-    desk.type("Deadline (optional)", "2027-03-01T09:20")
-    desk.click("Save")
+    tab.click("Set deadline")
+    tab.type("Deadline (optional)", "2027-03-01T09:20")
+    tab.click("Save")
     wait(15m)
-    expect desk.texts(current_step) == ["Collect"]
+    expect tab.texts(current_step) == ["Collect"]
     wait(5m)
-    expect desk.texts(current_step) == ["Mark"]
+    expect tab.texts(current_step) == ["Mark"]
 
-    desk.click("Reopen")
-    desk.click("Reopen quiz")
+    tab.click("Reopen")
+    tab.click("Reopen quiz")
     wait(1m)
-    expect desk.is_visible("Open, with no deadline")
+    expect tab.is_visible("Open, with no deadline")
   })
 }
 
@@ -84,22 +84,22 @@ test "the results can't be released until the last pile is marked" with test_tab
     teacher = quiz.tess
     quiz.give("CO2", 1)
     teacher.send(Server.marking.give_rest_zero(quiz.id, 1, ["glucose", "starch"]))
-    desk = teacher.open_tab("/")
-    expect desk.texts(css(".badge")) == ["2 piles to mark"]
-    desk.click("Plants")
-    desk.click("Give 2 to carbon dioxide")
-    expect desk.is_visible("4 of 5 piles marked") and desk.is_disabled("Release results")
-    expect desk.has_text(css(".stage"), "7 answers from 4 students")
+    tab = teacher.open_tab("/")
+    expect tab.texts(css(".badge")) == ["2 piles to mark"]
+    tab.click("Plants")
+    tab.click("Give 2 to carbon dioxide")
+    expect tab.is_visible("4 of 5 piles marked") and tab.is_disabled("Release results")
+    expect tab.has_text(css(".stage"), "7 answers from 4 students")
     expect teacher.send(Server.stages.release(quiz.id)) fails e
       and e.message.starts_with("Every pile needs")
 
     for button in [
       "Next question", "Give 1 to Sucrose", "Go to the release", "Release results", "Release now",
     ] {
-      desk.click(button)
+      tab.click(button)
     }
 
-    expect desk.texts(css("[aria-current=step]")) == ["Release"]
+    expect tab.texts(css("[aria-current=step]")) == ["Release"]
   })
 }
 
@@ -130,32 +130,32 @@ test "a released quiz can't be reopened, or quietly marked again" {
 test "the teacher's screen hides the model answers while the quiz is open" with test_tabs {
   play(() => {
     room = classroom()
-    desk = room.teacher.open_tab("/quizzes/{room.open_quiz()}")
-    expect not desk.is_visible("Model answer: Glucose")
-    desk.click("Show model answers")
-    expect desk.is_visible("Model answer: Glucose")
+    tab = room.teacher.open_tab("/quizzes/{room.open_quiz()}")
+    expect not tab.is_visible("Model answer: Glucose")
+    tab.click("Show model answers")
+    expect tab.is_visible("Model answer: Glucose")
   })
 }
 
 test "a release doesn't go ahead of a changed mark that was never saved" with test_tabs {
   play(() => {
     quiz = marked_plants()
-    desk = quiz.open_piles()
-    desk.set_network(:offline)
-    desk.click("Give 2 to CO2")
+    tab = quiz.open_piles()
+    tab.set_network(:offline)
+    tab.click("Give 2 to CO2")
     wait(20s)
-    _ = try_to_release(desk)
+    _ = try_to_release(tab)
     wait(15s)
-    desk.set_network(:ok)
+    tab.set_network(:ok)
     wait(1m)
     expect quiz.desk().stage == :marking
   })
 }
 
 // Returns false if the page doesn't offer it.
-fn try_to_release(desk: test_tabs.BrowserTab) -> Bool {
-  if desk.is_disabled("Release results") { return false }
-  for button in ["Release results", "Release now"] { desk.click(button) }
+fn try_to_release(tab: test_tabs.BrowserTab) -> Bool {
+  if tab.is_disabled("Release results") { return false }
+  for button in ["Release results", "Release now"] { tab.click(button) }
   true
 }
 
@@ -166,24 +166,24 @@ test "whenever the line drops, the marks that are released are those that were o
   (by_key, before_release, outage) = (each(false, true), each(0, 20, 35), each(25, 40))
   play(() => {
     quiz = marked_plants()
-    desk = quiz.open_piles()
+    tab = quiz.open_piles()
     pressed = css(".points [aria-pressed=true]")
-    desk.set_network(:offline)
+    tab.set_network(:offline)
     if by_key {
-      for key in ["k", "0"] { desk.press(key) }
+      for key in ["k", "0"] { tab.press(key) }
     } else {
-      desk.click("Give 2 to CO2")
+      tab.click("Give 2 to CO2")
     }
 
     wait(1s * before_release)
-    var shown = desk.texts(pressed)
-    _ = try_to_release(desk)
+    var shown = tab.texts(pressed)
+    _ = try_to_release(tab)
     wait(1s * max(outage - before_release, 0))
-    desk.set_network(:ok)
+    tab.set_network(:ok)
     wait(1m)
-    if desk.is_visible("Release results") {
-      shown = desk.texts(pressed)
-      expect try_to_release(desk)
+    if tab.is_visible("Release results") {
+      shown = tab.texts(pressed)
+      expect try_to_release(tab)
     }
 
     released = quiz.desk()
@@ -195,9 +195,9 @@ test "whenever the line drops, the marks that are released are those that were o
 test "a deadline doesn't put the model answers on the projector" with test_tabs {
   play(() => {
     room = classroom()
-    desk = room.teacher.open_tab("/quizzes/{room.open_quiz(deadline: today_at("09:10"))}")
+    tab = room.teacher.open_tab("/quizzes/{room.open_quiz(deadline: today_at("09:10"))}")
     wait(10m)
-    expect desk.is_visible("Reopen") and not desk.is_visible("Model answer: Glucose")
+    expect tab.is_visible("Reopen") and not tab.is_visible("Model answer: Glucose")
   })
 }
 
@@ -210,21 +210,21 @@ test "from the opening to the release, the questions' screen shows no model answ
   play(() => {
     room = classroom()
     (teacher, id) = (room.teacher, room.open_quiz(deadline: today_at("09:02")))
-    desk = teacher.open_tab("/quizzes/{id}")
+    tab = teacher.open_tab("/quizzes/{id}")
     for move in moves + [Move.close] {
       match move {
         :let_time_pass => wait(2m)
         :close => _ = teacher.post_call(Server.stages.close(id))
         :reopen => _ = teacher.post_call(Server.stages.reopen(id))
-        :reload => desk.reload()
+        :reload => tab.reload()
       }
 
       wait(3s)
-      expect not desk.screen().contains("Glucose")
+      expect not tab.screen().contains("Glucose")
     }
 
     teacher.send(Server.stages.release(id))
     wait(3s)
-    expect desk.is_visible("Model answer: Glucose")
+    expect tab.is_visible("Model answer: Glucose")
   })
 }

@@ -90,11 +90,11 @@ test "a teacher's questions outlast any interruptions" (is_new: Bool, steps: Int
 test "Cancel drops the changes to a draft" with test_tabs {
   play(() => {
     room = classroom()
-    desk = room.teacher.open_tab("/drafts/{room.draft_quiz()}")
-    desk.type("Title", "Cells")
+    tab = room.teacher.open_tab("/drafts/{room.draft_quiz()}")
+    tab.type("Title", "Cells")
     wait(5s)
-    for button in ["Cancel", "Edit"] { desk.click(button) }
-    expect desk.value("Title") == "Plants"
+    for button in ["Cancel", "Edit"] { tab.click(button) }
+    expect tab.value("Title") == "Plants"
   })
 }
 
