@@ -2,7 +2,7 @@ import tasks
 import test_tabs { css }
 import server/scenarios { becomes_true, kill, start, TestClient, wait }
 import ./main { play }
-import ./samples { released_plants }
+import ./samples { released_capitals, released_plants }
 import ./school { classroom, is_refusal, plants }
 import ./sitting { sit, Sitting }
 
@@ -58,6 +58,21 @@ test "after an appeal is turned down, someone else in the pile may try" with tes
     expect tab.texts(css(".face .written")) == ["CO2", "Sucrose", "CO2"]
     expect tab.texts(css(".score")) == ["1/2", "1/3", "1/2"]
     expect tab.texts(css("[role=tab] .badge")) == ["2"]
+  })
+}
+
+test "a correction can take back what an appeal won, and gives no second appeal" with test_tabs {
+  play(() => {
+    quiz = released_capitals()
+    quiz.appeal("ed")
+    quiz.decide("ed", 1, "It was once.")
+    quiz.correct("Lyon", 0, "Not of France.")
+    for name in ["ed", "flo"] {
+      tab = quiz.open_paper(name)
+      expect tab.texts(css(".ruling strong"))
+        == ["Raised from 0 to 1 on appeal", "Corrected from 1 to 0"]
+      expect tab.is_visible("Appeal question 1") == (name == "flo")
+    }
   })
 }
 

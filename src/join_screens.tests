@@ -76,6 +76,35 @@ test "a teacher chooses between marks and comments that differ, or cancels, and 
   })
 }
 
+test "the teacher's own separation doesn't stop the next, from the same pile" with test_tabs {
+  play(() => {
+    quiz = closed_capitals()
+    quiz.join(["Paris", "Paris.", "Pariss"])
+    quiz.give("Paris", 2)
+    tab = quiz.open_piles()
+    for name in ["Paris.", "Pariss"] { tab.click("Separate {name}") }
+    expect not tab.screen().contains("changed")
+      and tab.texts(css(".sheets")) == ["3", "2", "1", "1"]
+    expect quiz.outline() == ["lyon 3 -", "paris 2 2", "paris. 1 2", "pariss 1 2"]
+  })
+}
+
+test "a wording that nobody has is listed in its joined pile, until it's separated" with test_tabs {
+  play(() => {
+    quiz = closed_capitals()
+    quiz.join(["Paris", "Pariss"])
+    quiz.take_late([("di", "Lyon")])
+    tab = quiz.open_piles()
+    expect tab.texts(css(".sheets")) == ["4", "2", "1"]
+    expect tab.texts(css("#pile-1 .written")) == ["Paris", "pariss"]
+    expect tab.texts(css("#pile-1 .part .eyebrow")) == ["2 answers", "0 answers"]
+
+    tab.click("Separate pariss")
+    expect tab.texts(css(".pile .written")) == ["Lyon", "Paris", "Paris."]
+    expect tab.texts(css(".sheets")) == ["4", "2", "1"]
+  })
+}
+
 test "only what differs is asked about" with test_tabs {
   (points, comment, choices) = each((1, "", ["1 mark", "2 marks"]), (2, "Fine", ["Good", "Fine"]))
   play(() => {

@@ -2,7 +2,9 @@ import test_tabs { css }
 import server/scenarios { wait }
 import ./main { play }
 import ./quiz { Content }
-import ./samples { closed_plants, closed_towns, marked_plants, towns }
+import ./samples {
+  closed_capitals, closed_plants, closed_towns, marked_plants, released_capitals, towns,
+}
 import ./school { classroom, hand_in, hand_in_all, is_refusal, plants }
 import ./sitting { sit, Sitting }
 
@@ -156,6 +158,30 @@ test "a key that's pressed on another screen marks nothing, then or later" with 
     tab.click("Piles")
     wait(5s)
     expect saved_points(quiz) == "- -, - - -"
+  })
+}
+
+test "the keys do nothing after the release" with test_tabs {
+  play(() => {
+    quiz = released_capitals()
+    (tab, before) = (quiz.open_piles(), quiz.desk())
+    shown = tab.screen()
+    for key in ["k", "1", "n"] { tab.press(key) }
+    wait(5s)
+    expect quiz.desk() == before and tab.screen() == shown
+    expect tab.texts(css(".prompt")) == ["What's the capital of France?"]
+  })
+}
+
+test "an address whose question is out of range shows the nearest one" with test_tabs {
+  play(() => {
+    quiz = closed_capitals()
+    tab = quiz.tess.open_tab("/quizzes/{quiz.id}/piles?question=0")
+    expect tab.texts(css(".prompt")) == ["What's the capital of France?"]
+    tab.visit("/quizzes/{quiz.id}/piles?question=99")
+    expect tab.texts(css(".prompt")) == ["Where's the Louvre?"]
+    expect tab.is_visible("Nobody answered this question.")
+    expect tab.is_visible("7 blank answers get 0.")
   })
 }
 

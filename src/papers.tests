@@ -4,6 +4,7 @@ import ./classes
 import ./drafting
 import ./home
 import ./main { play }
+import ./quizzes
 import ./school { classroom, hand_in, is_refusal, plants, sheet, today_at }
 import ./stages
 
@@ -45,6 +46,24 @@ test "an answer that loses a zero-width space still shows as handed in" with tes
     tab.click("Hand in")
     expect tab.has_text(css(".status"), "Handed in Mar")
       and tab.value("Which gas goes in?") == "CO2"
+  })
+}
+
+test "an answer that's too long is refused, and stays in its field" with test_tabs {
+  play(() => {
+    room = classroom()
+    (ann, id) = (room.enroll("ann"), room.open_quiz())
+    tab = ann.open_tab("/papers/{id}")
+    tab.type("Which gas goes in?", "é".repeat(201))
+    tab.click("Hand in")
+    expect tab.is_visible("Keep the answer to 200 characters.")
+    expect tab.value("Which gas goes in?") == "é".repeat(201)
+    expect room.teacher.send(Server.quizzes.overview(id)).summary.handed_in == 0
+
+    tab.type("Which gas goes in?", "é".repeat(200))
+    tab.click("Hand in")
+    expect room.teacher.send(Server.quizzes.overview(id)).summary.handed_in == 1
+    expect ann.send(Server.papers.mine(id)).sheet == sheet("é".repeat(200), "")
   })
 }
 

@@ -1,10 +1,10 @@
 import test_tabs { css }
-import server/scenarios { kill, start, wait }
+import server/scenarios { becomes_true, kill, start, wait }
 import ./drafting
 import ./main { play }
 import ./marking
 import ./quizzes
-import ./samples { closed_plants, marked_plants, released_plants }
+import ./samples { closed_capitals, closed_plants, marked_plants, released_plants }
 import ./school { classroom, hand_in, is_refusal, plants, today_at }
 
 with scenarios
@@ -100,6 +100,24 @@ test "the results can't be released until the last pile is marked" with test_tab
     }
 
     expect tab.texts(css("[aria-current=step]")) == ["Release"]
+  })
+}
+
+test "a list of classes that stays open follows a quiz from its marking to an appeal"
+    with test_tabs {
+  play(() => {
+    quiz = closed_capitals()
+    (tab, badge) = (quiz.tess.open_tab("/"), css(".badge"))
+    expect tab.texts(badge) == ["4 piles to mark"]
+    for answer in ["Lyon", "Paris", "Paris.", "Pariss"] { quiz.give(answer, 0) }
+    expect becomes_true(5s, () => tab.texts(badge) == ["Ready to release"])
+    quiz.release()
+    expect becomes_true(5s, () => tab.texts(badge) == ["Released"])
+    quiz.appeal("di")
+    expect becomes_true(5s, () => tab.texts(badge) == ["1 appeal waiting"])
+
+    tab.click("Capitals")
+    expect tab.address() == "/quizzes/{quiz.id}/appeals" and tab.is_visible("So says di.")
   })
 }
 
