@@ -359,78 +359,54 @@ test "a join leaves every other pile's tick as the teacher left it" (
   })
 }
 
-test "messages about joins leave Clear and Join free for the next" with test_tabs {
+// A suggestion's Join can be scrolled to any height, so no message may share a column with one.
+fn covers_a_button(tab: BrowserTab) -> Bool {
+  bar = css(".join-bar button")
+  in_bar = if tab.count(bar) > 0 { tab.bounding_boxes(bar) } else { [] }
+  in_list = tab.bounding_boxes(css(".suggestion button"))
+  tab.bounding_boxes(css(".toast")).any(message => {
+    in_bar.any(box => message.overlaps(box))
+      or in_list.any(box => message.x < box.x + box.width and box.x < message.x + message.width)
+  })
+}
+
+fn is_bar_in_sight(tab: BrowserTab, window_height: Int) -> Bool {
+  buttons = [tab.bounding_box("Clear"), tab.bounding_box(css("#join"))]
+  buttons.all(box => 0.0 <= box.y <= F64(window_height) - box.height)
+}
+
+test "however far the list is scrolled, no message covers a Clear or a Join" with test_tabs {
   set_time_limit(5m)
-  (width, is_at_end) = (each(1280, 390), each(false, true))
+  (width, height) = each((1920, 1080), (1280, 800), (768, 1024), (844, 390), (390, 800), (320, 640))
   play(() => {
-    quiz = closed_capitals()
-    quiz.take_late([("bo", "Nice"), ("flo", "Metz"), ("gus", "Lille"), ("hal", "Brest")])
+    quiz = closed_towns()
     tab = quiz.open_piles()
-    tab.resize(width, 800)
-    expect tab.bounding_box("Pick Pariss").y > 800.0
-    press_join(tab, ["Paris", "Paris."])
+    tab.resize(width, height)
+    expect tab.bounding_box("Pick Pariss").y > F64(height)
+    press_join(tab, ["Brest", "Pariss"])
 
     // Each join adds its message to those that are still showing.
-    for earlier, names in [["Brest", "Lille"], ["Lyon", "Metz"], ["Brest", "Lyon"]] {
-      for name in names { tab.click("Pick {name}") }
+    for earlier, name in ["Lyon", "Lyon.", "Nice"] {
+      expect tab.count(css(".toast", showing: "Those piles are now one.")) == earlier + 1
+      expect not tab.overflows_horizontally(css(".toast"))
+      expect tab.is_visible("Join “Paris”, “Paris.”") and not covers_a_button(tab)
 
-      // The buttons float at the foot of the window, until the end of the list comes into sight.
-      if is_at_end { tab.focus("Next question") }
-      messages = tab.bounding_boxes(css(".toast", showing: "Those piles are now one."))
-      expect messages.size == earlier + 1
-      for button in [Text("Clear"), css("#join")] {
-        box = tab.bounding_box(button)
-        expect 0.0 <= box.y <= 800.0 - box.height and not messages.any(it => it.overlaps(box))
+      // A message may lie over a tick box, so this goes back up the list to pick.
+      tab.scroll_by(css("header .brand"), 0.0, -5_000.0)
+      for picked in ["Brest", name] { tab.click("Pick {picked}") }
+
+      // The bar floats at the foot of the window, and rises when the end of the list is in sight.
+      expect is_bar_in_sight(tab, height) and not covers_a_button(tab)
+      tab.focus("Next question")
+      expect is_bar_in_sight(tab, height) and not covers_a_button(tab)
+      for distance in [-5_000.0, 5_000.0] {
+        tab.scroll_by(css("header .brand"), 0.0, distance)
+        expect not covers_a_button(tab)
       }
 
       tab.click(css("#join"))
     }
 
-    expect quiz.outline().has("brest+lille+lyon+metz 4 -")
-  })
-}
-
-fn is_covered(tab: BrowserTab, selector: Str) -> Bool {
-  messages = tab.bounding_boxes(css(".toast"))
-  tab.bounding_boxes(css(selector)).any(box => messages.any(it => it.overlaps(box)))
-}
-
-test "at the foot of the list, the message leaves each suggestion's Join free" with test_tabs {
-  set_time_limit(5m)
-  width = each(1280, 390)
-  play(() => {
-    tab = closed_towns().open_piles()
-    tab.resize(width, 800)
-    for name in ["Brest", "Pariss"] { tab.click("Pick {name}") }
-    tab.scroll_by(css("#join"), 0.0, 5_000.0)
-    tab.click("Join")
-    expect tab.is_visible("Those piles are now one.")
-    expect tab.is_visible("Join “Paris”, “Paris.”") and not is_covered(tab, ".suggestion button")
-  })
-}
-
-// A button in the list can be scrolled to any height, so no message may share a column with one.
-test "however far the list is scrolled, no message covers a Clear or a Join" with test_tabs {
-  set_time_limit(5m)
-  (width, height) = each((1920, 1080), (1280, 800), (768, 1024), (844, 390), (390, 800), (320, 640))
-  play(() => {
-    tab = closed_towns().open_piles()
-    tab.resize(width, height)
-    for names in [["Brest", "Pariss"], ["Brest", "Lyon"], ["Brest", "Lyon."]] {
-      press_join(tab, names)
-    }
-
-    for name in ["Nice", "Paris"] { tab.click("Pick {name}") }
-    messages = tab.bounding_boxes(css(".toast"))
-    expect messages.size == 3 and not tab.overflows_horizontally(css(".toast"))
-    for box in tab.bounding_boxes(css(".suggestion button")) {
-      expect messages.all(it => it.x + it.width <= box.x or box.x + box.width <= it.x)
-    }
-
-    // The bar floats at the foot of the window, and rises when the end of the list comes in sight.
-    for distance in [-5_000.0, 5_000.0] {
-      tab.scroll_by(css("header .brand"), 0.0, distance)
-      expect not is_covered(tab, ".join-bar button")
-    }
+    expect quiz.outline()[0] == "brest+lyon+lyon.+nice+pariss 5 -"
   })
 }
