@@ -35,7 +35,9 @@ test "joined piles are marked once, and each student sees only their own spellin
     for (name, own) in capitals[..4] {
       tab = quiz.open_paper(name)
       expect tab.is_visible("You scored 2 out of 4") and tab.texts(css(".written")) == [own]
-      received = tab.received_text().lower_ascii()
+
+      // With --browser the server draws the screen, and its data comes with the quotes escaped.
+      received = tab.received_text().lower_ascii().replace("\\", "")
       for (_, other) in capitals {
         expect received.contains("\"{other.lower_ascii()}\"") == (other == own)
       }
