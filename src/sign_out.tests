@@ -12,7 +12,6 @@ import ./quizzes { Overview }
 import ./reset
 import ./school { Classroom, classroom, hand_in }
 import ./stages
-import ./typing { is_on_device }
 
 with scenarios
 
@@ -22,6 +21,33 @@ fn is_asking(tab: BrowserTab) -> Bool { tab.is_visible("Sign out and erase") }
 fn is_quietly_signed_out(tab: BrowserTab) -> Bool {
   wait(5s)
   tab.is_visible("Sign in") and not tab.screen().contains("saved")
+}
+
+// A tab only sees its own account's storage, so this can't show that work has gone by itself.
+fn is_on_device(tab: BrowserTab, text: Str) -> Bool {
+  test_tabs.TabStorageArea.all.any(area => {
+    tab.stored_keys(area).any(key => tab.stored(area, key)?.contains(text) == true)
+  })
+}
+
+// Looks from a tab that's signed out, and then signs the work's owner in to look again.
+fn is_erased(tab: BrowserTab, text: Str, owner: Str, password: Str = "a-password") -> Bool {
+  if is_on_device(tab, text) { return false }
+  sign_in_by_form(tab, owner, password)
+  tab.is_visible("Sign out") and not is_on_device(tab, text)
+}
+
+test "signing out leaves no answers on a shared computer" with test_tabs {
+  play(() => {
+    room = classroom()
+    tab = room.enroll("ann").open_tab("/papers/{room.open_quiz()}")
+    tab.type("Which gas goes in?", "Argon")
+    wait(5s)
+    expect is_on_device(tab, "Argon")
+    for button in ["Sign out", "Sign out and erase"] { tab.click(button) }
+    wait(5s)
+    expect is_erased(tab, "Argon", owner: "ann")
+  })
 }
 
 test "a student who forgot to hand in is asked, and can stay to do it" with test_tabs {
@@ -53,9 +79,7 @@ test "a student who agrees loses just the changes that she hadn't handed in" wit
     tab.type("Which gas goes in?", "Argon")
     for button in ["Classes", "Sign out", "Sign out and erase"] { tab.click(button) }
     expect is_quietly_signed_out(tab)
-    expect not is_on_device(tab, "Argon")
-
-    sign_in_by_form(tab, "ann", "a-password")
+    expect is_erased(tab, "Argon", owner: "ann")
     tab.click("Plants")
     expect tab.value("Which gas goes in?") == "Air"
   })
@@ -148,6 +172,10 @@ test "a sign-out doesn't follow a hand-in that fails" with test_tabs {
 
     tab.click("Sign out and erase")
     expect not is_on_device(tab, "CO2")
+    tab.set_network(:ok)
+    wait(1m)
+    tab.reload()
+    expect is_erased(tab, "CO2", owner: "ann")
   })
 }
 
@@ -176,7 +204,8 @@ test "the next page still warns of a paper that was sent, and may have arrived" 
     for button in ["Sign out", "Sign out and erase"] { tab.click(button) }
     wait(1m)
     expect tab.screen().contains("may or may not have been saved")
-    expect not is_on_device(tab, "CO2")
+    tab.set_network(:ok)
+    expect is_erased(tab, "CO2", owner: "ann")
   })
 }
 
@@ -234,6 +263,8 @@ test "someone who accepts an invitation is asked before another person's quiz is
     expect not is_on_device(tab, "Cells") and not is_on_device(editor, "Cells")
     sign_in_by_form(tab, "bo", "another-password")
     expect tab.is_visible("Sign out") and not tab.screen().contains("saved")
+    tab.click("Sign out")
+    expect is_erased(tab, "Cells", owner: "tess")
   })
 }
 
@@ -351,11 +382,8 @@ test "Sign out asks just when there's unsent work, and erases it only if told to
     expect tab.count(css("dialog a")) == unsent.size
     if unsent.size > 0 { tab.click("Sign out and erase") }
     expect is_quietly_signed_out(tab)
-    expect not is_on_device(tab, "Typing")
     expect screens.on_server(on_phone) == saved
-
-    sign_in_by_form(tab, "tess", "a-password")
-    expect tab.is_visible("Sign out") and not is_on_device(tab, "Typing")
+    expect is_erased(tab, "Typing", owner: "tess")
   })
 }
 
@@ -418,12 +446,8 @@ test "after a password is chosen, unsent work stays until someone agrees to eras
     if agrees and tab.is_visible("Sign in with it") {
       for button in ["Sign in with it", "Erase it and sign in"] { tab.click(button) }
       expect is_quietly_signed_out(tab) and (not is_first_open or is_quietly_signed_out(first))
-      sign_in_by_form(
-        tab,
-        "tess",
-        if link == :own_reset { "another-password" } else { "a-password" },
-      )
-      expect tab.is_visible("Sign out") and not is_on_device(tab, "Typing")
+      password = if link == :own_reset { "another-password" } else { "a-password" }
+      expect is_erased(tab, "Typing", owner: "tess", password: password)
       expect not tab.screen().contains("saved")
     } else if is_first_open {
       expect first.value(form.field) == "Typing" and first.count(css("dialog")) == 0

@@ -97,23 +97,3 @@ test "Cancel drops the changes to a draft" with test_tabs {
     expect tab.value("Title") == "Plants"
   })
 }
-
-test "signing out leaves no answers on a shared computer" with test_tabs {
-  play(() => {
-    room = classroom()
-    tab = room.enroll("ann").open_tab("/papers/{room.open_quiz()}")
-    tab.type("Which gas goes in?", "Argon")
-    wait(5s)
-    expect is_on_device(tab, "Argon")
-    for button in ["Sign out", "Sign out and erase"] { tab.click(button) }
-    wait(5s)
-    expect not is_on_device(tab, "Argon")
-  })
-}
-
-// A tab only sees its own account's storage, so to be sure that work has gone, sign its owner in.
-pub fn is_on_device(tab: BrowserTab, text: Str) -> Bool {
-  test_tabs.TabStorageArea.all.any(area => {
-    tab.stored_keys(area).any(key => tab.stored(area, key)?.contains(text) == true)
-  })
-}
