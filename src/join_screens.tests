@@ -45,6 +45,20 @@ test "joined piles are marked once, and each student sees only their own spellin
   })
 }
 
+test "a joined pile has the sum of the sizes, every spelling, and any part's model answer"
+    with test_tabs {
+  play(() => {
+    quiz = closed_capitals(model_answer: "pariss")
+    quiz.take_late([("hal", "PARIS")])
+    quiz.join(["Pariss", "Paris.", "Paris"])
+    tab = quiz.open_piles()
+    expect tab.texts(css(".sheets")) == ["5", "3"] and tab.is_visible("0 of 2 piles marked")
+    expect tab.texts(css(".pile .written")) == ["Paris", "Paris.", "Pariss", "Lyon"]
+    expect tab.is_visible("Also typed as “PARIS”")
+    expect quiz.piles().map(pile => pile.is_model_answer) == [true, false]
+  })
+}
+
 test "a teacher chooses between marks and comments that differ, or cancels, and can separate"
     with test_tabs {
   play(() => {
@@ -173,6 +187,23 @@ test "a teacher is told to rule first, and the rest of the pile isn't shown the 
     di = quiz.open_paper("di")
     expect di.has_text(css(".alert"), "An appeal for this answer is open.")
     expect not di.is_visible("Appeal question 1") and not di.received_text().contains("So says")
+  })
+}
+
+test "a teacher sees which of a joined pile's wordings each comment and ruling is for"
+    with test_tabs {
+  play(() => {
+    quiz = released_capitals()
+    for name in ["cy", "di"] { quiz.appeal(name) }
+    quiz.decide("di", 0, "Misspelt")
+    quiz.join_released(["Paris.", "Pariss"])
+    quiz.decide("cy", 2, "It's Paris")
+
+    tab = quiz.open_piles()
+    expect tab.texts(css(".comment")) == ["Check it", "Misspelt", "It's Paris"]
+    expect tab.texts(css(".audience")) == ["For “Pariss”:", "For “Pariss”", "For the whole pile"]
+    tab.click("Appeals")
+    expect tab.texts(css(".ruling .audience")) == ["For “Pariss”", "For the whole pile"]
   })
 }
 

@@ -1,5 +1,5 @@
+// Joining and separating on the server. join_screens.tests has the page's side.
 import tasks
-import test_tabs { css }
 import server/scenarios { kill, start }
 import ./account { signed_in }
 import ./appeals
@@ -12,20 +12,6 @@ import ./sitting { as_seen }
 with scenarios
 
 // ## Before the release
-
-test "a joined pile has the sum of the sizes, every spelling, and any part's model answer"
-    with test_tabs {
-  play(() => {
-    quiz = closed_capitals(model_answer: "pariss")
-    quiz.take_late([("hal", "PARIS")])
-    quiz.join(["Pariss", "Paris.", "Paris"])
-    tab = quiz.open_piles()
-    expect tab.texts(css(".sheets")) == ["5", "3"] and tab.is_visible("0 of 2 piles marked")
-    expect tab.texts(css(".pile .written")) == ["Paris", "Paris.", "Pariss", "Lyon"]
-    expect tab.is_visible("Also typed as “PARIS”")
-    expect quiz.piles().map(pile => pile.is_model_answer) == [true, false]
-  })
-}
 
 test "among piles of its size, a joined pile is placed by its alphabetically first wording" {
   play(() => {
@@ -170,8 +156,7 @@ test "a pile that's under appeal doesn't raise another by being joined to it" {
   })
 }
 
-test "of two open appeals one is decided first, and each wording keeps its own rulings"
-    with test_tabs {
+test "of two open appeals one is decided first, and each wording keeps its own rulings" {
   play(() => {
     quiz = released_capitals()
     for name in ["cy", "di"] { quiz.appeal(name) }
@@ -183,12 +168,6 @@ test "of two open appeals one is decided first, and each wording keeps its own r
     expect quiz.history("di") == ["appeal 0 to 0: Misspelt", "appeal 0 to 2: It's Paris"]
     expect quiz.history("cy") == ["appeal 0 to 2: It's Paris"] and quiz.answer("cy").comment == ""
     expect quiz.answer("cy").points == 2 and quiz.answer("di").points == 2
-
-    tab = quiz.open_piles()
-    expect tab.texts(css(".comment")) == ["Check it", "Misspelt", "It's Paris"]
-    expect tab.texts(css(".audience")) == ["For “Pariss”:", "For “Pariss”", "For the whole pile"]
-    tab.click("Appeals")
-    expect tab.texts(css(".ruling .audience")) == ["For “Pariss”", "For the whole pile"]
 
     (cy, di) = (quiz.paper("cy"), quiz.paper("di"))
     quiz.separate("Pariss")

@@ -1,5 +1,5 @@
+// Corrections and full marks on the server. ruling_screens.tests has the page's side.
 import tasks
-import test_tabs { css }
 import server/scenarios { kill, start }
 import ./account { signed_in }
 import ./appeals
@@ -10,28 +10,6 @@ import ./samples { marked_faulty_quiz, marked_plants, released_faulty_quiz, rele
 import ./school { classroom, is_refusal }
 
 with scenarios
-
-test "a teacher corrects a pile, and each student in it is told why" with test_tabs {
-  play(() => {
-    quiz = released_plants()
-    teacher_tab = quiz.open_piles()
-    expect not teacher_tab.is_visible("Give 0 to CO2")
-    teacher_tab.click("Change the mark for CO2")
-    teacher_tab.type("New mark", "0 out of 2")
-    teacher_tab.type("Reason", "I asked for its name.")
-    teacher_tab.click("Change mark")
-    expect teacher_tab.texts(css(".score")) == ["0/2", "2/2"]
-
-    for name in ["cy", "di"] {
-      tab = quiz.students[name].open_tab("/")
-      expect tab.is_visible("Mark changed") and tab.is_visible("0 / 5")
-      tab.click("Plants")
-      expect tab.is_visible("Corrected from 1 to 0") and tab.is_visible("I asked for its name.")
-    }
-
-    expect not quiz.students["ann"].open_tab("/").is_visible("Mark changed")
-  })
-}
 
 test "a correction has to come from the teacher, be in range, and change the mark that they saw" {
   play(() => {

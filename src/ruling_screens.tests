@@ -1,11 +1,35 @@
-// Giving a question full marks on the teacher's page. rulings.tests has the server's side.
+// Corrections and full marks on the teacher's page. rulings.tests has the server's side.
 import test_tabs { BrowserTab, css }
 import server/scenarios { wait }
 import ./main { play }
-import ./samples { marked_faulty_quiz, released_capitals, released_faulty_quiz }
+import ./samples { marked_faulty_quiz, released_capitals, released_faulty_quiz, released_plants }
 import ./sitting { Sitting }
 
 with scenarios
+
+test "a teacher corrects a pile, and each student in it is told why" with test_tabs {
+  play(() => {
+    quiz = released_plants()
+    teacher_tab = quiz.open_piles()
+    expect not teacher_tab.is_visible("Give 0 to CO2")
+    teacher_tab.click("Change the mark for CO2")
+    teacher_tab.type("New mark", "0 out of 2")
+    teacher_tab.type("Reason", "I asked for its name.")
+    teacher_tab.click("Change mark")
+    expect teacher_tab.texts(css(".score")) == ["0/2", "2/2"]
+
+    for name in ["cy", "di"] {
+      tab = quiz.students[name].open_tab("/")
+      expect tab.is_visible("Mark changed") and tab.is_visible("0 / 5")
+      tab.click("Plants")
+      expect tab.is_visible("Corrected from 1 to 0") and tab.is_visible("I asked for its name.")
+    }
+
+    expect not quiz.students["ann"].open_tab("/").is_visible("Mark changed")
+  })
+}
+
+// ## Full marks for a question
 
 const offer = "Give every pile full marks"
 
