@@ -12,7 +12,7 @@ It's written in Stet, and needs Node 22.15 or later.
 3. In a private window, create a student's account, and join with the class's code. The mail that confirms an address is printed in the terminal.
 4. Hand in, close the quiz, tick any piles to join, mark them with the number keys, release, and appeal.
 
-`stet test` runs the tests, and `stet prove` the proofs. In src/, start with state.stet for the data and its rules, access.stet for who may see what, piles.stet for which answers match, joins.stet for joining, and rulings.stet for corrections and full marks. The page is in site/src/.
+`stet test` runs the tests, and `stet prove` the proofs. In src/, start with state.stet for the data and its rules, access.stet for who may see what, matching.stet for which answers match, joins.stet for joining, and rulings.stet for corrections and full marks. The page is in site/src/.
 
 ## What's proved
 An answer's *wording* is what's left without its capitals and spacing, so a joined pile has several. A *ruling* is a teacher's decision on an appeal, or a correction after the release.
@@ -29,7 +29,7 @@ These hold for every change that the server can make, and are also checked as ea
 
 Those rules are about changes, so they don't vouch for data that was saved by another version. Two are also checked on that data: a new build doesn't start if it can't find the mark for an answer in a released quiz, or if a joined pile's marks differ.
 
-These are proved of what the server saves and works out, in src/agreement.stet, marking.stet, joins.stet, rulings.stet, results.stet and piles.stet:
+These are proved of what the server saves and works out, in src/agreement.stet, marking.stet, joins.stet, rulings.stet, results.stet and matching.stet:
 - A paper is saved with the answers that were sent, once their zero-width spaces have been dealt with.
 - Giving a mark sets that pile's and no other's. Giving the rest 0 touches only unmarked piles that the teacher named, and a comment moves no mark.
 - Before any join, each answer that isn't blank is gathered into one pile, with all the answers that have its wording and no others.

@@ -7,7 +7,7 @@ import server/saved_state { Tx }
 import server/store
 import ./appeal { Appeal }
 import ./mark { Mark, PileKey, pile_key }
-import ./piles { Pile }
+import ./matching { Part }
 import ./quiz { Quiz }
 import ./roles { Role }
 import ./state { Class, Paper, PaperKey, State }
@@ -127,20 +127,20 @@ pub fn fits_quiz(stored: Private<Paper>, quiz: Quiz) -> Bool {
   stored.read(private_rows.read_as(stored.owner))?.answers.size == quiz.content.questions.size
 }
 
-// This is all that a teacher sees of the answers. There are no piles while the quiz is open, when
-// watching one grow would show what a student had just handed in.
-pub fn piles_of(db: State, taught: TaughtQuiz, question: Int) -> List<Pile> {
+// This is all that a teacher sees of the answers. There are none while the quiz is open, when
+// watching a pile grow would show what a student had just handed in.
+pub fn answers_by_wording(db: State, taught: TaughtQuiz, question: Int) -> List<Part> {
   claim if taught.quiz.stage is :draft | :open { result.is_empty() }
   claim every i in 1..result.size { result[i - 1].answers.size >= result[i].answers.size }
 
-  // Once it has closed, these are just the piles that someone is in.
-  claim every pile in result {
-    any student_id: Text { db.wrote(student_id, (taught.id, question, pile.wording)) }
+  // Once it has closed, these are just the wordings that someone wrote.
+  claim every part in result {
+    any student_id: Text { db.wrote(student_id, (taught.id, question, part.wording)) }
   }
 
   claim every student_id: Text, wording: Text {
     if taught.quiz.is_closed() and db.wrote(student_id, (taught.id, question, wording)) {
-      any pile in result { pile.wording == wording }
+      any part in result { part.wording == wording }
     }
   }
 
@@ -152,7 +152,7 @@ pub fn piles_of(db: State, taught: TaughtQuiz, question: Int) -> List<Pile> {
     if db.paper(taught.id, student_id) is not none { keys.has((taught.id, student_id)) }
   }
 
-  piles.gather(answers)
+  matching.gather(answers)
 }
 
 fn answer_at(db: State, key: PaperKey, question: Int) -> Text {
@@ -194,7 +194,8 @@ pub fn is_fully_marked(
 
 spec fn has_every_mark(paper: Paper, marks: store.Table<PileKey, Mark>, quiz_id: Str) -> Bool {
   every i, text in paper.answers {
-    piles.wording_of(text).is_empty() or marks.row((quiz_id, i, piles.wording_of(text))) is not none
+    matching.wording_of(text).is_empty()
+      or marks.row((quiz_id, i, matching.wording_of(text))) is not none
   }
 }
 

@@ -8,7 +8,7 @@ import ./hearings
 import ./mark { pile_key, PileKey, Points }
 import ./marking { PileId }
 import ./papers
-import ./piles
+import ./matching
 import ./results { Results }
 import ./rulings
 import ./stages
@@ -35,7 +35,7 @@ pub fn paper_is_saved_as_sent(
   proof_only(
     db.paper(id, student.id) is some(paper) and every i,
     answer in sent.answers {
-      paper.answer(i) == piles.without_zero_width_spaces(answer.text)
+      paper.answer(i) == matching.without_zero_width_spaces(answer.text)
     },
   )
 }
@@ -100,7 +100,7 @@ pub fn matching_answers_agree(ann: User, bo: User, db: State, id: Text, question
 
   hers = results_of(ann, db, id)?.answers.get(question) else return true
   his = results_of(bo, db, id)?.answers.get(question) else return true
-  if piles.wording_of(hers.text) != piles.wording_of(his.text) { return true }
+  if matching.wording_of(hers.text) != matching.wording_of(his.text) { return true }
   hers.points == his.points and hers.comment == his.comment and hers.rulings == his.rulings
 }
 
@@ -135,7 +135,7 @@ pub fn desk_agrees_with_student(
 
   desk = marking.desk(teacher, db, id) catch _ { return true }
   answer = results_of(student, db, id)?.answers.get(question) else return true
-  wording = piles.wording_of(answer.text)
+  wording = matching.wording_of(answer.text)
   if wording.is_empty() { return answer.points == 0 }
   shown = desk.questions.get(question) else return false
   prove db.wrote(student.id, (id, question, wording))
@@ -178,8 +178,8 @@ spec fn is_told(
   was = before else return true
   now = after else return false
   now.answers.size == was.answers.size and every i, answer in now.answers {
-    if db.is_one_pile(pile, (id, i, piles.wording_of(answer.text)))
-        and not piles.wording_of(answer.text).is_empty() {
+    if db.is_one_pile(pile, (id, i, matching.wording_of(answer.text)))
+        and not matching.wording_of(answer.text).is_empty() {
       answer.points == points
         and answer.rulings.size == was.answers[i].rulings.size + 1
         and answer.rulings.last() is some(ruling)
@@ -258,7 +258,7 @@ pub fn full_marks_reaches_just_those_below(
   }
 
   now = results_of(student, db, id)?.answers.get(position) else return proof_only(false)
-  is_blank = piles.wording_of(was.text).is_empty()
+  is_blank = matching.wording_of(was.text).is_empty()
   if position != question or is_blank or was.points >= was.question.worth {
     return proof_only(
       now.points == was.points and now.comment == was.comment and now.rulings == was.rulings

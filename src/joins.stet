@@ -156,7 +156,7 @@ fn check_can_join(db: State, taught: TaughtQuiz, seen: Seen<List<Picked>>) {
   }
 
   seen.check_unchanged(picked.map(pile => as_it_is(db, pile.id)), message: changed_since)
-  matched = access.piles_of(db, taught, question)
+  matched = access.answers_by_wording(db, taught, question)
   for pile in picked {
     marking.check_has_answers(db.parts_of(pile.id.key()), matched)
   }

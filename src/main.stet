@@ -25,7 +25,7 @@ claim never uses private_rows.read_as except [
   access.own_paper,
   access.is_caller_in_pile,
   access.fits_quiz,
-  access.piles_of,
+  access.answers_by_wording,
   access.total_of,
   access.is_fully_marked,
 ]

@@ -1,5 +1,5 @@
 // A pile's mark, as it's saved.
-import ./piles
+import ./matching
 import ./texts { Comment, Reason }
 
 // A quiz's id, a question's position and a wording. A mark is saved under this, and not with any
@@ -9,7 +9,7 @@ pub type PileKey = (Text, Int, Text)
 
 // Returns none for a blank answer.
 pub fn pile_key(quiz_id: Str, question: Int, answer: Str) -> PileKey? {
-  wording = piles.wording_of(answer)
+  wording = matching.wording_of(answer)
   if wording.is_empty() { none } else { (quiz_id, question, wording) }
 }
 

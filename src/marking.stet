@@ -3,7 +3,7 @@ import calls { Edit }
 import server/backend { User }
 import ./access { TaughtQuiz }
 import ./mark { Mark, PileKey, Points }
-import ./piles { Pile }
+import ./matching { Part }
 import ./quiz { Question, Quiz, Stage }
 import ./rulings { ShownRuling }
 import ./stages
@@ -16,7 +16,7 @@ pub fn PileId.key(self) -> PileKey { (@quiz_id, @question, @wording) }
 
 // The answers in a pile that have one wording. After a reopening, a joined pile may have a part
 // with none, which is spelled as its wording.
-pub data Part {
+pub data ShownPart {
   wording: Text,
   size: Int,
   spellings: List<Text>,
@@ -31,7 +31,7 @@ pub data ShownPile {
   is_model_answer: Bool,
   points: Points?,
   has_open_appeal: Bool,
-  parts: List<Part>,
+  parts: List<ShownPart>,
 }
 
 pub fn ShownPile.has_wording(self, wording: Str) -> Bool {
@@ -77,8 +77,8 @@ pub fn question_piles(db: State, taught: TaughtQuiz, position: Int) -> QuestionP
   claim is_largest_first(result.piles)
 
   question = taught.quiz.content.questions[position]
-  model_wording = piles.wording_of(piles.without_zero_width_spaces(question.model_answer))
-  matched = access.piles_of(db, taught, position)
+  model_wording = matching.wording_of(matching.without_zero_width_spaces(question.model_answer))
+  matched = access.answers_by_wording(db, taught, position)
   firsts = first_parts(db, taught.id, position, matched)
   unsorted = firsts.map(first => shown_pile(db, first, matched, model_wording))
   prove every pile in unsorted { is_true_to(db, taught.id, position, pile) }
@@ -93,16 +93,16 @@ fn moves(pile: ShownPile) -> Int {
 }
 
 // The first part of each pile that has any of these answers.
-fn first_parts(db: State, quiz_id: Str, question: Int, matched: [Pile]) -> List<PileKey> {
+fn first_parts(db: State, quiz_id: Str, question: Int, matched: [Part]) -> List<PileKey> {
   claim every first in result {
-    any pile in matched { db.is_one_pile((quiz_id, question, pile.wording), first) }
+    any part in matched { db.is_one_pile((quiz_id, question, part.wording), first) }
   }
 
-  claim every pile in matched {
-    any first in result { db.is_one_pile((quiz_id, question, pile.wording), first) }
+  claim every part in matched {
+    any first in result { db.is_one_pile((quiz_id, question, part.wording), first) }
   }
 
-  Set.of(matched.map(pile => db.parts_of((quiz_id, question, pile.wording))[0])).into_list()
+  Set.of(matched.map(part => db.parts_of((quiz_id, question, part.wording))[0])).into_list()
 }
 
 fn largest_first(take shown: List<ShownPile>) -> List<ShownPile> {
@@ -113,7 +113,7 @@ fn largest_first(take shown: List<ShownPile>) -> List<ShownPile> {
   shown
 }
 
-fn shown_pile(db: State, first: PileKey, matched: [Pile], model_wording: Str) -> ShownPile {
+fn shown_pile(db: State, first: PileKey, matched: [Part], model_wording: Str) -> ShownPile {
   claim result.id.key() == first and result.points == db.marks.row(first)?.points()
   claim every wording: Text {
     result.has_wording(wording) == db.is_one_pile(first, (first.0, first.1, wording))
@@ -121,8 +121,8 @@ fn shown_pile(db: State, first: PileKey, matched: [Pile], model_wording: Str) ->
 
   parts = db.parts_of(first).map(key => {
     mark = db.marks.get(key)
-    found = matched.first_where(pile => pile.wording == key.2)
-    Part {
+    found = matched.first_where(part => part.wording == key.2)
+    ShownPart {
       wording: key.2,
       size: found?.answers.size else 0,
       spellings: found?.spellings() else [key.2],
@@ -180,13 +180,13 @@ export mutation give(user: User, edit db: State, pile: PileId, points: Points) {
 
   taught = access.taught_quiz(db, user, pile.quiz_id)
   stages.check_is_marking(taught.quiz)
-  check_has_answers(db.parts_of(pile.key()), access.piles_of(db, taught, pile.question))
+  check_has_answers(db.parts_of(pile.key()), access.answers_by_wording(db, taught, pile.question))
   check_points(taught.quiz, pile.question, points)
   comment = db.marks.get(pile.key())?.comment else ""
   db.set_mark(pile.key(), Mark { given: points, comment })
 }
 
-pub fn check_has_answers(parts: [PileKey], matched: [Pile]) {
+pub fn check_has_answers(parts: [PileKey], matched: [Part]) {
   if not matched.any(it => parts.any(part => part.2 == it.wording)) {
     fail calls.invalid("Nobody's answer is in that pile any more.")
   }
@@ -205,7 +205,7 @@ export mutation give_rest_zero(
 
   taught = access.taught_quiz(db, user, id)
   stages.check_is_marking(taught.quiz)
-  for pile in access.piles_of(db, taught, question) {
+  for matched in access.answers_by_wording(db, taught, question) {
     invariant only_zeroes(old db, db, id, question, wordings)
     invariant every a: PileKey, b: PileKey {
       if db.is_one_pile(a, b) and not identical(db.marks.row(a), (old db).marks.row(a)) {
@@ -213,10 +213,10 @@ export mutation give_rest_zero(
       }
     }
 
-    key: PileKey = (id, question, pile.wording)
-    parts = db.parts_of(key)
+    pile: PileKey = (id, question, matched.wording)
+    parts = db.parts_of(pile)
     if parts.any(part => wordings.has(part.2)) and not parts.any(part => db.marks.has(part)) {
-      db.set_mark(key, Mark { given: 0 })
+      db.set_mark(pile, Mark { given: 0 })
     }
   }
 }

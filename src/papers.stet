@@ -3,7 +3,7 @@ import calls { Edit }
 import server/backend { Tx, User }
 import server/private_rows { Private }
 import ./access { AttendedQuiz }
-import ./piles
+import ./matching
 import ./quiz { Stage }
 import ./results { Results }
 import ./state { Paper, State }
@@ -88,7 +88,7 @@ export mutation hand_in(
     fail calls.invalid("Those answers don't match this quiz's questions.")
   }
 
-  answers = sheet.answers.map(it => AnswerText(piles.without_zero_width_spaces(it.text)))
+  answers = sheet.answers.map(it => AnswerText(matching.without_zero_width_spaces(it.text)))
   db.papers.put((id, user.id), Private(user.id, Paper { answers, handed_in: tx.now }))
   saved_sheet(db, attended)
 }

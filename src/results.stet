@@ -2,7 +2,7 @@
 import ./access { AttendedQuiz }
 import ./appeals { Standing }
 import ./mark { Mark, pile_key }
-import ./piles
+import ./matching
 import ./quiz { Question }
 import ./rulings { ShownRuling }
 import ./state { State }
@@ -35,8 +35,9 @@ pub fn own(db: State, attended: AttendedQuiz) -> Results? {
   // An answer is shown the mark that's saved under its wording, whoever wrote it.
   claim if result is some(results) {
     every i, answer in results.answers {
-      piles.wording_of(answer.text).is_empty()
-        or db.marks.row((attended.id, i, piles.wording_of(answer.text)))?.points() == answer.points
+      matching.wording_of(answer.text).is_empty()
+        or db.marks.row((attended.id, i, matching.wording_of(answer.text)))?.points()
+          == answer.points
     }
   }
 

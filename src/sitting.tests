@@ -9,7 +9,7 @@ import ./hearings
 import ./joins { Picked }
 import ./marking { Desk, ShownPile }
 import ./papers { OwnPaper }
-import ./piles
+import ./matching
 import ./quiz { Content }
 import ./results { MarkedAnswer }
 import ./rulings
@@ -53,7 +53,7 @@ pub fn Sitting.piles(self, question: Int = 0) -> List<ShownPile> {
 }
 
 pub fn Sitting.pile(self, answer: Str, question: Int = 0) -> ShownPile {
-  @piles(question).first_where(it => it.has_wording(piles.wording_of(answer)))
+  @piles(question).first_where(it => it.has_wording(matching.wording_of(answer)))
     else panic("no pile has {answer}")
 }
 
@@ -113,7 +113,7 @@ pub fn Sitting.join_released(self, picked: [Str], reason: Text? = none) {
 }
 
 pub fn Sitting.separate(self, answer: Str) {
-  @tess.send(Server.joins.separate(Seen.of(as_seen(@pile(answer))), piles.wording_of(answer)))
+  @tess.send(Server.joins.separate(Seen.of(as_seen(@pile(answer))), matching.wording_of(answer)))
 }
 
 // ## Appeals and rulings

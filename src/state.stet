@@ -6,7 +6,7 @@ import server/saved_state
 import server/store
 import ./appeal { Appeal, AppealIndexes }
 import ./mark { Mark, PileKey, pile_key, Ruling }
-import ./piles
+import ./matching
 import ./quiz { Quiz }
 import ./roles { Role }
 import ./rules
@@ -106,12 +106,12 @@ pub spec fn State.wrote(self, student_id: Str, part: PileKey) -> Bool {
   (quiz_id, question, wording) = part
   @paper(quiz_id, student_id) is some(paper)
     and not wording.is_empty()
-    and piles.wording_of(paper.answer(question)) == wording
+    and matching.wording_of(paper.answer(question)) == wording
 }
 
 // This gives an unmarked pile 0, where `mark_for` panics.
 pub spec fn State.saved_mark(self, quiz_id: Str, question: Int, answer: Str) -> Mark {
-  wording = piles.wording_of(answer)
+  wording = matching.wording_of(answer)
   if wording.is_empty() { return Mark { given: 0 } }
   @marks.row((quiz_id, question, wording)) else Mark { given: 0 }
 }

@@ -1,10 +1,12 @@
 // What the page works out from a pile's parts, of which a joined pile has several.
 import ../../src/joins { Picked }
-import ../../src/marking { Part, ShownPile }
+import ../../src/marking { ShownPart, ShownPile }
 import ../../src/rulings { ShownRuling }
 import ./wording
 
-pub fn largest_first(pile: ShownPile) -> List<Part> { pile.parts.sorted_by(part => -part.size) }
+pub fn largest_first(pile: ShownPile) -> List<ShownPart> {
+  pile.parts.sorted_by(part => -part.size)
+}
 
 pub fn name(pile: ShownPile) -> Text { largest_first(pile)[0].spellings[0] }
 
@@ -22,7 +24,7 @@ pub fn history(pile: ShownPile) -> List<ShownRuling> {
 }
 
 // Says which parts have a comment or a ruling. It's none unless the pile is joined.
-pub fn audience(pile: ShownPile, has_it: fn(Part) -> Bool) -> Text? {
+pub fn audience(pile: ShownPile, has_it: fn(ShownPart) -> Bool) -> Text? {
   if pile.parts.size == 1 { return none }
   names = largest_first(pile).filter(has_it).map(part => part.spellings[0])
   if names.size == pile.parts.size { "For the whole pile" } else { "For {wording.quoted(names)}" }

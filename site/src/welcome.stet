@@ -1,6 +1,6 @@
 // What a visitor sees in place of any screen.
 import icons { Icon }
-import ../../src/marking { Part, PileId, ShownPile }
+import ../../src/marking { ShownPart, PileId, ShownPile }
 import ./credit { Credit, Score }
 import ./pile_row { PileFace }
 import ./sign_in { SignInForm }
@@ -27,7 +27,7 @@ view ExamplePile(size: Int, spellings: List<Text>, points: Int) {
     is_model_answer: false,
     points: none,
     has_open_appeal: false,
-    parts: [Part { wording: "", size, spellings, comment: "", rulings: [] }],
+    parts: [ShownPart { wording: "", size, spellings, comment: "", rulings: [] }],
   }
 
   <div class="card example credit-{Credit(points, 2).name}" aria-hidden="true">

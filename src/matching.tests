@@ -28,8 +28,8 @@ test "an answer looks the same without its zero-width spaces" {
 }
 
 test "the largest pile is first, ties are alphabetical, and blanks are left out" {
-  piles = gather(["Water", "oxygen", "", "air", " Oxygen ", "\u{a0}", "oxygen", "Oxygen", "oxygen"])
-  expect piles.map(pile => "{pile.answers.size} {pile.spellings().join("|")}")
+  parts = gather(["Water", "oxygen", "", "air", " Oxygen ", "\u{a0}", "oxygen", "Oxygen", "oxygen"])
+  expect parts.map(part => "{part.answers.size} {part.spellings().join("|")}")
     == ["5 oxygen|Oxygen", "1 air", "1 Water"]
   expect gather([]).is_empty()
 }
@@ -45,12 +45,12 @@ fn Typed.text(self) -> Text {
 
 test "each pile has just the answers that meant the same, in any order" (typed: List<Typed>) {
   answers = typed.map(it => it.text())
-  piles = gather(answers)
-  expect piles == gather(answers.reversed())
-  expect piles.size == Meant.all.count(meant => typed.any(it => it.meant == meant))
-  for pile in piles {
-    expect pile.answers
-      == typed.filter(it => it.meant.name == pile.wording).map(it => it.text()).sorted()
+  parts = gather(answers)
+  expect parts == gather(answers.reversed())
+  expect parts.size == Meant.all.count(meant => typed.any(it => it.meant == meant))
+  for part in parts {
+    expect part.answers
+      == typed.filter(it => it.meant.name == part.wording).map(it => it.text()).sorted()
   }
 }
 
@@ -96,18 +96,18 @@ fn Written.meaning(self) -> List<(Symbol, Bool)> {
 }
 
 test "two answers share a pile just when they mean the same" (class: List<Written>) {
-  piles = gather(class.map(it => it.text()))
+  parts = gather(class.map(it => it.text()))
   for a in class {
-    home = piles.first_where(pile => pile.answers.has(a.text()))
+    home = parts.first_where(part => part.answers.has(a.text()))
     expect (home is none) == a.strokes.is_empty()
-    if home is some(pile) {
-      expect pile.answers
+    if home is some(part) {
+      expect part.answers
         == class.filter(b => b.meaning() == a.meaning()).map(b => b.text()).sorted()
     }
   }
 
-  expect piles == piles.sorted_by(pile => (-pile.answers.size, pile.wording[..]))
-  expect piles == gather(class.reversed().map(it => it.text()))
+  expect parts == parts.sorted_by(part => (-part.answers.size, part.wording[..]))
+  expect parts == gather(class.reversed().map(it => it.text()))
 }
 
 test "every pair of symbols matches itself across any gap, unless both are digits" {

@@ -1,4 +1,4 @@
-// Which answers match, and gathering them into piles.
+// Which answers match, and gathering those that do.
 import unicode
 
 // Two answers match if they have the same wording, which is what's left without their capitals and
@@ -36,27 +36,28 @@ pub fn without_zero_width_spaces(answer: Str) -> Text {
   kept
 }
 
-pub data Pile { wording: Text, answers: List<Text> }
+// The answers that have one wording. A pile is one part, or several that a teacher has joined.
+pub data Part { wording: Text, answers: List<Text> }
 
-// Blank answers are in no pile. The result doesn't depend on the order of the answers, which could
+// Blank answers are in no part. The result doesn't depend on the order of the answers, which could
 // give away who wrote them.
-pub fn gather(answers: [Text]) -> List<Pile> {
+pub fn gather(answers: [Text]) -> List<Part> {
   claim every i in 1..result.size { result[i - 1].answers.size >= result[i].answers.size }
 
-  // Each answer that isn't blank has a pile, and only one.
+  // Each answer that isn't blank has a part, and only one.
   claim every answer in answers {
-    wording_of(answer).is_empty() or any pile in result { pile.wording == wording_of(answer) }
+    wording_of(answer).is_empty() or any part in result { part.wording == wording_of(answer) }
   }
 
   claim every i, a in result {
     every j, b in result { i == j or a.wording != b.wording }
   }
 
-  // A pile has all the answers with its wording, and no others.
-  claim every pile in result {
-    not pile.wording.is_empty()
-      and not pile.answers.is_empty()
-      and is_permutation(pile.answers, answers.filter(it => wording_of(it) == pile.wording))
+  // A part has all the answers with its wording, and no others.
+  claim every part in result {
+    not part.wording.is_empty()
+      and not part.answers.is_empty()
+      and is_permutation(part.answers, answers.filter(it => wording_of(it) == part.wording))
   }
 
   in_order = answers.sorted()
@@ -66,10 +67,10 @@ pub fn gather(answers: [Text]) -> List<Pile> {
       wording_of(done).is_empty() or by_wording.has(wording_of(done))
     }
 
-    invariant every key, matching in by_wording {
+    invariant every key, alike in by_wording {
       not key.is_empty()
-        and not matching.is_empty()
-        and matching == in_order[..at].filter(it => wording_of(it) == key)
+        and not alike.is_empty()
+        and alike == in_order[..at].filter(it => wording_of(it) == key)
     }
 
     wording = wording_of(answer)
@@ -84,32 +85,32 @@ pub fn gather(answers: [Text]) -> List<Pile> {
     wording_of(answer).is_empty() or by_wording.has(wording_of(answer))
   }
 
-  var piles = by_wording.map((wording, matching) => Pile { wording, answers: matching })
+  var parts = by_wording.map((wording, alike) => Part { wording, answers: alike })
   prove every key, _ in by_wording {
-    any pile in piles { pile.wording == key }
+    any part in parts { part.wording == key }
   }
 
-  prove every pile in piles {
-    is_permutation(pile.answers, answers.filter(it => wording_of(it) == pile.wording))
+  prove every part in parts {
+    is_permutation(part.answers, answers.filter(it => wording_of(it) == part.wording))
   } by {
-    permutation_filter(in_order, answers, it => wording_of(it) == pile.wording)
+    permutation_filter(in_order, answers, it => wording_of(it) == part.wording)
   }
 
-  piles.sort_by(pile => pile.wording[..])
+  parts.sort_by(part => part.wording[..])
   prove every key, _ in by_wording {
-    any pile in piles { pile.wording == key }
+    any part in parts { part.wording == key }
   }
 
-  piles.sort_by(pile => -pile.answers.size)
+  parts.sort_by(part => -part.answers.size)
   prove every key, _ in by_wording {
-    any pile in piles { pile.wording == key }
+    any part in parts { part.wording == key }
   }
 
-  piles
+  parts
 }
 
-// The different ways in which the pile's answers were typed, from the most common to the least.
-pub fn Pile.spellings(self) -> List<Text> {
+// The different ways in which the part's answers were typed, from the most common to the least.
+pub fn Part.spellings(self) -> List<Text> {
   var counts = Map<Text, Int>()
   for answer in @answers {
     counts.get_or_insert(unicode.words(answer).join(" "), 0) += 1
