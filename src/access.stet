@@ -6,7 +6,7 @@ import server/private_rows { Private }
 import server/saved_state { Tx }
 import server/store
 import ./appeal { Appeal }
-import ./mark { Mark, PileKey, pile_key }
+import ./mark { Mark, PartKey, part_key }
 import ./matching { Part }
 import ./quiz { Quiz }
 import ./roles { Role }
@@ -115,11 +115,11 @@ pub fn own_paper(db: State, attended: AttendedQuiz) -> Paper? {
   stored.read(private_rows.read_as(attended.student_id))
 }
 
-pub fn is_caller_in_pile(db: State, tx: Tx, pile: PileKey) -> Bool {
-  (quiz_id, question, _) = pile
+pub fn did_caller_write(db: State, tx: Tx, part: PartKey) -> Bool {
+  (quiz_id, question, _) = part
   stored = db.papers.get((quiz_id, tx.user_id)) else return false
   paper = stored.read(private_rows.read_as(tx.user_id)) else return false
-  pile_key(quiz_id, question, paper.answer(question)) == pile
+  part_key(quiz_id, question, paper.answer(question)) == part
 }
 
 // This tells nothing about the answers.
@@ -175,7 +175,7 @@ pub fn total_of(db: State, taught: TaughtQuiz, student_id: Str) -> Int? {
 // This reads every paper of the quiz, but tells nothing about any one of them.
 pub fn is_fully_marked(
   papers: store.Table<PaperKey, Private<Paper>>,
-  marks: store.Table<PileKey, Mark>,
+  marks: store.Table<PartKey, Mark>,
   quiz_id: Str,
 ) -> Bool {
   claim result == every student_id: Text {
@@ -192,18 +192,18 @@ pub fn is_fully_marked(
   })
 }
 
-spec fn has_every_mark(paper: Paper, marks: store.Table<PileKey, Mark>, quiz_id: Str) -> Bool {
+spec fn has_every_mark(paper: Paper, marks: store.Table<PartKey, Mark>, quiz_id: Str) -> Bool {
   every i, text in paper.answers {
     matching.wording_of(text).is_empty()
       or marks.row((quiz_id, i, matching.wording_of(text))) is not none
   }
 }
 
-fn is_marked(paper: Paper, marks: store.Table<PileKey, Mark>, quiz_id: Str) -> Bool {
+fn is_marked(paper: Paper, marks: store.Table<PartKey, Mark>, quiz_id: Str) -> Bool {
   claim result == has_every_mark(paper, marks, quiz_id)
 
   for question, answer in paper.answers {
-    if pile_key(quiz_id, question, answer) is some(key) and not marks.has(key) { return false }
+    if part_key(quiz_id, question, answer) is some(key) and not marks.has(key) { return false }
   }
 
   true
@@ -211,22 +211,22 @@ fn is_marked(paper: Paper, marks: store.Table<PileKey, Mark>, quiz_id: Str) -> B
 
 // ## Appeals
 
-pub fn own_appeal(db: State, attended: AttendedQuiz, pile: PileKey) -> Appeal? {
+pub fn own_appeal(db: State, attended: AttendedQuiz, part: PartKey) -> Appeal? {
   claim if result is some(appeal) { appeal.is_by(attended.student_id) }
 
   claim if result is some(appeal) {
-    appeal.pile == pile and any id: Text { db.appeals.row(id) == appeal }
+    appeal.part == part and any id: Text { db.appeals.row(id) == appeal }
   }
 
   claim every id: Text {
     if db.appeals.row(id) is some(appeal)
-        and appeal.pile == pile
+        and appeal.part == part
         and appeal.is_by(attended.student_id) {
       result is not none
     }
   }
 
-  ids = db.appeals.all_with_key(it => it.pile, pile).keys()
+  ids = db.appeals.all_with_key(it => it.part, part).keys()
   own_id = try ids.first_where(id => db.appeals.get(id)?.is_by(attended.student_id) == true)
   db.appeals.get(own_id)
 }

@@ -5,7 +5,7 @@ import server/backend { Tx, User }
 import ./access
 import ./gradebook
 import ./hearings
-import ./mark { pile_key, PileKey, Points }
+import ./mark { part_key, PileKey, Points }
 import ./marking { PileId }
 import ./papers
 import ./matching
@@ -117,8 +117,8 @@ pub fn joined_answers_agree(
 
   hers = results_of(ann, db, id)?.answers.get(question) else return proof_only(true)
   his = results_of(bo, db, id)?.answers.get(question) else return proof_only(true)
-  one = pile_key(id, question, hers.text) else return proof_only(true)
-  other = pile_key(id, question, his.text) else return proof_only(true)
+  one = part_key(id, question, hers.text) else return proof_only(true)
+  other = part_key(id, question, his.text) else return proof_only(true)
   proof_only(not db.is_one_pile(one, other) or hers.points == his.points)
 }
 
@@ -204,7 +204,7 @@ pub fn appeal_reaches_just_its_pile(
 ) -> ProofOnly<Bool> fails nothing {
   claim result
 
-  pile = db.appeals.get(appeal_id)?.pile else return proof_only(true)
+  pile: PileKey = db.appeals.get(appeal_id)?.part else return proof_only(true)
   before = results_of(student, db, id)
   hearings.decide(teacher, edit db, edit tx, appeal_id, points, reason) catch _ {
     return proof_only(true)

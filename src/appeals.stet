@@ -3,7 +3,7 @@ import calls { Seen }
 import server/backend { Tx, User }
 import ./access { AttendedQuiz }
 import ./appeal { Appeal }
-import ./mark { PileKey, pile_key }
+import ./mark { PartKey, part_key }
 import ./state { State }
 import ./texts { Reason }
 
@@ -11,13 +11,13 @@ import ./texts { Reason }
 // argument.
 pub type Standing = may_appeal | full_marks | already_open | waiting(Text) | heard(Text)
 
-pub fn standing(db: State, attended: AttendedQuiz, pile: PileKey, points: Int) -> Standing {
-  if access.own_appeal(db, attended, pile) is some(own) {
+pub fn standing(db: State, attended: AttendedQuiz, part: PartKey, points: Int) -> Standing {
+  if access.own_appeal(db, attended, part) is some(own) {
     return if own.is_open() { :waiting(own.argument) } else { :heard(own.argument) }
   }
 
-  if db.has_open_appeal(pile) { return :already_open }
-  if points >= attended.quiz.worth(pile.1) { :full_marks } else { :may_appeal }
+  if db.has_open_appeal(part) { return :already_open }
+  if points >= attended.quiz.worth(part.1) { :full_marks } else { :may_appeal }
 }
 
 table refusal(standing: Standing) -> Str? {
@@ -43,11 +43,11 @@ export mutation file(
   }
 
   paper = access.own_paper(db, attended) else fail calls.invalid("You didn't hand this quiz in.")
-  pile = pile_key(id, question, paper.answer(question))
+  part = part_key(id, question, paper.answer(question))
     else fail calls.invalid("A blank answer can't be appealed.")
 
   points = db.mark_for(id, question, paper.answer(question)).points()
-  if refusal(standing(db, attended, pile, points)) is some(reason) { fail calls.invalid(reason) }
+  if refusal(standing(db, attended, part, points)) is some(reason) { fail calls.invalid(reason) }
   seen.check_unchanged(points)
-  db.appeals.insert(tx.new_id(), Appeal(user.id, pile, argument))
+  db.appeals.insert(tx.new_id(), Appeal(user.id, part, argument))
 }

@@ -22,7 +22,7 @@ export query list(user: User, db: State, id: Text) -> List<Hearing> {
   taught = access.taught_quiz(db, user, id)
   questions = marking.all_piles(db, taught)
   access.appeals_of(db, taught).map(((appeal_id, appeal)) => {
-    (_, position, wording) = appeal.pile
+    (_, position, wording) = appeal.part
     Hearing {
       id: appeal_id,
       question: questions[position].question,
@@ -46,11 +46,11 @@ export mutation decide(
   (taught, appeal) = access.taught_appeal(db, user, id)
   if not appeal.is_open() { fail calls.invalid("You've already ruled on this appeal.") }
   if taught.quiz.stage != :released { panic("an appeal comes after the release") }
-  mark = db.released_mark(appeal.pile)
-  marking.check_points(taught.quiz, appeal.pile.1, points)
+  mark = db.released_mark(appeal.part)
+  marking.check_points(taught.quiz, appeal.part.1, points)
   if points < mark.points() { fail calls.invalid("An appeal can't lower a mark.") }
 
   ruling = Ruling { cause: :appeal, from: mark.points(), to: points, reason, at: tx.now }
-  db.rule_on(appeal.pile, ruling)
+  db.rule_on(appeal.part, ruling)
   db.appeals.put(id, appeal.closed_by(ruling))
 }

@@ -2,7 +2,7 @@
 import calls { Seen }
 import server/backend { Tx, User }
 import ./access { TaughtQuiz }
-import ./mark { Mark, PileKey, Points }
+import ./mark { Mark, PartKey, PileKey, Points }
 import ./marking { PileId }
 import ./rulings
 import ./stages
@@ -27,7 +27,7 @@ export mutation before_release(
   claim if succeeds { takes_one_of_their_marks(old db, db, seen.value) }
 
   // A mark that was given only changes if the teacher chose another.
-  claim every part: PileKey {
+  claim every part: PartKey {
     if succeeds and was_picked(old db, seen.value, part) and (old db).marks.row(part) is some(was) {
       db.marks.row(part)?.points() == (points else was.points())
     }
@@ -39,7 +39,7 @@ export mutation before_release(
   pile = unite(edit db, seen.value, Join { id: tx.new_id() })
   marks = db.parts_of(pile).filter_map(part => db.marks.get(part))
   all_points = marks.map(mark => mark.points())
-  prove every part: PileKey {
+  prove every part: PartKey {
     if db.is_one_pile(pile, part) and db.marks.row(part) is some(was) {
       all_points.has(was.points())
     }
@@ -81,7 +81,7 @@ export mutation after_release(
   claim if succeeds { takes_one_of_their_marks(old db, db, seen.value) }
 
   // No mark is lowered, and nobody loses a comment or a ruling, or gets another wording's.
-  claim every part: PileKey {
+  claim every part: PartKey {
     if succeeds and (old db).marks.row(part) is some(was) {
       db.marks.row(part) is some(now) and (now == was or rulings.is_raised(was, now, reason))
     }
@@ -109,7 +109,7 @@ export mutation after_release(
     rulings.raise(edit db, pile, highest, why, tx.now)
   }
 
-  prove every part: PileKey {
+  prove every part: PartKey {
     if db.is_one_pile(pile, part) { db.marks.row(part)?.points() == highest }
   }
 }
@@ -119,8 +119,8 @@ export mutation separate(user: User, edit db: State, seen: Seen<Picked>, wording
   claim identical(db.marks, (old db).marks) and identical(db.appeals, (old db).appeals)
 
   // That wording is left by itself, and all the others are joined just as they were.
-  spec leaver = PileId { ..seen.value.id, wording }.key()
-  claim every a: PileKey, b: PileKey {
+  spec leaver = seen.value.id.part(wording)
+  claim every a: PartKey, b: PartKey {
     if succeeds and a != b {
       db.is_one_pile(a, b) == ((old db).is_one_pile(a, b) and a != leaver and b != leaver)
     }
@@ -130,7 +130,7 @@ export mutation separate(user: User, edit db: State, seen: Seen<Picked>, wording
   quiz = access.taught_quiz(db, user, pile.quiz_id).quiz
   if quiz.stage != :released { stages.check_is_marking(quiz) }
   seen.check_unchanged(as_it_is(db, pile), message: changed_since)
-  (parts, part) = (db.parts_of(pile.key()), PileId { ..pile, wording }.key())
+  (parts, part) = (db.parts_of(pile.key()), pile.part(wording))
   if parts.size < 2 or not parts.has(part) {
     fail calls.invalid("Only a wording that was joined can be separated.")
   }
@@ -184,7 +184,7 @@ fn unite(edit db: State, picked: [Picked], join: Join) -> PileKey {
     result == picked[0].id.key() and joins_just(old db, db, picked)
   }
 
-  claim every part: PileKey {
+  claim every part: PartKey {
     if succeeds {
       db.is_one_pile(result, part) == was_picked(old db, picked, part)
     }
@@ -193,13 +193,13 @@ fn unite(edit db: State, picked: [Picked], join: Join) -> PileKey {
   first = picked[0].id.key()
   if db.joins.count_by(it => it.pile, (first.0, first.1, join.id)) > 0 { panic("the id is new") }
   parts = picked.flat_map(pile => db.parts_of(pile.id.key()))
-  prove every key: PileKey { parts.has(key) == was_picked(db, picked, key) }
-  prove every key: PileKey {
+  prove every key: PartKey { parts.has(key) == was_picked(db, picked, key) }
+  prove every key: PartKey {
     if key.0 == first.0 and key.1 == first.1 { db.joins.row(key) != join }
   }
 
   for done, part in parts {
-    invariant every key: PileKey {
+    invariant every key: PartKey {
       identical(
         db.joins.row(key),
         if parts[..done].has(key) { some(join) } else { (old db).joins.row(key) },
@@ -224,25 +224,25 @@ spec fn is_one_question(picked: [Picked]) -> Bool {
   }
 }
 
-spec fn was_picked(before: State, picked: [Picked], part: PileKey) -> Bool {
+spec fn was_picked(before: State, picked: [Picked], part: PartKey) -> Bool {
   any pile in picked { before.is_one_pile(pile.id.key(), part) }
 }
 
 // The picked piles are now one. No other pile's wordings or marks have changed, and no appeal.
 spec fn joins_just(before: State, after: State, picked: [Picked]) -> Bool {
-  keeps_the_rest = every part: PileKey {
+  keeps_the_rest = every part: PartKey {
     was_picked(before, picked, part)
       or (identical(after.marks.row(part), before.marks.row(part))
         and identical(after.joins.row(part), before.joins.row(part)))
   }
 
-  has_one_appeal_at_most = every a: PileKey, b: PileKey {
+  has_one_appeal_at_most = every a: PartKey, b: PartKey {
     if was_picked(before, picked, a) and was_picked(before, picked, b) and a != b {
       not (after.is_part_appealed(a) and after.is_part_appealed(b))
     }
   }
 
-  joins_no_others = every a: PileKey, b: PileKey {
+  joins_no_others = every a: PartKey, b: PartKey {
     after.is_one_pile(a, b)
       == (before.is_one_pile(a, b)
         or (was_picked(before, picked, a) and was_picked(before, picked, b)))
@@ -257,11 +257,11 @@ spec fn joins_just(before: State, after: State, picked: [Picked]) -> Bool {
 spec fn takes_one_of_their_marks(before: State, after: State, picked: [Picked]) -> Bool {
   first = picked.first() else return false
   points = after.marks.row(first.id.key())?.points()
-  is_shared = every part: PileKey {
+  is_shared = every part: PartKey {
     if was_picked(before, picked, part) { after.marks.row(part)?.points() == points }
   }
 
-  is_shared and any source: PileKey {
+  is_shared and any source: PartKey {
     was_picked(before, picked, source) and before.marks.row(source)?.points() == points
   }
 }

@@ -23,7 +23,7 @@ import ./state { database }
 // Only these functions can look inside a student's paper.
 claim never uses private_rows.read_as except [
   access.own_paper,
-  access.is_caller_in_pile,
+  access.did_caller_write,
   access.fits_quiz,
   access.answers_by_wording,
   access.total_of,

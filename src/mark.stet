@@ -2,13 +2,15 @@
 import ./matching
 import ./texts { Comment, Reason }
 
-// A quiz's id, a question's position and a wording. A mark is saved under this, and not with any
-// student, so matching answers have no way to carry different marks. A joined pile has one of these
-// for each of its parts, and any of them finds the rest (`State.parts_of`).
-pub type PileKey = (Text, Int, Text)
+// One wording of a question, by the quiz's id, the question's position and that wording. A mark is
+// saved under this, and not with any student, so matching answers can't carry different marks.
+pub type PartKey = (Text, Int, Text)
+
+// A whole pile, by the key of any one of its parts. `State.parts_of` finds the rest.
+pub type PileKey = PartKey
 
 // Returns none for a blank answer.
-pub fn pile_key(quiz_id: Str, question: Int, answer: Str) -> PileKey? {
+pub fn part_key(quiz_id: Str, question: Int, answer: Str) -> PartKey? {
   wording = matching.wording_of(answer)
   if wording.is_empty() { none } else { (quiz_id, question, wording) }
 }

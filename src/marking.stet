@@ -2,7 +2,7 @@
 import calls { Edit }
 import server/backend { User }
 import ./access { TaughtQuiz }
-import ./mark { Mark, PileKey, Points }
+import ./mark { Mark, PartKey, PileKey, Points }
 import ./matching { Part }
 import ./quiz { Question, Quiz, Stage }
 import ./rulings { ShownRuling }
@@ -10,9 +10,11 @@ import ./stages
 import ./state { State }
 import ./texts { Comment }
 
+// The page's form of a PileKey.
 pub data PileId { quiz_id: Text, question: Int, wording: Text }
 
 pub fn PileId.key(self) -> PileKey { (@quiz_id, @question, @wording) }
+pub fn PileId.part(self, wording: Str) -> PartKey { (@quiz_id, @question, wording) }
 
 // The answers in a pile that have one wording. After a reopening, a joined pile may have a part
 // with none, which is spelled as its wording.
@@ -93,7 +95,7 @@ fn moves(pile: ShownPile) -> Int {
 }
 
 // The first part of each pile that has any of these answers.
-fn first_parts(db: State, quiz_id: Str, question: Int, matched: [Part]) -> List<PileKey> {
+fn first_parts(db: State, quiz_id: Str, question: Int, matched: [Part]) -> List<PartKey> {
   claim every first in result {
     any part in matched { db.is_one_pile((quiz_id, question, part.wording), first) }
   }
@@ -113,7 +115,7 @@ fn largest_first(take shown: List<ShownPile>) -> List<ShownPile> {
   shown
 }
 
-fn shown_pile(db: State, first: PileKey, matched: [Part], model_wording: Str) -> ShownPile {
+fn shown_pile(db: State, first: PartKey, matched: [Part], model_wording: Str) -> ShownPile {
   claim result.id.key() == first and result.points == db.marks.row(first)?.points()
   claim every wording: Text {
     result.has_wording(wording) == db.is_one_pile(first, (first.0, first.1, wording))
@@ -150,7 +152,7 @@ pub spec fn is_true_to(db: State, quiz_id: Str, question: Int, pile: ShownPile) 
       pile.has_wording(wording)
         == db.is_one_pile((quiz_id, question, pile.id.wording), (quiz_id, question, wording))
     })
-    and any student_id: Text, part: PileKey {
+    and any student_id: Text, part: PartKey {
       db.wrote(student_id, part) and db.is_one_pile(part, (quiz_id, question, pile.id.wording))
     }
 }
@@ -170,11 +172,11 @@ spec fn is_largest_first(shown: [ShownPile]) -> Bool {
 }
 
 export mutation give(user: User, edit db: State, pile: PileId, points: Points) {
-  claim every part: PileKey {
+  claim every part: PartKey {
     if succeeds and db.is_one_pile(pile.key(), part) { db.marks.row(part)?.points() == points }
   }
 
-  claim every other: PileKey {
+  claim every other: PartKey {
     db.is_one_pile(pile.key(), other) or identical(db.marks.row(other), (old db).marks.row(other))
   }
 
@@ -186,7 +188,7 @@ export mutation give(user: User, edit db: State, pile: PileId, points: Points) {
   db.set_mark(pile.key(), Mark { given: points, comment })
 }
 
-pub fn check_has_answers(parts: [PileKey], matched: [Part]) {
+pub fn check_has_answers(parts: [PartKey], matched: [Part]) {
   if not matched.any(it => parts.any(part => part.2 == it.wording)) {
     fail calls.invalid("Nobody's answer is in that pile any more.")
   }
@@ -207,7 +209,7 @@ export mutation give_rest_zero(
   stages.check_is_marking(taught.quiz)
   for matched in access.answers_by_wording(db, taught, question) {
     invariant only_zeroes(old db, db, id, question, wordings)
-    invariant every a: PileKey, b: PileKey {
+    invariant every a: PartKey, b: PartKey {
       if db.is_one_pile(a, b) and not identical(db.marks.row(a), (old db).marks.row(a)) {
         db.marks.row(b) == Mark { given: 0 }
       }
@@ -223,11 +225,11 @@ export mutation give_rest_zero(
 
 // Each mark that has changed is for one of these piles, which had none, and now has 0.
 spec fn only_zeroes(before: State, after: State, id: Str, question: Int, wordings: [Text]) -> Bool {
-  every pile: PileKey {
-    identical(after.marks.row(pile), before.marks.row(pile))
-      or (wordings.any(wording => before.is_one_pile((id, question, wording), pile))
-        and before.marks.row(pile) is none
-        and after.marks.row(pile) == Mark { given: 0 })
+  every part: PartKey {
+    identical(after.marks.row(part), before.marks.row(part))
+      or (wordings.any(wording => before.is_one_pile((id, question, wording), part))
+        and before.marks.row(part) is none
+        and after.marks.row(part) == Mark { given: 0 })
   }
 }
 
@@ -237,7 +239,7 @@ export mutation set_comment(
   pile: PileId,
   change: Edit<Comment>,
 ) -> Comment {
-  claim every key: PileKey {
+  claim every key: PartKey {
     db.marks.row(key)?.points() == (old db).marks.row(key)?.points()
   }
 
@@ -245,11 +247,11 @@ export mutation set_comment(
   mark = db.marks.get(pile.key()) else fail calls.invalid("Give that pile a mark first.")
   comment = change.over(mark.comment)
   for part in db.parts_of(pile.key()) {
-    invariant every key: PileKey {
+    invariant every key: PartKey {
       db.marks.row(key)?.rulings == (old db).marks.row(key)?.rulings
     }
 
-    invariant every key: PileKey {
+    invariant every key: PartKey {
       key.0 == pile.quiz_id or identical(db.marks.row(key), (old db).marks.row(key))
     }
 

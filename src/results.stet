@@ -1,7 +1,7 @@
 // A student's own results. Nothing here depends on anyone else's paper.
 import ./access { AttendedQuiz }
 import ./appeals { Standing }
-import ./mark { Mark, pile_key }
+import ./mark { Mark, part_key }
 import ./matching
 import ./quiz { Question }
 import ./rulings { ShownRuling }
@@ -79,7 +79,7 @@ fn marked_answer(db: State, attended: AttendedQuiz, position: Int, text: Str) ->
     points: mark.points(),
     comment: mark.comment,
     rulings: mark.rulings.map(rulings.shown),
-    standing: pile_key(attended.id, position, text)
-      .map(pile => appeals.standing(db, attended, pile, mark.points())),
+    standing: part_key(attended.id, position, text)
+      .map(part => appeals.standing(db, attended, part, mark.points())),
   }
 }

@@ -1,7 +1,7 @@
 // What each rule in `State.rules` tests. They compare the State before a change with the one after.
 import server/saved_state { Tx }
 import ./access
-import ./mark { Cause, Mark, PileKey }
+import ./mark { Cause, Mark, PartKey, PileKey }
 import ./state { State }
 
 pub fn only_teacher_changes_class(before: State, after: State, user_id: Str) -> Bool {
@@ -89,11 +89,11 @@ pub fn join_is_allowed(before: State, after: State, user_id: Str) -> Bool {
 
 // This can be broken by a mark or by a join.
 pub fn pile_has_one_mark(before: State, after: State) -> Bool {
-  marks_agree = after.marks.all_changes(before.marks, (pile, old_mark, new_mark) => {
-    old_mark?.points() == new_mark?.points() or has_one_mark(after, pile)
+  marks_agree = after.marks.all_changes(before.marks, (part, old_mark, new_mark) => {
+    old_mark?.points() == new_mark?.points() or has_one_mark(after, part)
   })
 
-  joins_agree = after.joins.all_changes(before.joins, (pile, _, _) => has_one_mark(after, pile))
+  joins_agree = after.joins.all_changes(before.joins, (part, _, _) => has_one_mark(after, part))
   is_start = before.quizzes.size() == 0 and before.joins.size() == 0
   marks_agree and joins_agree and (not is_start or do_all_joins_agree(after))
 }
@@ -106,7 +106,7 @@ fn do_all_joins_agree(db: State) -> Bool {
 }
 
 fn has_one_mark(db: State, pile: PileKey) -> Bool {
-  claim result == every part: PileKey {
+  claim result == every part: PartKey {
     if db.is_one_pile(pile, part) { db.marks.row(part)?.points() == db.marks.row(pile)?.points() }
   }
 
@@ -139,12 +139,12 @@ pub fn one_open_appeal(before: State, after: State) -> Bool {
   after.appeals.all_changes(before.appeals, (_, _, new_appeal) => {
     appeal = new_appeal else return true
     if appeal.ruling is not none { return true }
-    after.appeals.count_by(it => it.open, appeal.pile) == 1
-      and not after.has_two_appealed_parts(appeal.pile)
+    after.appeals.count_by(it => it.open, appeal.part) == 1
+      and not after.has_two_appealed_parts(appeal.part)
   })
     and after.joins.all_changes(
       before.joins,
-      (pile, _, _) => not after.has_two_appealed_parts(pile),
+      (part, _, _) => not after.has_two_appealed_parts(part),
     )
 }
 
@@ -155,7 +155,7 @@ pub fn appeal_is_from_pile(before: State, after: State, tx: Tx) -> Bool {
     appeal.is_by(tx.user_id)
       and quiz.stage == :released
       and before.attends(tx.user_id, quiz.class_id)
-      and access.is_caller_in_pile(before, tx, appeal.pile)
+      and access.did_caller_write(before, tx, appeal.part)
   })
 }
 
@@ -170,7 +170,7 @@ pub fn appeal_starts_open(before: State, after: State) -> Bool {
 pub fn answer_is_appealed_once(before: State, after: State, user_id: Str) -> Bool {
   after.appeals.all_changes(before.appeals, (_, old_appeal, new_appeal) => {
     (none, some(appeal)) = (old_appeal, new_appeal) else return true
-    earlier = before.appeals.all_with_key(it => it.pile, appeal.pile).values()
+    earlier = before.appeals.all_with_key(it => it.part, appeal.part).values()
     not earlier.any(it => it.is_by(user_id))
   })
 }
@@ -179,7 +179,7 @@ pub fn appeal_ends_in_ruling(before: State, after: State) -> Bool {
   after.appeals.all_changes(before.appeals, (_, old_appeal, new_appeal) => {
     appeal = old_appeal else return true
     ruling = new_appeal?.ruling else return false
-    reaches_pile = before.parts_of(appeal.pile).all(part => {
+    reaches_pile = before.parts_of(appeal.part).all(part => {
       mark = before.marks.get(part) else return false
       after.marks.get(part) == mark.after(ruling) and ruling.to >= mark.points()
     })
@@ -189,16 +189,16 @@ pub fn appeal_ends_in_ruling(before: State, after: State) -> Bool {
 }
 
 pub fn correction_waits_for_appeal(before: State, after: State) -> Bool {
-  after.marks.all_changes(before.marks, (pile, old_mark, new_mark) => {
+  after.marks.all_changes(before.marks, (part, old_mark, new_mark) => {
     added_cause(old_mark, new_mark) != :correction
-      or not (before.has_open_appeal(pile) or after.has_open_appeal(pile))
+      or not (before.has_open_appeal(part) or after.has_open_appeal(part))
   })
 }
 
 pub fn ruling_on_appeal_closes_one(before: State, after: State) -> Bool {
-  after.marks.all_changes(before.marks, (pile, old_mark, new_mark) => {
+  after.marks.all_changes(before.marks, (key, old_mark, new_mark) => {
     if added_cause(old_mark, new_mark) != :appeal { return true }
-    before.parts_of(pile).any(part => {
+    before.parts_of(key).any(part => {
       were_open = before.appeals.all_with_key(it => it.open, part).keys()
       were_open.any(id => after.appeals.get(id)?.ruling is not none)
     })

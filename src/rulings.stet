@@ -2,7 +2,7 @@
 import calls { Seen }
 import server/backend { Tx, User }
 import ./access
-import ./mark { Cause, Mark, PileKey, Points, Ruling }
+import ./mark { Cause, Mark, PartKey, PileKey, Points, Ruling }
 import ./marking { PileId }
 import ./state { State }
 import ./texts { Reason }
@@ -61,7 +61,7 @@ export mutation give_full_marks(
   claim identical(db.joins, (old db).joins) and identical(db.appeals, (old db).appeals)
 
   // No mark is lowered or moved on another question, and the reason only goes with a rise.
-  claim every part: PileKey {
+  claim every part: PartKey {
     identical(db.marks.row(part), (old db).marks.row(part))
       or (part.0 == id
         and part.1 == question
@@ -99,7 +99,7 @@ export mutation give_full_marks(
   }
 
   for done, pile in rising {
-    invariant every part: PileKey {
+    invariant every part: PartKey {
       if rising[..done].any(it => db.is_one_pile(it, part)) {
         is_raised_if_below(old db, db, part, worth, reason)
       } else {
@@ -115,7 +115,7 @@ const changed_since = "This question's marks have changed since you saw them. Lo
 
 // Corrects each part that's below `to`, from its own mark.
 pub fn raise(edit db: State, pile: PileKey, to: Points, reason: Reason, at: Moment) {
-  claim every part: PileKey {
+  claim every part: PartKey {
     if db.is_one_pile(pile, part) {
       is_raised_if_below(old db, db, part, to, reason)
     } else {
@@ -125,7 +125,7 @@ pub fn raise(edit db: State, pile: PileKey, to: Points, reason: Reason, at: Mome
 
   parts = db.parts_of(pile)
   for done, part in parts {
-    invariant every key: PileKey {
+    invariant every key: PartKey {
       if parts[..done].has(key) {
         is_raised_if_below(old db, db, key, to, reason)
       } else {
@@ -160,7 +160,7 @@ pub spec fn is_raised(was: Mark, now: Mark, reason: Reason?) -> Bool {
 spec fn is_raised_if_below(
   before: State,
   after: State,
-  part: PileKey,
+  part: PartKey,
   to: Points,
   reason: Reason,
 ) -> Bool {

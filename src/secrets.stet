@@ -12,7 +12,7 @@ import ./appeals
 import ./gradebook
 import ./hearings
 import ./home
-import ./mark { PileKey }
+import ./mark { PartKey, PileKey }
 import ./marking
 import ./papers
 import ./quizzes
@@ -58,14 +58,14 @@ spec fn look_alike(a: State, b: State, user_id: Str) -> Bool {
     identical(appeal_by(a, user_id, id), appeal_by(b, user_id, id))
   }
 
-  has_same_piles = every pile: PileKey {
-    if may_see_mark(a, user_id, pile) {
-      identical(a.marks.row(pile), b.marks.row(pile))
-        and is_appealed(a, pile) == is_appealed(b, pile)
+  has_same_marks = every part: PartKey {
+    if may_see_mark(a, user_id, part) {
+      identical(a.marks.row(part), b.marks.row(part))
+        and is_appealed(a, part) == is_appealed(b, part)
     }
   }
 
-  is_same_school(a, b) and has_same_papers and has_same_appeals and has_same_piles
+  is_same_school(a, b) and has_same_papers and has_same_appeals and has_same_marks
 }
 
 spec fn is_same_school(a: State, b: State) -> Bool {
@@ -76,13 +76,13 @@ spec fn is_same_school(a: State, b: State) -> Bool {
 }
 
 spec fn is_appealed(db: State, pile: PileKey) -> Bool {
-  any part: PileKey {
+  any part: PartKey {
     db.is_one_pile(pile, part) and db.appeals.count_by(it => it.open, part) > 0
   }
 }
 
-spec fn may_see_mark(db: State, user_id: Str, pile: PileKey) -> Bool {
-  db.quizzes.row(pile.0)?.stage == :released and db.wrote(user_id, pile)
+spec fn may_see_mark(db: State, user_id: Str, part: PartKey) -> Bool {
+  db.quizzes.row(part.0)?.stage == :released and db.wrote(user_id, part)
 }
 
 spec fn appeal_by(db: State, user_id: Str, id: Str) -> Appeal? {
@@ -94,7 +94,7 @@ spec fn appeal_by(db: State, user_id: Str, id: Str) -> Appeal? {
 spec fn appeals_once(db: State, user_id: Str) -> Bool {
   every id: Text, other_id: Text {
     if appeal_by(db, user_id, id) is some(one)
-        and appeal_by(db, user_id, other_id)?.pile == one.pile {
+        and appeal_by(db, user_id, other_id)?.part == one.part {
       id == other_id
     }
   }

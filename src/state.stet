@@ -5,7 +5,7 @@ import server/private_rows { Private }
 import server/saved_state
 import server/store
 import ./appeal { Appeal, AppealIndexes }
-import ./mark { Mark, PileKey, pile_key, Ruling }
+import ./mark { Mark, PartKey, PileKey, part_key, Ruling }
 import ./matching
 import ./quiz { Quiz }
 import ./roles { Role }
@@ -66,8 +66,8 @@ pub data Join { id: Text }
 
 pub data JoinIndexes { pile: store.Index<(Text, Int, Text)> }
 
-pub JoinIndexes is store.Indexes<PileKey, Join> {
-  fn add_keys(edit self, key: PileKey, join: Join) { @pile.add((key.0, key.1, join.id)) }
+pub JoinIndexes is store.Indexes<PartKey, Join> {
+  fn add_keys(edit self, key: PartKey, join: Join) { @pile.add((key.0, key.1, join.id)) }
 }
 
 pub type State {
@@ -77,8 +77,8 @@ pub type State {
     store.Table(),
   pub quizzes: store.Table<Text, Quiz, store.InMemory, QuizIndexes> = store.Table(),
   pub papers: store.Table<PaperKey, Private<Paper>> = store.Table(),
-  pub marks: store.Table<PileKey, Mark> = store.Table(),
-  pub joins: store.Table<PileKey, Join, store.InMemory, JoinIndexes> = store.Table(),
+  pub marks: store.Table<PartKey, Mark> = store.Table(),
+  pub joins: store.Table<PartKey, Join, store.InMemory, JoinIndexes> = store.Table(),
   pub appeals: store.Table<Text, Appeal, store.InMemory, AppealIndexes> = store.Table(),
 }
 
@@ -102,7 +102,7 @@ pub spec fn State.paper(self, quiz_id: Str, student_id: Str) -> Paper? {
   stored.read(private_rows.read_as(stored.owner))
 }
 
-pub spec fn State.wrote(self, student_id: Str, part: PileKey) -> Bool {
+pub spec fn State.wrote(self, student_id: Str, part: PartKey) -> Bool {
   (quiz_id, question, wording) = part
   @paper(quiz_id, student_id) is some(paper)
     and not wording.is_empty()
@@ -120,11 +120,11 @@ pub spec fn State.saved_mark(self, quiz_id: Str, question: Int, answer: Str) -> 
 pub fn State.mark_for(self, quiz_id: Str, question: Int, answer: Str) -> Mark {
   claim result == @saved_mark(quiz_id, question, answer)
 
-  key = pile_key(quiz_id, question, answer) else return Mark { given: 0 }
+  key = part_key(quiz_id, question, answer) else return Mark { given: 0 }
   @released_mark(key)
 }
 
-pub fn State.released_mark(self, part: PileKey) -> Mark {
+pub fn State.released_mark(self, part: PartKey) -> Mark {
   @marks.get(part) else panic("a released quiz has no unmarked pile")
 }
 
@@ -137,20 +137,20 @@ pub fn State.total_for(self, quiz_id: Str, paper: Paper) -> Int {
   total
 }
 
-pub spec fn State.is_one_pile(self, a: PileKey, b: PileKey) -> Bool {
+pub spec fn State.is_one_pile(self, a: PartKey, b: PartKey) -> Bool {
   a == b or (a.0 == b.0 and a.1 == b.1 and @joins.row(a) is some(join) and @joins.row(b) == join)
 }
 
 // `State.invariants` keeps this true.
 pub spec fn State.does_each_pile_agree(self) -> Bool {
-  every a: PileKey, b: PileKey {
+  every a: PartKey, b: PartKey {
     if @is_one_pile(a, b) { @marks.row(a)?.points() == @marks.row(b)?.points() }
   }
 }
 
 // This wording and all that it's joined with, in alphabetical order.
-pub fn State.parts_of(self, pile: PileKey) -> List<PileKey> {
-  claim every part: PileKey { result.has(part) == @is_one_pile(pile, part) }
+pub fn State.parts_of(self, pile: PileKey) -> List<PartKey> {
+  claim every part: PartKey { result.has(part) == @is_one_pile(pile, part) }
   claim every i, a in result {
     every j, b in result { i == j or a != b }
   }
@@ -159,19 +159,18 @@ pub fn State.parts_of(self, pile: PileKey) -> List<PileKey> {
   @joins.all_with_key(it => it.pile, (pile.0, pile.1, join.id)).keys()
 }
 
-// An appeal is saved under its writer's own wording, and counts for the whole pile.
 pub fn State.has_open_appeal(self, pile: PileKey) -> Bool {
-  claim result == any part: PileKey { @is_one_pile(pile, part) and @is_part_appealed(part) }
+  claim result == any part: PartKey { @is_one_pile(pile, part) and @is_part_appealed(part) }
 
   @parts_of(pile).any(part => @is_part_appealed(part))
 }
 
-pub fn State.is_part_appealed(self, part: PileKey) -> Bool {
+pub fn State.is_part_appealed(self, part: PartKey) -> Bool {
   @appeals.count_by(it => it.open, part) > 0
 }
 
 pub fn State.has_two_appealed_parts(self, pile: PileKey) -> Bool {
-  claim result == any a: PileKey, b: PileKey {
+  claim result == any a: PartKey, b: PartKey {
     a != b
       and @is_one_pile(pile, a)
       and @is_one_pile(pile, b)
@@ -186,7 +185,7 @@ pub fn State.has_two_appealed_parts(self, pile: PileKey) -> Bool {
 
 // This is only for a quiz that's being marked.
 pub fn State.set_mark(edit self, pile: PileKey, mark: Mark) {
-  claim every part: PileKey {
+  claim every part: PartKey {
     identical(
       @marks.row(part),
       if @is_one_pile(pile, part) { some(mark) } else { (old @marks).row(part) },
@@ -195,7 +194,7 @@ pub fn State.set_mark(edit self, pile: PileKey, mark: Mark) {
 
   parts = @parts_of(pile)
   for done, part in parts {
-    invariant every key: PileKey {
+    invariant every key: PartKey {
       identical(
         @marks.row(key),
         if parts[..done].has(key) { some(mark) } else { (old @marks).row(key) },
@@ -207,7 +206,7 @@ pub fn State.set_mark(edit self, pile: PileKey, mark: Mark) {
 }
 
 pub fn State.rule_on(edit self, pile: PileKey, ruling: Ruling) {
-  claim every part: PileKey {
+  claim every part: PartKey {
     if @is_one_pile(pile, part) {
       is_ruled(old self, self, part, ruling)
     } else {
@@ -217,7 +216,7 @@ pub fn State.rule_on(edit self, pile: PileKey, ruling: Ruling) {
 
   parts = @parts_of(pile)
   for done, part in parts {
-    invariant every key: PileKey {
+    invariant every key: PartKey {
       if parts[..done].has(key) {
         is_ruled(old self, self, key, ruling)
       } else {
@@ -231,7 +230,7 @@ pub fn State.rule_on(edit self, pile: PileKey, ruling: Ruling) {
   }
 }
 
-pub spec fn is_ruled(before: State, after: State, part: PileKey, ruling: Ruling) -> Bool {
+pub spec fn is_ruled(before: State, after: State, part: PartKey, ruling: Ruling) -> Bool {
   before.marks.row(part) is some(was)
     and was.points() == ruling.from
     and after.marks.row(part) is some(now)

@@ -126,7 +126,7 @@ test "a paper that has been handed in is never removed" {
     == "a quiz that has papers isn't deleted"
 }
 
-const air: PileKey = ("plants", 0, "air")
+const air: PartKey = ("plants", 0, "air")
 
 test "only its teacher marks a quiz, and never above a question's worth" {
   rule = "only its teacher marks a quiz, and never above a question's worth"
@@ -212,8 +212,8 @@ fn close_appeal(edit db: State, ruling: Ruling) {
   _ = db.appeals.update("ann", it => { it = it.closed_by(ruling) })
 }
 
-fn add_ruling(edit db: State, pile: PileKey, ruling: Ruling) {
-  _ = db.marks.update(pile, it => it.rulings.push(ruling))
+fn add_ruling(edit db: State, part: PartKey, ruling: Ruling) {
+  _ = db.marks.update(part, it => it.rulings.push(ruling))
 }
 
 fn rule_on_air(edit db: State, ruling: Ruling) {
@@ -252,7 +252,7 @@ test "a student appeals each answer only once" {
     == "a student appeals each answer only once"
 }
 
-const water: PileKey = ("plants", 0, "water")
+const water: PartKey = ("plants", 0, "water")
 
 fn with_water(take db: State) -> State {
   db.marks.put(water, Mark { given: 0 })

@@ -8,10 +8,10 @@ proof fn same_results(a: State, b: State, attended: AttendedQuiz) {
     identical(x, y)
   }
 
-  prove every pile: PileKey, points: Int {
-    if may_see_mark(a, attended.student_id, pile)
-        and appeals.standing(a, attended, pile, points) returns x
-        and appeals.standing(b, attended, pile, points) returns y {
+  prove every part: PartKey, points: Int {
+    if may_see_mark(a, attended.student_id, part)
+        and appeals.standing(a, attended, part, points) returns x
+        and appeals.standing(b, attended, part, points) returns y {
       identical(x, y)
     }
   }
