@@ -3,7 +3,7 @@ import drafts
 import editing { Draft }
 import locale
 import ../../src/papers { OwnPaper }
-import ./wording
+import ./phrases
 
 pub view AnswerForm(id: Text, paper: OwnPaper) {
   var draft = Draft.of(paper.sheet)
@@ -18,7 +18,7 @@ pub view AnswerForm(id: Text, paper: OwnPaper) {
   >
     for i, question in paper.questions key i {
       <div class="card">
-        <p class="eyebrow">{wording.question_heading(i, question.worth)}</p>
+        <p class="eyebrow">{phrases.question_heading(i, question.worth)}</p>
         <label>
           <span class="prompt">{as_label(question.prompt)}</span>
           <input

@@ -3,8 +3,8 @@ import icons { Icon }
 import ../../src/home { AttendedClass, TaughtClass }
 import ../../src/papers
 import ../../src/quizzes
+import ./phrases
 import ./quiz_frame
-import ./wording
 
 pub view TaughtCard(taught: TaughtClass) {
   <article class="card stack">
@@ -45,7 +45,7 @@ view TaughtQuizRow(quiz: quizzes.Summary) {
   <li>
     <div>
       <a href={quiz_frame.link_to(quiz)}>{quiz.title}</a>
-      <small>{wording.quiz_size(quiz.question_count, quiz.full_marks)}</small>
+      <small>{phrases.quiz_size(quiz.question_count, quiz.full_marks)}</small>
     </div>
     match quiz.stage {
       :draft => <span class="badge">"Draft"</span>
@@ -82,8 +82,8 @@ view AttendedQuizRow(quiz: papers.Summary) {
     <div>
       <a href="/papers/{quiz.id}">{quiz.title}</a>
       <small>
-        {wording.quiz_size(quiz.question_count, quiz.full_marks)}
-        if quiz.deadline is not none { " · {wording.open_until(quiz.deadline)}" }
+        {phrases.quiz_size(quiz.question_count, quiz.full_marks)}
+        if quiz.deadline is not none { " · {phrases.open_until(quiz.deadline)}" }
       </small>
     </div>
     if quiz.has_mark_changed { <span class="badge primary">"Mark changed"</span> }

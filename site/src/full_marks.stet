@@ -6,8 +6,8 @@ import ../../src/marking { QuestionPiles, ShownPile }
 import ../../src/rulings
 import ../../src/texts { Reason }
 import ./layout { FormButtons, FormDialog }
+import ./phrases
 import ./ruling_views { ReasonField }
-import ./wording
 
 fn below_full_marks(current: QuestionPiles) -> List<ShownPile> {
   current.piles.filter(pile => pile.points != current.question.worth)
@@ -52,7 +52,7 @@ view FullMarksDialog(quiz_id: Text, position: Int, current: QuestionPiles, on.cl
   <FormDialog title="Full marks for question {position + 1}" on.close={on.close()}>
     <form on.submit={await give(form)}>
       <div role="status">
-        <p>"{@answers} will rise to {wording.marks(current.question.worth)}."</p>
+        <p>"{@answers} will rise to {phrases.marks(current.question.worth)}."</p>
         <p>"{current.blanks.with_noun("blank answer", "blank answers")} will stay at 0."</p>
       </div>
       if @rising.any(pile => pile.has_open_appeal) {

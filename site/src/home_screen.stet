@@ -12,7 +12,7 @@ view HomeScreen(edit code: Text = "") at "/" in Shell {
   live taught = await Server.home.taught()
   live attended = await Server.home.attended()
   var is_adding = false
-  var is_joining = false
+  var is_enrolling = false
 
   <title>"Your classes"</title>
   <header>
@@ -20,7 +20,7 @@ view HomeScreen(edit code: Text = "") at "/" in Shell {
     <div class="row">
       <button
         class.primary={not @is_teacher and @attended.is_empty()}
-        on.click={@is_joining = true}
+        on.click={@is_enrolling = true}
       >
         "Join a class"
       </button>
@@ -45,8 +45,8 @@ view HomeScreen(edit code: Text = "") at "/" in Shell {
     </div>
   }
   if @is_adding { <NewClassDialog on.close={@is_adding = false}/> }
-  if @is_joining or not @code.is_empty() {
-    <JoinDialog code={@code} on.close={(@is_joining, @code) = (false, "")}/>
+  if @is_enrolling or not @code.is_empty() {
+    <EnrollDialog code={@code} on.close={(@is_enrolling, @code) = (false, "")}/>
   }
 }
 
@@ -64,7 +64,7 @@ view NewClassDialog(on.close) {
   </FormDialog>
 }
 
-view JoinDialog(code: Text, on.close) {
+view EnrollDialog(code: Text, on.close) {
   <FormDialog title="Join your class" on.close={on.close()}>
     // allow(unchecked-edit): The code comes from a link, and replaces nothing that's saved.
     <form

@@ -8,9 +8,9 @@ import ../../src/mark { Points }
 import ../../src/marking { PileId, ShownPile }
 import ../../src/texts { Comment, Reason }
 import ./layout { FormButtons, FormDialog }
+import ./phrases
 import ./pile_parts
 import ./ruling_views { ReasonField }
-import ./wording
 
 // Joins go one at a time, since each changes the piles that the next would be made from.
 live is_joining =
@@ -120,7 +120,7 @@ view JoinDecision(piles: List<ShownPile>, is_marking: Bool, on.joined: List<Show
   </button>
   if @is_asking {
     <FormDialog title="Join {piles.size} piles" on.close={@is_asking = false}>
-      <p class="written">{wording.quoted(piles.map(pile_parts.name))}</p>
+      <p class="written">{phrases.quoted(piles.map(pile_parts.name))}</p>
       if is_marking {
         <form on.submit={await join_marked(form)}>
           if @marks.size > 1 {
@@ -129,7 +129,7 @@ view JoinDecision(piles: List<ShownPile>, is_marking: Bool, on.joined: List<Show
               for choice in @marks {
                 <label>
                   <input type="radio" name="points" value="{choice}" required/>
-                  {wording.marks(choice)}
+                  {phrases.marks(choice)}
                 </label>
               }
             </fieldset>
@@ -150,7 +150,7 @@ view JoinDecision(piles: List<ShownPile>, is_marking: Bool, on.joined: List<Show
       } else {
         <form on.submit={await join_released(form)}>
           if @rising > 0 and @marks.last() is some(highest) {
-            <p>"{@rising.with_noun("answer", "answers")} will rise to {wording.marks(highest)}."</p>
+            <p>"{@rising.with_noun("answer", "answers")} will rise to {phrases.marks(highest)}."</p>
             <ReasonField readers="The students whose marks rise"/>
           }
           <FormButtons submit="Join piles" on.cancel={@is_asking = false}/>

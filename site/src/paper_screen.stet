@@ -3,9 +3,9 @@ import icons { Icon }
 import ../../src/papers { OwnPaper }
 import ./answer_form { AnswerForm }
 import ./layout { BackLink, Shell }
+import ./phrases
 import ./question_text { Written }
 import ./results_view { ResultsView }
-import ./wording
 
 view PaperScreen(id: Text) at "/papers/{id}" in Shell {
   live paper = await Server.papers.mine(id)
@@ -17,8 +17,8 @@ view PaperScreen(id: Text) at "/papers/{id}" in Shell {
       <BackLink/>
       <h1>{@quiz.title}</h1>
       <p>
-        {wording.quiz_size(@quiz.question_count, @quiz.full_marks)}
-        if @quiz.deadline is not none { " · {wording.open_until(@quiz.deadline)}" }
+        {phrases.quiz_size(@quiz.question_count, @quiz.full_marks)}
+        if @quiz.deadline is not none { " · {phrases.open_until(@quiz.deadline)}" }
       </p>
     </hgroup>
   </header>
@@ -43,7 +43,7 @@ view AwaitingResults(paper: OwnPaper) {
     for i, question in paper.questions key i {
       <li>
         <div>
-          <p class="eyebrow">{wording.question_heading(i, question.worth)}</p>
+          <p class="eyebrow">{phrases.question_heading(i, question.worth)}</p>
           <p class="prompt">{question.prompt}</p>
           <Written text={paper.sheet.answers[i].text}/>
         </div>

@@ -2,7 +2,7 @@
 import ../../src/joins { Picked }
 import ../../src/marking { ShownPart, ShownPile }
 import ../../src/rulings { ShownRuling }
-import ./wording
+import ./phrases
 
 pub fn largest_first(pile: ShownPile) -> List<ShownPart> {
   pile.parts.sorted_by(part => -part.size)
@@ -27,7 +27,7 @@ pub fn history(pile: ShownPile) -> List<ShownRuling> {
 pub fn audience(pile: ShownPile, has_it: fn(ShownPart) -> Bool) -> Text? {
   if pile.parts.size == 1 { return none }
   names = largest_first(pile).filter(has_it).map(part => part.spellings[0])
-  if names.size == pile.parts.size { "For the whole pile" } else { "For {wording.quoted(names)}" }
+  if names.size == pile.parts.size { "For the whole pile" } else { "For {phrases.quoted(names)}" }
 }
 
 pub fn as_picked(pile: ShownPile) -> Picked {

@@ -4,10 +4,10 @@ import icons { Icon }
 import ../../src/joins
 import ../../src/marking { ShownPile }
 import ./credit { Credit, Score }
+import ./phrases
 import ./pile_dialogs { CommentDialog, CorrectButton }
 import ./pile_parts
 import ./ruling_views { PileRuling }
-import ./wording
 
 // A mark shows as soon as it's given, and goes back by itself if it's refused.
 pub fn shown_points(pile: ShownPile) -> Int? {
@@ -112,7 +112,7 @@ pub view PileFace(pile: ShownPile, can_separate: Bool = false, on.separate: Text
           }
         </div>
         if part.spellings.size > 1 {
-          <p class="eyebrow">"Also typed as {wording.quoted(part.spellings[1..])}"</p>
+          <p class="eyebrow">"Also typed as {phrases.quoted(part.spellings[1..])}"</p>
         }
       }
       for comment in pile_parts.comments([pile]) {

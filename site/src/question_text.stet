@@ -1,10 +1,10 @@
 // How questions and answers are shown.
 import ../../src/quiz { Question }
-import ./wording
+import ./phrases
 
 pub view QuestionText(position: Int, question: Question, shows_answer: Bool = true) {
   <div>
-    <p class="eyebrow">{wording.question_heading(position, question.worth)}</p>
+    <p class="eyebrow">{phrases.question_heading(position, question.worth)}</p>
     <p class="prompt">{question.prompt}</p>
     if shows_answer and not question.model_answer.is_blank() {
       <p class="muted">"Model answer: " <strong>{question.model_answer}</strong></p>

@@ -9,8 +9,8 @@ import ../../src/drafting
 import ../../src/home
 import ../../src/quizzes { Overview, Summary }
 import ./layout { BackLink, Shell }
+import ./phrases
 import ./stage_card { StageCard }
-import ./wording
 
 table Section | label: Str {
   questions   | "Questions"
@@ -43,7 +43,7 @@ pub view QuizFrame(id: Text, children: view()) at "/quizzes/{id}" in Shell {
     <hgroup>
       <BackLink/>
       <h1>{@quiz.title}</h1>
-      <p>"{@overview.class_name} · {wording.quiz_size(@quiz.question_count, @quiz.full_marks)}"</p>
+      <p>"{@overview.class_name} · {phrases.quiz_size(@quiz.question_count, @quiz.full_marks)}"</p>
     </hgroup>
     <QuizMenu id={id} overview={@overview}/>
   </header>

@@ -8,7 +8,7 @@ import ../../src/quiz { Content, Stage }
 import ../../src/quizzes { Overview, Summary }
 import ../../src/stages { Timing }
 import ./layout { Field, FormButtons, FormDialog }
-import ./wording
+import ./phrases
 
 table step_name(stage: Stage) -> Str {
   :draft    => "Write"
@@ -85,7 +85,7 @@ view OpenStage(quiz: Summary) {
 
   <p>
     <strong>"{quiz.handed_in} of {quiz.handed_in + quiz.not_handed_in} handed in"</strong>
-    <small>{wording.open_until(quiz.deadline)}</small>
+    <small>{phrases.open_until(quiz.deadline)}</small>
   </p>
   <button on.click={@is_moving_deadline = true}>"Set deadline"</button>
   <button class="primary" on.click={close()}>"Close and mark"</button>

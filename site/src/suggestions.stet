@@ -1,8 +1,8 @@
 // Piles that probably mean the same. Nothing is joined until the teacher accepts.
 import ../../src/marking { ShownPile }
 import ./join_controls { JoinButton }
+import ./phrases
 import ./pile_parts
-import ./wording
 
 pub view Suggestions(piles: List<ShownPile>, is_marking: Bool) {
   live groups = near_matches(piles.map(pile => pile.parts.map(part => part.wording)))
@@ -11,7 +11,7 @@ pub view Suggestions(piles: List<ShownPile>, is_marking: Bool) {
   if not @groups.is_empty() {
     <ul aria-label="Suggested joins">
       for group in @groups key group.map(pile => pile.id.wording).sorted().join("\n") {
-        names = wording.quoted(group.map(pile_parts.name))
+        names = phrases.quoted(group.map(pile_parts.name))
         <li class="suggestion">
           <p><span class="muted">"These may mean the same: "</span>{names}</p>
           <JoinButton aria-label="Join {names}" piles={group} is_marking={is_marking}/>
