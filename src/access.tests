@@ -5,7 +5,7 @@ import server/two_worlds
 import ./account { joined, signed_in }
 import ./main { play }
 import ./people { invited }
-import ./marking { PileId }
+import ./marking
 import ./classes
 import ./drafting
 import ./school { Classroom, classroom, hand_in, picked_apart, plants, today_at }
@@ -16,6 +16,7 @@ import ./rulings
 import ./hearings
 import ./home
 import ./joins
+import ./shown_piles { PileId }
 
 // The first two tests find each export by themselves. This one is about accounts, and fails if a
 // user can see or change another's, or use what's only for teachers or admins.
@@ -64,6 +65,7 @@ test "only teachers can tell what a student's email address is" with scenarios {
 
     // two_worlds can't make up arguments for these.
     pile = PileId { quiz_id: "ann@example.com", question: 0, wording: "ann@example.com" }
+
     _ = bo.post_call(Server.rulings.correct(pile, Seen.of(0), 1, "Hm."))
     _ = bo.post_call(Server.rulings.give_full_marks(pile.quiz_id, 0, Seen.of(0), "Hm."))
     apart = picked_apart(pile.quiz_id, [pile.wording, "air"], 0)

@@ -6,11 +6,12 @@ import ./access
 import ./gradebook
 import ./hearings
 import ./mark { part_key, PileKey, Points }
-import ./marking { PileId }
-import ./papers
+import ./marking
 import ./matching
+import ./papers
 import ./results { Results }
 import ./rulings
+import ./shown_piles { PileId }
 import ./stages
 import ./state { State }
 import ./texts { Reason }

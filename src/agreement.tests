@@ -9,6 +9,8 @@ import ./main { play }
 import ./quiz { Stage }
 import ./quizzes
 import ./school { classroom, hand_in, picked }
+import ./shown_piles { PileId }
+import ./shown_rulings { ShownRuling }
 import ./sitting { as_seen }
 
 type Pupil = ann | bo | cy
@@ -122,7 +124,7 @@ fn Model.history(self, heap: Heap) -> List<Text> {
   @rulings.filter(it => it.0 == heap).map(it => it.1)
 }
 
-fn history(shown: [rulings.ShownRuling]) -> List<Text> {
+fn history(shown: [ShownRuling]) -> List<Text> {
   shown.map(it => "{it.cause.name} {it.from} {it.to} {it.reason}")
 }
 

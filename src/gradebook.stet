@@ -3,7 +3,7 @@ import fields
 import server/backend { User }
 import ./access
 import ./classes
-import ./marking
+import ./shown_piles
 import ./state { State }
 
 // `total` is none for someone who handed nothing in.
@@ -29,7 +29,7 @@ export query of_quiz(user: User, db: State, id: Text) -> Gradebook? {
     title: taught.quiz.content.title,
     full_marks: taught.quiz.full_marks(),
     grades: grades(db, taught),
-    questions: marking.all_piles(db, taught).map(marked => QuestionTally {
+    questions: shown_piles.all_piles(db, taught).map(marked => QuestionTally {
       prompt: marked.question.prompt,
       earned: marked.piles.sum(
         pile => pile.size * (pile.points else panic("it has been released"))

@@ -3,9 +3,10 @@ import calls
 import server/backend { Tx, User }
 import ./access
 import ./mark { Points, Ruling }
-import ./marking { ShownPile }
+import ./pile_checks
 import ./quiz { Question }
-import ./rulings { ShownRuling }
+import ./shown_piles { ShownPile }
+import ./shown_rulings { ShownRuling }
 import ./state { State }
 import ./texts { Reason }
 
@@ -20,7 +21,7 @@ pub data Hearing {
 // The oldest appeal comes first.
 export query list(user: User, db: State, id: Text) -> List<Hearing> {
   taught = access.taught_quiz(db, user, id)
-  questions = marking.all_piles(db, taught)
+  questions = shown_piles.all_piles(db, taught)
   access.appeals_of(db, taught).map(((appeal_id, appeal)) => {
     (_, position, wording) = appeal.part
     Hearing {
@@ -29,7 +30,7 @@ export query list(user: User, db: State, id: Text) -> List<Hearing> {
       pile: questions[position].piles.first_where(pile => pile.has_wording(wording))
         else panic("an appeal comes from a pile"),
       argument: appeal.argument,
-      ruling: appeal.ruling.map(rulings.shown),
+      ruling: appeal.ruling.map(shown_rulings.shown),
     }
   })
 }
@@ -47,7 +48,7 @@ export mutation decide(
   if not appeal.is_open() { fail calls.invalid("You've already ruled on this appeal.") }
   if taught.quiz.stage != :released { panic("an appeal comes after the release") }
   mark = db.released_mark(appeal.part)
-  marking.check_points(taught.quiz, appeal.part.1, points)
+  pile_checks.check_points(taught.quiz, appeal.part.1, points)
   if points < mark.points() { fail calls.invalid("An appeal can't lower a mark.") }
 
   ruling = Ruling { cause: :appeal, from: mark.points(), to: points, reason, at: tx.now }

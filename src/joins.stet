@@ -3,8 +3,9 @@ import calls { Seen }
 import server/backend { Tx, User }
 import ./access { TaughtQuiz }
 import ./mark { Mark, PartKey, PileKey, Points }
-import ./marking { PileId }
+import ./pile_checks
 import ./rulings
+import ./shown_piles { PileId }
 import ./stages
 import ./state { Join, State }
 import ./texts { Comment, Reason }
@@ -49,7 +50,7 @@ export mutation before_release(
 
   comments = marks.map(mark => mark.comment).filter(it => not it.is_blank())
   mark = Mark { given, comment: settle("comments", comments, comment) else "" }
-  marking.check_points(taught.quiz, pile.1, given)
+  pile_checks.check_points(taught.quiz, pile.1, given)
   db.set_mark(pile, mark)
 }
 
@@ -88,7 +89,7 @@ export mutation after_release(
   }
 
   taught = access.taught_quiz(db, user, id)
-  if taught.quiz.stage != :released { fail calls.invalid("The results haven't been released yet.") }
+  stages.check_is_released(taught.quiz)
   check_can_join(db, taught, seen)
   pile = unite(edit db, seen.value, Join { id: tx.new_id() })
   parts = db.parts_of(pile)
@@ -105,7 +106,7 @@ export mutation after_release(
 
     why = reason
       else fail calls.invalid("Give a reason, since this raises a mark.", field: "reason")
-    marking.check_points(taught.quiz, pile.1, highest)
+    pile_checks.check_points(taught.quiz, pile.1, highest)
     rulings.raise(edit db, pile, highest, why, tx.now)
   }
 
@@ -135,7 +136,7 @@ export mutation separate(user: User, edit db: State, seen: Seen<Picked>, wording
     fail calls.invalid("Only a wording that was joined can be separated.")
   }
 
-  rulings.check_no_open_appeal(db, pile)
+  pile_checks.check_no_open_appeal(db, pile.key())
   db.joins.remove(part)
 }
 
@@ -158,7 +159,7 @@ fn check_can_join(db: State, taught: TaughtQuiz, seen: Seen<List<Picked>>) {
   seen.check_unchanged(picked.map(pile => as_it_is(db, pile.id)), message: changed_since)
   matched = access.answers_by_wording(db, taught, question)
   for pile in picked {
-    marking.check_has_answers(db.parts_of(pile.id.key()), matched)
+    pile_checks.check_has_answers(db.parts_of(pile.id.key()), matched)
   }
 }
 

@@ -8,6 +8,7 @@ import ./main { play }
 import ./samples { closed_capitals, released_capitals }
 import ./school { hand_in, is_refusal }
 import ./sitting { as_seen }
+import ./marking
 
 with scenarios
 

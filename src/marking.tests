@@ -1,11 +1,12 @@
 import test_tabs { css }
 import server/scenarios { wait }
 import ./main { play }
-import ./quiz { Content }
+import ./quiz { Content, Question }
 import ./samples {
   closed_capitals, closed_plants, closed_towns, marked_plants, released_capitals, towns,
 }
 import ./school { classroom, hand_in, hand_in_all, is_refusal, plants }
+import ./shown_piles { PileId }
 import ./sitting { sit, Sitting }
 
 with scenarios

@@ -2,8 +2,8 @@
 import server/backend { User }
 import ./access { TaughtQuiz }
 import ./classes
-import ./marking
 import ./quiz { Content, Stage }
+import ./shown_piles
 import ./state { State }
 
 // These are only counted while a quiz is being marked.
@@ -50,7 +50,7 @@ pub fn summarize(db: State, taught: TaughtQuiz) -> Summary {
 }
 
 fn progress(db: State, taught: TaughtQuiz) -> Progress {
-  all = marking.all_piles(db, taught).flat_map(question => question.piles)
+  all = shown_piles.all_piles(db, taught).flat_map(question => question.piles)
   Progress {
     answers: all.sum(pile => pile.size),
     piles: all.size,

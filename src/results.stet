@@ -4,7 +4,7 @@ import ./appeals { Standing }
 import ./mark { Mark, part_key }
 import ./matching
 import ./quiz { Question }
-import ./rulings { ShownRuling }
+import ./shown_rulings { ShownRuling }
 import ./state { State }
 
 pub data MarkedAnswer {
@@ -19,7 +19,7 @@ pub data MarkedAnswer {
 pub spec fn MarkedAnswer.shows(self, mark: Mark) -> Bool {
   @points == mark.points()
     and @comment == mark.comment
-    and rulings.are_shown(mark.rulings, @rulings)
+    and shown_rulings.are_shown(mark.rulings, @rulings)
 }
 
 pub data Results { total: Int, full_marks: Int, answers: List<MarkedAnswer> }
@@ -78,7 +78,7 @@ fn marked_answer(db: State, attended: AttendedQuiz, position: Int, text: Str) ->
     text,
     points: mark.points(),
     comment: mark.comment,
-    rulings: mark.rulings.map(rulings.shown),
+    rulings: mark.rulings.map(shown_rulings.shown),
     standing: part_key(attended.id, position, text)
       .map(part => appeals.standing(db, attended, part, mark.points())),
   }

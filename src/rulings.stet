@@ -2,28 +2,12 @@
 import calls { Seen }
 import server/backend { Tx, User }
 import ./access
-import ./mark { Cause, Mark, PartKey, PileKey, Points, Ruling }
-import ./marking { PileId }
+import ./mark { Mark, PartKey, PileKey, Points, Ruling }
+import ./pile_checks
+import ./shown_piles { PileId }
+import ./stages
 import ./state { State }
 import ./texts { Reason }
-
-pub data ShownRuling { cause: Cause, from: Int, to: Int, reason: Text, at: Moment }
-
-pub fn shown(ruling: Ruling) -> ShownRuling {
-  Ruling { cause, from, to, reason, at } = ruling
-  ShownRuling { cause, from, to, reason, at }
-}
-
-// Every ruling is there, in order and unchanged.
-pub spec fn are_shown(saved: [Ruling], sent: [ShownRuling]) -> Bool {
-  sent.size == saved.size and every i, it in sent {
-    it.cause == saved[i].cause
-      and it.from == saved[i].from
-      and it.to == saved[i].to
-      and it.reason == saved[i].reason
-      and it.at == saved[i].at
-  }
-}
 
 // This is for a teacher's own mistake. `seen` is the mark that they mean to change.
 export mutation correct(
@@ -36,11 +20,11 @@ export mutation correct(
   reason: Reason,
 ) {
   quiz = access.taught_quiz(db, user, pile.quiz_id).quiz
-  if quiz.stage != :released { fail calls.invalid("The results haven't been released yet.") }
+  stages.check_is_released(quiz)
   mark = db.marks.get(pile.key()) else fail calls.not_found("There's no such pile.")
-  check_no_open_appeal(db, pile)
+  pile_checks.check_no_open_appeal(db, pile.key())
   seen.check_unchanged(mark.points())
-  marking.check_points(quiz, pile.question, points)
+  pile_checks.check_points(quiz, pile.question, points)
   if points == mark.points() { fail calls.invalid("The pile already has that mark.") }
 
   ruling = Ruling { cause: :correction, from: mark.points(), to: points, reason, at: tx.now }
@@ -81,11 +65,11 @@ export mutation give_full_marks(
   }
 
   taught = access.taught_quiz(db, user, id)
-  if taught.quiz.stage != :released { fail calls.invalid("The results haven't been released yet.") }
+  stages.check_is_released(taught.quiz)
   worth = taught.quiz.content.questions.get(question)?.worth
     else fail calls.not_found("There's no such question.")
 
-  current = marking.question_piles(db, taught, question)
+  current = shown_piles.question_piles(db, taught, question)
   seen.check_unchanged(current.revision, message: changed_since)
   keys = current.piles.map(pile => pile.id.key())
   rising = keys.filter(pile => db.marks.get(pile)?.points() != worth)
@@ -137,12 +121,6 @@ pub fn raise(edit db: State, pile: PileKey, to: Points, reason: Reason, at: Mome
     if mark.points() > to { panic("no part is above the mark that its pile rises to") }
     ruling = Ruling { cause: :correction, from: mark.points(), to, reason, at }
     if mark.points() < to { db.marks.put(part, mark.after(ruling)) }
-  }
-}
-
-pub fn check_no_open_appeal(db: State, pile: PileId) {
-  if db.has_open_appeal(pile.key()) {
-    fail calls.invalid("This pile has an open appeal. Rule on that first.")
   }
 }
 

@@ -7,10 +7,10 @@ import ./classes
 import ./drafting
 import ./home
 import ./joins { Picked }
-import ./marking { PileId }
 import ./papers { Answer, Sheet }
 import ./people { invited }
 import ./quiz { Content, Question }
+import ./shown_piles { PileId }
 import ./stages
 
 pub data Classroom { teacher: TestClient, id: Text, code: Text }

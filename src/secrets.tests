@@ -10,13 +10,14 @@ import ./drafting
 import ./hearings
 import ./joins
 import ./main { play }
-import ./marking { PileId }
+import ./marking
 import ./papers
 import ./people
 import ./quizzes
 import ./rulings
 import ./samples { closed_plants, released_plants }
 import ./school { Classroom, classroom, hand_in, picked, picked_apart, plants, sheet }
+import ./shown_piles { PileId }
 import ./sitting { as_seen }
 import ./stages
 

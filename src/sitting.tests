@@ -7,13 +7,14 @@ import server/scenarios { TestClient }
 import ./appeals
 import ./hearings
 import ./joins { Picked }
-import ./marking { Desk, ShownPile }
-import ./papers { OwnPaper }
+import ./marking { Desk }
 import ./matching
+import ./papers { OwnPaper }
 import ./quiz { Content }
 import ./results { MarkedAnswer }
 import ./rulings
 import ./school { Classroom, classroom, hand_in, hand_in_all }
+import ./shown_piles { ShownPile }
 import ./stages
 
 pub data Sitting { room: Classroom, tess: TestClient, id: Text, students: Map<Text, TestClient> }

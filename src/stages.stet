@@ -77,6 +77,10 @@ pub fn check_is_marking(quiz: Quiz) {
   }
 }
 
+pub fn check_is_released(quiz: Quiz) {
+  if quiz.stage != :released { fail calls.invalid("The results haven't been released yet.") }
+}
+
 // This runs until the server stops. It may be late, so handing in checks the deadline too.
 pub fn close_at_deadlines() {
   jobs.when_due(database, db => db.quizzes.times(it => it.deadline), close_if_overdue)

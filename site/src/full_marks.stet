@@ -2,8 +2,8 @@
 import calls
 import icons { Icon }
 import widgets/toasts
-import ../../src/marking { QuestionPiles, ShownPile }
 import ../../src/rulings
+import ../../src/shown_piles { QuestionPiles, ShownPile }
 import ../../src/texts { Reason }
 import ./layout { FormButtons, FormDialog }
 import ./phrases

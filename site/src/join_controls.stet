@@ -5,7 +5,7 @@ import icons { Icon }
 import widgets/toasts
 import ../../src/joins
 import ../../src/mark { Points }
-import ../../src/marking { PileId, ShownPile }
+import ../../src/shown_piles { PileId, ShownPile }
 import ../../src/texts { Comment, Reason }
 import ./layout { FormButtons, FormDialog }
 import ./phrases

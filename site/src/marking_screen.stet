@@ -2,7 +2,8 @@
 import icons { Icon }
 import widgets/shortcuts { Command }
 import widgets/tabs
-import ../../src/marking { QuestionPiles }
+import ../../src/marking
+import ../../src/shown_piles { QuestionPiles }
 import ./page_keys { PageKeys }
 import ./pile_row { shown_points }
 import ./question_desk { QuestionDesk }

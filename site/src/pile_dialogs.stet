@@ -1,8 +1,9 @@
 // What a teacher writes to everyone in a pile: a comment before the release, or a correction after.
 import calls
 import editing { Draft }
-import ../../src/marking { ShownPile }
+import ../../src/marking
 import ../../src/rulings
+import ../../src/shown_piles { ShownPile }
 import ./layout { FormButtons, FormDialog }
 import ./pile_parts
 import ./ruling_views { ReasonField }

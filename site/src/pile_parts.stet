@@ -1,7 +1,8 @@
 // What the page works out from a pile's parts, of which a joined pile has several.
 import ../../src/joins { Picked }
-import ../../src/marking { ShownPart, ShownPile }
-import ../../src/rulings { ShownRuling }
+import ../../src/marking
+import ../../src/shown_piles { ShownPart, ShownPile }
+import ../../src/shown_rulings { ShownRuling }
 import ./phrases
 
 pub fn largest_first(pile: ShownPile) -> List<ShownPart> {

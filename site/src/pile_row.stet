@@ -2,7 +2,8 @@
 import calls
 import icons { Icon }
 import ../../src/joins
-import ../../src/marking { ShownPile }
+import ../../src/marking
+import ../../src/shown_piles { ShownPile }
 import ./credit { Credit, Score }
 import ./phrases
 import ./pile_dialogs { CommentDialog, CorrectButton }

@@ -1,7 +1,8 @@
 // One question's piles.
 import icons { Icon }
 import widgets/shortcuts { KeyCaps }
-import ../../src/marking { QuestionPiles, ShownPile }
+import ../../src/marking
+import ../../src/shown_piles { QuestionPiles, ShownPile }
 import ./full_marks { FullMarksButton }
 import ./join_controls { JoinBar }
 import ./pile_row { PileRow, shown_points }

@@ -1,8 +1,8 @@
 // Making a ruling, and showing one.
 import icons { Icon }
 import widgets/relative_time { RelativeTime }
-import ../../src/marking { ShownPile }
-import ../../src/rulings { ShownRuling }
+import ../../src/shown_piles { ShownPile }
+import ../../src/shown_rulings { ShownRuling }
 import ./pile_parts
 
 pub view RulingNote(ruling: ShownRuling, audience: Text? = none) {

@@ -1,5 +1,5 @@
 // Piles that probably mean the same. Nothing is joined until the teacher accepts.
-import ../../src/marking { ShownPile }
+import ../../src/shown_piles { ShownPile }
 import ./join_controls { JoinButton }
 import ./phrases
 import ./pile_parts

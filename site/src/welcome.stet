@@ -1,6 +1,6 @@
 // What a visitor sees in place of any screen.
 import icons { Icon }
-import ../../src/marking { ShownPart, PileId, ShownPile }
+import ../../src/shown_piles { PileId, ShownPart, ShownPile }
 import ./credit { Credit, Score }
 import ./pile_row { PileFace }
 import ./sign_in { SignInForm }
