@@ -5,6 +5,7 @@ import ./access
 import ./mark { Points, Ruling }
 import ./pile_checks
 import ./quiz { Question }
+import ./released_marks
 import ./shown_piles { ShownPile }
 import ./shown_rulings { ShownRuling }
 import ./state { State }
@@ -52,6 +53,6 @@ export mutation decide(
   if points < mark.points() { fail calls.invalid("An appeal can't lower a mark.") }
 
   ruling = Ruling { cause: :appeal, from: mark.points(), to: points, reason, at: tx.now }
-  db.rule_on(appeal.part, ruling)
+  released_marks.rule_on(edit db, appeal.part, ruling)
   db.appeals.put(id, appeal.closed_by(ruling))
 }

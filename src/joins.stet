@@ -4,7 +4,7 @@ import server/backend { Tx, User }
 import ./access { TaughtQuiz }
 import ./mark { Mark, PartKey, PileKey, Points }
 import ./pile_checks
-import ./rulings
+import ./released_marks { is_raised }
 import ./shown_piles { PileId }
 import ./stages
 import ./state { Join, State }
@@ -84,7 +84,7 @@ export mutation after_release(
   // No mark is lowered, and nobody loses a comment or a ruling, or gets another wording's.
   claim every part: PartKey {
     if succeeds and (old db).marks.row(part) is some(was) {
-      db.marks.row(part) is some(now) and (now == was or rulings.is_raised(was, now, reason))
+      db.marks.row(part) is some(now) and (now == was or is_raised(was, now, reason))
     }
   }
 
@@ -107,7 +107,7 @@ export mutation after_release(
     why = reason
       else fail calls.invalid("Give a reason, since this raises a mark.", field: "reason")
     pile_checks.check_points(taught.quiz, pile.1, highest)
-    rulings.raise(edit db, pile, highest, why, tx.now)
+    released_marks.raise(edit db, pile, highest, why, tx.now)
   }
 
   prove every part: PartKey {

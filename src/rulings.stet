@@ -2,8 +2,9 @@
 import calls { Seen }
 import server/backend { Tx, User }
 import ./access
-import ./mark { Mark, PartKey, PileKey, Points, Ruling }
+import ./mark { PartKey, Points, Ruling }
 import ./pile_checks
+import ./released_marks { is_raised, is_raised_if_below }
 import ./shown_piles { PileId }
 import ./stages
 import ./state { State }
@@ -28,7 +29,7 @@ export mutation correct(
   if points == mark.points() { fail calls.invalid("The pile already has that mark.") }
 
   ruling = Ruling { cause: :correction, from: mark.points(), to: points, reason, at: tx.now }
-  db.rule_on(pile.key(), ruling)
+  released_marks.rule_on(edit db, pile.key(), ruling)
 }
 
 // This is for a faulty question. `seen` is the `revision` of its piles that the teacher was shown.
@@ -91,59 +92,8 @@ export mutation give_full_marks(
       }
     }
 
-    raise(edit db, pile, worth, reason, tx.now)
+    released_marks.raise(edit db, pile, worth, reason, tx.now)
   }
 }
 
 const changed_since = "This question's marks have changed since you saw them. Look again first."
-
-// Corrects each part that's below `to`, from its own mark.
-pub fn raise(edit db: State, pile: PileKey, to: Points, reason: Reason, at: Moment) {
-  claim every part: PartKey {
-    if db.is_one_pile(pile, part) {
-      is_raised_if_below(old db, db, part, to, reason)
-    } else {
-      identical(db.marks.row(part), (old db).marks.row(part))
-    }
-  }
-
-  parts = db.parts_of(pile)
-  for done, part in parts {
-    invariant every key: PartKey {
-      if parts[..done].has(key) {
-        is_raised_if_below(old db, db, key, to, reason)
-      } else {
-        identical(db.marks.row(key), (old db).marks.row(key))
-      }
-    }
-
-    mark = db.released_mark(part)
-    if mark.points() > to { panic("no part is above the mark that its pile rises to") }
-    ruling = Ruling { cause: :correction, from: mark.points(), to, reason, at }
-    if mark.points() < to { db.marks.put(part, mark.after(ruling)) }
-  }
-}
-
-pub spec fn is_raised(was: Mark, now: Mark, reason: Reason?) -> Bool {
-  ruling = now.rulings.last() else return false
-  now == was.after(ruling)
-    and now.comment == was.comment
-    and now.rulings == was.rulings + [ruling]
-    and ruling.cause == :correction
-    and ruling.reason == reason
-    and ruling.from == was.points()
-    and now.points() > was.points()
-}
-
-spec fn is_raised_if_below(
-  before: State,
-  after: State,
-  part: PartKey,
-  to: Points,
-  reason: Reason,
-) -> Bool {
-  was = before.marks.row(part) else return false
-  now = after.marks.row(part) else return false
-  now.points() == to
-    and if was.points() < to { is_raised(was, now, reason) } else { identical(now, was) }
-}

@@ -5,7 +5,7 @@ import server/private_rows { Private }
 import server/saved_state
 import server/store
 import ./appeal { Appeal, AppealIndexes }
-import ./mark { Mark, PartKey, PileKey, part_key, Ruling }
+import ./mark { Mark, PartKey, PileKey, part_key }
 import ./matching
 import ./quiz { Quiz }
 import ./roles { Role }
@@ -183,7 +183,7 @@ pub fn State.has_two_appealed_parts(self, pile: PileKey) -> Bool {
   parts.any(part => part != first and @is_part_appealed(part))
 }
 
-// This is only for a quiz that's being marked.
+// This is only for a quiz that's being marked. released_marks.stet is for after that.
 pub fn State.set_mark(edit self, pile: PileKey, mark: Mark) {
   claim every part: PartKey {
     identical(
@@ -203,41 +203,6 @@ pub fn State.set_mark(edit self, pile: PileKey, mark: Mark) {
 
     @marks.put(part, mark)
   }
-}
-
-pub fn State.rule_on(edit self, pile: PileKey, ruling: Ruling) {
-  claim every part: PartKey {
-    if @is_one_pile(pile, part) {
-      is_ruled(old self, self, part, ruling)
-    } else {
-      identical(@marks.row(part), (old @marks).row(part))
-    }
-  }
-
-  parts = @parts_of(pile)
-  for done, part in parts {
-    invariant every key: PartKey {
-      if parts[..done].has(key) {
-        is_ruled(old self, self, key, ruling)
-      } else {
-        identical(@marks.row(key), (old @marks).row(key))
-      }
-    }
-
-    mark = @released_mark(part)
-    if mark.points() != ruling.from { panic("a pile has one mark") }
-    @marks.put(part, mark.after(ruling))
-  }
-}
-
-pub spec fn is_ruled(before: State, after: State, part: PartKey, ruling: Ruling) -> Bool {
-  before.marks.row(part) is some(was)
-    and was.points() == ruling.from
-    and after.marks.row(part) is some(now)
-    and now == was.after(ruling)
-    and now.rulings.size == was.rulings.size + 1
-    and now.rulings.last() == ruling
-    and now.points() == ruling.to
 }
 
 pub const database = saved_state.Database<State>.new()

@@ -2,6 +2,7 @@
 // would notice if a rule were weakened or removed.
 import ./mark { Ruling }
 import ./quiz { Content, Question, Stage }
+import ./released_marks { rule_on }
 
 const science = Class { teacher_id: "tess", name: "Science", code: "AAAA-AAAA" }
 
@@ -315,7 +316,7 @@ test "all the answers in a pile carry the same mark" {
 
   released = joined(results_day())
   expect broken_rule(released, "tess", db => add_ruling(edit db, water, correction)) == rule
-  expect broken_rule(released, "tess", db => db.rule_on(water, correction)) == ""
+  expect broken_rule(released, "tess", db => rule_on(edit db, water, correction)) == ""
 }
 
 test "a joined pile has at most one open appeal" {
@@ -336,7 +337,7 @@ test "a ruling has to reach each wording of a joined pile, even if it turns the 
     == "an appeal ends only in a ruling on its whole pile"
   on_both = broken_rule(waiting, "tess", db => {
     close_appeal(edit db, keep)
-    db.rule_on(air, keep)
+    rule_on(edit db, air, keep)
   })
 
   expect on_both == ""
