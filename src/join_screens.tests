@@ -324,6 +324,53 @@ test "a mark from another device still stops a join, after one of other piles" w
   })
 }
 
+test "a mark from another device still stops a join, after the teacher ticks a pile that she joined"
+    with test_tabs {
+  play(() => {
+    quiz = closed_capitals()
+    tab = quiz.open_piles()
+    for control in ["Join “Paris”, “Paris.”", "Pick Lyon"] { tab.click(control) }
+    quiz.give("Lyon", 1)
+    wait(3s)
+    press_join(tab, ["Paris"])
+    expect quiz.outline() == ["lyon 3 1", "paris+paris. 3 -", "pariss 1 -"]
+  })
+}
+
+test "the teacher's own join doesn't stop the next, though she looked away while it was slow"
+    with test_tabs {
+  play(() => {
+    quiz = closed_capitals()
+    tab = quiz.open_piles()
+    tab.set_network(:late_request(5s), only: "/_calls/joins/before_release")
+    for control in ["Join “Paris”, “Paris.”", "Next question", "Question 1 4 left"] {
+      tab.click(control)
+    }
+
+    for name in ["Paris", "Pariss"] { tab.click("Pick {name}") }
+    wait(10s)
+    tab.click("Join")
+    wait(10s)
+    expect quiz.outline() == ["paris+paris.+pariss 4 -", "lyon 3 -"]
+  })
+}
+
+test "a join's question stays open through a release, and then asks for a reason" with test_tabs {
+  play(() => {
+    quiz = closed_capitals()
+    for answer in ["Lyon", "Paris.", "Pariss"] { quiz.give(answer, 0) }
+    quiz.give("Paris", 2)
+    tab = quiz.open_piles()
+    press_join(tab, ["Paris", "Pariss"])
+    expect tab.texts(css("dialog label")) == ["0 marks", "2 marks"]
+    quiz.release()
+    wait(3s)
+    tab.type("Reason", "Same")
+    tab.click("Join piles")
+    expect quiz.history("di") == ["correction 0 to 2: Same"]
+  })
+}
+
 // Each pick is of a position in `towns`.
 type Town = Int where 0 <= it < 8
 type Tick = toggle(Town) | clear
