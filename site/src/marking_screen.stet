@@ -4,6 +4,7 @@ import widgets/shortcuts { Command }
 import widgets/tabs
 import ../../src/marking
 import ../../src/shown_piles { QuestionPiles }
+import ./join_keys
 import ./page_keys { PageKeys }
 import ./pile_row { shown_points }
 import ./question_desk { QuestionDesk }
@@ -29,6 +30,7 @@ view MarkingScreen(id: Text, edit question: Int = 1) at "/quizzes/{id}/piles" in
   live position = min(max(@question, 1), @desk.questions.size) - 1
   live piles = @desk.questions.get(@position)?.piles else []
   live is_finished = @desk.stage == :marking and @desk.questions.all(it => piles_left(it) == 0)
+  live joins_made = join_keys.own_joins()
   var listener = shortcuts.Listener()
 
   // The keys mark the largest pile that's left, unless the teacher has moved to another. That
@@ -79,6 +81,7 @@ view MarkingScreen(id: Text, edit question: Int = 1) at "/quizzes/{id}/piles" in
             cursor={@cursor}
             is_marking={@desk.stage == :marking}
             has_next={@position + 1 < @desk.questions.size}
+            joins_made={@joins_made}
             on.next={show(@position + 1)}
           />
           if @is_finished {

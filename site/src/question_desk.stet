@@ -5,6 +5,7 @@ import ../../src/marking
 import ../../src/shown_piles { QuestionPiles, ShownPile }
 import ./full_marks { FullMarksButton }
 import ./join_controls { JoinBar }
+import ./join_keys { own_joins }
 import ./pile_row { PileRow, shown_points }
 import ./question_text { QuestionText }
 import ./suggestions { Suggestions }
@@ -16,6 +17,7 @@ pub view QuestionDesk(
   cursor: Int,
   is_marking: Bool,
   has_next: Bool,
+  joins_made: own_joins,
   on.next,
 ) {
   live unmarked = current.piles.filter(pile => shown_points(pile) is none)
@@ -41,7 +43,7 @@ pub view QuestionDesk(
         <span class="wide-only">" From a tick box, "<KeyCaps keys="enter"/>" goes to Join."</span>
       </p>
     }
-    <Suggestions piles={current.piles} is_marking={is_marking}/>
+    <Suggestions piles={current.piles} is_marking={is_marking} joins_made={joins_made}/>
     <ol aria-label="Piles, largest first">
       for i, pile in current.piles key pile.id.wording {
         <PileRow
@@ -61,6 +63,7 @@ pub view QuestionDesk(
       <JoinBar
         picked={@picked}
         is_marking={is_marking}
+        joins_made={joins_made}
         on.clear={@picks.clear()}
         on.joined={for pile in value { pick(pile, false) }}
       />
