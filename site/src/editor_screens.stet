@@ -1,4 +1,5 @@
-// Writing a new quiz, and editing a draft.
+// Writing a new quiz, and editing a draft. Each screen has a <form> of its own, since Stet needs
+// that to be in the view that has the draft, with its Autosave. They share the rest.
 import drafts
 import editing { Draft }
 import icons { Icon }
@@ -27,18 +28,12 @@ view NewQuizScreen(class_id: Text) at "/classes/{class_id}/new-quiz" in Shell {
   >
     <QuizFields content={edit @draft}/>
     <drafts.Autosave name="new quiz"/>
-    <footer>
-      <button class="primary">"Save draft"</button>
-      <button
-        type="button"
-        on.click={
-          form.reset()
-          router.push("/")
-        }
-      >
-        "Cancel"
-      </button>
-    </footer>
+    <SaveOrCancel
+      on.click={
+        form.reset()
+        router.push("/")
+      }
+    />
   </form>
 }
 
@@ -59,19 +54,21 @@ view EditQuizScreen(id: Text) at "/drafts/{id}" in Shell {
   >
     <QuizFields content={edit @draft}/>
     <drafts.Autosave name="edited quiz"/>
-    <footer>
-      <button class="primary">"Save draft"</button>
-      <button
-        type="button"
-        on.click={
-          form.reset()
-          router.push("/quizzes/{id}")
-        }
-      >
-        "Cancel"
-      </button>
-    </footer>
+    <SaveOrCancel
+      on.click={
+        form.reset()
+        router.push("/quizzes/{id}")
+      }
+    />
   </form>
+}
+
+// A caller's `on.click` goes to Cancel. It can't be FormButtons, whose handler couldn't use `form`.
+view SaveOrCancel(...button) {
+  <footer>
+    <button class="primary">"Save draft"</button>
+    <button type="button" ...>"Cancel"</button>
+  </footer>
 }
 
 view QuizFields(edit content: Draft<Content>) {

@@ -4,7 +4,7 @@ import ../../src/papers { OwnPaper }
 import ./answer_form { AnswerForm }
 import ./layout { BackLink, Shell }
 import ./phrases
-import ./question_text { Written }
+import ./question_text { NumberedPrompt, Written }
 import ./results_view { ResultsView }
 
 view PaperScreen(id: Text) at "/papers/{id}" in Shell {
@@ -43,8 +43,7 @@ view AwaitingResults(paper: OwnPaper) {
     for i, question in paper.questions key i {
       <li>
         <div>
-          <p class="eyebrow">{phrases.question_heading(i, question.worth)}</p>
-          <p class="prompt">{question.prompt}</p>
+          <NumberedPrompt position={i} prompt={question.prompt} worth={question.worth}/>
           <Written text={paper.sheet.answers[i].text}/>
         </div>
       </li>
