@@ -56,7 +56,7 @@ pub view Shell(children: view()) in Layout {
       </nav>
       <div class="row">
         <Avatar name={@name} title={@name}/>
-        <SignOutButton purpose={:leaving} class="ghost"/>
+        <SignOutButton words={sign_out.leaving} class="ghost"/>
       </div>
     </header>
     <main class="flow">

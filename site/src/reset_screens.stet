@@ -30,21 +30,35 @@ view ForgotPassword() at "/forgot-password" in Lobby {
   </form>
 }
 
+// `email` is none both for a visitor and once a session has ended, as it does at its owner's reset.
+type Session = visitor | signed_in(Text) | ended
+
+helper session_of(email: Text?) {
+  // This is a var so that it keeps its first value, which is all that tells those two apart.
+  var came_as_visitor = email is none
+
+  pub live now: Session = match email {
+    some(own) => :signed_in(own)
+    none if @came_as_visitor => :visitor
+    none => :ended
+  }
+}
+
 // The mailed link is /reset#CODE. Opening a second one in the same tab changes only the code.
 view ChoosePassword() at "/reset" in Lobby {
   live email = await Server.account.my_email()
-  var is_visitor = @email is none
+  live session = session_of(@email)
   var is_set = false
 
   fn set_password(password: Text) {
-    earlier_email = copy @email
+    before = copy @session.now
     await Server.reset.set_password(router.fragment(), password)
     @is_set = true
     router.replace("/reset")
 
     // Someone who resets their own password ends this browser's session too, and the next load of
     // a page would then erase their unsent work. So if they have any, it's signed in again.
-    if earlier_email is some(own) and @email is none and not drafts.all.is_empty() {
+    if before is :signed_in(own) and @session.now is :ended and not drafts.all.is_empty() {
       await Server.account.sign_in(own, password)
     }
   }
@@ -56,12 +70,12 @@ view ChoosePassword() at "/reset" in Lobby {
     <div class="row">
       // A visitor has nobody to sign out, and doing so would erase work that this page can't see,
       // in a tab whose session has ended.
-      if @is_visitor {
+      if @session.now is :visitor {
         <button class="primary" autofocus on.click={router.push("/")}>"Sign in with it"</button>
       } else {
-        <SignOutButton purpose={:signing_in} class="primary" autofocus/>
+        <SignOutButton words={sign_out.signing_in} class="primary" autofocus/>
       }
-      if @email is some(own) and not drafts.all.is_empty() {
+      if @session.now is :signed_in(own) and not drafts.all.is_empty() {
         <a href="/">"Carry on as {own}"</a>
       }
     </div>

@@ -6,32 +6,43 @@ import ../../src/drafting
 import ../../src/home
 import ../../src/papers
 
+// What the button and its question say.
+pub data Words { label: Text, question: Text, warning: Text, whose: Text, keep: Text, erase: Text }
+
+pub const leaving = Words {
+  label: "Sign out",
+  question: "Erase your unsent work?",
+  warning: "Signing out will erase the work on this device that you haven't handed in or saved.",
+  whose: "your",
+  keep: "Stay signed in",
+  erase: "Sign out and erase",
+}
+
 // Someone who has chosen a password signs out whoever is there, so the work may not be their own.
-pub table Purpose | label: Str        | question: Str             | keep: Str        | erase: Str             | whose: Str {
-  leaving         | "Sign out"        | "Erase your unsent work?" | "Stay signed in" | "Sign out and erase"   | "your"
-  signing_in      | "Sign in with it" | "Erase unsent work?"      | "Keep the work"  | "Erase it and sign in" | "the"
+pub const signing_in = Words {
+  label: "Sign in with it",
+  question: "Erase unsent work?",
+  warning: "Whoever is signed in on this device has work that they haven't handed in or saved. Signing in afresh will erase it.",
+  whose: "the",
+  keep: "Keep the work",
+  erase: "Erase it and sign in",
 }
 
-table warning(purpose: Purpose) -> Str {
-  :leaving    => "Signing out will erase the work on this device that you haven't handed in or saved."
-  :signing_in => "Whoever is signed in on this device has work that they haven't handed in or saved. Signing in afresh will erase it."
-}
-
-pub view SignOutButton(purpose: Purpose, ...button) {
+pub view SignOutButton(words: Words, ...button) {
   var is_asking = false
 
   <button
     on.click={if drafts.all.is_empty() { Server.sign_out("/") } else { @is_asking = true }}
     ...
   >
-    {purpose.label}
+    {words.label}
   </button>
   if @is_asking and not Server.session_ended {
-    <EraseQuestion purpose={purpose} on.close={@is_asking = false}/>
+    <EraseQuestion words={words} on.close={@is_asking = false}/>
   }
 }
 
-view EraseQuestion(purpose: Purpose, on.close) {
+view EraseQuestion(words: Words, on.close) {
   live is_saving = Server.papers.hand_in.pending.size > 0
     or Server.drafting.add.pending.size > 0
     or Server.drafting.update.pending.size > 0
@@ -45,19 +56,19 @@ view EraseQuestion(purpose: Purpose, on.close) {
     if @was_saving { Server.sign_out("/") } else { on.close() }
   }
 
-  <dialog.AlertDialog aria-label={purpose.question} on.close={on.close()}>
+  <dialog.AlertDialog aria-label={words.question} on.close={on.close()}>
     <div class="stack">
-      <h2>{purpose.question}</h2>
-      <p>{warning(purpose)}</p>
-      <WaysBack whose={purpose.whose} on.follow={on.close()}/>
+      <h2>{words.question}</h2>
+      <p>{words.warning}</p>
+      <WaysBack whose={words.whose} on.follow={on.close()}/>
       if @is_saving {
         <p class="alert" role="status">
           "What you sent is still on its way. If that leaves nothing unsent, you'll be signed out when it arrives."
         </p>
       }
       <footer class="row">
-        <button class="primary" autofocus on.click={on.close()}>{purpose.keep}</button>
-        <button class="danger end" on.click={erase_and_sign_out()}>{purpose.erase}</button>
+        <button class="primary" autofocus on.click={on.close()}>{words.keep}</button>
+        <button class="danger end" on.click={erase_and_sign_out()}>{words.erase}</button>
       </footer>
     </div>
   </dialog.AlertDialog>
